@@ -1,0 +1,64 @@
+// Growth rules, and how far each one moves a point in a given size.
+
+import ./geometry { Move, no_move }
+import ./names { Names }
+import ./problem { Problem }
+
+// How a key point moves between sizes. Any number of points can share a rule.
+pub data Rule {
+  name: Text,
+  // The part of the body whose size the rule follows, such as "waist" or "height".
+  zone: Text,
+  // The move from each size to the next, smallest size first. There's one fewer than the sizes.
+  steps: List<Move>,
+}
+
+// A rule with its steps added up, to give each size's move from the base size.
+type CompiledRule { zone: Size, moves: List<Move> }
+
+pub type RuleTable {
+  sizes: Names,
+  zones: Names,
+  pub readonly names: Names,
+  rules: List<CompiledRule>,
+}
+
+pub fn RuleTable.new(sizes: [Text], base_size: Str, zones: [Text], rules: [Rule]) -> RuleTable
+    fails Problem {
+  size_names = Names.new(:size, sizes)
+  zone_names = Names.new(:zone, zones)
+  names = Names.new(:rule, rules.map(rule => rule.name))
+  base = size_names.find(base_size)
+
+  var compiled = List<CompiledRule>()
+  for rule in rules {
+    if rule.steps.size != sizes.size - 1 { fail :wrong_step_count(rule.name) }
+    moves = moves_from_base(rule.steps, base) else fail :rule_out_of_range(rule.name)
+    compiled.push(CompiledRule { zone: zone_names.find(rule.zone), moves })
+  }
+
+  RuleTable { sizes: size_names, zones: zone_names, names, rules: compiled }
+}
+
+// Returns none if a size's move is out of range.
+fn moves_from_base(steps: [Move], base: Size) -> List<Move>? {
+  require base <= steps.size
+
+  var moves = List.filled(steps.size + 1, no_move)
+  for size in base..steps.size {
+    moves[size + 1] = try Move.of(moves[size].x + steps[size].x, moves[size].y + steps[size].y)
+  }
+
+  for size in reverse 0..base {
+    larger = moves[size + 1]
+    moves[size] = try Move.of(larger.x - steps[size].x, larger.y - steps[size].y)
+  }
+
+  moves
+}
+
+// Returns each rule's move from the base size to another, in the order of the rules.
+pub fn RuleTable.moves(self, size: Str) -> List<Move> fails Problem {
+  position = @sizes.find(size)
+  @rules.map(rule => rule.moves[position])
+}

@@ -1,0 +1,21 @@
+// Finds things by their names.
+
+import ./problem { Name, Noun, Problem }
+
+// A list of names, no two of which are the same.
+pub type Names { noun: Noun, pub readonly list: List<Text>, positions: Map<Text, Size> }
+
+pub fn Names.new(noun: Noun, take list: List<Text>) -> Names fails Problem {
+  var positions = Map<Text, Size>()
+  for position, name in list {
+    if positions.has(name) { fail :duplicate(Name { noun, text: name }) }
+    positions[name] = position
+  }
+
+  Names { noun, list, positions }
+}
+
+// Returns a name's position in the list.
+pub fn Names.find(self, name: Str) -> Size fails Problem {
+  @positions.get(name) else fail :unknown(Name { noun: @noun, text: name })
+}
