@@ -6,6 +6,8 @@ export const max_coordinate = 1_000_000_000
 
 pub type Coordinate = Int where -max_coordinate <= it <= max_coordinate
 
+pub data Point { x: Coordinate, y: Coordinate }
+
 // How far a point moves, in micrometers.
 pub data Move { x: Coordinate, y: Coordinate }
 
@@ -18,3 +20,44 @@ pub fn Move.of(x: i128, y: i128) -> Move? {
 }
 
 fn is_coordinate(number: i128) -> Bool { -max_coordinate <= number <= max_coordinate }
+
+// Returns none if the point would end up out of range.
+pub fn Point.moved(self, move: Move) -> Point? {
+  Point { x: try Coordinate.of(@x + move.x), y: try Coordinate.of(@y + move.y) }
+}
+
+// The square of a distance, in square micrometers. Unlike the distance, it's a whole number.
+pub type Square = Int where 0 <= it <= 8 * max_coordinate * max_coordinate
+
+pub fn squared_distance(a: Point, b: Point) -> Square {
+  (b.x - a.x) * (b.x - a.x) + (b.y - a.y) * (b.y - a.y)
+}
+
+// Returns the square of each step's length, going forward around a closed outline from one of its
+// points to another. From a point to itself is all the way around.
+pub fn steps_along(outline: [Point], from: Size, to: Size) -> List<Square> {
+  require from < outline.size, to < outline.size
+
+  count = if from < to { to - from } else { to - from + outline.size }
+  List.filled_by(count, step => {
+    squared_distance(
+      outline[(from + step) % outline.size],
+      outline[(from + step + 1) % outline.size],
+    )
+  })
+}
+
+// Returns the move that's `part / whole` of the way from this one to another.
+pub fn Move.toward(self, other: Move, part: i128, whole: i128) -> Move {
+  require 0 <= part <= whole, whole > 0
+
+  Move { x: between(@x, other.x, part, whole), y: between(@y, other.y, part, whole) }
+}
+
+// This rounds once, and away from zero on a tie, so that a piece and its mirror image grade alike.
+fn between(from: Coordinate, to: Coordinate, part: i128, whole: i128) -> Coordinate {
+  require 0 <= part <= whole, whole > 0
+
+  weighted = from * (whole - part) + to * part
+  Int(weighted.div_round(whole, :half_up) else never)
+}

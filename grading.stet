@@ -1,3 +1,45 @@
 // Grades sewing patterns: makes any size of a garment from the one that was drawn.
+// All coordinates and lengths are in micrometers.
 
-pub module
+import ./growth { Rule, RuleTable }
+import ./names { Names }
+import ./piece { CompiledPiece, GradedPiece, Piece }
+import ./problem { Problem }
+
+// A garment as it was drawn, with the rules for its other sizes.
+pub data Draft {
+  // The names of the sizes, smallest first.
+  sizes: List<Text>,
+  // The size that the pieces were drawn in.
+  base_size: Text,
+  // The parts of the body that can each be given a size of their own.
+  zones: List<Text>,
+  rules: List<Rule>,
+  pieces: List<Piece>,
+}
+
+// A garment in the size that was asked for.
+pub data Garment {
+  // These are in the draft's order.
+  pieces: List<GradedPiece>,
+}
+
+// A compiled draft. It keeps its own copy of everything, and never changes.
+pub type Pattern { rules: RuleTable, pieces: List<CompiledPiece> }
+
+// Checks a draft, and prepares it for grading.
+export fn compile(draft: Draft) -> Pattern fails Problem {
+  rules = RuleTable.new(draft.sizes, draft.base_size, draft.zones, draft.rules)
+  _ = Names.new(:piece, draft.pieces.map(piece => piece.name))
+  pieces = draft.pieces.map(piece => CompiledPiece.new(piece, rules.names))
+  Pattern { rules, pieces }
+}
+
+// Returns the garment in one of the draft's sizes.
+export fn Pattern.size(self, name: Str) -> Garment fails Problem {
+  moves = @rules.moves(name)
+  Garment { pieces: @pieces.map(piece => piece.grade(moves)) }
+}
+
+// Returns a sentence about a problem, to show to the grader.
+export fn describe(problem: Problem) -> Text { problem.text() }

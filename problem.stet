@@ -1,9 +1,16 @@
 // The reasons for refusing a pattern or a size.
 
 // The kinds of thing that a draft gives names to.
-pub type Noun = size | zone | rule
+pub type Noun = size | zone | rule | piece
 
 pub data Name { noun: Noun, text: Text }
+
+// One point of a piece's outline, counting from 0.
+pub data Place { piece: Text, point: Size }
+
+Place is Shown {
+  fn text(self) -> Text { "point {@point} of piece '{@piece}'" }
+}
 
 pub type Problem =
   // Two things of one kind have this name.
@@ -14,6 +21,12 @@ pub type Problem =
   | wrong_step_count(Text)
   // This rule's steps add up to more than max_coordinate.
   | rule_out_of_range(Text)
+  // The piece's outline has no such point.
+  | no_such_point(Place)
+  // This point is listed twice among its piece's key points.
+  | duplicate_key(Place)
+  // In this size, the point or its move would be over max_coordinate.
+  | out_of_range(Place)
 
 pub Problem is Shown {
   fn text(self) -> Text {
@@ -22,6 +35,9 @@ pub Problem is Shown {
       :unknown(name) => "no {name.noun} is named '{name.text}'"
       :wrong_step_count(rule) => "rule '{rule}' needs one step from each size to the next"
       :rule_out_of_range(rule) => "rule '{rule}' moves a point more than a kilometer"
+      :no_such_point(place) => "there's no {place}"
+      :duplicate_key(place) => "{place} is listed twice as a key point"
+      :out_of_range(place) => "{place} would go more than a kilometer away"
     }
   }
 }

@@ -1,0 +1,119 @@
+// A pattern piece, and how its outline follows its key points.
+
+import ./geometry { Move, Point, no_move, steps_along }
+import ./length { nanometers_down }
+import ./names { Names }
+import ./problem { Place, Problem }
+
+// A point of the outline that has growth rules.
+pub data KeyPoint {
+  // Its position in the outline, counting from 0.
+  point: Size,
+  // The names of its rules, whose moves are added up. With no rules, it stays where it is.
+  rules: List<Text>,
+}
+
+// A piece as it was drawn, in the base size.
+pub data Piece {
+  name: Text,
+  // The stitching line, in either direction. The last point joins the first.
+  outline: List<Point>,
+  // These can be in any order. The points between two of them are carried along.
+  keys: List<KeyPoint>,
+}
+
+// A piece in the size that was asked for.
+pub data GradedPiece {
+  name: Text,
+  // The same points as were drawn, in the same order, at their new positions.
+  outline: List<Point>,
+}
+
+// A key point whose rules are positions in the rule table.
+type Key { point: Size, rules: List<Size> }
+
+// Where a point lies between the two keys that carry it. Distances are along the drawn outline, in
+// nanometers.
+type Tie { before: Size, after: Size, distance: i128, span: i128 }
+
+pub type CompiledPiece {
+  pub readonly drawn: Piece,
+  // These are in the outline's order.
+  keys: List<Key>,
+  // There's one for each point of the outline, or none at all if the piece has no keys.
+  ties: List<Tie>,
+}
+
+pub fn CompiledPiece.new(piece: Piece, rule_names: Names) -> CompiledPiece fails Problem {
+  var keys = List<Key>()
+  for key in piece.keys.sorted_by(key => key.point) {
+    piece.check_point(key.point)
+    if keys.last()?.point == key.point { fail :duplicate_key(piece.place(key.point)) }
+    keys.push(Key { point: key.point, rules: key.rules.map(name => rule_names.find(name)) })
+  }
+
+  ties = tie_to_keys(piece.outline, keys)
+  CompiledPiece { drawn: piece, keys, ties }
+}
+
+fn Piece.place(self, point: Size) -> Place { Place { piece: @name, point } }
+
+pub fn Piece.check_point(self, point: Size) fails Problem {
+  if point >= @outline.size { fail :no_such_point(@place(point)) }
+}
+
+fn tie_to_keys(outline: [Point], keys: [Key]) -> List<Tie> {
+  first = keys.first() else return []
+
+  var ties = List<Tie>()
+  for before, key in keys {
+    after = (before + 1) % keys.size
+    lengths = steps_along(outline, key.point, keys[after].point).map(nanometers_down)
+    span = lengths.sum(length => i128(length))
+
+    var distance: i128 = 0
+    for length in lengths {
+      ties.push(Tie { before, after, distance, span })
+      distance += length
+    }
+  }
+
+  // The walk began at the first key, so the outline's first points came last.
+  var from_start = ties.split_off(ties.size - first.point)
+  from_start.append(ties)
+  from_start
+}
+
+// Returns the piece's shape when each rule moves its points as `rule_moves` says.
+pub fn CompiledPiece.grade(self, rule_moves: [Move]) -> GradedPiece fails Problem {
+  GradedPiece { name: @drawn.name, outline: @reshape(rule_moves) }
+}
+
+fn CompiledPiece.reshape(self, rule_moves: [Move]) -> List<Point> fails Problem {
+  var key_moves = List<Move>()
+  for key in @keys {
+    move = key.move(rule_moves) else fail :out_of_range(@drawn.place(key.point))
+    key_moves.push(move)
+  }
+
+  var outline = List<Point>()
+  for index, point in @drawn.outline {
+    move = if @keys.is_empty() { no_move } else { @ties[index].move(key_moves) }
+    outline.push(point.moved(move) else fail :out_of_range(@drawn.place(index)))
+  }
+
+  outline
+}
+
+// Returns none if the sum of the key's rules is out of range.
+fn Key.move(self, rule_moves: [Move]) -> Move? {
+  x = @rules.sum(rule => i128(rule_moves[rule].x))
+  y = @rules.sum(rule => i128(rule_moves[rule].y))
+  Move.of(x, y)
+}
+
+// The nearer that a point is to a key, the more of that key's move it takes.
+fn Tie.move(self, key_moves: [Move]) -> Move {
+  if @distance == 0 { return key_moves[@before] }
+  key_moves[@before].toward(key_moves[@after], @distance, @span)
+}

@@ -1,0 +1,67 @@
+import ./geometry { max_coordinate }
+import ./grading { Draft, compile }
+import ./problem { Name }
+import ./samples { draft_of, even_rule, key, panel, piece, points }
+
+fn outline_in(size: Str, drawn: Piece) -> List<Point> {
+  compile(draft_of([drawn])).size(size).pieces[0].outline
+}
+
+const square = [(0, 0), (1000, 0), (1000, 1000), (0, 1000)]
+
+test "the base size is the outline that was drawn" {
+  expect outline_in("M", panel()) == panel().outline
+}
+
+test "key points follow their rules, and carry the points between them" {
+  expect outline_in("L", panel())
+    == points([(0, 0), (1200, 0), (1175, 510), (1100, 2040), (0, 2040)])
+  expect outline_in("S", panel()) == points([(0, 0), (800, 0), (825, 490), (900, 1960), (0, 1960)])
+}
+
+test "points are carried across the outline's start, and keys can be in any order" {
+  drawn = piece("square", square, [key(3, ["hip"]), key(2)])
+  expect outline_in("L", drawn) == points([(133, 0), (1067, 0), (1000, 1000), (200, 1000)])
+}
+
+test "a piece with no keys stays as it is, and one with a single key slides" {
+  expect outline_in("L", piece("square", square)) == points(square)
+  expect outline_in("L", piece("square", square, [key(2, ["up"])]))
+    == points(square.map(((x, y)) => (x, y + 40)))
+}
+
+test "a repeated point stays with its twin" {
+  drawn = Piece { ..panel(), outline: panel().outline + points([(0, 0)]) }
+  expect outline_in("L", drawn) == outline_in("L", panel()) + points([(0, 0)])
+}
+
+test "a key needs a point of its own, and rules that exist" {
+  place = Place { piece: "square", point: 3 }
+  expect outline_in("M", piece("square", square[..3], [key(3)])) fails :no_such_point(place)
+  expect outline_in("M", piece("square", square, [key(3), key(0), key(3)])) fails :duplicate_key(
+    place
+  )
+  expect outline_in("M", piece("square", square, [key(0, ["down"])])) fails :unknown(Name {
+    noun: :rule,
+    text: "down",
+  })
+}
+
+test "two pieces can't share a name" {
+  expect compile(draft_of([panel(), panel()])) fails :duplicate(Name {
+    noun: :piece,
+    text: "panel",
+  })
+}
+
+test "a size is refused if it takes a point out of range" {
+  drawn = piece("wide", [(0, 0), (max_coordinate, 0), (0, 1000)], [key(0, ["hip"])])
+  expect outline_in("S", drawn)[1].x == max_coordinate - 200
+  expect outline_in("L", drawn) fails :out_of_range(Place { piece: "wide", point: 1 })
+}
+
+test "a size is refused if a key's rules add up to more than the limit" {
+  pieces = [piece("square", square, [key(2, ["far", "far"])])]
+  draft = Draft { ..draft_of(pieces), rules: [even_rule("far", "hip", max_coordinate, 0)] }
+  expect compile(draft).size("S") fails :out_of_range(Place { piece: "square", point: 2 })
+}

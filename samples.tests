@@ -1,0 +1,43 @@
+// Drafts for the tests to start from.
+
+import ./geometry { Move, Point }
+import ./grading { Draft }
+import ./growth { Rule }
+import ./piece { KeyPoint, Piece }
+
+pub fn points(pairs: [(Int, Int)]) -> List<Point> { pairs.map(((x, y)) => Point { x, y }) }
+
+// A rule that takes the same step from S to M, and from M to L.
+pub fn even_rule(name: Str, zone: Str, x: Int, y: Int) -> Rule {
+  Rule { name, zone, steps: List.filled(2, Move { x, y }) }
+}
+
+pub fn key(point: Size, rules: [Str] = []) -> KeyPoint {
+  KeyPoint { point, rules: rules.map(name => copy name) }
+}
+
+pub fn piece(name: Str, outline: [(Int, Int)], keys: [KeyPoint] = []) -> Piece {
+  Piece { name, outline: points(outline), keys }
+}
+
+// A draft in S, M and L, drawn in M. Its rules move a point 100 right, 200 right and 40 up.
+pub fn draft_of(pieces: [Piece]) -> Draft {
+  Draft {
+    sizes: ["S", "M", "L"],
+    base_size: "M",
+    zones: ["waist", "hip", "height"],
+    rules: [
+      even_rule("waist", "waist", 100, 0),
+      even_rule("hip", "hip", 200, 0),
+      even_rule("up", "height", 0, 40),
+    ],
+    pieces,
+  }
+}
+
+// A rectangle whose right side follows the hip at the bottom and the waist at the top. Point 2 is a
+// quarter of the way up that side.
+pub fn panel(name: Str = "panel") -> Piece {
+  outline = [(0, 0), (1000, 0), (1000, 500), (1000, 2000), (0, 2000)]
+  piece(name, outline, [key(0), key(1, ["hip"]), key(3, ["waist", "up"]), key(4, ["up"])])
+}
