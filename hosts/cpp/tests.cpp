@@ -1,0 +1,101 @@
+// Tests the library through its C++ interface.
+#include <cstdlib>
+#include <iostream>
+#include <thread>
+
+#include "grading.hpp"
+
+using namespace grading;
+
+#define CHECK(condition)                                                \
+  do {                                                                  \
+    if (!(condition)) {                                                 \
+      std::cerr << "tests.cpp:" << __LINE__ << ": " #condition "\n";    \
+      std::exit(1);                                                     \
+    }                                                                   \
+  } while (false)
+
+static bool operator==(Point a, Point b) { return a.x == b.x && a.y == b.y; }
+
+// Returns what the call throws, which has to be an Error.
+template <class Error, class Call>
+static Error thrown_by(Call call) {
+  try {
+    call();
+  } catch (const Error &error) {
+    return error;
+  }
+  CHECK(!"nothing was thrown");
+}
+
+// One panel, whose right side follows the hip at the bottom and the waist at the top.
+static Draft sample() {
+  Draft draft;
+  draft.sizes = {"S", "M", "L"};
+  draft.base_size = "M";
+  draft.zones = {"waist", "hip"};
+  draft.rules = {{"waist", "waist", {{100, 0}, {100, 0}}}, {"hip", "hip", {{200, 0}, {200, 0}}}};
+  draft.pieces = {{"panel",
+                   {{0, 0}, {1000, 0}, {1000, 500}, {1000, 2000}, {0, 2000}},
+                   {{0}, {1, {"hip"}}, {3, {"waist"}}, {4}}}};
+  return draft;
+}
+
+static const std::vector<Point> large = {{0, 0}, {1200, 0}, {1175, 500}, {1100, 2000}, {0, 2000}};
+
+static void sizes_come_back_after_the_draft_is_gone() {
+  Pattern pattern(sample());
+  CHECK(pattern.size("M").pieces.at(0).outline == sample().pieces[0].outline);
+  CHECK(pattern.size("L").pieces.at(0).outline == large);
+  CHECK(pattern.size("L").pieces.at(0).name == "panel");
+}
+
+static void a_mistake_says_what_and_where() {
+  Draft draft = sample();
+  draft.pieces[0].keys.push_back({5});
+  Refused refused = thrown_by<Refused>([&] { Pattern{draft}; });
+  CHECK(refused.what() == std::string("there's no point 5 of piece 'panel'"));
+  CHECK(refused.problem().kind == grading_Problem_no_such_point);
+  CHECK(refused.problem().no_such_point.point == 5);
+
+  refused = thrown_by<Refused>([] { Pattern(sample()).size({}); });
+  CHECK(refused.what() == std::string("no size is named ''"));
+  refused = thrown_by<Refused>([] { Pattern{Draft{}}; });
+  CHECK(refused.problem().kind == grading_Problem_unknown);
+}
+
+static void a_bad_value_throws_and_the_program_goes_on() {
+  Draft far = sample(), negative = sample();
+  far.pieces[0].outline[1].x = grading_max_coordinate + 1;
+  negative.pieces[0].keys[0].point = -1;
+  std::string reason = thrown_by<Stopped>([&] { Pattern{far}; }).what();
+  CHECK(reason.find("Coordinate") != std::string::npos);
+  thrown_by<Stopped>([&] { Pattern{negative}; });
+
+  Pattern pattern(sample());
+  thrown_by<Stopped>([&] { pattern.size("\xff"); });
+  CHECK(pattern.size("L").pieces.at(0).outline == large);
+}
+
+static void threads_share_a_pattern() {
+  Pattern pattern(sample());
+  std::vector<std::thread> threads;
+  for (int i = 0; i < 4; i++) {
+    threads.emplace_back([&] {
+      for (int round = 0; round < 500; round++) {
+        CHECK(pattern.size("L").pieces.at(0).outline == large);
+        thrown_by<Refused>([&] { pattern.size("XL"); });
+        thrown_by<Stopped>([&] { pattern.size("\xff"); });
+      }
+    });
+  }
+  for (std::thread &thread : threads) thread.join();
+}
+
+int main() {
+  sizes_come_back_after_the_draft_is_gone();
+  a_mistake_says_what_and_where();
+  a_bad_value_throws_and_the_program_goes_on();
+  threads_share_a_pattern();
+  std::cout << "The C++ tests passed.\n";
+}
