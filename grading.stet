@@ -1,7 +1,7 @@
 // Grades sewing patterns: makes any size of a garment from the one that was drawn.
 // All coordinates and lengths are in micrometers.
 
-import ./growth { Rule, RuleTable }
+import ./growth { Fit, Rule, RuleTable, ZoneFit }
 import ./names { Names }
 import ./piece { CompiledPiece, GradedPiece, Piece }
 import ./problem { Problem }
@@ -36,8 +36,12 @@ export fn compile(draft: Draft) -> Pattern fails Problem {
 }
 
 // Returns the garment in one of the draft's sizes.
-export fn Pattern.size(self, name: Str) -> Garment fails Problem {
-  moves = @rules.moves(name)
+export fn Pattern.size(self, name: Str) -> Garment fails Problem { @blend(Fit { size: name }, []) }
+
+// Returns the garment with each of the listed zones in its own size, and the rest in the overall
+// one.
+export fn Pattern.blend(self, overall: Fit, zones: [ZoneFit]) -> Garment fails Problem {
+  moves = @rules.moves(overall, zones)
   Garment { pieces: @pieces.map(piece => piece.grade(moves)) }
 }
 

@@ -13,6 +13,23 @@ pub data Rule {
   steps: List<Move>,
 }
 
+const whole_step = 1000
+
+pub type Thousandths = Int where 0 <= it <= whole_step
+
+// One of the draft's sizes, or a size between two of them.
+pub data Fit {
+  size: Text,
+  // How far to go on toward the next size up, in thousandths. Halfway is 500.
+  toward_next: Thousandths = 0,
+}
+
+// The size for one zone of a blend.
+pub data ZoneFit { zone: Text, fit: Fit }
+
+// A Fit whose size is a position in the size run.
+type Position { size: Size, toward_next: Thousandths }
+
 // A rule with its steps added up, to give each size's move from the base size.
 type CompiledRule { zone: Size, moves: List<Move> }
 
@@ -57,8 +74,33 @@ fn moves_from_base(steps: [Move], base: Size) -> List<Move>? {
   moves
 }
 
-// Returns each rule's move from the base size to another, in the order of the rules.
-pub fn RuleTable.moves(self, size: Str) -> List<Move> fails Problem {
-  position = @sizes.find(size)
-  @rules.map(rule => rule.moves[position])
+// Returns each rule's move from the base size, in the order of the rules. A zone that isn't listed
+// takes the overall size.
+pub fn RuleTable.moves(self, overall: Fit, zones: [ZoneFit] = []) -> List<Move> fails Problem {
+  positions = @zone_positions(overall, zones)
+  @rules.map(rule => rule.move(positions[rule.zone]))
+}
+
+fn RuleTable.zone_positions(self, overall: Fit, zones: [ZoneFit]) -> List<Position> fails Problem {
+  var positions = List.filled(@zones.list.size, @position(overall)), seen = Set<Size>()
+  for chosen in zones {
+    zone = @zones.find(chosen.zone)
+    if seen.has(zone) { fail :repeated_zone(chosen.zone) }
+    seen.add(zone)
+    positions[zone] = @position(chosen.fit)
+  }
+
+  positions
+}
+
+fn RuleTable.position(self, fit: Fit) -> Position fails Problem {
+  size = @sizes.find(fit.size)
+  if fit.toward_next > 0 and size == @sizes.list.size - 1 { fail :no_larger_size(fit.size) }
+  Position { size, toward_next: fit.toward_next }
+}
+
+fn CompiledRule.move(self, position: Position) -> Move {
+  from = @moves[position.size]
+  if position.toward_next == 0 { return from }
+  from.toward(@moves[position.size + 1], position.toward_next, whole_step)
 }

@@ -1,5 +1,6 @@
 import ./geometry { max_coordinate }
 import ./grading { Draft, compile }
+import ./growth { Fit, ZoneFit }
 import ./problem { Name }
 import ./samples { draft_of, even_rule, key, panel, piece, points }
 
@@ -17,6 +18,13 @@ test "key points follow their rules, and carry the points between them" {
   expect outline_in("L", panel())
     == points([(0, 0), (1200, 0), (1175, 510), (1100, 2040), (0, 2040)])
   expect outline_in("S", panel()) == points([(0, 0), (800, 0), (825, 490), (900, 1960), (0, 1960)])
+}
+
+test "in a blend, an edge runs smoothly from one zone's size to the other's" {
+  hip = ZoneFit { zone: "hip", fit: Fit { size: "L" } }
+  garment = compile(draft_of([panel()])).blend(Fit { size: "S" }, [hip])
+  expect garment.pieces[0].outline
+    == points([(0, 0), (1200, 0), (1125, 490), (900, 1960), (0, 1960)])
 }
 
 test "points are carried across the outline's start, and keys can be in any order" {

@@ -25,6 +25,10 @@ pub type Problem =
   | no_such_point(Place)
   // This point is listed twice among its piece's key points.
   | duplicate_key(Place)
+  // The blend gives this zone more than one size.
+  | repeated_zone(Text)
+  // The blend goes on past this size, which is the largest.
+  | no_larger_size(Text)
   // In this size, the point or its move would be over max_coordinate.
   | out_of_range(Place)
 
@@ -37,6 +41,8 @@ pub Problem is Shown {
       :rule_out_of_range(rule) => "rule '{rule}' moves a point more than a kilometer"
       :no_such_point(place) => "there's no {place}"
       :duplicate_key(place) => "{place} is listed twice as a key point"
+      :repeated_zone(zone) => "the blend gives zone '{zone}' more than one size"
+      :no_larger_size(size) => "there's no size above '{size}' to blend toward"
       :out_of_range(place) => "{place} would go more than a kilometer away"
     }
   }

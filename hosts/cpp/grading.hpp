@@ -43,6 +43,17 @@ struct Draft {
   std::vector<Piece> pieces;
 };
 
+// One of the draft's sizes, or some thousandths of the way from it to the next size up.
+struct Fit {
+  std::string size;
+  int64_t toward_next = 0;
+};
+
+struct ZoneFit {
+  std::string zone;
+  Fit fit;
+};
+
 struct GradedPiece {
   std::string name;
   std::vector<Point> outline;
@@ -84,6 +95,15 @@ class Lender {
             .pieces = list<grading_PieceList>(draft.pieces)};
   }
 
+  grading_Fit lend(const Fit &fit) {
+    return {.size = lend(fit.size), .toward_next = fit.toward_next};
+  }
+
+  grading_ZoneFitSlice lend(const std::vector<ZoneFit> &zones) {
+    auto &lent = lend_each(zones);
+    return {lent.data(), lent.size()};
+  }
+
  private:
   grading_Text lend(const std::string &text) { return {text.data(), text.size(), 0}; }
   Point lend(Point point) { return point; }
@@ -105,13 +125,23 @@ class Lender {
             .keys = list<grading_KeyPointList>(piece.keys)};
   }
 
-  template <class List, class Item>
-  List list(const std::vector<Item> &items) {
+  grading_ZoneFit lend(const ZoneFit &zone) {
+    return {.zone = lend(zone.zone), .fit = lend(zone.fit)};
+  }
+
+  template <class Item>
+  auto lend_each(const std::vector<Item> &items) -> std::vector<decltype(lend(items[0]))> & {
     auto lent = std::make_shared<std::vector<decltype(lend(items[0]))>>();
     lent->reserve(items.size());
     for (const Item &item : items) lent->push_back(lend(item));
     lists_.push_back(lent);
-    return {lent->data(), lent->size(), 0};
+    return *lent;
+  }
+
+  template <class List, class Item>
+  List list(const std::vector<Item> &items) {
+    auto &lent = lend_each(items);
+    return {lent.data(), lent.size(), 0};
   }
 
   std::vector<std::shared_ptr<void>> lists_;
@@ -189,6 +219,15 @@ class Pattern {
   Garment size(std::string_view name) const {
     return detail::garment_of(detail::attempt(
         [&] { return grading_Pattern_size(pattern_.get(), {name.data(), name.size()}); }));
+  }
+
+  // Returns the garment with each listed zone in its own size, and the rest in the overall one.
+  Garment blend(const Fit &overall, const std::vector<ZoneFit> &zones = {}) const {
+    detail::Lender lender;
+    grading_Fit lent_overall = lender.lend(overall);
+    grading_ZoneFitSlice lent_zones = lender.lend(zones);
+    return detail::garment_of(detail::attempt(
+        [&] { return grading_Pattern_blend(pattern_.get(), &lent_overall, lent_zones); }));
   }
 
  private:

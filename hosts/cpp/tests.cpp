@@ -50,6 +50,14 @@ static void sizes_come_back_after_the_draft_is_gone() {
   CHECK(pattern.size("L").pieces.at(0).name == "panel");
 }
 
+static void a_blend_gives_each_zone_its_size() {
+  Pattern pattern(sample());
+  std::vector<Point> blended = {{0, 0}, {1100, 0}, {1050, 500}, {900, 2000}, {0, 2000}};
+  CHECK(pattern.blend({"S"}, {{"hip", {"M", 500}}}).pieces.at(0).outline == blended);
+  CHECK(pattern.blend({"L"}).pieces.at(0).outline == large);
+  thrown_by<Stopped>([&] { pattern.blend({"S", 1001}); });
+}
+
 static void a_mistake_says_what_and_where() {
   Draft draft = sample();
   draft.pieces[0].keys.push_back({5});
@@ -94,6 +102,7 @@ static void threads_share_a_pattern() {
 
 int main() {
   sizes_come_back_after_the_draft_is_gone();
+  a_blend_gives_each_zone_its_size();
   a_mistake_says_what_and_where();
   a_bad_value_throws_and_the_program_goes_on();
   threads_share_a_pattern();
