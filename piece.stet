@@ -3,6 +3,7 @@
 import ./geometry { Move, Point, no_move, steps_along }
 import ./length { nanometers_down }
 import ./names { Names }
+import ./order { find_fold, find_merged }
 import ./problem { Place, Problem }
 
 // A point of the outline that has growth rules.
@@ -13,6 +14,9 @@ pub data KeyPoint {
   rules: List<Text>,
 }
 
+// A matching mark, such as a notch. It's on a point of the outline, and moves with that point.
+pub data Mark { name: Text, point: Size }
+
 // A piece as it was drawn, in the base size.
 pub data Piece {
   name: Text,
@@ -20,13 +24,19 @@ pub data Piece {
   outline: List<Point>,
   // These can be in any order. The points between two of them are carried along.
   keys: List<KeyPoint>,
+  marks: List<Mark> = [],
 }
+
+// A matching mark, and where it is in the size that was asked for.
+pub data GradedMark { name: Text, point: Size, at: Point }
 
 // A piece in the size that was asked for.
 pub data GradedPiece {
   name: Text,
   // The same points as were drawn, in the same order, at their new positions.
   outline: List<Point>,
+  // The same marks as were drawn, in the same order.
+  marks: List<GradedMark>,
 }
 
 // A key point whose rules are positions in the rule table.
@@ -51,6 +61,8 @@ pub fn CompiledPiece.new(piece: Piece, rule_names: Names) -> CompiledPiece fails
     if keys.last()?.point == key.point { fail :duplicate_key(piece.place(key.point)) }
     keys.push(Key { point: key.point, rules: key.rules.map(name => rule_names.find(name)) })
   }
+
+  for mark in piece.marks { piece.check_point(mark.point) }
 
   ties = tie_to_keys(piece.outline, keys)
   CompiledPiece { drawn: piece, keys, ties }
@@ -86,7 +98,21 @@ fn tie_to_keys(outline: [Point], keys: [Key]) -> List<Tie> {
 
 // Returns the piece's shape when each rule moves its points as `rule_moves` says.
 pub fn CompiledPiece.grade(self, rule_moves: [Move]) -> GradedPiece fails Problem {
-  GradedPiece { name: @drawn.name, outline: @reshape(rule_moves) }
+  outline = @reshape(rule_moves)
+  @drawn.check_order(outline)
+  marks = @drawn.marks.map(mark => {
+    GradedMark { name: mark.name, point: mark.point, at: outline[mark.point] }
+  })
+
+  GradedPiece { name: @drawn.name, outline, marks }
+}
+
+// Refuses a graded outline on which the marks wouldn't come in the order that they were drawn in.
+fn Piece.check_order(self, graded: [Point]) fails Problem {
+  if find_fold(@outline, graded) is some(point) { fail :folded(@place(point)) }
+
+  marked = @marks.map(mark => mark.point).sorted()
+  if find_merged(@outline, graded, marked) is some(point) { fail :marks_meet(@place(point)) }
 }
 
 fn CompiledPiece.reshape(self, rule_moves: [Move]) -> List<Point> fails Problem {

@@ -73,3 +73,42 @@ test "a size is refused if a key's rules add up to more than the limit" {
   draft = Draft { ..draft_of(pieces), rules: [even_rule("far", "hip", max_coordinate, 0)] }
   expect compile(draft).size("S") fails :out_of_range(Place { piece: "square", point: 2 })
 }
+
+fn marked(drawn: Piece, at: [Size]) -> Piece {
+  Piece { ..drawn, marks: at.map(point => Mark { name: "notch {point}", point }) }
+}
+
+test "marks move with their points, and stay in the order that they were given in" {
+  expect compile(draft_of([marked(panel(), [3, 2])])).size("L").pieces[0].marks == [
+    GradedMark { name: "notch 3", point: 3, at: Point { x: 1100, y: 2040 } },
+    GradedMark { name: "notch 2", point: 2, at: Point { x: 1175, y: 510 } },
+  ]
+}
+
+test "a mark has to be on the outline" {
+  expect outline_in("M", marked(panel(), [5])) fails :no_such_point(Place {
+    piece: "panel",
+    point: 5,
+  })
+}
+
+// A hem with two notches. In L, the first moves 200 toward the second.
+fn hem(gap: Int) -> Piece {
+  outline = [(0, 0), (400, 0), (400 + gap, 0), (1000, 0), (1000, 1000)]
+  marked(piece("hem", outline, [key(0), key(1, ["hip"]), key(2)]), [2, 4, 1])
+}
+
+test "a size is refused if a mark would reach or pass its neighbor" {
+  expect outline_in("L", hem(201)) succeeds
+  expect outline_in("L", hem(200)) fails :marks_meet(Place { piece: "hem", point: 1 })
+  expect outline_in("L", hem(199)) fails :folded(Place { piece: "hem", point: 1 })
+  expect outline_in(each("S", "M"), hem(199)) succeeds
+}
+
+test "marks that were drawn on one spot can stay there" {
+  expect outline_in("L", marked(panel(), [2, 2])) succeeds
+}
+
+test "an edge with no marks can shrink to nothing" {
+  expect outline_in("L", Piece { ..hem(200), marks: [] }) succeeds
+}

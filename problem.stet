@@ -31,6 +31,10 @@ pub type Problem =
   | no_larger_size(Text)
   // In this size, the point or its move would be over max_coordinate.
   | out_of_range(Place)
+  // In this size, the point would pass the next one, so that the outline doubles back.
+  | folded(Place)
+  // In this size, the mark here would land on the next one.
+  | marks_meet(Place)
 
 pub Problem is Shown {
   fn text(self) -> Text {
@@ -44,6 +48,8 @@ pub Problem is Shown {
       :repeated_zone(zone) => "the blend gives zone '{zone}' more than one size"
       :no_larger_size(size) => "there's no size above '{size}' to blend toward"
       :out_of_range(place) => "{place} would go more than a kilometer away"
+      :folded(place) => "{place} would pass the point after it"
+      :marks_meet(place) => "the mark at {place} would land on the next mark"
     }
   }
 }

@@ -29,10 +29,16 @@ struct KeyPoint {
   std::vector<std::string> rules = {};
 };
 
+struct Mark {
+  std::string name;
+  int64_t point = 0;
+};
+
 struct Piece {
   std::string name;
   std::vector<Point> outline;
   std::vector<KeyPoint> keys = {};
+  std::vector<Mark> marks = {};
 };
 
 struct Draft {
@@ -54,9 +60,16 @@ struct ZoneFit {
   Fit fit;
 };
 
+struct GradedMark {
+  std::string name;
+  int64_t point = 0;
+  Point at = {};
+};
+
 struct GradedPiece {
   std::string name;
   std::vector<Point> outline;
+  std::vector<GradedMark> marks;
 };
 
 struct Garment {
@@ -119,10 +132,13 @@ class Lender {
     return {.point = key.point, .rules = list<grading_TextList>(key.rules)};
   }
 
+  grading_Mark lend(const Mark &mark) { return {.name = lend(mark.name), .point = mark.point}; }
+
   grading_Piece lend(const Piece &piece) {
     return {.name = lend(piece.name),
             .outline = list<grading_PointList>(piece.outline),
-            .keys = list<grading_KeyPointList>(piece.keys)};
+            .keys = list<grading_KeyPointList>(piece.keys),
+            .marks = list<grading_MarkList>(piece.marks)};
   }
 
   grading_ZoneFit lend(const ZoneFit &zone) {
@@ -152,8 +168,12 @@ struct Copier {
   static std::string copy(const grading_Text &text) { return {text.data, text.data + text.size}; }
   static Point copy(Point point) { return point; }
 
+  static GradedMark copy(const grading_GradedMark &mark) {
+    return {copy(mark.name), mark.point, mark.at};
+  }
+
   static GradedPiece copy(const grading_GradedPiece &piece) {
-    return {copy(piece.name), list<Point>(piece.outline)};
+    return {copy(piece.name), list<Point>(piece.outline), list<GradedMark>(piece.marks)};
   }
 
   static Garment copy(const grading_Garment &garment) {

@@ -37,7 +37,8 @@ static Draft sample() {
   draft.rules = {{"waist", "waist", {{100, 0}, {100, 0}}}, {"hip", "hip", {{200, 0}, {200, 0}}}};
   draft.pieces = {{"panel",
                    {{0, 0}, {1000, 0}, {1000, 500}, {1000, 2000}, {0, 2000}},
-                   {{0}, {1, {"hip"}}, {3, {"waist"}}, {4}}}};
+                   {{0}, {1, {"hip"}}, {3, {"waist"}}, {4}},
+                   {{"notch", 2}}}};
   return draft;
 }
 
@@ -48,6 +49,12 @@ static void sizes_come_back_after_the_draft_is_gone() {
   CHECK(pattern.size("M").pieces.at(0).outline == sample().pieces[0].outline);
   CHECK(pattern.size("L").pieces.at(0).outline == large);
   CHECK(pattern.size("L").pieces.at(0).name == "panel");
+}
+
+static void a_mark_moves_with_its_edge() {
+  std::vector<GradedMark> marks = Pattern(sample()).size("L").pieces.at(0).marks;
+  CHECK(marks.size() == 1);
+  CHECK(marks[0].name == "notch" && marks[0].point == 2 && marks[0].at == large[2]);
 }
 
 static void a_blend_gives_each_zone_its_size() {
@@ -102,6 +109,7 @@ static void threads_share_a_pattern() {
 
 int main() {
   sizes_come_back_after_the_draft_is_gone();
+  a_mark_moves_with_its_edge();
   a_blend_gives_each_zone_its_size();
   a_mistake_says_what_and_where();
   a_bad_value_throws_and_the_program_goes_on();
