@@ -61,3 +61,14 @@ fn between(from: Coordinate, to: Coordinate, part: i128, whole: i128) -> Coordin
   weighted = from * (whole - part) + to * part
   Int(weighted.div_round(whole, :half_up) else never)
 }
+
+// Returns 1 or -1, depending on which way a closed outline goes around, or 0 if it has no area.
+pub fn winding(outline: [Point]) -> Int {
+  var twice_area: i128 = 0
+  for index, point in outline {
+    next = outline[(index + 1) % outline.size]
+    twice_area += point.x * next.y - next.x * point.y
+  }
+
+  Int(twice_area.sign())
+}

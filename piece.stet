@@ -1,6 +1,7 @@
 // A pattern piece, and how its outline follows its key points.
 
-import ./geometry { Move, Point, no_move, steps_along }
+import ./contact { find_contact }
+import ./geometry { Move, Point, no_move, steps_along, winding }
 import ./length { nanometers_down }
 import ./names { Names }
 import ./order { find_fold, find_merged }
@@ -55,6 +56,8 @@ pub type CompiledPiece {
 }
 
 pub fn CompiledPiece.new(piece: Piece, rule_names: Names) -> CompiledPiece fails Problem {
+  if winding(piece.outline) == 0 { fail :no_area(piece.name) }
+
   var keys = List<Key>()
   for key in piece.keys.sorted_by(key => key.point) {
     piece.check_point(key.point)
@@ -99,7 +102,7 @@ fn tie_to_keys(outline: [Point], keys: [Key]) -> List<Tie> {
 // Returns the piece's shape when each rule moves its points as `rule_moves` says.
 pub fn CompiledPiece.grade(self, rule_moves: [Move]) -> GradedPiece fails Problem {
   outline = @reshape(rule_moves)
-  @drawn.check_order(outline)
+  if outline != @drawn.outline { @drawn.check_order(outline) }
   marks = @drawn.marks.map(mark => {
     GradedMark { name: mark.name, point: mark.point, at: outline[mark.point] }
   })
@@ -113,6 +116,8 @@ fn Piece.check_order(self, graded: [Point]) fails Problem {
 
   marked = @marks.map(mark => mark.point).sorted()
   if find_merged(@outline, graded, marked) is some(point) { fail :marks_meet(@place(point)) }
+  if find_contact(@outline, graded) is some(point) { fail :crosses_itself(@place(point)) }
+  if winding(graded) != winding(@outline) { fail :inside_out(@name) }
 }
 
 fn CompiledPiece.reshape(self, rule_moves: [Move]) -> List<Point> fails Problem {

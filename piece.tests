@@ -112,3 +112,35 @@ test "marks that were drawn on one spot can stay there" {
 test "an edge with no marks can shrink to nothing" {
   expect outline_in("L", Piece { ..hem(200), marks: [] }) succeeds
 }
+
+test "a piece has to enclose something" {
+  flat = [(0, 0), (10, 10), (30, 30)]
+  expect outline_in("M", piece("flat", flat[..each(0..4)])) fails :no_area("flat")
+}
+
+// A waist with a dart. In L, its left leg moves 200 toward its right one.
+fn darted(width: Int) -> Piece {
+  outline = [(0, 0), (1000, 0), (1000, 900), (1000 + width, 0), (2000, 0), (2000, 2000), (0, 2000)]
+  piece("darted", outline, [key(0), key(1, ["hip"]), key(2)])
+}
+
+test "a size is refused if a dart's legs would meet or cross" {
+  expect outline_in("L", darted(201)) succeeds
+  expect outline_in("L", darted(each(200, 199, 50))) fails :crosses_itself(Place { .. })
+}
+
+// A triangle whose tip comes down by 40 in S.
+fn gusset(height: Int) -> Piece {
+  piece("gusset", [(0, 0), (1000, 0), (500, height)], [key(0), key(1), key(2, ["up"])])
+}
+
+test "a size is refused if a piece would be flat or inside out" {
+  expect outline_in("S", gusset(41)) succeeds
+  expect outline_in("S", gusset(each(40, 39))) fails :inside_out("gusset")
+}
+
+test "marks on opposite edges of a strap can slide past each other" {
+  outline = [(0, 0), (500, 0), (1000, 0), (1000, 20), (510, 20), (0, 20)]
+  strap = piece("strap", outline, [key(0), key(1, ["hip"]), key(2)])
+  expect outline_in("L", marked(strap, [1, 4])) succeeds
+}

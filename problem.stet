@@ -21,6 +21,8 @@ pub type Problem =
   | wrong_step_count(Text)
   // This rule's steps add up to more than max_coordinate.
   | rule_out_of_range(Text)
+  // This piece's outline encloses nothing.
+  | no_area(Text)
   // The piece's outline has no such point.
   | no_such_point(Place)
   // This point is listed twice among its piece's key points.
@@ -35,6 +37,10 @@ pub type Problem =
   | folded(Place)
   // In this size, the mark here would land on the next one.
   | marks_meet(Place)
+  // In this size, the step after this point would touch or cross another part of the outline.
+  | crosses_itself(Place)
+  // In this size, the piece would be flat, or its outline would go around the other way.
+  | inside_out(Text)
 
 pub Problem is Shown {
   fn text(self) -> Text {
@@ -43,6 +49,7 @@ pub Problem is Shown {
       :unknown(name) => "no {name.noun} is named '{name.text}'"
       :wrong_step_count(rule) => "rule '{rule}' needs one step from each size to the next"
       :rule_out_of_range(rule) => "rule '{rule}' moves a point more than a kilometer"
+      :no_area(piece) => "the outline of piece '{piece}' encloses nothing"
       :no_such_point(place) => "there's no {place}"
       :duplicate_key(place) => "{place} is listed twice as a key point"
       :repeated_zone(zone) => "the blend gives zone '{zone}' more than one size"
@@ -50,6 +57,8 @@ pub Problem is Shown {
       :out_of_range(place) => "{place} would go more than a kilometer away"
       :folded(place) => "{place} would pass the point after it"
       :marks_meet(place) => "the mark at {place} would land on the next mark"
+      :crosses_itself(place) => "the outline would run into itself after {place}"
+      :inside_out(piece) => "piece '{piece}' would be flat or inside out"
     }
   }
 }
