@@ -5,6 +5,7 @@ import ./growth { Fit, Rule, RuleTable, ZoneFit }
 import ./names { Names }
 import ./piece { CompiledPiece, GradedPiece, Piece }
 import ./problem { Problem }
+import ./seam { CompiledSeam, Mismatch, Seam }
 
 // A garment as it was drawn, with the rules for its other sizes.
 pub data Draft {
@@ -16,23 +17,29 @@ pub data Draft {
   zones: List<Text>,
   rules: List<Rule>,
   pieces: List<Piece>,
+  seams: List<Seam> = [],
 }
 
 // A garment in the size that was asked for.
 pub data Garment {
   // These are in the draft's order.
   pieces: List<GradedPiece>,
+  // The seams that don't match in this size, in the draft's order.
+  mismatches: List<Mismatch>,
 }
 
 // A compiled draft. It keeps its own copy of everything, and never changes.
-pub type Pattern { rules: RuleTable, pieces: List<CompiledPiece> }
+pub type Pattern { rules: RuleTable, pieces: List<CompiledPiece>, seams: List<CompiledSeam> }
 
 // Checks a draft, and prepares it for grading.
 export fn compile(draft: Draft) -> Pattern fails Problem {
   rules = RuleTable.new(draft.sizes, draft.base_size, draft.zones, draft.rules)
-  _ = Names.new(:piece, draft.pieces.map(piece => piece.name))
+  piece_names = Names.new(:piece, draft.pieces.map(piece => piece.name))
   pieces = draft.pieces.map(piece => CompiledPiece.new(piece, rules.names))
-  Pattern { rules, pieces }
+
+  _ = Names.new(:seam, draft.seams.map(seam => seam.name))
+  seams = draft.seams.map(seam => CompiledSeam.new(seam, draft.pieces, piece_names))
+  Pattern { rules, pieces, seams }
 }
 
 // Returns the garment in one of the draft's sizes.
@@ -42,7 +49,9 @@ export fn Pattern.size(self, name: Str) -> Garment fails Problem { @blend(Fit { 
 // one.
 export fn Pattern.blend(self, overall: Fit, zones: [ZoneFit]) -> Garment fails Problem {
   moves = @rules.moves(overall, zones)
-  Garment { pieces: @pieces.map(piece => piece.grade(moves)) }
+  pieces = @pieces.map(piece => piece.grade(moves))
+  mismatches = @seams.filter_map(seam => seam.mismatch(pieces))
+  Garment { pieces, mismatches }
 }
 
 // Returns a sentence about a problem, to show to the grader.

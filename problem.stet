@@ -1,7 +1,7 @@
 // The reasons for refusing a pattern or a size.
 
 // The kinds of thing that a draft gives names to.
-pub type Noun = size | zone | rule | piece
+pub type Noun = size | zone | rule | piece | seam
 
 pub data Name { noun: Noun, text: Text }
 
@@ -27,6 +27,8 @@ pub type Problem =
   | no_such_point(Place)
   // This point is listed twice among its piece's key points.
   | duplicate_key(Place)
+  // One side of this seam has no edges.
+  | empty_side(Text)
   // The blend gives this zone more than one size.
   | repeated_zone(Text)
   // The blend goes on past this size, which is the largest.
@@ -52,6 +54,7 @@ pub Problem is Shown {
       :no_area(piece) => "the outline of piece '{piece}' encloses nothing"
       :no_such_point(place) => "there's no {place}"
       :duplicate_key(place) => "{place} is listed twice as a key point"
+      :empty_side(seam) => "seam '{seam}' needs an edge on each side"
       :repeated_zone(zone) => "the blend gives zone '{zone}' more than one size"
       :no_larger_size(size) => "there's no size above '{size}' to blend toward"
       :out_of_range(place) => "{place} would go more than a kilometer away"

@@ -41,12 +41,25 @@ struct Piece {
   std::vector<Mark> marks = {};
 };
 
+// It runs forward along the outline. From a point to itself is all the way around.
+struct Edge {
+  std::string piece;
+  int64_t from = 0, to = 0;
+};
+
+struct Seam {
+  std::string name;
+  std::vector<Edge> first, second;
+  int64_t allowance = 0;
+};
+
 struct Draft {
   std::vector<std::string> sizes;
   std::string base_size;
   std::vector<std::string> zones;
   std::vector<Rule> rules;
   std::vector<Piece> pieces;
+  std::vector<Seam> seams;
 };
 
 // One of the draft's sizes, or some thousandths of the way from it to the next size up.
@@ -72,8 +85,14 @@ struct GradedPiece {
   std::vector<GradedMark> marks;
 };
 
+struct Mismatch {
+  std::string seam;
+  int64_t first_length = 0, second_length = 0, allowance = 0;
+};
+
 struct Garment {
   std::vector<GradedPiece> pieces;
+  std::vector<Mismatch> mismatches;
 };
 
 // Thrown for a mistake in a draft or a request. what() is a sentence for the grader.
@@ -105,7 +124,8 @@ class Lender {
             .base_size = lend(draft.base_size),
             .zones = list<grading_TextList>(draft.zones),
             .rules = list<grading_RuleList>(draft.rules),
-            .pieces = list<grading_PieceList>(draft.pieces)};
+            .pieces = list<grading_PieceList>(draft.pieces),
+            .seams = list<grading_SeamList>(draft.seams)};
   }
 
   grading_Fit lend(const Fit &fit) {
@@ -139,6 +159,17 @@ class Lender {
             .outline = list<grading_PointList>(piece.outline),
             .keys = list<grading_KeyPointList>(piece.keys),
             .marks = list<grading_MarkList>(piece.marks)};
+  }
+
+  grading_Edge lend(const Edge &edge) {
+    return {.piece = lend(edge.piece), .from = edge.from, .to = edge.to};
+  }
+
+  grading_Seam lend(const Seam &seam) {
+    return {.name = lend(seam.name),
+            .first = list<grading_EdgeList>(seam.first),
+            .second = list<grading_EdgeList>(seam.second),
+            .allowance = seam.allowance};
   }
 
   grading_ZoneFit lend(const ZoneFit &zone) {
@@ -176,8 +207,12 @@ struct Copier {
     return {copy(piece.name), list<Point>(piece.outline), list<GradedMark>(piece.marks)};
   }
 
+  static Mismatch copy(const grading_Mismatch &mismatch) {
+    return {copy(mismatch.seam), mismatch.first_length, mismatch.second_length, mismatch.allowance};
+  }
+
   static Garment copy(const grading_Garment &garment) {
-    return {list<GradedPiece>(garment.pieces)};
+    return {list<GradedPiece>(garment.pieces), list<Mismatch>(garment.mismatches)};
   }
 
   template <class Item, class List>

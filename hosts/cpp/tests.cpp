@@ -39,6 +39,7 @@ static Draft sample() {
                    {{0, 0}, {1000, 0}, {1000, 500}, {1000, 2000}, {0, 2000}},
                    {{0}, {1, {"hip"}}, {3, {"waist"}}, {4}},
                    {{"notch", 2}}}};
+  draft.seams = {{"ends", {{"panel", 0, 1}}, {{"panel", 3, 4}}, 99}};
   return draft;
 }
 
@@ -63,6 +64,15 @@ static void a_blend_gives_each_zone_its_size() {
   CHECK(pattern.blend({"S"}, {{"hip", {"M", 500}}}).pieces.at(0).outline == blended);
   CHECK(pattern.blend({"L"}).pieces.at(0).outline == large);
   thrown_by<Stopped>([&] { pattern.blend({"S", 1001}); });
+}
+
+static void a_seam_over_its_allowance_is_flagged() {
+  Pattern pattern(sample());
+  CHECK(pattern.size("M").mismatches.empty());
+
+  std::vector<Mismatch> found = pattern.size("L").mismatches;
+  CHECK(found.size() == 1 && found[0].seam == "ends" && found[0].allowance == 99);
+  CHECK(found[0].first_length == 1200 && found[0].second_length == 1100);
 }
 
 static void a_mistake_says_what_and_where() {
@@ -111,6 +121,7 @@ int main() {
   sizes_come_back_after_the_draft_is_gone();
   a_mark_moves_with_its_edge();
   a_blend_gives_each_zone_its_size();
+  a_seam_over_its_allowance_is_flagged();
   a_mistake_says_what_and_where();
   a_bad_value_throws_and_the_program_goes_on();
   threads_share_a_pattern();
