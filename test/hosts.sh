@@ -1,5 +1,5 @@
 #!/bin/sh
-# Builds the library for C++, and runs the C++ tests. It runs in the package's folder.
+# Builds the library for C++, and runs the programs in hosts/cpp. It runs in the package's folder.
 set -eu
 
 out=dist/test
@@ -16,3 +16,8 @@ build() {
 # The sanitizers catch a leak or a stale pointer in the wrapper.
 build tests -fsanitize=address,undefined -fno-sanitize-recover=all
 $out/tests
+
+build skirt
+$out/skirt $out/skirt.svg > $out/skirt.txt
+diff hosts/cpp/skirt.expected $out/skirt.txt
+test "$(grep -c '<polygon' $out/skirt.svg)" = 18
