@@ -21,3 +21,6 @@ build skirt
 $out/skirt $out/skirt.svg > $out/skirt.txt
 diff hosts/cpp/skirt.expected $out/skirt.txt
 test "$(grep -c '<polygon' $out/skirt.svg)" = 18
+
+build large
+$out/large
