@@ -13,6 +13,10 @@ pub data Move { x: Coordinate, y: Coordinate }
 
 pub const no_move = Move { x: 0, y: 0 }
 
+pub spec fn all_still(moves: [Move]) -> Bool {
+  every move in moves { move.x == 0 and move.y == 0 }
+}
+
 // Returns none if the move is out of range.
 pub fn Move.of(x: i128, y: i128) -> Move? {
   if not (is_coordinate(x) and is_coordinate(y)) { return none }
@@ -57,6 +61,8 @@ pub fn Move.toward(self, other: Move, part: i128, whole: i128) -> Move {
 // This rounds once, and away from zero on a tie, so that a piece and its mirror image grade alike.
 fn between(from: Coordinate, to: Coordinate, part: i128, whole: i128) -> Coordinate {
   require 0 <= part <= whole, whole > 0
+
+  claim min(from, to) <= result <= max(from, to)
 
   weighted = from * (whole - part) + to * part
   Int(weighted.div_round(whole, :half_up) else never)

@@ -31,8 +31,21 @@ pub data Garment {
 // A compiled draft. It keeps its own copy of everything, and never changes.
 pub type Pattern { rules: RuleTable, pieces: List<CompiledPiece>, seams: List<CompiledSeam> }
 
+pub spec fn Pattern.is_compiled_from(self, draft: Draft) -> Bool {
+  @rules.has_base(draft.base_size)
+    and @pieces.size == draft.pieces.size
+    and every index, piece in @pieces { piece.drawn == draft.pieces[index] }
+}
+
+spec fn Pattern.is_as_drawn(self, garment: Garment) -> Bool {
+  garment.pieces.size == @pieces.size
+    and every index, piece in @pieces { garment.pieces[index].outline == piece.drawn.outline }
+}
+
 // Checks a draft, and prepares it for grading.
 export fn compile(draft: Draft) -> Pattern fails Problem {
+  claim if succeeds { result.is_compiled_from(draft) }
+
   rules = RuleTable.new(draft.sizes, draft.base_size, draft.zones, draft.rules)
   piece_names = Names.new(:piece, draft.pieces.map(piece => piece.name))
   pieces = draft.pieces.map(piece => CompiledPiece.new(piece, rules.names))
@@ -43,11 +56,19 @@ export fn compile(draft: Draft) -> Pattern fails Problem {
 }
 
 // Returns the garment in one of the draft's sizes.
-export fn Pattern.size(self, name: Str) -> Garment fails Problem { @blend(Fit { size: name }, []) }
+export fn Pattern.size(self, name: Str) -> Garment fails Problem {
+  claim if @rules.has_base(name) { succeeds and @is_as_drawn(result) }
+
+  @blend(Fit { size: name }, [])
+}
 
 // Returns the garment with each of the listed zones in its own size, and the rest in the overall
 // one.
 export fn Pattern.blend(self, overall: Fit, zones: [ZoneFit]) -> Garment fails Problem {
+  claim if @rules.has_base(overall.size) and overall.toward_next == 0 and zones.is_empty() {
+    succeeds and @is_as_drawn(result)
+  }
+
   moves = @rules.moves(overall, zones)
   pieces = @pieces.map(piece => piece.grade(moves))
   mismatches = @seams.filter_map(seam => seam.mismatch(pieces))

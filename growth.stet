@@ -1,6 +1,6 @@
 // Growth rules, and how far each one moves a point in a given size.
 
-import ./geometry { Move, no_move }
+import ./geometry { Move, all_still, no_move }
 import ./names { Names }
 import ./problem { Problem }
 
@@ -40,8 +40,18 @@ pub type RuleTable {
   rules: List<CompiledRule>,
 }
 
+// Whether there's a size with this name, in which no rule moves anything.
+pub spec fn RuleTable.has_base(self, name: Str) -> Bool {
+  any size in 0..@sizes.list.size {
+    @sizes.list[size] == name
+      and every rule in @rules { size < rule.moves.size and rule.moves[size] == no_move }
+  }
+}
+
 pub fn RuleTable.new(sizes: [Text], base_size: Str, zones: [Text], rules: [Rule]) -> RuleTable
     fails Problem {
+  claim if succeeds { result.has_base(base_size) }
+
   size_names = Names.new(:size, sizes)
   zone_names = Names.new(:zone, zones)
   names = Names.new(:rule, rules.map(rule => rule.name))
@@ -61,6 +71,8 @@ pub fn RuleTable.new(sizes: [Text], base_size: Str, zones: [Text], rules: [Rule]
 fn moves_from_base(steps: [Move], base: Size) -> List<Move>? {
   require base <= steps.size
 
+  claim if result is some(moves) { moves.size == steps.size + 1 and moves[base] == no_move }
+
   var moves = List.filled(steps.size + 1, no_move)
   for size in base..steps.size {
     moves[size + 1] = try Move.of(moves[size].x + steps[size].x, moves[size].y + steps[size].y)
@@ -77,6 +89,10 @@ fn moves_from_base(steps: [Move], base: Size) -> List<Move>? {
 // Returns each rule's move from the base size, in the order of the rules. A zone that isn't listed
 // takes the overall size.
 pub fn RuleTable.moves(self, overall: Fit, zones: [ZoneFit] = []) -> List<Move> fails Problem {
+  claim if @has_base(overall.size) and overall.toward_next == 0 and zones.is_empty() {
+    succeeds and all_still(result)
+  }
+
   positions = @zone_positions(overall, zones)
   @rules.map(rule => rule.move(positions[rule.zone]))
 }

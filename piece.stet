@@ -1,7 +1,7 @@
 // A pattern piece, and how its outline follows its key points.
 
 import ./contact { find_contact }
-import ./geometry { Move, Point, no_move, steps_along, winding }
+import ./geometry { Move, Point, all_still, no_move, steps_along, winding }
 import ./length { nanometers_down }
 import ./names { Names }
 import ./order { find_fold, find_merged }
@@ -56,6 +56,8 @@ pub type CompiledPiece {
 }
 
 pub fn CompiledPiece.new(piece: Piece, rule_names: Names) -> CompiledPiece fails Problem {
+  claim if succeeds { result.drawn == piece }
+
   if winding(piece.outline) == 0 { fail :no_area(piece.name) }
 
   var keys = List<Key>()
@@ -101,6 +103,8 @@ fn tie_to_keys(outline: [Point], keys: [Key]) -> List<Tie> {
 
 // Returns the piece's shape when each rule moves its points as `rule_moves` says.
 pub fn CompiledPiece.grade(self, rule_moves: [Move]) -> GradedPiece fails Problem {
+  claim if all_still(rule_moves) { succeeds and result.outline == @drawn.outline }
+
   outline = @reshape(rule_moves)
   if outline != @drawn.outline { @drawn.check_order(outline) }
   marks = @drawn.marks.map(mark => {
@@ -121,6 +125,9 @@ fn Piece.check_order(self, graded: [Point]) fails Problem {
 }
 
 fn CompiledPiece.reshape(self, rule_moves: [Move]) -> List<Point> fails Problem {
+  claim if succeeds { result.size == @drawn.outline.size }
+  claim if all_still(rule_moves) { succeeds and result == @drawn.outline }
+
   var key_moves = List<Move>()
   for key in @keys {
     move = key.move(rule_moves) else fail :out_of_range(@drawn.place(key.point))
@@ -138,6 +145,8 @@ fn CompiledPiece.reshape(self, rule_moves: [Move]) -> List<Point> fails Problem 
 
 // Returns none if the sum of the key's rules is out of range.
 fn Key.move(self, rule_moves: [Move]) -> Move? {
+  claim if all_still(rule_moves) { result == no_move }
+
   x = @rules.sum(rule => i128(rule_moves[rule].x))
   y = @rules.sum(rule => i128(rule_moves[rule].y))
   Move.of(x, y)
@@ -145,6 +154,8 @@ fn Key.move(self, rule_moves: [Move]) -> Move? {
 
 // The nearer that a point is to a key, the more of that key's move it takes.
 fn Tie.move(self, key_moves: [Move]) -> Move {
+  claim if all_still(key_moves) { result == no_move }
+
   if @distance == 0 { return key_moves[@before] }
   key_moves[@before].toward(key_moves[@after], @distance, @span)
 }
