@@ -3,7 +3,7 @@
 
 import ./growth { Fit, Rule, RuleTable, ZoneFit }
 import ./names { Names }
-import ./piece { CompiledPiece, GradedPiece, Piece }
+import ./piece { CompiledPiece, GradedPiece, Piece, has_same_marks, keeps_order }
 import ./problem { Problem }
 import ./seam { CompiledSeam, Mismatch, Seam }
 
@@ -42,6 +42,13 @@ spec fn Pattern.is_as_drawn(self, garment: Garment) -> Bool {
     and every index, piece in @pieces { garment.pieces[index].outline == piece.drawn.outline }
 }
 
+spec fn Pattern.keeps_marks(self, garment: Garment) -> Bool {
+  garment.pieces.size == @pieces.size and every index, graded in garment.pieces {
+    has_same_marks(@pieces[index].drawn, graded)
+      and keeps_order(@pieces[index].drawn, graded.outline)
+  }
+}
+
 // Checks a draft, and prepares it for grading.
 export fn compile(draft: Draft) -> Pattern fails Problem {
   claim if succeeds { result.is_compiled_from(draft) }
@@ -58,6 +65,7 @@ export fn compile(draft: Draft) -> Pattern fails Problem {
 // Returns the garment in one of the draft's sizes.
 export fn Pattern.size(self, name: Str) -> Garment fails Problem {
   claim if @rules.has_base(name) { succeeds and @is_as_drawn(result) }
+  claim if succeeds { @keeps_marks(result) }
 
   @blend(Fit { size: name }, [])
 }
@@ -68,6 +76,8 @@ export fn Pattern.blend(self, overall: Fit, zones: [ZoneFit]) -> Garment fails P
   claim if @rules.has_base(overall.size) and overall.toward_next == 0 and zones.is_empty() {
     succeeds and @is_as_drawn(result)
   }
+
+  claim if succeeds { @keeps_marks(result) }
 
   moves = @rules.moves(overall, zones)
   pieces = @pieces.map(piece => piece.grade(moves))

@@ -3,9 +3,40 @@
 
 import ./geometry { Point }
 
+// Whether the way from one point to another has turned by more than a right angle.
+pub spec fn turns_back(drawn: [Point], graded: [Point], a: Int, b: Int) -> Bool {
+  0 <= a < drawn.size
+    and 0 <= b < drawn.size
+    and drawn.size == graded.size
+    and (drawn[b].x - drawn[a].x) * (graded[b].x - graded[a].x)
+        + (drawn[b].y - drawn[a].y) * (graded[b].y - graded[a].y)
+      < 0
+}
+
+pub spec fn has_no_fold(drawn: [Point], graded: [Point]) -> Bool {
+  every from in 0..drawn.size { not turns_back(drawn, graded, from, (from + 1) % drawn.size) }
+}
+
+// Whether two points that were drawn apart are now on one spot.
+pub spec fn meet(drawn: [Point], graded: [Point], a: Int, b: Int) -> Bool {
+  0 <= a < drawn.size
+    and 0 <= b < drawn.size
+    and drawn.size == graded.size
+    and drawn[a] != drawn[b]
+    and graded[a] == graded[b]
+}
+
+pub spec fn stay_apart(drawn: [Point], graded: [Point], marked: [Size]) -> Bool {
+  every index, from in marked {
+    not meet(drawn, graded, from, marked[(index + 1) % marked.size])
+  }
+}
+
 // Returns a point whose step to the next one has turned by more than a right angle.
 pub fn find_fold(drawn: [Point], graded: [Point]) -> Size? {
   require drawn.size == graded.size
+
+  claim (result is none) == has_no_fold(drawn, graded)
 
   for from in 0..drawn.size {
     to = (from + 1) % drawn.size
@@ -19,6 +50,10 @@ pub fn find_fold(drawn: [Point], graded: [Point]) -> Size? {
 
 // Returns one of the marked points that has landed on the next, which it was drawn apart from.
 pub fn find_merged(drawn: [Point], graded: [Point], marked: [Size]) -> Size? {
+  require drawn.size == graded.size
+
+  claim (result is none) == stay_apart(drawn, graded, marked)
+
   for index, from in marked {
     to = marked[(index + 1) % marked.size]
     if graded[from] == graded[to] and drawn[from] != drawn[to] { return from }

@@ -4,7 +4,7 @@ import ./contact { find_contact }
 import ./geometry { Move, Point, all_still, no_move, steps_along, winding }
 import ./length { nanometers_down }
 import ./names { Names }
-import ./order { find_fold, find_merged }
+import ./order { find_fold, find_merged, has_no_fold, stay_apart }
 import ./problem { Place, Problem }
 
 // A point of the outline that has growth rules.
@@ -101,9 +101,30 @@ fn tie_to_keys(outline: [Point], keys: [Key]) -> List<Tie> {
   from_start
 }
 
+// Whether a graded piece has just the drawn marks, in their order, each on its own point.
+pub spec fn has_same_marks(drawn: Piece, graded: GradedPiece) -> Bool {
+  graded.name == drawn.name
+    and graded.outline.size == drawn.outline.size
+    and graded.marks.size == drawn.marks.size
+    and every index, mark in graded.marks {
+      mark.name == drawn.marks[index].name
+        and mark.point == drawn.marks[index].point
+        and graded.outline.get(mark.point) == mark.at
+    }
+}
+
+// Whether no point has doubled back past the next, and no mark has landed on the next.
+pub spec fn keeps_order(drawn: Piece, graded: [Point]) -> Bool {
+  has_no_fold(drawn.outline, graded)
+    and stay_apart(drawn.outline, graded, drawn.marks.map(mark => mark.point).sorted())
+}
+
 // Returns the piece's shape when each rule moves its points as `rule_moves` says.
 pub fn CompiledPiece.grade(self, rule_moves: [Move]) -> GradedPiece fails Problem {
   claim if all_still(rule_moves) { succeeds and result.outline == @drawn.outline }
+  claim if succeeds {
+    has_same_marks(@drawn, result) and keeps_order(@drawn, result.outline)
+  }
 
   outline = @reshape(rule_moves)
   if outline != @drawn.outline { @drawn.check_order(outline) }
@@ -116,6 +137,8 @@ pub fn CompiledPiece.grade(self, rule_moves: [Move]) -> GradedPiece fails Proble
 
 // Refuses a graded outline on which the marks wouldn't come in the order that they were drawn in.
 fn Piece.check_order(self, graded: [Point]) fails Problem {
+  claim if succeeds { keeps_order(self, graded) }
+
   if find_fold(@outline, graded) is some(point) { fail :folded(@place(point)) }
 
   marked = @marks.map(mark => mark.point).sorted()
