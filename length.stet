@@ -1,11 +1,51 @@
 // Lengths, worked out from the squares of an outline's steps.
 
+part proofs/length
+
 import ./geometry { Square }
 
 const nanometers_per_micrometer = 1000
 
+// The square root, rounded down.
+spec fn floor_root(number: Int) -> Int {
+  claim result >= 0
+  claim if number >= 0 { result * result <= number < (result + 1) * (result + 1) }
+
+  if number <= 0 { return 0 }
+  below = floor_root(number - 1)
+  if (below + 1) * (below + 1) <= number { below + 1 } else { below }
+}
+
+// A step's length on a ruler with `scale` ticks to the micrometer, read low and read high.
+spec fn read_low(square: Int, scale: Int) -> Int { floor_root(square * scale * scale) }
+
+spec fn read_high(square: Int, scale: Int) -> Int {
+  low = read_low(square, scale)
+  if low * low == square * scale * scale { low } else { low + 1 }
+}
+
+// The least by which `a` can be longer than `b`, in that ruler's ticks. On finer and finer rulers,
+// it closes in on the true difference.
+spec fn least_excess(a: [Int], b: [Int], scale: Int) -> Int {
+  a.sum(step => read_low(step, scale)) - b.sum(step => read_high(step, scale))
+}
+
+// Whether some ruler, however fine, shows that two lengths differ by more than the allowance.
+pub spec fn is_over(a: [Int], b: [Int], allowance: Int) -> Bool {
+  any scale: Int {
+    scale > 0 and max(least_excess(a, b, scale), least_excess(b, a, scale)) > allowance * scale
+  }
+}
+
+// Whether a ruler marked in nanometers shows that they don't.
+pub spec fn is_within(a: [Int], b: [Int], allowance: Int) -> Bool {
+  min(least_excess(a, b, 1000), least_excess(b, a, 1000)) >= -allowance * 1000
+}
+
 // Returns a step's length in nanometers, rounded down.
 pub fn nanometers_down(square: Square) -> Int {
+  claim result == read_low(square, 1000)
+
   target = in_square_nanometers(square)
 
   // The float is only a first guess, which the loops make exact.
@@ -18,6 +58,8 @@ pub fn nanometers_down(square: Square) -> Int {
 
 // Returns a step's length in nanometers, rounded up.
 fn nanometers_up(square: Square) -> Int {
+  claim result == read_high(square, 1000)
+
   root = nanometers_down(square)
   if i128(root) * root == in_square_nanometers(square) { root } else { root + 1 }
 }
@@ -27,8 +69,17 @@ fn in_square_nanometers(square: Square) -> i128 {
 }
 
 // The true length of some steps is between these two.
-fn at_least(steps: [Square]) -> i128 { steps.sum(step => i128(nanometers_down(step))) }
-fn at_most(steps: [Square]) -> i128 { steps.sum(step => i128(nanometers_up(step))) }
+fn at_least(steps: [Square]) -> i128 {
+  claim result == steps.sum(step => read_low(step, 1000))
+
+  steps.sum(step => i128(nanometers_down(step)))
+}
+
+fn at_most(steps: [Square]) -> i128 {
+  claim result == steps.sum(step => read_high(step, 1000))
+
+  steps.sum(step => i128(nanometers_up(step)))
+}
 
 // Returns the length of some steps in whole micrometers, to show to a person.
 pub fn micrometers(steps: [Square]) -> Int {
@@ -41,8 +92,18 @@ pub fn micrometers(steps: [Square]) -> Int {
 // roots, so it's seldom known exactly, and a difference that's too close to call counts as too
 // much.
 pub fn differ_by_more(first: [Square], second: [Square], allowance: Size) -> Bool {
+  claim if is_over(first, second, allowance) { result }
+  claim if is_within(first, second, allowance) { not result }
+
   // Steps that both have cancel exactly, so twin edges match even with no allowance.
   (only_first, only_second) = without_shared(first.sorted(), second.sorted())
+  prove every scale: Int {
+    least_excess(first, second, scale) <= least_excess(only_first, only_second, scale)
+      and least_excess(second, first, scale) <= least_excess(only_second, only_first, scale)
+  }
+
+  proof over_is_not_within(only_first, only_second, allowance)
+
   limit = i128(allowance) * nanometers_per_micrometer
   at_most(only_first) - at_least(only_second) > limit
     or at_most(only_second) - at_least(only_first) > limit
@@ -50,8 +111,19 @@ pub fn differ_by_more(first: [Square], second: [Square], allowance: Size) -> Boo
 
 // Returns what's left of two sorted lists once their equal items have been paired off.
 fn without_shared(first: [Square], second: [Square]) -> (List<Square>, List<Square>) {
+  claim every scale: Int {
+    least_excess(first, second, scale) <= least_excess(result.0, result.1, scale)
+      and least_excess(second, first, scale) <= least_excess(result.1, result.0, scale)
+  }
+
   var only_first = List<Square>(), only_second = List<Square>(), i = 0, j = 0
   while i < first.size and j < second.size {
+    invariant every scale: Int {
+      least_excess(first[..i], second[..j], scale) <= least_excess(only_first, only_second, scale)
+        and least_excess(second[..j], first[..i], scale)
+          <= least_excess(only_second, only_first, scale)
+    }
+
     if first[i] == second[j] {
       (i, j) = (i + 1, j + 1)
     } else if first[i] < second[j] {
