@@ -37,10 +37,24 @@ pub fn squared_distance(a: Point, b: Point) -> Square {
   (b.x - a.x) * (b.x - a.x) + (b.y - a.y) * (b.y - a.y)
 }
 
+// The squares of the steps that an edge takes, from its points. It has none if it's off the
+// outline.
+pub spec fn edge_steps(outline: [Point], from: Int, to: Int) -> [Int] {
+  if not (0 <= from < outline.size and 0 <= to < outline.size) { return [] }
+
+  path = if from < to { outline[from..to + 1] } else { outline[from..] + outline[..to + 1] }
+  range_list(0, path.size - 1).map(at => {
+    (across, up) = (path[at + 1].x - path[at].x, path[at + 1].y - path[at].y)
+    across * across + up * up
+  })
+}
+
 // Returns the square of each step's length, going forward around a closed outline from one of its
 // points to another. From a point to itself is all the way around.
 pub fn steps_along(outline: [Point], from: Size, to: Size) -> List<Square> {
   require from < outline.size, to < outline.size
+
+  claim result == edge_steps(outline, from, to)
 
   count = if from < to { to - from } else { to - from + outline.size }
   List.filled_by(count, step => {

@@ -30,11 +30,15 @@ pub data Garment {
 
 // A compiled draft. It keeps its own copy of everything, and never changes.
 pub type Pattern { rules: RuleTable, pieces: List<CompiledPiece>, seams: List<CompiledSeam> }
+  claim every seam in @seams { seam.is_for(@pieces.map(piece => piece.drawn.name)) }
 
+// The next four are terms for the exports' claims. proved.stet puts those claims together.
 pub spec fn Pattern.is_compiled_from(self, draft: Draft) -> Bool {
   @rules.has_base(draft.base_size)
     and @pieces.size == draft.pieces.size
     and every index, piece in @pieces { piece.drawn == draft.pieces[index] }
+    and @seams.size == draft.seams.size
+    and every index, seam in @seams { seam.stated == draft.seams[index] }
 }
 
 spec fn Pattern.is_as_drawn(self, garment: Garment) -> Bool {
@@ -47,6 +51,19 @@ spec fn Pattern.keeps_marks(self, garment: Garment) -> Bool {
     has_same_marks(@pieces[index].drawn, graded)
       and keeps_order(@pieces[index].drawn, graded.outline)
   }
+}
+
+spec fn Pattern.flags_seams(self, garment: Garment) -> Bool {
+  (every seam in @seams {
+    if seam.stated.is_over(garment.pieces) {
+      any found in garment.mismatches { found.seam == seam.stated.name }
+    }
+  })
+    and every found in garment.mismatches {
+      any seam in @seams {
+        seam.stated.name == found.seam and not seam.stated.is_within(garment.pieces)
+      }
+    }
 }
 
 // Checks a draft, and prepares it for grading.
@@ -65,7 +82,7 @@ export fn compile(draft: Draft) -> Pattern fails Problem {
 // Returns the garment in one of the draft's sizes.
 export fn Pattern.size(self, name: Str) -> Garment fails Problem {
   claim if @rules.has_base(name) { succeeds and @is_as_drawn(result) }
-  claim if succeeds { @keeps_marks(result) }
+  claim if succeeds { @keeps_marks(result) and @flags_seams(result) }
 
   @blend(Fit { size: name }, [])
 }
@@ -77,7 +94,7 @@ export fn Pattern.blend(self, overall: Fit, zones: [ZoneFit]) -> Garment fails P
     succeeds and @is_as_drawn(result)
   }
 
-  claim if succeeds { @keeps_marks(result) }
+  claim if succeeds { @keeps_marks(result) and @flags_seams(result) }
 
   moves = @rules.moves(overall, zones)
   pieces = @pieces.map(piece => piece.grade(moves))

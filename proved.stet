@@ -24,3 +24,25 @@ pub fn marks_are_kept(draft: Draft, overall: Fit, zones: [ZoneFit]) -> Garment {
 
   compile(draft).blend(overall, zones)
 }
+
+// On the outlines that come back, every seam that's over its allowance is flagged, and none that's
+// measurably within it.
+pub fn mismatches_are_flagged(draft: Draft, overall: Fit, zones: [ZoneFit]) -> Garment {
+  claim if succeeds {
+    every seam in draft.seams {
+      if seam.is_over(result.pieces) {
+        any found in result.mismatches { found.seam == seam.name }
+      }
+    }
+  }
+
+  claim if succeeds {
+    every found in result.mismatches {
+      any seam in draft.seams {
+        seam.name == found.seam and not seam.is_within(result.pieces)
+      }
+    }
+  }
+
+  compile(draft).blend(overall, zones)
+}

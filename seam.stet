@@ -1,7 +1,7 @@
 // Edges that get sewn together, and whether their lengths still match.
 
-import ./geometry { Square, steps_along }
-import ./length { differ_by_more, micrometers }
+import ./geometry { Square, edge_steps, steps_along }
+import ./length { differ_by_more, is_over, is_within, micrometers }
 import ./names { Names }
 import ./piece { GradedPiece, Piece }
 import ./problem { Problem }
@@ -28,7 +28,41 @@ type Run { piece: Size, from: Size, to: Size }
 
 pub type CompiledSeam { pub readonly stated: Seam, first: List<Run>, second: List<Run> }
 
+// The steps along one side of a seam, whose pieces are found by name.
+spec fn side_steps(edges: [Edge], pieces: [GradedPiece]) -> [Int] {
+  edges.flat_map(edge => edge.steps(pieces))
+}
+
+spec fn Edge.steps(self, pieces: [GradedPiece]) -> [Int] {
+  index = pieces.find_where(piece => piece.name == @piece) else return []
+  edge_steps(pieces[index].outline, @from, @to)
+}
+
+pub spec fn Seam.is_over(self, pieces: [GradedPiece]) -> Bool {
+  is_over(side_steps(@first, pieces), side_steps(@second, pieces), @allowance)
+}
+
+pub spec fn Seam.is_within(self, pieces: [GradedPiece]) -> Bool {
+  is_within(side_steps(@first, pieces), side_steps(@second, pieces), @allowance)
+}
+
+// Whether each run is its edge, on the one piece that has the edge's name.
+spec fn are_runs_of(runs: [Run], edges: [Edge], names: [Text]) -> Bool {
+  runs.size == edges.size and every index, run in runs {
+    run.from == edges[index].from
+      and run.to == edges[index].to
+      and run.piece < names.size
+      and every position, name in names { (name == edges[index].piece) == (position == run.piece) }
+  }
+}
+
+pub spec fn CompiledSeam.is_for(self, names: [Text]) -> Bool {
+  are_runs_of(@first, @stated.first, names) and are_runs_of(@second, @stated.second, names)
+}
+
 pub fn CompiledSeam.new(seam: Seam, pieces: [Piece], names: Names) -> CompiledSeam fails Problem {
+  claim if succeeds { result.stated == seam and result.is_for(names.list) }
+
   if seam.first.is_empty() or seam.second.is_empty() { fail :empty_side(seam.name) }
 
   first = find_runs(seam.first, pieces, names)
@@ -37,6 +71,8 @@ pub fn CompiledSeam.new(seam: Seam, pieces: [Piece], names: Names) -> CompiledSe
 }
 
 fn find_runs(edges: [Edge], pieces: [Piece], names: Names) -> List<Run> fails Problem {
+  claim if succeeds { are_runs_of(result, edges, names.list) }
+
   var runs = List<Run>()
   for edge in edges {
     piece = names.find(edge.piece)
@@ -50,6 +86,12 @@ fn find_runs(edges: [Edge], pieces: [Piece], names: Names) -> List<Run> fails Pr
 
 // Measures the seam on the graded pieces, and returns none if it's within its allowance.
 pub fn CompiledSeam.mismatch(self, pieces: [GradedPiece]) -> Mismatch? {
+  claim if result is some(found) { found.seam == @stated.name }
+  claim if @is_for(pieces.map(piece => piece.name)) {
+    (if @stated.is_over(pieces) { result is not none })
+      and (if @stated.is_within(pieces) { result is none })
+  }
+
   (first, second) = (steps_of(@first, pieces), steps_of(@second, pieces))
   if not differ_by_more(first, second, @stated.allowance) { return none }
 
@@ -62,5 +104,20 @@ pub fn CompiledSeam.mismatch(self, pieces: [GradedPiece]) -> Mismatch? {
 }
 
 fn steps_of(runs: [Run], pieces: [GradedPiece]) -> List<Square> {
+  claim every edges: List<Edge> {
+    if are_runs_of(runs, edges, pieces.map(piece => piece.name)) {
+      result == side_steps(edges, pieces)
+    }
+  }
+
+  // Taking the edges one at a time makes the proof much quicker.
+  prove every edges: List<Edge> {
+    if are_runs_of(runs, edges, pieces.map(piece => piece.name)) {
+      every index, run in runs {
+        edges[index].steps(pieces) == edge_steps(pieces[run.piece].outline, run.from, run.to)
+      }
+    }
+  }
+
   runs.flat_map(run => steps_along(pieces[run.piece].outline, run.from, run.to))
 }
