@@ -1,6 +1,6 @@
 // Finds where grading has made an outline run into itself, as when a dart's legs cross.
 
-import ./geometry { Point }
+import ./geometry { Point, squared_distance }
 
 // The straight line from one point of an outline to the next.
 type Step { from: Point, to: Point }
@@ -11,22 +11,40 @@ type Bounds { low: Point, high: Point }
 // Two items from one level of the tree of bounds, where `first <= second`.
 type Pair { level: Size, first: Size, second: Size }
 
+// Points that are within a tenth of a millimeter count as one. Flattened curves often have such
+// near repeats, and grading can twist one into a loop that's far too small to cut.
+const same_spot = 100
+
 // Returns a point whose step touches another step that isn't its neighbor. Two steps that were
 // drawn touching, as the sides of a slit are, don't count.
 pub fn find_contact(drawn: [Point], graded: [Point]) -> Size? {
   require drawn.size == graded.size
 
-  // The steps on either side of a repeated point are neighbors.
-  var starts = List<Size>()
-  for start, point in graded {
-    if step_at(graded, start).to != point { starts.push(start) }
+  kept = distinct_points(graded)
+  found = try search(kept.map(point => drawn[point]), kept.map(point => graded[point]))
+  kept[found]
+}
+
+// Returns the positions of an outline's points, without those that repeat the one before.
+fn distinct_points(outline: [Point]) -> List<Size> {
+  var kept = List<Size>()
+  for index, point in outline {
+    if kept.last() is some(last) and is_same_spot(outline[last], point) { continue }
+    kept.push(index)
   }
 
-  if starts.is_empty() { return none }
+  while kept.size > 1 and is_same_spot(outline[kept[kept.size - 1]], outline[0]) { _ = kept.pop() }
+  kept
+}
+
+fn is_same_spot(a: Point, b: Point) -> Bool { squared_distance(a, b) <= same_spot * same_spot }
+
+fn search(drawn: [Point], graded: [Point]) -> Size? {
+  if graded.is_empty() { return none }
 
   // Steps that are close in the outline are close on the page, so most pairs of runs are ruled out
   // high in the tree.
-  levels = tree_of(starts.map(start => step_at(graded, start).bounds()))
+  levels = tree_of(List.filled_by(graded.size, start => step_at(graded, start).bounds()))
   var pending: List<Pair> = [Pair { level: levels.size - 1, first: 0, second: 0 }]
   while pending.pop() is some(Pair { level, first, second }) {
     if not levels[level][first].overlaps(levels[level][second]) { continue }
@@ -38,9 +56,8 @@ pub fn find_contact(drawn: [Point], graded: [Point]) -> Size? {
           pending.push(Pair { level: level - 1, first: a, second: b })
         }
       }
-    } else if 1 < second - first < starts.size - 1 {
-      (a, b) = (starts[first], starts[second])
-      if touch(graded, a, b) and not touch(drawn, a, b) { return a }
+    } else if 1 < second - first < graded.size - 1 {
+      if touch(graded, first, second) and not touch(drawn, first, second) { return first }
     }
   }
 

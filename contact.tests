@@ -20,16 +20,17 @@ fn lies_on(point: Point, a: Point, b: Point) -> Bool {
 
 // Tries every pair of steps, and returns the first point of each pair that's newly in contact.
 fn plain_contacts(drawn: [Point], graded: [Point]) -> List<Int> {
-  count = graded.size
-  var starts = List<Int>(), found = List<Int>()
-  for i in 0..count {
-    if graded[i] != graded[(i + 1) % count] { starts.push(i) }
+  var starts: List<Int> = [0], found = List<Int>()
+  for i in 1..graded.size {
+    if graded[i] != graded[i - 1] { starts.push(i) }
   }
+
+  if starts.size > 1 and graded[graded.size - 1] == graded[0] { _ = starts.pop() }
 
   for i, a in starts {
     for j, b in starts {
       if j <= i + 1 or (j + 1) % starts.size == i { continue }
-      (after_a, after_b) = ((a + 1) % count, (b + 1) % count)
+      (after_a, after_b) = (starts[i + 1], starts[(j + 1) % starts.size])
       if plain_touch(graded[a], graded[after_a], graded[b], graded[after_b])
           and not plain_touch(drawn[a], drawn[after_a], drawn[b], drawn[after_b]) {
         found.push(a)
@@ -40,13 +41,17 @@ fn plain_contacts(drawn: [Point], graded: [Point]) -> List<Int> {
   found
 }
 
+fn grid_point(edit rng: random.Rng) -> Point {
+  Point { x: 1000 * rng.below(6), y: 1000 * rng.below(6) }
+}
+
 test "the search agrees with trying every pair of steps" (seed: u64) {
   var rng = random.new(seed)
   for _ in 0..20 {
     // A scribble on a small grid has many ties. Moving one point makes few new contacts, or none.
-    drawn = List.filled_by(1 + rng.below(14), _ => Point { x: rng.below(6), y: rng.below(6) })
+    drawn = List.filled_by(1 + rng.below(14), _ => grid_point(edit rng))
     var graded = copy drawn
-    graded[rng.below(drawn.size)] = Point { x: rng.below(6), y: rng.below(6) }
+    graded[rng.below(drawn.size)] = grid_point(edit rng)
 
     expected = plain_contacts(drawn, graded)
     match find_contact(drawn, graded) {
@@ -57,6 +62,23 @@ test "the search agrees with trying every pair of steps" (seed: u64) {
 }
 
 test "a slit that was drawn closed can stay closed" {
-  drawn = points([(0, 0), (5, 0), (5, 5), (5, 0), (9, 0), (9, 9), (0, 9)])
+  drawn = points([(0, 0), (500, 0), (500, 500), (500, 0), (900, 0), (900, 900), (0, 900)])
   expect find_contact(drawn, drawn.map(point => Point { x: point.x * 2, y: point.y })) is none
+}
+
+// An edge that jogs back by `jog`, and then goes on to a corner at the given height.
+fn jogged(jog: Int, height: Int) -> List<Point> {
+  points([(0, 0), (5000, 0), (5000 - jog, 1), (9000, height), (9000, 9000), (0, 9000)])
+}
+
+test "a loop that's too small to cut isn't a crossing" {
+  expect find_contact(jogged(1, 2000), jogged(1, -4500)) is none
+  expect find_contact(jogged(99, 2000), jogged(99, -2000)) is none
+  expect find_contact(jogged(101, 2000), jogged(101, -2000)) == 0
+}
+
+test "a crossing is found however closely the points are spaced" {
+  dense = List.filled_by(900, step => Point { x: 10 * step, y: 0 })
+  drawn = dense + points([(9000, 9000), (4000, 500), (0, 9000)])
+  expect find_contact(drawn, dense + points([(9000, 9000), (4000, -500), (0, 9000)])) is not none
 }
