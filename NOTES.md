@@ -20,3 +20,23 @@
 4. A seam that's within its allowance doesn't raise a false alarm.
 5. A key point moves by just what its rules say, for the size that I chose for each rule's zone.
 6. A mistake in a pattern or a request is refused by name. It never gives me a wrong piece to cut.
+
+## Other rules
+- Moves are rounded to the nearest micrometer, with ties away from zero, so mirror images grade
+  alike. Between sizes, each rule is rounded before a key's rules are added up.
+- Where a blend's zones differ a lot, a curve can gain a slight corner at a key point. Nothing
+  smooths it.
+- A piece with no key points is the same in every size. One with a single key slides as a whole.
+- A seam that's too close to its allowance to call, within a nanometer for each step, is flagged. So
+  a mismatch's rounded lengths can differ by just the allowance.
+- An edge from a point to itself goes all the way around its outline.
+- Names are compared exactly. Sizes, zones, rules, pieces and seams each need different names, but
+  marks can share one.
+- Marks come back in the order that they were listed in, which needn't be the outline's.
+- An outline has to enclose some area. It may repeat a point, or touch itself as a slit does, and
+  what was drawn touching may go on touching.
+- A size in which a dart closes completely is refused, as an outline that runs into itself. In that
+  check, points in a row that are within 0.1 mm count as one.
+- A rule that adds up to more than a kilometer is refused, and so is a size that moves a point that
+  far, or takes it that far from the origin.
+- Only the first mistake that's found is reported.
