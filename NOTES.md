@@ -35,6 +35,9 @@
 - Marks come back in the order that they were listed in, which needn't be the outline's.
 - An outline has to enclose some area. It may repeat a point, or touch itself as a slit does, and
   what was drawn touching may go on touching.
+- Two points in a row that were drawn on one spot may part, but only in their order. A size is
+  refused if the step between them would point more nearly back along the edge that arrives than on
+  along the edge that leaves. That goes for points within 0.1 mm too, once their gap has tripled.
 - A size in which a dart closes completely is refused, as an outline that runs into itself. In that
   check, points in a row that are within 0.1 mm count as one.
 - A rule that adds up to more than a kilometer is refused, and so is a size that moves a point that

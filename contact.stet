@@ -1,6 +1,6 @@
 // Finds where grading has made an outline run into itself, as when a dart's legs cross.
 
-import ./geometry { Point, squared_distance }
+import ./geometry { Point, is_same_spot }
 
 // The straight line from one point of an outline to the next.
 type Step { from: Point, to: Point }
@@ -10,10 +10,6 @@ type Bounds { low: Point, high: Point }
 
 // Two items from one level of the tree of bounds, where `first <= second`.
 type Pair { level: Size, first: Size, second: Size }
-
-// Points that are within a tenth of a millimeter count as one. Flattened curves often have such
-// near repeats, and grading can twist one into a loop that's far too small to cut.
-const same_spot = 100
 
 // Returns a point whose step touches another step that isn't its neighbor. Two steps that were
 // drawn touching, as the sides of a slit are, don't count.
@@ -25,7 +21,8 @@ pub fn find_contact(drawn: [Point], graded: [Point]) -> Size? {
   kept[found]
 }
 
-// Returns the positions of an outline's points, without those that repeat the one before.
+// Returns the positions of an outline's points, without those that repeat the one before. Grading
+// can twist a near repeat into a loop that's far too small to cut.
 fn distinct_points(outline: [Point]) -> List<Size> {
   var kept = List<Size>()
   for index, point in outline {
@@ -36,8 +33,6 @@ fn distinct_points(outline: [Point]) -> List<Size> {
   while kept.size > 1 and is_same_spot(outline[kept[kept.size - 1]], outline[0]) { _ = kept.pop() }
   kept
 }
-
-fn is_same_spot(a: Point, b: Point) -> Bool { squared_distance(a, b) <= same_spot * same_spot }
 
 fn search(drawn: [Point], graded: [Point]) -> Size? {
   if graded.is_empty() { return none }

@@ -37,6 +37,12 @@ pub fn squared_distance(a: Point, b: Point) -> Square {
   (b.x - a.x) * (b.x - a.x) + (b.y - a.y) * (b.y - a.y)
 }
 
+// Points that are within a tenth of a millimeter are on one spot. Flattened curves often have such
+// near repeats, and the way from one to the other is just noise.
+pub const same_spot = 100
+
+pub fn is_same_spot(a: Point, b: Point) -> Bool { squared_distance(a, b) <= same_spot * same_spot }
+
 // The squares of the steps that an edge takes, from its points. It has none if it's off the
 // outline.
 pub spec fn edge_steps(outline: [Point], from: Int, to: Int) -> [Int] {

@@ -6,6 +6,7 @@ import ./length { nanometers_down }
 import ./names { Names }
 import ./order { find_fold, find_merged, has_no_fold, stay_apart }
 import ./problem { Place, Problem }
+import ./twins { find_swap, has_no_swap }
 
 // A point of the outline that has growth rules.
 pub data KeyPoint {
@@ -113,9 +114,11 @@ pub spec fn has_same_marks(drawn: Piece, graded: GradedPiece) -> Bool {
     }
 }
 
-// Whether no point has doubled back past the next, and no mark has landed on the next.
+// Whether no point has doubled back past the next, even one that it was drawn on, and no mark has
+// landed on the next.
 pub spec fn keeps_order(drawn: Piece, graded: [Point]) -> Bool {
   has_no_fold(drawn.outline, graded)
+    and has_no_swap(drawn.outline, graded)
     and stay_apart(drawn.outline, graded, drawn.marks.map(mark => mark.point).sorted())
 }
 
@@ -140,6 +143,7 @@ fn Piece.check_order(self, graded: [Point]) fails Problem {
   claim if succeeds { keeps_order(self, graded) }
 
   if find_fold(@outline, graded) is some(point) { fail :folded(@place(point)) }
+  if find_swap(@outline, graded) is some(point) { fail :folded(@place(point)) }
 
   marked = @marks.map(mark => mark.point).sorted()
   if find_merged(@outline, graded, marked) is some(point) { fail :marks_meet(@place(point)) }

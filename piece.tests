@@ -109,6 +109,25 @@ test "marks that were drawn on one spot can stay there" {
   expect outline_in("L", marked(panel(), [2, 2])) succeeds
 }
 
+// A hem with two notches on one spot. In L the first moves 10 mm to the right, and in S to the
+// left.
+fn twin_notches(offset: (Int, Int)) -> Draft {
+  twins = [(50_000, 0), (50_000 + offset.0, offset.1)]
+  outline = [(0, 0), twins[0], twins[1], (100_000, 0), (100_000, 100_000), (0, 100_000)]
+  drawn = marked(piece("hem", outline, [key(0), key(1, ["right"]), key(2), key(3)]), [1, 2])
+  Draft { ..draft_of([drawn]), rules: [even_rule("right", "hip", 10_000, 0)] }
+}
+
+test "marks that were drawn on one spot can part, but only in their order" {
+  pattern = compile(twin_notches(each((0, 0), (0, 1), (0, -100))))
+  expect pattern.size("L") fails :folded(Place { piece: "hem", point: 1 })
+  expect pattern.size("S").pieces[0].marks.map(mark => mark.at.x) == [40_000, 50_000]
+}
+
+test "a near repeat that was drawn backward can't grow into an edge that doubles back" {
+  expect compile(twin_notches((-1, 0))).size("L") fails :folded(Place { piece: "hem", point: 1 })
+}
+
 test "an edge with no marks can shrink to nothing" {
   expect outline_in("L", Piece { ..hem(200), marks: [] }) succeeds
 }

@@ -1,0 +1,164 @@
+// Finds where grading has swapped two neighboring points that were drawn on one spot. The step
+// between such twins has no direction of its own, so it's judged by the outline on either side.
+
+import ./geometry { Point, is_same_spot, squared_distance }
+
+spec fn point_at(outline: [Point], position: Int) -> Point? {
+  if outline.size == 0 { none } else { outline[position.floor_mod(outline.size)] }
+}
+
+// The way from one point to another.
+spec data Way { x: Int, y: Int }
+
+spec fn way(outline: [Point], from: Int, to: Int) -> Way {
+  opaque
+  a = point_at(outline, from) else return Way { x: 0, y: 0 }
+  b = point_at(outline, to) else return Way { x: 0, y: 0 }
+  Way { x: b.x - a.x, y: b.y - a.y }
+}
+
+spec fn Way.along(self, other: Way) -> Int { @x * other.x + @y * other.y }
+
+spec fn Way.across(self, other: Way) -> Int { (@x * other.y - @y * other.x).abs() }
+
+spec fn Way.is_short(self) -> Bool { @along(self) <= 100 * 100 }
+
+// Whether a step was drawn within 0.1 mm, and has more than tripled, which rounding can't explain.
+spec fn has_opened(drawn: Way, graded: Way) -> Bool {
+  drawn.is_short() and graded.along(graded) > 9 * drawn.along(drawn)
+}
+
+// Whether a step points more nearly back along the way that arrives than on along the one that
+// leaves. On a straight edge, that's just whether it points backward.
+spec fn heads_back(step: Way, arriving: Way, leaving: Way) -> Bool {
+  (step.along(arriving) < 0 and step.along(leaving) < 0)
+    or step.along(arriving) * step.across(leaving) + step.along(leaving) * step.across(arriving) < 0
+}
+
+// Whether it takes `count` steps, forward or backward, to get off the spot that a point is on.
+spec fn leaves_spot_in(outline: [Point], start: Int, direction: Int, count: Int) -> Bool {
+  not way(outline, start, start + direction * count).is_short()
+    and every fewer in 1..count { way(outline, start, start + direction * fewer).is_short() }
+}
+
+spec fn is_swapped(drawn: [Point], graded: [Point], from: Int) -> Bool {
+  to = from + 1
+  has_opened(way(drawn, from, to), way(graded, from, to)) and any back in 1..drawn.size {
+    leaves_spot_in(drawn, from, -1, back) and any ahead in 1..drawn.size {
+      leaves_spot_in(drawn, to, 1, ahead)
+        and heads_back(
+          way(graded, from, to),
+          way(drawn, from - back, from),
+          way(drawn, to, to + ahead),
+        )
+    }
+  }
+}
+
+pub spec fn has_no_swap(drawn: [Point], graded: [Point]) -> Bool {
+  every from in 0..drawn.size { not is_swapped(drawn, graded, from) }
+}
+
+// The harm that this rules out, in plain coordinates. Take four points in a row on a hem that runs
+// to the right. If the middle two were drawn on one spot, the first never ends up past the second.
+pub proof fn hem_never_doubles_back(drawn: [Point], graded: [Point], at: Int) {
+  require drawn.size == graded.size, 1 <= at < drawn.size - 2, has_no_swap(drawn, graded)
+  require drawn[at] == drawn[at + 1], drawn[at - 1].y == drawn[at].y == drawn[at + 2].y
+  require drawn[at - 1].x + 100 < drawn[at].x < drawn[at + 2].x - 100
+
+  claim graded[at].x <= graded[at + 1].x
+
+  prove way(drawn, at - 1, at) == Way { x: drawn[at].x - drawn[at - 1].x, y: 0 }
+  prove way(drawn, at, at - 1) == Way { x: drawn[at - 1].x - drawn[at].x, y: 0 }
+  prove way(drawn, at, at + 1) == Way { x: 0, y: 0 }
+  prove way(drawn, at + 1, at + 2) == Way { x: drawn[at + 2].x - drawn[at].x, y: 0 }
+  prove way(graded, at, at + 1).x == graded[at + 1].x - graded[at].x
+  prove leaves_spot_in(drawn, at, -1, 1) and leaves_spot_in(drawn, at + 1, 1, 1)
+  prove not is_swapped(drawn, graded, at)
+}
+
+// Returns a point that was drawn on one spot with the next, and has moved on past it.
+pub fn find_swap(drawn: [Point], graded: [Point]) -> Size? {
+  require drawn.size == graded.size
+
+  claim (result is none) == has_no_swap(drawn, graded)
+
+  for from in 0..drawn.size {
+    if swaps(drawn, graded, from) { return from }
+  }
+
+  none
+}
+
+fn swaps(drawn: [Point], graded: [Point], from: Size) -> Bool {
+  require drawn.size == graded.size, from < drawn.size
+
+  claim result == is_swapped(drawn, graded, from)
+
+  to = from + 1
+  step = step_between(graded, from, to)
+  if not step.is_opened_from(step_between(drawn, from, to)) { return false }
+
+  back = steps_off_spot(drawn, from, -1) else return false
+  ahead = steps_off_spot(drawn, to, 1) else return false
+  step.goes_back(step_between(drawn, from - back, from), step_between(drawn, to, to + ahead))
+}
+
+// Returns none if the whole outline is on the one spot.
+fn steps_off_spot(outline: [Point], start: Int, direction: Int) -> Size? {
+  require direction == 1 or direction == -1
+
+  claim if result is some(count) { 1 <= count < outline.size }
+  claim every count in 1..outline.size {
+    (result == count) == leaves_spot_in(outline, start, direction, count)
+  }
+
+  for count in 1..outline.size {
+    if not step_between(outline, start, start + direction * count).is_short() { return count }
+  }
+
+  none
+}
+
+type Step { from: Point, to: Point }
+
+spec fn Step.way(self) -> Way { Way { x: @to.x - @from.x, y: @to.y - @from.y } }
+
+// The positions can be past either end of the outline, and go on around it.
+fn step_between(outline: [Point], from: Int, to: Int) -> Step {
+  claim result.way() == way(outline, from, to)
+
+  Step { from: outline[from.floor_mod(outline.size)], to: outline[to.floor_mod(outline.size)] }
+}
+
+fn Step.is_short(self) -> Bool {
+  claim result == @way().is_short()
+
+  is_same_spot(@from, @to)
+}
+
+fn Step.is_opened_from(self, drawn: Step) -> Bool {
+  claim result == has_opened(drawn.way(), @way())
+
+  drawn.is_short() and squared_distance(@from, @to) > 9 * squared_distance(drawn.from, drawn.to)
+}
+
+// This compares the two angles by their tangents, so that it needs no square roots.
+fn Step.goes_back(self, arriving: Step, leaving: Step) -> Bool {
+  claim result == heads_back(@way(), arriving.way(), leaving.way())
+
+  (@dot(arriving) < 0 and @dot(leaving) < 0)
+    or @dot(arriving) * @cross(leaving).abs() + @dot(leaving) * @cross(arriving).abs() < 0
+}
+
+fn Step.dot(self, other: Step) -> i128 {
+  claim result == @way().along(other.way())
+
+  (@to.x - @from.x) * (other.to.x - other.from.x) + (@to.y - @from.y) * (other.to.y - other.from.y)
+}
+
+fn Step.cross(self, other: Step) -> i128 {
+  claim result.abs() == @way().across(other.way())
+
+  (@to.x - @from.x) * (other.to.y - other.from.y) - (@to.y - @from.y) * (other.to.x - other.from.x)
+}
