@@ -2,13 +2,11 @@
 // between such twins has no direction of its own, so it's judged by the outline on either side.
 
 import ./geometry { Point, is_same_spot, squared_distance }
+import ./step { Step, Way }
 
 spec fn point_at(outline: [Point], position: Int) -> Point? {
   if outline.size == 0 { none } else { outline[position.floor_mod(outline.size)] }
 }
-
-// The way from one point to another.
-spec data Way { x: Int, y: Int }
 
 spec fn way(outline: [Point], from: Int, to: Int) -> Way {
   opaque
@@ -17,15 +15,11 @@ spec fn way(outline: [Point], from: Int, to: Int) -> Way {
   Way { x: b.x - a.x, y: b.y - a.y }
 }
 
-spec fn Way.along(self, other: Way) -> Int { @x * other.x + @y * other.y }
-
-spec fn Way.across(self, other: Way) -> Int { (@x * other.y - @y * other.x).abs() }
-
-spec fn Way.is_short(self) -> Bool { @along(self) <= 100 * 100 }
+spec fn is_short(step: Way) -> Bool { step.along(step) <= 100 * 100 }
 
 // Whether a step was drawn within 0.1 mm, and has more than tripled, which rounding can't explain.
 spec fn has_opened(drawn: Way, graded: Way) -> Bool {
-  drawn.is_short() and graded.along(graded) > 9 * drawn.along(drawn)
+  is_short(drawn) and graded.along(graded) > 9 * drawn.along(drawn)
 }
 
 // Whether a step points more nearly back along the way that arrives than on along the one that
@@ -37,8 +31,8 @@ spec fn heads_back(step: Way, arriving: Way, leaving: Way) -> Bool {
 
 // Whether it takes `count` steps, forward or backward, to get off the spot that a point is on.
 spec fn leaves_spot_in(outline: [Point], start: Int, direction: Int, count: Int) -> Bool {
-  not way(outline, start, start + direction * count).is_short()
-    and every fewer in 1..count { way(outline, start, start + direction * fewer).is_short() }
+  not is_short(way(outline, start, start + direction * count))
+    and every fewer in 1..count { is_short(way(outline, start, start + direction * fewer)) }
 }
 
 spec fn is_swapped(drawn: [Point], graded: [Point], from: Int) -> Bool {
@@ -97,11 +91,11 @@ fn swaps(drawn: [Point], graded: [Point], from: Size) -> Bool {
 
   to = from + 1
   step = step_between(graded, from, to)
-  if not step.is_opened_from(step_between(drawn, from, to)) { return false }
+  if not opens(step_between(drawn, from, to), step) { return false }
 
   back = steps_off_spot(drawn, from, -1) else return false
   ahead = steps_off_spot(drawn, to, 1) else return false
-  step.goes_back(step_between(drawn, from - back, from), step_between(drawn, to, to + ahead))
+  goes_back(step, step_between(drawn, from - back, from), step_between(drawn, to, to + ahead))
 }
 
 // Returns none if the whole outline is on the one spot.
@@ -114,15 +108,11 @@ fn steps_off_spot(outline: [Point], start: Int, direction: Int) -> Size? {
   }
 
   for count in 1..outline.size {
-    if not step_between(outline, start, start + direction * count).is_short() { return count }
+    if not is_on_one_spot(step_between(outline, start, start + direction * count)) { return count }
   }
 
   none
 }
-
-type Step { from: Point, to: Point }
-
-spec fn Step.way(self) -> Way { Way { x: @to.x - @from.x, y: @to.y - @from.y } }
 
 // The positions can be past either end of the outline, and go on around it.
 fn step_between(outline: [Point], from: Int, to: Int) -> Step {
@@ -131,34 +121,24 @@ fn step_between(outline: [Point], from: Int, to: Int) -> Step {
   Step { from: outline[from.floor_mod(outline.size)], to: outline[to.floor_mod(outline.size)] }
 }
 
-fn Step.is_short(self) -> Bool {
-  claim result == @way().is_short()
+fn is_on_one_spot(step: Step) -> Bool {
+  claim result == is_short(step.way())
 
-  is_same_spot(@from, @to)
+  is_same_spot(step.from, step.to)
 }
 
-fn Step.is_opened_from(self, drawn: Step) -> Bool {
-  claim result == has_opened(drawn.way(), @way())
+fn opens(drawn: Step, graded: Step) -> Bool {
+  claim result == has_opened(drawn.way(), graded.way())
 
-  drawn.is_short() and squared_distance(@from, @to) > 9 * squared_distance(drawn.from, drawn.to)
+  is_on_one_spot(drawn)
+    and squared_distance(graded.from, graded.to) > 9 * squared_distance(drawn.from, drawn.to)
 }
 
 // This compares the two angles by their tangents, so that it needs no square roots.
-fn Step.goes_back(self, arriving: Step, leaving: Step) -> Bool {
-  claim result == heads_back(@way(), arriving.way(), leaving.way())
+fn goes_back(step: Step, arriving: Step, leaving: Step) -> Bool {
+  claim result == heads_back(step.way(), arriving.way(), leaving.way())
 
-  (@dot(arriving) < 0 and @dot(leaving) < 0)
-    or @dot(arriving) * @cross(leaving).abs() + @dot(leaving) * @cross(arriving).abs() < 0
-}
-
-fn Step.dot(self, other: Step) -> i128 {
-  claim result == @way().along(other.way())
-
-  (@to.x - @from.x) * (other.to.x - other.from.x) + (@to.y - @from.y) * (other.to.y - other.from.y)
-}
-
-fn Step.cross(self, other: Step) -> i128 {
-  claim result.abs() == @way().across(other.way())
-
-  (@to.x - @from.x) * (other.to.y - other.from.y) - (@to.y - @from.y) * (other.to.x - other.from.x)
+  (along_arriving, along_leaving) = (step.dot(arriving), step.dot(leaving))
+  (along_arriving < 0 and along_leaving < 0)
+    or along_arriving * step.cross(leaving).abs() + along_leaving * step.cross(arriving).abs() < 0
 }

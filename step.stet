@@ -1,0 +1,64 @@
+// The straight steps that an outline is made of.
+
+import ./geometry { Point }
+
+pub data Step { from: Point, to: Point }
+
+// Returns the step from one point of a closed outline to the next.
+pub fn step_at(outline: [Point], start: Size) -> Step {
+  Step { from: outline[start], to: outline[(start + 1) % outline.size] }
+}
+
+// How far a step goes along each axis. It's a term for claims.
+pub spec data Way { x: Int, y: Int }
+
+pub spec fn Step.way(self) -> Way { Way { x: @to.x - @from.x, y: @to.y - @from.y } }
+
+pub spec fn Way.along(self, other: Way) -> Int { @x * other.x + @y * other.y }
+
+pub spec fn Way.across(self, other: Way) -> Int { (@x * other.y - @y * other.x).abs() }
+
+// Returns the cosine of the angle between two steps, multiplied by both their lengths.
+pub fn Step.dot(self, other: Step) -> i128 {
+  claim result == @way().along(other.way())
+
+  (@to.x - @from.x) * (other.to.x - other.from.x) + (@to.y - @from.y) * (other.to.y - other.from.y)
+}
+
+// Returns its sine, multiplied in the same way.
+pub fn Step.cross(self, other: Step) -> i128 {
+  claim result.abs() == @way().across(other.way())
+
+  (@to.x - @from.x) * (other.to.y - other.from.y) - (@to.y - @from.y) * (other.to.x - other.from.x)
+}
+
+// Returns 1 for a point on one side of the step's line, -1 for the other side, and 0 for one on it.
+fn Step.side_of(self, point: Point) -> Int { Int(@cross(Step { from: @from, to: point }).sign()) }
+
+pub fn Step.touches(self, other: Step) -> Bool {
+  @bounds().overlaps(other.bounds()) and @straddles(other) and other.straddles(self)
+}
+
+// Whether this step reaches the endless line through the other.
+fn Step.straddles(self, other: Step) -> Bool { other.side_of(@from) * other.side_of(@to) <= 0 }
+
+// A rectangle around some steps.
+pub type Bounds { low: Point, high: Point }
+
+pub fn Step.bounds(self) -> Bounds {
+  Bounds { low: @from, high: @from }.joined(Bounds { low: @to, high: @to })
+}
+
+pub fn Bounds.joined(self, other: Bounds) -> Bounds {
+  Bounds {
+    low: Point { x: min(@low.x, other.low.x), y: min(@low.y, other.low.y) },
+    high: Point { x: max(@high.x, other.high.x), y: max(@high.y, other.high.y) },
+  }
+}
+
+pub fn Bounds.overlaps(self, other: Bounds) -> Bool {
+  @low.x <= other.high.x
+    and other.low.x <= @high.x
+    and @low.y <= other.high.y
+    and other.low.y <= @high.y
+}
