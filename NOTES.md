@@ -35,6 +35,9 @@
 - Marks come back in the order that they were listed in, which needn't be the outline's.
 - An outline has to enclose some area. It may repeat a point, or touch itself as a slit does, and
   what was drawn touching may go on touching.
+- A size is refused if a slit's legs would pass through each other, or the cloth would otherwise
+  overlap itself, by more than about 0.1 mm. An overlap that was drawn can stay, and is refused once
+  it has grown by two to four times.
 - Two points in a row that were drawn on one spot may part, but only in their order. A size is
   refused if the step between them would point more nearly back along the edge that arrives than on
   along the edge that leaves. That goes for points within 0.1 mm too, once their gap has tripled.

@@ -1,17 +1,24 @@
 // Finds where grading has made an outline run into itself, as when a dart's legs cross.
 
 import ./geometry { Point, is_same_spot }
-import ./step { step_at }
+import ./overlap { find_overlap }
 import ./step_tree { StepTree }
 
 // Returns a point whose step touches another step that isn't its neighbor. Two steps that were
-// drawn touching, as the sides of a slit are, don't count.
+// drawn touching, as the legs of a slit are, only count if they've passed through each other.
 pub fn find_contact(drawn: [Point], graded: [Point]) -> Size? {
   require drawn.size == graded.size
 
+  if graded.is_empty() { return none }
+
   kept = distinct_points(graded)
-  found = try search(kept.map(point => drawn[point]), kept.map(point => graded[point]))
-  kept[found]
+  after = StepTree.new(kept.map(point => graded[point]))
+
+  // Most outlines touch themselves nowhere, and so can't overlap themselves either.
+  if after.find_pair((a, b) => after.touch(a, b)) is none { return none }
+
+  before = StepTree.new(kept.map(point => drawn[point]))
+  kept[try (find_new_touch(before, after) else find_overlap(before, after))]
 }
 
 // Returns the positions of an outline's points, without those that repeat the one before. Grading
@@ -27,11 +34,7 @@ fn distinct_points(outline: [Point]) -> List<Size> {
   kept
 }
 
-fn search(drawn: [Point], take graded: List<Point>) -> Size? {
-  if graded.is_empty() { return none }
-
-  tree = StepTree.new(graded)
-  tree.find_pair((a, b) => {
-    tree.step(a).touches(tree.step(b)) and not step_at(drawn, a).touches(step_at(drawn, b))
-  })
+// Returns a step that touches one which it wasn't drawn touching.
+fn find_new_touch(drawn: StepTree, graded: StepTree) -> Size? {
+  graded.find_pair((a, b) => graded.touch(a, b) and not drawn.touch(a, b))
 }

@@ -54,9 +54,17 @@ test "the search agrees with trying every pair of steps" (seed: u64) {
     graded[rng.below(drawn.size)] = grid_point(edit rng)
 
     expected = plain_contacts(drawn, graded)
-    match find_contact(drawn, graded) {
-      some(start) => expect expected.has(start)
-      none => expect expected.is_empty()
+    kept = distinct_points(graded)
+    before = StepTree.new(kept.map(point => drawn[point]))
+    after = StepTree.new(kept.map(point => graded[point]))
+    match find_new_touch(before, after) {
+      some(start) => expect expected.has(kept[start]) and find_contact(drawn, graded) == kept[start]
+      none => {
+        expect expected.is_empty()
+        if find_contact(drawn, graded) is some(start) {
+          expect find_overlap(before, after).map(step => kept[step]) == start
+        }
+      }
     }
   }
 }

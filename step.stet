@@ -32,8 +32,10 @@ pub fn Step.cross(self, other: Step) -> i128 {
   (@to.x - @from.x) * (other.to.y - other.from.y) - (@to.y - @from.y) * (other.to.x - other.from.x)
 }
 
-// Returns 1 for a point on one side of the step's line, -1 for the other side, and 0 for one on it.
-fn Step.side_of(self, point: Point) -> Int { Int(@cross(Step { from: @from, to: point }).sign()) }
+// Returns 1 for a point on the left of the step's line, -1 on the right, and 0 for one on it.
+pub fn Step.side_of(self, point: Point) -> Int {
+  Int(@cross(Step { from: @from, to: point }).sign())
+}
 
 pub fn Step.touches(self, other: Step) -> Bool {
   @bounds().overlaps(other.bounds()) and @straddles(other) and other.straddles(self)
@@ -61,4 +63,8 @@ pub fn Bounds.overlaps(self, other: Bounds) -> Bool {
     and other.low.x <= @high.x
     and @low.y <= other.high.y
     and other.low.y <= @high.y
+}
+
+pub fn Bounds.has(self, point: Point) -> Bool {
+  @low.x <= point.x <= @high.x and @low.y <= point.y <= @high.y
 }

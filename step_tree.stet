@@ -5,7 +5,7 @@ import ./geometry { Point }
 import ./step { Bounds, Step, step_at }
 
 pub type StepTree {
-  outline: List<Point>,
+  pub readonly outline: List<Point>,
   // The first level has each step's bounds. Each of the others has the bounds of each two items in
   // the level before, and the last has one.
   levels: List<List<Bounds>>,
@@ -24,6 +24,8 @@ pub fn StepTree.new(take outline: List<Point>) -> StepTree {
 }
 
 pub fn StepTree.step(self, start: Size) -> Step { step_at(@outline, start) }
+
+pub fn StepTree.touch(self, a: Size, b: Size) -> Bool { @step(a).touches(@step(b)) }
 
 // Two items from one level of the tree, where `first <= second`.
 type Pair { level: Size, first: Size, second: Size }
@@ -48,4 +50,27 @@ pub fn StepTree.find_pair(self, is_wanted: fn(Size, Size) -> Bool) -> Size? {
   }
 
   none
+}
+
+// Returns how many times the outline goes around a point, counting the way from x to y as positive.
+pub fn StepTree.winding_around(self, point: Point) -> Int { @crossings(point, @levels.size - 1, 0) }
+
+// Counts how often one item's run of steps goes up past the right of a point, less how often down.
+fn StepTree.crossings(self, point: Point, level: Size, item: Size) -> Int {
+  // allow(may-not-terminate): each call is one level lower, and a tree has under 64 levels.
+  if level > 0 and @levels[level][item].has(point) {
+    first = @crossings(point, level - 1, 2 * item)
+    if 2 * item + 1 == @levels[level - 1].size { return first }
+    return first + @crossings(point, level - 1, 2 * item + 1)
+  }
+
+  // A run that stays clear of the point counts the same as one step between its ends.
+  end = (item + 1) << level
+  chord = Step {
+    from: @outline[item << level],
+    to: @outline[if end < @outline.size { end } else { 0 }],
+  }
+
+  rise = Int(chord.to.y > point.y) - Int(chord.from.y > point.y)
+  if rise != 0 and chord.side_of(point) == rise { rise } else { 0 }
 }

@@ -1,0 +1,82 @@
+// Finds where a piece overlaps itself. The legs of a slit can pass through each other without ever
+// crossing cleanly, so this looks at the cloth beside a step, and not at the steps that it meets.
+
+import ./geometry { Coordinate, Point, same_spot, squared_distance, winding }
+import ./step { Step }
+import ./step_tree { StepTree }
+
+// A patch starts this far from its step, so that rounding can't put a corner on the wrong side.
+const clearance = 2.0
+
+// An outline, and how many times it should go around each point of its cloth, which is 1 or -1.
+type Cloth { tree: read StepTree, winding: Int }
+
+// Returns a step beside which the piece overlaps itself by more than 0.1 mm, and by more than twice
+// as much as it was drawn to. The legs of a curved slit are often drawn overlapping a little, since
+// each is a different run of chords.
+pub fn find_overlap(drawn: StepTree, graded: StepTree) -> Size? {
+  var is_touching = List.filled(graded.outline.size, false)
+  _ = graded.find_pair((a, b) => {
+    if graded.touch(a, b) { (is_touching[a], is_touching[b]) = (true, true) }
+    false
+  })
+
+  before = Cloth { tree: drawn, winding: winding(drawn.outline) }
+  after = Cloth { tree: graded, winding: before.winding }
+  for start, touches in is_touching {
+    var size = F64(same_spot)
+    while after.has_bad_patch(start, size, touches) {
+      if not before.has_bad_patch(start, size / 2.0, touches) { return start }
+      size *= 2.0
+    }
+  }
+
+  none
+}
+
+// Whether there's a square of this size beside a step, in which the cloth is doubled or inside out.
+fn Cloth.has_bad_patch(self, start: Size, size: F64, is_touching: Bool) -> Bool {
+  step = @tree.step(start)
+  if step.from == step.to { return false }
+
+  length = F64(squared_distance(step.from, step.to)).sqrt()
+  if @is_bad_at(step, length, (length - size) / 2.0, size) { return true }
+  if not is_touching { return false }
+
+  // What's beside a step can only change where it touches another. An overlap that misses the
+  // middle is deepest at one end, and may be a short wedge or a long one.
+  var inset = size
+  while inset < length / 2.0 {
+    if @is_bad_at(step, length, inset, size) { return true }
+    if @is_bad_at(step, length, length - inset - size, size) { return true }
+    inset *= 2.0
+  }
+
+  false
+}
+
+// Tries the square on each side of a step that starts `distance` along it.
+fn Cloth.is_bad_at(self, step: Step, length: F64, distance: F64, size: F64) -> Bool {
+  // The outer corners come first, since they're clear of a slit that's still closed.
+  corners = [(0.0, size), (size, size), (0.0, 0.0), (size, 0.0)]
+  [1.0, -1.0].any(side => {
+    corners.all(((ahead, out)) => {
+      beside(step, length, distance + ahead, side * (clearance + out)) is some(corner)
+        and @is_bad(corner)
+    })
+  })
+}
+
+fn Cloth.is_bad(self, point: Point) -> Bool {
+  turns = @tree.winding_around(point)
+  turns != 0 and turns != @winding
+}
+
+// Returns the point that's some way along a step and off to its left, or none if it's out of range.
+fn beside(step: Step, length: F64, along: F64, left: F64) -> Point? {
+  (x, y) = (F64(step.to.x - step.from.x) / length, F64(step.to.y - step.from.y) / length)
+  Point {
+    x: try Coordinate.of(step.from.x + try (along * x - left * y).round().to_int()),
+    y: try Coordinate.of(step.from.y + try (along * y + left * x).round().to_int()),
+  }
+}

@@ -1,0 +1,75 @@
+import ./grading { Draft, compile }
+import ./growth { Rule }
+import ./problem { Place }
+import ./samples { draft_of, even_rule, key, piece }
+
+// A 100 mm square with this run of points between the two halves of its hem. Every point is a key,
+// and those at `moving` in the run move by `move` in L, and the other way in S.
+fn cut(run: [(Int, Int)], moving: [Size], move: (Int, Int), is_backward: Bool = false) -> Draft {
+  var outline: List<(Int, Int)> = [(0, 0)]
+  outline.extend(run)
+  outline.extend([(100_000, 0), (100_000, 100_000), (0, 100_000)])
+  var moves = List.filled_by(outline.size, point => moving.any(at => at + 1 == point))
+  if is_backward {
+    outline.reverse()
+    moves.reverse()
+  }
+
+  keys = List.filled_by(outline.size, point => {
+    if moves[point] { key(point, ["move"]) } else { key(point) }
+  })
+
+  rules: List<Rule> = [even_rule("move", "hip", move.0, move.1)]
+  Draft { ..draft_of([piece("cut", outline, keys)]), rules }
+}
+
+const slit = [(50_000, 0), (50_000, 50_000), (50_000, 0)]
+
+test "a slit can open, but its legs can't pass through each other" {
+  pattern = compile(cut(slit, [0], (each(10_000, 150), 0), each(false, true)))
+  expect pattern.size("L") fails :crosses_itself(Place { piece: "cut", .. })
+  expect pattern.size("S") succeeds
+}
+
+test "legs that pass through each other are refused whichever way the hem tilts" {
+  expect compile(cut(slit, [0], (10_000, each(-1000, 1000)))).size("L") fails :crosses_itself(_)
+}
+
+test "legs can overlap by less than can be cut" {
+  expect compile(cut(slit, [0], (100, 0))).size("L") succeeds
+}
+
+test "legs can't pass through each other halfway up" {
+  run = [(50_000, 0), (50_000, 20_000), (50_000, 50_000), (50_000, 20_000), (50_000, 0)]
+  pattern = compile(cut(run, [1], (150, 0)))
+  expect pattern.size("L") fails :crosses_itself(_)
+  expect pattern.size("S") succeeds
+}
+
+test "legs that cross at their middles are refused" {
+  run = [(50_000, 0), (50_000, 50_000), (51_000, 50_000), (50_000, 0)]
+  expect compile(cut(run, [0], (1000, 0))).size("L") fails :crosses_itself(_)
+}
+
+test "a spike of no width can widen, but can't turn inside out" {
+  pattern = compile(cut([(50_000, 0), (50_000, -50_000), (50_000, 0)], [0], (10_000, 0)))
+  expect pattern.size("L") fails :crosses_itself(_)
+  expect pattern.size("S") succeeds
+}
+
+test "a dart at the end of a slit can't turn inside out, though its ends stay closed" {
+  // The legs part so gently that the steps which touch are within 0.1 mm of each other.
+  left = [(50_000, 0), (50_000, 9000), (49_990, 10_000), (49_000, 30_000), (49_990, 49_000)]
+  right = [(50_000, 50_000), (50_000, 49_500), (50_000, 9500), (50_000, 9000), (50_000, 0)]
+  var draft = cut(left[..] + right, [2, 4], (20, 0))
+  draft.rules.push(even_rule("far", "hip", 2000, 0))
+  draft.pieces[0].keys[4] = key(4, ["far"])
+  expect compile(draft).size("L") fails :crosses_itself(_)
+  expect compile(draft).size("S") succeeds
+}
+
+test "an overlap that was drawn can stay, but can't grow far" {
+  run = [(50_500, 0), (50_000, 50_000), (50_000, 0)]
+  expect compile(cut(run, [0], (300, 0))).size(each("S", "M", "L")) succeeds
+  expect compile(cut(run, [0], (1600, 0))).size("L") fails :crosses_itself(_)
+}
