@@ -34,7 +34,8 @@
   marks can share one.
 - Marks come back in the order that they were listed in, which needn't be the outline's.
 - An outline has to enclose some area. It may repeat a point, or touch itself as a slit does, and
-  what was drawn touching may go on touching.
+  what was drawn touching may go on touching. A slit's legs can be drawn up to 0.1 mm apart, and
+  their points can slide along each other.
 - A size is refused if a slit's legs would pass through each other, or the cloth would otherwise
   overlap itself, by more than about 0.1 mm. An overlap that was drawn can stay, and is refused once
   it has grown by two to four times.

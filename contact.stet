@@ -2,10 +2,11 @@
 
 import ./geometry { Point, is_same_spot }
 import ./overlap { find_overlap }
+import ./slit { Slits }
 import ./step_tree { StepTree }
 
-// Returns a point whose step touches another step that isn't its neighbor. Two steps that were
-// drawn touching, as the legs of a slit are, only count if they've passed through each other.
+// Returns a point whose step touches another step that isn't its neighbor. The legs of a slit,
+// and any steps that were drawn touching, only count if they've passed through each other.
 pub fn find_contact(drawn: [Point], graded: [Point]) -> Size? {
   require drawn.size == graded.size
 
@@ -15,7 +16,7 @@ pub fn find_contact(drawn: [Point], graded: [Point]) -> Size? {
   after = StepTree.new(kept.map(point => graded[point]))
 
   // Most outlines touch themselves nowhere, and so can't overlap themselves either.
-  if after.find_pair((a, b) => after.touch(a, b)) is none { return none }
+  if after.find_pair(0, (a, b) => after.touch(a, b)) is none { return none }
 
   before = StepTree.new(kept.map(point => drawn[point]))
   kept[try (find_new_touch(before, after) else find_overlap(before, after))]
@@ -34,7 +35,10 @@ fn distinct_points(outline: [Point]) -> List<Size> {
   kept
 }
 
-// Returns a step that touches one which it wasn't drawn touching.
+// Returns a step that touches one which it wasn't drawn touching, other than along a slit.
 fn find_new_touch(drawn: StepTree, graded: StepTree) -> Size? {
-  graded.find_pair((a, b) => graded.touch(a, b) and not drawn.touch(a, b))
+  slits = Slits.new(drawn)
+  graded.find_pair(0, (a, b) => {
+    graded.touch(a, b) and not drawn.touch(a, b) and not slits.explain(graded, a, b)
+  })
 }

@@ -18,27 +18,66 @@ fn lies_on(point: Point, a: Point, b: Point) -> Bool {
   ax * by_ == ay * bx and ax * bx + ay * by_ <= 0
 }
 
+fn ends_of(outline: [Point], step: Int) -> (Point, Point) {
+  (outline[step.floor_mod(outline.size)], outline[(step + 1).floor_mod(outline.size)])
+}
+
+fn steps_touch(outline: [Point], i: Int, j: Int) -> Bool {
+  (first, second) = (ends_of(outline, i), ends_of(outline, j))
+  plain_touch(first.0, first.1, second.0, second.1)
+}
+
+fn plain_opposed(outline: [Point], i: Int, j: Int) -> Bool {
+  (a, b) = ends_of(outline, i)
+  (c, d) = ends_of(outline, j)
+  apart = F64(b.y - a.y).atan2(F64(b.x - a.x)) - F64(c.y - d.y).atan2(F64(c.x - d.x))
+  a != b and c != d and apart.cos() > 2.0 / 5.0.sqrt() + 1e-9
+}
+
+// The step, and each neighbor that joins it on the other step. On the grid, near means on.
+fn plain_beside(outline: [Point], step: Int, other: Int) -> List<Int> {
+  (own, ends) = (ends_of(outline, step), ends_of(outline, other))
+  choices = [
+    (step, true),
+    (step - 1, lies_on(own.0, ends.0, ends.1)),
+    (step + 1, lies_on(own.1, ends.0, ends.1)),
+  ]
+  choices.filter(choice => choice.1).map(choice => choice.0.floor_mod(outline.size))
+}
+
 // Tries every pair of steps, and returns the first point of each pair that's newly in contact.
 fn plain_contacts(drawn: [Point], graded: [Point]) -> List<Int> {
-  var starts: List<Int> = [0], found = List<Int>()
+  var starts: List<Int> = [0], pairs = List<(Int, Int)>()
   for i in 1..graded.size {
     if graded[i] != graded[i - 1] { starts.push(i) }
   }
 
   if starts.size > 1 and graded[graded.size - 1] == graded[0] { _ = starts.pop() }
 
-  for i, a in starts {
-    for j, b in starts {
-      if j <= i + 1 or (j + 1) % starts.size == i { continue }
-      (after_a, after_b) = (starts[i + 1], starts[(j + 1) % starts.size])
-      if plain_touch(graded[a], graded[after_a], graded[b], graded[after_b])
-          and not plain_touch(drawn[a], drawn[after_a], drawn[b], drawn[after_b]) {
-        found.push(a)
-      }
+  for i in 0..starts.size {
+    for j in i + 2..starts.size {
+      if (j + 1) % starts.size != i { pairs.push((i, j)) }
     }
   }
 
-  found
+  (before, after) = (starts.map(start => drawn[start]), starts.map(start => graded[start]))
+  var slits = List.filled_by(starts.size, step => step)
+  for (i, j) in pairs {
+    if not (steps_touch(before, i, j) and plain_opposed(before, i, j)) { continue }
+    slits = slits.map(slit => if slit == slits[j] { slits[i] } else { slit })
+  }
+
+  pairs.filter_map(((i, j)) => {
+    is_on_slit = plain_beside(after, i, j).any(a => {
+      plain_beside(after, j, i).any(b => slits[a] == slits[b] and plain_opposed(after, a, b))
+    })
+
+    if steps_touch(after, i, j) and not steps_touch(before, i, j) and not is_on_slit {
+      starts[i]
+    } else {
+      none
+    }
+  })
 }
 
 fn grid_point(edit rng: random.Rng) -> Point {

@@ -16,7 +16,7 @@ type Cloth { tree: read StepTree, winding: Int }
 // each is a different run of chords.
 pub fn find_overlap(drawn: StepTree, graded: StepTree) -> Size? {
   var is_touching = List.filled(graded.outline.size, false)
-  _ = graded.find_pair((a, b) => {
+  _ = graded.find_pair(0, (a, b) => {
     if graded.touch(a, b) { (is_touching[a], is_touching[b]) = (true, true) }
     false
   })

@@ -1,6 +1,6 @@
 // The straight steps that an outline is made of.
 
-import ./geometry { Point }
+import ./geometry { Point, is_same_spot, same_spot }
 
 pub data Step { from: Point, to: Point }
 
@@ -38,11 +38,26 @@ pub fn Step.side_of(self, point: Point) -> Int {
 }
 
 pub fn Step.touches(self, other: Step) -> Bool {
-  @bounds().overlaps(other.bounds()) and @straddles(other) and other.straddles(self)
+  @bounds().is_within(0, other.bounds()) and @straddles(other) and other.straddles(self)
 }
 
 // Whether this step reaches the endless line through the other.
 fn Step.straddles(self, other: Step) -> Bool { other.side_of(@from) * other.side_of(@to) <= 0 }
+
+// Whether a point is off to one side of the step, and not past either of its ends.
+pub fn Step.faces(self, point: Point) -> Bool {
+  0 < @dot(Step { from: @from, to: point }) < @dot(self)
+}
+
+// Whether a point is within 0.1 mm of the step.
+pub fn Step.is_near(self, point: Point) -> Bool {
+  if not @faces(point) {
+    return is_same_spot(@from, point) or is_same_spot(@to, point)
+  }
+
+  offset = @cross(Step { from: @from, to: point })
+  offset * offset <= same_spot * same_spot * @dot(self)
+}
 
 // A rectangle around some steps.
 pub type Bounds { low: Point, high: Point }
@@ -58,11 +73,12 @@ pub fn Bounds.joined(self, other: Bounds) -> Bounds {
   }
 }
 
-pub fn Bounds.overlaps(self, other: Bounds) -> Bool {
-  @low.x <= other.high.x
-    and other.low.x <= @high.x
-    and @low.y <= other.high.y
-    and other.low.y <= @high.y
+// Whether two rectangles overlap, or are no further apart than `gap` along each axis.
+pub fn Bounds.is_within(self, gap: Size, other: Bounds) -> Bool {
+  @low.x - other.high.x <= gap
+    and other.low.x - @high.x <= gap
+    and @low.y - other.high.y <= gap
+    and other.low.y - @high.y <= gap
 }
 
 pub fn Bounds.has(self, point: Point) -> Bool {

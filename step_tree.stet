@@ -30,12 +30,12 @@ pub fn StepTree.touch(self, a: Size, b: Size) -> Bool { @step(a).touches(@step(b
 // Two items from one level of the tree, where `first <= second`.
 type Pair { level: Size, first: Size, second: Size }
 
-// Tries each two steps that aren't neighbors and whose bounds overlap, earlier step first. Returns
-// the earlier step of the first pair that `is_wanted` accepts.
-pub fn StepTree.find_pair(self, is_wanted: fn(Size, Size) -> Bool) -> Size? {
+// Tries each two steps that aren't neighbors and whose bounds are within `gap`, earlier step first.
+// Returns the earlier step of the first pair that `is_wanted` accepts.
+pub fn StepTree.find_pair(self, gap: Size, is_wanted: fn(Size, Size) -> Bool) -> Size? {
   var pending: List<Pair> = [Pair { level: @levels.size - 1, first: 0, second: 0 }]
   while pending.pop() is some(Pair { level, first, second }) {
-    if not @levels[level][first].overlaps(@levels[level][second]) { continue }
+    if not @levels[level][first].is_within(gap, @levels[level][second]) { continue }
 
     if level > 0 {
       count = @levels[level - 1].size

@@ -1,0 +1,53 @@
+// Finds an outline's slits, whose legs may go on touching however their points slide along them.
+
+import graph { UnionFind }
+import ./geometry { same_spot }
+import ./step { Step }
+import ./step_tree { StepTree }
+
+// Two steps have the same label if they were drawn as parts of one slit.
+pub type Slits { labels: List<Size> }
+
+pub fn Slits.new(drawn: StepTree) -> Slits {
+  var slits = UnionFind.new()
+  _ = drawn.find_pair(same_spot, (a, b) => {
+    if run_together(drawn.step(a), drawn.step(b)) { _ = slits.union(a, b) }
+    false
+  })
+
+  Slits { labels: slits.labels(drawn.outline.size) }
+}
+
+// Whether two steps that touch after grading do so because a slit is closed there. That covers its
+// legs, and the steps that end on them, such as the hem at its mouth.
+pub fn Slits.explain(self, graded: StepTree, a: Size, b: Size) -> Bool {
+  steps_beside(graded, a, b).any(first => {
+    steps_beside(graded, b, a).any(second => {
+      @labels[first] == @labels[second] and are_opposed(graded.step(first), graded.step(second))
+    })
+  })
+}
+
+// Returns a step, and each neighbor that joins it within 0.1 mm of another step.
+fn steps_beside(tree: StepTree, start: Size, other: Size) -> List<Size> {
+  var found: List<Size> = [start]
+  count = tree.outline.size
+  if tree.step(other).is_near(tree.step(start).from) { found.push((start + count - 1) % count) }
+  if tree.step(other).is_near(tree.step(start).to) { found.push((start + 1) % count) }
+  found
+}
+
+// Whether two steps go opposite ways, to within about 27 degrees. That keeps a hem from joining two
+// slits into one, and a slit from crossing itself.
+fn are_opposed(a: Step, b: Step) -> Bool { -a.dot(b) > 2 * a.cross(b).abs() }
+
+// Legs that are apart can still be a slit's, since points on a slanted line are rounded. But then
+// they stay close for as long as they face each other, which a dart's legs don't.
+fn run_together(a: Step, b: Step) -> Bool {
+  if not are_opposed(a, b) { return false }
+
+  ends = [(a.from, b), (a.to, b), (b.from, a), (b.to, a)]
+  a.touches(b)
+    or (ends.any(((end, step)) => step.is_near(end))
+      and ends.all(((end, step)) => step.is_near(end) or not step.faces(end)))
+}

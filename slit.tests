@@ -1,0 +1,89 @@
+import random { Rng }
+import ./geometry { Move }
+import ./grading { Draft, compile }
+import ./growth { Fit, Rule }
+import ./samples { draft_of, even_rule, key, piece }
+
+// Some places from 0 to 1, in order, that include both ends.
+fn any_shares(edit rng: Rng) -> List<Int> {
+  between = List.filled_by(rng.below(8), _ => 1 + rng.below(9999))
+  ([0, 10_000][..] + between).sorted()
+}
+
+fn any_move(edit rng: Rng) -> Move {
+  Move { x: rng.below(8001) - 4000, y: rng.below(8001) - 4000 }
+}
+
+// A 100 mm square with a straight slit up from its hem, whose legs have their own points.
+fn any_slit(edit rng: Rng) -> Draft {
+  lean = if rng.below(3) == 0 { 0 } else { rng.below(60_001) - 30_000 }
+  up = any_shares(edit rng).map(share => (50_000 + lean * share / 10_000, 5 * share))
+  down = any_shares(edit rng).map(share => (50_000 + lean * share / 10_000, 5 * share)).reversed()
+  outline = [(0, 0)][..] + up + down[1..] + [(100_000, 0), (100_000, 100_000), (0, 100_000)]
+
+  (tip, end) = (up.size, up.size + down.size - 1)
+  keys = [key(0), key(1, ["mouth"]), key(tip, ["tip"]), key(end, ["mouth"]), key(end + 1)]
+  rules = ["mouth", "tip"][..].map(name => {
+    Rule { name, zone: "hip", steps: [any_move(edit rng), any_move(edit rng)] }
+  })
+
+  Draft { ..draft_of([piece("slit", outline, keys)]), rules }
+}
+
+test "a slit can stay closed when its legs have points at different places" (seed: u64) {
+  var rng = random.new(seed)
+  pattern = compile(any_slit(edit rng))
+  expect pattern.size("S") succeeds
+  expect pattern.size("L") succeeds
+}
+
+// An outline with a slit from (500, 0) to (500, 500), and then the given points, all in tenths of a
+// millimeter. In L, one point moves by 50 of those.
+fn slit_and(rest: [(Int, Int)], moving: Size, rule: Str) -> Draft {
+  outline = [(0, 0), (500, 0), (500, 200), (500, 500), (500, 220), (500, 0)][..] + rest
+  keys =
+    List.filled_by(outline.size, point => key(point, if point == moving { [rule] } else { [] }))
+  scaled = outline.map(((x, y)) => (100 * x, 100 * y))
+  rules: List<Rule> = [even_rule("up", "hip", 0, 5000), even_rule("left", "hip", -5000, 0)]
+  Draft { ..draft_of([piece("slit", scaled, keys)]), rules }
+}
+
+test "a point on one leg can slide past a point on the other" {
+  expect compile(slit_and([(900, 0), (900, 900), (0, 900)], 2, "up")).size(each("S", "L")) succeeds
+}
+
+test "a slit can't run out through the far edge" {
+  pattern = compile(slit_and([(900, 0), (900, 540), (0, 540)], 3, "up"))
+  expect pattern.size("L") fails :crosses_itself(_)
+  expect pattern.size("S") succeeds
+}
+
+test "a slit can't run into another one" {
+  rest = [(900, 0), (900, 400), (530, 400), (900, 400), (900, 900), (0, 900)]
+  pattern = compile(slit_and(rest, 8, "left"))
+  expect pattern.size("L") fails :crosses_itself(_)
+  expect pattern.size("S") succeeds
+}
+
+test "two slits in one hem can't cross" {
+  rest = [(530, 0), (530, 400), (530, 0), (900, 0), (900, 900), (0, 900)]
+  pattern = compile(slit_and(rest, 7, "left"))
+  expect pattern.size("L") fails :crosses_itself(_)
+  expect pattern.size("S") succeeds
+}
+
+test "two slits in one line can't meet tip to tip" {
+  rest = [(900, 0), (900, 900), (500, 900), (500, 530), (500, 900), (0, 900)]
+  pattern = compile(slit_and(rest, 3, "up"))
+  expect pattern.size("L") fails :crosses_itself(_)
+  expect pattern.size("S") succeeds
+}
+
+test "a dart isn't a slit just because its legs have points near its tip" {
+  left = [(0, 0), (45_000, 0), (49_970, 49_700), (50_000, 50_000)]
+  right = [(50_030, 49_700), (55_000, 0), (90_000, 0), (90_000, 90_000), (0, 90_000)]
+  drawn = piece("dart", left[..] + right, [key(0), key(1, ["close"]), key(3), key(6)])
+  draft = Draft { ..draft_of([drawn]), rules: [even_rule("close", "hip", 10_000, 0)] }
+  expect compile(draft).size("L") fails :crosses_itself(_)
+  expect compile(draft).blend(Fit { size: "M", toward_next: 900 }, []) succeeds
+}
