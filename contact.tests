@@ -1,4 +1,5 @@
 import random
+import ./geometry { squared_distance }
 import ./samples { points }
 
 // Solves for where the two lines meet, which isn't how the code does it.
@@ -45,6 +46,21 @@ fn plain_beside(outline: [Point], step: Int, other: Int) -> List<Int> {
   choices.filter(choice => choice.1).map(choice => choice.0.floor_mod(outline.size))
 }
 
+// The steps after `start` that go against a chord and are beside it, before one that touches it.
+fn plain_facing(outline: [Point], chord: Int, start: Int) -> List<Int> {
+  (a, b) = ends_of(outline, chord)
+  ahead = List.filled_by(outline.size, taken => (start + 1 + taken) % outline.size)
+  last = ahead.find_where(step => steps_touch(outline, chord, step)) else return []
+  is_run = ahead[..last + 1].all(step => plain_opposed(outline, chord, step))
+    and ahead[..last].all(step => is_between(ends_of(outline, step).1, a, b))
+  if is_run { copy ahead[..last] } else { [] }
+}
+
+// Whether the triangle that a point makes with a and b has acute angles at both of those.
+fn is_between(point: Point, a: Point, b: Point) -> Bool {
+  (squared_distance(point, a) - squared_distance(point, b)).abs() < squared_distance(a, b)
+}
+
 // Tries every pair of steps, and returns the first point of each pair that's newly in contact.
 fn plain_contacts(drawn: [Point], graded: [Point]) -> List<Int> {
   var starts: List<Int> = [0], pairs = List<(Int, Int)>()
@@ -64,7 +80,9 @@ fn plain_contacts(drawn: [Point], graded: [Point]) -> List<Int> {
   var slits = List.filled_by(starts.size, step => step)
   for (i, j) in pairs {
     if not (steps_touch(before, i, j) and plain_opposed(before, i, j)) { continue }
-    slits = slits.map(slit => if slit == slits[j] { slits[i] } else { slit })
+    for step in [j][..] + plain_facing(before, i, j) + plain_facing(before, j, i) {
+      slits = slits.map(slit => if slit == slits[step] { slits[i] } else { slit })
+    }
   }
 
   pairs.filter_map(((i, j)) => {

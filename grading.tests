@@ -3,6 +3,7 @@
 import math { tau }
 import random { Rng }
 import ./geometry { Move, Point, max_coordinate }
+import ./panels { Flaw, any_panel, whole }
 import ./piece { KeyPoint, Mark }
 import ./problem { Name, Place }
 import ./samples { draft_of, key }
@@ -29,8 +30,6 @@ fn any_piece(edit rng: Rng, name: Str, rules: [Rule]) -> Piece {
     names("notch", rng.below(5)).map(text => Mark { name: text, point: rng.below(count) })
   drawn
 }
-
-fn whole(number: F64) -> Int { number.round().to_int() else panic("too large") }
 
 fn any_edge(edit rng: Rng, pieces: [Piece]) -> Edge {
   on = pieces[rng.below(pieces.size)]
@@ -135,26 +134,39 @@ fn model_length(draft: Draft, outlines: [List<Point>], edges: [Edge]) -> F64 {
   length
 }
 
-fn expect_pieces_match(draft: Draft, request: Request, garment: Garment) {
+// `drift` is how far a carried point can be off because each step is measured in whole nanometers.
+fn expect_pieces_match(draft: Draft, request: Request, garment: Garment, drift: F64 = 0.001) {
   is_whole =
     request.overall.toward_next == 0 and request.zones.all(chosen => chosen.fit.toward_next == 0)
 
   expect garment.pieces.map(graded => graded.name) == draft.pieces.map(drawn => drawn.name)
   for index, drawn in draft.pieces {
     graded = garment.pieces[index]
+    most_rules = drawn.keys.map(found => found.rules.size).max() else 0
     expect graded.outline.size == drawn.outline.size
     expect graded.marks.map(mark => (mark.name, mark.at))
       == drawn.marks.map(mark => (mark.name, graded.outline[mark.point]))
 
     for point, at in graded.outline {
-      // Between sizes, each of a key's two rules is rounded. A carried point is rounded once more.
+      // Between sizes, each of a key's rules is rounded. A carried point is rounded once more.
       is_key = drawn.keys.any(found => found.point == point)
-      slack = (if is_whole { 0.0 } else { 1.0 }) + (if is_key { 0.0 } else { 0.5 }) + 0.001
+      slack = (if is_whole { 0.0 } else { 0.5 * F64(most_rules) })
+        + (if is_key { 1e-6 } else { 0.5 + drift })
       (x, y) = model_move(draft, request, drawn, point)
       expect (F64(at.x - drawn.outline[point].x) - x).abs() <= slack
       expect (F64(at.y - drawn.outline[point].y) - y).abs() <= slack
     }
   }
+}
+
+// Each step leaves a nanometer of doubt in a length.
+fn doubt_in(draft: Draft, edges: [Edge]) -> F64 {
+  steps = edges.sum(edge => {
+    on = draft.pieces.first_where(drawn => drawn.name == edge.piece) else panic("lost")
+    (edge.to - edge.from - 1).floor_mod(on.outline.size) + 1
+  })
+
+  0.001 * F64(steps)
 }
 
 fn expect_seams_match(draft: Draft, garment: Garment) {
@@ -164,26 +176,29 @@ fn expect_seams_match(draft: Draft, garment: Garment) {
     second = model_length(draft, outlines, seam.second)
     excess = (first - second).abs() - F64(seam.allowance)
 
-    // A seam has at most 48 steps, each of which leaves a nanometer of doubt.
+    doubt = doubt_in(draft, seam.first + seam.second)
     if garment.mismatches.first_where(found => found.seam == seam.name) is some(found) {
-      expect excess > -0.048 and found.allowance == seam.allowance
-      expect (F64(found.first_length) - first).abs() <= 0.512
-      expect (F64(found.second_length) - second).abs() <= 0.512
+      expect excess > -doubt and found.allowance == seam.allowance
+      expect (F64(found.first_length) - first).abs() <= 0.5 + doubt_in(draft, seam.first) / 2.0
+      expect (F64(found.second_length) - second).abs() <= 0.5 + doubt_in(draft, seam.second) / 2.0
     } else {
       expect excess < 1e-6
     }
   }
 }
 
-test "any blend agrees with the model" (seed: u64) {
-  var rng = random.new(seed)
-  draft = any_draft(edit rng)
+fn any_request(edit rng: Rng, draft: Draft) -> Request {
   zones = draft.zones.filter(_ => rng.below(2) == 0)
-  request = Request {
+  Request {
     overall: any_fit(edit rng, draft.sizes),
     zones: zones.map(zone => ZoneFit { zone, fit: any_fit(edit rng, draft.sizes) }),
   }
+}
 
+test "any blend agrees with the model" (seed: u64) {
+  var rng = random.new(seed)
+  draft = any_draft(edit rng)
+  request = any_request(edit rng, draft)
   garment = compile(draft).blend(request.overall, request.zones)
   expect_pieces_match(draft, request, garment)
   expect_seams_match(draft, garment)
@@ -201,6 +216,35 @@ test "every listed size agrees with the model, and the base size is exact" (seed
 
   expect pattern.size(draft.base_size).pieces.map(graded => graded.outline)
     == draft.pieces.map(drawn => drawn.outline)
+}
+
+test "a panel like a real one is never refused, and agrees with the model" (seed: u64) {
+  var rng = random.new(seed)
+  draft = any_panel(edit rng)
+  pattern = compile(draft)
+  expect pattern.size("S") succeeds
+  expect pattern.size("L") succeeds
+
+  // An edge has up to 160 steps, and its ends move apart by under half its length.
+  request = any_request(edit rng, draft)
+  garment = pattern.blend(request.overall, request.zones)
+  expect_pieces_match(draft, request, garment, drift: 0.08)
+  expect_seams_match(draft, garment)
+}
+
+test "a panel with a flaw in its rules is refused, except in its base size" (
+  seed: u64,
+  flaw: Flaw,
+) {
+  var rng = random.new(seed)
+  pattern = compile(any_panel(edit rng, flaw))
+  expect pattern.size("M") succeeds
+  for size in ["S", "L"] {
+    match flaw {
+      :slit_overlaps | :dart_overlaps => expect pattern.size(size) fails :crosses_itself(_)
+      :notches_swap => expect pattern.size(size) fails :folded(_)
+    }
+  }
 }
 
 type Corner { at: Point, step: Move?, is_marked: Bool }

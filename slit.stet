@@ -11,11 +11,29 @@ pub type Slits { labels: List<Size> }
 pub fn Slits.new(drawn: StepTree) -> Slits {
   var slits = UnionFind.new()
   _ = drawn.find_pair(same_spot, (a, b) => {
-    if run_together(drawn.step(a), drawn.step(b)) { _ = slits.union(a, b) }
+    if run_together(drawn.step(a), drawn.step(b)) {
+      _ = slits.union(a, b)
+      for step in steps_off_chord(drawn, a, b) { _ = slits.union(a, step) }
+      for step in steps_off_chord(drawn, b, a) { _ = slits.union(b, step) }
+    }
+
     false
   })
 
   Slits { labels: slits.labels(drawn.outline.size) }
+}
+
+// On a curved slit, one leg's long chord can stand well off the other leg's short ones. Returns
+// those that leave the chord after `start`, if they come back to it, which a dart's leg doesn't.
+fn steps_off_chord(drawn: StepTree, chord: Size, start: Size) -> List<Size> {
+  var passed = List<Size>(), next = start
+  long = drawn.step(chord)
+  loop {
+    next = (next + 1) % drawn.outline.size
+    if run_together(long, drawn.step(next)) { return passed }
+    if not are_opposed(long, drawn.step(next)) or not long.faces(drawn.step(next).to) { return [] }
+    passed.push(next)
+  }
 }
 
 // Whether two steps that touch after grading do so because a slit is closed there. That covers its

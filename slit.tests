@@ -37,6 +37,25 @@ test "a slit can stay closed when its legs have points at different places" (see
   expect pattern.size("L") succeeds
 }
 
+test "a slit's legs can't pass through each other, wherever their points are" (seed: u64) {
+  var rng = random.new(seed), draft = any_slit(edit rng)
+  draft.rules.push(even_rule("through", "hip", 300 + rng.below(1 << rng.below(14)), 0))
+  draft.pieces[0].keys[1].rules.push("through")
+  expect compile(draft).size("L") fails :crosses_itself(_)
+  expect compile(draft).size("S") succeeds
+}
+
+// A generated panel was once refused for this.
+test "a long chord can come to touch the short ones that were drawn standing off from it" {
+  gaps = [0, 150, 200, 250, 300, 250, 200, 150, 0]
+  leg = List.filled_by(gaps.size, step => (50_000 + gaps[step], 45_000 - 5000 * step))
+  rest = [(50_000, 0), (100_000, 0), (100_000, 100_000), (0, 100_000)]
+  outline = [(0, 0), (50_000, 0), (50_000, 50_000)][..] + leg + rest
+  drawn = piece("slit", outline, [key(0), key(6), key(7, ["in"]), key(8)])
+  expect compile(Draft { ..draft_of([drawn]), rules: [even_rule("in", "hip", -310, 0)] })
+    .size("L") succeeds
+}
+
 // An outline with a slit from (500, 0) to (500, 500), and then the given points, all in tenths of a
 // millimeter. In L, one point moves by 50 of those.
 fn slit_and(rest: [(Int, Int)], moving: Size, rule: Str) -> Draft {
