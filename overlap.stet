@@ -2,7 +2,7 @@
 // crossing cleanly, so this looks at the cloth beside a step, and not at the steps that it meets.
 
 import ./geometry { Coordinate, Point, same_spot, squared_distance, winding }
-import ./step { Step }
+import ./step { Step, are_closed }
 import ./step_tree { StepTree }
 
 // A patch starts this far from its step, so that rounding can't put a corner on the wrong side.
@@ -15,18 +15,22 @@ type Cloth { tree: read StepTree, winding: Int }
 // as much as it was drawn to. The legs of a curved slit are often drawn overlapping a little, since
 // each is a different run of chords.
 pub fn find_overlap(drawn: StepTree, graded: StepTree) -> Size? {
-  var is_touching = List.filled(graded.outline.size, false)
+  // A step is uneven if it touches another, other than as the legs of a closed slit do.
+  var is_uneven = List.filled(graded.outline.size, false)
   _ = graded.find_pair(0, (a, b) => {
-    if graded.touch(a, b) { (is_touching[a], is_touching[b]) = (true, true) }
+    if graded.touch(a, b) and not are_closed(graded.step(a), graded.step(b)) {
+      (is_uneven[a], is_uneven[b]) = (true, true)
+    }
+
     false
   })
 
   before = Cloth { tree: drawn, winding: winding(drawn.outline) }
   after = Cloth { tree: graded, winding: before.winding }
-  for start, touches in is_touching {
+  for start in 0..is_uneven.size {
     var size = F64(same_spot)
-    while after.has_bad_patch(start, size, touches) {
-      if not before.has_bad_patch(start, size / 2.0, touches) { return start }
+    while after.has_bad_patch(start, size, is_uneven[start]) {
+      if not before.has_bad_patch(start, size / 2.0, is_uneven[start]) { return start }
       size *= 2.0
     }
   }
@@ -35,13 +39,13 @@ pub fn find_overlap(drawn: StepTree, graded: StepTree) -> Size? {
 }
 
 // Whether there's a square of this size beside a step, in which the cloth is doubled or inside out.
-fn Cloth.has_bad_patch(self, start: Size, size: F64, is_touching: Bool) -> Bool {
+fn Cloth.has_bad_patch(self, start: Size, size: F64, is_uneven: Bool) -> Bool {
   step = @tree.step(start)
   if step.from == step.to { return false }
 
   length = F64(squared_distance(step.from, step.to)).sqrt()
   if @is_bad_at(step, length, (length - size) / 2.0, size) { return true }
-  if not is_touching { return false }
+  if not is_uneven { return false }
 
   // What's beside a step can only change where it touches another. An overlap that misses the
   // middle is deepest at one end, and may be a short wedge or a long one.

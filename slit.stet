@@ -2,7 +2,7 @@
 
 import graph { UnionFind }
 import ./geometry { same_spot }
-import ./step { Step }
+import ./step { Step, are_closed, are_opposed }
 import ./step_tree { StepTree }
 
 // Two steps have the same label if they were drawn as parts of one slit.
@@ -37,7 +37,8 @@ fn steps_off_chord(drawn: StepTree, chord: Size, start: Size) -> List<Size> {
 }
 
 // Whether two steps that touch after grading do so because a slit is closed there. That covers its
-// legs, and the steps that end on them, such as the hem at its mouth.
+// legs, and the steps that end on them, such as the hem at its mouth. A slit's steps have to be
+// opposed, so that a hem doesn't join two slits into one, and a slit can't cross itself.
 pub fn Slits.explain(self, graded: StepTree, a: Size, b: Size) -> Bool {
   steps_beside(graded, a, b).any(first => {
     steps_beside(graded, b, a).any(second => {
@@ -55,17 +56,7 @@ fn steps_beside(tree: StepTree, start: Size, other: Size) -> List<Size> {
   found
 }
 
-// Whether two steps go opposite ways, to within about 27 degrees. That keeps a hem from joining two
-// slits into one, and a slit from crossing itself.
-fn are_opposed(a: Step, b: Step) -> Bool { -a.dot(b) > 2 * a.cross(b).abs() }
-
-// Legs that are apart can still be a slit's, since points on a slanted line are rounded. But then
-// they stay close for as long as they face each other, which a dart's legs don't.
+// Legs that are apart can still be a slit's, since points on a slanted line are rounded.
 fn run_together(a: Step, b: Step) -> Bool {
-  if not are_opposed(a, b) { return false }
-
-  ends = [(a.from, b), (a.to, b), (b.from, a), (b.to, a)]
-  a.touches(b)
-    or (ends.any(((end, step)) => step.is_near(end))
-      and ends.all(((end, step)) => step.is_near(end) or not step.faces(end)))
+  are_opposed(a, b) and (a.touches(b) or are_closed(a, b))
 }

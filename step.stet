@@ -59,6 +59,18 @@ pub fn Step.is_near(self, point: Point) -> Bool {
   offset * offset <= same_spot * same_spot * @dot(self)
 }
 
+// Whether two steps go opposite ways, to within about 27 degrees.
+pub fn are_opposed(a: Step, b: Step) -> Bool { -a.dot(b) > 2 * a.cross(b).abs() }
+
+// Whether two steps are like the legs of a closed slit. Unlike a dart's, those stay within 0.1 mm
+// for as long as they face each other.
+pub fn are_closed(a: Step, b: Step) -> Bool {
+  ends = [(a.from, b), (a.to, b), (b.from, a), (b.to, a)]
+  are_opposed(a, b)
+    and ends.any(((end, step)) => step.is_near(end))
+    and ends.all(((end, step)) => step.is_near(end) or not step.faces(end))
+}
+
 // A rectangle around some steps.
 pub type Bounds { low: Point, high: Point }
 

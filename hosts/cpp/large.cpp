@@ -6,6 +6,7 @@
 #include "grading.hpp"
 
 using namespace grading;
+using Milliseconds = std::chrono::duration<double, std::milli>;
 
 // A circle of the given radius in micrometers, which grows by 10 mm in L. Every hundredth point is a
 // key with a rule of its own, and every tenth has a mark.
@@ -40,7 +41,6 @@ static bool grades(int pairs, int points, double radius) {
   Garment garment = pattern.size("L");
   auto graded = std::chrono::steady_clock::now();
 
-  using Milliseconds = std::chrono::duration<double, std::milli>;
   std::cout << 2 * pairs << " pieces of " << points << " points: compiled in "
             << Milliseconds(compiled - start).count() << " ms, graded in "
             << Milliseconds(graded - compiled).count() << " ms\n";
@@ -50,4 +50,45 @@ static bool grades(int pairs, int points, double radius) {
          std::abs(garment.mismatches[0].first_length / (2 * M_PI) - (radius + 10000)) < 1000;
 }
 
-int main() { return grades(20, 1000, 300'000) && grades(1, 1'000'000, 900'000'000) ? 0 : 1; }
+// A square with a slanted slit, which has nearly all of the points, at different places on each leg.
+// Its left leg moves 10 mm toward the right one from each size to the next.
+static Piece slit_square(const std::string &name, int points, int64_t side) {
+  Piece piece{name, {{0, 0}}};
+  auto add = [&](double share) {
+    piece.outline.push_back({std::llround(side * (0.5 + 0.1 * share)), std::llround(side * 0.9 * share)});
+  };
+  int up = points / 2, down = points - up - 5;
+  for (int step = 0; step < up; step++) add(double(step) / up);
+  for (int step = down; step >= 0; step--) add(double(step) / down);
+  piece.outline.insert(piece.outline.end(), {{side, 0}, {side, side}, {0, side}});
+  piece.keys = {{0}, {1, {"leg"}}, {up + 1, {"tip"}}, {up + down + 1}};
+  return piece;
+}
+
+static bool checks_slits(int pieces, int points, int64_t side) {
+  Draft draft{{"S", "M", "L"}, "M", {"hip", "height"}, {}, {}, {}};
+  draft.rules = {{"leg", "hip", {{10000, 0}, {10000, 0}}}, {"tip", "height", {{0, 5000}, {0, 5000}}}};
+  for (int piece = 0; piece < pieces; piece++) {
+    draft.pieces.push_back(slit_square("slit " + std::to_string(piece), points, side));
+  }
+
+  Pattern pattern(draft);
+  auto start = std::chrono::steady_clock::now();
+  pattern.blend({"M"}, {{"height", {"L"}}});
+  std::cout << pieces << " closed slits of " << points << " points: graded in "
+            << Milliseconds(std::chrono::steady_clock::now() - start).count() << " ms\n";
+
+  pattern.size("S");
+  try {
+    pattern.size("L");
+  } catch (const Refused &refused) {
+    return refused.problem().kind == grading_Problem_crosses_itself;
+  }
+  return false;
+}
+
+int main() {
+  bool passed = grades(20, 1000, 300'000) && grades(1, 1'000'000, 900'000'000) &&
+                checks_slits(40, 1000, 600'000) && checks_slits(1, 1'000'000, 900'000'000);
+  return passed ? 0 : 1;
+}
