@@ -1,5 +1,6 @@
+import math { tau }
 import random { Rng }
-import ./geometry { Move }
+import ./geometry { Move, Point }
 import ./grading { Draft, compile }
 import ./growth { Fit, Rule }
 import ./samples { draft_of, even_rule, key, piece }
@@ -43,6 +44,52 @@ test "a slit's legs can't pass through each other, wherever their points are" (s
   draft.pieces[0].keys[1].rules.push("through")
   expect compile(draft).size("L") fails :crosses_itself(_)
   expect compile(draft).size("S") succeeds
+}
+
+// Returns how many times an outline goes around a place, or none if it comes within 0.15 mm of it.
+fn plain_layers(outline: [Point], x: F64, y: F64) -> Int? {
+  var swept = 0.0
+  for index, from in outline {
+    to = outline[(index + 1) % outline.size]
+    (ax, ay, bx, by_) = (F64(from.x) - x, F64(from.y) - y, F64(to.x) - x, F64(to.y) - y)
+    (dx, dy) = (bx - ax, by_ - ay)
+    share = if from == to {
+      0.0
+    } else {
+      (-(ax * dx + ay * dy) / (dx * dx + dy * dy)).clamp(0.0, 1.0)
+    }
+
+    if (ax + share * dx).hypot(ay + share * dy) < 150.0 { return none }
+    swept += (ax * by_ - ay * bx).atan2(ax * bx + ay * by_)
+  }
+
+  (swept / tau).round().to_int()
+}
+
+test "however a slit's points move, no size comes back with cloth that's doubled" (seed: u64) {
+  var rng = random.new(seed), draft = any_slit(edit rng)
+  count = draft.pieces[0].outline.size
+  for point in 2..count - 4 {
+    if rng.below(4) != 0 or draft.pieces[0].keys.any(found => found.point == point) { continue }
+    draft.rules.push(even_rule("{point}", "hip", rng.below(2001) - 1000, rng.below(2001) - 1000))
+    draft.pieces[0].keys.push(key(point, ["{point}", "mouth"]))
+  }
+
+  // The slit slides as a whole, so that only those points bend it.
+  draft.rules[1].steps = draft.rules[0].steps
+
+  for size in ["S", "L"] {
+    garment = compile(draft).size(size) catch _ { continue }
+    outline = garment.pieces[0].outline
+    for _ in 0..200 {
+      // A place within a millimeter of one of the slit's steps.
+      start = 1 + rng.below(count - 5)
+      (from, to, share) = (outline[start], outline[start + 1], rng.float().powi(1 + rng.below(3)))
+      x = F64(from.x) + share * F64(to.x - from.x) + F64(rng.below(2001) - 1000)
+      y = F64(from.y) + share * F64(to.y - from.y) + F64(rng.below(2001) - 1000)
+      if plain_layers(outline, x, y) is some(layers) { expect layers == 0 or layers == 1 }
+    }
+  }
 }
 
 // A generated panel was once refused for this.
