@@ -13,6 +13,15 @@ pub data Move { x: Coordinate, y: Coordinate }
 
 pub const no_move = Move { x: 0, y: 0 }
 
+// How far a move or a step goes along each axis, with no limit. It's a term for claims.
+pub spec data Way { x: Int, y: Int }
+
+pub spec fn Move.way(self) -> Way { Way { x: @x, y: @y } }
+
+pub spec fn Way.along(self, other: Way) -> Int { @x * other.x + @y * other.y }
+
+pub spec fn Way.across(self, other: Way) -> Int { (@x * other.y - @y * other.x).abs() }
+
 pub spec fn all_still(moves: [Move]) -> Bool {
   every move in moves { move.x == 0 and move.y == 0 }
 }
@@ -78,11 +87,18 @@ pub fn Move.toward(self, other: Move, part: i128, whole: i128) -> Move {
   Move { x: between(@x, other.x, part, whole), y: between(@y, other.y, part, whole) }
 }
 
+// The whole number that's nearest to a fraction, and away from zero on a tie.
+pub spec fn nearest(top: Int, bottom: Int) -> Int {
+  if bottom <= 0 { return 0 }
+  if top >= 0 { (2 * top + bottom) / (2 * bottom) } else { -((bottom - 2 * top) / (2 * bottom)) }
+}
+
 // This rounds once, and away from zero on a tie, so that a piece and its mirror image grade alike.
 fn between(from: Coordinate, to: Coordinate, part: i128, whole: i128) -> Coordinate {
   require 0 <= part <= whole, whole > 0
 
   claim min(from, to) <= result <= max(from, to)
+  claim result == nearest(from * whole + (to - from) * part, whole)
 
   weighted = from * (whole - part) + to * part
   Int(weighted.div_round(whole, :half_up) else never)

@@ -1,6 +1,6 @@
 // Growth rules, and how far each one moves a point in a given size.
 
-import ./geometry { Move, all_still, no_move }
+import ./geometry { Move, Way, all_still, nearest, no_move }
 import ./names { Names }
 import ./problem { Problem }
 
@@ -27,30 +27,90 @@ pub data Fit {
 // The size for one zone of a blend.
 pub data ZoneFit { zone: Text, fit: Fit }
 
+// The fit that a blend asks for in a zone.
+pub spec fn fit_in(zone: Str, overall: Fit, zones: [ZoneFit]) -> Fit {
+  index = zones.find_where(chosen => chosen.zone == zone) else return overall
+  zones[index].fit
+}
+
+// The total of a rule's steps from the smallest size up to this one.
+spec fn Rule.reach(self, size: Int) -> Way {
+  taken = @steps[..max(0, min(size, @steps.size))]
+  Way { x: taken.sum(step => step.x), y: taken.sum(step => step.y) }
+}
+
+// What a rule says: the steps from the base size to another, and then a share of the next step.
+spec fn Rule.move_to(self, base: Int, size: Int, thousandths: Int) -> Way {
+  next = @steps.get(size) else no_move
+  Way {
+    x: nearest(1000 * (@reach(size).x - @reach(base).x) + thousandths * next.x, 1000),
+    y: nearest(1000 * (@reach(size).y - @reach(base).y) + thousandths * next.y, 1000),
+  }
+}
+
+// The same, for the size that a blend asks for in the rule's zone.
+pub spec fn Rule.move_in(
+  self,
+  sizes: [Text],
+  base_size: Str,
+  overall: Fit,
+  zones: [ZoneFit],
+) -> Way {
+  fit = fit_in(@zone, overall, zones)
+  @move_to(sizes.find(base_size) else 0, sizes.find(fit.size) else 0, fit.toward_next)
+}
+
 // A Fit whose size is a position in the size run.
 type Position { size: Size, toward_next: Thousandths }
 
+spec fn Position.is_for(self, fit: Fit, sizes: [Text]) -> Bool {
+  sizes.find(fit.size) == @size
+    and @toward_next == fit.toward_next
+    and (@toward_next == 0 or @size + 1 < sizes.size)
+}
+
 // A rule with its steps added up, to give each size's move from the base size.
-type CompiledRule { zone: Size, moves: List<Move> }
+type CompiledRule { stated: Rule, zone: Size, moves: List<Move> }
+
+spec fn are_moves_of(rule: Rule, base: Int, moves: [Move]) -> Bool {
+  moves.size == rule.steps.size + 1 and every size, move in moves {
+    move.x == rule.reach(size).x - rule.reach(base).x
+      and move.y == rule.reach(size).y - rule.reach(base).y
+  }
+}
 
 pub type RuleTable {
-  sizes: Names,
-  zones: Names,
+  pub readonly sizes: Names,
+  pub readonly base_size: Text,
+  pub readonly zones: Names,
   pub readonly names: Names,
   rules: List<CompiledRule>,
 }
-
-// Whether there's a size with this name, in which no rule moves anything.
-pub spec fn RuleTable.has_base(self, name: Str) -> Bool {
-  any size in 0..@sizes.list.size {
-    @sizes.list[size] == name
-      and every rule in @rules { size < rule.moves.size and rule.moves[size] == no_move }
+  claim @sizes.list.has(@base_size)
+  claim every rule in @rules {
+    @zones.list.get(rule.zone) == rule.stated.zone
+      and rule.moves.size == @sizes.list.size
+      and are_moves_of(rule.stated, @sizes.list.find(@base_size) else 0, rule.moves)
   }
+
+pub spec fn RuleTable.stated(self) -> [Rule] { @rules.map(rule => rule.stated) }
+
+pub spec fn RuleTable.has_base(self, name: Str) -> Bool { @base_size == name }
+
+// What each rule says for a blend, in the order of the rules.
+pub spec fn RuleTable.stated_moves(self, overall: Fit, zones: [ZoneFit]) -> [Way] {
+  @stated().map(rule => rule.move_in(@sizes.list, @base_size, overall, zones))
 }
 
 pub fn RuleTable.new(sizes: [Text], base_size: Str, zones: [Text], rules: [Rule]) -> RuleTable
     fails Problem {
-  claim if succeeds { result.has_base(base_size) }
+  claim if succeeds {
+    result.sizes.list == sizes
+      and result.base_size == base_size
+      and result.zones.list == zones
+      and result.stated() == rules
+      and result.names.list == rules.map(rule => rule.name)
+  }
 
   size_names = Names.new(:size, sizes)
   zone_names = Names.new(:zone, zones)
@@ -60,25 +120,36 @@ pub fn RuleTable.new(sizes: [Text], base_size: Str, zones: [Text], rules: [Rule]
   var compiled = List<CompiledRule>()
   for rule in rules {
     if rule.steps.size != sizes.size - 1 { fail :wrong_step_count(rule.name) }
-    moves = moves_from_base(rule.steps, base) else fail :rule_out_of_range(rule.name)
-    compiled.push(CompiledRule { zone: zone_names.find(rule.zone), moves })
+    moves = moves_from_base(rule, base) else fail :rule_out_of_range(rule.name)
+    compiled.push(CompiledRule { stated: rule, zone: zone_names.find(rule.zone), moves })
   }
 
-  RuleTable { sizes: size_names, zones: zone_names, names, rules: compiled }
+  RuleTable { sizes: size_names, base_size, zones: zone_names, names, rules: compiled }
 }
 
 // Returns none if a size's move is out of range.
-fn moves_from_base(steps: [Move], base: Size) -> List<Move>? {
-  require base <= steps.size
+fn moves_from_base(rule: Rule, base: Size) -> List<Move>? {
+  require base <= rule.steps.size
 
-  claim if result is some(moves) { moves.size == steps.size + 1 and moves[base] == no_move }
+  claim if result is some(moves) { are_moves_of(rule, base, moves) }
 
+  steps = rule.steps
   var moves = List.filled(steps.size + 1, no_move)
   for size in base..steps.size {
+    invariant every done in base..size + 1 {
+      moves[done].x == rule.reach(done).x - rule.reach(base).x
+        and moves[done].y == rule.reach(done).y - rule.reach(base).y
+    }
+
     moves[size + 1] = try Move.of(moves[size].x + steps[size].x, moves[size].y + steps[size].y)
   }
 
   for size in reverse 0..base {
+    invariant every done in size..moves.size {
+      moves[done].x == rule.reach(done).x - rule.reach(base).x
+        and moves[done].y == rule.reach(done).y - rule.reach(base).y
+    }
+
     larger = moves[size + 1]
     moves[size] = try Move.of(larger.x - steps[size].x, larger.y - steps[size].y)
   }
@@ -93,13 +164,28 @@ pub fn RuleTable.moves(self, overall: Fit, zones: [ZoneFit] = []) -> List<Move> 
     succeeds and all_still(result)
   }
 
+  claim if succeeds {
+    result.map(move => move.way()) == @stated_moves(overall, zones)
+  }
+
   positions = @zone_positions(overall, zones)
   @rules.map(rule => rule.move(positions[rule.zone]))
 }
 
 fn RuleTable.zone_positions(self, overall: Fit, zones: [ZoneFit]) -> List<Position> fails Problem {
+  claim if succeeds {
+    result.size == @zones.list.size and every zone, position in result {
+      position.is_for(fit_in(@zones.list[zone], overall, zones), @sizes.list)
+    }
+  }
+
   var positions = List.filled(@zones.list.size, @position(overall)), seen = Set<Size>()
-  for chosen in zones {
+  for done, chosen in zones {
+    invariant every zone, name in @zones.list {
+      seen.has(zone) == zones[..done].any(other => other.zone == name)
+        and positions[zone].is_for(fit_in(name, overall, zones[..done]), @sizes.list)
+    }
+
     zone = @zones.find(chosen.zone)
     if seen.has(zone) { fail :repeated_zone(chosen.zone) }
     seen.add(zone)
@@ -110,12 +196,20 @@ fn RuleTable.zone_positions(self, overall: Fit, zones: [ZoneFit]) -> List<Positi
 }
 
 fn RuleTable.position(self, fit: Fit) -> Position fails Problem {
+  claim if succeeds { result.is_for(fit, @sizes.list) }
+
   size = @sizes.find(fit.size)
   if fit.toward_next > 0 and size == @sizes.list.size - 1 { fail :no_larger_size(fit.size) }
   Position { size, toward_next: fit.toward_next }
 }
 
 fn CompiledRule.move(self, position: Position) -> Move {
+  claim every base: Size {
+    if are_moves_of(@stated, base, @moves) {
+      result.way() == @stated.move_to(base, position.size, position.toward_next)
+    }
+  }
+
   from = @moves[position.size]
   if position.toward_next == 0 { return from }
   from.toward(@moves[position.size + 1], position.toward_next, whole_step)

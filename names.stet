@@ -23,6 +23,7 @@ pub fn Names.new(noun: Noun, take list: List<Text>) -> Names fails Problem {
 pub fn Names.find(self, name: Str) -> Size fails Problem {
   claim succeeds == @list.has(name)
   claim if succeeds { result < @list.size and @list[result] == name }
+  claim if succeeds { @list.find(name) == result }
   claim if succeeds {
     every position, other in @list {
       if other == name { position == result }

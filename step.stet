@@ -1,6 +1,6 @@
 // The straight steps that an outline is made of.
 
-import ./geometry { Point, is_same_spot, same_spot }
+import ./geometry { Point, Way, is_same_spot, same_spot }
 
 pub data Step { from: Point, to: Point }
 
@@ -9,14 +9,7 @@ pub fn step_at(outline: [Point], start: Size) -> Step {
   Step { from: outline[start], to: outline[(start + 1) % outline.size] }
 }
 
-// How far a step goes along each axis. It's a term for claims.
-pub spec data Way { x: Int, y: Int }
-
 pub spec fn Step.way(self) -> Way { Way { x: @to.x - @from.x, y: @to.y - @from.y } }
-
-pub spec fn Way.along(self, other: Way) -> Int { @x * other.x + @y * other.y }
-
-pub spec fn Way.across(self, other: Way) -> Int { (@x * other.y - @y * other.x).abs() }
 
 // Returns the cosine of the angle between two steps, multiplied by both their lengths.
 pub fn Step.dot(self, other: Step) -> i128 {

@@ -1,8 +1,8 @@
 // Finds where grading has swapped two neighboring points that were drawn on one spot. The step
 // between such twins has no direction of its own, so it's judged by the outline on either side.
 
-import ./geometry { Point, is_same_spot, squared_distance }
-import ./step { Step, Way }
+import ./geometry { Point, Way, is_same_spot, squared_distance }
+import ./step { Step }
 
 spec fn point_at(outline: [Point], position: Int) -> Point? {
   if outline.size == 0 { none } else { outline[position.floor_mod(outline.size)] }
