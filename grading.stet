@@ -3,7 +3,7 @@
 
 import ./growth { Fit, Rule, RuleTable, ZoneFit }
 import ./names { Names }
-import ./piece { CompiledPiece, GradedPiece, Piece, has_same_marks, keeps_order }
+import ./piece { CompiledPiece, GradedPiece, Piece, follows_rules, has_same_marks, keeps_order }
 import ./problem { Problem }
 import ./seam { CompiledSeam, Mismatch, Seam }
 
@@ -31,10 +31,14 @@ pub data Garment {
 // A compiled draft. It keeps its own copy of everything, and never changes.
 pub type Pattern { rules: RuleTable, pieces: List<CompiledPiece>, seams: List<CompiledSeam> }
   claim every seam in @seams { seam.is_for(@pieces.map(piece => piece.drawn.name)) }
+  claim every piece in @pieces { piece.is_for(@rules.names.list) }
 
-// The next four are terms for the exports' claims. proved.stet puts those claims together.
+// The next five are terms for the exports' claims. proved.stet puts those claims together.
 pub spec fn Pattern.is_compiled_from(self, draft: Draft) -> Bool {
   @rules.has_base(draft.base_size)
+    and @rules.sizes.list == draft.sizes
+    and @rules.stated() == draft.rules
+    and @rules.names.list == draft.rules.map(rule => rule.name)
     and @pieces.size == draft.pieces.size
     and every index, piece in @pieces { piece.drawn == draft.pieces[index] }
     and @seams.size == draft.seams.size
@@ -44,6 +48,13 @@ pub spec fn Pattern.is_compiled_from(self, draft: Draft) -> Bool {
 spec fn Pattern.is_as_drawn(self, garment: Garment) -> Bool {
   garment.pieces.size == @pieces.size
     and every index, piece in @pieces { garment.pieces[index].outline == piece.drawn.outline }
+}
+
+spec fn Pattern.moves_keys(self, overall: Fit, zones: [ZoneFit], garment: Garment) -> Bool {
+  moves = @rules.stated_moves(overall, zones)
+  garment.pieces.size == @pieces.size and every index, graded in garment.pieces {
+    follows_rules(@pieces[index].drawn, graded.outline, @rules.names.list, moves)
+  }
 }
 
 spec fn Pattern.keeps_marks(self, garment: Garment) -> Bool {
@@ -83,6 +94,7 @@ export fn compile(draft: Draft) -> Pattern fails Problem {
 export fn Pattern.size(self, name: Str) -> Garment fails Problem {
   claim if @rules.has_base(name) { succeeds and @is_as_drawn(result) }
   claim if succeeds { @keeps_marks(result) and @flags_seams(result) }
+  claim if succeeds { @moves_keys(Fit { size: name }, [], result) }
 
   @blend(Fit { size: name }, [])
 }
@@ -95,6 +107,7 @@ export fn Pattern.blend(self, overall: Fit, zones: [ZoneFit]) -> Garment fails P
   }
 
   claim if succeeds { @keeps_marks(result) and @flags_seams(result) }
+  claim if succeeds { @moves_keys(overall, zones, result) }
 
   moves = @rules.moves(overall, zones)
   pieces = @pieces.map(piece => piece.grade(moves))

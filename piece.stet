@@ -1,7 +1,7 @@
 // A pattern piece, and how its outline follows its key points.
 
 import ./contact { find_contact }
-import ./geometry { Move, Point, all_still, no_move, steps_along, winding }
+import ./geometry { Move, Point, Way, all_still, no_move, steps_along, winding }
 import ./length { nanometers_down }
 import ./names { Names }
 import ./order { find_fold, find_merged, has_no_fold, stay_apart }
@@ -44,6 +44,12 @@ pub data GradedPiece {
 // A key point whose rules are positions in the rule table.
 type Key { point: Size, rules: List<Size> }
 
+spec fn Key.is_for(self, stated: KeyPoint, rule_names: [Text]) -> Bool {
+  @point == stated.point
+    and @rules.size == stated.rules.size
+    and every index, rule in @rules { rule_names.find(stated.rules[index]) == rule }
+}
+
 // Where a point lies between the two keys that carry it. Distances are along the drawn outline, in
 // nanometers.
 type Tie { before: Size, after: Size, distance: i128, span: i128 }
@@ -55,14 +61,34 @@ pub type CompiledPiece {
   // There's one for each point of the outline, or none at all if the piece has no keys.
   ties: List<Tie>,
 }
+  claim are_pinned(@keys, @ties)
+  claim every key in @keys { key.point < @drawn.outline.size }
+
+// Whether each key's own point is tied to that key alone.
+spec fn are_pinned(keys: [Key], ties: [Tie]) -> Bool {
+  every index, key in keys {
+    key.point < ties.size and ties[key.point].before == index and ties[key.point].distance == 0
+  }
+}
+
+// Whether each key point that was drawn has been kept, with its rules.
+pub spec fn CompiledPiece.is_for(self, rule_names: [Text]) -> Bool {
+  every stated in @drawn.keys {
+    any key in @keys { key.is_for(stated, rule_names) }
+  }
+}
 
 pub fn CompiledPiece.new(piece: Piece, rule_names: Names) -> CompiledPiece fails Problem {
-  claim if succeeds { result.drawn == piece }
+  claim if succeeds { result.drawn == piece and result.is_for(rule_names.list) }
 
   if winding(piece.outline) == 0 { fail :no_area(piece.name) }
 
   var keys = List<Key>()
-  for key in piece.keys.sorted_by(key => key.point) {
+  stated = piece.keys.sorted_by(key => key.point)
+  for done, key in stated {
+    invariant keys.size == done and are_in_order(keys, piece.outline.size)
+    invariant every index, kept in keys { kept.is_for(stated[index], rule_names.list) }
+
     piece.check_point(key.point)
     if keys.last()?.point == key.point { fail :duplicate_key(piece.place(key.point)) }
     keys.push(Key { point: key.point, rules: key.rules.map(name => rule_names.find(name)) })
@@ -80,11 +106,27 @@ pub fn Piece.check_point(self, point: Size) fails Problem {
   if point >= @outline.size { fail :no_such_point(@place(point)) }
 }
 
+spec fn are_in_order(keys: [Key], point_count: Int) -> Bool {
+  (every key in keys { key.point < point_count })
+    and every index in 1..keys.size { keys[index - 1].point < keys[index].point }
+}
+
 fn tie_to_keys(outline: [Point], keys: [Key]) -> List<Tie> {
+  proved require are_in_order(keys, outline.size)
+
+  claim are_pinned(keys, result)
+
   first = keys.first() else return []
 
   var ties = List<Tie>()
   for before, key in keys {
+    invariant ties.size + first.point
+      == if before < keys.size { keys[before].point } else { outline.size + first.point }
+    invariant every index in 0..before {
+      at = keys[index].point - first.point
+      0 <= at < ties.size and ties[at].before == index and ties[at].distance == 0
+    }
+
     after = (before + 1) % keys.size
     lengths = steps_along(outline, key.point, keys[after].point).map(nanometers_down)
     span = lengths.sum(length => i128(length))
@@ -122,11 +164,34 @@ pub spec fn keeps_order(drawn: Piece, graded: [Point]) -> Bool {
     and stay_apart(drawn.outline, graded, drawn.marks.map(mark => mark.point).sorted())
 }
 
+// The move of the rule with this name.
+spec fn move_named(name: Str, rule_names: [Text], moves: [Way]) -> Way {
+  index = rule_names.find(name) else return Way { x: 0, y: 0 }
+  moves.get(index) else Way { x: 0, y: 0 }
+}
+
+// Whether each key point has moved by just the sum of its rules' moves.
+pub spec fn follows_rules(drawn: Piece, graded: [Point], rule_names: [Text], moves: [Way]) -> Bool {
+  every key in drawn.keys {
+    key.point < drawn.outline.size == graded.size
+      and graded[key.point].x - drawn.outline[key.point].x
+        == key.rules.sum(name => move_named(name, rule_names, moves).x)
+      and graded[key.point].y - drawn.outline[key.point].y
+        == key.rules.sum(name => move_named(name, rule_names, moves).y)
+  }
+}
+
 // Returns the piece's shape when each rule moves its points as `rule_moves` says.
 pub fn CompiledPiece.grade(self, rule_moves: [Move]) -> GradedPiece fails Problem {
   claim if all_still(rule_moves) { succeeds and result.outline == @drawn.outline }
   claim if succeeds {
     has_same_marks(@drawn, result) and keeps_order(@drawn, result.outline)
+  }
+
+  claim every rule_names: List<Text> {
+    if succeeds and @is_for(rule_names) {
+      follows_rules(@drawn, result.outline, rule_names, rule_moves.map(move => move.way()))
+    }
   }
 
   outline = @reshape(rule_moves)
@@ -154,6 +219,11 @@ fn Piece.check_order(self, graded: [Point]) fails Problem {
 fn CompiledPiece.reshape(self, rule_moves: [Move]) -> List<Point> fails Problem {
   claim if succeeds { result.size == @drawn.outline.size }
   claim if all_still(rule_moves) { succeeds and result == @drawn.outline }
+  claim every rule_names: List<Text> {
+    if succeeds and @is_for(rule_names) {
+      follows_rules(@drawn, result, rule_names, rule_moves.map(move => move.way()))
+    }
+  }
 
   var key_moves = List<Move>()
   for key in @keys {
@@ -173,6 +243,15 @@ fn CompiledPiece.reshape(self, rule_moves: [Move]) -> List<Point> fails Problem 
 // Returns none if the sum of the key's rules is out of range.
 fn Key.move(self, rule_moves: [Move]) -> Move? {
   claim if all_still(rule_moves) { result == no_move }
+  claim every stated: KeyPoint {
+    every rule_names: List<Text> {
+      if result is some(move) and @is_for(stated, rule_names) {
+        moves = rule_moves.map(each => each.way())
+        move.x == stated.rules.sum(name => move_named(name, rule_names, moves).x)
+          and move.y == stated.rules.sum(name => move_named(name, rule_names, moves).y)
+      }
+    }
+  }
 
   x = @rules.sum(rule => i128(rule_moves[rule].x))
   y = @rules.sum(rule => i128(rule_moves[rule].y))

@@ -2,7 +2,7 @@
 
 import ./grading { Draft, Garment, compile }
 import ./growth { Fit, ZoneFit }
-import ./piece { has_same_marks, keeps_order }
+import ./piece { follows_rules, has_same_marks, keeps_order }
 
 // The base size is never refused, and has exactly the coordinates that were drawn.
 pub fn base_size_is_exact(draft: Draft) -> Bool {
@@ -11,6 +11,21 @@ pub fn base_size_is_exact(draft: Draft) -> Bool {
   pattern = compile(draft) catch _ { return true }
   garment = pattern.size(draft.base_size)
   garment.pieces.map(piece => piece.outline) == draft.pieces.map(piece => piece.outline)
+}
+
+// In every blend that isn't refused, each key point has moved by just what its rules say, for the
+// size that was asked for in each rule's zone.
+pub fn keys_follow_their_rules(draft: Draft, overall: Fit, zones: [ZoneFit]) -> Garment {
+  spec names = draft.rules.map(rule => rule.name)
+  spec moves = draft.rules.map(rule => rule.move_in(draft.sizes, draft.base_size, overall, zones))
+
+  claim if succeeds {
+    result.pieces.size == draft.pieces.size and every index, graded in result.pieces {
+      follows_rules(draft.pieces[index], graded.outline, names, moves)
+    }
+  }
+
+  compile(draft).blend(overall, zones)
 }
 
 // Every blend that isn't refused has the marks that were drawn, in the same order.
