@@ -35,7 +35,8 @@ pub type Pattern { rules: RuleTable, pieces: List<CompiledPiece>, seams: List<Co
 
 // The next five are terms for the exports' claims. proved.stet puts those claims together.
 pub spec fn Pattern.is_compiled_from(self, draft: Draft) -> Bool {
-  @rules.has_base(draft.base_size)
+  @rules.base_size == draft.base_size
+    and @rules.zones.list == draft.zones
     and @rules.sizes.list == draft.sizes
     and @rules.stated() == draft.rules
     and @rules.names.list == draft.rules.map(rule => rule.name)
@@ -92,7 +93,7 @@ export fn compile(draft: Draft) -> Pattern fails Problem {
 
 // Returns the garment in one of the draft's sizes.
 export fn Pattern.size(self, name: Str) -> Garment fails Problem {
-  claim if @rules.has_base(name) { succeeds and @is_as_drawn(result) }
+  claim if name == @rules.base_size { succeeds and @is_as_drawn(result) }
   claim if succeeds { @keeps_marks(result) and @flags_seams(result) }
   claim if succeeds { @moves_keys(Fit { size: name }, [], result) }
 
@@ -102,10 +103,8 @@ export fn Pattern.size(self, name: Str) -> Garment fails Problem {
 // Returns the garment with each of the listed zones in its own size, and the rest in the overall
 // one.
 export fn Pattern.blend(self, overall: Fit, zones: [ZoneFit]) -> Garment fails Problem {
-  claim if @rules.has_base(overall.size) and overall.toward_next == 0 and zones.is_empty() {
-    succeeds and @is_as_drawn(result)
-  }
-
+  claim if succeeds { @rules.accepts(overall, zones) }
+  claim if @rules.asks_for_base(overall, zones) { succeeds and @is_as_drawn(result) }
   claim if succeeds { @keeps_marks(result) and @flags_seams(result) }
   claim if succeeds { @moves_keys(overall, zones, result) }
 

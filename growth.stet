@@ -33,6 +33,38 @@ pub spec fn fit_in(zone: Str, overall: Fit, zones: [ZoneFit]) -> Fit {
   zones[index].fit
 }
 
+// Whether a fit is one of the sizes, or lies between two of them.
+spec fn Fit.is_among(self, sizes: [Text]) -> Bool {
+  sizes.find(@size) is some(size) and (@toward_next == 0 or size + 1 < sizes.size)
+}
+
+// Whether a blend names only sizes and zones that exist, and no zone twice.
+pub spec fn is_sound_blend(
+  sizes: [Text],
+  zone_names: [Text],
+  overall: Fit,
+  zones: [ZoneFit],
+) -> Bool {
+  overall.is_among(sizes) and every index, chosen in zones {
+    chosen.fit.is_among(sizes)
+      and zone_names.has(chosen.zone)
+      and every earlier in 0..index { zones[earlier].zone != chosen.zone }
+  }
+}
+
+// Whether a blend gives every zone the base size, by listing it or as the overall size.
+pub spec fn is_all_base(
+  base_size: Str,
+  zone_names: [Text],
+  overall: Fit,
+  zones: [ZoneFit],
+) -> Bool {
+  every zone in zone_names {
+    fit = fit_in(zone, overall, zones)
+    fit.size == base_size and fit.toward_next == 0
+  }
+}
+
 // The total of a rule's steps from the smallest size up to this one.
 spec fn Rule.reach(self, size: Int) -> Way {
   taken = @steps[..max(0, min(size, @steps.size))]
@@ -95,7 +127,13 @@ pub type RuleTable {
 
 pub spec fn RuleTable.stated(self) -> [Rule] { @rules.map(rule => rule.stated) }
 
-pub spec fn RuleTable.has_base(self, name: Str) -> Bool { @base_size == name }
+pub spec fn RuleTable.accepts(self, overall: Fit, zones: [ZoneFit]) -> Bool {
+  is_sound_blend(@sizes.list, @zones.list, overall, zones)
+}
+
+pub spec fn RuleTable.asks_for_base(self, overall: Fit, zones: [ZoneFit]) -> Bool {
+  @accepts(overall, zones) and is_all_base(@base_size, @zones.list, overall, zones)
+}
 
 // What each rule says for a blend, in the order of the rules.
 pub spec fn RuleTable.stated_moves(self, overall: Fit, zones: [ZoneFit]) -> [Way] {
@@ -160,10 +198,8 @@ fn moves_from_base(rule: Rule, base: Size) -> List<Move>? {
 // Returns each rule's move from the base size, in the order of the rules. A zone that isn't listed
 // takes the overall size.
 pub fn RuleTable.moves(self, overall: Fit, zones: [ZoneFit] = []) -> List<Move> fails Problem {
-  claim if @has_base(overall.size) and overall.toward_next == 0 and zones.is_empty() {
-    succeeds and all_still(result)
-  }
-
+  claim succeeds == @accepts(overall, zones)
+  claim if @asks_for_base(overall, zones) { succeeds and all_still(result) }
   claim if succeeds {
     result.map(move => move.way()) == @stated_moves(overall, zones)
   }
@@ -173,6 +209,7 @@ pub fn RuleTable.moves(self, overall: Fit, zones: [ZoneFit] = []) -> List<Move> 
 }
 
 fn RuleTable.zone_positions(self, overall: Fit, zones: [ZoneFit]) -> List<Position> fails Problem {
+  claim succeeds == @accepts(overall, zones)
   claim if succeeds {
     result.size == @zones.list.size and every zone, position in result {
       position.is_for(fit_in(@zones.list[zone], overall, zones), @sizes.list)
@@ -181,6 +218,7 @@ fn RuleTable.zone_positions(self, overall: Fit, zones: [ZoneFit]) -> List<Positi
 
   var positions = List.filled(@zones.list.size, @position(overall)), seen = Set<Size>()
   for done, chosen in zones {
+    invariant @accepts(overall, zones[..done])
     invariant every zone, name in @zones.list {
       seen.has(zone) == zones[..done].any(other => other.zone == name)
         and positions[zone].is_for(fit_in(name, overall, zones[..done]), @sizes.list)
@@ -196,6 +234,7 @@ fn RuleTable.zone_positions(self, overall: Fit, zones: [ZoneFit]) -> List<Positi
 }
 
 fn RuleTable.position(self, fit: Fit) -> Position fails Problem {
+  claim succeeds == fit.is_among(@sizes.list)
   claim if succeeds { result.is_for(fit, @sizes.list) }
 
   size = @sizes.find(fit.size)

@@ -14,6 +14,14 @@ test "the base size is the outline that was drawn" {
   expect outline_in("M", panel()) == panel().outline
 }
 
+test "so is a blend that gives every zone the base size" {
+  zones = ["height", "waist", "hip"][..].map(zone => ZoneFit { zone, fit: Fit { size: "M" } })
+  pattern = compile(draft_of([panel()]))
+  expect pattern.blend(Fit { size: "M" }, zones[..each(0..4)]).pieces[0].outline == panel().outline
+  expect pattern.blend(Fit { size: "S", toward_next: 7 }, zones).pieces[0].outline
+    == panel().outline
+}
+
 test "key points follow their rules, and carry the points between them" {
   expect outline_in("L", panel())
     == points([(0, 0), (1200, 0), (1175, 510), (1100, 2040), (0, 2040)])

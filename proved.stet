@@ -1,7 +1,7 @@
 // The library's promises, stated from the draft that goes in to the garment that comes out.
 
 import ./grading { Draft, Garment, compile }
-import ./growth { Fit, ZoneFit }
+import ./growth { Fit, ZoneFit, is_all_base, is_sound_blend }
 import ./piece { follows_rules, has_same_marks, keeps_order }
 
 // The base size is never refused, and has exactly the coordinates that were drawn.
@@ -11,6 +11,26 @@ pub fn base_size_is_exact(draft: Draft) -> Bool {
   pattern = compile(draft) catch _ { return true }
   garment = pattern.size(draft.base_size)
   garment.pieces.map(piece => piece.outline) == draft.pieces.map(piece => piece.outline)
+}
+
+// So does a blend that gives every zone the base size, whichever way it says so.
+pub fn base_blend_is_exact(draft: Draft, overall: Fit, zones: [ZoneFit]) -> Bool {
+  claim if is_sound_blend(draft.sizes, draft.zones, overall, zones)
+      and is_all_base(draft.base_size, draft.zones, overall, zones) {
+    succeeds and result
+  }
+
+  pattern = compile(draft) catch _ { return true }
+  garment = pattern.blend(overall, zones)
+  garment.pieces.map(piece => piece.outline) == draft.pieces.map(piece => piece.outline)
+}
+
+// A blend is refused if it names a size or a zone that doesn't exist, gives a zone twice, or goes
+// past the largest size.
+pub fn unsound_blends_are_refused(draft: Draft, overall: Fit, zones: [ZoneFit]) -> Garment {
+  claim if succeeds { is_sound_blend(draft.sizes, draft.zones, overall, zones) }
+
+  compile(draft).blend(overall, zones)
 }
 
 // In every blend that isn't refused, each key point has moved by just what its rules say, for the
