@@ -5,7 +5,7 @@ import ./growth { Fit, Rule, RuleTable, ZoneFit }
 import ./names { Names }
 import ./piece { CompiledPiece, GradedPiece, Piece, follows_rules, has_same_marks, keeps_order }
 import ./problem { Problem }
-import ./seam { CompiledSeam, Mismatch, Seam }
+import ./seam { CompiledSeam, Mismatch, Seam, find_mismatches, flags_seams, have_own_names }
 
 // A garment as it was drawn, with the rules for its other sizes.
 pub data Draft {
@@ -31,9 +31,10 @@ pub data Garment {
 // A compiled draft. It keeps its own copy of everything, and never changes.
 pub type Pattern { rules: RuleTable, pieces: List<CompiledPiece>, seams: List<CompiledSeam> }
   claim every seam in @seams { seam.is_for(@pieces.map(piece => piece.drawn.name)) }
+  claim have_own_names(@seams)
   claim every piece in @pieces { piece.is_for(@rules.names.list) }
 
-// The next five are terms for the exports' claims. proved.stet puts those claims together.
+// The next four are terms for the exports' claims. proved.stet puts those claims together.
 pub spec fn Pattern.is_compiled_from(self, draft: Draft) -> Bool {
   @rules.base_size == draft.base_size
     and @rules.zones.list == draft.zones
@@ -65,19 +66,6 @@ spec fn Pattern.keeps_marks(self, garment: Garment) -> Bool {
   }
 }
 
-spec fn Pattern.flags_seams(self, garment: Garment) -> Bool {
-  (every seam in @seams {
-    if seam.stated.is_over(garment.pieces) {
-      any found in garment.mismatches { found.seam == seam.stated.name }
-    }
-  })
-    and every found in garment.mismatches {
-      any seam in @seams {
-        seam.stated.name == found.seam and not seam.stated.is_within(garment.pieces)
-      }
-    }
-}
-
 // Checks a draft, and prepares it for grading.
 export fn compile(draft: Draft) -> Pattern fails Problem {
   claim if succeeds { result.is_compiled_from(draft) }
@@ -94,7 +82,10 @@ export fn compile(draft: Draft) -> Pattern fails Problem {
 // Returns the garment in one of the draft's sizes.
 export fn Pattern.size(self, name: Str) -> Garment fails Problem {
   claim if name == @rules.base_size { succeeds and @is_as_drawn(result) }
-  claim if succeeds { @keeps_marks(result) and @flags_seams(result) }
+  claim if succeeds {
+    @keeps_marks(result) and flags_seams(@seams, result.pieces, result.mismatches)
+  }
+
   claim if succeeds { @moves_keys(Fit { size: name }, [], result) }
 
   @blend(Fit { size: name }, [])
@@ -105,12 +96,15 @@ export fn Pattern.size(self, name: Str) -> Garment fails Problem {
 export fn Pattern.blend(self, overall: Fit, zones: [ZoneFit]) -> Garment fails Problem {
   claim if succeeds { @rules.accepts(overall, zones) }
   claim if @rules.asks_for_base(overall, zones) { succeeds and @is_as_drawn(result) }
-  claim if succeeds { @keeps_marks(result) and @flags_seams(result) }
+  claim if succeeds {
+    @keeps_marks(result) and flags_seams(@seams, result.pieces, result.mismatches)
+  }
+
   claim if succeeds { @moves_keys(overall, zones, result) }
 
   moves = @rules.moves(overall, zones)
   pieces = @pieces.map(piece => piece.grade(moves))
-  mismatches = @seams.filter_map(seam => seam.mismatch(pieces))
+  mismatches = find_mismatches(@seams, pieces)
   Garment { pieces, mismatches }
 }
 

@@ -42,6 +42,13 @@ pub spec fn is_within(a: [Int], b: [Int], allowance: Int) -> Bool {
   min(least_excess(a, b, 1000), least_excess(b, a, 1000)) >= -allowance * 1000
 }
 
+// Whether a length in micrometers is what a ruler in nanometers could show, once it's rounded.
+pub spec fn is_length_of(length: Int, steps: [Int]) -> Bool {
+  steps.sum(step => read_low(step, 1000)) - 500
+    <= 1000 * length
+    <= steps.sum(step => read_high(step, 1000)) + 500
+}
+
 // Returns a step's length in nanometers, rounded down.
 pub fn nanometers_down(square: Square) -> Int {
   claim result == read_low(square, 1000)
@@ -83,6 +90,8 @@ fn at_most(steps: [Square]) -> i128 {
 
 // Returns the length of some steps in whole micrometers, to show to a person.
 pub fn micrometers(steps: [Square]) -> Int {
+  claim is_length_of(result, steps)
+
   Int(
     (at_least(steps) + at_most(steps)).div_round(2 * nanometers_per_micrometer, :half_up) else never
   )

@@ -81,3 +81,31 @@ pub fn mismatches_are_flagged(draft: Draft, overall: Fit, zones: [ZoneFit]) -> G
 
   compile(draft).blend(overall, zones)
 }
+
+// A mismatch's name belongs to just one seam, so one seam's report can't stand in for another's.
+// Whichever seam has that name, the report is about it, and there's no second one.
+pub fn mismatches_name_their_seams(draft: Draft, overall: Fit, zones: [ZoneFit]) -> Garment {
+  claim if succeeds {
+    every index, seam in draft.seams {
+      every earlier in 0..index { draft.seams[earlier].name != seam.name }
+    }
+  }
+
+  claim if succeeds {
+    every found in result.mismatches {
+      every seam in draft.seams {
+        if seam.name == found.seam {
+          seam.is_reported_by(found, result.pieces) and not seam.is_within(result.pieces)
+        }
+      }
+    }
+  }
+
+  claim if succeeds {
+    every index, found in result.mismatches {
+      every earlier in 0..index { result.mismatches[earlier].seam != found.seam }
+    }
+  }
+
+  compile(draft).blend(overall, zones)
+}

@@ -1,7 +1,7 @@
 // Edges that get sewn together, and whether their lengths still match.
 
 import ./geometry { Square, edge_steps, steps_along }
-import ./length { differ_by_more, is_over, is_within, micrometers }
+import ./length { differ_by_more, is_length_of, is_over, is_within, micrometers }
 import ./names { Names }
 import ./piece { GradedPiece, Piece }
 import ./problem { Problem }
@@ -46,6 +46,14 @@ pub spec fn Seam.is_within(self, pieces: [GradedPiece]) -> Bool {
   is_within(side_steps(@first, pieces), side_steps(@second, pieces), @allowance)
 }
 
+// Whether a mismatch has this seam's name and allowance, and the lengths of its two sides.
+pub spec fn Seam.is_reported_by(self, found: Mismatch, pieces: [GradedPiece]) -> Bool {
+  found.seam == @name
+    and found.allowance == @allowance
+    and is_length_of(found.first_length, side_steps(@first, pieces))
+    and is_length_of(found.second_length, side_steps(@second, pieces))
+}
+
 // Whether each run is its edge, on the one piece that has the edge's name.
 spec fn are_runs_of(runs: [Run], edges: [Edge], names: [Text]) -> Bool {
   runs.size == edges.size and every index, run in runs {
@@ -84,12 +92,46 @@ fn find_runs(edges: [Edge], pieces: [Piece], names: Names) -> List<Run> fails Pr
   runs
 }
 
+pub spec fn have_own_names(seams: [CompiledSeam]) -> Bool {
+  every index, seam in seams {
+    every earlier in 0..index { seams[earlier].stated.name != seam.stated.name }
+  }
+}
+
+// Whether each seam that's over its allowance is reported, once, and none that's within it.
+pub spec fn flags_seams(seams: [CompiledSeam], pieces: [GradedPiece], reports: [Mismatch]) -> Bool {
+  (every seam in seams {
+    if seam.stated.is_over(pieces) {
+      any found in reports { found.seam == seam.stated.name }
+    }
+  })
+    and (every found in reports {
+      any seam in seams {
+        seam.stated.is_reported_by(found, pieces) and not seam.stated.is_within(pieces)
+      }
+    })
+    and every index, found in reports {
+      every earlier in 0..index { reports[earlier].seam != found.seam }
+    }
+}
+
+// Returns the seams that don't match on the graded pieces, in their order.
+pub fn find_mismatches(seams: [CompiledSeam], pieces: [GradedPiece]) -> List<Mismatch> {
+  claim if have_own_names(seams)
+      and every seam in seams { seam.is_for(pieces.map(piece => piece.name)) } {
+    flags_seams(seams, pieces, result)
+  }
+
+  seams.filter_map(seam => seam.mismatch(pieces))
+}
+
 // Measures the seam on the graded pieces, and returns none if it's within its allowance.
-pub fn CompiledSeam.mismatch(self, pieces: [GradedPiece]) -> Mismatch? {
+fn CompiledSeam.mismatch(self, pieces: [GradedPiece]) -> Mismatch? {
   claim if result is some(found) { found.seam == @stated.name }
   claim if @is_for(pieces.map(piece => piece.name)) {
     (if @stated.is_over(pieces) { result is not none })
       and (if @stated.is_within(pieces) { result is none })
+      and (if result is some(found) { @stated.is_reported_by(found, pieces) })
   }
 
   (first, second) = (steps_of(@first, pieces), steps_of(@second, pieces))
