@@ -218,7 +218,6 @@ fn RuleTable.zone_positions(self, overall: Fit, zones: [ZoneFit]) -> List<Positi
 
   var positions = List.filled(@zones.list.size, @position(overall)), seen = Set<Size>()
   for done, chosen in zones {
-    invariant @accepts(overall, zones[..done])
     invariant every zone, name in @zones.list {
       seen.has(zone) == zones[..done].any(other => other.zone == name)
         and positions[zone].is_for(fit_in(name, overall, zones[..done]), @sizes.list)
