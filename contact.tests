@@ -35,6 +35,11 @@ fn plain_opposed(outline: [Point], i: Int, j: Int) -> Bool {
   a != b and c != d and apart.cos() > 2.0 / 5.0.sqrt() + 1e-9
 }
 
+fn retraces(outline: [Point], i: Int, j: Int) -> Bool {
+  (a, b) = ends_of(outline, i)
+  ends_of(outline, j) == (b, a)
+}
+
 // The step, and each neighbor that joins it on the other step. On the grid, near means on.
 fn plain_beside(outline: [Point], step: Int, other: Int) -> List<Int> {
   (own, ends) = (ends_of(outline, step), ends_of(outline, other))
@@ -87,7 +92,9 @@ fn plain_contacts(drawn: [Point], graded: [Point]) -> List<Int> {
 
   pairs.filter_map(((i, j)) => {
     is_on_slit = plain_beside(after, i, j).any(a => {
-      plain_beside(after, j, i).any(b => slits[a] == slits[b] and plain_opposed(after, a, b))
+      plain_beside(after, j, i).any(b => {
+        (slits[a] == slits[b] or retraces(before, a, b)) and plain_opposed(after, a, b)
+      })
     })
 
     if steps_touch(after, i, j) and not steps_touch(before, i, j) and not is_on_slit {

@@ -1,12 +1,12 @@
 // Finds an outline's slits, whose legs may go on touching however their points slide along them.
 
 import graph { UnionFind }
-import ./geometry { same_spot }
+import ./geometry { is_same_spot, same_spot }
 import ./step { Step, are_closed, are_opposed }
 import ./step_tree { StepTree }
 
 // Two steps have the same label if they were drawn as parts of one slit.
-pub type Slits { labels: List<Size> }
+pub type Slits { drawn: read StepTree, labels: List<Size> }
 
 pub fn Slits.new(drawn: StepTree) -> Slits {
   var slits = UnionFind.new()
@@ -20,7 +20,7 @@ pub fn Slits.new(drawn: StepTree) -> Slits {
     false
   })
 
-  Slits { labels: slits.labels(drawn.outline.size) }
+  Slits { drawn, labels: slits.labels(drawn.outline.size) }
 }
 
 // On a curved slit, one leg's long chord can stand well off the other leg's short ones. Returns
@@ -42,9 +42,17 @@ fn steps_off_chord(drawn: StepTree, chord: Size, start: Size) -> List<Size> {
 pub fn Slits.explain(self, graded: StepTree, a: Size, b: Size) -> Bool {
   steps_beside(graded, a, b).any(first => {
     steps_beside(graded, b, a).any(second => {
-      @labels[first] == @labels[second] and are_opposed(graded.step(first), graded.step(second))
+      @are_one_slit(first, second) and are_opposed(graded.step(first), graded.step(second))
     })
   })
+}
+
+// The two steps at a tip aren't given one label, since a dart's can be short enough to look closed,
+// and that would join the rest of its legs. But they may be the whole of a slit.
+fn Slits.are_one_slit(self, a: Size, b: Size) -> Bool {
+  (first, second) = (@drawn.step(a), @drawn.step(b))
+  @labels[a] == @labels[b]
+    or (is_same_spot(first.from, second.to) and is_same_spot(first.to, second.from))
 }
 
 // Returns a step, and each neighbor that joins it within 0.1 mm of another step.

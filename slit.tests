@@ -153,3 +153,24 @@ test "a dart isn't a slit just because its legs have points near its tip" {
   expect compile(draft).size("L") fails :crosses_itself(_)
   expect compile(draft).blend(Fit { size: "M", toward_next: 900 }, []) succeeds
 }
+
+test "legs that were drawn within 0.1 mm can close up, and ones that were further apart can't" {
+  gap = each(100, 101)
+  slot = [(50_000, 0), (50_000, 50_000), (50_000 + gap, 50_000), (50_000 + gap, 0)]
+  outline = [(0, 0)][..] + slot + [(90_000, 0), (90_000, 90_000), (0, 90_000)]
+  drawn = piece("slot", outline, [key(0), key(1, ["close"]), key(2), key(5)])
+  pattern = compile(Draft { ..draft_of([drawn]), rules: [even_rule("close", "hip", gap, 0)] })
+  if gap == 100 {
+    expect pattern.size("L") succeeds
+  } else {
+    expect pattern.size("L") fails :crosses_itself(_)
+  }
+}
+
+test "a leg can come to touch another that was drawn a little to one side of it" {
+  left = [(0, 0), (50_000, 0), (50_000, 20_000), (50_000, 40_000), (50_025, 50_000)]
+  right = [(50_050, 45_000), (50_050, 10_000), (50_050, 0), (90_000, 0), (90_000, 90_000)]
+  drawn = piece("slot", left[..] + right + [(0, 90_000)], [key(1), key(2, ["close"]), key(3)])
+  draft = Draft { ..draft_of([drawn]), rules: [even_rule("close", "hip", 60, 0)] }
+  expect compile(draft).size("L") succeeds
+}
