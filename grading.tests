@@ -170,6 +170,9 @@ fn doubt_in(draft: Draft, edges: [Edge]) -> F64 {
 }
 
 fn expect_seams_match(draft: Draft, garment: Garment) {
+  flagged = garment.mismatches.map(found => found.seam)
+  expect flagged == draft.seams.map(seam => seam.name).filter(name => flagged.has(name))
+
   outlines = garment.pieces.map(graded => graded.outline)
   for seam in draft.seams {
     first = model_length(draft, outlines, seam.first)
