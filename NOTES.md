@@ -12,6 +12,8 @@
 - **Does "any size" go past the ends of the size run?** Here it doesn't, since no rule says how a
   point moves there. Anything between the smallest and the largest size can be asked for.
 - **Are there marks inside a piece, such as drill holes?** Here every mark is on the outline.
+- **Should an outline that was drawn crossing itself be refused?** Here it isn't, since a curved
+  slit's legs often cross a little as drawn. A size is only refused for making the overlap worse.
 
 ## Rules that must always hold
 1. The base size comes back with exactly the coordinates that I drew.
