@@ -50,12 +50,13 @@ static bool grades(int pairs, int points, double radius) {
          std::abs(garment.mismatches[0].first_length / (2 * M_PI) - (radius + 10000)) < 1000;
 }
 
-// A square with a slanted slit, which has nearly all of the points, at different places on each leg.
-// Its left leg moves 10 mm toward the right one from each size to the next.
+// A square with a slanted slit, which has nearly all of the points, at different places on each
+// leg. Its left leg moves 10 mm toward the right one from each size to the next.
 static Piece slit_square(const std::string &name, int points, int64_t side) {
   Piece piece{name, {{0, 0}}};
   auto add = [&](double share) {
-    piece.outline.push_back({std::llround(side * (0.5 + 0.1 * share)), std::llround(side * 0.9 * share)});
+    double x = side * (0.5 + 0.1 * share), y = side * 0.9 * share;
+    piece.outline.push_back({std::llround(x), std::llround(y)});
   };
   int up = points / 2, down = points - up - 5;
   for (int step = 0; step < up; step++) add(double(step) / up);
@@ -67,7 +68,8 @@ static Piece slit_square(const std::string &name, int points, int64_t side) {
 
 static bool checks_slits(int pieces, int points, int64_t side) {
   Draft draft{{"S", "M", "L"}, "M", {"hip", "height"}, {}, {}, {}};
-  draft.rules = {{"leg", "hip", {{10000, 0}, {10000, 0}}}, {"tip", "height", {{0, 5000}, {0, 5000}}}};
+  draft.rules = {{"leg", "hip", {{10000, 0}, {10000, 0}}},
+                 {"tip", "height", {{0, 5000}, {0, 5000}}}};
   for (int piece = 0; piece < pieces; piece++) {
     draft.pieces.push_back(slit_square("slit " + std::to_string(piece), points, side));
   }
