@@ -156,6 +156,14 @@ test "a size is refused if a dart's legs would meet or cross" {
   expect outline_in("L", darted(each(200, 199, 50))) fails :crosses_itself(Place { .. })
 }
 
+test "a side can't cut across a dart or a slit, even when the hem before it shrinks to nothing" {
+  hem = [(0, 0), (60_000, 0), (100_000, 0), (100_000, 100_000)]
+  waist = [(each(75_000, 70_000), 100_000), (85_000, 30_000), (70_000, 100_000), (0, 100_000)]
+  drawn = piece("front", hem[..] + waist, [key(1), key(2, ["in"]), key(3)])
+  rules = [even_rule("in", "hip", each(-39_800, -39_950, -40_000), 0)]
+  expect compile(Draft { ..draft_of([drawn]), rules }).size("L") fails :crosses_itself(_)
+}
+
 // A triangle whose tip comes down by 40 in S.
 fn gusset(height: Int) -> Piece {
   piece("gusset", [(0, 0), (1000, 0), (500, height)], [key(0), key(1), key(2, ["up"])])
