@@ -133,6 +133,39 @@ test "the search agrees with trying every pair of steps" (seed: u64) {
   }
 }
 
+// Whether no step touches another, apart from its neighbors. A repeated point counts once.
+fn is_simple(outline: [Point]) -> Bool {
+  var corners = copy outline
+  corners.dedup()
+  if corners.size > 1 and corners.last() == corners[0] { _ = corners.pop() }
+
+  for i in 0..corners.size {
+    for j in i + 2..corners.size {
+      if (j + 1) % corners.size != i and steps_touch(corners, i, j) { return false }
+    }
+  }
+
+  true
+}
+
+test "an outline that was drawn clear of itself is refused just when it no longer is" (seed: u64) {
+  var rng = random.new(seed)
+  for _ in 0..100 {
+    drawn = List.filled_by(4 + rng.below(4), _ => grid_point(edit rng))
+    if Set.of(drawn).size < drawn.size or not is_simple(drawn) { continue }
+
+    // Half of the points that move land on a neighbor, so that an edge shrinks to nothing.
+    var graded = copy drawn
+    for _ in 0..1 + rng.below(3) {
+      point = rng.below(drawn.size)
+      neighbor = graded[(point + 2 * rng.below(2) - 1).floor_mod(drawn.size)]
+      graded[point] = if rng.below(2) == 0 { neighbor } else { grid_point(edit rng) }
+    }
+
+    expect (find_contact(drawn, graded) is none) == is_simple(graded)
+  }
+}
+
 test "a slit that was drawn closed can stay closed" {
   drawn = points([(0, 0), (500, 0), (500, 500), (500, 0), (900, 0), (900, 900), (0, 900)])
   expect find_contact(drawn, drawn.map(point => Point { x: point.x * 2, y: point.y })) is none
