@@ -1,5 +1,5 @@
 import random
-import ./geometry { squared_distance }
+import ./geometry { Point, squared_distance }
 import ./samples { points }
 
 // Solves for where the two lines meet, which isn't how the code does it.
@@ -66,44 +66,57 @@ fn is_between(point: Point, a: Point, b: Point) -> Bool {
   (squared_distance(point, a) - squared_distance(point, b)).abs() < squared_distance(a, b)
 }
 
-// Tries every pair of steps, and returns the first point of each pair that's newly in contact.
-fn plain_contacts(drawn: [Point], graded: [Point]) -> List<Int> {
-  var starts: List<Int> = [0], pairs = List<(Int, Int)>()
-  for i in 1..graded.size {
-    if graded[i] != graded[i - 1] { starts.push(i) }
-  }
-
-  if starts.size > 1 and graded[graded.size - 1] == graded[0] { _ = starts.pop() }
-
-  for i in 0..starts.size {
-    for j in i + 2..starts.size {
-      if (j + 1) % starts.size != i { pairs.push((i, j)) }
+// Each two steps of an outline that aren't neighbors.
+fn pairs_of(outline: [Point]) -> List<(Int, Int)> {
+  var pairs = List<(Int, Int)>()
+  for i in 0..outline.size {
+    for j in i + 2..outline.size {
+      if (j + 1) % outline.size != i { pairs.push((i, j)) }
     }
   }
 
-  (before, after) = (starts.map(start => drawn[start]), starts.map(start => graded[start]))
-  var slits = List.filled_by(starts.size, step => step)
-  for (i, j) in pairs {
+  pairs
+}
+
+fn repeats(outline: [Point], point: Int) -> Bool {
+  outline[point] == outline[(point - 1).floor_mod(outline.size)]
+}
+
+// Tries every pair of steps, and returns the first point of each pair that's newly in contact.
+fn plain_contacts(drawn: [Point], graded: [Point]) -> List<Int> {
+  all = List.filled_by(drawn.size, point => point)
+  starts = all.filter(point => not repeats(graded, point))
+  corners = all.filter(point => not (repeats(graded, point) and repeats(drawn, point)))
+  (before, after) = (corners.map(point => drawn[point]), starts.map(point => graded[point]))
+
+  // A graded step came from the drawn one that ends at the same point.
+  sources = List.filled_by(starts.size, step => {
+    end = corners.find(starts[(step + 1) % starts.size]) else panic("lost")
+    (end - 1).floor_mod(corners.size)
+  })
+
+  var slits = List.filled_by(before.size, step => step)
+  for (i, j) in pairs_of(before) {
     if not (steps_touch(before, i, j) and plain_opposed(before, i, j)) { continue }
     for step in [j][..] + plain_facing(before, i, j) + plain_facing(before, j, i) {
       slits = slits.map(slit => if slit == slits[step] { slits[i] } else { slit })
     }
   }
 
-  pairs.filter_map(((i, j)) => {
+  pairs_of(after).filter_map(((i, j)) => {
     is_on_slit = plain_beside(after, i, j).any(a => {
       plain_beside(after, j, i).any(b => {
-        (slits[a] == slits[b] or retraces(before, a, b)) and plain_opposed(after, a, b)
+        (slits[sources[a]] == slits[sources[b]] or retraces(before, sources[a], sources[b]))
+          and plain_opposed(after, a, b)
       })
     })
 
-    if steps_touch(after, i, j) and not steps_touch(before, i, j) and not is_on_slit {
-      starts[i]
-    } else {
-      none
-    }
+    is_new = steps_touch(after, i, j) and not steps_touch(before, sources[i], sources[j])
+    if is_new and not is_on_slit { starts[i] } else { none }
   })
 }
+
+fn contact_in(drawn: [Point], graded: [Point]) -> Size? { find_contact(Merged.new(drawn, graded)) }
 
 fn grid_point(edit rng: random.Rng) -> Point {
   Point { x: 1000 * rng.below(6), y: 1000 * rng.below(6) }
@@ -118,15 +131,15 @@ test "the search agrees with trying every pair of steps" (seed: u64) {
     graded[rng.below(drawn.size)] = grid_point(edit rng)
 
     expected = plain_contacts(drawn, graded)
-    kept = distinct_points(graded)
-    before = StepTree.new(kept.map(point => drawn[point]))
-    after = StepTree.new(kept.map(point => graded[point]))
-    match find_new_touch(before, after) {
-      some(start) => expect expected.has(kept[start]) and find_contact(drawn, graded) == kept[start]
+    merged = Merged.new(drawn, graded)
+    (before, after) = (StepTree.new(merged.drawn), StepTree.new(merged.graded))
+    kept = merged.positions
+    match find_new_touch(before, after, merged.sources) {
+      some(start) => expect expected.has(kept[start]) and contact_in(drawn, graded) == kept[start]
       none => {
         expect expected.is_empty()
-        if find_contact(drawn, graded) is some(start) {
-          expect find_overlap(before, after).map(step => kept[step]) == start
+        if contact_in(drawn, graded) is some(start) {
+          expect find_overlap(before, after, merged.sources).map(step => kept[step]) == start
         }
       }
     }
@@ -139,13 +152,7 @@ fn is_simple(outline: [Point]) -> Bool {
   corners.dedup()
   if corners.size > 1 and corners.last() == corners[0] { _ = corners.pop() }
 
-  for i in 0..corners.size {
-    for j in i + 2..corners.size {
-      if (j + 1) % corners.size != i and steps_touch(corners, i, j) { return false }
-    }
-  }
-
-  true
+  not pairs_of(corners).any(((i, j)) => steps_touch(corners, i, j))
 }
 
 test "an outline that was drawn clear of itself is refused just when it no longer is" (seed: u64) {
@@ -162,13 +169,13 @@ test "an outline that was drawn clear of itself is refused just when it no longe
       graded[point] = if rng.below(2) == 0 { neighbor } else { grid_point(edit rng) }
     }
 
-    expect (find_contact(drawn, graded) is none) == is_simple(graded)
+    expect (contact_in(drawn, graded) is none) == is_simple(graded)
   }
 }
 
 test "a slit that was drawn closed can stay closed" {
   drawn = points([(0, 0), (500, 0), (500, 500), (500, 0), (900, 0), (900, 900), (0, 900)])
-  expect find_contact(drawn, drawn.map(point => Point { x: point.x * 2, y: point.y })) is none
+  expect contact_in(drawn, drawn.map(point => Point { x: point.x * 2, y: point.y })) is none
 }
 
 // An edge that jogs back by `jog`, and then goes on to a corner at the given height.
@@ -177,13 +184,13 @@ fn jogged(jog: Int, height: Int) -> List<Point> {
 }
 
 test "a loop that's too small to cut isn't a crossing" {
-  expect find_contact(jogged(1, 2000), jogged(1, -4500)) is none
-  expect find_contact(jogged(99, 2000), jogged(99, -2000)) is none
-  expect find_contact(jogged(101, 2000), jogged(101, -2000)) == 0
+  expect contact_in(jogged(1, 2000), jogged(1, -4500)) is none
+  expect contact_in(jogged(99, 2000), jogged(99, -2000)) is none
+  expect contact_in(jogged(101, 2000), jogged(101, -2000)) == 0
 }
 
 test "a crossing is found however closely the points are spaced" {
   dense = List.filled_by(900, step => Point { x: 10 * step, y: 0 })
   drawn = dense + points([(9000, 9000), (4000, 500), (0, 9000)])
-  expect find_contact(drawn, dense + points([(9000, 9000), (4000, -500), (0, 9000)])) is not none
+  expect contact_in(drawn, dense + points([(9000, 9000), (4000, -500), (0, 9000)])) is not none
 }

@@ -13,8 +13,8 @@ type Cloth { tree: read StepTree, winding: Int }
 
 // Returns a step beside which the piece overlaps itself by more than 0.1 mm, and by more than twice
 // as much as it was drawn to. The legs of a curved slit are often drawn overlapping a little, since
-// each is a different run of chords.
-pub fn find_overlap(drawn: StepTree, graded: StepTree) -> Size? {
+// each is a different run of chords. `sources` has the drawn step for each graded one.
+pub fn find_overlap(drawn: StepTree, graded: StepTree, sources: [Size]) -> Size? {
   // A step is uneven if it touches another, other than as the legs of a closed slit do.
   var is_uneven = List.filled(graded.outline.size, false)
   _ = graded.find_pair(0, (a, b) => {
@@ -30,7 +30,7 @@ pub fn find_overlap(drawn: StepTree, graded: StepTree) -> Size? {
   for start in 0..is_uneven.size {
     var size = F64(same_spot)
     while after.has_bad_patch(start, size, is_uneven[start]) {
-      if not before.has_bad_patch(start, size / 2.0, is_uneven[start]) { return start }
+      if not before.has_bad_patch(sources[start], size / 2.0, is_uneven[start]) { return start }
       size *= 2.0
     }
   }

@@ -3,6 +3,7 @@
 import ./contact { find_contact }
 import ./geometry { Move, Point, Way, all_still, no_move, steps_along, winding }
 import ./length { nanometers_down }
+import ./merged { Merged }
 import ./names { Names }
 import ./order { find_fold, find_merged, has_no_fold, stay_apart }
 import ./problem { Place, Problem }
@@ -212,7 +213,9 @@ fn Piece.check_order(self, graded: [Point]) fails Problem {
 
   marked = @marks.map(mark => mark.point).sorted()
   if find_merged(@outline, graded, marked) is some(point) { fail :marks_meet(@place(point)) }
-  if find_contact(@outline, graded) is some(point) { fail :crosses_itself(@place(point)) }
+
+  merged = Merged.new(@outline, graded)
+  if find_contact(merged) is some(point) { fail :crosses_itself(@place(point)) }
   if winding(graded) != winding(@outline) { fail :inside_out(@name) }
 }
 

@@ -5,10 +5,15 @@ import ./geometry { is_same_spot, same_spot }
 import ./step { Step, are_closed, are_opposed }
 import ./step_tree { StepTree }
 
-// Two steps have the same label if they were drawn as parts of one slit.
-pub type Slits { drawn: read StepTree, labels: List<Size> }
+pub type Slits {
+  drawn: read StepTree,
+  // For each graded step, the drawn step that it came from.
+  sources: [Size],
+  // Two drawn steps have the same label if they're parts of one slit.
+  labels: List<Size>,
+}
 
-pub fn Slits.new(drawn: StepTree) -> Slits {
+pub fn Slits.new(drawn: StepTree, sources: [Size]) -> Slits {
   var slits = UnionFind.new()
   _ = drawn.find_pair(same_spot, (a, b) => {
     if run_together(drawn.step(a), drawn.step(b)) {
@@ -20,7 +25,7 @@ pub fn Slits.new(drawn: StepTree) -> Slits {
     false
   })
 
-  Slits { drawn, labels: slits.labels(drawn.outline.size) }
+  Slits { drawn, sources, labels: slits.labels(drawn.outline.size) }
 }
 
 // On a curved slit, one leg's long chord can stand well off the other leg's short ones. Returns
@@ -42,7 +47,8 @@ fn steps_off_chord(drawn: StepTree, chord: Size, start: Size) -> List<Size> {
 pub fn Slits.explain(self, graded: StepTree, a: Size, b: Size) -> Bool {
   steps_beside(graded, a, b).any(first => {
     steps_beside(graded, b, a).any(second => {
-      @are_one_slit(first, second) and are_opposed(graded.step(first), graded.step(second))
+      @are_one_slit(@sources[first], @sources[second])
+        and are_opposed(graded.step(first), graded.step(second))
     })
   })
 }
