@@ -68,6 +68,20 @@ test "a dart at the end of a slit can't turn inside out, though its ends stay cl
   expect compile(draft).size("S") succeeds
 }
 
+test "the arms of a forked slit can spread, but can't trade places" {
+  arms = [(45_000, 50_000), (50_000, 40_000), (55_000, 50_000)]
+  run = [(50_000, 0), (50_000, 40_000)][..] + arms + [(50_000, 40_000), (50_000, 0)]
+  pattern = compile(cut(run, [2], (15_000, 0), each(false, true)))
+  expect pattern.size("L") fails :crosses_itself(_)
+  expect pattern.size("S") succeeds
+}
+
+test "a slit can't swing out through the edge that it was cut from" {
+  pattern = compile(cut([(50_000, 0), (80_000, 5000), (50_000, 0)], [1], (0, -10_000)))
+  expect pattern.size("L") fails :crosses_itself(_)
+  expect pattern.size("S") succeeds
+}
+
 test "an overlap that was drawn can stay, but can't grow far" {
   run = [(50_500, 0), (50_000, 50_000), (50_000, 0)]
   expect compile(cut(run, [0], (300, 0))).size(each("S", "M", "L")) succeeds
