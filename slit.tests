@@ -3,6 +3,7 @@ import random { Rng }
 import ./geometry { Move, Point }
 import ./grading { Draft, compile }
 import ./growth { Fit, Rule }
+import ./panels { whole }
 import ./samples { draft_of, even_rule, key, piece }
 
 // Some places from 0 to 1, in order, that include both ends.
@@ -89,6 +90,58 @@ test "however a slit's points move, no size comes back with cloth that's doubled
       y = F64(from.y) + share * F64(to.y - from.y) + F64(rng.below(2001) - 1000)
       if plain_layers(outline, x, y) is some(layers) { expect layers == 0 or layers == 1 }
     }
+  }
+}
+
+// How far it is from where an arm starts to its tip. Its angle is in units of 5 degrees.
+fn reach(angle: Int, length: Int) -> (Int, Int) {
+  radians = F64(5 * angle).to_radians()
+  (whole(F64(length) * radians.cos()), whole(F64(length) * radians.sin()))
+}
+
+// The points along one leg of an arm, from its start. Some legs have one every 0.1 mm or less.
+fn any_leg(edit rng: Rng, start: (Int, Int), tip: (Int, Int)) -> List<(Int, Int)> {
+  is_fine = rng.below(4) == 0
+  count = 200 + rng.below(200)
+  shares = if is_fine {
+    List.filled_by(count + 1, at => 10_000 * at / count)
+  } else {
+    any_shares(edit rng)
+  }
+
+  shares.map(share => (start.0 + tip.0 * share / 10_000, start.1 + tip.1 * share / 10_000))
+}
+
+test "slits that fan out from one point are refused just when they change their order" (seed: u64) {
+  // They start at the hem, or at the end of a stem. `left` and `right` are the angles of those.
+  var rng = random.new(seed)
+  (stem, left, right) = if rng.below(2) == 0 { (0, 36, 0) } else { (40_000, 54, -18) }
+  drawn = List
+    .filled_by(1 + rng.below(3), _ => right + 1 + rng.below(left - right - 1))
+    .sorted_by(angle => -angle)
+  graded = drawn.map(angle => angle + rng.below(25) - 12)
+  order = [left][..] + graded + [right]
+  if Set.of(drawn).size < drawn.size or Set.of(order).size < order.size { return }
+
+  start = (50_000, stem)
+  var outline: List<(Int, Int)> = [(0, 0), (50_000, 0), start]
+  var keys = copy [key(0), key(2)][..], rules = List<Rule>()
+  for arm, angle in drawn {
+    length = 10_000 + rng.below(10_000)
+    (from, to) = (reach(angle, length), reach(graded[arm], length))
+    rules.push(even_rule("{arm}", "hip", to.0 - from.0, to.1 - from.1))
+    outline.extend(any_leg(edit rng, start, from)[1..])
+    keys.push(key(outline.size - 1, ["{arm}"]))
+    outline.extend(any_leg(edit rng, start, from).reversed()[1..])
+    keys.push(key(outline.size - 1))
+  }
+
+  outline.extend([(50_000, 0), (100_000, 0), (100_000, 100_000), (0, 100_000)])
+  pattern = compile(Draft { ..draft_of([piece("fan", outline, keys)]), rules })
+  if order.reversed().is_sorted() {
+    expect pattern.size("L") succeeds
+  } else {
+    expect pattern.size("L") fails :crosses_itself(_)
   }
 }
 
