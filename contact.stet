@@ -1,5 +1,6 @@
 // Finds where grading has made an outline run into itself, as when a dart's legs cross.
 
+import ./corner { find_flipped_corner }
 import ./merged { Merged }
 import ./overlap { find_overlap }
 import ./slit { Slits }
@@ -14,8 +15,9 @@ pub fn find_contact(outline: Merged) -> Size? {
   if graded.find_pair(0, (a, b) => graded.touch(a, b)) is none { return none }
 
   drawn = StepTree.new(outline.drawn)
-  step =
-    find_new_touch(drawn, graded, outline.sources) else find_overlap(drawn, graded, outline.sources)
+  step = find_new_touch(drawn, graded, outline.sources)
+    else find_overlap(drawn, graded, outline.sources)
+    else find_flipped_corner(drawn, graded, outline.sources)
   outline.positions[try step]
 }
 

@@ -139,7 +139,9 @@ test "the search agrees with trying every pair of steps" (seed: u64) {
       none => {
         expect expected.is_empty()
         if contact_in(drawn, graded) is some(start) {
-          expect find_overlap(before, after, merged.sources).map(step => kept[step]) == start
+          step = find_overlap(before, after, merged.sources)
+            else find_flipped_corner(before, after, merged.sources)
+          expect step.map(found => kept[found]) == start
         }
       }
     }

@@ -1,7 +1,7 @@
 // Finds where a piece overlaps itself. The legs of a slit can pass through each other without ever
 // crossing cleanly, so this looks at the cloth beside a step, and not at the steps that it meets.
 
-import ./geometry { Coordinate, Point, same_spot, squared_distance, winding }
+import ./geometry { Coordinate, Point, same_spot, winding }
 import ./step { Step, are_closed }
 import ./step_tree { StepTree }
 
@@ -9,7 +9,7 @@ import ./step_tree { StepTree }
 const clearance = 2.0
 
 // An outline, and how many times it should go around each point of its cloth, which is 1 or -1.
-type Cloth { tree: read StepTree, winding: Int }
+pub data Cloth { tree: read StepTree, winding: Int }
 
 // Returns a step beside which the piece overlaps itself by more than 0.1 mm, and by more than twice
 // as much as it was drawn to. The legs of a curved slit are often drawn overlapping a little, since
@@ -43,7 +43,7 @@ fn Cloth.has_bad_patch(self, start: Size, size: F64, is_uneven: Bool) -> Bool {
   step = @tree.step(start)
   if step.from == step.to { return false }
 
-  length = F64(squared_distance(step.from, step.to)).sqrt()
+  length = step.length()
   if @is_bad_at(step, length, (length - size) / 2.0, size) { return true }
   if not is_uneven { return false }
 
@@ -71,13 +71,14 @@ fn Cloth.is_bad_at(self, step: Step, length: F64, distance: F64, size: F64) -> B
   })
 }
 
-fn Cloth.is_bad(self, point: Point) -> Bool {
+// Whether the cloth at a point is doubled or inside out.
+pub fn Cloth.is_bad(self, point: Point) -> Bool {
   turns = @tree.winding_around(point)
   turns != 0 and turns != @winding
 }
 
 // Returns the point that's some way along a step and off to its left, or none if it's out of range.
-fn beside(step: Step, length: F64, along: F64, left: F64) -> Point? {
+pub fn beside(step: Step, length: F64, along: F64, left: F64) -> Point? {
   (x, y) = (F64(step.to.x - step.from.x) / length, F64(step.to.y - step.from.y) / length)
   Point {
     x: try Coordinate.of(step.from.x + try (along * x - left * y).round().to_int()),

@@ -1,6 +1,6 @@
 // The straight steps that an outline is made of.
 
-import ./geometry { Point, Way, is_same_spot, same_spot }
+import ./geometry { Point, Way, is_same_spot, same_spot, squared_distance }
 
 pub data Step { from: Point, to: Point }
 
@@ -24,6 +24,11 @@ pub fn Step.cross(self, other: Step) -> i128 {
 
   (@to.x - @from.x) * (other.to.y - other.from.y) - (@to.y - @from.y) * (other.to.x - other.from.x)
 }
+
+// Returns the angle from this step's direction to another's, from -pi to pi.
+pub fn Step.angle_to(self, other: Step) -> F64 { F64(@cross(other)).atan2(F64(@dot(other))) }
+
+pub fn Step.length(self) -> F64 { F64(squared_distance(@from, @to)).sqrt() }
 
 // Returns 1 for a point on the left of the step's line, -1 on the right, and 0 for one on it.
 pub fn Step.side_of(self, point: Point) -> Int {
