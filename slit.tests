@@ -145,6 +145,16 @@ test "slits that fan out from one point are refused just when they change their 
   }
 }
 
+test "an arm of a fork can swing when it has a point just short of the fork" {
+  fork = (50_000, 40_000)
+  left = [(49_920, 40_080), (49_840, 40_160), (40_000, 50_000), (49_920, 40_080), fork]
+  rest = [(60_000, 35_000), fork, (50_000, 0), (100_000, 0), (100_000, 100_000), (0, 100_000)]
+  outline = [(0, 0), (50_000, 0), fork][..] + left + rest
+  drawn = piece("fork", outline, [key(2), key(5, ["down"]), key(7)])
+  expect compile(Draft { ..draft_of([drawn]), rules: [even_rule("down", "hip", 0, -5000)] })
+    .size("L") succeeds
+}
+
 // A generated panel was once refused for this.
 test "a long chord can come to touch the short ones that were drawn standing off from it" {
   gaps = [0, 150, 200, 250, 300, 250, 200, 150, 0]
