@@ -6,6 +6,9 @@ import ./overlap { find_overlap }
 import ./slit { Slits }
 import ./step_tree { StepTree }
 
+// How near two steps were drawn, if they may just be parts of a place where slits meet.
+const junction = 1000
+
 // Returns a point whose step touches another step that isn't its neighbor. The legs of a slit,
 // and any steps that were drawn touching, only count if they've passed through each other.
 pub fn find_contact(outline: Merged) -> Size? {
@@ -15,18 +18,22 @@ pub fn find_contact(outline: Merged) -> Size? {
   if graded.find_pair(0, (a, b) => graded.touch(a, b)) is none { return none }
 
   drawn = StepTree.new(outline.drawn)
-  step = find_new_touch(drawn, graded, outline.sources)
+  step = find_new_touch(outline, drawn, graded)
     else find_overlap(drawn, graded, outline.sources)
     else find_flipped_corner(drawn, graded, outline.sources)
   outline.positions[try step]
 }
 
 // Returns a step that touches one which it wasn't drawn touching, other than along a slit.
-fn find_new_touch(drawn: StepTree, graded: StepTree, sources: [Size]) -> Size? {
-  slits = Slits.new(drawn, sources)
+fn find_new_touch(outline: Merged, drawn: StepTree, graded: StepTree) -> Size? {
+  slits = Slits.new(drawn, outline.sources)
   graded.find_pair(0, (a, b) => {
-    graded.touch(a, b)
-      and not drawn.touch(sources[a], sources[b])
-      and not slits.explain(graded, a, b)
+    (first, second) = (drawn.step(outline.sources[a]), drawn.step(outline.sources[b]))
+    if not graded.touch(a, b) or first.touches(second) or slits.explain(graded, a, b) {
+      return false
+    }
+
+    // Where slits meet, merging can cut a corner off and make a touch that isn't there.
+    not first.is_within(junction, second) or outline.have_come_to_touch(a, b)
   })
 }

@@ -134,7 +134,7 @@ test "the search agrees with trying every pair of steps" (seed: u64) {
     merged = Merged.new(drawn, graded)
     (before, after) = (StepTree.new(merged.drawn), StepTree.new(merged.graded))
     kept = merged.positions
-    match find_new_touch(before, after, merged.sources) {
+    match find_new_touch(merged, before, after) {
       some(start) => expect expected.has(kept[start]) and contact_in(drawn, graded) == kept[start]
       none => {
         expect expected.is_empty()

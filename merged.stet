@@ -2,8 +2,12 @@
 // small to cut.
 
 import ./geometry { Point, is_same_spot, same_spot, squared_distance }
+import ./step { step_at }
 
 pub data Merged {
+  // The piece's own outline, as it was drawn and after grading.
+  whole_drawn: [Point],
+  whole_graded: [Point],
   // The graded outline, with one point for each run of points that are on one spot.
   graded: List<Point>,
   // The position of each of those in the piece's own outline.
@@ -21,8 +25,7 @@ pub fn Merged.new(drawn: [Point], graded: [Point]) -> Merged {
   var kept = List<Point>(), sources = List<Size>()
   for index, start in positions {
     kept.push(drawn[start])
-    end = positions.get(index + 1) else (positions[0] + drawn.size)
-    for repeat in start + 1..end {
+    for repeat in start + 1..run_end(positions, index, drawn.size) {
       point = drawn[repeat % drawn.size]
       if is_edge(kept[kept.size - 1], point) { kept.push(point) }
     }
@@ -30,7 +33,35 @@ pub fn Merged.new(drawn: [Point], graded: [Point]) -> Merged {
     sources.push(kept.size - 1)
   }
 
-  Merged { graded: positions.map(point => graded[point]), positions, drawn: kept, sources }
+  Merged {
+    whole_drawn: drawn,
+    whole_graded: graded,
+    graded: positions.map(point => graded[point]),
+    positions,
+    drawn: kept,
+    sources,
+  }
+}
+
+// Returns the position after a run's last point. The last run's is past the outline's end.
+fn run_end(positions: [Size], run: Size, point_count: Size) -> Int {
+  positions.get(run + 1) else (positions[0] + point_count)
+}
+
+// Whether any of the piece's own steps that two merged ones stand for have come to touch.
+pub fn Merged.have_come_to_touch(self, a: Size, b: Size) -> Bool {
+  count = @whole_drawn.size
+  for first in @positions[a]..run_end(@positions, a, count) {
+    for second in @positions[b]..run_end(@positions, b, count) {
+      (i, j) = (first % count, second % count)
+      if step_at(@whole_graded, i).touches(step_at(@whole_graded, j))
+          and not step_at(@whole_drawn, i).touches(step_at(@whole_drawn, j)) {
+        return true
+      }
+    }
+  }
+
+  false
 }
 
 // Whether two points were drawn too far apart to be a near repeat that has just shrunk a little.

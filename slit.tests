@@ -187,6 +187,17 @@ test "a slit can't run out through the far edge" {
   expect pattern.size("S") succeeds
 }
 
+test "nor through a finely drawn edge, though merging its near repeats shifts both of its legs" {
+  legs = [(49_910, 0), (50_000, 0), (50_000, 50_000), (49_910, 50_000), (50_000, 0)]
+  start = 51_000 + 15 * each(0..7)
+  far = List.filled_by(20, step => (start - 105 * step, 54_000))
+  outline = [(0, 0)][..] + legs + [(90_000, 0), (90_000, 54_000)] + far + [(0, 54_000)]
+  drawn = piece("slit", outline, [key(2), key(3, ["up"]), key(4, ["up"]), key(5)])
+  pattern = compile(Draft { ..draft_of([drawn]), rules: [even_rule("up", "hip", 0, 45_000)] })
+  expect pattern.size("L") fails :crosses_itself(_)
+  expect pattern.size("S") succeeds
+}
+
 test "a slit can't run into another one" {
   rest = [(900, 0), (900, 400), (530, 400), (900, 400), (900, 900), (0, 900)]
   pattern = compile(slit_and(rest, 8, "left"))

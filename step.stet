@@ -1,6 +1,6 @@
 // The straight steps that an outline is made of.
 
-import ./geometry { Point, Way, is_same_spot, same_spot, squared_distance }
+import ./geometry { Point, Way, same_spot, squared_distance }
 
 pub data Step { from: Point, to: Point }
 
@@ -47,14 +47,24 @@ pub fn Step.faces(self, point: Point) -> Bool {
   0 < @dot(Step { from: @from, to: point }) < @dot(self)
 }
 
-// Whether a point is within 0.1 mm of the step.
-pub fn Step.is_near(self, point: Point) -> Bool {
+// Whether a point is within `gap` of the step.
+pub fn Step.is_near(self, point: Point, gap: u16 = same_spot) -> Bool {
+  limit = Int(gap) * gap
   if not @faces(point) {
-    return is_same_spot(@from, point) or is_same_spot(@to, point)
+    return squared_distance(@from, point) <= limit or squared_distance(@to, point) <= limit
   }
 
   offset = @cross(Step { from: @from, to: point })
-  offset * offset <= same_spot * same_spot * @dot(self)
+  offset * offset <= limit * @dot(self)
+}
+
+// Whether two steps come within `gap` of each other.
+pub fn Step.is_within(self, gap: u16, other: Step) -> Bool {
+  @touches(other)
+    or @is_near(other.from, gap)
+    or @is_near(other.to, gap)
+    or other.is_near(@from, gap)
+    or other.is_near(@to, gap)
 }
 
 // Whether two steps go opposite ways, to within about 27 degrees.
