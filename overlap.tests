@@ -77,7 +77,8 @@ test "the arms of a forked slit can spread, but can't trade places" {
 }
 
 test "a slit can't swing out through the edge that it was cut from" {
-  pattern = compile(cut([(50_000, 0), (80_000, 5000), (50_000, 0)], [1], (0, -10_000)))
+  gap = each(0, 1, 50, 100)
+  pattern = compile(cut([(50_000, 0), (80_000, 5000), (50_000 + gap, 0)], [1], (0, -10_000)))
   expect pattern.size("L") fails :crosses_itself(_)
   expect pattern.size("S") succeeds
 }
