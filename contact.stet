@@ -1,6 +1,7 @@
 // Finds where grading has made an outline run into itself, as when a dart's legs cross.
 
 import ./corner { find_flipped_corner }
+import ./geometry { same_spot }
 import ./merged { Merged }
 import ./overlap { find_overlap }
 import ./slit { Slits }
@@ -14,8 +15,9 @@ const junction = 1000
 pub fn find_contact(outline: Merged) -> Size? {
   graded = StepTree.new(outline.graded)
 
-  // Most outlines touch themselves nowhere, and so can't overlap themselves either.
-  if graded.find_pair(0, (a, b) => graded.touch(a, b)) is none { return none }
+  // Most outlines stay clear of themselves, and so have no slit and can't overlap themselves.
+  near = graded.find_pair(same_spot, (a, b) => graded.step(a).is_within(same_spot, graded.step(b)))
+  if near is none { return none }
 
   drawn = StepTree.new(outline.drawn)
   step = find_new_touch(outline, drawn, graded)
