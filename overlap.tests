@@ -83,6 +83,13 @@ test "a slit can't swing out through the edge that it was cut from" {
   expect pattern.size("S") succeeds
 }
 
+test "a slit that bends just before its tip can still open" {
+  hook = [(50_000, 20_000), (50_500, 20_000), (50_000, 20_000)]
+  run = [(50_000, 0), (50_000, 18_500)][..] + hook + [(50_000, 17_000), (50_000, 0)]
+  expect compile(cut(run, [5, 6], (1000, 0), each(false, true))).size("L") succeeds
+  expect compile(cut(run, [0, 1], (-1000, 0), each(false, true))).size("L") succeeds
+}
+
 test "an overlap that was drawn can stay, but can't grow far" {
   run = [(50_500, 0), (50_000, 50_000), (50_000, 0)]
   expect compile(cut(run, [0], (300, 0))).size(each("S", "M", "L")) succeeds
