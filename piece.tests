@@ -136,6 +136,12 @@ test "a near repeat that was drawn backward can't grow into an edge that doubles
   expect compile(twin_notches((-1, 0))).size("L") fails :folded(Place { piece: "hem", point: 1 })
 }
 
+test "marks on either side of a small jog can part, but can't pass each other" {
+  pattern = compile(twin_notches((0, each(101, -101, 500, 2000))))
+  expect pattern.size("L") fails :folded(Place { piece: "hem", point: 1 })
+  expect pattern.size("S").pieces[0].marks.map(mark => mark.at.x) == [40_000, 50_000]
+}
+
 test "an edge with no marks can shrink to nothing" {
   expect outline_in("L", Piece { ..hem(200), marks: [] }) succeeds
 }
