@@ -58,7 +58,7 @@ fn any_landmarks(edit rng: Rng, flaw: Flaw?) -> List<Landmark> {
 }
 
 // Turns a place about the origin, and puts it in micrometers.
-fn turned(spot: Spot, angle: F64) -> (Int, Int) {
+pub fn turned(spot: Spot, angle: F64) -> (Int, Int) {
   (x, y) =
     (spot.0 * angle.cos() - spot.1 * angle.sin(), spot.0 * angle.sin() + spot.1 * angle.cos())
   (whole(1000.0 * x), whole(1000.0 * y))

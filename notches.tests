@@ -1,0 +1,33 @@
+// Tries two notches that were drawn close together, on an edge at any angle.
+
+import math { tau }
+import random { Rng }
+import ./grading { Draft, compile }
+import ./panels { turned }
+import ./piece { Mark }
+import ./samples { draft_of, even_rule, key }
+
+// A 100 mm square with this run of points from the middle of its hem, and a notch at each end of
+// the run. In L the first notch moves by `move`, and in S the other way. These are in millimeters.
+fn notched(edit rng: Rng, run: [(F64, F64)], move: (F64, F64)) -> Draft {
+  end = run[run.size - 1].1
+  corners = [(50.0, end), (50.0, 100.0), (-50.0, 100.0)]
+  (angle, flip) = (tau * rng.float(), if rng.below(2) == 0 { 1.0 } else { -1.0 })
+  outline = ([(-50.0, 0.0)][..] + run + corners).map(((x, y)) => turned((x, flip * y), angle))
+
+  var drawn = samples.piece("hem", outline, [key(0), key(1, ["move"]), key(run.size)])
+  drawn.marks = [Mark { name: "first", point: 1 }, Mark { name: "second", point: run.size }]
+  (x, y) = turned((move.0, flip * move.1), angle)
+  Draft { ..draft_of([drawn]), rules: [even_rule("move", "hip", x, y)] }
+}
+
+test "notches on either side of a jog can part, but one can't overhang the other" (seed: u64) {
+  var rng = random.new(seed)
+  height = (0.05 + 3.0 * rng.float().powi(2)) * F64(2 * rng.below(2) - 1)
+  steps = 1 + rng.below(5)
+  run = List.filled_by(steps + 1, at => (0.0, height * F64(at) / F64(steps)))
+
+  pattern = compile(notched(edit rng, run, (height.abs() * (3.5 + 3.0 * rng.float()), 0.0)))
+  expect pattern.size("L") fails :folded(_)
+  expect pattern.size("S") succeeds
+}
