@@ -6,6 +6,7 @@ import ./length { nanometers_down }
 import ./merged { Merged }
 import ./names { Names }
 import ./order { find_fold, find_merged, has_no_fold, stay_apart }
+import ./overhang { find_overhang }
 import ./problem { Place, Problem }
 import ./twins { find_swap, has_no_swap }
 
@@ -215,6 +216,7 @@ fn Piece.check_order(self, graded: [Point]) fails Problem {
   if find_merged(@outline, graded, marked) is some(point) { fail :marks_meet(@place(point)) }
 
   merged = Merged.new(@outline, graded)
+  if find_overhang(merged) is some(point) { fail :folded(@place(point)) }
   if find_contact(merged) is some(point) { fail :crosses_itself(@place(point)) }
   if winding(graded) != winding(@outline) { fail :inside_out(@name) }
 }

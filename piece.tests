@@ -142,6 +142,10 @@ test "marks on either side of a small jog can part, but can't pass each other" {
   expect pattern.size("S").pieces[0].marks.map(mark => mark.at.x) == [40_000, 50_000]
 }
 
+test "a step in an edge can be undercut, and an overhang that was drawn can grow" {
+  expect compile(twin_notches(each((0, 6000), (-6000, 3500)))).size("L") succeeds
+}
+
 test "an edge with no marks can shrink to nothing" {
   expect outline_in("L", Piece { ..hem(200), marks: [] }) succeeds
 }
