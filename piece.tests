@@ -136,6 +136,11 @@ test "a near repeat that was drawn backward can't grow into an edge that doubles
   expect compile(twin_notches((-1, 0))).size("L") fails :folded(Place { piece: "hem", point: 1 })
 }
 
+test "but its marks can part in their order" {
+  garment = compile(twin_notches((-1, 0))).size("S")
+  expect garment.pieces[0].marks.map(mark => mark.at.x) == [40_000, 49_999]
+}
+
 test "marks on either side of a small jog can part, but can't pass each other" {
   pattern = compile(twin_notches((0, each(101, -101, 500, 2000))))
   expect pattern.size("L") fails :folded(Place { piece: "hem", point: 1 })
