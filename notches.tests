@@ -31,3 +31,16 @@ test "notches on either side of a jog can part, but one can't overhang the other
   expect pattern.size("L") fails :folded(_)
   expect pattern.size("S") succeeds
 }
+
+test "notches within 0.1 mm can part just in their order, whichever way they were drawn" (
+  seed: u64,
+) {
+  var rng = random.new(seed)
+  (gap, angle) = (0.098 * rng.float().powi(3), tau * rng.float())
+  run = [(0.0, 0.0), (gap * angle.cos(), gap * angle.sin())]
+
+  distance = 0.5 + 20.0 * rng.float()
+  pattern = compile(notched(edit rng, run, (distance, distance * (rng.float() - 0.5))))
+  expect pattern.size("L") fails :folded(_)
+  expect pattern.size("S") succeeds
+}
