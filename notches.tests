@@ -44,3 +44,14 @@ test "notches within 0.1 mm can part just in their order, whichever way they wer
   expect pattern.size("L") fails :folded(_)
   expect pattern.size("S") succeeds
 }
+
+test "notches can't pass each other, however finely the edge between them is drawn" (seed: u64) {
+  var rng = random.new(seed)
+  (steps, spacing) = (1 + rng.below(100), 0.002 + 0.15 * rng.float())
+  run = List.filled_by(steps + 1, at => (spacing * F64(at), 0.0))
+
+  excess = 0.01 + 10.0 * rng.float().powi(4)
+  pattern = compile(notched(edit rng, run, (spacing * F64(steps) + excess, 0.0)))
+  expect pattern.size("L") fails :folded(_)
+  expect pattern.size("S") succeeds
+}

@@ -1,13 +1,20 @@
 // Finds where grading has changed the order of an outline's points. Each function takes the outline
 // as it was drawn, and the same points after grading.
 
-import ./geometry { Point }
+import ./geometry { Point, is_same_spot }
 
-// Whether the way from one point to another has turned by more than a right angle.
+// Whether two points are more than 0.1 mm apart.
+spec fn are_apart(a: Point, b: Point) -> Bool {
+  (b.x - a.x) * (b.x - a.x) + (b.y - a.y) * (b.y - a.y) > 100 * 100
+}
+
+// Whether the way between two points that were drawn apart has turned by more than a right angle.
+// twins.stet judges the points that were drawn on one spot.
 pub spec fn turns_back(drawn: [Point], graded: [Point], a: Int, b: Int) -> Bool {
   0 <= a < drawn.size
     and 0 <= b < drawn.size
     and drawn.size == graded.size
+    and are_apart(drawn[a], drawn[b])
     and (drawn[b].x - drawn[a].x) * (graded[b].x - graded[a].x)
         + (drawn[b].y - drawn[a].y) * (graded[b].y - graded[a].y)
       < 0
@@ -32,7 +39,7 @@ pub spec fn stay_apart(drawn: [Point], graded: [Point], marked: [Size]) -> Bool 
   }
 }
 
-// Returns a point whose step to the next one has turned by more than a right angle.
+// Returns a point that was drawn apart from the next, and whose step to it has turned back.
 pub fn find_fold(drawn: [Point], graded: [Point]) -> Size? {
   require drawn.size == graded.size
 
@@ -42,7 +49,7 @@ pub fn find_fold(drawn: [Point], graded: [Point]) -> Size? {
     to = (from + 1) % drawn.size
     along_x = (drawn[to].x - drawn[from].x) * (graded[to].x - graded[from].x)
     along_y = (drawn[to].y - drawn[from].y) * (graded[to].y - graded[from].y)
-    if along_x + along_y < 0 { return from }
+    if along_x + along_y < 0 and not is_same_spot(drawn[from], drawn[to]) { return from }
   }
 
   none

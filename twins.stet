@@ -1,7 +1,7 @@
 // Finds where grading has swapped two neighboring points that were drawn on one spot. The step
 // between such twins has no direction of its own, so it's judged by the outline on either side.
 
-import ./geometry { Point, Way, is_same_spot, squared_distance }
+import ./geometry { Point, Way, is_same_spot }
 import ./step { Step }
 
 spec fn point_at(outline: [Point], position: Int) -> Point? {
@@ -17,9 +17,10 @@ spec fn way(outline: [Point], from: Int, to: Int) -> Way {
 
 spec fn is_short(step: Way) -> Bool { step.along(step) <= 100 * 100 }
 
-// Whether a step was drawn within 0.1 mm, and has more than tripled, which rounding can't explain.
+// Whether a step was drawn within 0.1 mm, and has turned by more than a right angle or more than
+// tripled, which rounding can't explain.
 spec fn has_opened(drawn: Way, graded: Way) -> Bool {
-  is_short(drawn) and graded.along(graded) > 9 * drawn.along(drawn)
+  is_short(drawn) and (graded.along(drawn) < 0 or graded.along(graded) > 9 * drawn.along(drawn))
 }
 
 // Whether a step points more nearly back along the way that arrives than on along the one that
@@ -54,18 +55,20 @@ pub spec fn has_no_swap(drawn: [Point], graded: [Point]) -> Bool {
 }
 
 // The harm that this rules out, in plain coordinates. Take four points in a row on a hem that runs
-// to the right. If the middle two were drawn on one spot, the first never ends up past the second.
+// to the right. If the middle two were drawn in order and within 0.1 mm, the first never ends up
+// past the second.
 pub proof fn hem_never_doubles_back(drawn: [Point], graded: [Point], at: Int) {
   require drawn.size == graded.size, 1 <= at < drawn.size - 2, has_no_swap(drawn, graded)
-  require drawn[at] == drawn[at + 1], drawn[at - 1].y == drawn[at].y == drawn[at + 2].y
-  require drawn[at - 1].x + 100 < drawn[at].x < drawn[at + 2].x - 100
+  require drawn[at - 1].y == drawn[at].y == drawn[at + 1].y == drawn[at + 2].y
+  require drawn[at - 1].x + 100 < drawn[at].x <= drawn[at + 1].x < drawn[at + 2].x - 100
+  require drawn[at + 1].x - drawn[at].x <= 100
 
   claim graded[at].x <= graded[at + 1].x
 
   prove way(drawn, at - 1, at) == Way { x: drawn[at].x - drawn[at - 1].x, y: 0 }
   prove way(drawn, at, at - 1) == Way { x: drawn[at - 1].x - drawn[at].x, y: 0 }
-  prove way(drawn, at, at + 1) == Way { x: 0, y: 0 }
-  prove way(drawn, at + 1, at + 2) == Way { x: drawn[at + 2].x - drawn[at].x, y: 0 }
+  prove way(drawn, at, at + 1) == Way { x: drawn[at + 1].x - drawn[at].x, y: 0 }
+  prove way(drawn, at + 1, at + 2) == Way { x: drawn[at + 2].x - drawn[at + 1].x, y: 0 }
   prove way(graded, at, at + 1).x == graded[at + 1].x - graded[at].x
   prove leaves_spot_in(drawn, at, -1, 1) and leaves_spot_in(drawn, at + 1, 1, 1)
   prove not is_swapped(drawn, graded, at)
@@ -130,8 +133,7 @@ fn is_on_one_spot(step: Step) -> Bool {
 fn opens(drawn: Step, graded: Step) -> Bool {
   claim result == has_opened(drawn.way(), graded.way())
 
-  is_on_one_spot(drawn)
-    and squared_distance(graded.from, graded.to) > 9 * squared_distance(drawn.from, drawn.to)
+  is_on_one_spot(drawn) and (graded.dot(drawn) < 0 or graded.dot(graded) > 9 * drawn.dot(drawn))
 }
 
 // This compares the two angles by their tangents, so that it needs no square roots.
