@@ -90,6 +90,13 @@ test "a slit that bends just before its tip can still open" {
   expect compile(cut(run, [0, 1], (-1000, 0), each(false, true))).size("L") succeeds
 }
 
+test "a slit whose tip is a doubled point can open into a slot" {
+  // On a slant, the point partway down the right leg is rounded to one side or the other.
+  tip = (60_000, 30_000)
+  run = [(50_000, 0), tip, tip, (each(53_333, 53_334), 10_000), (50_000, 0)]
+  expect compile(cut(run, [0, 1], (-3000, 0))).size("L") succeeds
+}
+
 test "an overlap that was drawn can stay, but can't grow far" {
   run = [(50_500, 0), (50_000, 50_000), (50_000, 0)]
   expect compile(cut(run, [0], (300, 0))).size(each("S", "M", "L")) succeeds
