@@ -47,6 +47,23 @@ test "a slit's legs can't pass through each other, wherever their points are" (s
   expect compile(draft).size("S") succeeds
 }
 
+test "a doubled tip can part with its slit's legs, unless they pass through each other" (
+  seed: u64,
+) {
+  var rng = random.new(seed), draft = any_slit(edit rng)
+  edit drawn = draft.pieces[0]
+  tip = drawn.keys[2].point
+  drawn.outline.insert(tip, drawn.outline[tip])
+  for edit later in drawn.keys[2..] { later.point += 1 }
+
+  // The left leg moves as a whole, and takes the first of the tip's two points with it.
+  drawn.keys[1].rules.push("through")
+  drawn.keys.push(key(tip, ["tip", "through"]))
+  draft.rules.push(even_rule("through", "hip", 300 + rng.below(1 << rng.below(14)), 0))
+  expect compile(draft).size("S") succeeds
+  expect compile(draft).size("L") fails :crosses_itself(_)
+}
+
 // Returns how many times an outline goes around a place, or none if it comes within 0.15 mm of it.
 fn plain_layers(outline: [Point], x: F64, y: F64) -> Int? {
   var swept = 0.0
