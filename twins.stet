@@ -23,6 +23,12 @@ spec fn has_opened(drawn: Way, graded: Way) -> Bool {
   is_short(drawn) and (graded.along(drawn) < 0 or graded.along(graded) > 9 * drawn.along(drawn))
 }
 
+// Whether the outline turns right around, to within about 6 degrees, as at a slit's tip. The way on
+// is then the way back, so twins there are left to the check for overlaps.
+spec fn is_hairpin(arriving: Way, leaving: Way) -> Bool {
+  -arriving.along(leaving) > 10 * arriving.across(leaving)
+}
+
 // Whether a step points more nearly back along the way that arrives than on along the one that
 // leaves. On a straight edge, that's just whether it points backward.
 spec fn heads_back(step: Way, arriving: Way, leaving: Way) -> Bool {
@@ -41,6 +47,7 @@ spec fn is_swapped(drawn: [Point], graded: [Point], from: Int) -> Bool {
   has_opened(way(drawn, from, to), way(graded, from, to)) and any back in 1..drawn.size {
     leaves_spot_in(drawn, from, -1, back) and any ahead in 1..drawn.size {
       leaves_spot_in(drawn, to, 1, ahead)
+        and not is_hairpin(way(drawn, from - back, from), way(drawn, to, to + ahead))
         and heads_back(
           way(graded, from, to),
           way(drawn, from - back, from),
@@ -98,7 +105,9 @@ fn swaps(drawn: [Point], graded: [Point], from: Size) -> Bool {
 
   back = steps_off_spot(drawn, from, -1) else return false
   ahead = steps_off_spot(drawn, to, 1) else return false
-  goes_back(step, step_between(drawn, from - back, from), step_between(drawn, to, to + ahead))
+  arriving = step_between(drawn, from - back, from)
+  leaving = step_between(drawn, to, to + ahead)
+  not turns_around(arriving, leaving) and goes_back(step, arriving, leaving)
 }
 
 // Returns none if the whole outline is on the one spot.
@@ -134,6 +143,12 @@ fn opens(drawn: Step, graded: Step) -> Bool {
   claim result == has_opened(drawn.way(), graded.way())
 
   is_on_one_spot(drawn) and (graded.dot(drawn) < 0 or graded.dot(graded) > 9 * drawn.dot(drawn))
+}
+
+fn turns_around(arriving: Step, leaving: Step) -> Bool {
+  claim result == is_hairpin(arriving.way(), leaving.way())
+
+  -arriving.dot(leaving) > 10 * arriving.cross(leaving).abs()
 }
 
 // This compares the two angles by their tangents, so that it needs no square roots.

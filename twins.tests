@@ -22,6 +22,9 @@ test is_swap {
   // At a sharp corner, the second twin can go on along the edge that leaves.
   (-8000, 4000), (-800, 400) => false
   (-8000, 4000), (-800, 0)   => true
+  // A narrow dart's tip is judged too, but a slit's isn't.
+  (-8000, 800), (0, -500)    => true
+  (-8000, 799), (0, -500)    => false
 }
 
 type Nearby = Int where -9000 <= it <= 9000
@@ -41,7 +44,8 @@ test "a swap is a step that's nearer to the way back than to the way on" (
   if way_on == (0, 0) or step == (0, 0) { return }
 
   lead = angle_between(step, way_on) - angle_between(step, (-1, 0))
-  expect is_swap(way_on, step) == (lead > 1e-12)
+  is_slit = angle_between(way_on, (-1, 0)) < 0.1.atan() - 1e-12
+  expect is_swap(way_on, step) == (lead > 1e-12 and not is_slit)
 }
 
 test "twins are found across the outline's start, and among other repeats" {
