@@ -117,6 +117,13 @@ test "marks that were drawn on one spot can stay there" {
   expect outline_in("L", marked(panel(), [2, 2])) succeeds
 }
 
+test "a slit can close though it has a notch on each side of its mouth" {
+  outline = [(0, 0), (5000, 0), (5000, 5000), (5050, 0), (9000, 0), (9000, 9000), (0, 9000)]
+  drawn = marked(piece("slit", outline, [key(0), key(1, ["close"]), key(2)]), [1, 3])
+  expect compile(Draft { ..draft_of([drawn]), rules: [even_rule("close", "hip", 50, 0)] })
+    .size("L") succeeds
+}
+
 // A hem with two notches on one spot. In L the first moves 10 mm to the right, and in S to the
 // left.
 fn twin_notches(offset: (Int, Int)) -> Draft {
