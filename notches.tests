@@ -55,3 +55,18 @@ test "notches can't pass each other, however finely the edge between them is dra
   expect pattern.size("L") fails :folded(_)
   expect pattern.size("S") succeeds
 }
+
+test "a notch can land on the next just if they were drawn within 0.1 mm" (seed: u64) {
+  var rng = random.new(seed)
+  (x, y) = (rng.below(121), rng.below(121) - 60)
+  outline = [(0, 0), (5000, 0), (5000 + x, y), (9000, 0), (9000, 9000), (0, 9000)]
+  var drawn = samples.piece("hem", outline, [key(0), key(1, ["move"]), key(2)])
+  drawn.marks = [Mark { name: "first", point: 1 }, Mark { name: "second", point: 2 }]
+
+  pattern = compile(Draft { ..draft_of([drawn]), rules: [even_rule("move", "hip", x, y)] })
+  if F64(x).hypot(F64(y)) <= 100.0 {
+    expect pattern.size("L") succeeds
+  } else {
+    expect pattern.size("L") fails :marks_meet(_)
+  }
+}
