@@ -24,12 +24,12 @@ pub spec fn has_no_fold(drawn: [Point], graded: [Point]) -> Bool {
   every from in 0..drawn.size { not turns_back(drawn, graded, from, (from + 1) % drawn.size) }
 }
 
-// Whether two points that were drawn apart are now on one spot.
+// Whether two points that were drawn apart are now in just the same place.
 pub spec fn meet(drawn: [Point], graded: [Point], a: Int, b: Int) -> Bool {
   0 <= a < drawn.size
     and 0 <= b < drawn.size
     and drawn.size == graded.size
-    and drawn[a] != drawn[b]
+    and are_apart(drawn[a], drawn[b])
     and graded[a] == graded[b]
 }
 
@@ -63,7 +63,7 @@ pub fn find_merged(drawn: [Point], graded: [Point], marked: [Size]) -> Size? {
 
   for index, from in marked {
     to = marked[(index + 1) % marked.size]
-    if graded[from] == graded[to] and drawn[from] != drawn[to] { return from }
+    if graded[from] == graded[to] and not is_same_spot(drawn[from], drawn[to]) { return from }
   }
 
   none
