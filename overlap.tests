@@ -1,7 +1,7 @@
 import ./grading { Draft, compile }
 import ./growth { Rule }
 import ./problem { Place }
-import ./samples { draft_of, even_rule, key, piece }
+import ./samples { draft_of, even_rule, key, piece, points }
 
 // A 100 mm square with this run of points between the two halves of its hem. Every point is a key,
 // and those at `moving` in the run move by `move` in L, and the other way in S.
@@ -95,6 +95,17 @@ test "a slit whose tip is a doubled point can open into a slot" {
   tip = (60_000, 30_000)
   run = [(50_000, 0), tip, tip, (each(53_333, 53_334), 10_000), (50_000, 0)]
   expect compile(cut(run, [0, 1], (-3000, 0))).size("L") succeeds
+}
+
+test "a step's samples find an overlap near either end, if it's as long as it is far from that" {
+  // A finger of cloth comes round from below, and lies over the hem from `left` to `right`.
+  (distance, is_at_start) = (each(100, 1000, 20_000), each(true, false))
+  left = if is_at_start { distance } else { 100_000 - 2 * distance - 100 }
+  right = left + distance + 100
+  finger = [(100_000, -5000), (right, -5000), (right, 1000), (left, 1000), (left, -9000)]
+  rest = [(110_000, -9000), (110_000, 50_000), (0, 50_000)]
+  tree = StepTree.new(points([(0, 0), (100_000, 0)][..] + finger + rest))
+  expect Cloth { tree, winding: 1 }.has_bad_patch(0, 90.0, true)
 }
 
 test "an overlap that was drawn can stay, but can't grow far" {
