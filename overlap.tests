@@ -113,3 +113,14 @@ test "an overlap that was drawn can stay, but can't grow far" {
   expect compile(cut(run, [0], (300, 0))).size(each("S", "M", "L")) succeeds
   expect compile(cut(run, [0], (1600, 0))).size("L") fails :crosses_itself(_)
 }
+
+test "it can also open out, or stay while an edge before it shrinks to nothing" {
+  run = [(40_000, 0), (45_000, 0), (50_500, 0), (50_000, 50_000), (50_000, 0)]
+  expect compile(cut(run, [2], (-1600, 0))).size("L") succeeds
+  expect compile(cut(run, [0], (5000, 0), each(false, true))).size("L") succeeds
+}
+
+test "a leg that was drawn standing off near the tip can come to touch the other" {
+  run = [(50_000, 0), (50_000, 50_000), (50_300, 45_000), (50_000, 40_000), (50_000, 0)]
+  expect compile(cut(run, [2], (-310, 0))).size("L") succeeds
+}
