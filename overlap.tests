@@ -117,6 +117,10 @@ test "an overlap that was drawn can stay, but can't grow far" {
 test "it can also open out, or stay while an edge before it shrinks to nothing" {
   run = [(40_000, 0), (45_000, 0), (50_500, 0), (50_000, 50_000), (50_000, 0)]
   expect compile(cut(run, [2], (-1600, 0))).size("L") succeeds
+
+  // A second slit stays closed, so that the piece is still checked for flipped corners.
+  second = [(70_000, 0), (70_000, 50_000), (70_000, 0)]
+  expect compile(cut(run[..] + second, [2], (-1600, 0))).size("L") succeeds
   expect compile(cut(run, [0], (5000, 0), each(false, true))).size("L") succeeds
 }
 
