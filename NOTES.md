@@ -13,7 +13,19 @@
   point moves there. Anything between the smallest and the largest size can be asked for.
 - **Are there marks inside a piece, such as drill holes?** Here every mark is on the outline.
 - **Should an outline that was drawn crossing itself be refused?** Here it isn't, since a curved
-  slit's legs often cross a little as drawn. A size is only refused for making the overlap worse.
+  slit's legs often cross a little as drawn. So two corners that were listed in the wrong order give
+  a bow tie in every size, despite rule 6. A size is refused for making the overlap worse, and a
+  badly tangled outline may be refused even when it only slides. The alternative is to refuse a
+  draft whose cloth overlaps by more than a figure of your choice, such as 1 mm.
+- **Should an allowance of 0 be refused?** Here it's accepted, but it only suits edges that are
+  twins or mirror images. A slanted edge with a notch on it is flagged against the same edge without
+  one, despite rule 4, since it's too close to call. An allowance of 0.01 mm avoids that.
+- **How close may two marks come?** Here a size is only refused when one lands exactly on the next,
+  so notches that were drawn 10 mm apart can come back a micrometer apart. The same goes for a
+  dart's legs. The alternative is a smallest gap.
+- **Should a dart whose legs curve in to a fine point be able to narrow?** Here its points are
+  carried by distance, so the legs can cross near the tip, and that size is refused. In a trial, a
+  20 mm dart could lose 2 mm but not 4. With key points along each leg, it could lose 4.
 
 ## Rules that must always hold
 1. The base size comes back with exactly the coordinates that I drew.
@@ -41,9 +53,14 @@
 - A size is refused if a slit's legs would pass through each other, or the cloth would otherwise
   overlap itself, by more than about 0.1 mm. An overlap that was drawn can stay, and is refused once
   it has grown by two to four times.
+- Slits that start from one point keep their order around it, and stay inside the cloth.
 - Two points in a row that were drawn on one spot may part, but only in their order. A size is
   refused if the step between them would point more nearly back along the edge that arrives than on
-  along the edge that leaves. That goes for points within 0.1 mm too, once their gap has tripled.
+  along the edge that leaves. That goes for points within 0.1 mm too, once their step has tripled or
+  turned by more than a right angle. At a slit's tip they may part any way that overlaps no cloth.
+- Marks that were drawn within 0.1 mm count as having met already, so they may land on each other.
+- A jog in an edge can be undercut. A size is refused if the jog would turn by over 45 degrees, and
+  lie back within 27 degrees of the edge on both sides. An overhang that was drawn can grow.
 - A size in which a dart closes completely is refused, as an outline that runs into itself. In that
   check, points in a row that are within 0.1 mm count as one.
 - A rule that adds up to more than a kilometer is refused, and so is a size that moves a point that
