@@ -308,6 +308,7 @@ test "each problem is described by name" {
     :marks_meet(place),
     :crosses_itself(place),
     :inside_out("cuff"),
+    :tangled(place),
   ]
 
   expect problems.all(problem => describe(problem).contains("'cuff'"))

@@ -43,6 +43,8 @@ pub type Problem =
   | crosses_itself(Place)
   // In this size, the piece would be flat, or its outline would go around the other way.
   | inside_out(Text)
+  // The piece was drawn with its cloth doubled or inside out, beside this point.
+  | tangled(Place)
 
 pub Problem is Shown {
   fn text(self) -> Text {
@@ -62,6 +64,7 @@ pub Problem is Shown {
       :marks_meet(place) => "the mark at {place} would land on the next mark"
       :crosses_itself(place) => "the outline would run into itself after {place}"
       :inside_out(piece) => "piece '{piece}' would be flat or inside out"
+      :tangled(place) => "the outline was drawn overlapping itself beside {place}"
     }
   }
 }

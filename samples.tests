@@ -7,6 +7,9 @@ import ./piece { KeyPoint, Piece }
 
 pub fn points(pairs: [(Int, Int)]) -> List<Point> { pairs.map(((x, y)) => Point { x, y }) }
 
+// Turns millimeters into micrometers.
+pub fn mm(pairs: [(Int, Int)]) -> List<(Int, Int)> { pairs.map(((x, y)) => (1000 * x, 1000 * y)) }
+
 // A rule that takes the same step from S to M, and from M to L.
 pub fn even_rule(name: Str, zone: Str, x: Int, y: Int) -> Rule {
   Rule { name, zone, steps: List.filled(2, Move { x, y }) }
