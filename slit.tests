@@ -1,10 +1,9 @@
-import math { tau }
 import random { Rng }
-import ./geometry { Move, Point }
+import ./geometry { Move }
 import ./grading { Draft, compile }
 import ./growth { Fit, Rule }
 import ./panels { whole }
-import ./samples { draft_of, even_rule, key, piece }
+import ./samples { draft_of, even_rule, key, piece, plain_layers }
 
 // Some places from 0 to 1, in order, that include both ends.
 fn any_shares(edit rng: Rng) -> List<Int> {
@@ -62,26 +61,6 @@ test "a doubled tip can part with its slit's legs, unless they pass through each
   draft.rules.push(even_rule("through", "hip", 300 + rng.below(1 << rng.below(14)), 0))
   expect compile(draft).size("S") succeeds
   expect compile(draft).size("L") fails :crosses_itself(_)
-}
-
-// Returns how many times an outline goes around a place, or none if it comes within 0.15 mm of it.
-fn plain_layers(outline: [Point], x: F64, y: F64) -> Int? {
-  var swept = 0.0
-  for index, from in outline {
-    to = outline[(index + 1) % outline.size]
-    (ax, ay, bx, by_) = (F64(from.x) - x, F64(from.y) - y, F64(to.x) - x, F64(to.y) - y)
-    (dx, dy) = (bx - ax, by_ - ay)
-    share = if from == to {
-      0.0
-    } else {
-      (-(ax * dx + ay * dy) / (dx * dx + dy * dy)).clamp(0.0, 1.0)
-    }
-
-    if (ax + share * dx).hypot(ay + share * dy) < 150.0 { return none }
-    swept += (ax * by_ - ay * bx).atan2(ax * bx + ay * by_)
-  }
-
-  (swept / tau).round().to_int()
 }
 
 test "however a slit's points move, no size comes back with cloth that's doubled" (seed: u64) {

@@ -1,6 +1,7 @@
+import random { Rng }
 import ./grading { Draft, Pattern, compile }
 import ./problem { Place }
-import ./samples { draft_of, even_rule, key, mm, piece, points }
+import ./samples { draft_of, even_rule, key, mm, piece, plain_layers, points }
 
 fn compiled(outline: [(Int, Int)]) -> Pattern { compile(draft_of([piece("panel", outline)])) }
 
@@ -35,4 +36,103 @@ test "a slit can lead to a hole" {
 
 test "a bow tie whose halves cancel out is still refused as enclosing nothing" {
   expect compiled(mm([(0, 0), (200, 0), (0, 100), (200, 100)])) fails :no_area("panel")
+}
+
+// The same shape, turned, moved, and listed from any start in either direction. Some of its steps
+// are finely drawn, and some points repeat. Nothing is rounded, if its coordinates are multiples of
+// 25 and its steps run along the axes.
+fn disguised(edit rng: Rng, outline: [(Int, Int)]) -> List<(Int, Int)> {
+  var path = List<(Int, Int)>()
+  for index, from in outline {
+    to = outline[(index + 1) % outline.size]
+    (x, y) = ((to.0 - from.0) / 25, (to.1 - from.1) / 25)
+    most = [0, 0, 3, 40][rng.below(4)]
+    shares = [0][..] + List.filled_by(rng.below(most + 1), _ => rng.below(101)).sorted()
+    for share in shares {
+      path.push((from.0 + 25 * (x * share / 100), from.1 + 25 * (y * share / 100)))
+    }
+  }
+
+  (cos, sin) = [(25, 0), (0, 25), (24, 7), (20, -15), (-15, 20)][rng.below(5)]
+  shift = (rng.below(100_000) - 50_000, rng.below(100_000) - 50_000)
+  (start, direction) = (rng.below(path.size), 2 * rng.below(2) - 1)
+  List.filled_by(path.size, point => {
+    (x, y) = path[(start + direction * point).floor_mod(path.size)]
+    (shift.0 + (x * cos - y * sin) / 25, shift.1 + (x * sin + y * cos) / 25)
+  })
+}
+
+// Whether a block of squares on a millimeter grid is all overlap, for some place in the grid.
+fn has_block(is_overlap: [List<Bool>], side: Int) -> Bool {
+  for x in 0..is_overlap.size - side + 1 {
+    for y in 0..is_overlap.size - side + 1 {
+      if is_overlap[x..x + side].all(column => not column[y..y + side].has(false)) { return true }
+    }
+  }
+
+  false
+}
+
+test "on a grid, an overlap 5 mm square is refused, and those 1 mm wide aren't" (seed: u64) {
+  var rng = random.new(seed)
+  for _ in 0..10 {
+    // A walk along the lines of a small grid often retraces itself, and lays three or four layers.
+    size = 3 + rng.below(14)
+    turns = List.filled_by(3 + rng.below(10), _ => (rng.below(size + 1), rng.below(size + 1)))
+    var walk = List<(Int, Int)>()
+    for index, (x, y) in turns {
+      walk.extend(mm([(x, y), (turns[(index + 1) % turns.size].0, y)]))
+    }
+
+    layers = List.filled_by(size, x => List.filled_by(size, y => {
+      plain_layers(points(walk), F64(1000 * x + 500), F64(1000 * y + 500)) else panic("on a line")
+    }))
+
+    cloth = layers.sum(column => column.sum()).sign()
+    is_overlap = layers.map(column => column.map(count => count != 0 and count != cloth))
+    drawn = disguised(edit rng, walk)
+    if cloth == 0 {
+      expect compiled(drawn) fails :no_area("panel")
+    } else if has_block(is_overlap, 5) {
+      expect compiled(drawn) fails :tangled(Place { piece: "panel", .. })
+    } else if not has_block(is_overlap, 2) {
+      expect compiled(drawn) succeeds
+    }
+  }
+}
+
+// A strap comes round from below, and lies across a long band of cloth, far from any point.
+fn any_strap(edit rng: Rng, width: Int) -> List<(Int, Int)> {
+  (left, end) = (25 * (1000 + rng.below(1 << rng.below(24))), 500_000_000)
+  (right, top) = (left + width, 25 * (1000 + rng.below(20_000)))
+  strap = [(end, -50_000), (right, -50_000), (right, top), (left, top), (left, -60_000)]
+  rest = [(end + 10_000, -60_000), (end + 10_000, 8000), (0, 8000)]
+  disguised(edit rng, [(0, 0), (end, 0)][..] + strap + rest)
+}
+
+test "an overlap is found wherever two long steps cross" (seed: u64) {
+  var rng = random.new(seed)
+  expect compiled(any_strap(edit rng, 5000)) fails :tangled(Place { piece: "panel", .. })
+  expect compiled(any_strap(edit rng, 1000)) succeeds
+}
+
+test "no scribble compiles if a circle 5 mm across fits where it overlaps" (seed: u64) {
+  var rng = random.new(seed)
+  size = 10_000 << rng.below(5)
+  drawn = List.filled_by(4 + rng.below(4), _ => (rng.below(size), rng.below(size)))
+  _ = compiled(drawn) catch _ { return }
+
+  // Going around the other way makes the cloth count as -1.
+  var area = 0
+  for index, from in drawn {
+    to = drawn[(index + 1) % drawn.size]
+    area += (from.0 - to.0) * (from.1 + to.1)
+  }
+
+  for _ in 0..500 {
+    (x, y) = (F64(rng.below(size)), F64(rng.below(size)))
+    if plain_layers(points(drawn), x, y, 2500.0) is some(layers) {
+      expect layers == 0 or layers == area.sign()
+    }
+  }
 }
