@@ -12,11 +12,6 @@
 - **Does "any size" go past the ends of the size run?** Here it doesn't, since no rule says how a
   point moves there. Anything between the smallest and the largest size can be asked for.
 - **Are there marks inside a piece, such as drill holes?** Here every mark is on the outline.
-- **Should an outline that was drawn crossing itself be refused?** Here it isn't, since a curved
-  slit's legs often cross a little as drawn. So two corners that were listed in the wrong order give
-  a bow tie in every size, despite rule 6. A size is refused for making the overlap worse, and a
-  badly tangled outline may be refused even when it only slides. The alternative is to refuse a
-  draft whose cloth overlaps by more than a figure of your choice, such as 1 mm.
 - **Should an allowance of 0 be refused?** Here it's accepted, but it only suits edges that are
   twins or mirror images. A slanted edge with a notch on it is flagged against the same edge without
   one, despite rule 4, since it's too close to call. An allowance of 0.01 mm avoids that.
@@ -34,6 +29,7 @@
 4. A seam that's within its allowance doesn't raise a false alarm.
 5. A key point moves by just what its rules say, for the size that I chose for each rule's zone.
 6. A mistake in a pattern or a request is refused by name. It never gives me a wrong piece to cut.
+7. I'm never given a piece from an outline that I drew plainly crossing itself.
 
 ## Other rules
 - Moves are rounded to the nearest micrometer, with ties away from zero, so mirror images grade
@@ -50,6 +46,10 @@
 - An outline has to enclose some area. It may repeat a point, or touch itself as a slit does, and
   what was drawn touching may go on touching. A slit's legs can be drawn up to 0.1 mm apart, and
   their points can slide along each other.
+- The cloth is whichever way round most of an outline's area goes. A bow tie whose halves are just
+  equal is refused as enclosing nothing, with no point named.
+- A tangled draft's refusal names the point that's nearest to a wide part of the overlap. Where long
+  steps cross far from any point, it names the nearest of their ends.
 - A size is refused if a slit's legs would pass through each other, or the cloth would otherwise
   overlap itself, by more than about 0.1 mm. An overlap that was drawn can stay, and is refused once
   it has grown by two to four times.

@@ -252,9 +252,25 @@ test "a panel with a flaw in its rules is refused, except in its base size" (
 
 type Corner { at: Point, step: Move?, is_marked: Bool }
 
+// Leaves out corners until the rest can be compiled, or enclose nothing.
+fn untangled(corners: [Corner]) -> List<Corner> {
+  var kept = copy corners
+  loop {
+    drawn = Piece { name: "wild", outline: kept.map(corner => corner.at), keys: [] }
+    _ = compile(draft_of([drawn])) catch problem {
+      :tangled(place) = problem else return kept
+      kept.remove(place.point)
+      continue
+    }
+
+    return kept
+  }
+}
+
 test "a wild piece is graded or refused, and its base size always comes back" (
-  corners: List<Corner>,
+  scribble: List<Corner>,
 ) {
+  corners = untangled(scribble)
   var draft =
     draft_of([Piece { name: "wild", outline: corners.map(corner => corner.at), keys: [] }])
   for point, corner in corners {

@@ -6,7 +6,7 @@ import ./step { Step, are_closed }
 import ./step_tree { StepTree }
 
 // A patch starts this far from its step, so that rounding can't put a corner on the wrong side.
-const clearance = 2.0
+pub const clearance = 2.0
 
 // An outline, and how many times it should go around each point of its cloth, which is 1 or -1.
 pub data Cloth { tree: read StepTree, winding: Int }

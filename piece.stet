@@ -8,6 +8,7 @@ import ./names { Names }
 import ./order { find_fold, find_merged, has_no_fold, stay_apart }
 import ./overhang { find_overhang }
 import ./problem { Place, Problem }
+import ./tangle { find_tangle }
 import ./twins { find_swap, has_no_swap }
 
 // A point of the outline that has growth rules.
@@ -97,6 +98,7 @@ pub fn CompiledPiece.new(piece: Piece, rule_names: Names) -> CompiledPiece fails
   }
 
   for mark in piece.marks { piece.check_point(mark.point) }
+  if find_tangle(piece.outline) is some(point) { fail :tangled(piece.place(point)) }
 
   ties = tie_to_keys(piece.outline, keys)
   CompiledPiece { drawn: piece, keys, ties }

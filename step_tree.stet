@@ -52,6 +52,30 @@ pub fn StepTree.find_pair(self, gap: Size, is_wanted: fn(Size, Size) -> Bool) ->
   none
 }
 
+// Whether `is_wanted` accepts any step whose bounds are within `gap` of a point.
+pub fn StepTree.any_step_around(
+  self,
+  point: Point,
+  gap: Size,
+  is_wanted: fn(Step) -> Bool,
+) -> Bool {
+  spot = Step { from: point, to: point }.bounds()
+  var pending: List<(Size, Size)> = [(@levels.size - 1, 0)]
+  while pending.pop() is some((level, item)) {
+    if not @levels[level][item].is_within(gap, spot) { continue }
+
+    if level > 0 {
+      for part in 2 * item..min(2 * item + 2, @levels[level - 1].size) {
+        pending.push((level - 1, part))
+      }
+    } else if is_wanted(@step(item)) {
+      return true
+    }
+  }
+
+  false
+}
+
 // Returns how many times the outline goes around a point, counting the way from x to y as positive.
 pub fn StepTree.winding_around(self, point: Point) -> Int { @crossings(point, @levels.size - 1, 0) }
 

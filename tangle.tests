@@ -1,4 +1,5 @@
 import random { Rng }
+import ./geometry { max_coordinate }
 import ./grading { Draft, Pattern, compile }
 import ./problem { Place }
 import ./samples { draft_of, even_rule, key, mm, piece, plain_layers, points }
@@ -114,6 +115,40 @@ test "an overlap is found wherever two long steps cross" (seed: u64) {
   var rng = random.new(seed)
   expect compiled(any_strap(edit rng, 5000)) fails :tangled(Place { piece: "panel", .. })
   expect compiled(any_strap(edit rng, 1000)) succeeds
+}
+
+test "the limit is between 2.9 and 3 mm" (seed: u64) {
+  var rng = random.new(seed)
+  expect compiled(any_strap(edit rng, 3000)) fails :tangled(_)
+  expect compiled(any_strap(edit rng, 2900)) succeeds
+}
+
+test "narrow overlaps don't add up, however close together they are" (seed: u64) {
+  // The hem is a comb of slots, whose sides have each passed through the other by 1 mm.
+  var rng = random.new(seed), outline: List<(Int, Int)> = [(0, 0)]
+  pitch = 1025 + 25 * rng.below(40)
+  for left in 10_000..20_000 by pitch {
+    outline.extend([(left + 1000, 0), (left + 1000, 20_000), (left, 20_000), (left, 0)])
+  }
+
+  outline.extend(mm([(50, 0), (50, 50), (0, 50)]))
+  expect compiled(disguised(edit rng, outline)) succeeds
+}
+
+// A finger of cloth comes round from below, and reaches across a band from its hem up to `top`.
+fn fingered(top: Int) -> List<(Int, Int)> {
+  finger = [(400, -300), (210, -300), (210, top), (200, top), (200, -310), (410, -310)]
+  mm([(0, 0), (0, 0), (400, 0)][..] + finger + [(410, 20), (0, 20)])
+}
+
+test "a corner of the overlap is named, or else the nearest end of the steps that cross" {
+  expect compiled(fingered(each(10, 70))) fails :tangled(Place { point: 5 | 6, .. })
+}
+
+test "an overlap can be at the very edge of the range of coordinates" {
+  (far, side) = (max_coordinate, each(1, -1))
+  once = [(far - 5000, far - 5000), (far, far - 5000), (far, far), (far - 5000, far)]
+  expect compiled((once[..] + once).map(((x, y)) => (side * x, side * y))) fails :tangled(_)
 }
 
 test "no scribble compiles if a circle 5 mm across fits where it overlaps" (seed: u64) {

@@ -74,11 +74,13 @@ static bool checks_slits(int pieces, int points, int64_t side) {
     draft.pieces.push_back(slit_square("slit " + std::to_string(piece), points, side));
   }
 
-  Pattern pattern(draft);
   auto start = std::chrono::steady_clock::now();
+  Pattern pattern(draft);
+  auto compiled = std::chrono::steady_clock::now();
   pattern.blend({"M"}, {{"height", {"L"}}});
-  std::cout << pieces << " closed slits of " << points << " points: graded in "
-            << Milliseconds(std::chrono::steady_clock::now() - start).count() << " ms\n";
+  std::cout << pieces << " closed slits of " << points << " points: compiled in "
+            << Milliseconds(compiled - start).count() << " ms, graded in "
+            << Milliseconds(std::chrono::steady_clock::now() - compiled).count() << " ms\n";
 
   pattern.size("S");
   try {

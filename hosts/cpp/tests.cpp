@@ -89,6 +89,15 @@ static void a_mistake_says_what_and_where() {
   CHECK(refused.problem().kind == grading_Problem_unknown);
 }
 
+static void a_tangled_draft_is_refused() {
+  Draft draft = sample();
+  draft.pieces.push_back({"skirt", {{0, 0}, {300'000, 0}, {60'000, 600'000}, {240'000, 600'000}}});
+  Refused refused = thrown_by<Refused>([&] { Pattern{draft}; });
+  CHECK(refused.what() ==
+        std::string("the outline was drawn overlapping itself beside point 2 of piece 'skirt'"));
+  CHECK(refused.problem().kind == grading_Problem_tangled);
+}
+
 static void a_bad_value_throws_and_the_program_goes_on() {
   Draft far = sample(), negative = sample();
   far.pieces[0].outline[1].x = grading_max_coordinate + 1;
@@ -123,6 +132,7 @@ int main() {
   a_blend_gives_each_zone_its_size();
   a_seam_over_its_allowance_is_flagged();
   a_mistake_says_what_and_where();
+  a_tangled_draft_is_refused();
   a_bad_value_throws_and_the_program_goes_on();
   threads_share_a_pattern();
   std::cout << "The C++ tests passed.\n";
