@@ -325,6 +325,7 @@ test "each problem is described by name" {
     :crosses_itself(place),
     :inside_out("cuff"),
     :tangled(place),
+    :marks_crowd(place),
   ]
 
   expect problems.all(problem => describe(problem).contains("'cuff'"))

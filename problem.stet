@@ -45,6 +45,8 @@ pub type Problem =
   | inside_out(Text)
   // The piece was drawn with its cloth doubled or inside out, beside this point.
   | tangled(Place)
+  // In this size, the mark here would come so near the next one that they'd be cut as one.
+  | marks_crowd(Place)
 
 pub Problem is Shown {
   fn text(self) -> Text {
@@ -65,6 +67,7 @@ pub Problem is Shown {
       :crosses_itself(place) => "the outline would run into itself after {place}"
       :inside_out(piece) => "piece '{piece}' would be flat or inside out"
       :tangled(place) => "the outline was drawn overlapping itself beside {place}"
+      :marks_crowd(place) => "the mark at {place} would be less than 1 mm from the next mark"
     }
   }
 }

@@ -4,7 +4,7 @@ import math { tau }
 import ./geometry { Move, Point }
 import ./grading { Draft }
 import ./growth { Rule }
-import ./piece { KeyPoint, Piece }
+import ./piece { KeyPoint, Mark, Piece }
 
 pub fn points(pairs: [(Int, Int)]) -> List<Point> { pairs.map(((x, y)) => Point { x, y }) }
 
@@ -37,6 +37,21 @@ pub fn draft_of(pieces: [Piece]) -> Draft {
     ],
     pieces,
   }
+}
+
+// A draft of one piece, "keyed", whose every point is a key. Those in `moving` move by `move` in L
+// and the other way in S, and the rest stay put.
+pub fn keyed(
+  outline: [(Int, Int)],
+  moving: [Size],
+  move: (Int, Int),
+  marked: [Size] = [],
+) -> Draft {
+  keys =
+    List.filled_by(outline.size, at => if moving.has(at) { key(at, ["move"]) } else { key(at) })
+  marks = marked.map(point => Mark { name: "notch", point })
+  drawn = Piece { name: "keyed", outline: points(outline), keys, marks }
+  Draft { ..draft_of([drawn]), rules: [even_rule("move", "hip", move.0, move.1)] }
 }
 
 // A rectangle whose right side follows the hip at the bottom and the waist at the top. Point 2 is a
