@@ -3,7 +3,9 @@
 
 import ./growth { Fit, Rule, RuleTable, ZoneFit }
 import ./names { Names }
-import ./piece { CompiledPiece, GradedPiece, Piece, follows_rules, has_same_marks, keeps_order }
+import ./piece {
+  CompiledPiece, GradedPiece, Piece, follows_rules, has_same_marks, keeps_marks_apart, keeps_order,
+}
 import ./problem { Problem }
 import ./seam { CompiledSeam, Mismatch, Seam, find_mismatches, flags_seams, have_own_names }
 
@@ -63,6 +65,7 @@ spec fn Pattern.keeps_marks(self, garment: Garment) -> Bool {
   garment.pieces.size == @pieces.size and every index, graded in garment.pieces {
     has_same_marks(@pieces[index].drawn, graded)
       and keeps_order(@pieces[index].drawn, graded.outline)
+      and keeps_marks_apart(@pieces[index].drawn, graded.outline)
   }
 }
 

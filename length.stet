@@ -42,6 +42,13 @@ pub spec fn is_within(a: [Int], b: [Int], allowance: Int) -> Bool {
   min(least_excess(a, b, 1000), least_excess(b, a, 1000)) >= -allowance * 1000
 }
 
+// Whether some ruler, however fine, shows that a length is less than a limit.
+pub spec fn is_under(steps: [Int], limit: Int) -> Bool {
+  any scale: Int {
+    scale > 0 and steps.sum(step => read_high(step, scale)) < limit * scale
+  }
+}
+
 // Whether a length in micrometers is what a ruler in nanometers could show, once it's rounded.
 pub spec fn is_length_of(length: Int, steps: [Int]) -> Bool {
   steps.sum(step => read_low(step, 1000)) - 500

@@ -8,6 +8,7 @@ import ./names { Names }
 import ./order { find_fold, find_merged, has_no_fold, stay_apart }
 import ./overhang { find_overhang }
 import ./problem { Place, Problem }
+import ./spacing { keep_spacing }
 import ./tangle { find_tangle }
 import ./twins { find_swap, has_no_swap }
 
@@ -168,6 +169,11 @@ pub spec fn keeps_order(drawn: Piece, graded: [Point]) -> Bool {
     and stay_apart(drawn.outline, graded, drawn.marks.map(mark => mark.point).sorted())
 }
 
+// Whether no two neighboring marks have come so close that they'd be cut as one.
+pub spec fn keeps_marks_apart(drawn: Piece, graded: [Point]) -> Bool {
+  keep_spacing(drawn.outline, graded, drawn.marks.map(mark => mark.point))
+}
+
 // The move of the rule with this name.
 spec fn move_named(name: Str, rule_names: [Text], moves: [Way]) -> Way {
   index = rule_names.find(name) else return Way { x: 0, y: 0 }
@@ -191,6 +197,8 @@ pub fn CompiledPiece.grade(self, rule_moves: [Move]) -> GradedPiece fails Proble
   claim if succeeds {
     has_same_marks(@drawn, result) and keeps_order(@drawn, result.outline)
   }
+
+  claim if succeeds { keeps_marks_apart(@drawn, result.outline) }
 
   claim every rule_names: List<Text> {
     if succeeds and @is_for(rule_names) {

@@ -2,7 +2,7 @@
 
 import ./grading { Draft, Garment, compile }
 import ./growth { Fit, ZoneFit, is_all_base, is_sound_blend }
-import ./piece { follows_rules, has_same_marks, keeps_order }
+import ./piece { follows_rules, has_same_marks, keeps_marks_apart, keeps_order }
 
 // The base size is never refused, and has exactly the coordinates that were drawn.
 pub fn base_size_is_exact(draft: Draft) -> Bool {
@@ -54,6 +54,18 @@ pub fn marks_are_kept(draft: Draft, overall: Fit, zones: [ZoneFit]) -> Garment {
     result.pieces.size == draft.pieces.size and every index, graded in result.pieces {
       has_same_marks(draft.pieces[index], graded)
         and keeps_order(draft.pieces[index], graded.outline)
+    }
+  }
+
+  compile(draft).blend(overall, zones)
+}
+
+// In every blend that isn't refused, neighboring marks that were drawn at least 2 mm apart along
+// the outline are at least 1 mm apart along it.
+pub fn marks_are_never_crowded(draft: Draft, overall: Fit, zones: [ZoneFit]) -> Garment {
+  claim if succeeds {
+    result.pieces.size == draft.pieces.size and every index, graded in result.pieces {
+      keeps_marks_apart(draft.pieces[index], graded.outline)
     }
   }
 

@@ -1,6 +1,8 @@
-import ./geometry { Point }
+import math { tau }
+import random
 import ./grading { Draft, compile }
 import ./growth { Fit }
+import ./panels { turned }
 import ./problem { Place }
 import ./samples { keyed, mm, points }
 
@@ -52,4 +54,51 @@ test "the last mark and the first are neighbors, in whatever order they're liste
   outline = mm([(60, 0), (200, 0), (200, 100), (0, 100), (0, 0), (50, 0)])
   draft = keyed(outline, [5], (9001, 0), [2, 5, 0, 0])
   expect marks_in("L", draft) fails :marks_crowd(Place { piece: "keyed", point: 5 })
+}
+
+// Adds up the steps in floats, going forward from one point to another.
+fn plain_distance(outline: [Point], from: Int, to: Int) -> F64 {
+  var distance = 0.0, at = from
+  while at != to {
+    next = (at + 1) % outline.size
+    distance += F64(outline[next].x - outline[at].x).hypot(F64(outline[next].y - outline[at].y))
+    at = next
+  }
+
+  distance
+}
+
+test "a size is refused just when it crowds a mark, and names that mark" (seed: u64) {
+  // A wavy hem, turned to any angle, whose points from `cut` on all move back by one distance.
+  var rng = random.new(seed), x = 0.0, hem = List<(F64, F64)>()
+  (count, angle) = (2 + rng.below(8), tau * rng.float())
+  cut = 1 + rng.below(count - 1)
+  closing = 3.0 * rng.float()
+  for point in 0..count {
+    x += 0.3 + 0.5 * rng.float().powi(2) + if point == cut { closing } else { 0.0 }
+    hem.push((x, 0.2 * rng.float()))
+  }
+
+  shape =
+    (hem + [(50.0, 0.0), (50.0, 50.0), (-50.0, 50.0), (-50.0, 0.0)]).map(at => turned(at, angle))
+  (start, direction) = (rng.below(shape.size), 2 * rng.below(2) - 1)
+  sources = List.filled_by(shape.size, point => (start + direction * point).floor_mod(shape.size))
+  all = List.filled_by(shape.size, point => Size(point))
+  moving = all.filter(point => cut <= sources[point] < count)
+  marked = List.filled_by(rng.below(20), _ => all[rng.below(all.size)])
+
+  (outline, move) = (sources.map(source => shape[source]), turned((-closing, 0.0), angle))
+  graded = compile(keyed(outline, moving, move)).size("L").pieces[0].outline
+  crowded = marked.filter(from => {
+    to = marked.min_by(other => (other - from - 1).floor_mod(shape.size)) else panic("no marks")
+    plain_distance(points(outline), from, to) >= 2000.0
+      and plain_distance(graded, from, to) < 1000.0
+  })
+
+  draft = keyed(outline, moving, move, marked)
+  if crowded.min() is some(point) {
+    expect marks_in("L", draft) fails :marks_crowd(Place { piece: "keyed", point })
+  } else {
+    expect marks_in("L", draft) succeeds
+  }
 }
