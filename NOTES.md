@@ -15,9 +15,6 @@
 - **Should an allowance of 0 be refused?** Here it's accepted, but it only suits edges that are
   twins or mirror images. A slanted edge with a notch on it is flagged against the same edge without
   one, despite rule 4, since it's too close to call. An allowance of 0.01 mm avoids that.
-- **How close may two marks come?** Here a size is only refused when one lands exactly on the next,
-  so notches that were drawn 10 mm apart can come back a micrometer apart. The same goes for a
-  dart's legs. The alternative is a smallest gap.
 - **Should a dart whose legs curve in to a fine point be able to narrow?** Here its points are
   carried by distance, so the legs can cross near the tip, and that size is refused. In a trial, a
   20 mm dart could lose 2 mm but not 4. With key points along each leg, it could lose 4.
@@ -30,6 +27,8 @@
 5. A key point moves by just what its rules say, for the size that I chose for each rule's zone.
 6. A mistake in a pattern or a request is refused by name. It never gives me a wrong piece to cut.
 7. I'm never given a piece from an outline that I drew plainly crossing itself.
+8. Neighboring marks that I drew at least 2 mm apart along the outline are at least 1 mm apart along
+   it in every size that I get.
 
 ## Other rules
 - Moves are rounded to the nearest micrometer, with ties away from zero, so mirror images grade
@@ -59,6 +58,9 @@
   along the edge that leaves. That goes for points within 0.1 mm too, once their step has tripled or
   turned by more than a right angle. At a slit's tip they may part any way that overlaps no cloth.
 - Marks that were drawn within 0.1 mm count as having met already, so they may land on each other.
+- Of two marks that come too close, the one that's named is the first going forward along the
+  outline. Across the outline's start, that's the last mark. A distance that's too close to 1 mm or
+  2 mm to call, within a nanometer for each step, counts against the size.
 - A jog in an edge can be undercut. A size is refused if the jog would turn by over 45 degrees, and
   lie back within 27 degrees of the edge on both sides. An overhang that was drawn can grow.
 - A size in which a dart closes completely is refused, as an outline that runs into itself. In that

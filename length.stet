@@ -44,9 +44,11 @@ pub spec fn is_within(a: [Int], b: [Int], allowance: Int) -> Bool {
 
 // Whether some ruler, however fine, shows that a length is less than a limit.
 pub spec fn is_under(steps: [Int], limit: Int) -> Bool {
-  any scale: Int {
-    scale > 0 and steps.sum(step => read_high(step, scale)) < limit * scale
-  }
+  any scale: Int { reads_under(steps, limit, scale) }
+}
+
+spec fn reads_under(steps: [Int], limit: Int, scale: Int) -> Bool {
+  scale > 0 and steps.sum(step => read_high(step, scale)) < limit * scale
 }
 
 // Whether a length in micrometers is what a ruler in nanometers could show, once it's rounded.
@@ -93,6 +95,24 @@ fn at_most(steps: [Square]) -> i128 {
   claim result == steps.sum(step => read_high(step, 1000))
 
   steps.sum(step => i128(nanometers_up(step)))
+}
+
+// Whether a length is less than a limit, in micrometers. It isn't if it's too close to call.
+pub fn is_surely_under(steps: [Square], limit: Size) -> Bool {
+  claim if result { is_under(steps, limit) }
+
+  prove reads_under(steps, limit, 1000) == (at_most(steps) < limit * 1000)
+
+  at_most(steps) < i128(limit) * nanometers_per_micrometer
+}
+
+// The same, but it is if it's too close to call.
+pub fn may_be_under(steps: [Square], limit: Size) -> Bool {
+  claim if is_under(steps, limit) { result }
+
+  proof under_shows(steps, limit)
+
+  at_least(steps) < i128(limit) * nanometers_per_micrometer
 }
 
 // Returns the length of some steps in whole micrometers, to show to a person.

@@ -8,7 +8,7 @@ import ./names { Names }
 import ./order { find_fold, find_merged, has_no_fold, stay_apart }
 import ./overhang { find_overhang }
 import ./problem { Place, Problem }
-import ./spacing { keep_spacing }
+import ./spacing { find_crowded, keep_spacing }
 import ./tangle { find_tangle }
 import ./twins { find_swap, has_no_swap }
 
@@ -207,7 +207,11 @@ pub fn CompiledPiece.grade(self, rule_moves: [Move]) -> GradedPiece fails Proble
   }
 
   outline = @reshape(rule_moves)
-  if outline != @drawn.outline { @drawn.check_order(outline) }
+  if outline != @drawn.outline {
+    @drawn.check_order(outline)
+    @drawn.check_spacing(outline)
+  }
+
   marks = @drawn.marks.map(mark => {
     GradedMark { name: mark.name, point: mark.point, at: outline[mark.point] }
   })
@@ -229,6 +233,13 @@ fn Piece.check_order(self, graded: [Point]) fails Problem {
   if find_overhang(merged) is some(point) { fail :folded(@place(point)) }
   if find_contact(merged) is some(point) { fail :crosses_itself(@place(point)) }
   if winding(graded) != winding(@outline) { fail :inside_out(@name) }
+}
+
+fn Piece.check_spacing(self, graded: [Point]) fails Problem {
+  claim if succeeds { keeps_marks_apart(self, graded) }
+
+  marked = @marks.map(mark => mark.point)
+  if find_crowded(@outline, graded, marked) is some(point) { fail :marks_crowd(@place(point)) }
 }
 
 fn CompiledPiece.reshape(self, rule_moves: [Move]) -> List<Point> fails Problem {

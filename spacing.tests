@@ -102,3 +102,18 @@ test "a size is refused just when it crowds a mark, and names that mark" (seed: 
     expect marks_in("L", draft) succeeds
   }
 }
+
+// Two steps, and then a corner that's far away.
+fn bent(first: (Int, Int), second: (Int, Int)) -> List<Point> {
+  points([(0, 0), first, (first.0 + second.0, first.1 + second.1), (0, 9000)])
+}
+
+test "a distance that's too close to call counts against the size" {
+  // The first is 0.3 nm under 1 mm, and the second 0.1 nm over 2 mm.
+  (under_one, over_two) = (bent((305, 11), (693, 50)), bent((303, 20), (1696, 34)))
+  expect find_crowded(over_two, under_one, [0, 2]) == 0
+
+  // These are each under 20 nm the other way, and that's enough.
+  expect find_crowded(bent((1000, 63), (998, 2)), under_one, [0, 2]) is none
+  expect find_crowded(over_two, bent((500, 2), (500, 0)), [0, 2]) is none
+}

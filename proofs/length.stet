@@ -54,3 +54,16 @@ proof fn over_is_not_within(a: [Int], b: [Int], allowance: Int) {
     excess_shows(b, a, allowance, scale)
   }
 }
+
+// If one ruler shows that a length is under a limit, one in nanometers can't show that it isn't.
+proof fn under_shows(steps: [Int], limit: Int) {
+  require every step in steps { step >= 0 }
+
+  claim if is_under(steps, limit) { steps.sum(step => read_low(step, 1000)) < limit * 1000 }
+
+  prove every scale: Int {
+    if reads_under(steps, limit, scale) { steps.sum(step => read_low(step, 1000)) < limit * 1000 }
+  } by {
+    lows_are_under_highs(steps, 1000, scale)
+  }
+}
