@@ -5,7 +5,8 @@ import random { Rng }
 import ./grading { Draft, compile }
 import ./panels { turned }
 import ./piece { Mark }
-import ./samples { draft_of, even_rule, key }
+import ./problem { Place }
+import ./samples { draft_of, even_rule, key, keyed, mm, points }
 
 // A 100 mm square with this run of points from the middle of its hem, and a notch at each end of
 // the run. In L the first notch moves by `move`, and in S the other way. These are in millimeters.
@@ -69,4 +70,14 @@ test "a notch can land on the next just if they were drawn within 0.1 mm" (seed:
   } else {
     expect pattern.size("L") fails :marks_meet(_)
   }
+}
+
+test "marks on a dart's doubled tip can part, but can't trade places" {
+  half = each(10, 4)
+  dart = [(100 - half, 0), (100, 100), (100, 100), (100 + half, 0)]
+  outline = mm([(0, 0)][..] + dart + [(200, 0), (200, 200), (0, 200)])
+  pattern = compile(keyed(outline, [2], (90, 0), [2, 3]))
+  expect pattern.size("L") fails :folded(Place { piece: "keyed", point: 2 })
+  expect pattern.size("S").pieces[0].marks.map(mark => mark.at)
+    == points([(99_910, 100_000), (100_000, 100_000)])
 }
