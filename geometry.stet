@@ -104,6 +104,14 @@ fn between(from: Coordinate, to: Coordinate, part: i128, whole: i128) -> Coordin
   Int(weighted.div_round(whole, :half_up) else never)
 }
 
+// Twice the area inside a closed outline. It's positive if the inside is on the outline's left.
+pub spec fn twice_area_of(outline: [Point]) -> Int {
+  range_list(0, outline.size).sum(index => {
+    (point, next) = (outline[index], outline[(index + 1) % outline.size])
+    point.x * next.y - next.x * point.y
+  })
+}
+
 // Returns 1 or -1, depending on which way a closed outline goes around, or 0 if it has no area.
 pub fn winding(outline: [Point]) -> Int {
   var twice_area: i128 = 0

@@ -81,3 +81,54 @@ test "marks on a dart's doubled tip can part, but can't trade places" {
   expect pattern.size("S").pieces[0].marks.map(mark => mark.at)
     == points([(99_910, 100_000), (100_000, 100_000)])
 }
+
+// A 300 mm square with these legs up from the middle of its hem, each listed from its mouth to
+// their doubled tip. In L the first leg moves `shift` to the right, and in S to the left. These are
+// in millimeters. The piece is turned to any angle, and may be mirrored.
+fn doubled_tip(edit rng: Rng, first: [(F64, F64)], second: [(F64, F64)], shift: F64) -> Draft {
+  corners = [(150.0, 0.0), (150.0, 300.0), (-150.0, 300.0), (-150.0, 0.0)]
+  (angle, flip) = (tau * rng.float(), if rng.below(2) == 0 { 1.0 } else { -1.0 })
+  outline = (first + second.reversed() + corners).map(((x, y)) => turned((x, flip * y), angle))
+  moving = List.filled_by(first.size, point => Size(point))
+  keyed(outline, moving, turned((shift, 0.0), angle), [first.size - 1, first.size])
+}
+
+// The ends of some equal steps along a path, which goes from 0 to 1.
+fn drawn_in(steps: Int, path: fn(F64) -> (F64, F64)) -> List<(F64, F64)> {
+  List.filled_by(steps + 1, at => path(F64(at) / F64(steps)))
+}
+
+test "nor can they on any dart, however narrow or finely drawn" (seed: u64) {
+  var rng = random.new(seed)
+  depth = 20.0 + 180.0 * rng.float()
+  half = depth * (0.01 + 0.2 * rng.float().powi(3))
+  legs = [-half, half][..].map(mouth => {
+    drawn_in(1 + rng.below(1 << rng.below(7)), share => (mouth * (1.0 - share), depth * share))
+  })
+
+  pattern = compile(doubled_tip(edit rng, legs[0], legs[1], 0.01 + 0.08 * rng.float()))
+  expect pattern.size("L") fails :folded(_)
+  expect pattern.size("S") succeeds
+}
+
+test "nor on a sharp point of cloth" (seed: u64) {
+  var rng = random.new(seed)
+  (half, depth) = (0.6 + 10.0 * rng.float().powi(2), -20.0 - 180.0 * rng.float())
+  (first, second) = ([(-half, 0.0), (0.0, depth)], [(half, 0.0), (0.0, depth)])
+  pattern = compile(doubled_tip(edit rng, first, second, 0.01 + 0.08 * rng.float()))
+  expect pattern.size("L") fails :folded(_)
+  expect pattern.size("S") succeeds
+}
+
+test "a curved slit with a doubled tip opens into a slot, whichever way its chords cross" (
+  seed: u64,
+) {
+  var rng = random.new(seed)
+  (bow, depth) = (40.0 * rng.float() - 20.0, 100.0 + 50.0 * rng.float())
+  legs = List.filled_by(2, _ => {
+    drawn_in(4 + rng.below(1 << rng.below(7)), share => (bow * share * share, depth * share))
+  })
+
+  expect compile(doubled_tip(edit rng, legs[0], legs[1], 1.0 + 5.0 * rng.float()))
+    .size("S") succeeds
+}

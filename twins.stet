@@ -1,7 +1,7 @@
 // Finds where grading has swapped two neighboring points that were drawn on one spot. The step
 // between such twins has no direction of its own, so it's judged by the outline on either side.
 
-import ./geometry { Point, Way, is_same_spot }
+import ./geometry { Point, Way, is_same_spot, twice_area_of }
 import ./step { Step }
 
 spec fn point_at(outline: [Point], position: Int) -> Point? {
@@ -79,6 +79,17 @@ pub proof fn hem_never_doubles_back(drawn: [Point], graded: [Point], at: Int) {
   prove way(graded, at, at + 1).x == graded[at + 1].x - graded[at].x
   prove leaves_spot_in(drawn, at, -1, 1) and leaves_spot_in(drawn, at + 1, 1, 1)
   prove not is_swapped(drawn, graded, at)
+}
+
+// The same at a dart's doubled tip. Take a dart that points up from a hem, and is at least 1 mm
+// wide for each 100 mm of its depth. The first twin never ends up to the right of the second.
+pub proof fn dart_tip_never_swaps(drawn: [Point], graded: [Point], at: Int, half: Int, depth: Int) {
+  require drawn.size == graded.size, 1 <= at < drawn.size - 2, has_no_swap(drawn, graded)
+  require twice_area_of(drawn) > 0, drawn[at] == drawn[at + 1], 100 < depth <= 200 * half
+  require drawn[at - 1].x + half == drawn[at].x == drawn[at + 2].x - half
+  require drawn[at - 1].y == drawn[at].y - depth == drawn[at + 2].y
+
+  claim graded[at].x <= graded[at + 1].x
 }
 
 // Returns a point that was drawn on one spot with the next, and has moved on past it.
