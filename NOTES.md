@@ -56,7 +56,8 @@
 - Two points in a row that were drawn on one spot may part, but only in their order. A size is
   refused if the step between them would point more nearly back along the edge that arrives than on
   along the edge that leaves. That goes for points within 0.1 mm too, once their step has tripled or
-  turned by more than a right angle. At a slit's tip they may part any way that overlaps no cloth.
+  turned by more than a right angle. At a slit's tip, as README.md defines it, they may part any
+  way that overlaps no cloth.
 - Marks that were drawn within 0.1 mm count as having met already, so they may land on each other.
 - Of two marks that come too close, the one that's named is the first going forward along the
   outline. Across the outline's start, that's the last mark. A distance that's too close to 1 mm or

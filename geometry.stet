@@ -20,7 +20,9 @@ pub spec fn Move.way(self) -> Way { Way { x: @x, y: @y } }
 
 pub spec fn Way.along(self, other: Way) -> Int { @x * other.x + @y * other.y }
 
-pub spec fn Way.across(self, other: Way) -> Int { (@x * other.y - @y * other.x).abs() }
+pub spec fn Way.leftward(self, other: Way) -> Int { @x * other.y - @y * other.x }
+
+pub spec fn Way.across(self, other: Way) -> Int { @leftward(other).abs() }
 
 pub spec fn all_still(moves: [Move]) -> Bool {
   every move in moves { move.x == 0 and move.y == 0 }
@@ -114,6 +116,8 @@ pub spec fn twice_area_of(outline: [Point]) -> Int {
 
 // Returns 1 or -1, depending on which way a closed outline goes around, or 0 if it has no area.
 pub fn winding(outline: [Point]) -> Int {
+  claim result == twice_area_of(outline).sign()
+
   var twice_area: i128 = 0
   for index, point in outline {
     next = outline[(index + 1) % outline.size]

@@ -20,7 +20,7 @@ pub fn Step.dot(self, other: Step) -> i128 {
 
 // Returns its sine, multiplied in the same way.
 pub fn Step.cross(self, other: Step) -> i128 {
-  claim result.abs() == @way().across(other.way())
+  claim result == @way().leftward(other.way())
 
   (@to.x - @from.x) * (other.to.y - other.from.y) - (@to.y - @from.y) * (other.to.x - other.from.x)
 }

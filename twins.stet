@@ -1,8 +1,14 @@
 // Finds where grading has swapped two neighboring points that were drawn on one spot. The step
 // between such twins has no direction of its own, so it's judged by the outline on either side.
 
-import ./geometry { Point, Way, is_same_spot, twice_area_of }
+import ./geometry { Point, Way, is_same_spot, same_spot, twice_area_of, winding }
 import ./step { Step }
+
+// How far a slit's legs may have been drawn crossing, as a curved one's chords do.
+const slit_overlap = 1000
+
+// A tip's legs are judged at least this far from it, since even a dart's are close at first.
+const least_leg = 10_000
 
 spec fn point_at(outline: [Point], position: Int) -> Point? {
   if outline.size == 0 { none } else { outline[position.floor_mod(outline.size)] }
@@ -23,10 +29,15 @@ spec fn has_opened(drawn: Way, graded: Way) -> Bool {
   is_short(drawn) and (graded.along(drawn) < 0 or graded.along(graded) > 9 * drawn.along(drawn))
 }
 
-// Whether the outline turns right around, to within about 6 degrees, as at a slit's tip. The way on
-// is then the way back, so twins there are left to the check for overlaps.
-spec fn is_hairpin(arriving: Way, leaving: Way) -> Bool {
-  -arriving.along(leaving) > 10 * arriving.across(leaving)
+// Whether the legs that meet at a tip are closed, as a slit's are. Where the shorter one ends, or
+// 10 mm from the tip if that's further, they're within 0.1 mm, or have crossed by up to 1 mm. The
+// way on is then the way back, or on the wrong side of it, so twins there are left to the check for
+// overlaps.
+spec fn is_slit_tip(arriving: Way, leaving: Way, is_cloth_on_left: Bool) -> Bool {
+  gap = if (arriving.leftward(leaving) > 0) == is_cloth_on_left { 1000 } else { 100 }
+  spread = arriving.across(leaving)
+  10_000 * spread < gap * -arriving.along(leaving)
+    and spread * spread <= gap * gap * max(arriving.along(arriving), leaving.along(leaving))
 }
 
 // Whether a step points more nearly back along the way that arrives than on along the one that
@@ -47,7 +58,11 @@ spec fn is_swapped(drawn: [Point], graded: [Point], from: Int) -> Bool {
   has_opened(way(drawn, from, to), way(graded, from, to)) and any back in 1..drawn.size {
     leaves_spot_in(drawn, from, -1, back) and any ahead in 1..drawn.size {
       leaves_spot_in(drawn, to, 1, ahead)
-        and not is_hairpin(way(drawn, from - back, from), way(drawn, to, to + ahead))
+        and not is_slit_tip(
+          way(drawn, from - back, from),
+          way(drawn, to, to + ahead),
+          twice_area_of(drawn) > 0,
+        )
         and heads_back(
           way(graded, from, to),
           way(drawn, from - back, from),
@@ -90,6 +105,18 @@ pub proof fn dart_tip_never_swaps(drawn: [Point], graded: [Point], at: Int, half
   require drawn[at - 1].y == drawn[at].y - depth == drawn[at + 2].y
 
   claim graded[at].x <= graded[at + 1].x
+
+  (arriving, leaving) = (Way { x: half, y: depth }, Way { x: half, y: -depth })
+  step = way(graded, at, at + 1)
+  prove way(drawn, at - 1, at) == arriving and way(drawn, at + 1, at + 2) == leaving
+  prove way(drawn, at, at - 1) == Way { x: -half, y: -depth }
+  prove way(drawn, at, at + 1) == Way { x: 0, y: 0 }
+  prove step.x == graded[at + 1].x - graded[at].x
+  prove leaves_spot_in(drawn, at, -1, 1) and leaves_spot_in(drawn, at + 1, 1, 1)
+  prove not is_slit_tip(arriving, leaving, true)
+  prove if step.x < 0 { has_opened(way(drawn, at, at + 1), step) }
+  prove if step.x < 0 { heads_back(step, arriving, leaving) }
+  prove not is_swapped(drawn, graded, at)
 }
 
 // Returns a point that was drawn on one spot with the next, and has moved on past it.
@@ -98,15 +125,17 @@ pub fn find_swap(drawn: [Point], graded: [Point]) -> Size? {
 
   claim (result is none) == has_no_swap(drawn, graded)
 
+  is_cloth_on_left = winding(drawn) > 0
   for from in 0..drawn.size {
-    if swaps(drawn, graded, from) { return from }
+    if swaps(drawn, graded, from, is_cloth_on_left) { return from }
   }
 
   none
 }
 
-fn swaps(drawn: [Point], graded: [Point], from: Size) -> Bool {
+fn swaps(drawn: [Point], graded: [Point], from: Size, is_cloth_on_left: Bool) -> Bool {
   require drawn.size == graded.size, from < drawn.size
+  proved require is_cloth_on_left == (twice_area_of(drawn) > 0)
 
   claim result == is_swapped(drawn, graded, from)
 
@@ -118,7 +147,7 @@ fn swaps(drawn: [Point], graded: [Point], from: Size) -> Bool {
   ahead = steps_off_spot(drawn, to, 1) else return false
   arriving = step_between(drawn, from - back, from)
   leaving = step_between(drawn, to, to + ahead)
-  not turns_around(arriving, leaving) and goes_back(step, arriving, leaving)
+  not closes(arriving, leaving, is_cloth_on_left) and goes_back(step, arriving, leaving)
 }
 
 // Returns none if the whole outline is on the one spot.
@@ -156,10 +185,14 @@ fn opens(drawn: Step, graded: Step) -> Bool {
   is_on_one_spot(drawn) and (graded.dot(drawn) < 0 or graded.dot(graded) > 9 * drawn.dot(drawn))
 }
 
-fn turns_around(arriving: Step, leaving: Step) -> Bool {
-  claim result == is_hairpin(arriving.way(), leaving.way())
+fn closes(arriving: Step, leaving: Step, is_cloth_on_left: Bool) -> Bool {
+  claim result == is_slit_tip(arriving.way(), leaving.way(), is_cloth_on_left)
 
-  -arriving.dot(leaving) > 10 * arriving.cross(leaving).abs()
+  // A dart's legs turn away from the cloth, and legs that have crossed turn into it.
+  turn = arriving.cross(leaving)
+  gap: i128 = if (turn > 0) == is_cloth_on_left { slit_overlap } else { same_spot }
+  least_leg * turn.abs() < gap * -arriving.dot(leaving)
+    and turn * turn <= gap * gap * max(arriving.dot(arriving), leaving.dot(leaving))
 }
 
 // This compares the two angles by their tangents, so that it needs no square roots.

@@ -22,9 +22,32 @@ test is_swap {
   // At a sharp corner, the second twin can go on along the edge that leaves.
   (-8000, 4000), (-800, 400) => false
   (-8000, 4000), (-800, 0)   => true
-  // A narrow dart's tip is judged too, but a slit's isn't.
+  // Short legs that cross by 1 mm in 10 are judged too, but any closer and they're a slit's.
   (-8000, 800), (0, -500)    => true
   (-8000, 799), (0, -500)    => false
+}
+
+// Whether a doubled tip is let off as a slit's, if its legs are this long and their ends this far
+// apart. They've crossed if that's negative.
+fn is_let_off(length: Int, gap: Int, is_backward: Bool) -> Bool {
+  var drawn = points([(0, 0), (0, length), (0, length), (gap, 0), (900_000, 0), (0, 900_000)])
+  drawn.push(Point { x: -900_000, y: 0 })
+  var graded = copy drawn
+  graded[1].x = gap
+  if is_backward {
+    drawn.reverse()
+    graded.reverse()
+  }
+
+  find_swap(drawn, graded) is none
+}
+
+test "a slit's legs are within 0.1 mm or cross by up to 1 mm, at their ends or 10 mm from the tip" {
+  (gap, is_backward) = (each(100, -1000), each(false, true))
+  expect is_let_off(each(10_001, 300_000), gap, is_backward)
+  expect not is_let_off(each(10_001, 300_000), gap + gap.sign(), is_backward)
+  expect is_let_off(1001, gap / 10, is_backward)
+  expect not is_let_off(999, gap / 10, is_backward)
 }
 
 type Nearby = Int where -9000 <= it <= 9000
@@ -44,7 +67,11 @@ test "a swap is a step that's nearer to the way back than to the way on" (
   if way_on == (0, 0) or step == (0, 0) { return }
 
   lead = angle_between(step, way_on) - angle_between(step, (-1, 0))
-  is_slit = angle_between(way_on, (-1, 0)) < 0.1.atan() - 1e-12
+
+  // The leg that arrives is 9 mm long, so it's judged as if it were 10.
+  (x, y) = way_on
+  has_crossed = (y > 0) == (x + y + 9000 > 0)
+  is_slit = angle_between(way_on, (-1, 0)) < (if has_crossed { 0.1 } else { 0.01 }).atan() - 1e-12
   expect is_swap(way_on, step) == (lead > 1e-12 and not is_slit)
 }
 
