@@ -6,6 +6,7 @@ import ./geometry { Move, Point }
 import ./grading { Draft }
 import ./growth { Rule }
 import ./piece { KeyPoint, Mark, Piece }
+import ./samples { renumber }
 import ./seam { Edge, Seam }
 
 // A place or a move in millimeters, before the piece is turned.
@@ -103,17 +104,6 @@ fn rule_of(name: Str, zone: Str, steps: [Spot], angle: F64) -> Rule {
   Rule { name, zone, steps: moves }
 }
 
-// Lists an outline's points from another start, and perhaps in the other direction.
-fn renumber(edit rng: Rng, edit drawn: Piece) {
-  count = drawn.outline.size
-  (start, direction) = (rng.below(count), 2 * rng.below(2) - 1)
-  drawn.outline =
-    List.filled_by(count, point => drawn.outline[(start + direction * point).floor_mod(count)])
-  for edit key in drawn.keys {
-    key.point = (direction * (key.point - start)).floor_mod(count)
-  }
-}
-
 // A draft in S, M and L, drawn in M, whose one piece is turned to any angle.
 pub fn any_panel(edit rng: Rng, flaw: Flaw? = none) -> Draft {
   landmarks = any_landmarks(edit rng, flaw)
@@ -144,7 +134,7 @@ pub fn any_panel(edit rng: Rng, flaw: Flaw? = none) -> Draft {
     )
   }
 
-  renumber(edit rng, edit drawn)
+  renumber(edit drawn, rng.below(drawn.outline.size), 2 * rng.below(2) - 1)
   drawn.marks = drawn.keys.map(key => Mark { name: "notch", point: key.point })
 
   // The dart's legs are sewn together. Which way they run depends on the outline's direction.

@@ -54,6 +54,20 @@ pub fn keyed(
   Draft { ..draft_of([drawn]), rules: [even_rule("move", "hip", move.0, move.1)] }
 }
 
+// Lists an outline's points from another start, in the same direction (1) or the other (-1).
+pub fn renumber(edit drawn: Piece, start: Int, direction: Int) {
+  count = drawn.outline.size
+  drawn.outline =
+    List.filled_by(count, point => drawn.outline[(start + direction * point).floor_mod(count)])
+  for edit found in drawn.keys {
+    found.point = (direction * (found.point - start)).floor_mod(count)
+  }
+
+  for edit mark in drawn.marks {
+    mark.point = (direction * (mark.point - start)).floor_mod(count)
+  }
+}
+
 // A rectangle whose right side follows the hip at the bottom and the waist at the top. Point 2 is a
 // quarter of the way up that side.
 pub fn panel(name: Str = "panel") -> Piece {
