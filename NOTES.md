@@ -1,29 +1,16 @@
 # Notes
 
 ## Open questions about the spec
-- **What is a seam's "allowance"?** Here it's how far the two lengths may differ, either way, and
-  not the margin of cloth outside the stitching. There's no separate figure for intended ease, since
-  the spec says that any difference over the allowance is flagged. So a sleeve cap that has lost its
-  ease isn't flagged.
-- **What should a size do if its rules would swap two marks?** Here that size is refused, and the
-  pattern's other sizes still work.
-- **Are curves splines?** Here a curve is a run of closely spaced points, as in the trade's exchange
-  files. A drafting program that keeps splines has to flatten them first.
-- **Does "any size" go past the ends of the size run?** Here it doesn't, since no rule says how a
-  point moves there. Anything between the smallest and the largest size can be asked for.
-- **Are there marks inside a piece, such as drill holes?** Here every mark is on the outline.
-- **Should an allowance of 0 be refused?** Here it's accepted, but it only suits edges that are
-  twins or mirror images. A slanted edge with a notch on it is flagged against the same edge without
-  one, despite rule 4, since it's too close to call. An allowance of 0.01 mm avoids that.
-- **Should a dart whose legs curve in to a fine point be able to narrow?** Here its points are
-  carried by distance, so the legs can cross near the tip, and that size is refused. In a trial, a
-  20 mm dart could lose 2 mm but not 4. With key points along each leg, it could lose 4.
+- **Should a bow tie whose halves are just equal name a point?** Its areas cancel, so here it's
+  still refused as enclosing nothing, which names only the piece.
 
 ## Rules that must always hold
 1. The base size comes back with exactly the coordinates that I drew.
-2. Every size has the same matching marks, in the same order. No mark meets or passes its neighbor.
+2. Every size has the same matching marks, in the same order. No mark meets or passes its neighbor,
+   except that marks drawn within 0.1 mm may meet.
 3. If two edges that get sewn together differ by more than their allowance, I'm told.
-4. A seam that's within its allowance doesn't raise a false alarm.
+4. A seam that's within its allowance doesn't raise a false alarm. One that's too close to call is
+   flagged.
 5. A key point moves by just what its rules say, for the size that I chose for each rule's zone.
 6. A mistake in a pattern or a request is refused by name. It never gives me a wrong piece to cut.
 7. I'm never given a piece from an outline that I drew plainly crossing itself.
@@ -31,6 +18,16 @@
    it in every size that I get.
 
 ## Other rules
+- A seam's allowance is how far its two lengths may differ, either way. It isn't the margin of cloth
+  outside the stitching, and there's no separate figure for ease.
+- An allowance of 0 is accepted, but only suits edges that are twins or mirror images. A slanted
+  edge with a notch on it is too close to call against the same edge without one.
+- A size whose rules would swap two marks is refused, and the pattern's other sizes still work.
+- A curve is a run of points, so a drafting program that keeps splines has to flatten them first.
+- Every mark is on the outline. There are none inside a piece, such as drill holes.
+- There's no size past either end of the run. Anything between its ends can be asked for.
+- A size in which a curved dart's legs would cross is refused. That can happen near a fine tip when
+  the dart narrows, and key points along each leg let it narrow further.
 - Moves are rounded to the nearest micrometer, with ties away from zero, so mirror images grade
   alike. Between sizes, each rule is rounded before a key's rules are added up.
 - Where a blend's zones differ a lot, a curve can gain a slight corner at a key point. Nothing
@@ -45,8 +42,9 @@
 - An outline has to enclose some area. It may repeat a point, or touch itself as a slit does, and
   what was drawn touching may go on touching. A slit's legs can be drawn up to 0.1 mm apart, and
   their points can slide along each other.
-- The cloth is whichever way round most of an outline's area goes. A bow tie whose halves are just
-  equal is refused as enclosing nothing, with no point named.
+- The cloth is whichever way round most of an outline's area goes, and the rest is inside out.
+- Narrow overlaps in a draft don't add up, unless the gaps between them are just a few micrometers
+  wide, or under 0.1 mm long.
 - A tangled draft's refusal names the point that's nearest to a wide part of the overlap. Where long
   steps cross far from any point, it names the nearest of their ends.
 - A size is refused if a slit's legs would pass through each other, or the cloth would otherwise
@@ -58,7 +56,6 @@
   along the edge that leaves. That goes for points within 0.1 mm too, once their step has tripled or
   turned by more than a right angle. At a slit's tip, as README.md defines it, they may part any
   way that overlaps no cloth.
-- Marks that were drawn within 0.1 mm count as having met already, so they may land on each other.
 - Of two marks that come too close, the one that's named is the first going forward along the
   outline. Across the outline's start, that's the last mark. A distance that's too close to 1 mm or
   2 mm to call, within a nanometer for each step, counts against the size.
