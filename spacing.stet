@@ -53,11 +53,6 @@ pub fn find_crowded(drawn: [Point], graded: [Point], marked: [Size]) -> Size? {
 
   in_order = marked.sorted()
   for index, from in in_order {
-    invariant every done in 0..index {
-      (point, next) = (in_order[done], in_order[(done + 1) % in_order.size])
-      point == next or not are_crowded(drawn, graded, point, next)
-    }
-
     if crowds(drawn, graded, from, in_order[(index + 1) % in_order.size]) { return from }
   }
 

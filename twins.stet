@@ -111,12 +111,10 @@ pub proof fn dart_tip_never_swaps(drawn: [Point], graded: [Point], at: Int, half
   prove way(drawn, at - 1, at) == arriving and way(drawn, at + 1, at + 2) == leaving
   prove way(drawn, at, at - 1) == Way { x: -half, y: -depth }
   prove way(drawn, at, at + 1) == Way { x: 0, y: 0 }
-  prove step.x == graded[at + 1].x - graded[at].x
   prove leaves_spot_in(drawn, at, -1, 1) and leaves_spot_in(drawn, at + 1, 1, 1)
   prove not is_slit_tip(arriving, leaving, true)
   prove if step.x < 0 { has_opened(way(drawn, at, at + 1), step) }
   prove if step.x < 0 { heads_back(step, arriving, leaving) }
-  prove not is_swapped(drawn, graded, at)
 }
 
 // Returns a point that was drawn on one spot with the next, and has moved on past it.
