@@ -1,8 +1,7 @@
 # Notes
 
 ## Open questions about the spec
-- **Should a bow tie whose halves are just equal name a point?** Its areas cancel, so here it's
-  still refused as enclosing nothing, which names only the piece.
+None.
 
 ## Rules that must always hold
 1. The base size comes back with exactly the coordinates that I drew.
@@ -16,6 +15,9 @@
 7. I'm never given a piece from an outline that I drew plainly crossing itself.
 8. Neighboring marks that I drew at least 2 mm apart along the outline are at least 1 mm apart along
    it in every size that I get.
+9. In every size that I get, each angle or direction that I held is within a quarter of a degree of
+   what I drew.
+10. A hold never moves a key point, or a run that I didn't let it bend.
 
 ## Other rules
 - A seam's allowance is how far its two lengths may differ, either way. It isn't the margin of cloth
@@ -30,8 +32,15 @@
   the dart narrows, and key points along each leg let it narrow further.
 - Moves are rounded to the nearest micrometer, with ties away from zero, so mirror images grade
   alike. Between sizes, each rule is rounded before a key's rules are added up.
-- Where a blend's zones differ a lot, a curve can gain a slight corner at a key point. Nothing
-  smooths it.
+- A curve can gain a corner at a key point, unless that key has a hold.
+- A key can have one hold, which keeps its angle or its direction by bending the run before it, the
+  one after it, or both. An end that no hold bends keeps its plain direction, and a run that needs
+  no turn is exactly plain.
+- A hold needs two carried points, drawn at least 1 mm from both keys, in each run that it bends. A
+  size is refused if a run's end would turn over 45 degrees from plain, or a hold can't be kept.
+- Seams are measured, and every check on a size is made, on the bent outline.
+- A held piece grades alike, to the micrometer, when it's mirrored, listed from another start, or
+  listed backward with before and after exchanged.
 - A piece with no key points is the same in every size. One with a single key slides as a whole.
 - A seam that's too close to its allowance to call, within a nanometer for each step, is flagged. So
   a mismatch's rounded lengths can differ by just the allowance.
@@ -42,6 +51,7 @@
 - An outline has to enclose some area. It may repeat a point, or touch itself as a slit does, and
   what was drawn touching may go on touching. A slit's legs can be drawn up to 0.1 mm apart, and
   their points can slide along each other.
+- A bow tie whose halves are just equal is refused as enclosing nothing, which names only the piece.
 - The cloth is whichever way round most of an outline's area goes, and the rest is inside out.
 - Narrow overlaps in a draft don't add up, unless the gaps between them are just a few micrometers
   wide, or under 0.1 mm long.
