@@ -326,6 +326,7 @@ test "each problem is described by name" {
     :inside_out("cuff"),
     :tangled(place),
     :marks_crowd(place),
+    :too_few_to_bend(place),
   ]
 
   expect problems.all(problem => describe(problem).contains("'cuff'"))

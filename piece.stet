@@ -2,6 +2,7 @@
 
 import ./contact { find_contact }
 import ./geometry { Move, Point, Way, all_still, no_move, steps_along, winding }
+import ./hold { HeldEnd, Hold, held_ends }
 import ./length { nanometers_down }
 import ./merged { Merged }
 import ./names { Names }
@@ -18,6 +19,8 @@ pub data KeyPoint {
   point: Size,
   // The names of its rules, whose moves are added up. With no rules, it stays where it is.
   rules: List<Text>,
+  // What the outline keeps here in every size, and which runs bend to keep it.
+  hold: Hold? = none,
 }
 
 // A matching mark, such as a notch. It's on a point of the outline, and moves with that point.
@@ -64,6 +67,7 @@ pub type CompiledPiece {
   keys: List<Key>,
   // There's one for each point of the outline, or none at all if the piece has no keys.
   ties: List<Tie>,
+  held: List<HeldEnd>,
 }
   claim are_pinned(@keys, @ties)
   claim every key in @keys { key.point < @drawn.outline.size }
@@ -102,10 +106,10 @@ pub fn CompiledPiece.new(piece: Piece, rule_names: Names) -> CompiledPiece fails
   if find_tangle(piece.outline) is some(point) { fail :tangled(piece.place(point)) }
 
   ties = tie_to_keys(piece.outline, keys)
-  CompiledPiece { drawn: piece, keys, ties }
+  CompiledPiece { drawn: piece, keys, ties, held: held_ends(piece) }
 }
 
-fn Piece.place(self, point: Size) -> Place { Place { piece: @name, point } }
+pub fn Piece.place(self, point: Size) -> Place { Place { piece: @name, point } }
 
 pub fn Piece.check_point(self, point: Size) fails Problem {
   if point >= @outline.size { fail :no_such_point(@place(point)) }

@@ -47,6 +47,8 @@ pub type Problem =
   | tangled(Place)
   // In this size, the mark here would come so near the next one that they'd be cut as one.
   | marks_crowd(Place)
+  // The hold here would bend a run that has fewer than two points at least 1 mm from both its keys.
+  | too_few_to_bend(Place)
 
 pub Problem is Shown {
   fn text(self) -> Text {
@@ -68,6 +70,7 @@ pub Problem is Shown {
       :inside_out(piece) => "piece '{piece}' would be flat or inside out"
       :tangled(place) => "the outline was drawn overlapping itself beside {place}"
       :marks_crowd(place) => "the mark at {place} would be less than 1 mm from the next mark"
+      :too_few_to_bend(place) => "the hold at {place} would bend a run that has too few points"
     }
   }
 }

@@ -3,6 +3,7 @@
 #pragma once
 
 #include <memory>
+#include <optional>
 #include <stdexcept>
 #include <string>
 #include <string_view>
@@ -24,9 +25,23 @@ struct Rule {
   std::vector<Move> steps;
 };
 
+// What a key point keeps in every size, and which of the runs that meet there bend to keep it.
+struct Hold {
+  enum Keep : grading_Keep { angle = grading_Keep_angle, direction = grading_Keep_direction };
+  enum Bend : grading_Bend {
+    before = grading_Bend_before,
+    after = grading_Bend_after,
+    both = grading_Bend_both
+  };
+
+  Keep keep;
+  Bend bend;
+};
+
 struct KeyPoint {
   int64_t point = 0;
   std::vector<std::string> rules = {};
+  std::optional<Hold> hold = {};
 };
 
 struct Mark {
@@ -148,8 +163,13 @@ class Lender {
             .steps = list<grading_MoveList>(rule.steps)};
   }
 
+  grading_HoldOrNone lend(const std::optional<Hold> &hold) {
+    if (!hold) return {};
+    return {.is_some = true, .value = {.keep = hold->keep, .bend = hold->bend}};
+  }
+
   grading_KeyPoint lend(const KeyPoint &key) {
-    return {.point = key.point, .rules = list<grading_TextList>(key.rules)};
+    return {.point = key.point, .rules = list<grading_TextList>(key.rules), .hold = lend(key.hold)};
   }
 
   grading_Mark lend(const Mark &mark) { return {.name = lend(mark.name), .point = mark.point}; }

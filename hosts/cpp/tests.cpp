@@ -98,6 +98,15 @@ static void a_tangled_draft_is_refused() {
   CHECK(refused.problem().kind == grading_Problem_tangled);
 }
 
+static void a_hold_needs_points_to_bend() {
+  Draft draft = sample();
+  draft.pieces[0].keys[1] = {1, {"hip"}, Hold{Hold::angle, Hold::after}};
+  Refused refused = thrown_by<Refused>([&] { Pattern{draft}; });
+  CHECK(refused.what() ==
+        std::string("the hold at point 1 of piece 'panel' would bend a run that has too few points"));
+  CHECK(refused.problem().kind == grading_Problem_too_few_to_bend);
+}
+
 static void a_bad_value_throws_and_the_program_goes_on() {
   Draft far = sample(), negative = sample();
   far.pieces[0].outline[1].x = grading_max_coordinate + 1;
@@ -133,6 +142,7 @@ int main() {
   a_seam_over_its_allowance_is_flagged();
   a_mistake_says_what_and_where();
   a_tangled_draft_is_refused();
+  a_hold_needs_points_to_bend();
   a_bad_value_throws_and_the_program_goes_on();
   threads_share_a_pattern();
   std::cout << "The C++ tests passed.\n";
