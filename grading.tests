@@ -327,6 +327,7 @@ test "each problem is described by name" {
     :tangled(place),
     :marks_crowd(place),
     :too_few_to_bend(place),
+    :cannot_hold(place),
   ]
 
   expect problems.all(problem => describe(problem).contains("'cuff'"))

@@ -3,6 +3,7 @@
 import ./geometry { Point, squared_distance }
 import ./piece { Piece }
 import ./problem { Problem }
+import ./step { Step }
 
 pub type Keep =
   // The angle between the key's two directions stays as it was drawn.
@@ -94,4 +95,34 @@ fn direction_point(outline: [Point], key: Size, side: Side) -> Size {
   }
 
   point
+}
+
+// The tangent of a quarter of a degree is just over 1 in this many.
+const tolerance = 230
+
+// An angle, as its cosine and its sine multiplied by some length. That needs no rounding.
+type Angle { along: i128, leftward: i128 }
+
+// Returns what the hold keeps, as it is on an outline.
+fn HeldEnd.angle_on(self, outline: [Point]) -> Angle {
+  step = Step { from: outline[@key], to: outline[@toward] }
+  match @hold.keep {
+    :angle => {
+      other = Step { from: outline[@key], to: outline[@behind] }
+      Angle { along: other.dot(step), leftward: other.cross(step) }
+    }
+    :direction => Angle { along: step.to.x - step.from.x, leftward: step.to.y - step.from.y }
+  }
+}
+
+// Whether two angles are within a quarter of a degree. One that has no length is near nothing.
+fn Angle.is_near(self, other: Angle) -> Bool {
+  along = @along * other.along + @leftward * other.leftward
+  leftward = @along * other.leftward - @leftward * other.along
+  along > 0 and leftward.abs() <= along / tolerance
+}
+
+// Returns a key whose hold isn't kept on the graded outline.
+pub fn find_broken_hold(ends: [HeldEnd], drawn: [Point], graded: [Point]) -> Size? {
+  ends.first_where(end => not end.angle_on(drawn).is_near(end.angle_on(graded)))?.key
 }

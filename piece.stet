@@ -2,7 +2,7 @@
 
 import ./contact { find_contact }
 import ./geometry { Move, Point, Way, all_still, no_move, steps_along, winding }
-import ./hold { HeldEnd, Hold, held_ends }
+import ./hold { HeldEnd, Hold, find_broken_hold, held_ends }
 import ./length { nanometers_down }
 import ./merged { Merged }
 import ./names { Names }
@@ -212,6 +212,7 @@ pub fn CompiledPiece.grade(self, rule_moves: [Move]) -> GradedPiece fails Proble
 
   outline = @reshape(rule_moves)
   if outline != @drawn.outline {
+    @check_holds(outline)
     @drawn.check_order(outline)
     @drawn.check_spacing(outline)
   }
@@ -221,6 +222,11 @@ pub fn CompiledPiece.grade(self, rule_moves: [Move]) -> GradedPiece fails Proble
   })
 
   GradedPiece { name: @drawn.name, outline, marks }
+}
+
+fn CompiledPiece.check_holds(self, graded: [Point]) fails Problem {
+  key = find_broken_hold(@held, @drawn.outline, graded) else return
+  fail :cannot_hold(@drawn.place(key))
 }
 
 // Refuses a graded outline on which the marks wouldn't come in the order that they were drawn in.

@@ -49,6 +49,8 @@ pub type Problem =
   | marks_crowd(Place)
   // The hold here would bend a run that has fewer than two points at least 1 mm from both its keys.
   | too_few_to_bend(Place)
+  // In this size, the hold here would turn a run's end by over 45 degrees, or can't be kept at all.
+  | cannot_hold(Place)
 
 pub Problem is Shown {
   fn text(self) -> Text {
@@ -71,6 +73,7 @@ pub Problem is Shown {
       :tangled(place) => "the outline was drawn overlapping itself beside {place}"
       :marks_crowd(place) => "the mark at {place} would be less than 1 mm from the next mark"
       :too_few_to_bend(place) => "the hold at {place} would bend a run that has too few points"
+      :cannot_hold(place) => "the hold at {place} can't be kept by a turn of up to 45 degrees"
     }
   }
 }
