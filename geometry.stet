@@ -1,5 +1,7 @@
 // Points on a pattern. They're whole micrometers, so that sums and comparisons are exact.
 
+import vectors { Vec2 }
+
 // The furthest that a point can be from the origin along either axis, which is a kilometer. Within
 // it, the square of any distance fits in 64 bits.
 export const max_coordinate = 1_000_000_000
@@ -39,6 +41,18 @@ fn is_coordinate(number: i128) -> Bool { -max_coordinate <= number <= max_coordi
 // Returns none if the point would end up out of range.
 pub fn Point.moved(self, move: Move) -> Point? {
   Point { x: try Coordinate.of(@x + move.x), y: try Coordinate.of(@y + move.y) }
+}
+
+// A move or a step that hasn't been rounded to whole micrometers.
+pub type Shift = Vec2<F64>
+
+pub fn Move.shift(self) -> Shift { Shift { x: F64(@x), y: F64(@y) } }
+
+pub fn Point.shift_to(self, to: Point) -> Shift { Shift { x: F64(to.x - @x), y: F64(to.y - @y) } }
+
+// Rounds away from zero on a tie, and returns none if the move is out of range.
+pub fn Move.nearest_to(shift: Shift) -> Move? {
+  Move.of(try shift.x.round().to_int(), try shift.y.round().to_int())
 }
 
 // The square of a distance, in square micrometers. Unlike the distance, it's a whole number.

@@ -1,5 +1,6 @@
 // Holds, which keep a key point's angle or direction as it was drawn.
 
+import ./bend { spread }
 import ./geometry { Point, squared_distance }
 import ./piece { Piece }
 import ./problem { Problem }
@@ -38,6 +39,9 @@ pub data HeldEnd {
   // The points that give the key's direction along this run, and on its other side.
   toward: Size,
   behind: Size,
+  // The run's carried points, from the key outward, and how much of a bend each one takes.
+  carried: List<Size>,
+  shares: List<F64>,
 }
 
 // Returns an end for each run that each of a piece's holds bends.
@@ -72,7 +76,9 @@ fn held_end(outline: [Point], keys: Set<Size>, key: Size, hold: Hold, side: Side
 
   toward = direction_point(outline, key, side)
   behind = direction_point(outline, key, side.opposite())
-  HeldEnd { key, hold, toward, behind }
+  far = direction_point(outline, far_key, side.opposite())
+  shares = spread(outline, key, carried, toward, far)
+  HeldEnd { key, hold, toward, behind, carried, shares }
 }
 
 fn next(outline: [Point], point: Size, side: Side) -> Size {

@@ -1,7 +1,8 @@
 // A pattern piece, and how its outline follows its key points.
 
+import ./bend { bend_runs }
 import ./contact { find_contact }
-import ./geometry { Move, Point, Way, all_still, no_move, steps_along, winding }
+import ./geometry { Move, Point, Shift, Way, all_still, no_move, steps_along, winding }
 import ./hold { HeldEnd, Hold, find_broken_hold, held_ends }
 import ./length { nanometers_down }
 import ./merged { Merged }
@@ -267,13 +268,33 @@ fn CompiledPiece.reshape(self, rule_moves: [Move]) -> List<Point> fails Problem 
     key_moves.push(move)
   }
 
+  offsets = @bend(key_moves)
   var outline = List<Point>()
   for index, point in @drawn.outline {
-    move = if @keys.is_empty() { no_move } else { @ties[index].move(key_moves) }
+    // A bent point is rounded only once, or it could pass a point that's a micrometer away.
+    move = if offsets.get(index) is some(some(offset)) {
+      Move.nearest_to(@ties[index].shift(key_moves) + offset)
+        else fail :out_of_range(@drawn.place(index))
+    } else if @keys.is_empty() {
+      no_move
+    } else {
+      @ties[index].move(key_moves)
+    }
+
     outline.push(point.moved(move) else fail :out_of_range(@drawn.place(index)))
   }
 
   outline
+}
+
+// Returns how far the holds take each point from its plain place, or an empty list if there's
+// nothing for them to do.
+fn CompiledPiece.bend(self, key_moves: [Move]) -> List<Shift?> fails Problem {
+  if @held.is_empty() or key_moves.all(move => move == no_move) { return [] }
+
+  bend_runs(@held, @drawn.outline, point => @ties[point].shift(key_moves)) catch too_far {
+    fail :cannot_hold(@drawn.place(too_far.key))
+  }
 }
 
 // Returns none if the sum of the key's rules is out of range.
@@ -300,4 +321,11 @@ fn Tie.move(self, key_moves: [Move]) -> Move {
 
   if @distance == 0 { return key_moves[@before] }
   key_moves[@before].toward(key_moves[@after], @distance, @span)
+}
+
+// The same move, before it's rounded.
+fn Tie.shift(self, key_moves: [Move]) -> Shift {
+  if @distance == 0 { return key_moves[@before].shift() }
+  key_moves[@before].shift() * (F64(@span - @distance) / F64(@span))
+    + key_moves[@after].shift() * (F64(@distance) / F64(@span))
 }

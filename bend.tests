@@ -1,0 +1,183 @@
+// The cases that the owner gave for holds, and others at their edges.
+
+import ./curves { curved, held, hem, moved, neckline, outline_in, still_neckline }
+import ./geometry { Move, no_move }
+import ./grading { Draft, compile }
+import ./growth { Fit, ZoneFit }
+import ./hold { Keep }
+import ./problem { Place }
+import ./step { step_at }
+
+fn at(point: Size) -> Place { Place { piece: "curved", point } }
+
+// Expects the direction from one point to another to be within a quarter of a degree.
+fn expect_heading(outline: [Point], from: Size, to: Size, degrees: F64) {
+  way = outline[from].shift_to(outline[to])
+  expect (way.y.atan2(way.x).to_degrees() - degrees).abs() <= 0.25
+}
+
+// How far an outline turns at a point, in degrees.
+fn corner_at(outline: [Point], point: Size) -> F64 {
+  step_at(outline, point - 1).angle_to(step_at(outline, point)).to_degrees()
+}
+
+test "a neckline stays square to its fold" {
+  expect_heading(outline_in("S", neckline()), 0, 1, 6.46)
+  expect_heading(outline_in("L", neckline()), 0, 1, -7.08)
+
+  draft = held(neckline(), 0, :angle, :after)
+  for size in draft.sizes { expect_heading(outline_in(size, draft), 0, 1, -1.13) }
+  expect outline_in("L", draft)[0] == Point { x: 0, y: 95_000 }
+  expect_heading(outline_in("L", draft), 40, 39, 97.08)
+}
+
+test "its bend is spread along the run, and leaves the rest plain" {
+  size = each("S", "L")
+  (plain, bent) =
+    (outline_in(size, neckline()), outline_in(size, held(neckline(), 0, :angle, :after)))
+  expect bent[0] == plain[0] and bent[39..] == plain[39..]
+  for point in 1..40 {
+    expect squared_distance(plain[point], bent[point]) <= 5000 * 5000
+    expect (corner_at(bent, point) - corner_at(plain, point)).abs() <= 1.5
+  }
+}
+
+test "a held angle follows a fold that tilts, and a held direction doesn't" {
+  tilted = moved(neckline(), 43, 30, 15)
+  expect_heading(outline_in("S", held(tilted, 0, :angle, :after)), 0, 1, 4.22)
+  expect_heading(outline_in("L", held(tilted, 0, :angle, :after)), 0, 1, -6.48)
+  expect_heading(outline_in(each("S", "L"), held(tilted, 0, :direction, :after)), 0, 1, -1.13)
+}
+
+test "a size that needs a turn of 62 degrees is refused, and a smaller one still works" {
+  pattern = compile(held(moved(neckline(), 43, -300, -105), 0, :angle, :after))
+  expect pattern.size("L") fails :cannot_hold(at(0))
+  expect pattern.size("M") succeeds
+  expect pattern.blend(Fit { size: "M", toward_next: 500 }, []) succeeds
+}
+
+test "a turn of just 45 degrees is allowed" {
+  draft = held(hem(List.filled_by(19, n => 10.0 * F64(n + 1))), 0, :angle, :after)
+  expect_heading(outline_in("L", moved(draft, 22, -100, 0)), 0, 1, 45.0)
+  expect outline_in("L", moved(draft, 22, -101, 0)) fails :cannot_hold(at(0))
+}
+
+fn held_at_both_ends(draft: Draft) -> Draft {
+  held(held(draft, 0, :angle, :after), 40, :angle, :before)
+}
+
+test "a run can be bent from both ends" {
+  outline = outline_in("L", held_at_both_ends(neckline()))
+  expect_heading(outline, 0, 1, -1.13)
+  expect_heading(outline, 40, 39, 93.54)
+}
+
+test "a held piece can slide as a whole" {
+  var draft = held_at_both_ends(still_neckline())
+  for point in [0, 40, 41, 42, 43] { draft = moved(draft, point, 10, 5) }
+  expect outline_in("L", draft).map(point => point.moved(no_move))
+    == draft.pieces[0].outline.map(point => point.moved(Move { x: 10_000, y: 5000 }))
+}
+
+test "a slanted edge that only grows longer is exactly plain, whatever its rounding" {
+  edge = List.filled_by(61, n => (1.0001 * F64(n), 1.0001 * F64(n) / 3.0))
+  plain = moved(curved(edge + [(0.0, 100.0)], [0, 60, 61]), 60, 21, 7)
+  size = each("S", "L")
+  expect outline_in(size, held(plain, 0, each(Keep.all), :after)) == outline_in(size, plain)
+}
+
+// Point 0 follows the bust, and point 40 the waist.
+fn side_seam() -> Draft {
+  curve = List.filled_by(81, n => (220.0 + 20.0 * (4.5 * F64(n)).to_radians().cos(), 5.0 * F64(n)))
+  draft = curved(curve + [(0.0, 400.0), (0.0, 0.0)], [0, 40, 80, 81, 82])
+  moved(moved(draft, 0, 20, 0), 40, 30, 0, "waist")
+}
+
+fn expect_waist(outline: [Point], before: F64, after: F64) {
+  expect_heading(outline, 40, 39, before)
+  expect_heading(outline, 40, 41, after)
+}
+
+fn with_large_waist(draft: Draft) -> List<Point> {
+  waist = ZoneFit { zone: "waist", fit: Fit { size: "L" } }
+  compile(draft).blend(Fit { size: "M" }, [waist]).pieces[0].outline
+}
+
+test "two runs that bend each make half of the turn, in a size or a blend" {
+  expect_waist(outline_in("L", side_seam()), -92.08, 97.63)
+  expect_waist(with_large_waist(side_seam()), -97.63, 97.63)
+
+  draft = held(side_seam(), 40, :angle, :both)
+  expect_waist(outline_in("M", draft), -89.29, 89.29)
+  expect_waist(outline_in("L", draft), -86.52, 92.07)
+  expect_waist(with_large_waist(draft), -89.29, 89.29)
+}
+
+test "one run that bends makes the whole turn" {
+  outline = outline_in("L", held(side_seam(), 40, :angle, :before))
+  expect_waist(outline, -80.95, 97.63)
+  expect outline[40..] == outline_in("L", side_seam())[40..]
+}
+
+test "both runs can keep their directions" {
+  expect_waist(outline_in("L", held(side_seam(), 40, :direction, :both)), -89.29, 89.29)
+}
+
+test "a hold cures a curved dart whose legs would cross" {
+  legs = List.filled_by(41, n => {
+    k = F64(n - 20)
+    (100.0 + k * k.abs() / 40.0, 100.0 - 5.0 * k.abs())
+  })
+
+  square = [(200.0, 0.0), (200.0, 200.0), (0.0, 200.0)]
+  draft = curved([(0.0, 0.0)][..] + legs + square, [0, 1, 21, 41, 42, 43, 44])
+  narrowed = moved(moved(draft, 1, 3, 0), 41, -3, 0)
+  expect outline_in("L", narrowed) fails :crosses_itself(_)
+
+  outline = outline_in("L", held(narrowed, 21, :angle, :both))
+  expect_heading(outline, 21, 20, -90.29)
+  expect_heading(outline, 21, 22, -89.71)
+}
+
+test "a size is refused if a bend takes a strap's edge through its other one" {
+  edge = List.filled_by(21, n => (10.0 * F64(n), 0.0))
+  plain = moved(curved(edge + [(200.0, 4.0), (0.0, 4.0)], [0, 20, 21, 22]), 22, -1, 0)
+  expect outline_in("L", plain) succeeds
+  expect outline_in("L", held(plain, 0, :angle, :after)) fails :crosses_itself(_)
+  expect outline_in("S", held(plain, 0, :angle, :after)) succeeds
+}
+
+test "a run with just two carried points can bend" {
+  outline = outline_in("L", held(moved(hem([50.0, 100.0]), 3, 0, 20), 0, :angle, :after))
+  expect_heading(outline, 0, 1, 0.0)
+  expect outline[2] == Point { x: 100_000, y: 10_000 }
+}
+
+test "but not if they're on one spot" {
+  draft = held(hem([100.0, each(100.0, 100.1)]), 0, :angle, :after)
+  expect outline_in("L", moved(draft, 3, 0, 20)) fails :cannot_hold(at(0))
+  expect outline_in("L", moved(draft, 3, 20, 0)) succeeds
+}
+
+test "a long first step doesn't pass its corner on to the next point" {
+  draft = hem(List.filled_by(150, n => 50.0 + F64(n)))
+  outline = outline_in("L", held(moved(draft, 151, 0, 20), 0, :direction, :after))
+  expect_heading(outline, 0, 1, 0.0)
+  for point in 1..151 { expect corner_at(outline, point).abs() <= 0.4 }
+}
+
+test "a straight run bends out and back just once" {
+  draft = held(hem(List.filled_by(19, n => 10.0 * F64(n + 1))), 0, :angle, :after)
+  heights = outline_in("L", moved(draft, 22, -20, 0))[..21].map(point => point.y)
+  peak = heights.find_max_by(height => height) else panic("empty")
+  expect 5 <= peak <= 8 and heights[..peak].is_sorted() and heights[peak..].reversed().is_sorted()
+  expect heights[18] > 0 and heights[19] == 0
+}
+
+test "only the bent outline has to be in range" {
+  top = List.filled_by(21, n => (10.0 * F64(n), 999_999.0 - (F64(n) - 5.0).powi(2) / 5.0))
+  plain = moved(curved(top + [(0.0, 999_000.0)], [0, 20, 21]), 20, 0, 5)
+  expect outline_in("L", plain) fails :out_of_range(_)
+  expect outline_in("L", held(plain, 0, :direction, :after)) succeeds
+  expect outline_in("L", held(moved(plain, 21, 100, 0), 0, :angle, :after)) fails :out_of_range(_)
+}
