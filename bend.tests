@@ -3,9 +3,11 @@
 import ./curves { curved, held, hem, moved, neckline, outline_in, still_neckline }
 import ./geometry { Move, no_move }
 import ./grading { Draft, compile }
-import ./growth { Fit, ZoneFit }
+import ./growth { Fit, Rule, ZoneFit }
 import ./hold { Keep }
 import ./problem { Place }
+import ./samples { mirrored, renumber }
+import ./seam { Edge, Seam }
 import ./step { step_at }
 
 fn at(point: Size) -> Place { Place { piece: "curved", point } }
@@ -180,4 +182,29 @@ test "only the bent outline has to be in range" {
   expect outline_in("L", plain) fails :out_of_range(_)
   expect outline_in("L", held(plain, 0, :direction, :after)) succeeds
   expect outline_in("L", held(moved(plain, 21, 100, 0), 0, :angle, :after)) fails :out_of_range(_)
+}
+
+// Sews the held neckline to an edge of another draft's piece, with no allowance.
+fn is_flagged(size: Str, other: Draft, from: Size, to: Size) -> Bool {
+  var draft = held(neckline(), 0, :angle, :after), facing = copy other.pieces[0]
+  facing.name = "facing"
+  for edit key in facing.keys { key.rules = key.rules.map(name => "facing {name}") }
+  draft.pieces.push(facing)
+  draft.rules += other.rules.map(rule => Rule { ..rule, name: "facing {rule.name}" })
+
+  (first, second) = (Edge { piece: "curved", from: 0, to: 40 }, Edge { piece: "facing", from, to })
+  draft.seams.push(Seam { name: "neck", first: [first], second: [second], allowance: 0 })
+  not compile(draft).size(size).mismatches.is_empty()
+}
+
+test "a seam is measured on the bent outline" {
+  size = each("S", "M", "L")
+  expect is_flagged(size, neckline(), 0, 40) == (size != "M")
+}
+
+test "a held edge matches its mirror image, which is listed backward" {
+  var image = mirrored(held(neckline(), 0, :angle, :after), :left_right)
+  renumber(edit image.pieces[0], 43, -1)
+  expect image.pieces[0].keys[0].hold?.bend == :before
+  expect not is_flagged(each("S", "M", "L"), image, 3, 43)
 }

@@ -61,11 +61,39 @@ pub fn renumber(edit drawn: Piece, start: Int, direction: Int) {
     List.filled_by(count, point => drawn.outline[(start + direction * point).floor_mod(count)])
   for edit found in drawn.keys {
     found.point = (direction * (found.point - start)).floor_mod(count)
+    if direction == -1 and edit found.hold is some(hold) and hold.bend != :both {
+      hold.bend = if hold.bend == :before { :after } else { :before }
+    }
   }
 
   for edit mark in drawn.marks {
     mark.point = (direction * (mark.point - start)).floor_mod(count)
   }
+}
+
+pub type Mirror = neither | left_right | up_down | diagonal
+
+fn Mirror.image(self, x: Int, y: Int) -> (Int, Int) {
+  match self {
+    :neither => (x, y)
+    :left_right => (-x, y)
+    :up_down => (x, -y)
+    :diagonal => (y, x)
+  }
+}
+
+// Reflects a draft's pieces and its rules.
+pub fn mirrored(draft: Draft, mirror: Mirror) -> Draft {
+  var image = copy draft
+  for edit drawn in image.pieces {
+    drawn.outline = points(drawn.outline.map(point => mirror.image(point.x, point.y)))
+  }
+
+  for edit rule in image.rules {
+    rule.steps = rule.steps.map(step => mirror.image(step.x, step.y)).map(((x, y)) => Move { x, y })
+  }
+
+  image
 }
 
 // A rectangle whose right side follows the hip at the bottom and the waist at the top. Point 2 is a
