@@ -12,6 +12,9 @@ const least_turn = pi / 3600.0
 // This is a hair over 45 degrees, so that a float's error can't refuse a turn of just that much.
 const most_turn = pi / 4.0 + 1e-9
 
+// Holds that disturb each other get this many tries to settle. Ten are enough if it goes one way.
+const most_rounds = 20
+
 // Returns how far each of a run's carried points moves, for each unit that `near` does. That point
 // gives the run's direction at the held key, and `far` gives it at the other. The list is empty if
 // they're on one spot, since only a tear could move one without the other.
@@ -41,15 +44,34 @@ pub fn spread(drawn: [Point], key: Size, carried: [Size], near: Size, far: Size)
 // to turn too far.
 pub fn bend_runs(ends: [HeldEnd], drawn: [Point], plain: fn(Size) -> Shift) -> List<Shift?>
     fails TooFar {
-  turns = ends.map(end => turn_needed(end, drawn, plain))
+  var turns = ends.map(end => turn_needed(end, drawn, plain))
+  var offsets = offsets_for(ends, turns, drawn, plain)
+  for _ in 0..most_rounds {
+    missed = ends.map(end => turn_missed(end, drawn, plain, offsets))
+    if missed.all(turn => turn == 0.0) { break }
+
+    // Two keys may each be making up for the other, and whole turns would go to and fro.
+    for at, turn in missed { turns[at] += turn / 2.0 }
+    offsets = offsets_for(ends, turns, drawn, plain)
+  }
+
   if turns.find_where(turn => turn.abs() > most_turn) is some(at) {
     fail TooFar { key: ends[at].key }
   }
 
-  offsets_for(ends, turns, drawn, plain)
+  offsets
 }
 
 pub data TooFar { key: Size }
+
+// Where keys are within 1 mm, a held angle's unbent side can reach into a run that the other key
+// bends. Returns how much further the angle's own run has to turn to make up for that.
+fn turn_missed(end: HeldEnd, drawn: [Point], plain: fn(Size) -> Shift, offsets: [Shift?]) -> F64 {
+  if end.hold.keep == :direction or end.hold.bend == :both { return 0.0 }
+
+  turn = turn_needed(end, drawn, point => plain(point) + (offsets[point] else Shift.zero()))
+  if turn.abs() < least_turn { 0.0 } else { turn }
+}
 
 // Returns how far a run's end has to turn, when the points move as `moves` says.
 fn turn_needed(end: HeldEnd, drawn: [Point], moves: fn(Size) -> Shift) -> F64 {

@@ -208,3 +208,50 @@ test "a held edge matches its mirror image, which is listed backward" {
   expect image.pieces[0].keys[0].hold?.bend == :before
   expect not is_flagged(each("S", "M", "L"), image, 3, 43)
 }
+
+// A hem with two keys at its middle, points 10 and 11. In L, its ends drop by 10 and by 20 mm.
+fn hem_with_twins(gap: F64) -> Draft {
+  halves =
+    List.filled_by(22, n => (if n <= 10 { 10.0 * F64(n) } else { 10.0 * F64(n - 1) + gap }, 0.0))
+  draft = curved(halves + [(200.0, 100.0), (0.0, 100.0)], [0, 10, 11, 21, 22, 23])
+  moved(moved(draft, 0, 0, -10), 21, 0, -20)
+}
+
+test "a held angle allows for a bend that's just past the next key" {
+  plain = hem_with_twins(each(0.0, 0.5))
+  outline = outline_in("L", held(held(plain, 10, :angle, :before), 11, :direction, :after))
+  expect_heading(outline, 11, 12, 0.0)
+  expect_heading(outline, 9, 10, 0.0)
+}
+
+test "its own run is exactly plain if that bend keeps the angle" {
+  plain = moved(hem_with_twins(0.0), 0, 0, 10)
+  outline = outline_in("L", held(held(plain, 10, :angle, :before), 11, :direction, :after))
+  expect outline[..12] == outline_in("L", plain)[..12]
+}
+
+test "twin keys that both hold their angle each make half of the turn" {
+  draft = held(held(hem_with_twins(0.0), 10, :angle, :before), 11, :angle, :after)
+
+  // Plain, the two halves run at 5.71 and -11.31 degrees.
+  expect_heading(outline_in("L", draft), 9, 10, -2.8)
+  expect_heading(outline_in("L", draft), 11, 12, -2.8)
+}
+
+test "keys that are under 1 mm apart can both hold their angles" {
+  gap = F64(each(1, 50, 200, 500, 999)) / 1000.0
+  outline =
+    outline_in("L", held(held(hem_with_twins(gap), 10, :angle, :before), 11, :angle, :after))
+  for key in [10, 11] {
+    (arriving, leaving) = (outline[9].shift_to(outline[key]), outline[key].shift_to(outline[12]))
+    expect arriving.cross(leaving).atan2(arriving.dot(leaving)).to_degrees().abs() <= 0.25
+  }
+}
+
+test "a run that can't bend doesn't leave its half of a turn to the other one" {
+  draft = curved(
+    [(0.0, 0.0), (30.0, 0.0), (60.0, 0.0), (90.0, 0.0), (0.0, 90.0), (0.0, 50.0), (0.0, 50.0)],
+    [0, 3, 4],
+  )
+  expect outline_in("L", held(moved(draft, 3, 0, 9), 0, :angle, :both)) fails :cannot_hold(at(0))
+}
