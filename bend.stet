@@ -39,11 +39,20 @@ pub fn spread(drawn: [Point], key: Size, carried: [Size], near: Size, far: Size)
   })
 }
 
+// Whether each point that has an offset is one that a held end carries.
+pub spec fn are_carried(ends: [HeldEnd], offsets: [Shift?]) -> Bool {
+  every point, offset in offsets {
+    offset is none or any end in ends { end.carried.has(point) }
+  }
+}
+
 // Returns how far the holds take each point from its plain place, or none for a point that they
 // leave there. `plain` gives a point's plain move. It fails with the key of a hold that would have
 // to turn too far.
 pub fn bend_runs(ends: [HeldEnd], drawn: [Point], plain: fn(Size) -> Shift) -> List<Shift?>
     fails TooFar {
+  claim if succeeds { are_carried(ends, result) }
+
   var turns = ends.map(end => turn_needed(end, drawn, plain))
   var offsets = offsets_for(ends, turns, drawn, plain)
   for _ in 0..most_rounds {
@@ -99,6 +108,8 @@ fn offsets_for(
   drawn: [Point],
   plain: fn(Size) -> Shift,
 ) -> List<Shift?> {
+  claim are_carried(ends, result)
+
   var offsets = List<Shift?>.filled(drawn.size, none)
   for index, end in ends {
     turn = turns[index]

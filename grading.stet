@@ -2,6 +2,7 @@
 // All coordinates and lengths are in micrometers.
 
 import ./growth { Fit, Rule, RuleTable, ZoneFit }
+import ./hold { keeps_holds }
 import ./names { Names }
 import ./piece {
   CompiledPiece, GradedPiece, Piece, follows_rules, has_same_marks, keeps_marks_apart, keeps_order,
@@ -36,7 +37,7 @@ pub type Pattern { rules: RuleTable, pieces: List<CompiledPiece>, seams: List<Co
   claim have_own_names(@seams)
   claim every piece in @pieces { piece.is_for(@rules.names.list) }
 
-// The next four are terms for the exports' claims. proved.stet puts those claims together.
+// The next five are terms for the exports' claims. proved.stet puts those claims together.
 pub spec fn Pattern.is_compiled_from(self, draft: Draft) -> Bool {
   @rules.base_size == draft.base_size
     and @rules.zones.list == draft.zones
@@ -69,6 +70,13 @@ spec fn Pattern.keeps_marks(self, garment: Garment) -> Bool {
   }
 }
 
+spec fn Pattern.obeys_holds(self, garment: Garment) -> Bool {
+  garment.pieces.size == @pieces.size and every index, graded in garment.pieces {
+    keeps_holds(@pieces[index].drawn, graded.outline)
+      and @pieces[index].bends_only_held_runs(graded.outline)
+  }
+}
+
 // Checks a draft, and prepares it for grading.
 export fn compile(draft: Draft) -> Pattern fails Problem {
   claim if succeeds { result.is_compiled_from(draft) }
@@ -90,6 +98,7 @@ export fn Pattern.size(self, name: Str) -> Garment fails Problem {
   }
 
   claim if succeeds { @moves_keys(Fit { size: name }, [], result) }
+  claim if succeeds { @obeys_holds(result) }
 
   @blend(Fit { size: name }, [])
 }
@@ -104,6 +113,7 @@ export fn Pattern.blend(self, overall: Fit, zones: [ZoneFit]) -> Garment fails P
   }
 
   claim if succeeds { @moves_keys(overall, zones, result) }
+  claim if succeeds { @obeys_holds(result) }
 
   moves = @rules.moves(overall, zones)
   pieces = @pieces.map(piece => piece.grade(moves))

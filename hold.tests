@@ -32,7 +32,7 @@ fn is_broken(keep: Keep, first: (Int, Int), last: (Int, Int)) -> Bool {
   drawn = held(hem([50.0, 100.0]), 0, keep, :after).pieces[0]
   var graded = copy drawn.outline
   (graded[1], graded[5]) = (Point { x: first.0, y: first.1 }, Point { x: last.0, y: last.1 })
-  find_broken_hold(held_ends(drawn), drawn.outline, graded) == 0
+  find_broken_hold(held_ends(drawn), drawn, graded) == 0
 }
 
 test "a hold is kept to a quarter of a degree, and no more" {

@@ -2,8 +2,11 @@
 
 import ./bend { bend_runs }
 import ./contact { find_contact }
-import ./geometry { Move, Point, Shift, Way, all_still, no_move, steps_along, winding }
-import ./hold { HeldEnd, Hold, find_broken_hold, held_ends }
+import ./geometry { Move, Point, Shift, Way, all_still, nearest, no_move, steps_along, winding }
+import ./hold {
+  HeldEnd, Hold, cover_holds, drawn_keeps_holds, find_broken_hold, held_ends, keeps_holds, may_bend,
+  stay_in_runs,
+}
 import ./length { nanometers_down }
 import ./merged { Merged }
 import ./names { Names }
@@ -72,6 +75,8 @@ pub type CompiledPiece {
 }
   claim are_pinned(@keys, @ties)
   claim every key in @keys { key.point < @drawn.outline.size }
+  claim every key in @keys { not may_bend(@drawn, key.point) }
+  claim cover_holds(@held, @drawn) and stay_in_runs(@held, @drawn)
 
 // Whether each key's own point is tied to that key alone.
 spec fn are_pinned(keys: [Key], ties: [Tie]) -> Bool {
@@ -196,6 +201,49 @@ pub spec fn follows_rules(drawn: Piece, graded: [Point], rule_names: [Text], mov
   }
 }
 
+spec fn move_at(drawn: [Point], graded: [Point], point: Int) -> Way {
+  from = drawn.get(point) else return Way { x: 0, y: 0 }
+  to = graded.get(point) else return Way { x: 0, y: 0 }
+  Way { x: to.x - from.x, y: to.y - from.y }
+}
+
+// The move of a point that's carried by two keys, which move by `a` and `b`.
+spec fn Tie.share_of(self, a: Way, b: Way) -> Way {
+  opaque
+  Way {
+    x: nearest(a.x * @span + (b.x - a.x) * @distance, @span),
+    y: nearest(a.y * @span + (b.y - a.y) * @distance, @span),
+  }
+}
+
+spec fn Tie.gives(self, key_moves: [Move], move: Way) -> Bool {
+  key_moves.get(@before) is some(a)
+    and if @distance == 0 {
+      move == a.way()
+    } else {
+      key_moves.get(@after) is some(b) and move == @share_of(a.way(), b.way())
+    }
+}
+
+// Whether a point is just where its keys carry it. The ties are made with no regard to holds.
+spec fn CompiledPiece.is_plain_at(self, graded: [Point], point: Int) -> Bool {
+  move = move_at(@drawn.outline, graded, point)
+  if @keys.is_empty() { return true }
+  tie = @ties.get(point) else return false
+  before = @keys.get(tie.before) else return false
+  if tie.distance == 0 { return move == move_at(@drawn.outline, graded, before.point) }
+  after = @keys.get(tie.after) else return false
+  move == tie.share_of(
+    move_at(@drawn.outline, graded, before.point),
+    move_at(@drawn.outline, graded, after.point),
+  )
+}
+
+// Whether every point is plain, apart from those in the runs that holds may bend.
+pub spec fn CompiledPiece.bends_only_held_runs(self, graded: [Point]) -> Bool {
+  every point in 0..@drawn.outline.size { may_bend(@drawn, point) or @is_plain_at(graded, point) }
+}
+
 // Returns the piece's shape when each rule moves its points as `rule_moves` says.
 pub fn CompiledPiece.grade(self, rule_moves: [Move]) -> GradedPiece fails Problem {
   claim if all_still(rule_moves) { succeeds and result.outline == @drawn.outline }
@@ -204,12 +252,17 @@ pub fn CompiledPiece.grade(self, rule_moves: [Move]) -> GradedPiece fails Proble
   }
 
   claim if succeeds { keeps_marks_apart(@drawn, result.outline) }
+  claim if succeeds {
+    keeps_holds(@drawn, result.outline) and @bends_only_held_runs(result.outline)
+  }
 
   claim every rule_names: List<Text> {
     if succeeds and @is_for(rule_names) {
       follows_rules(@drawn, result.outline, rule_names, rule_moves.map(move => move.way()))
     }
   }
+
+  proof drawn_keeps_holds(@held, @drawn)
 
   outline = @reshape(rule_moves)
   if outline != @drawn.outline {
@@ -226,7 +279,9 @@ pub fn CompiledPiece.grade(self, rule_moves: [Move]) -> GradedPiece fails Proble
 }
 
 fn CompiledPiece.check_holds(self, graded: [Point]) fails Problem {
-  key = find_broken_hold(@held, @drawn.outline, graded) else return
+  claim if succeeds { keeps_holds(@drawn, graded) }
+
+  key = find_broken_hold(@held, @drawn, graded) else return
   fail :cannot_hold(@drawn.place(key))
 }
 
@@ -254,7 +309,10 @@ fn Piece.check_spacing(self, graded: [Point]) fails Problem {
 }
 
 fn CompiledPiece.reshape(self, rule_moves: [Move]) -> List<Point> fails Problem {
-  claim if succeeds { result.size == @drawn.outline.size }
+  claim if succeeds {
+    result.size == @drawn.outline.size and @bends_only_held_runs(result)
+  }
+
   claim if all_still(rule_moves) { succeeds and result == @drawn.outline }
   claim every rule_names: List<Text> {
     if succeeds and @is_for(rule_names) {
@@ -268,9 +326,36 @@ fn CompiledPiece.reshape(self, rule_moves: [Move]) -> List<Point> fails Problem 
     key_moves.push(move)
   }
 
+  @carry(key_moves)
+}
+
+// Returns the outline when its keys move as `key_moves` says.
+fn CompiledPiece.carry(self, key_moves: [Move]) -> List<Point> fails Problem {
+  require key_moves.size == @keys.size
+
+  claim if succeeds {
+    result.size == @drawn.outline.size and @bends_only_held_runs(result)
+  }
+
+  claim if all_still(key_moves) { succeeds and result == @drawn.outline }
+  claim if succeeds {
+    every index, key in @keys {
+      move_at(@drawn.outline, result, key.point) == key_moves[index].way()
+    }
+  }
+
   offsets = @bend(key_moves)
   var outline = List<Point>()
   for index, point in @drawn.outline {
+    invariant outline.size == index
+    invariant if all_still(key_moves) { outline == @drawn.outline[..index] }
+    invariant every done in 0..index {
+      may_bend(@drawn, done)
+        or @keys.is_empty()
+        or (@ties.get(done) is some(tie)
+          and tie.gives(key_moves, move_at(@drawn.outline, outline, done)))
+    }
+
     // A bent point is rounded only once, or it could pass a point that's a micrometer away.
     move = if offsets.get(index) is some(some(offset)) {
       Move.nearest_to(@ties[index].shift(key_moves) + offset)
@@ -284,12 +369,21 @@ fn CompiledPiece.reshape(self, rule_moves: [Move]) -> List<Point> fails Problem 
     outline.push(point.moved(move) else fail :out_of_range(@drawn.place(index)))
   }
 
+  prove every index, key in @keys {
+    move_at(@drawn.outline, outline, key.point) == key_moves[index].way()
+  }
+
   outline
 }
 
 // Returns how far the holds take each point from its plain place, or an empty list if there's
 // nothing for them to do.
 fn CompiledPiece.bend(self, key_moves: [Move]) -> List<Shift?> fails Problem {
+  claim if all_still(key_moves) { succeeds and result.is_empty() }
+  claim if succeeds {
+    every point, offset in result { offset is none or may_bend(@drawn, point) }
+  }
+
   if @held.is_empty() or key_moves.all(move => move == no_move) { return [] }
 
   bend_runs(@held, @drawn.outline, point => @ties[point].shift(key_moves)) catch too_far {
@@ -318,6 +412,7 @@ fn Key.move(self, rule_moves: [Move]) -> Move? {
 // The nearer that a point is to a key, the more of that key's move it takes.
 fn Tie.move(self, key_moves: [Move]) -> Move {
   claim if all_still(key_moves) { result == no_move }
+  claim @gives(key_moves, result.way())
 
   if @distance == 0 { return key_moves[@before] }
   key_moves[@before].toward(key_moves[@after], @distance, @span)

@@ -2,6 +2,7 @@
 
 import ./grading { Draft, Garment, compile }
 import ./growth { Fit, ZoneFit, is_all_base, is_sound_blend }
+import ./hold { keeps_holds }
 import ./piece { follows_rules, has_same_marks, keeps_marks_apart, keeps_order }
 
 // The base size is never refused, and has exactly the coordinates that were drawn.
@@ -67,6 +68,17 @@ pub fn marks_are_never_crowded(draft: Draft, overall: Fit, zones: [ZoneFit]) -> 
     result.pieces.size == draft.pieces.size and every index, graded in result.pieces {
       keeps_marks_apart(draft.pieces[index], graded.outline)
     }
+  }
+
+  compile(draft).blend(overall, zones)
+}
+
+// In every blend that isn't refused, each angle or direction that's held is within a quarter of a
+// degree of what was drawn.
+pub fn holds_are_kept(draft: Draft, overall: Fit, zones: [ZoneFit]) -> Garment {
+  claim if succeeds {
+    result.pieces.size == draft.pieces.size
+      and every index, graded in result.pieces { keeps_holds(draft.pieces[index], graded.outline) }
   }
 
   compile(draft).blend(overall, zones)
