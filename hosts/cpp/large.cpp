@@ -91,8 +91,49 @@ static bool checks_slits(int pieces, int points, int64_t side) {
   return false;
 }
 
+// A circle whose keys are `spacing` points apart. Every other key moves outward in L, which tilts
+// each run by about 3 degrees.
+static bool keeps_holds(int points, double radius, int spacing) {
+  Draft draft{{"M", "L"}, "M", {"hip"}, {}, {{"circle", {}}}, {}};
+  Piece &piece = draft.pieces[0];
+  double out = 0.05 * spacing * 2 * M_PI * radius / points;
+  for (int point = 0; point < points; point++) {
+    double x = std::cos(2 * M_PI * point / points), y = std::sin(2 * M_PI * point / points);
+    piece.outline.push_back({std::llround(radius * x), std::llround(radius * y)});
+    if (point % spacing != 0) continue;
+
+    piece.keys.push_back({point});
+    if (point / spacing % 2 == 0) continue;
+    std::string rule = std::to_string(point);
+    draft.rules.push_back({rule, "hip", {{std::llround(out * x), std::llround(out * y)}}});
+    piece.keys.back().rules = {rule};
+  }
+
+  // Returns how far the step that leaves point 0 has turned in L, in degrees.
+  auto grade = [&](const char *kind) {
+    auto start = std::chrono::steady_clock::now();
+    Pattern pattern(draft);
+    auto compiled = std::chrono::steady_clock::now();
+    Garment garment = pattern.size("L");
+    std::cout << points << " points, " << piece.keys.size() << kind << " keys: compiled in "
+              << Milliseconds(compiled - start).count() << " ms, graded in "
+              << Milliseconds(std::chrono::steady_clock::now() - compiled).count() << " ms\n";
+
+    auto heading = [](const std::vector<Point> &outline) {
+      return std::atan2(outline[1].y - outline[0].y, outline[1].x - outline[0].x) * 180 / M_PI;
+    };
+    return std::abs(heading(garment.pieces[0].outline) - heading(piece.outline));
+  };
+
+  double plain = grade(" plain");
+  for (KeyPoint &key : piece.keys) key.hold = Hold{Hold::angle, Hold::both};
+  return plain > 2 && grade(" held") < 0.25;
+}
+
 int main() {
   bool passed = grades(20, 1000, 300'000) && grades(1, 1'000'000, 900'000'000) &&
-                checks_slits(40, 1000, 600'000) && checks_slits(1, 1'000'000, 900'000'000);
+                checks_slits(40, 1000, 600'000) && checks_slits(1, 1'000'000, 900'000'000) &&
+                keeps_holds(1'000'000, 900'000'000, 62'500) &&
+                keeps_holds(1'000'000, 900'000'000, 4);
   return passed ? 0 : 1;
 }

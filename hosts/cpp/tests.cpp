@@ -102,9 +102,37 @@ static void a_hold_needs_points_to_bend() {
   Draft draft = sample();
   draft.pieces[0].keys[1] = {1, {"hip"}, Hold{Hold::angle, Hold::after}};
   Refused refused = thrown_by<Refused>([&] { Pattern{draft}; });
-  CHECK(refused.what() ==
-        std::string("the hold at point 1 of piece 'panel' would bend a run that has too few points"));
+  std::string message = refused.what();
+  CHECK(message == "the hold at point 1 of piece 'panel' would bend a run that has too few points");
   CHECK(refused.problem().kind == grading_Problem_too_few_to_bend);
+}
+
+// A square with two points inside each side of its corner, point 0. In L, the side before the
+// corner tilts by `tilt`, and the one after it by 3 in 30.
+static std::vector<Point> held_corner(std::optional<Hold> hold, int64_t tilt = 6'000) {
+  Draft draft{{"M", "L"}, "M", {"hip"}, {}, {}, {}};
+  draft.rules = {{"up", "hip", {{0, 3'000}}}, {"tilt", "hip", {{tilt, 0}}}};
+  draft.pieces = {{"square",
+                   {{0, 0}, {10'000, 0}, {20'000, 0}, {30'000, 0}, {90'000, 90'000},
+                    {0, 30'000}, {0, 20'000}, {0, 10'000}},
+                   {{0, {}, hold}, {3, {"up"}}, {4}, {5, {"tilt"}}}}};
+  return Pattern(draft).size("L").pieces.at(0).outline;
+}
+
+static void each_kind_of_hold_reaches_the_library() {
+  std::vector<Point> plain = held_corner({});
+  std::vector<Point> before = held_corner(Hold{Hold::direction, Hold::before});
+  std::vector<Point> after = held_corner(Hold{Hold::direction, Hold::after});
+  std::vector<Point> both = held_corner(Hold{Hold::direction, Hold::both});
+  CHECK(plain[7].x == 2'000 && plain[1].y == 1'000);
+  CHECK(before[7].x == 0 && before[1] == plain[1]);
+  CHECK(after[7] == plain[7] && after[1].y == 0);
+  CHECK(both[7] == before[7] && both[1] == after[1]);
+  CHECK(held_corner(Hold{Hold::angle, Hold::after})[1].y == -1'971);
+
+  Refused refused = thrown_by<Refused>([] { held_corner(Hold{Hold::angle, Hold::after}, 30'000); });
+  CHECK(refused.problem().kind == grading_Problem_cannot_hold);
+  CHECK(refused.problem().cannot_hold.point == 0);
 }
 
 static void a_bad_value_throws_and_the_program_goes_on() {
@@ -143,6 +171,7 @@ int main() {
   a_mistake_says_what_and_where();
   a_tangled_draft_is_refused();
   a_hold_needs_points_to_bend();
+  each_kind_of_hold_reaches_the_library();
   a_bad_value_throws_and_the_program_goes_on();
   threads_share_a_pattern();
   std::cout << "The C++ tests passed.\n";
