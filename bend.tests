@@ -4,7 +4,7 @@ import ./curves { curved, held, hem, moved, neckline, outline_in, still_neckline
 import ./geometry { Move, no_move }
 import ./grading { Draft, compile }
 import ./growth { Fit, Rule, ZoneFit }
-import ./hold { Keep }
+import ./hold { Bend, Keep }
 import ./problem { Place }
 import ./samples { mirrored, renumber }
 import ./seam { Edge, Seam }
@@ -254,4 +254,15 @@ test "a run that can't bend doesn't leave its half of a turn to the other one" {
     [0, 3, 4],
   )
   expect outline_in("L", held(moved(draft, 3, 0, 9), 0, :angle, :both)) fails :cannot_hold(at(0))
+}
+
+test "rounding never takes a bent point past one that's a micrometer away" {
+  doubled = List.filled_by(398, n => 0.997 * F64(n / 2 + 1) + 0.001 * F64(n % 2))
+  draft = moved(moved(hem(doubled), 399, -each(21, 33, 47), 0), 401, -70, 0)
+  expect outline_in("L", held(draft, 0, :angle, :after)) succeeds
+}
+
+test "a piece's only key can have a hold, and the piece still slides" {
+  plain = moved(curved([(0.0, 0.0), (90.0, 0.0), (0.0, 90.0)], [1]), 1, 7, 3)
+  expect outline_in("L", held(plain, 1, each(Keep.all), each(Bend.all))) == outline_in("L", plain)
 }
