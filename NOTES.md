@@ -1,7 +1,10 @@
 # Notes
 
 ## Open questions about the spec
-None.
+- **Should a run whose carried points are bunched together be refused?** Each end's direction is set
+  by one point, so if those two are only a few millimeters apart on a long run, any turn leaves a
+  jog between them. Here the size comes back with the jog. It's refused only if they're within
+  0.1 mm along the outline, as a point that's drawn twice is.
 
 ## Rules that must always hold
 1. The base size comes back with exactly the coordinates that I drew.
@@ -33,12 +36,14 @@ None.
 - Moves are rounded to the nearest micrometer, with ties away from zero, so mirror images grade
   alike. Between sizes, each rule is rounded before a key's rules are added up.
 - A curve can gain a corner at a key point, unless that key has a hold.
-- A key can have one hold, which keeps its angle or its direction by bending the run before it, the
-  one after it, or both. An end that no hold bends keeps its plain direction, and a run that needs
-  no turn is exactly plain.
-- A hold needs two carried points, drawn at least 1 mm from both keys, in each run that it bends. A
-  size is refused if a run's end would turn over 45 degrees from plain, or a hold can't be kept.
-- Seams are measured, and every check on a size is made, on the bent outline.
+- A run that needs no turn at either end is exactly plain. A turn of under a twentieth of a degree
+  counts as none.
+- A held angle can't be kept if its unbent side shrinks to nothing, so that size is refused.
+- Where two keys are within 1 mm, one's direction can reach into a run that the other bends, and
+  then follows that bend. A held angle allows for it. If both keys hold their angle, they share the
+  turn, and a size is refused if they don't settle on one that suits both.
+- A size that a bend spoils in another way, as by crossing an edge, is refused for that reason. It
+  names the place of the fault, and not the held point.
 - A held piece grades alike, to the micrometer, when it's mirrored, listed from another start, or
   listed backward with before and after exchanged.
 - A piece with no key points is the same in every size. One with a single key slides as a whole.
