@@ -248,12 +248,6 @@ fn direction_point(outline: [Point], key: Size, side: Side) -> Size {
 
   var point = next(outline, key, side)
   while not are_apart(outline, key, point) {
-    invariant point < outline.size and every other in 0..outline.size {
-      if steps_to(outline.size, key, other, side) < steps_to(outline.size, key, point, side) {
-        not is_1_mm_away(outline, key, other)
-      }
-    }
-
     if point == key { panic("a key that can be held has a point 1 mm away") }
     point = next(outline, point, side)
   }

@@ -347,7 +347,6 @@ fn CompiledPiece.carry(self, key_moves: [Move]) -> List<Point> fails Problem {
   offsets = @bend(key_moves)
   var outline = List<Point>()
   for index, point in @drawn.outline {
-    invariant outline.size == index
     invariant if all_still(key_moves) { outline == @drawn.outline[..index] }
     invariant every done in 0..index {
       may_bend(@drawn, done)

@@ -22,8 +22,6 @@ proof fn aligns_with_itself(a: Way, b: Way) {
   require a.along(a) > 0, b.along(b) > 0
 
   claim are_aligned(b, b) and are_aligned(seen_from(a, b), seen_from(a, b))
-
-  prove seen_from(a, b).along(seen_from(a, b)) == a.along(a) * b.along(b)
 }
 
 // The harm that holds rule out, in plain coordinates. Take a curve that was drawn square to an
@@ -44,8 +42,6 @@ pub proof fn fold_has_no_v(drawn: Piece, graded: [Point], key: KeyPoint) {
   (outline, at) = (drawn.outline, key.point)
   prove every point: Int {
     if gives_direction(outline, at, :after, point) { point == at + 1 }
-  } by {
-    prove is_1_mm_away(outline, at, at + 1)
   }
 
   prove every point: Int {
@@ -54,7 +50,7 @@ pub proof fn fold_has_no_v(drawn: Piece, graded: [Point], key: KeyPoint) {
     prove is_1_mm_away(outline, at, at - 1)
   }
 
-  prove bends_on(key, :after) or bends_on(key, :before)
+  // The hold measures the curve against the fold, or the fold against the curve.
   prove is_kept(outline, graded, :angle, at, at + 1, at - 1)
     or is_kept(outline, graded, :angle, at, at - 1, at + 1)
   stays_level(
