@@ -1,6 +1,5 @@
 // Puts holds on made-up panels, and judges their sizes by a plain model in floats.
 
-import arrays
 import math { tau }
 import random { Rng }
 import ./geometry { Point }
@@ -55,7 +54,7 @@ fn model_turn(drawn: Piece, plain: [Point], key: Size, direction: Int) -> F64 {
   hold = drawn.keys.first_where(found => found.point == key)?.hold else return 0.0
   if not bends(drawn, key, direction) { return 0.0 }
 
-  lost = arrays.map([direction, -direction], side => {
+  lost = [direction, -direction][..].map(side => {
     heading(drawn, drawn.outline, key, side) - heading(drawn, plain, key, side)
   })
 
@@ -68,7 +67,7 @@ fn expect_same_angle(a: F64, b: F64) { expect wrapped(a - b).to_degrees().abs() 
 fn expect_holds_kept(drawn: Piece, bent: [Point]) {
   for key in drawn.keys {
     hold = key.hold else continue
-    swings = arrays.map([-1, 1], side => {
+    swings = [-1, 1][..].map(side => {
       heading(drawn, bent, key.point, side) - heading(drawn, drawn.outline, key.point, side)
     })
 
