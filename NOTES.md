@@ -1,10 +1,9 @@
 # Notes
 
 ## Open questions about the spec
-- **Should a run whose carried points are bunched together be refused?** Each end's direction is set
-  by one point, so if those two are only a few millimeters apart on a long run, any turn leaves a
-  jog between them. Here the size comes back with the jog. It's refused only if they're within
-  0.1 mm along the outline, as a point that's drawn twice is.
+- **Do two marks on the very same point have an order?** If one is measured and the other isn't, or
+  they're measured from different points, they part in other sizes. Here they have none, so they may
+  part one way in S and the other in L. Marks on two points that share a spot do keep their order.
 
 ## Rules that must always hold
 1. The base size comes back with exactly the coordinates that I drew.
@@ -21,6 +20,8 @@
 9. In every size that I get, each angle or direction that I held is within a quarter of a degree of
    what I drew.
 10. A hold never moves a key point, or a run that I didn't let it bend.
+11. In every size that I get, a measured mark is on the outline, at the distance that I drew.
+12. Measuring a mark never adds or moves a point of an outline.
 
 ## Other rules
 - A seam's allowance is how far its two lengths may differ, either way. It isn't the margin of cloth
@@ -28,6 +29,13 @@
 - An allowance of 0 is accepted, but only suits edges that are twins or mirror images. A slanted
   edge with a notch on it is too close to call against the same edge without one.
 - A size whose rules would swap two marks is refused, and the pattern's other sizes still work.
+- Rules 2 and 8 go by where a measured mark lands, and not by where its own point goes. So a size is
+  refused if keeping a mark's distance would take it past its neighbor, onto it or too near it. That
+  holds on a piece with just two marks too. A refusal names the point that a mark was drawn on.
+- A measured mark is rounded to the nearest micrometer, and is on a point if that puts it there. If
+  several points in a row are in that place, it has the number of the one that's nearest to its own.
+- A mark whose distance is just the whole outline's length comes back on the point that it's measured
+  from. Each step is rounded down to a nanometer for that comparison.
 - A curve is a run of points, so a drafting program that keeps splines has to flatten them first.
 - Every mark is on the outline. There are none inside a piece, such as drill holes.
 - There's no size past either end of the run. Anything between its ends can be asked for.
@@ -38,6 +46,9 @@
 - A curve can gain a corner at a key point, unless that key has a hold.
 - A run that needs no turn at either end is exactly plain. A turn of under a twentieth of a degree
   counts as none.
+- A hold is refused when compiled if the two points that give its run's directions were drawn under
+  a tenth of the run's length apart. If that's too close to call, within a nanometer for each step,
+  it compiles.
 - A held angle can't be kept if its unbent side shrinks to nothing, so that size is refused.
 - Where two keys are within 1 mm, one's direction can reach into a run that the other bends, and
   then follows that bend. A held angle allows for it. If both keys hold their angle, they share the
