@@ -2,7 +2,7 @@
 // from either end of a run, so take care with the order of its sums.
 
 import math { pi }
-import ./geometry { Point, Shift, same_spot, squared_distance }
+import ./geometry { Point, Shift, squared_distance }
 import ./hold { HeldEnd }
 import ./length { nanometers_down }
 
@@ -16,8 +16,7 @@ const most_turn = pi / 4.0 + 1e-9
 const most_rounds = 20
 
 // Returns how far each of a run's carried points moves, for each unit that `near` does. That point
-// gives the run's direction at the held key, and `far` gives it at the other. The list is empty if
-// they're on one spot, since only a tear could move one without the other.
+// gives the run's direction at the held key, and `far` gives it at the other.
 pub fn spread(drawn: [Point], key: Size, carried: [Size], near: Size, far: Size) -> List<F64> {
   var distances = List<i128>(), walked: i128 = 0, lever: i128 = 0, middle: i128 = 0, last = key
   for point in carried {
@@ -27,8 +26,6 @@ pub fn spread(drawn: [Point], key: Size, carried: [Size], near: Size, far: Size)
     if point == near { lever = walked }
     if point == far { middle = walked - lever }
   }
-
-  if middle <= 1000 * same_spot { return [] }
 
   // Up to `near` the run swings about its key. A cubic then leads it back to its plain place at
   // `far`, with no corner at either.

@@ -157,8 +157,7 @@ test "a run with just two carried points can bend" {
 
 test "but not if they're on one spot" {
   draft = held(hem([100.0, each(100.0, 100.1)]), 0, :angle, :after)
-  expect outline_in("L", moved(draft, 3, 0, 20)) fails :cannot_hold(at(0))
-  expect outline_in("L", moved(draft, 3, 20, 0)) succeeds
+  expect compile(draft) fails :too_few_to_bend(at(0))
 }
 
 test "a long first step doesn't pass its corner on to the next point" {
@@ -253,7 +252,8 @@ test "a run that can't bend doesn't leave its half of a turn to the other one" {
     [(0.0, 0.0), (30.0, 0.0), (60.0, 0.0), (90.0, 0.0), (0.0, 90.0), (0.0, 50.0), (0.0, 50.0)],
     [0, 3, 4],
   )
-  expect outline_in("L", held(moved(draft, 3, 0, 9), 0, :angle, :both)) fails :cannot_hold(at(0))
+  expect compile(held(draft, 0, :angle, :after)) succeeds
+  expect compile(held(draft, 0, :angle, :both)) fails :too_few_to_bend(at(0))
 }
 
 test "rounding never takes a bent point past one that's a micrometer away" {

@@ -22,15 +22,23 @@ fn run_from(drawn: Piece, key: Size, direction: Int) -> List<Size> {
   }
 }
 
-// The points of a run that are at least 1 mm from both of its keys.
-fn free_points(drawn: Piece, run: [Size]) -> List<Point> {
-  path = run.map(point => drawn.outline[point])
-  path.filter(
-    point => min(distance(path[0], point), distance(path[path.size - 1], point)) >= 1000.0
-  )
+fn length_of(path: [Point]) -> F64 {
+  List.filled_by(path.size - 1, at => distance(path[at], path[at + 1])).sum()
 }
 
-fn can_bend(drawn: Piece, run: [Size]) -> Bool { free_points(drawn, run).size >= 2 }
+// A run needs two points that are at least 1 mm from both of its keys, and a tenth of its length
+// between the points that give its directions.
+fn can_bend(drawn: Piece, run: [Size]) -> Bool {
+  path = run.map(point => drawn.outline[point])
+  (first, last) = (path[0], path[path.size - 1])
+  if path.count(point => min(distance(first, point), distance(last, point)) >= 1000.0) < 2 {
+    return false
+  }
+
+  near = path.find_where(point => distance(first, point) >= 1000.0) else panic("too short")
+  far = path.find_last_where(point => distance(last, point) >= 1000.0) else panic("too short")
+  length_of(path[near..far + 1]) >= length_of(path) / 10.0
+}
 
 fn bends(drawn: Piece, key: Size, direction: Int) -> Bool {
   hold = drawn.keys.first_where(found => found.point == key)?.hold else return false
@@ -97,15 +105,6 @@ fn expect_runs_match(drawn: Piece, plain: [Point], bent: [Point]) {
   }
 }
 
-// Whether a hold needs a turn from a run that has just one free point, drawn more than once.
-fn would_tear(drawn: Piece, plain: [Point], key: Size) -> Bool {
-  [-1, 1].any(side => {
-    free = free_points(drawn, run_from(drawn, key, side))
-    model_turn(drawn, plain, key, side).to_degrees().abs() > 0.1
-      and free.all(point => distance(point, free[0]) <= 100.0)
-  })
-}
-
 // Gives a hold to each of the chosen keys that can have one. The keys are in the landmarks' order.
 fn with_holds(edit rng: Rng, plain: Draft, chosen: [Int]) -> Draft {
   var draft = copy plain
@@ -120,6 +119,23 @@ fn with_holds(edit rng: Rng, plain: Draft, chosen: [Int]) -> Draft {
   }
 
   draft
+}
+
+test "a hold compiles just if its run can bend" (seed: u64) {
+  var rng = random.new(seed), draft = any_panel(edit rng)
+  (index, side) = (rng.below(draft.pieces[0].keys.size), 2 * rng.below(2) - 1)
+  draft.pieces[0].keys[index].hold = Hold {
+    keep: :angle,
+    bend: if side == 1 { :after } else { :before },
+  }
+
+  drawn = draft.pieces[0]
+  place = drawn.place(drawn.keys[index].point)
+  if can_bend(drawn, run_from(drawn, place.point, side)) {
+    expect compile(draft) succeeds
+  } else {
+    expect compile(draft) fails :too_few_to_bend(place)
+  }
 }
 
 // No bend at these corners can close the dart or the slit.
@@ -138,11 +154,7 @@ fn outline_for(zones: [ZoneFit], draft: Draft) -> List<Point> {
 
 fn expect_model_agrees(zones: [ZoneFit], plain: Draft, draft: Draft) {
   (drawn, unbent) = (draft.pieces[0], outline_for(zones, plain))
-  bent = outline_for(zones, draft) catch :cannot_hold(place) {
-    expect would_tear(drawn, unbent, place.point)
-    return
-  }
-
+  bent = outline_for(zones, draft)
   expect_holds_kept(drawn, bent)
   expect_runs_match(drawn, unbent, bent)
 }

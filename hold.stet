@@ -3,7 +3,8 @@
 part proofs/hold
 
 import ./bend { spread }
-import ./geometry { Point, Way, squared_distance }
+import ./geometry { Point, Square, Way, squared_distance, steps_along }
+import ./length { is_surely_under_a_tenth }
 import ./piece { KeyPoint, Piece }
 import ./problem { Problem }
 import ./step { Step }
@@ -223,6 +224,11 @@ fn held_end(piece: Piece, keys: Set<Size>, key: Size, hold: Hold, side: Side) ->
   toward = direction_point(outline, key, side)
   behind = direction_point(outline, key, side.opposite())
   far = direction_point(outline, far_key, side.opposite())
+
+  // If those two points are bunched together, any turn leaves a jog between them.
+  middle = steps_toward(outline, toward, far, side)
+  if is_surely_under_a_tenth(middle, steps_toward(outline, key, far_key, side)) { return none }
+
   shares = spread(outline, key, carried, toward, far)
   HeldEnd { key, hold, side, toward, behind, carried, shares }
 }
@@ -232,6 +238,11 @@ fn next(outline: [Point], point: Size, side: Side) -> Size {
     :before => if point == 0 { outline.size - 1 } else { point - 1 }
     :after => if point + 1 == outline.size { 0 } else { point + 1 }
   }
+}
+
+// The steps from one point to another, setting off on one side of it.
+fn steps_toward(outline: [Point], from: Size, to: Size, side: Side) -> List<Square> {
+  if side == :after { steps_along(outline, from, to) } else { steps_along(outline, to, from) }
 }
 
 fn are_apart(outline: [Point], a: Size, b: Size) -> Bool {

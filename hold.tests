@@ -1,5 +1,5 @@
 import ./curves { curved, held, hem, moved, neckline, outline_in }
-import ./grading { compile }
+import ./grading { Draft, compile }
 import ./problem { Place }
 
 fn at(point: Size) -> Place { Place { piece: "curved", point } }
@@ -20,6 +20,34 @@ test "a point only counts if it's at least 1 mm from both keys" {
     at(0)
   )
   expect compile(held(hem([1.0, 199.0]), 0, :angle, :after)) succeeds
+}
+
+// Its first run is 400 mm long, and gets its directions from points 1 and 2.
+fn bunched(second: F64, slope: F64 = 0.0) -> Draft {
+  run = [0.0, 200.0, second, 400.0][..].map(x => (x, slope * x))
+  curved(run + [(400.0, 300.0 + 400.0 * slope), (0.0, 300.0)], [0, 3, 4, 5])
+}
+
+test "the points that give a run's directions have to be a tenth of its length apart" {
+  (key, bend) = each((0, Bend.after), (3, Bend.before))
+  keep = each(Keep.all)
+  expect compile(held(bunched(each(210.0, 239.999)), key, keep, bend)) fails :too_few_to_bend(
+    at(key)
+  )
+  expect compile(held(bunched(240.0), key, keep, bend)) succeeds
+}
+
+test "just a tenth is enough on a slanted run too, whatever its rounding" {
+  expect compile(held(bunched(240.0, F64(each(1..10))), 0, :angle, :after)) succeeds
+}
+
+test "that tenth is measured along the run, and points within 1 mm of a key don't widen it" {
+  run = [(0.0, 0.0), (200.0, 0.0), (205.0, 30.0), (210.0, 0.0), (400.0, 0.0)]
+  peaked = curved(run + [(400.0, 300.0), (0.0, 300.0)], [0, 4, 5, 6])
+  expect compile(held(peaked, 0, :angle, :after)) succeeds
+  expect compile(held(hem([0.9, 100.0, 110.0, 199.1]), 0, :angle, :after)) fails :too_few_to_bend(
+    at(0)
+  )
 }
 
 test "a piece with holds comes back exactly in its base size" {

@@ -115,6 +115,11 @@ pub fn may_be_under(steps: [Square], limit: Size) -> Bool {
   at_least(steps) < i128(limit) * nanometers_per_micrometer
 }
 
+// Whether one length is less than a tenth of another. It isn't if it's too close to call.
+pub fn is_surely_under_a_tenth(part: [Square], whole: [Square]) -> Bool {
+  10 * at_most(part) < at_least(whole)
+}
+
 // Returns the length of some steps in whole micrometers, to show to a person.
 pub fn micrometers(steps: [Square]) -> Int {
   claim is_length_of(result, steps)

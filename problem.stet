@@ -47,7 +47,8 @@ pub type Problem =
   | tangled(Place)
   // In this size, the mark here would come so near the next one that they'd be cut as one.
   | marks_crowd(Place)
-  // The hold here would bend a run that has fewer than two points at least 1 mm from both its keys.
+  // The hold here would bend a run that has fewer than two points at least 1 mm from both its keys,
+  // or whose two directions come from points that are under a tenth of its length apart.
   | too_few_to_bend(Place)
   // In this size, the hold here would turn a run's end by over 45 degrees, or can't be kept at all.
   | cannot_hold(Place)
