@@ -10,6 +10,8 @@ pub type Coordinate = Int where -max_coordinate <= it <= max_coordinate
 
 pub data Point { x: Coordinate, y: Coordinate }
 
+pub Point is Ordered
+
 // How far a point moves, in micrometers.
 pub data Move { x: Coordinate, y: Coordinate }
 

@@ -65,8 +65,8 @@ spec fn Pattern.moves_keys(self, overall: Fit, zones: [ZoneFit], garment: Garmen
 spec fn Pattern.keeps_marks(self, garment: Garment) -> Bool {
   garment.pieces.size == @pieces.size and every index, graded in garment.pieces {
     has_same_marks(@pieces[index].drawn, graded)
-      and keeps_order(@pieces[index].drawn, graded.outline)
-      and keeps_marks_apart(@pieces[index].drawn, graded.outline)
+      and keeps_order(@pieces[index].drawn, graded)
+      and keeps_marks_apart(@pieces[index].drawn, graded)
   }
 }
 

@@ -1,7 +1,8 @@
 // Finds where grading has changed the order of an outline's points. Each function takes the outline
-// as it was drawn, and the same points after grading.
+// as it was drawn, and the same points after grading or the places where its marks have landed.
 
 import ./geometry { Point, is_same_spot }
+import ./landing { Landing }
 
 // Whether two points are more than 0.1 mm apart.
 spec fn are_apart(a: Point, b: Point) -> Bool {
@@ -24,19 +25,16 @@ pub spec fn has_no_fold(drawn: [Point], graded: [Point]) -> Bool {
   every from in 0..drawn.size { not turns_back(drawn, graded, from, (from + 1) % drawn.size) }
 }
 
-// Whether two points that were drawn apart are now in just the same place.
-pub spec fn meet(drawn: [Point], graded: [Point], a: Int, b: Int) -> Bool {
-  0 <= a < drawn.size
-    and 0 <= b < drawn.size
-    and drawn.size == graded.size
-    and are_apart(drawn[a], drawn[b])
-    and graded[a] == graded[b]
+// Whether two marks that were drawn apart are now in just the same place.
+pub spec fn meet(drawn: [Point], a: Landing, b: Landing) -> Bool {
+  a.own < drawn.size
+    and b.own < drawn.size
+    and are_apart(drawn[a.own], drawn[b.own])
+    and a.at == b.at
 }
 
-pub spec fn stay_apart(drawn: [Point], graded: [Point], marked: [Size]) -> Bool {
-  every index, from in marked {
-    not meet(drawn, graded, from, marked[(index + 1) % marked.size])
-  }
+pub spec fn stay_apart(drawn: [Point], in_order: [Landing]) -> Bool {
+  every index, from in in_order { not meet(drawn, from, in_order[(index + 1) % in_order.size]) }
 }
 
 // Returns a point that was drawn apart from the next, and whose step to it has turned back.
@@ -55,15 +53,13 @@ pub fn find_fold(drawn: [Point], graded: [Point]) -> Size? {
   none
 }
 
-// Returns one of the marked points that has landed on the next, which it was drawn apart from.
-pub fn find_merged(drawn: [Point], graded: [Point], marked: [Size]) -> Size? {
-  require drawn.size == graded.size
+// Returns the point of a mark that has landed on the next, which it was drawn apart from.
+pub fn find_merged(drawn: [Point], in_order: [Landing]) -> Size? {
+  claim (result is none) == stay_apart(drawn, in_order)
 
-  claim (result is none) == stay_apart(drawn, graded, marked)
-
-  for index, from in marked {
-    to = marked[(index + 1) % marked.size]
-    if graded[from] == graded[to] and not is_same_spot(drawn[from], drawn[to]) { return from }
+  for index, from in in_order {
+    to = in_order[(index + 1) % in_order.size]
+    if from.at == to.at and not is_same_spot(drawn[from.own], drawn[to.own]) { return from.own }
   }
 
   none

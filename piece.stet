@@ -7,6 +7,7 @@ import ./hold {
   HeldEnd, Hold, cover_holds, drawn_keeps_holds, find_broken_hold, held_ends, keeps_holds, may_bend,
   stay_in_runs,
 }
+import ./landing { Landing }
 import ./length { nanometers_down }
 import ./merged { Merged }
 import ./names { Names }
@@ -171,17 +172,31 @@ pub spec fn has_same_marks(drawn: Piece, graded: GradedPiece) -> Bool {
     }
 }
 
+// Whether each landing is where its mark has come back.
+spec fn are_landings_of(drawn: Piece, graded: GradedPiece, landings: [Landing]) -> Bool {
+  landings.size == drawn.marks.size == graded.marks.size and every index, landing in landings {
+    landing.own == landing.step == graded.marks[index].point
+      and landing.past == 0
+      and landing.at == graded.marks[index].at
+  }
+}
+
 // Whether no point has doubled back past the next, even one that it was drawn on, and no mark has
 // landed on the next.
-pub spec fn keeps_order(drawn: Piece, graded: [Point]) -> Bool {
-  has_no_fold(drawn.outline, graded)
-    and has_no_swap(drawn.outline, graded)
-    and stay_apart(drawn.outline, graded, drawn.marks.map(mark => mark.point).sorted())
+pub spec fn keeps_order(drawn: Piece, graded: GradedPiece) -> Bool {
+  has_no_fold(drawn.outline, graded.outline)
+    and has_no_swap(drawn.outline, graded.outline)
+    and any landings: List<Landing> {
+      are_landings_of(drawn, graded, landings) and stay_apart(drawn.outline, landings.sorted())
+    }
 }
 
 // Whether no two neighboring marks have come so close that they'd be cut as one.
-pub spec fn keeps_marks_apart(drawn: Piece, graded: [Point]) -> Bool {
-  keep_spacing(drawn.outline, graded, drawn.marks.map(mark => mark.point))
+pub spec fn keeps_marks_apart(drawn: Piece, graded: GradedPiece) -> Bool {
+  any landings: List<Landing> {
+    are_landings_of(drawn, graded, landings)
+      and keep_spacing(drawn.outline, graded.outline, landings.sorted())
+  }
 }
 
 // The move of the rule with this name.
@@ -248,10 +263,10 @@ pub spec fn CompiledPiece.bends_only_held_runs(self, graded: [Point]) -> Bool {
 pub fn CompiledPiece.grade(self, rule_moves: [Move]) -> GradedPiece fails Problem {
   claim if all_still(rule_moves) { succeeds and result.outline == @drawn.outline }
   claim if succeeds {
-    has_same_marks(@drawn, result) and keeps_order(@drawn, result.outline)
+    has_same_marks(@drawn, result) and keeps_order(@drawn, result)
   }
 
-  claim if succeeds { keeps_marks_apart(@drawn, result.outline) }
+  claim if succeeds { keeps_marks_apart(@drawn, result) }
   claim if succeeds {
     keeps_holds(@drawn, result.outline) and @bends_only_held_runs(result.outline)
   }
@@ -265,14 +280,17 @@ pub fn CompiledPiece.grade(self, rule_moves: [Move]) -> GradedPiece fails Proble
   proof drawn_keeps_holds(@held, @drawn)
 
   outline = @reshape(rule_moves)
+  landings = @drawn.marks.map(mark => Landing.on(outline, mark.point))
   if outline != @drawn.outline {
+    in_order = landings.sorted()
     @check_holds(outline)
-    @drawn.check_order(outline)
-    @drawn.check_spacing(outline)
+    @drawn.check_order(outline, in_order)
+    @drawn.check_spacing(outline, in_order)
   }
 
-  marks = @drawn.marks.map(mark => {
-    GradedMark { name: mark.name, point: mark.point, at: outline[mark.point] }
+  marks = List.filled_by(landings.size, index => {
+    (name, landing) = (@drawn.marks[index].name, landings[index])
+    GradedMark { name, point: landing.step.floor_mod(outline.size), at: landing.at }
   })
 
   GradedPiece { name: @drawn.name, outline, marks }
@@ -286,14 +304,15 @@ fn CompiledPiece.check_holds(self, graded: [Point]) fails Problem {
 }
 
 // Refuses a graded outline on which the marks wouldn't come in the order that they were drawn in.
-fn Piece.check_order(self, graded: [Point]) fails Problem {
-  claim if succeeds { keeps_order(self, graded) }
+fn Piece.check_order(self, graded: [Point], marks: [Landing]) fails Problem {
+  claim if succeeds {
+    has_no_fold(@outline, graded) and has_no_swap(@outline, graded) and stay_apart(@outline, marks)
+  }
 
   if find_fold(@outline, graded) is some(point) { fail :folded(@place(point)) }
   if find_swap(@outline, graded) is some(point) { fail :folded(@place(point)) }
 
-  marked = @marks.map(mark => mark.point).sorted()
-  if find_merged(@outline, graded, marked) is some(point) { fail :marks_meet(@place(point)) }
+  if find_merged(@outline, marks) is some(point) { fail :marks_meet(@place(point)) }
 
   merged = Merged.new(@outline, graded)
   if find_overhang(merged) is some(point) { fail :folded(@place(point)) }
@@ -301,11 +320,12 @@ fn Piece.check_order(self, graded: [Point]) fails Problem {
   if winding(graded) != winding(@outline) { fail :inside_out(@name) }
 }
 
-fn Piece.check_spacing(self, graded: [Point]) fails Problem {
-  claim if succeeds { keeps_marks_apart(self, graded) }
+fn Piece.check_spacing(self, graded: [Point], marks: [Landing]) fails Problem {
+  proved require marks.is_sorted()
 
-  marked = @marks.map(mark => mark.point)
-  if find_crowded(@outline, graded, marked) is some(point) { fail :marks_crowd(@place(point)) }
+  claim if succeeds { keep_spacing(@outline, graded, marks) }
+
+  if find_crowded(@outline, graded, marks) is some(point) { fail :marks_crowd(@place(point)) }
 }
 
 fn CompiledPiece.reshape(self, rule_moves: [Move]) -> List<Point> fails Problem {

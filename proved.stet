@@ -53,8 +53,7 @@ pub fn keys_follow_their_rules(draft: Draft, overall: Fit, zones: [ZoneFit]) -> 
 pub fn marks_are_kept(draft: Draft, overall: Fit, zones: [ZoneFit]) -> Garment {
   claim if succeeds {
     result.pieces.size == draft.pieces.size and every index, graded in result.pieces {
-      has_same_marks(draft.pieces[index], graded)
-        and keeps_order(draft.pieces[index], graded.outline)
+      has_same_marks(draft.pieces[index], graded) and keeps_order(draft.pieces[index], graded)
     }
   }
 
@@ -65,9 +64,8 @@ pub fn marks_are_kept(draft: Draft, overall: Fit, zones: [ZoneFit]) -> Garment {
 // the outline are at least 1 mm apart along it.
 pub fn marks_are_never_crowded(draft: Draft, overall: Fit, zones: [ZoneFit]) -> Garment {
   claim if succeeds {
-    result.pieces.size == draft.pieces.size and every index, graded in result.pieces {
-      keeps_marks_apart(draft.pieces[index], graded.outline)
-    }
+    result.pieces.size == draft.pieces.size
+      and every index, graded in result.pieces { keeps_marks_apart(draft.pieces[index], graded) }
   }
 
   compile(draft).blend(overall, zones)

@@ -4,12 +4,18 @@ import math { tau }
 import ./geometry { Move, Point }
 import ./grading { Draft }
 import ./growth { Rule }
+import ./landing { Landing }
 import ./piece { KeyPoint, Mark, Piece }
 
 pub fn points(pairs: [(Int, Int)]) -> List<Point> { pairs.map(((x, y)) => Point { x, y }) }
 
 // Turns millimeters into micrometers.
 pub fn mm(pairs: [(Int, Int)]) -> List<(Int, Int)> { pairs.map(((x, y)) => (1000 * x, 1000 * y)) }
+
+// Marks that have stayed on these points of an outline.
+pub fn riding(graded: [Point], marked: [Size]) -> List<Landing> {
+  marked.map(point => Landing.on(graded, point))
+}
 
 // A rule that takes the same step from S to M, and from M to L.
 pub fn even_rule(name: Str, zone: Str, x: Int, y: Int) -> Rule {

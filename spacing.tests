@@ -4,7 +4,7 @@ import ./grading { Draft, compile }
 import ./growth { Fit }
 import ./panels { turned }
 import ./problem { Place }
-import ./samples { keyed, mm, points }
+import ./samples { keyed, mm, points, riding }
 
 fn marks_in(size: Str, draft: Draft) -> List<Point> {
   compile(draft).size(size).pieces[0].marks.map(mark => mark.at)
@@ -108,12 +108,34 @@ fn bent(first: (Int, Int), second: (Int, Int)) -> List<Point> {
   points([(0, 0), first, (first.0 + second.0, first.1 + second.1), (0, 9000)])
 }
 
+fn crowded_end(drawn: [Point], graded: [Point]) -> Size? {
+  find_crowded(drawn, graded, riding(graded, [0, 2]))
+}
+
 test "a distance that's too close to call counts against the size" {
   // The first is 0.3 nm under 1 mm, and the second 0.1 nm over 2 mm.
   (under_one, over_two) = (bent((305, 11), (693, 50)), bent((303, 20), (1696, 34)))
-  expect find_crowded(over_two, under_one, [0, 2]) == 0
+  expect crowded_end(over_two, under_one) == 0
 
   // These are each under 20 nm the other way, and that's enough.
-  expect find_crowded(bent((1000, 63), (998, 2)), under_one, [0, 2]) is none
-  expect find_crowded(over_two, bent((500, 2), (500, 0)), [0, 2]) is none
+  expect crowded_end(bent((1000, 63), (998, 2)), under_one) is none
+  expect crowded_end(over_two, bent((500, 2), (500, 0))) is none
+}
+
+// A mark that was drawn on one point of a square, and has landed on the step from another.
+fn slid(square: [Point], own: Size, step: Int, x: Int, y: Int) -> Landing {
+  at = Point { x, y }
+  Landing { own, step, past: geometry.squared_distance(landing.point_at(square, step), at), at }
+}
+
+test "marks between points are measured from where they are, round a corner or across the start" {
+  square = points(mm([(0, 0), (9, 0), (9, 9), (0, 9)]))
+  gap = each(999, 1000)
+  marks: List<Landing> = match each(0..3) {
+    0 => [slid(square, 1, 0, 4000, 0), slid(square, 2, 0, 4000 + gap, 0)]
+    1 => [slid(square, 1, 0, 8600, 0), slid(square, 2, 1, 9000, gap - 400)]
+    else => [slid(square, 0, -1, 0, 400), slid(square, 1, 0, gap - 400, 0)]
+  }
+
+  expect find_crowded(square, square, marks) == if gap < 1000 { marks[0].own } else { none }
 }
