@@ -1,10 +1,12 @@
-// Curved pieces for the tests of holds. Their coordinates and moves are in millimeters.
+// Curved pieces for the tests of holds and measured marks. Their coordinates and moves are in
+// millimeters.
 
 import ./geometry { Point }
 import ./grading { Draft, compile }
 import ./hold { Bend, Hold, Keep }
+import ./measure { Going, Measure }
 import ./panels { whole }
-import ./piece { Piece }
+import ./piece { Mark, Piece }
 import ./samples { draft_of, even_rule, key }
 
 // A draft of one piece, "curved", whose keys stay put.
@@ -30,6 +32,26 @@ pub fn held(take draft: Draft, point: Size, keep: Keep, bend: Bend) -> Draft {
   var changed = draft
   at = key_at(changed, point)
   changed.pieces[0].keys[at].hold = Hold { keep, bend }
+  changed
+}
+
+// Adds a mark that rides on its point.
+pub fn with_mark(take draft: Draft, point: Size) -> Draft {
+  var changed = draft
+  changed.pieces[0].marks.push(Mark { name: "notch", point })
+  changed
+}
+
+// Adds one that's measured.
+pub fn measured(
+  take draft: Draft,
+  point: Size,
+  from: Size,
+  going: Going,
+  name: Str = "notch",
+) -> Draft {
+  var changed = draft
+  changed.pieces[0].marks.push(Mark { name, point, measure: Measure { from, going } })
   changed
 }
 

@@ -105,6 +105,13 @@ pub fn Move.toward(self, other: Move, part: i128, whole: i128) -> Move {
   Move { x: between(@x, other.x, part, whole), y: between(@y, other.y, part, whole) }
 }
 
+// The same for points. It rounds alike from either end, and for a mirror image.
+pub fn Point.toward(self, other: Point, part: i128, whole: i128) -> Point {
+  require 0 <= part <= whole, whole > 0
+
+  Point { x: between(@x, other.x, part, whole), y: between(@y, other.y, part, whole) }
+}
+
 // The whole number that's nearest to a fraction, and away from zero on a tie.
 pub spec fn nearest(top: Int, bottom: Int) -> Int {
   if bottom <= 0 { return 0 }

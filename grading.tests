@@ -328,6 +328,8 @@ test "each problem is described by name" {
     :marks_crowd(place),
     :too_few_to_bend(place),
     :cannot_hold(place),
+    :too_short_to_measure(place),
+    :marks_swap(place),
   ]
 
   expect problems.all(problem => describe(problem).contains("'cuff'"))

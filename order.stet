@@ -37,6 +37,16 @@ pub spec fn stay_apart(drawn: [Point], in_order: [Landing]) -> Bool {
   every index, from in in_order { not meet(drawn, from, in_order[(index + 1) % in_order.size]) }
 }
 
+// Whether each mark is at or before the next one along the outline, and the last is at or before
+// the first on the next lap.
+pub spec fn stay_in_order(point_count: Int, in_order: [Landing]) -> Bool {
+  every index, from in in_order {
+    to = in_order[(index + 1) % in_order.size]
+    step = if index + 1 < in_order.size { to.step } else { to.step + point_count }
+    from.step < step or (from.step == step and from.past <= to.past)
+  }
+}
+
 // Returns a point that was drawn apart from the next, and whose step to it has turned back.
 pub fn find_fold(drawn: [Point], graded: [Point]) -> Size? {
   require drawn.size == graded.size
@@ -48,6 +58,20 @@ pub fn find_fold(drawn: [Point], graded: [Point]) -> Size? {
     along_x = (drawn[to].x - drawn[from].x) * (graded[to].x - graded[from].x)
     along_y = (drawn[to].y - drawn[from].y) * (graded[to].y - graded[from].y)
     if along_x + along_y < 0 and not is_same_spot(drawn[from], drawn[to]) { return from }
+  }
+
+  none
+}
+
+// Returns the point of a mark that has landed past the next.
+pub fn find_passed(point_count: Size, in_order: [Landing]) -> Size? {
+  claim (result is none) == stay_in_order(point_count, in_order)
+
+  for index, from in in_order {
+    is_last = index + 1 == in_order.size
+    to = in_order[if is_last { 0 } else { index + 1 }]
+    step = if is_last { to.step + point_count } else { to.step }
+    if (step, to.past) < (from.step, from.past) { return from.own }
   }
 
   none

@@ -9,9 +9,10 @@ import ./hold {
 }
 import ./landing { Landing }
 import ./length { nanometers_down }
+import ./measure { Measure, land_marks }
 import ./merged { Merged }
 import ./names { Names }
-import ./order { find_fold, find_merged, has_no_fold, stay_apart }
+import ./order { find_fold, find_merged, find_passed, has_no_fold, stay_apart, stay_in_order }
 import ./overhang { find_overhang }
 import ./problem { Place, Problem }
 import ./spacing { find_crowded, keep_spacing }
@@ -28,8 +29,13 @@ pub data KeyPoint {
   hold: Hold? = none,
 }
 
-// A matching mark, such as a notch. It's on a point of the outline, and moves with that point.
-pub data Mark { name: Text, point: Size }
+// A matching mark, such as a notch. It's drawn on a point of the outline.
+pub data Mark {
+  name: Text,
+  point: Size,
+  // Where it keeps its drawn distance from, along the outline. With none, it moves with its point.
+  measure: Measure? = none,
+}
 
 // A piece as it was drawn, in the base size.
 pub data Piece {
@@ -42,7 +48,12 @@ pub data Piece {
 }
 
 // A matching mark, and where it is in the size that was asked for.
-pub data GradedMark { name: Text, point: Size, at: Point }
+pub data GradedMark {
+  name: Text,
+  // The point that it's on. For a measured mark that's between two, it's where their step starts.
+  point: Size,
+  at: Point,
+}
 
 // A piece in the size that was asked for.
 pub data GradedPiece {
@@ -109,7 +120,11 @@ pub fn CompiledPiece.new(piece: Piece, rule_names: Names) -> CompiledPiece fails
     keys.push(Key { point: key.point, rules: key.rules.map(name => rule_names.find(name)) })
   }
 
-  for mark in piece.marks { piece.check_point(mark.point) }
+  for mark in piece.marks {
+    piece.check_point(mark.point)
+    if mark.measure is some(measure) { piece.check_point(measure.from) }
+  }
+
   if find_tangle(piece.outline) is some(point) { fail :tangled(piece.place(point)) }
 
   ties = tie_to_keys(piece.outline, keys)
@@ -160,34 +175,39 @@ fn tie_to_keys(outline: [Point], keys: [Key]) -> List<Tie> {
   from_start
 }
 
-// Whether a graded piece has just the drawn marks, in their order, each on its own point.
+// Whether a graded piece has just the drawn marks, in their order, each on its own point
+// unless it's measured.
 pub spec fn has_same_marks(drawn: Piece, graded: GradedPiece) -> Bool {
   graded.name == drawn.name
     and graded.outline.size == drawn.outline.size
     and graded.marks.size == drawn.marks.size
     and every index, mark in graded.marks {
       mark.name == drawn.marks[index].name
-        and mark.point == drawn.marks[index].point
-        and graded.outline.get(mark.point) == mark.at
+        and if drawn.marks[index].measure is none {
+          mark.point == drawn.marks[index].point and graded.outline.get(mark.point) == mark.at
+        }
     }
 }
 
 // Whether each landing is where its mark has come back.
 spec fn are_landings_of(drawn: Piece, graded: GradedPiece, landings: [Landing]) -> Bool {
   landings.size == drawn.marks.size == graded.marks.size and every index, landing in landings {
-    landing.own == landing.step == graded.marks[index].point
-      and landing.past == 0
+    landing.own == drawn.marks[index].point
+      and not graded.outline.is_empty()
+      and landing.step.floor_mod(graded.outline.size) == graded.marks[index].point
       and landing.at == graded.marks[index].at
   }
 }
 
 // Whether no point has doubled back past the next, even one that it was drawn on, and no mark has
-// landed on the next.
+// landed on the next or past it.
 pub spec fn keeps_order(drawn: Piece, graded: GradedPiece) -> Bool {
   has_no_fold(drawn.outline, graded.outline)
     and has_no_swap(drawn.outline, graded.outline)
     and any landings: List<Landing> {
-      are_landings_of(drawn, graded, landings) and stay_apart(drawn.outline, landings.sorted())
+      are_landings_of(drawn, graded, landings)
+        and stay_apart(drawn.outline, landings.sorted())
+        and stay_in_order(graded.outline.size, landings.sorted())
     }
 }
 
@@ -280,7 +300,7 @@ pub fn CompiledPiece.grade(self, rule_moves: [Move]) -> GradedPiece fails Proble
   proof drawn_keeps_holds(@held, @drawn)
 
   outline = @reshape(rule_moves)
-  landings = @drawn.marks.map(mark => Landing.on(outline, mark.point))
+  landings = land_marks(@drawn, outline)
   if outline != @drawn.outline {
     in_order = landings.sorted()
     @check_holds(outline)
@@ -306,13 +326,17 @@ fn CompiledPiece.check_holds(self, graded: [Point]) fails Problem {
 // Refuses a graded outline on which the marks wouldn't come in the order that they were drawn in.
 fn Piece.check_order(self, graded: [Point], marks: [Landing]) fails Problem {
   claim if succeeds {
-    has_no_fold(@outline, graded) and has_no_swap(@outline, graded) and stay_apart(@outline, marks)
+    has_no_fold(@outline, graded)
+      and has_no_swap(@outline, graded)
+      and stay_apart(@outline, marks)
+      and stay_in_order(graded.size, marks)
   }
 
   if find_fold(@outline, graded) is some(point) { fail :folded(@place(point)) }
   if find_swap(@outline, graded) is some(point) { fail :folded(@place(point)) }
 
   if find_merged(@outline, marks) is some(point) { fail :marks_meet(@place(point)) }
+  if find_passed(graded.size, marks) is some(point) { fail :marks_swap(@place(point)) }
 
   merged = Merged.new(@outline, graded)
   if find_overhang(merged) is some(point) { fail :folded(@place(point)) }

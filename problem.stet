@@ -52,6 +52,10 @@ pub type Problem =
   | too_few_to_bend(Place)
   // In this size, the hold here would turn a run's end by over 45 degrees, or can't be kept at all.
   | cannot_hold(Place)
+  // In this size, the whole outline would be shorter than the distance that the mark here keeps.
+  | too_short_to_measure(Place)
+  // In this size, the mark here and the next one would pass each other, as one of them is measured.
+  | marks_swap(Place)
 
 pub Problem is Shown {
   fn text(self) -> Text {
@@ -75,6 +79,9 @@ pub Problem is Shown {
       :marks_crowd(place) => "the mark at {place} would be less than 1 mm from the next mark"
       :too_few_to_bend(place) => "the hold at {place} would bend a run that has too few points"
       :cannot_hold(place) => "the hold at {place} can't be kept by a turn of up to 45 degrees"
+      :too_short_to_measure(place) =>
+        "the outline would be too short to measure the mark at {place}"
+      :marks_swap(place) => "the mark at {place} would trade places with the next mark"
     }
   }
 }

@@ -74,6 +74,12 @@ pub fn renumber(edit drawn: Piece, start: Int, direction: Int) {
 
   for edit mark in drawn.marks {
     mark.point = (direction * (mark.point - start)).floor_mod(count)
+    if edit mark.measure is some(measure) {
+      measure.from = (direction * (measure.from - start)).floor_mod(count)
+      if direction == -1 {
+        measure.going = if measure.going == :forward { :backward } else { :forward }
+      }
+    }
   }
 }
 

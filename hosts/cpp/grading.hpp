@@ -45,8 +45,17 @@ struct KeyPoint {
 };
 
 struct Mark {
+  enum Going : grading_Going { forward = grading_Going_forward, backward = grading_Going_backward };
+
+  // The point that a mark keeps its drawn distance from, and the way from there to the mark.
+  struct Measure {
+    int64_t from;
+    Going going;
+  };
+
   std::string name;
   int64_t point = 0;
+  std::optional<Measure> measure = {};
 };
 
 struct Piece {
@@ -172,7 +181,14 @@ class Lender {
     return {.point = key.point, .rules = list<grading_TextList>(key.rules), .hold = lend(key.hold)};
   }
 
-  grading_Mark lend(const Mark &mark) { return {.name = lend(mark.name), .point = mark.point}; }
+  grading_MeasureOrNone lend(const std::optional<Mark::Measure> &measure) {
+    if (!measure) return {};
+    return {.is_some = true, .value = {.from = measure->from, .going = measure->going}};
+  }
+
+  grading_Mark lend(const Mark &mark) {
+    return {.name = lend(mark.name), .point = mark.point, .measure = lend(mark.measure)};
+  }
 
   grading_Piece lend(const Piece &piece) {
     return {.name = lend(piece.name),
