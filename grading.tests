@@ -3,6 +3,7 @@
 import math { tau }
 import random { Rng }
 import ./geometry { Move, Point, max_coordinate }
+import ./measure { Going, Measure }
 import ./panels { Flaw, any_panel, whole }
 import ./piece { KeyPoint, Mark }
 import ./problem { Name, Place }
@@ -250,7 +251,7 @@ test "a panel with a flaw in its rules is refused, except in its base size" (
   }
 }
 
-type Corner { at: Point, step: Move?, is_marked: Bool }
+type Corner { at: Point, step: Move?, is_marked: Bool, measure: (u8, Going)? }
 
 // Leaves out corners until the rest can be compiled, or enclose nothing.
 fn untangled(corners: [Corner]) -> List<Corner> {
@@ -274,7 +275,12 @@ test "a wild piece is graded or refused, and its base size always comes back" (
   var draft =
     draft_of([Piece { name: "wild", outline: corners.map(corner => corner.at), keys: [] }])
   for point, corner in corners {
-    if corner.is_marked { draft.pieces[0].marks.push(Mark { name: "notch", point }) }
+    if corner.is_marked {
+      measure =
+        corner.measure.map(((from, going)) => Measure { from: Int(from) % corners.size, going })
+      draft.pieces[0].marks.push(Mark { name: "notch", point, measure })
+    }
+
     step = corner.step else continue
     draft.rules.push(Rule { name: "{point}", zone: "hip", steps: [step, step] })
     draft.pieces[0].keys.push(key(point, ["{point}"]))

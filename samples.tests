@@ -85,7 +85,7 @@ pub fn renumber(edit drawn: Piece, start: Int, direction: Int) {
 
 pub type Mirror = neither | left_right | up_down | diagonal
 
-fn Mirror.image(self, x: Int, y: Int) -> (Int, Int) {
+pub fn Mirror.image(self, x: Int, y: Int) -> (Int, Int) {
   match self {
     :neither => (x, y)
     :left_right => (-x, y)
