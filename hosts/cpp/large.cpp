@@ -130,10 +130,43 @@ static bool keeps_holds(int points, double radius, int spacing) {
   return plain > 2 && grade(" held") < 0.25;
 }
 
+// A circle whose marks are all measured forward from point 0, so the last one goes nearly all the
+// way around.
+static bool measures_marks(int points, double radius) {
+  Draft draft{{"M", "L"}, "M", {"hip"}, {}, {}, {}};
+  add_circle(draft, "circle", points, radius);
+  Piece &drawn = draft.pieces[0];
+  for (Mark &mark : drawn.marks) mark.measure = Mark::Measure{0, Mark::forward};
+
+  Pattern pattern(draft);
+  auto start = std::chrono::steady_clock::now();
+  GradedPiece graded = pattern.size("L").pieces[0];
+  std::cout << points << " points, " << drawn.marks.size() << " measured marks: graded in "
+            << Milliseconds(std::chrono::steady_clock::now() - start).count() << " ms\n";
+
+  auto apart = [](Point a, Point b) { return std::hypot(a.x - b.x, a.y - b.y); };
+  auto lengths_along = [&](const std::vector<Point> &outline) {
+    std::vector<double> lengths = {0};
+    for (int at = 1; at < points; at++) {
+      lengths.push_back(lengths.back() + apart(outline[at - 1], outline[at]));
+    }
+    return lengths;
+  };
+
+  std::vector<double> was = lengths_along(drawn.outline), now = lengths_along(graded.outline);
+  for (size_t index = 0; index < drawn.marks.size(); index++) {
+    const GradedMark &mark = graded.marks.at(index);
+    int64_t own = drawn.marks[index].point;
+    double distance = now[mark.point] + apart(graded.outline[mark.point], mark.at);
+    if (std::abs(distance - was[own]) > 2 + 0.001 * own) return false;
+  }
+  return graded.marks.back().point < drawn.marks.back().point;
+}
+
 int main() {
   bool passed = grades(20, 1000, 300'000) && grades(1, 1'000'000, 900'000'000) &&
                 checks_slits(40, 1000, 600'000) && checks_slits(1, 1'000'000, 900'000'000) &&
                 keeps_holds(1'000'000, 900'000'000, 62'500) &&
-                keeps_holds(1'000'000, 900'000'000, 4);
+                keeps_holds(1'000'000, 900'000'000, 4) && measures_marks(1'000'000, 900'000'000);
   return passed ? 0 : 1;
 }

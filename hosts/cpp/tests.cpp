@@ -135,6 +135,40 @@ static void each_kind_of_hold_reaches_the_library() {
   CHECK(refused.problem().cannot_hold.point == 0);
 }
 
+// Returns the marks in one size of a panel whose hem is 80 mm longer in each.
+static std::vector<GradedMark> hem_marks(const char *size, std::vector<Mark> marks) {
+  Draft draft{{"S", "M", "L"}, "M", {"hip"}, {{"hip", "hip", {{80'000, 0}, {80'000, 0}}}}, {}, {}};
+  draft.pieces = {{"panel",
+                   {{0, 0}, {50'000, 0}, {200'000, 0}, {200'000, 100'000}, {0, 100'000}},
+                   {{0}, {2, {"hip"}}, {3, {"hip"}}, {4}},
+                   marks}};
+  return Pattern(draft).size(size).pieces.at(0).marks;
+}
+
+static void a_mark_can_be_measured_either_way() {
+  GradedMark forward = hem_marks("L", {{"notch", 1, Mark::Measure{0, Mark::forward}}}).at(0);
+  CHECK(forward.name == "notch" && forward.point == 0 && (forward.at == Point{50'000, 0}));
+  GradedMark backward = hem_marks("L", {{"notch", 1, Mark::Measure{2, Mark::backward}}}).at(0);
+  CHECK(backward.point == 1 && (backward.at == Point{130'000, 0}));
+}
+
+static void a_measured_mark_is_refused_by_name() {
+  Mark around{"notch", 1, Mark::Measure{2, Mark::forward}};
+  Refused refused = thrown_by<Refused>([&] { hem_marks("S", {around}); });
+  std::string message = refused.what();
+  CHECK(message == "the outline would be too short to measure the mark at point 1 of piece 'panel'");
+  CHECK(refused.problem().kind == grading_Problem_too_short_to_measure);
+
+  refused = thrown_by<Refused>([&] { hem_marks("L", {around, {"corner", 0}}); });
+  CHECK(refused.problem().kind == grading_Problem_marks_swap);
+
+  around.measure->from = 5;
+  refused = thrown_by<Refused>([&] { hem_marks("M", {around}); });
+  CHECK(refused.what() == std::string("there's no point 5 of piece 'panel'"));
+  around.measure->from = -1;
+  thrown_by<Stopped>([&] { hem_marks("M", {around}); });
+}
+
 static void a_bad_value_throws_and_the_program_goes_on() {
   Draft far = sample(), negative = sample();
   far.pieces[0].outline[1].x = grading_max_coordinate + 1;
@@ -172,6 +206,8 @@ int main() {
   a_tangled_draft_is_refused();
   a_hold_needs_points_to_bend();
   each_kind_of_hold_reaches_the_library();
+  a_mark_can_be_measured_either_way();
+  a_measured_mark_is_refused_by_name();
   a_bad_value_throws_and_the_program_goes_on();
   threads_share_a_pattern();
   std::cout << "The C++ tests passed.\n";
