@@ -29,28 +29,30 @@ pub spec fn spot_at(outline: [Point], index: Int) -> Point {
   if outline.is_empty() { Point { x: 0, y: 0 } } else { outline[index.floor_mod(outline.size)] }
 }
 
-// Returns a mark's step, as it's reached by going forward from the mark before it.
-pub fn Landing.step_after(self, before: Landing, point_count: Size) -> Int {
-  if before < self { @step } else { @step + point_count }
+pub spec fn square_between(a: Point, b: Point) -> Int {
+  (b.x - a.x) * (b.x - a.x) + (b.y - a.y) * (b.y - a.y)
 }
 
-// The squares of the steps from a mark to the next, by way of the outline's points between them.
-pub spec fn gap_steps(outline: [Point], from: Landing, to: Landing) -> [Int] {
+pub spec fn path_steps(path: [Point]) -> [Int] {
+  range_list(0, path.size - 1).map(at => square_between(path[at], path[at + 1]))
+}
+
+// The way forward from a mark to the next, through the outline's points between them.
+pub spec fn gap_path(outline: [Point], from: Landing, to: Landing) -> [Point] {
   last = if from < to { to.step } else { to.step + outline.size }
-  range_list(from.step, last + 1).map(step => {
-    a = if step == from.step { from.at } else { spot_at(outline, step) }
-    b = if step == last { to.at } else { spot_at(outline, step + 1) }
-    (b.x - a.x) * (b.x - a.x) + (b.y - a.y) * (b.y - a.y)
-  })
+  [from.at] + range_list(from.step + 1, last + 1).map(index => spot_at(outline, index)) + [to.at]
 }
 
+// Returns the squares of its steps. The first mark can't be past the second.
 pub fn steps_between(outline: [Point], from: Landing, to: Landing) -> List<Square> {
-  claim result == gap_steps(outline, from, to)
+  claim result == path_steps(gap_path(outline, from, to))
 
-  count = to.step_after(from, outline.size) - from.step
-  var start = from.at
+  last = if from < to { to.step } else { to.step + outline.size }
+  count = Size(last - from.step)
   List.filled_by(count + 1, done => {
-    end = if done == count { to.at } else { point_at(outline, from.step + done + 1) }
-    squared_distance(replace(edit start, end), end)
+    squared_distance(
+      if done == 0 { from.at } else { point_at(outline, from.step + done) },
+      if done == count { to.at } else { point_at(outline, from.step + done + 1) },
+    )
   })
 }

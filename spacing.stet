@@ -2,7 +2,7 @@
 // the outline, so marks that face each other across a dart or a slit aren't close.
 
 import ./geometry { Point, edge_steps, steps_along }
-import ./landing { Landing, gap_steps, steps_between }
+import ./landing { Landing, gap_path, path_steps, steps_between }
 import ./length { is_surely_under, is_under, may_be_under }
 
 // Marks that were drawn at least this far apart have to stay `least_gap` apart.
@@ -19,7 +19,7 @@ spec fn are_neighbors(marks: [Landing], from: Landing, to: Landing) -> Bool {
 spec fn are_crowded(drawn: [Point], graded: [Point], from: Landing, to: Landing) -> Bool {
   from.own != to.own
     and not is_under(edge_steps(drawn, from.own, to.own), 2000)
-    and is_under(gap_steps(graded, from, to), 1000)
+    and is_under(path_steps(gap_path(graded, from, to)), 1000)
 }
 
 // Whether neighboring marks that were drawn at least 2 mm apart are still at least 1 mm apart.
@@ -72,7 +72,9 @@ pub fn find_crowded(drawn: [Point], graded: [Point], in_order: [Landing]) -> Siz
 fn crowds(drawn: [Point], graded: [Point], from: Landing, to: Landing) -> Bool {
   claim if are_crowded(drawn, graded, from, to) { result }
 
+  // Marks that are far enough apart along either axis needn't be measured, and nearly all are.
   from.own != to.own
+    and max((to.at.x - from.at.x).abs(), (to.at.y - from.at.y).abs()) < least_gap
     and may_be_under(steps_between(graded, from, to), least_gap)
     and not is_surely_under(steps_along(drawn, from.own, to.own), distinct_gap)
 }
