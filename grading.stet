@@ -5,7 +5,8 @@ import ./growth { Fit, Rule, RuleTable, ZoneFit }
 import ./hold { keeps_holds }
 import ./names { Names }
 import ./piece {
-  CompiledPiece, GradedPiece, Piece, follows_rules, has_same_marks, keeps_marks_apart, keeps_order,
+  CompiledPiece, GradedPiece, Piece, follows_rules, has_drawn_marks, has_same_marks,
+  keeps_distances, keeps_marks_apart, keeps_order,
 }
 import ./problem { Problem }
 import ./seam { CompiledSeam, Mismatch, Seam, find_mismatches, flags_seams, have_own_names }
@@ -51,8 +52,10 @@ pub spec fn Pattern.is_compiled_from(self, draft: Draft) -> Bool {
 }
 
 spec fn Pattern.is_as_drawn(self, garment: Garment) -> Bool {
-  garment.pieces.size == @pieces.size
-    and every index, piece in @pieces { garment.pieces[index].outline == piece.drawn.outline }
+  garment.pieces.size == @pieces.size and every index, piece in @pieces {
+    garment.pieces[index].outline == piece.drawn.outline
+      and has_drawn_marks(piece.drawn, garment.pieces[index])
+  }
 }
 
 spec fn Pattern.moves_keys(self, overall: Fit, zones: [ZoneFit], garment: Garment) -> Bool {
@@ -67,6 +70,7 @@ spec fn Pattern.keeps_marks(self, garment: Garment) -> Bool {
     has_same_marks(@pieces[index].drawn, graded)
       and keeps_order(@pieces[index].drawn, graded)
       and keeps_marks_apart(@pieces[index].drawn, graded)
+      and keeps_distances(@pieces[index].drawn, graded)
   }
 }
 

@@ -1,6 +1,9 @@
 // Where a mark is on a graded outline.
 
-import ./geometry { Point, Square, squared_distance }
+part proofs/landing
+
+import ./geometry { Point, Square, edge_steps, squared_distance }
+import ./length { is_under, read_low, under_shows }
 
 // Sorting these puts marks in the order that they were drawn in along the outline. Those that were
 // drawn on one point have no such order, and come in the one that they've landed in.
@@ -20,6 +23,10 @@ pub Landing is Ordered
 // A mark that rides on its own point.
 pub fn Landing.on(graded: [Point], own: Size) -> Landing {
   Landing { own, step: own, past: 0, at: graded[own] }
+}
+
+pub spec fn is_on_own_point(graded: [Point], landing: Landing) -> Bool {
+  landing.step == landing.own and landing.past == 0 and graded.get(landing.own) == landing.at
 }
 
 // Returns a point of an outline, counting on around it past either end.

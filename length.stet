@@ -17,7 +17,7 @@ spec fn floor_root(number: Int) -> Int {
 }
 
 // A step's length on a ruler with `scale` ticks to the micrometer, read low and read high.
-spec fn read_low(square: Int, scale: Int) -> Int { floor_root(square * scale * scale) }
+pub spec fn read_low(square: Int, scale: Int) -> Int { floor_root(square * scale * scale) }
 
 spec fn read_high(square: Int, scale: Int) -> Int {
   low = read_low(square, scale)

@@ -9,13 +9,13 @@ import ./hold {
 }
 import ./landing { Landing }
 import ./length { nanometers_down }
-import ./measure { Measure, land_marks }
+import ./measure { Measure, has_marked_points, is_landing_of, is_too_far, land_marks }
 import ./merged { Merged }
 import ./names { Names }
 import ./order { find_fold, find_merged, find_passed, has_no_fold, stay_apart, stay_in_order }
 import ./overhang { find_overhang }
 import ./problem { Place, Problem }
-import ./spacing { find_crowded, keep_spacing }
+import ./spacing { drawn_keeps_spacing, find_crowded, keep_spacing }
 import ./tangle { find_tangle }
 import ./twins { find_swap, has_no_swap }
 
@@ -89,6 +89,7 @@ pub type CompiledPiece {
   claim every key in @keys { key.point < @drawn.outline.size }
   claim every key in @keys { not may_bend(@drawn, key.point) }
   claim cover_holds(@held, @drawn) and stay_in_runs(@held, @drawn)
+  claim has_marked_points(@drawn)
 
 // Whether each key's own point is tied to that key alone.
 spec fn are_pinned(keys: [Key], ties: [Tie]) -> Bool {
@@ -189,13 +190,27 @@ pub spec fn has_same_marks(drawn: Piece, graded: GradedPiece) -> Bool {
     }
 }
 
-// Whether each landing is where its mark has come back.
+// Whether each landing is where its mark should be, and where it has come back.
 spec fn are_landings_of(drawn: Piece, graded: GradedPiece, landings: [Landing]) -> Bool {
   landings.size == drawn.marks.size == graded.marks.size and every index, landing in landings {
-    landing.own == drawn.marks[index].point
+    is_landing_of(drawn.outline, graded.outline, drawn.marks[index], landing)
       and not graded.outline.is_empty()
       and landing.step.floor_mod(graded.outline.size) == graded.marks[index].point
       and landing.at == graded.marks[index].at
+  }
+}
+
+// Whether each measured mark is on the outline, at the distance that it was drawn at, and that's no
+// more than once around.
+pub spec fn keeps_distances(drawn: Piece, graded: GradedPiece) -> Bool {
+  (every mark in drawn.marks { not is_too_far(drawn.outline, graded.outline, mark) })
+    and any landings: List<Landing> { are_landings_of(drawn, graded, landings) }
+}
+
+// Whether each mark, even a measured one, has the number and the place that it was drawn with.
+pub spec fn has_drawn_marks(drawn: Piece, graded: GradedPiece) -> Bool {
+  graded.marks.size == drawn.marks.size and every index, mark in graded.marks {
+    mark.point == drawn.marks[index].point and drawn.outline.get(mark.point) == mark.at
   }
 }
 
@@ -281,12 +296,18 @@ pub spec fn CompiledPiece.bends_only_held_runs(self, graded: [Point]) -> Bool {
 
 // Returns the piece's shape when each rule moves its points as `rule_moves` says.
 pub fn CompiledPiece.grade(self, rule_moves: [Move]) -> GradedPiece fails Problem {
-  claim if all_still(rule_moves) { succeeds and result.outline == @drawn.outline }
+  claim if all_still(rule_moves) {
+    succeeds and result.outline == @drawn.outline and has_drawn_marks(@drawn, result)
+  }
+
   claim if succeeds {
     has_same_marks(@drawn, result) and keeps_order(@drawn, result)
   }
 
-  claim if succeeds { keeps_marks_apart(@drawn, result) }
+  claim if succeeds {
+    keeps_marks_apart(@drawn, result) and keeps_distances(@drawn, result)
+  }
+
   claim if succeeds {
     keeps_holds(@drawn, result.outline) and @bends_only_held_runs(result.outline)
   }
@@ -306,6 +327,8 @@ pub fn CompiledPiece.grade(self, rule_moves: [Move]) -> GradedPiece fails Proble
     @check_holds(outline)
     @drawn.check_order(outline, in_order)
     @drawn.check_spacing(outline, in_order)
+  } else {
+    proof drawn_keeps_spacing(outline, landings.sorted())
   }
 
   marks = List.filled_by(landings.size, index => {

@@ -3,7 +3,9 @@
 import ./grading { Draft, Garment, compile }
 import ./growth { Fit, ZoneFit, is_all_base, is_sound_blend }
 import ./hold { keeps_holds }
-import ./piece { follows_rules, has_same_marks, keeps_marks_apart, keeps_order }
+import ./piece {
+  follows_rules, has_drawn_marks, has_same_marks, keeps_distances, keeps_marks_apart, keeps_order,
+}
 
 // The base size is never refused, and has exactly the coordinates that were drawn.
 pub fn base_size_is_exact(draft: Draft) -> Bool {
@@ -24,6 +26,16 @@ pub fn base_blend_is_exact(draft: Draft, overall: Fit, zones: [ZoneFit]) -> Bool
   pattern = compile(draft) catch _ { return true }
   garment = pattern.blend(overall, zones)
   garment.pieces.map(piece => piece.outline) == draft.pieces.map(piece => piece.outline)
+}
+
+// In the base size, every mark is just where it was drawn, whether it's measured or not.
+pub fn base_marks_are_exact(draft: Draft) -> Garment {
+  claim if succeeds {
+    result.pieces.size == draft.pieces.size
+      and every index, graded in result.pieces { has_drawn_marks(draft.pieces[index], graded) }
+  }
+
+  compile(draft).size(draft.base_size)
 }
 
 // A blend is refused if it names a size or a zone that doesn't exist, gives a zone twice, or goes
@@ -66,6 +78,21 @@ pub fn marks_are_never_crowded(draft: Draft, overall: Fit, zones: [ZoneFit]) -> 
   claim if succeeds {
     result.pieces.size == draft.pieces.size
       and every index, graded in result.pieces { keeps_marks_apart(draft.pieces[index], graded) }
+  }
+
+  compile(draft).blend(overall, zones)
+}
+
+// In every blend that isn't refused, each measured mark is on the outline, at the distance that it
+// was drawn at.
+pub fn measured_marks_keep_their_distances(
+  draft: Draft,
+  overall: Fit,
+  zones: [ZoneFit],
+) -> Garment {
+  claim if succeeds {
+    result.pieces.size == draft.pieces.size
+      and every index, graded in result.pieces { keeps_distances(draft.pieces[index], graded) }
   }
 
   compile(draft).blend(overall, zones)

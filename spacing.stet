@@ -2,7 +2,10 @@
 // the outline, so marks that face each other across a dart or a slit aren't close.
 
 import ./geometry { Point, edge_steps, steps_along }
-import ./landing { Landing, gap_path, path_steps, steps_between }
+import ./landing {
+  Landing, gap_is_edge, gap_path, is_on_own_point, is_no_shorter_than_either_axis, path_steps,
+  steps_between,
+}
 import ./length { is_surely_under, is_under, may_be_under }
 
 // Marks that were drawn at least this far apart have to stay `least_gap` apart.
@@ -28,6 +31,19 @@ pub spec fn keep_spacing(drawn: [Point], graded: [Point], marks: [Landing]) -> B
     every to in marks {
       if are_neighbors(marks, from, to) { not are_crowded(drawn, graded, from, to) }
     }
+  }
+}
+
+// Marks that are just where they were drawn aren't crowded.
+pub proof fn drawn_keeps_spacing(drawn: [Point], marks: [Landing]) {
+  require every mark in marks { is_on_own_point(drawn, mark) }
+
+  claim keep_spacing(drawn, drawn, marks)
+
+  prove every from in marks {
+    every to in marks { not are_crowded(drawn, drawn, from, to) }
+  } by {
+    if from.own != to.own { gap_is_edge(drawn, from, to) }
   }
 }
 
@@ -71,6 +87,8 @@ pub fn find_crowded(drawn: [Point], graded: [Point], in_order: [Landing]) -> Siz
 // A distance that's too close to call counts against the size, as a seam's does.
 fn crowds(drawn: [Point], graded: [Point], from: Landing, to: Landing) -> Bool {
   claim if are_crowded(drawn, graded, from, to) { result }
+
+  proof is_no_shorter_than_either_axis(gap_path(graded, from, to), least_gap)
 
   // Marks that are far enough apart along either axis needn't be measured, and nearly all are.
   from.own != to.own

@@ -56,7 +56,7 @@ proof fn over_is_not_within(a: [Int], b: [Int], allowance: Int) {
 }
 
 // If one ruler shows that a length is under a limit, one in nanometers can't show that it isn't.
-proof fn under_shows(steps: [Int], limit: Int) {
+pub proof fn under_shows(steps: [Int], limit: Int) {
   require every step in steps { step >= 0 }
 
   claim if is_under(steps, limit) { steps.sum(step => read_low(step, 1000)) < limit * 1000 }
