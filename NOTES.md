@@ -34,8 +34,8 @@
   holds on a piece with just two marks too. A refusal names the point that a mark was drawn on.
 - A measured mark is rounded to the nearest micrometer, and is on a point if that puts it there. If
   several points in a row are in that place, it has the number of the one that's nearest to its own.
-- A mark whose distance is just the whole outline's length comes back on the point that it's measured
-  from. Each step is rounded down to a nanometer for that comparison.
+- A mark whose distance is just the whole outline's length comes back on the point that it's
+  measured from. Each step is rounded down to a nanometer for that comparison.
 - A curve is a run of points, so a drafting program that keeps splines has to flatten them first.
 - Every mark is on the outline. There are none inside a piece, such as drill holes.
 - There's no size past either end of the run. Anything between its ends can be asked for.

@@ -155,8 +155,8 @@ static void a_mark_can_be_measured_either_way() {
 static void a_measured_mark_is_refused_by_name() {
   Mark around{"notch", 1, Mark::Measure{2, Mark::forward}};
   Refused refused = thrown_by<Refused>([&] { hem_marks("S", {around}); });
-  std::string message = refused.what();
-  CHECK(message == "the outline would be too short to measure the mark at point 1 of piece 'panel'");
+  CHECK(refused.what() == std::string("the outline would be too short to measure the mark at "
+                                      "point 1 of piece 'panel'"));
   CHECK(refused.problem().kind == grading_Problem_too_short_to_measure);
 
   refused = thrown_by<Refused>([&] { hem_marks("L", {around, {"corner", 0}}); });
