@@ -109,7 +109,6 @@ fn Tape.at(self, index: Int) -> i128 {
 
   count = @outline.size
   proof laps_are_equal(@outline, index)
-  proof laps_are_equal(@outline, index - count)
 
   if index < 0 { return @readings[index + count] - @lap() }
   if index > count { return @readings[index - count] + @lap() }
@@ -139,7 +138,6 @@ fn Tape.first_to_reach(self, start: Size, reading: i128) -> Int {
   if reading == @at(start) { return start }
 
   proof laps_are_equal(outline, start)
-  proof laps_are_equal(outline, start - outline.size)
 
   is_ahead = reading > @at(start)
   var short: Int = start, reached = start + if is_ahead { @outline.size } else { -@outline.size }
@@ -247,7 +245,6 @@ fn Tape.land(self, own: Size, reading: i128) -> Landing {
   (along, length) = (reading - @at(step), @at(step + 1) - @at(step))
   at = from.toward(to, along, length)
 
-  proof lengths_add_up(outline, step, step + 1)
   prove length == step_length(outline, step) and 0 < along < length
   proof rounds_nearby(from, to, along, length, at)
 

@@ -46,8 +46,5 @@ pub proof fn gap_is_edge(outline: [Point], from: Landing, to: Landing) {
     outline[from.own..] + outline[..to.own + 1]
   }
 
-  prove (from < to) == (from.own < to.own)
-  prove path.size == edge.size + 1
   prove every at in 0..edge.size { path[at] == edge[at] }
-  prove path == edge + [to.at]
 }

@@ -38,10 +38,11 @@ proof fn stays_on_line(across: Int, up: Int, x: Int, y: Int, along: Int, length:
   claim 2 * (across * y - up * x).abs() <= across.abs() + up.abs()
 
   (off_x, off_y) = (x * length - across * along, y * length - up * along)
+
+  // Only the rounding takes it off the line.
   prove (across * y - up * x) * length == across * off_y - up * off_x
   prove 2 * (across * off_y).abs() <= across.abs() * length
   prove 2 * (up * off_x).abs() <= up.abs() * length
-  prove 2 * (across * y - up * x).abs() * length <= (across.abs() + up.abs()) * length
 }
 
 proof fn lengths_add_up(outline: [Point], from: Int, to: Int) {
@@ -114,16 +115,8 @@ proof fn rounds_nearby(a: Point, b: Point, along: Int, length: Int, at: Point) {
   claim if at == a { along <= 1000 }
   claim if at == b { length - along <= 1000 }
 
-  is_nearest(a.x * length + (b.x - a.x) * along, length)
-  is_nearest(a.y * length + (b.y - a.y) * along, length)
   is_near_end((b.x - a.x).abs(), (b.y - a.y).abs(), along, length)
   is_near_end((b.x - a.x).abs(), (b.y - a.y).abs(), length - along, length)
-}
-
-proof fn is_nearest(top: Int, bottom: Int) {
-  require bottom > 0
-
-  claim 2 * (nearest(top, bottom) * bottom - top).abs() <= bottom
 }
 
 proof fn is_near_end(across: Int, up: Int, along: Int, length: Int) {
@@ -132,6 +125,5 @@ proof fn is_near_end(across: Int, up: Int, along: Int, length: Int) {
 
   claim if 2 * across * along <= length and 2 * up * along <= length { along <= 1000 }
 
-  prove length * length <= (1000 * (across + up)) * (1000 * (across + up))
   prove length <= 1000 * (across + up)
 }
