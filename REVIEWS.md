@@ -69,3 +69,81 @@ README.md or NOTES.md allows each of these, but it could spoil a garment. The pa
 
 The other gaps that README.md names were as it says, and look harmless: marks on a slit's doubled
 tip swapped by 0.09, a fork's arms under 2 mm long swapped, and a jog 10 deep was undercut by 15.
+
+## 2027-01-07, a second review, of commit e566c35
+This looked where the first didn't, and goes by its conventions. Its three bugs are still open, so
+the numbers go on from there.
+
+These showed nothing wrong:
+- 100,000 panels with a dart, a slit or a sharp point of cloth, a third of them with holds. Each
+  size that came back agreed to 0.002 with a model of README.md's rules for carrying and bending,
+  and none was found with a new overlap of 0.3.
+- 120,000 smoothly curved darts with evenly spaced points. None that stayed clear was refused.
+- The 2.9 and 3 mm limits for drafts, on 8,000 scribbles, against a separate search for circles.
+- Time: 100,000 pieces and seams, a spiral flounce of 400,000 points, and long overlaps of 2.85.
+  Each call took under a second. Only jitter is slow: 40,000 points within 0.1 take 34 s to compile.
+- The C++ host: use before `main`, after a fork, on a 128 kB stack, and with float traps or other
+  rounding modes. Memory stayed level over 30,000 rounds of refusals and stops.
+
+### Bugs
+**4. A slit that leans near its edge can swing right out of the cloth, and the size comes back.**
+- Input: (0,0), (100,0), (102,0.5), (300,50), (102,0.5), (100,0), (400,0), (400,200), (0,200). The
+  slit is straight, at 14 degrees to the hem. All points but 2 and 4 are keys. Point 3 has a mark,
+  and moves by (0,-59).
+- Right answer: L is refused, as it is without points 2 and 4, which don't change the shape.
+  NOTES.md says that slits stay inside the cloth, and README.md refuses one that would swing out
+  through an edge. Its limit of 3 degrees is given only for a fork's arms.
+- What it did: L came back with the whole slit below the hem, and its mark at (300,-9). Drawn
+  through (102,0.09) to (300,9), the mark came back 50 mm outside. A curved slit that leaves the hem
+  smoothly, through (100 + 200t, 50t²) in 40 steps, came back 30 mm outside when its tip moved by
+  (0,-80). Unlike in bug 2, only the slit's mouth was drawn on the edge.
+
+**5. A mark on a repeated point lands 10 mm away when its piece is listed backward.**
+- Input: (0,0), (100,0), (100,0), (100,0), (200,0), (200,100), (150,100), (50,100), (0,100), with a
+  mark on point 2. The keys are 0, 1, 3, 4, 5 and 8. Points 3 to 5 move by (10,0), and point 8 by
+  (0,5). Point 5 holds its angle, bending the run after it. Then list the same piece backward, with
+  that hold bending the run before it.
+- Right answer: both give the same place. NOTES.md says that a held piece grades alike, to the
+  micrometer, when it's listed backward.
+- What it did: in L, the mark is at (100,0) one way and (110,0) the other, with no warning.
+
+**6. A dart whose legs never touch is refused as running into itself.**
+- Input: (0,0), (90,0), (129,95), (130,100), (131.5,99), (110,0), (300,0), (300,300), (250,300),
+  (250,250), (250,300), (0,300). The keys are 0, 1, 3, 5 and 6. Point 5 moves by (5,0), which widens
+  the dart. The slit at points 8 to 10 is far away, and doesn't move.
+- Right answer: L comes back, with point 4 at (131.587,99). It does without the slit. No point of
+  the dart is within 1.5 mm of another of its steps, in M or in L.
+- What it did: "the outline would run into itself after point 3", for L and for blends of 100 and
+  500 thousandths. It needs no slit if the tip is fine: (0,0), (90,0), (92.5,22.1), (122.4,108.9),
+  (123,110), (122.8,109.4), (122.2,107.6), (110,0), (300,0), (300,300), (0,300) has keys 0, 1, 4, 7
+  and 8, and the middle three move by (2,-3), (2,1) and (1,0). Nothing touches, and L is refused.
+  Of 1.2 million unevenly drawn darts that stayed clear, about 1,500 were refused.
+
+**7. A corner that was drawn overshooting by 0.3 mm is refused for a crossing of under 0.001.**
+- Input: (0,0), (200.3,9.013), (200,9), (200,300), (0,300). All points but 1 are keys, and points 2
+  and 3 move by (10,0). Point 1 is on the hem's line, to the nearest micrometer.
+- Right answer: L comes back. NOTES.md refuses cloth that overlaps by more than about 0.1 mm, and
+  README.md says that these checks allow that much error. With 9.014 for 9.013, L comes back.
+- What it did: "the outline would run into itself after point 0". S came back. Of 30,000 such
+  corners, with overshoots of 0.02 to 2 mm and moves of up to 10, 15% were refused.
+
+**8. A piece that only slides can be refused in every size but the base.**
+- Input: (0,0), (100,0), (99.89,0.08), (100.04,-0.17), (99.75,-0.01), (200,0), (200,300), (0,300),
+  which has a little jitter on its hem. Its only key is point 0, which moves by (10,0).
+- Right answer: S and L are M, moved by 10. The draft compiles, and NOTES.md says that a piece with
+  a single key slides as a whole, so nothing about its shape has changed.
+- What it did: both were refused, as "the outline would run into itself after point 1". That's rare:
+  about 100 of 200,000 outlines with up to four stray points within 1 mm.
+
+### For the owner to decide
+README.md allows each of these, but it could spoil a garment.
+- **A dart with no keys takes most of its edge's growth.** In (0,0), (90,0), (100,140), (110,0),
+  (200,0), (200,300), (0,300), the corners are the keys, and points 4 and 5 move by (10,0). The dart
+  is 14 wide in S and 26 in L, so the sewn waist grows by 3.9 and not 10. Only a seam would show it.
+- **A notch that's drawn as a cut stops the smaller sizes.** In (0,0), (100,0), (100,6), (100,0),
+  (200,0), (200,100), (0,100), with those keys and moves, the cut opens by 0.6 in L. S is refused,
+  since its legs cross by as much.
+- **A hold can leave a jog, even with the limit of a tenth.** In (0,0), (350,0), (391,0), (400,0),
+  (400,300), (0,300), the corners are the keys, and points 3 and 4 move by (0,20). Point 0 holds its
+  direction, bending the run after it. That's a turn of 3 degrees, but in L the straight hem gains
+  corners of 26 and 23 degrees, at points 1 and 2.
