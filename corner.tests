@@ -1,7 +1,10 @@
+import random { Rng }
 import ./curves { curved, moved, outline_in }
 import ./geometry { Point }
 import ./grading { compile }
 import ./growth { Fit }
+import ./panels { between }
+import ./tracks { Track, any_listing, is_clear, spot, still }
 
 test "a dart that stays clear is graded, though there's a slit on the far side of the piece" {
   dart = [(0.0, 0.0), (90.0, 0.0), (129.0, 95.0), (130.0, 100.0), (131.5, 99.0), (110.0, 0.0)]
@@ -20,4 +23,46 @@ test "so is one whose legs come within 0.1 mm at a fine tip" {
   right = [(122.8, 109.4), (122.2, 107.6), (110.0, 0.0), (300.0, 0.0), (300.0, 300.0), (0.0, 300.0)]
   draft = moved(moved(moved(curved(left[..] + right, [0, 1, 4, 7, 8]), 1, 2, -3), 4, 2, 1), 7, 1, 0)
   expect outline_in("L", draft) succeeds
+}
+
+// The points between a dart's tip and one end of its mouth. They bunch near the tip, and wander.
+fn any_rough_leg(edit rng: Rng, tip: Track, mouth: Track) -> List<Track> {
+  shares = List.filled_by(rng.below(3), _ => 0.1 * rng.float().powi(2)).sorted_by(share => share)
+  shares.map(share => {
+    (on_line, x, y) = (tip.toward(mouth, share), between(edit rng, -2.0, 2.0), rng.float())
+    Track { drawn: on_line.drawn.plus(x, y), graded: on_line.graded.plus(x, y) }
+  })
+}
+
+// A hem with a dart of any shape, whose tip and ends each have a move of their own.
+fn any_darted_hem(edit rng: Rng) -> List<Track> {
+  left = spot(40.0, 0.0).moving(between(edit rng, -9.0, 9.0), 0.0)
+  right = spot(60.0, 0.0).moving(between(edit rng, -9.0, 9.0), 0.0)
+  tip = spot(between(edit rng, 20.0, 80.0), 50.0).moving(between(edit rng, -9.0, 9.0), 0.0)
+  up = [left][..] + any_rough_leg(edit rng, tip, left).reversed()
+  down = [tip][..] + any_rough_leg(edit rng, tip, right) + [right]
+  still([(0.0, 0.0)]) + up + down + still([(120.0, 0.0), (120.0, 100.0)])
+}
+
+test "no dart that stays 0.3 mm clear runs into itself, whatever else is on the piece" (seed: u64) {
+  var rng = random.new(seed)
+  others: List<List<Track>> = [
+    [],
+    // A slit, a hole at the end of a slit, and a spike.
+    still([(100.0, 100.0), (100.0, 80.0), (100.0, 100.0)]),
+    still([(60.0, 100.0), (60.0, 90.0), (65.0, 80.0), (55.0, 80.0), (60.0, 90.0), (60.0, 100.0)]),
+    still([(20.0, 100.0), (20.0, 110.0), (20.0, 100.0)]),
+  ]
+
+  for _ in 0..100 {
+    (hem, corner) = (any_darted_hem(edit rng), still([(0.0, 100.0)]))
+    if not is_clear((hem + corner).map(track => track.drawn), 0.3) { continue }
+    if not is_clear((hem + corner).map(track => track.graded), 0.3) { continue }
+
+    draft = any_listing(edit rng, hem + others[rng.below(others.size)] + corner)
+    _ = outline_in("L", draft) catch problem {
+      expect problem is not :crosses_itself(_)
+      continue
+    }
+  }
 }

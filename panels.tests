@@ -26,7 +26,7 @@ type Landmark {
   shift: Spot = (0.0, 0.0),
 }
 
-fn between(edit rng: Rng, low: F64, high: F64) -> F64 { low + (high - low) * rng.float() }
+pub fn between(edit rng: Rng, low: F64, high: F64) -> F64 { low + (high - low) * rng.float() }
 
 // Returns 0 half of the time.
 fn maybe(edit rng: Rng, low: F64, high: F64) -> F64 {

@@ -1,0 +1,74 @@
+// Pieces that are given by where each point is in M and in L, and plain ways to judge them. Places
+// are in millimeters.
+
+import math { tau }
+import random { Rng }
+import ./grading { Draft }
+import ./panels { turned }
+import ./samples { draft_of, even_rule, key, piece, renumber }
+
+pub data Spot { x: F64, y: F64 }
+
+pub fn spot(x: F64, y: F64) -> Spot { Spot { x, y } }
+
+pub fn Spot.plus(self, x: F64, y: F64) -> Spot { spot(@x + x, @y + y) }
+
+pub fn Spot.toward(self, other: Spot, share: F64) -> Spot {
+  @plus(share * (other.x - @x), share * (other.y - @y))
+}
+
+// Where one point is in M and in L.
+pub data Track { drawn: Spot, graded: Spot }
+
+pub fn Spot.moving(self, x: F64, y: F64) -> Track { Track { drawn: self, graded: @plus(x, y) } }
+
+pub fn still(spots: [(F64, F64)]) -> List<Track> {
+  spots.map(((x, y)) => spot(x, y).moving(0.0, 0.0))
+}
+
+pub fn Track.toward(self, other: Track, share: F64) -> Track {
+  Track { drawn: @drawn.toward(other.drawn, share), graded: @graded.toward(other.graded, share) }
+}
+
+// A draft of one piece, "tracked", whose every point is a key. Half of them are turned to any
+// angle, and each is listed from any start, in either direction.
+pub fn any_listing(edit rng: Rng, tracks: [Track]) -> Draft {
+  angle = if rng.below(2) == 0 { 0.0 } else { tau * rng.float() }
+  outline = tracks.map(track => turned((track.drawn.x, track.drawn.y), angle))
+  rules = List.filled_by(tracks.size, point => {
+    (x, y) = turned((tracks[point].graded.x, tracks[point].graded.y), angle)
+    even_rule("{point}", "hip", x - outline[point].0, y - outline[point].1)
+  })
+
+  var drawn = piece("tracked", outline, List.filled_by(tracks.size, at => key(at, ["{at}"])))
+  renumber(edit drawn, rng.below(tracks.size), 2 * rng.below(2) - 1)
+  Draft { ..draft_of([drawn]), rules }
+}
+
+// How far a place is from the step between two others.
+pub fn Spot.distance_to(self, from: Spot, to: Spot) -> F64 {
+  (x, y) = (to.x - from.x, to.y - from.y)
+  share = if from == to { 0.0 } else { ((@x - from.x) * x + (@y - from.y) * y) / (x * x + y * y) }
+  nearest = from.toward(to, share.clamp(0.0, 1.0))
+  (nearest.x - @x).hypot(nearest.y - @y)
+}
+
+fn Spot.leftward_of(self, from: Spot, to: Spot) -> F64 {
+  (to.x - from.x) * (@y - from.y) - (to.y - from.y) * (@x - from.x)
+}
+
+// Whether an outline crosses nothing, and each point is this far from every step but its own two.
+pub fn is_clear(outline: [Spot], gap: F64) -> Bool {
+  for i, a in outline {
+    for j, c in outline {
+      (b, d) = (outline[(i + 1) % outline.size], outline[(j + 1) % outline.size])
+      if i == j or i == (j + 1) % outline.size { continue }
+
+      crosses = c.leftward_of(a, b) * d.leftward_of(a, b) < 0.0
+        and a.leftward_of(c, d) * b.leftward_of(c, d) < 0.0
+      if crosses or a.distance_to(c, d) < gap { return false }
+    }
+  }
+
+  true
+}
