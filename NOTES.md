@@ -1,9 +1,7 @@
 # Notes
 
 ## Open questions about the spec
-- **Do two marks on the very same point have an order?** If one is measured and the other isn't, or
-  they're measured from different points, they part in other sizes. Here they have none, so they may
-  part one way in S and the other in L. Marks on two points that share a spot do keep their order.
+None.
 
 ## Rules that must always hold
 1. The base size comes back with exactly the coordinates that I drew.
@@ -22,6 +20,8 @@
 10. A hold never moves a key point, or a run that I didn't let it bend.
 11. In every size that I get, a measured mark is on the outline, at the distance that I drew.
 12. Measuring a mark never adds or moves a point of an outline.
+13. A dart is never refused as running into itself while it crosses nothing and each of its points
+    stays 0.3 mm clear of every step but its own two, whatever else is on the piece.
 
 ## Other rules
 - A seam's allowance is how far its two lengths may differ, either way. It isn't the margin of cloth
@@ -32,6 +32,8 @@
 - Rules 2 and 8 go by where a measured mark lands, and not by where its own point goes. So a size is
   refused if keeping a mark's distance would take it past its neighbor, onto it or too near it. That
   holds on a piece with just two marks too. A refusal names the point that a mark was drawn on.
+- Two marks that were drawn on the very same point have no order along the outline, and may part
+  either way. Marks on two points that share a spot do keep their order.
 - A measured mark is rounded to the nearest micrometer, and is on a point if that puts it there. If
   several points in a row are in that place, it has the number of the one that's nearest to its own.
 - A mark whose distance is just the whole outline's length comes back on the point that it's

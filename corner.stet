@@ -2,7 +2,7 @@
 // one passes through another or out through an edge, no cloth is doubled, and only this shows it.
 
 import math { pi }
-import ./geometry { squared_distance, winding }
+import ./geometry { same_spot, squared_distance, winding }
 import ./overlap { Cloth, beside }
 import ./step { Step }
 import ./step_tree { StepTree }
@@ -21,7 +21,12 @@ pub fn find_flipped_corner(drawn: StepTree, graded: StepTree, sources: [Size]) -
     ahead = point_in_reach(graded, at, 1) else continue
     was = Corner { tree: drawn, back: sources[back], at: sources[at], ahead: sources[ahead] }
     now = Corner { tree: graded, back, at, ahead }
-    if was.flips_to(now) and was.is_open(cloth_winding) and now.is_open(cloth_winding) { return at }
+    if was.flips_to(now)
+        and (was.is_touching() or now.is_touching())
+        and was.is_open(cloth_winding)
+        and now.is_open(cloth_winding) {
+      return at
+    }
   }
 
   none
@@ -44,6 +49,18 @@ fn Corner.side(self, from: Size, to: Size) -> Step {
 fn Corner.arriving(self) -> Step { @side(@back, @at) }
 
 fn Corner.leaving(self) -> Step { @side(@at, @ahead) }
+
+// Whether more than its own two steps come within 0.1 mm of it, as at a slit's mouth. The sides of
+// a corner that stays clear can't end up across anything without a new touch, which is found
+// elsewhere.
+fn Corner.is_touching(self) -> Bool {
+  point = @tree.outline[@at]
+  var count = 0
+  @tree.any_step_around(point, same_spot, step => {
+    if step.is_near(point) { count += 1 }
+    count > 2
+  })
+}
 
 fn Corner.turn(self) -> F64 { @arriving().angle_to(@leaving()) }
 

@@ -4,7 +4,7 @@ import ./geometry { Point }
 import ./grading { compile }
 import ./growth { Fit }
 import ./panels { between }
-import ./tracks { Track, any_listing, is_clear, spot, still }
+import ./tracks { Track, any_listing, is_clear, runs_into_itself, spot, still }
 
 test "a dart that stays clear is graded, though there's a slit on the far side of the piece" {
   dart = [(0.0, 0.0), (90.0, 0.0), (129.0, 95.0), (130.0, 100.0), (131.5, 99.0), (110.0, 0.0)]
@@ -60,9 +60,6 @@ test "no dart that stays 0.3 mm clear runs into itself, whatever else is on the 
     if not is_clear((hem + corner).map(track => track.graded), 0.3) { continue }
 
     draft = any_listing(edit rng, hem + others[rng.below(others.size)] + corner)
-    _ = outline_in("L", draft) catch problem {
-      expect problem is not :crosses_itself(_)
-      continue
-    }
+    expect not runs_into_itself(draft)
   }
 }

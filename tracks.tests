@@ -3,7 +3,7 @@
 
 import math { tau }
 import random { Rng }
-import ./grading { Draft }
+import ./grading { Draft, compile }
 import ./panels { turned }
 import ./samples { draft_of, even_rule, key, piece, renumber }
 
@@ -43,6 +43,12 @@ pub fn any_listing(edit rng: Rng, tracks: [Track]) -> Draft {
   var drawn = piece("tracked", outline, List.filled_by(tracks.size, at => key(at, ["{at}"])))
   renumber(edit drawn, rng.below(tracks.size), 2 * rng.below(2) - 1)
   Draft { ..draft_of([drawn]), rules }
+}
+
+// Whether L is refused for that reason, and not another.
+pub fn runs_into_itself(draft: Draft) -> Bool {
+  _ = compile(draft).size("L") catch problem { return problem is :crosses_itself(_) }
+  false
 }
 
 // How far a place is from the step between two others.
