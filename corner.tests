@@ -1,9 +1,10 @@
 import random { Rng }
-import ./curves { curved, moved, outline_in }
+import ./curves { curved, moved, outline_in, with_mark }
 import ./geometry { Point }
-import ./grading { compile }
+import ./grading { Draft, compile }
 import ./growth { Fit }
 import ./panels { between }
+import ./problem { Place }
 import ./tracks { Track, any_listing, is_clear, runs_into_itself, spot, still }
 
 test "a dart that stays clear is graded, though there's a slit on the far side of the piece" {
@@ -62,4 +63,34 @@ test "no dart that stays 0.3 mm clear runs into itself, whatever else is on the 
     draft = any_listing(edit rng, hem + others[rng.below(others.size)] + corner)
     expect not runs_into_itself(draft)
   }
+}
+
+fn mark_in(size: Str, draft: Draft) -> Point { compile(draft).size(size).pieces[0].marks[0].at }
+
+// A straight slit from (100, 0) to a marked tip at this height, with a point 2 mm along each leg.
+fn leaning_slit(near: F64, height: F64, rise: Int) -> Draft {
+  slit = [(100.0, 0.0), (102.0, near), (300.0, height), (102.0, near), (100.0, 0.0)]
+  outline = [(0.0, 0.0)][..] + slit + [(400.0, 0.0), (400.0, 200.0), (0.0, 200.0)]
+  moved(with_mark(curved(outline, [0, 1, 3, 5, 6, 7, 8]), 3), 3, 0, rise)
+}
+
+test "a slit can't swing to just outside its edge" {
+  draft = leaning_slit(0.5, 50.0, -59)
+  expect mark_in("L", draft) fails :crosses_itself(Place { piece: "curved", .. })
+  expect mark_in("S", draft) == Point { x: 300_000, y: 109_000 }
+  expect mark_in("L", leaning_slit(0.5, 50.0, -40)) == Point { x: 300_000, y: 10_000 }
+}
+
+test "nor from just inside it" {
+  expect mark_in("L", leaning_slit(0.09, 9.0, -59)) fails :crosses_itself(_)
+  expect mark_in("L", leaning_slit(0.09, 9.0, -5)) == Point { x: 300_000, y: 4000 }
+}
+
+test "nor can a curved slit that leaves its edge smoothly" {
+  leg = List.filled_by(41, n => (100.0 + 5.0 * F64(n), F64(n * n) / 32.0))
+  rest = [(400.0, 0.0), (400.0, 200.0), (0.0, 200.0)]
+  outline = [(0.0, 0.0)][..] + leg + leg.reversed()[1..] + rest
+  draft = moved(with_mark(curved(outline, [0, 1, 41, 81, 82, 83, 84]), 41), 41, 0, -80)
+  expect mark_in("L", draft) fails :crosses_itself(Place { piece: "curved", .. })
+  expect mark_in("S", draft) == Point { x: 300_000, y: 130_000 }
 }
