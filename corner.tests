@@ -94,3 +94,36 @@ test "nor can a curved slit that leaves its edge smoothly" {
   expect mark_in("L", draft) fails :crosses_itself(Place { piece: "curved", .. })
   expect mark_in("S", draft) == Point { x: 300_000, y: 130_000 }
 }
+
+// The points of one leg of a slit that starts at (0, 0), and ends 100 mm to the right. Its tip is
+// at these heights in M and in L. With a power over 1, it's curved and leaves the x axis smoothly.
+fn any_leaning_leg(edit rng: Rng, heights: (F64, F64), power: Int) -> List<Track> {
+  count = if power == 1 { [1, 2, 50][rng.below(3)] } else { 70 + rng.below(50) }
+  List.filled_by(count + 1, point => {
+    share = F64(point) / F64(count)
+    rise = share.powi(power)
+    spot(100.0 * share, heights.0 * rise).moving(0.0, (heights.1 - heights.0) * rise)
+  })
+}
+
+// Returns a height from 1 to 32 mm, with small ones the likeliest.
+fn any_height(edit rng: Rng) -> F64 { 32.0.pow(rng.float()) }
+
+test "a slit is refused just when it swings through its edge, however near they lie" (seed: u64) {
+  var rng = random.new(seed)
+  is_through = rng.below(2) == 0
+  power = if is_through { 1 + rng.below(3) } else { 1 }
+  heights = (any_height(edit rng), any_height(edit rng) * if is_through { -1.0 } else { 1.0 })
+  out = any_leaning_leg(edit rng, heights, power)
+  back = any_leaning_leg(edit rng, heights, power).reversed()
+
+  // Its edge is the hem, or a leg of another slit.
+  edge = if rng.below(2) == 0 {
+    still([(150.0, 0.0)])
+  } else {
+    still([(120.0, 0.0), (0.0, 0.0), (0.0, -50.0), (150.0, -50.0)])
+  }
+
+  rest = still([(150.0, 50.0), (-50.0, 50.0), (-50.0, 0.0)])
+  expect runs_into_itself(any_listing(edit rng, out + back[1..] + edge + rest)) == is_through
+}
