@@ -2,9 +2,10 @@
 // one passes through another or out through an edge, no cloth is doubled, and only this shows it.
 
 import math { pi }
+import ./arm { Arm, find_parting }
 import ./geometry { same_spot, squared_distance, winding }
-import ./overlap { Cloth, beside }
-import ./step { Step }
+import ./overlap { Cloth }
+import ./step { Step, are_closed }
 import ./step_tree { StepTree }
 
 // A corner's sides are at least this long, so that they're clear of the noise at the corner itself.
@@ -21,10 +22,9 @@ pub fn find_flipped_corner(drawn: StepTree, graded: StepTree, sources: [Size]) -
     ahead = point_in_reach(graded, at, 1) else continue
     was = Corner { tree: drawn, back: sources[back], at: sources[at], ahead: sources[ahead] }
     now = Corner { tree: graded, back, at, ahead }
-    if was.flips_to(now)
+    if (was.is_sharp() or now.is_sharp())
         and (was.is_touching() or now.is_touching())
-        and was.is_open(cloth_winding)
-        and now.is_open(cloth_winding) {
+        and was.flips_to(now, cloth_winding) {
       return at
     }
   }
@@ -50,6 +50,9 @@ fn Corner.arriving(self) -> Step { @side(@back, @at) }
 
 fn Corner.leaving(self) -> Step { @side(@at, @ahead) }
 
+// Sides that are over a right angle apart, both before and after, can't have passed each other.
+fn Corner.is_sharp(self) -> Bool { @arriving().dot(@leaving()) <= 0 }
+
 // Whether more than its own two steps come within 0.1 mm of it, as at a slit's mouth. The sides of
 // a corner that stays clear can't end up across anything without a new touch, which is found
 // elsewhere.
@@ -62,38 +65,28 @@ fn Corner.is_touching(self) -> Bool {
   })
 }
 
-fn Corner.turn(self) -> F64 { @arriving().angle_to(@leaving()) }
+fn Corner.flips_to(self, other: Corner, cloth_winding: Int) -> Bool {
+  turn = @turn(cloth_winding) else return false
 
-fn Corner.flips_to(self, other: Corner) -> Bool {
+  // If a slit's own legs have passed each other at its tip, it's for find_overlap to judge.
+  if are_closed(@arriving(), @leaving()) and turn * F64(cloth_winding) < 0.0 { return false }
+
   // This is the other corner's turn, unless the sides crossed. Then it's a whole circle away.
-  swung = @turn() + @leaving().angle_to(other.leaving()) - @arriving().angle_to(other.arriving())
-  (swung - other.turn()).abs() > pi
+  swung = turn + @leaving().angle_to(other.leaving()) - @arriving().angle_to(other.arriving())
+  other.turn(cloth_winding) is some(other_turn) and (swung - other_turn).abs() > pi
 }
 
-// Whether the sides end over 0.1 mm apart, with plain cloth or none between them. At a slit's tip
-// they're closer, or they overlap, and it's for find_overlap to say if that's too much.
-fn Corner.is_open(self, cloth_winding: Int) -> Bool {
-  if @passes(@back, @at, @ahead) or @passes(@ahead, @back, @at) { return false }
+// Returns its turn where its sides have parted by over 0.1 mm, with plain cloth or none between
+// them. Returns none if they never do.
+fn Corner.turn(self, cloth_winding: Int) -> F64? {
+  (center, cloth) = (@tree.outline[@at], Cloth { tree: @tree, winding: cloth_winding })
+  var gap = F64(same_spot)
+  loop {
+    var back = Arm.back(@tree, center, @at - 1), ahead = Arm.ahead(@tree, center, @at)
+    parting = try find_parting(edit back, edit ahead, gap, F64(reach))
 
-  // This is midway between the sides, where the shorter one ends.
-  leaving = @leaving()
-  half = min(@arriving().length(), leaving.length()) / 2.0
-  (along, left) = (half * (1.0 - @turn().cos()), half * @turn().sin())
-
-  // A single place might be on another slit, whose legs overlap by a rounding error.
-  cloth = Cloth { tree: @tree, winding: cloth_winding }
-  [0.9, 1.1].any(share => {
-    beside(leaving, leaving.length(), along, share * left) is some(place)
-      and not cloth.is_bad(place)
-  })
-}
-
-// Whether the outline passes within 0.1 mm of one of its points, on its way between two others.
-fn Corner.passes(self, point: Size, from: Size, to: Size) -> Bool {
-  count = @tree.outline.size
-  for start in from..from + (to - from).floor_mod(count) {
-    if @tree.step(start % count).is_near(@tree.outline[point]) { return true }
+    // A single place might be on another slit, whose legs overlap by a rounding error.
+    if [0.45, 0.55].any(share => not cloth.is_bad(parting.across.at(share))) { return parting.turn }
+    gap *= 2.0
   }
-
-  false
 }

@@ -30,6 +30,33 @@ pub fn Step.angle_to(self, other: Step) -> F64 { F64(@cross(other)).atan2(F64(@d
 
 pub fn Step.length(self) -> F64 { F64(squared_distance(@from, @to)).sqrt() }
 
+// Returns the point that's this share of the way along the step, from 0 to 1.
+pub fn Step.at(self, share: F64) -> Point {
+  Point {
+    x: @from.x + share_of(@to.x - @from.x, share),
+    y: @from.y + share_of(@to.y - @from.y, share),
+  }
+}
+
+fn share_of(whole: Int, share: F64) -> Int {
+  (share * F64(whole)).round().to_int() else panic("a share is from 0 to 1")
+}
+
+// Returns how far a point is along the step's line, and how far to its left. The step has to have a
+// length.
+pub fn Step.measure(self, point: Point) -> (F64, F64) {
+  (length, to_point) = (@length(), Step { from: @from, to: point })
+  (F64(@dot(to_point)) / length, F64(@cross(to_point)) / length)
+}
+
+// Returns the share of the way along the step that's nearest to a point.
+pub fn Step.share_at(self, point: Point) -> F64 {
+  along = @dot(Step { from: @from, to: point })
+  if along <= 0 { 0.0 } else { min(F64(along) / F64(@dot(self)), 1.0) }
+}
+
+pub fn Step.nearest_to(self, point: Point) -> Point { @at(@share_at(point)) }
+
 // Returns 1 for a point on the left of the step's line, -1 on the right, and 0 for one on it.
 pub fn Step.side_of(self, point: Point) -> Int {
   Int(@cross(Step { from: @from, to: point }).sign())

@@ -101,8 +101,8 @@ fn is_all_overlap(cloth: Cloth, center: Point, extent: F64) -> Bool {
 
 // Returns places in a circle that are on both sides of a step, and no more than 0.1 mm apart.
 fn places_beside(step: Step, center: Point, extent: F64) -> List<Point> {
-  (length, to_center) = (step.length(), Step { from: step.from, to: center })
-  (foot, offset) = (F64(step.dot(to_center)) / length, F64(step.cross(to_center)) / length)
+  length = step.length()
+  (foot, offset) = step.measure(center)
   var places = List<Point>()
   for left in [clearance, -clearance] {
     // This leaves a micrometer for rounding.
