@@ -1,5 +1,5 @@
 import random { Rng }
-import ./curves { curved, moved, outline_in, with_mark }
+import ./curves { curved, mark_in, moved, outline_in, with_mark }
 import ./geometry { Point }
 import ./grading { Draft, compile }
 import ./growth { Fit }
@@ -64,8 +64,6 @@ test "no dart that stays 0.3 mm clear runs into itself, whatever else is on the 
     expect not runs_into_itself(draft)
   }
 }
-
-fn mark_in(size: Str, draft: Draft) -> Point { compile(draft).size(size).pieces[0].marks[0].at }
 
 // A straight slit from (100, 0) to a marked tip at this height, with a point 2 mm along each leg.
 fn leaning_slit(near: F64, height: F64, rise: Int) -> Draft {

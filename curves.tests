@@ -59,6 +59,8 @@ pub fn outline_in(size: Str, draft: Draft) -> List<Point> {
   compile(draft).size(size).pieces[0].outline
 }
 
+pub fn mark_in(size: Str, draft: Draft) -> Point { compile(draft).size(size).pieces[0].marks[0].at }
+
 // A quarter circle, from point 0 on the fold to point 40 at the shoulder.
 pub fn still_neckline() -> Draft {
   curve = List.filled_by(41, n => {
