@@ -1,7 +1,10 @@
+import random { Rng }
 import ./curves { curved, mark_in, moved, outline_in, with_mark }
 import ./geometry { Point }
 import ./grading { Draft }
+import ./panels { between }
 import ./problem { Place }
+import ./tracks { Track, any_listing, runs_into_itself, spot, still, with_more_points }
 
 // A piece with an opening, whose two tips meet at points 3 and 6.
 fn touching_tips(right: (Int, Int), left: (Int, Int)) -> Draft {
@@ -37,4 +40,47 @@ test "it can move with the edge, or slide along it" {
   expect mark_in("L", moved(moved(tip_on_edge(0, 20), 5, 0, 20), 6, 0, 20))
     == Point { x: 100_000, y: 120_000 }
   expect mark_in("L", tip_on_edge(20, 0)) == Point { x: 120_000, y: 100_000 }
+}
+
+// What a tip is drawn touching.
+type Contact = slit_on_edge | slit_on_slit | spike_on_edge | tip_on_tip
+
+// A piece with a tip at (50, 50), which goes on through what it touches by `depth`, or parts from
+// it if that's negative.
+fn any_contact(edit rng: Rng, contact: Contact, depth: F64) -> List<Track> {
+  tip = [spot(50.0, 50.0).moving(0.0, depth)][..]
+
+  // A slit may be a narrow dart, and a spike may have a little cloth in it.
+  (base, width) = (between(edit rng, 5.0, 95.0), [0.0, 0.0, 0.05, 0.5][rng.below(4)])
+  slit = still([(0.0, 0.0), (base, 0.0)]) + tip + still([(base + width, 0.0), (100.0, 0.0)])
+  match contact {
+    :slit_on_edge => slit + still([(100.0, 50.0), (0.0, 50.0)])
+    :slit_on_slit => {
+      slit + still([(100.0, 99.0), (0.0, 99.0), (0.0, 50.0), (90.0, 50.0), (0.0, 50.0)])
+    }
+    :spike_on_edge => {
+      below = still([(0.0, -9.0), (100.0, -9.0), (100.0, 0.0), (base + width, 0.0)])
+      above =
+        still([(base, 0.0), (2.0, 0.0), (2.0, 50.0), (100.0, 50.0), (100.0, 99.0), (0.0, 99.0)])
+      below + tip + above
+    }
+    :tip_on_tip => {
+      // They meet at a slant, so each comes out of the other's far side.
+      (outer, inner) = (between(edit rng, 70.0, 90.0), between(edit rng, 100.0, 120.0))
+      lower = still([(outer, 0.0)]) + tip + still([(inner, 10.0)])
+      upper = still([(inner, 90.0), (50.0, 50.0), (outer, 100.0)])
+      lower + upper + still([(150.0, 100.0), (150.0, 0.0)])
+    }
+  }
+}
+
+test "a tip is refused just when it goes on through what it was drawn touching" (
+  seed: u64,
+  contact: Contact,
+) {
+  var rng = random.new(seed)
+  depth = [-1.0, 0.0, 1.0, 1.0][rng.below(4)] * 30.0.pow(rng.float())
+  plain = any_contact(edit rng, contact, depth)
+  tracks = with_more_points(edit rng, plain)
+  expect runs_into_itself(any_listing(edit rng, tracks)) == (depth > 0.0)
 }

@@ -30,6 +30,19 @@ pub fn Track.toward(self, other: Track, share: F64) -> Track {
   Track { drawn: @drawn.toward(other.drawn, share), graded: @graded.toward(other.graded, share) }
 }
 
+// The same outline, with more points on some of its steps.
+pub fn with_more_points(edit rng: Rng, tracks: [Track]) -> List<Track> {
+  var more = List<Track>()
+  for index, from in tracks {
+    count = [0, 0, 1, 3][rng.below(4)]
+    shares = List.filled_by(count, _ => F64(1 + rng.below(15)) / 16.0).sorted_by(share => share)
+    more.push(from)
+    for share in shares { more.push(from.toward(tracks[(index + 1) % tracks.size], share)) }
+  }
+
+  more
+}
+
 // A draft of one piece, "tracked", whose every point is a key. Half of them are turned to any
 // angle, and each is listed from any start, in either direction.
 pub fn any_listing(edit rng: Rng, tracks: [Track]) -> Draft {
