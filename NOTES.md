@@ -78,6 +78,9 @@ None.
 - A size is refused if a slit's legs would pass through each other, or the cloth would otherwise
   overlap itself, by more than about 0.1 mm. An overlap that was drawn can stay, and is refused once
   it has grown by two to four times.
+- Parts that were drawn touching can stay together or part. A size is refused if one goes on through
+  the other by more than about 0.5 mm, even where both are slits. A crossing that was drawn can stay,
+  and is refused once it has grown by two to four times.
 - Slits that start from one point keep their order around it, and stay inside the cloth.
 - Two points in a row that were drawn on one spot may part, but only in their order. A size is
   refused if the step between them would point more nearly back along the edge that arrives than on

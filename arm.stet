@@ -38,6 +38,13 @@ fn Arm.step_to(self, count: Int) -> Step { Step { from: @point(count - 1), to: @
 // Returns the step that it has got to, pointing the way that it's going.
 fn Arm.step(self) -> Step { @step_to(@passed) }
 
+// Returns the positions of the outline's steps that it has gone the whole length of.
+pub fn Arm.whole_steps(self) -> List<Size> {
+  List.filled_by(max(@passed - 1, 0), count => {
+    (@first + @direction * count + min(@direction, 0)).floor_mod(@tree.outline.size)
+  })
+}
+
 fn Arm.radius_of(self, point: Point) -> F64 { Step { from: @center, to: point }.length() }
 
 // Goes on to where it's first this far from the center. Returns none if it turns back before that.

@@ -1,6 +1,7 @@
 // Finds where grading has made an outline run into itself, as when a dart's legs cross.
 
 import ./corner { find_flipped_corner }
+import ./crossing { find_crossing }
 import ./geometry { same_spot }
 import ./merged { Merged }
 import ./overlap { find_overlap }
@@ -23,6 +24,7 @@ pub fn find_contact(outline: Merged) -> Size? {
   step = find_new_touch(outline, drawn, graded)
     else find_overlap(drawn, graded, outline.sources)
     else find_flipped_corner(drawn, graded, outline.sources)
+    else find_crossing(drawn, graded, outline.sources)
   outline.positions[try step]
 }
 

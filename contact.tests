@@ -141,6 +141,7 @@ test "the search agrees with trying every pair of steps" (seed: u64) {
         if contact_in(drawn, graded) is some(start) {
           step = find_overlap(before, after, merged.sources)
             else find_flipped_corner(before, after, merged.sources)
+            else find_crossing(before, after, merged.sources)
           expect step.map(found => kept[found]) == start
         }
       }

@@ -65,9 +65,10 @@ fn any_contact(edit rng: Rng, contact: Contact, depth: F64) -> List<Track> {
       below + tip + above
     }
     :tip_on_tip => {
-      // They meet at a slant, so each comes out of the other's far side.
+      // They meet at a slant, so it takes a longer move to come out of the other's far side.
       (outer, inner) = (between(edit rng, 70.0, 90.0), between(edit rng, 100.0, 120.0))
-      lower = still([(outer, 0.0)]) + tip + still([(inner, 10.0)])
+      rising = [spot(50.0, 50.0).moving(0.0, if depth > 0.0 { 2.0 + depth } else { depth })][..]
+      lower = still([(outer, 0.0)]) + rising + still([(inner, 10.0)])
       upper = still([(inner, 90.0), (50.0, 50.0), (outer, 100.0)])
       lower + upper + still([(150.0, 100.0), (150.0, 0.0)])
     }

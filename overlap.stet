@@ -39,7 +39,7 @@ pub fn find_overlap(drawn: StepTree, graded: StepTree, sources: [Size]) -> Size?
 }
 
 // Whether there's a square of this size beside a step, in which the cloth is doubled or inside out.
-fn Cloth.has_bad_patch(self, start: Size, size: F64, is_uneven: Bool) -> Bool {
+pub fn Cloth.has_bad_patch(self, start: Size, size: F64, is_uneven: Bool) -> Bool {
   step = @tree.step(start)
   if step.from == step.to { return false }
 

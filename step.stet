@@ -57,6 +57,12 @@ pub fn Step.share_at(self, point: Point) -> F64 {
 
 pub fn Step.nearest_to(self, point: Point) -> Point { @at(@share_at(point)) }
 
+// Returns none unless the steps touch, and aren't parallel.
+pub fn Step.crossing(self, other: Step) -> Point? {
+  if not @touches(other) or other.cross(self) == 0 { return none }
+  @at(F64(other.cross(Step { from: @from, to: other.from })) / F64(other.cross(self)))
+}
+
 // Returns 1 for a point on the left of the step's line, -1 on the right, and 0 for one on it.
 pub fn Step.side_of(self, point: Point) -> Int {
   Int(@cross(Step { from: @from, to: point }).sign())

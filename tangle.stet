@@ -39,7 +39,7 @@ pub fn find_tangle(outline: [Point]) -> Size? {
   var nearest_end: Point? = none
   _ = tree.find_pair(0, (a, b) => {
     (first, second) = (tree.step(a), tree.step(b))
-    corner = crossing(first, second) else return false
+    corner = first.crossing(second) else return false
     center = find_circle_near(cloth, corner, edit searched) else return false
     ends = [first.from, first.to, second.from, second.to]
     nearest_end = ends.min_by(end => squared_distance(end, center))
@@ -55,14 +55,6 @@ fn without_repeats(outline: [Point]) -> List<Point> {
   points.dedup()
   if points.size > 1 and points.last() == points[0] { _ = points.pop() }
   points
-}
-
-// Returns none unless the steps touch, and aren't parallel.
-fn crossing(a: Step, b: Step) -> Point? {
-  if not a.touches(b) or b.cross(a) == 0 { return none }
-
-  share = F64(b.cross(Step { from: a.from, to: b.from })) / F64(b.cross(a))
-  beside(a, a.length(), share * a.length(), 0.0)
 }
 
 // Returns the center of a circle that fits near a corner, unless that tile was searched before.

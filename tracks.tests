@@ -37,7 +37,9 @@ pub fn with_more_points(edit rng: Rng, tracks: [Track]) -> List<Track> {
     count = [0, 0, 1, 3][rng.below(4)]
     shares = List.filled_by(count, _ => F64(1 + rng.below(15)) / 16.0).sorted_by(share => share)
     more.push(from)
-    for share in shares { more.push(from.toward(tracks[(index + 1) % tracks.size], share)) }
+    for share in shares {
+      more.push(from.toward(tracks[(index + 1) % tracks.size], share))
+    }
   }
 
   more
