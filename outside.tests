@@ -1,6 +1,8 @@
+import random { Rng }
 import ./curves { curved, moved, outline_in }
-import ./grading { Draft }
+import ./grading { Draft, compile }
 import ./problem { Place }
+import ./tracks { Spot, Track, any_listing, has_overlap, has_slit_outside, spot, with_more_points }
 
 // A slit that lies along the hem, from 100 to its tip, point 2, at 300.
 fn slit_along_hem() -> Draft {
@@ -22,4 +24,54 @@ test "nor can the edge draw back from a short stretch of it" {
 test "it can slide along the edge, but not past the corner" {
   expect outline_in("L", moved(slit_along_hem(), 2, 20, 0)) succeeds
   expect outline_in("L", moved(slit_along_hem(), 2, 102, 0)) fails :crosses_itself(_)
+}
+
+fn any_grid_spot(edit rng: Rng) -> Spot { spot(5.0 * F64(rng.below(5)), 5.0 * F64(rng.below(5))) }
+
+// A square with a few slits, forks, holes and darts. Their points are on a small grid, so they
+// often touch each other and the edges, or lie along them.
+fn any_cut_square(edit rng: Rng) -> List<Spot> {
+  var outline: List<Spot> = [spot(0.0, 0.0), spot(20.0, 0.0), spot(20.0, 20.0), spot(0.0, 20.0)]
+  for _ in 0..1 + rng.below(3) {
+    at = rng.below(outline.size)
+    (from, a, b) = (outline[at], any_grid_spot(edit rng), any_grid_spot(edit rng))
+    middle = from.toward(outline[(at + 1) % outline.size], 0.5)
+    cuts = [[a, from][..], [middle, a, middle], [a, b, a, from], [a, b, from], [a]]
+    outline = outline[..at + 1] + cuts[rng.below(cuts.size)] + outline[at + 1..]
+  }
+
+  outline
+}
+
+// One or two places move, with some or all of the points that were drawn there.
+fn any_grading(edit rng: Rng, drawn: [Spot]) -> List<Spot> {
+  var graded = copy drawn
+  for _ in 0..1 + rng.below(2) {
+    (chosen, is_all) = (rng.below(drawn.size), rng.below(2) == 0)
+    (x, y) = (1.5 * F64(rng.below(7) - 3), 1.5 * F64(rng.below(7) - 3))
+    for point, edit place in graded {
+      if point == chosen or (is_all and drawn[point] == drawn[chosen]) { place = place.plus(x, y) }
+    }
+  }
+
+  graded
+}
+
+test "no size gains an overlap or a slit outside the cloth, however its parts were drawn touching" (
+  seed: u64,
+) {
+  var rng = random.new(seed)
+  for _ in 0..10 {
+    drawn = any_cut_square(edit rng)
+    graded = any_grading(edit rng, drawn)
+    plain =
+      List.filled_by(drawn.size, point => Track { drawn: drawn[point], graded: graded[point] })
+    tracks = with_more_points(edit rng, plain)
+    draft = any_listing(edit rng, tracks)
+    _ = compile(draft).size("L") catch _ { continue }
+    if has_overlap(drawn, 0.01) or has_slit_outside(drawn, 0.2) { continue }
+
+    expect not has_overlap(graded, 1.0)
+    expect not has_slit_outside(graded, 1.0)
+  }
 }

@@ -4,7 +4,7 @@
 import math { tau }
 import random { Rng }
 import ./grading { Draft, compile }
-import ./panels { turned }
+import ./panels { turned, whole }
 import ./samples { draft_of, even_rule, key, piece, renumber }
 
 pub data Spot { x: F64, y: F64 }
@@ -92,4 +92,57 @@ pub fn is_clear(outline: [Spot], gap: F64) -> Bool {
   }
 
   true
+}
+
+// How many layers of cloth there are at a place. It's negative where the piece is inside out.
+fn layers_at(outline: [Spot], place: Spot) -> Int {
+  var turns = 0, area = 0.0
+  for index, from in outline {
+    to = outline[(index + 1) % outline.size]
+    area += spot(0.0, 0.0).leftward_of(from, to)
+    if from.y <= place.y < to.y and place.leftward_of(from, to) > 0.0 { turns += 1 }
+    if to.y <= place.y < from.y and place.leftward_of(from, to) < 0.0 { turns -= 1 }
+  }
+
+  if area > 0.0 { turns } else { -turns }
+}
+
+// A place on an outline, and the two that are some way to its left and to its right.
+type Probe { at: Spot, sides: [Spot; 2] }
+
+fn probes(outline: [Spot], spacing: F64, offset: F64) -> List<Probe> {
+  var found = List<Probe>()
+  for index, from in outline {
+    to = outline[(index + 1) % outline.size]
+    length = (to.x - from.x).hypot(to.y - from.y)
+    (x, y) = (offset * (from.y - to.y) / length, offset * (to.x - from.x) / length)
+    count = whole((length / spacing).ceil())
+    for taken in 0..count {
+      at = from.toward(to, (F64(taken) + 0.5) / F64(count))
+      found.push(Probe { at, sides: [at.plus(x, y), at.plus(-x, -y)] })
+    }
+  }
+
+  found
+}
+
+// Whether a circle this wide fits where the cloth is doubled or inside out.
+pub fn has_overlap(outline: [Spot], width: F64) -> Bool {
+  probes(outline, 1.0, 0.501 * width).any(probe => probe.sides.any(center => {
+    [0, 1, 2, 3, 4, 5, 6, 7, 8, 9, 10, 11].all(hour => {
+      angle = tau * (F64(hour) + 0.1) / 12.0
+      layers_at(outline, center.plus(width / 2.0 * angle.cos(), width / 2.0 * angle.sin())) is not (0 | 1)
+    })
+  }))
+}
+
+// Whether some of an outline is this far from all cloth.
+pub fn has_slit_outside(outline: [Spot], distance: F64) -> Bool {
+  var on_cloth = List<Spot>(), bare = List<Spot>()
+  for probe in probes(outline, 0.2, 1e-6) {
+    has_cloth = probe.sides.any(side => layers_at(outline, side) > 0)
+    if has_cloth { on_cloth.push(probe.at) } else { bare.push(probe.at) }
+  }
+
+  bare.any(a => on_cloth.all(b => (a.x - b.x).hypot(a.y - b.y) > distance))
 }
