@@ -85,11 +85,14 @@ fn Arm.way_from(self, point: Point, gap: F64) -> Step? {
 
 // Where two arms have parted.
 pub data Parting {
-  // The turn from coming in along the first to going out along the second, from -pi to pi.
-  turn: F64,
+  // The straight ways in to the center from the first, and out from there to the second.
+  arriving: Step,
+  leaving: Step,
   // The shortest way from one to the other.
   across: Step,
 }
+
+pub fn Parting.turn(self) -> F64 { @arriving.angle_to(@leaving) }
 
 // Returns where two arms from one center are first over `gap` apart, at least `least` from it.
 // Returns none if either turns back before that, as one does at a slit's tip.
@@ -100,8 +103,8 @@ pub fn find_parting(edit first: Arm, edit second: Arm, gap: F64, least: F64) -> 
     (a, b) = (try first.go_out_to(radius), try second.go_out_to(radius))
     if second.way_from(a, gap) is some(from_a) and first.way_from(b, gap) is some(from_b) {
       across = if from_a.length() <= from_b.length() { from_a } else { from_b }
-      turn = Step { from: a, to: first.center }.angle_to(Step { from: first.center, to: b })
-      return Parting { turn, across }
+      (arriving, leaving) = (Step { from: a, to: first.center }, Step { from: first.center, to: b })
+      return Parting { arriving, leaving, across }
     }
 
     // It also looks partway along a step, since two arms can part and then join at the next point.

@@ -2,7 +2,7 @@
 // one passes through another or out through an edge, no cloth is doubled, and only this shows it.
 
 import math { pi }
-import ./arm { Arm, find_parting }
+import ./arm { Arm, Parting, find_parting }
 import ./geometry { same_spot, squared_distance, winding }
 import ./overlap { Cloth }
 import ./step { Step, are_closed }
@@ -66,19 +66,19 @@ fn Corner.is_touching(self) -> Bool {
 }
 
 fn Corner.flips_to(self, other: Corner, cloth_winding: Int) -> Bool {
-  turn = @turn(cloth_winding) else return false
+  was = @parting(cloth_winding) else return false
 
   // If a slit's own legs have passed each other at its tip, it's for find_overlap to judge.
-  if are_closed(@arriving(), @leaving()) and turn * F64(cloth_winding) < 0.0 { return false }
+  if are_closed(@arriving(), @leaving()) and was.turn() * F64(cloth_winding) < 0.0 { return false }
+  now = other.parting(cloth_winding) else return false
 
   // This is the other corner's turn, unless the sides crossed. Then it's a whole circle away.
-  swung = turn + @leaving().angle_to(other.leaving()) - @arriving().angle_to(other.arriving())
-  other.turn(cloth_winding) is some(other_turn) and (swung - other_turn).abs() > pi
+  swung = was.turn() + was.leaving.angle_to(now.leaving) - was.arriving.angle_to(now.arriving)
+  (swung - now.turn()).abs() > pi
 }
 
-// Returns its turn where its sides have parted by over 0.1 mm, with plain cloth or none between
-// them. Returns none if they never do.
-fn Corner.turn(self, cloth_winding: Int) -> F64? {
+// Returns where its sides have parted by over 0.1 mm, with plain cloth or none between them.
+fn Corner.parting(self, cloth_winding: Int) -> Parting? {
   (center, cloth) = (@tree.outline[@at], Cloth { tree: @tree, winding: cloth_winding })
   var gap = F64(same_spot)
   loop {
@@ -86,7 +86,7 @@ fn Corner.turn(self, cloth_winding: Int) -> F64? {
     parting = try find_parting(edit back, edit ahead, gap, F64(reach))
 
     // A single place might be on another slit, whose legs overlap by a rounding error.
-    if [0.45, 0.55].any(share => not cloth.is_bad(parting.across.at(share))) { return parting.turn }
+    if [0.45, 0.55].any(share => not cloth.is_bad(parting.across.at(share))) { return parting }
     gap *= 2.0
   }
 }

@@ -93,6 +93,14 @@ test "nor can a curved slit that leaves its edge smoothly" {
   expect mark_in("S", draft) == Point { x: 300_000, y: 130_000 }
 }
 
+// A generated panel was once refused for this.
+test "a near repeat that was drawn backward can open without flipping a corner" {
+  hem = [(0.0, 0.0), (20.0, 0.0), (19.999, 0.0), (60.0, 0.0)]
+  outline = hem[..] + [(60.0, 30.0), (60.0, 0.0), (90.0, 0.0), (90.0, 90.0)]
+  draft = moved(curved(outline, [0, 1, 2, 3]), 1, -4, each(1, -1))
+  expect outline_in("L", draft) succeeds
+}
+
 // The points of one leg of a slit that starts at (0, 0), and ends 100 mm to the right. Its tip is
 // at these heights in M and in L. With a power over 1, it's curved and leaves the x axis smoothly.
 fn any_leaning_leg(edit rng: Rng, heights: (F64, F64), power: Int) -> List<Track> {

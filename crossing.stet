@@ -70,7 +70,7 @@ fn follow(tree: StepTree, a: Size, b: Size, depth: F64) -> Meeting {
   for index in 0..arms.size {
     var first = copy arms[index], second = copy arms[(index + 1) % arms.size]
     if find_parting(edit first, edit second, depth, depth) is some(parting) {
-      turns.push(parting.turn)
+      turns.push(parting.turn())
     }
 
     steps.append(first.whole_steps() + second.whole_steps())

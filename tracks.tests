@@ -131,7 +131,10 @@ pub fn has_overlap(outline: [Spot], width: F64) -> Bool {
   probes(outline, 1.0, 0.501 * width).any(probe => probe.sides.any(center => {
     [0, 1, 2, 3, 4, 5, 6, 7, 8, 9, 10, 11].all(hour => {
       angle = tau * (F64(hour) + 0.1) / 12.0
-      layers_at(outline, center.plus(width / 2.0 * angle.cos(), width / 2.0 * angle.sin())) is not (0 | 1)
+      layers_at(
+        outline,
+        center.plus(width / 2.0 * angle.cos(), width / 2.0 * angle.sin()),
+      ) is not (0 | 1)
     })
   }))
 }
