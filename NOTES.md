@@ -20,7 +20,9 @@ None.
 10. A hold never moves a key point, or a run that I didn't let it bend.
 11. In every size that I get, a measured mark is on the outline, at the distance that I drew.
 12. Measuring a mark never adds or moves a point of an outline.
-13. A dart is never refused as running into itself while it crosses nothing and each of its points
+13. If I drew no overlap and no slit outside the cloth, no size that I get has either by more than
+    1 mm, however its parts were drawn touching.
+14. A dart is never refused as running into itself while it crosses nothing and each of its points
     stays 0.3 mm clear of every step but its own two, whatever else is on the piece.
 
 ## Other rules
@@ -81,6 +83,9 @@ None.
 - Parts that were drawn touching can stay together or part. A size is refused if one goes on through
   the other by more than about 0.5 mm, even where both are slits. A crossing that was drawn can stay,
   and is refused once it has grown by two to four times.
+- A slit that was drawn along an edge, or within 0.1 mm of it, counts as inside the cloth. A size is
+  refused if it ends up over 0.4 to 0.8 mm outside, or if cloth that was drawn there is left with no
+  width. A spike that was drawn outside with no width can stay, swing and grow.
 - Slits that start from one point keep their order around it, and stay inside the cloth.
 - Two points in a row that were drawn on one spot may part, but only in their order. A size is
   refused if the step between them would point more nearly back along the edge that arrives than on

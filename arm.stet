@@ -36,7 +36,7 @@ fn Arm.point(self, count: Int) -> Point {
 fn Arm.step_to(self, count: Int) -> Step { Step { from: @point(count - 1), to: @point(count) } }
 
 // Returns the step that it has got to, pointing the way that it's going.
-fn Arm.step(self) -> Step { @step_to(@passed) }
+pub fn Arm.step(self) -> Step { @step_to(@passed) }
 
 // Returns the positions of the outline's steps that it has gone the whole length of.
 pub fn Arm.whole_steps(self) -> List<Size> {
@@ -48,7 +48,7 @@ pub fn Arm.whole_steps(self) -> List<Size> {
 fn Arm.radius_of(self, point: Point) -> F64 { Step { from: @center, to: point }.length() }
 
 // Goes on to where it's first this far from the center. Returns none if it turns back before that.
-fn Arm.go_out_to(edit self, radius: F64) -> Point? {
+pub fn Arm.go_out_to(edit self, radius: F64) -> Point? {
   while @radius_of(@point(@passed)) < radius {
     @furthest = max(@furthest, @radius_of(@point(@passed)))
     @passed += 1

@@ -4,6 +4,7 @@ import ./corner { find_flipped_corner }
 import ./crossing { find_crossing }
 import ./geometry { same_spot }
 import ./merged { Merged }
+import ./outside { find_stray_slit }
 import ./overlap { find_overlap }
 import ./slit { Slits }
 import ./step_tree { StepTree }
@@ -25,6 +26,7 @@ pub fn find_contact(outline: Merged) -> Size? {
     else find_overlap(drawn, graded, outline.sources)
     else find_flipped_corner(drawn, graded, outline.sources)
     else find_crossing(drawn, graded, outline.sources)
+    else find_stray_slit(outline, drawn, graded)
   outline.positions[try step]
 }
 

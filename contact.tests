@@ -142,6 +142,7 @@ test "the search agrees with trying every pair of steps" (seed: u64) {
           step = find_overlap(before, after, merged.sources)
             else find_flipped_corner(before, after, merged.sources)
             else find_crossing(before, after, merged.sources)
+            else find_stray_slit(merged, before, after)
           expect step.map(found => kept[found]) == start
         }
       }

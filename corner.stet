@@ -1,5 +1,5 @@
 // Finds where the two sides of a corner have swung through each other. A slit has no width, so when
-// one passes through another or out through an edge, no cloth is doubled, and only this shows it.
+// one passes through another or out through an edge, no cloth is doubled to show it.
 
 import math { pi }
 import ./arm { Arm, Parting, find_parting }

@@ -26,6 +26,28 @@ test "it can slide along the edge, but not past the corner" {
   expect outline_in("L", moved(slit_along_hem(), 2, 102, 0)) fails :crosses_itself(_)
 }
 
+test "a near repeat at the slit's mouth doesn't hide it" {
+  slit = [(99.95, 0.0), (100.0, 0.0), (300.0, 0.0), (100.0, 0.0)]
+  outline = [(0.0, 0.0)][..] + slit + [(400.0, 0.0), (400.0, 200.0), (0.0, 200.0)]
+  expect outline_in("L", moved(curved(outline, [2, 3, 4]), 3, -50, -100)) fails :crosses_itself(_)
+}
+
+test "a spike that was drawn with no width can swing and grow, even in line with an edge" {
+  outline = [(0.0, 0.0), (120.0, 0.0), (100.0, 0.0), (100.0, 100.0), (0.0, 100.0)]
+  draft = moved(curved(outline, [0, 1, 2, 3, 4]), 1, each(2, 50), 0)
+  expect outline_in("L", draft) succeeds
+
+  spike = [(0.0, 0.0), (50.0, 0.0), (90.0, -2.0), (50.0, 0.0), (100.0, 0.0), (0.0, 100.0)]
+  expect outline_in("L", moved(curved(spike, [1, 2, 3]), 2, 0, -30)) succeeds
+}
+
+test "a slit that leaves its edge smoothly can open, though that bares a very sharp point" {
+  // The cloth under it is too thin to find for over a millimeter.
+  leg = List.filled_by(201, n => (100.0 + F64(n), F64(n * n) / 800.0))
+  outline = [(0.0, 0.0)][..] + leg + leg.reversed()[1..] + [(400.0, 0.0), (200.0, 200.0)]
+  expect outline_in("L", moved(curved(outline, [0, 1, 201, 401]), 1, 0, 5)) succeeds
+}
+
 fn any_grid_spot(edit rng: Rng) -> Spot { spot(5.0 * F64(rng.below(5)), 5.0 * F64(rng.below(5))) }
 
 // A square with a few slits, forks, holes and darts. Their points are on a small grid, so they

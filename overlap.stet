@@ -77,6 +77,9 @@ pub fn Cloth.is_bad(self, point: Point) -> Bool {
   turns != 0 and turns != @winding
 }
 
+// Whether there's a single layer of cloth at a point, the right way out.
+pub fn Cloth.covers(self, point: Point) -> Bool { @tree.winding_around(point) == @winding }
+
 // Returns the point that's some way along a step and off to its left, or none if it's out of range.
 pub fn beside(step: Step, length: F64, along: F64, left: F64) -> Point? {
   (x, y) = (F64(step.to.x - step.from.x) / length, F64(step.to.y - step.from.y) / length)
@@ -84,4 +87,26 @@ pub fn beside(step: Step, length: F64, along: F64, left: F64) -> Point? {
     x: try Coordinate.of(step.from.x + try (along * x - left * y).round().to_int()),
     y: try Coordinate.of(step.from.y + try (along * y + left * x).round().to_int()),
   }
+}
+
+// Returns places in a circle that are on both sides of a step, and no more than 0.1 mm apart.
+pub fn places_beside(step: Step, center: Point, extent: F64) -> List<Point> {
+  length = step.length()
+  (foot, offset) = step.measure(center)
+  var places = List<Point>()
+  for left in [clearance, -clearance] {
+    // This leaves a micrometer for rounding.
+    room = (extent - 1.0).powi(2) - (offset - left).powi(2)
+    if room <= 0.0 { continue }
+
+    var from = max(foot - room.sqrt(), 0.0)
+    end = min(foot + room.sqrt(), length)
+    while from < end {
+      to = min(from + F64(same_spot), end)
+      if beside(step, length, (from + to) / 2.0, left) is some(place) { places.push(place) }
+      from = to
+    }
+  }
+
+  places
 }

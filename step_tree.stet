@@ -59,10 +59,14 @@ pub fn StepTree.any_step_around(
   gap: Size,
   is_wanted: fn(Step) -> Bool,
 ) -> Bool {
-  spot = Step { from: point, to: point }.bounds()
+  @any_step_near(Step { from: point, to: point }.bounds(), gap, is_wanted)
+}
+
+// The same, for those within `gap` of a rectangle.
+pub fn StepTree.any_step_near(self, area: Bounds, gap: Size, is_wanted: fn(Step) -> Bool) -> Bool {
   var pending: List<(Size, Size)> = [(@levels.size - 1, 0)]
   while pending.pop() is some((level, item)) {
-    if not @levels[level][item].is_within(gap, spot) { continue }
+    if not @levels[level][item].is_within(gap, area) { continue }
 
     if level > 0 {
       for part in 2 * item..min(2 * item + 2, @levels[level - 1].size) {

@@ -4,9 +4,8 @@
 // width of a point of the outline or of a place where two steps cross. So only those places need
 // searching, however long the steps are.
 
-import ./geometry { Coordinate, Point, same_spot, squared_distance, winding }
-import ./overlap { Cloth, beside, clearance }
-import ./step { Step }
+import ./geometry { Coordinate, Point, squared_distance, winding }
+import ./overlap { Cloth, places_beside }
 import ./step_tree { StepTree }
 
 // An outline is tangled if a circle of this radius fits in an overlap.
@@ -89,26 +88,4 @@ fn is_all_overlap(cloth: Cloth, center: Point, extent: F64) -> Bool {
   cloth.is_bad(center) and not cloth.tree.any_step_around(center, radius, step => {
     places_beside(step, center, extent).any(place => not cloth.is_bad(place))
   })
-}
-
-// Returns places in a circle that are on both sides of a step, and no more than 0.1 mm apart.
-fn places_beside(step: Step, center: Point, extent: F64) -> List<Point> {
-  length = step.length()
-  (foot, offset) = step.measure(center)
-  var places = List<Point>()
-  for left in [clearance, -clearance] {
-    // This leaves a micrometer for rounding.
-    room = (extent - 1.0).powi(2) - (offset - left).powi(2)
-    if room <= 0.0 { continue }
-
-    var from = max(foot - room.sqrt(), 0.0)
-    end = min(foot + room.sqrt(), length)
-    while from < end {
-      to = min(from + F64(same_spot), end)
-      if beside(step, length, (from + to) / 2.0, left) is some(place) { places.push(place) }
-      from = to
-    }
-  }
-
-  places
 }

@@ -1,0 +1,132 @@
+// Finds where a slit has left the cloth. One that was drawn along an edge can do that without
+// crossing anything or flipping a corner, so this looks for outline that has no cloth beside it.
+
+import ./arm { Arm }
+import ./geometry { Point, same_spot, winding }
+import ./merged { Merged }
+import ./overlap { Cloth, beside, clearance, places_beside }
+import ./step { Step, are_closed }
+import ./step_tree { StepTree }
+
+// How far the middle of a stretch can be from the cloth. Its ends can be twice as far.
+const margin = 400
+
+// Cloth that's thinner than this is a hair, such as the end of a very sharp point.
+const hair = 20.0
+
+// Returns a step that was drawn beside the cloth, and has left it. The trees are of the merged
+// outlines.
+pub fn find_stray_slit(outline: Merged, drawn: StepTree, graded: StepTree) -> Size? {
+  // Merging can shift one leg of a slit, which would put a sliver of cloth between the two.
+  whole = StepTree.new(outline.whole_graded)
+  before = Cloth { tree: drawn, winding: winding(drawn.outline) }
+  after = Cloth { tree: whole, winding: before.winding }
+
+  for start, company in company_of_steps(graded) {
+    step = graded.step(start)
+    if company == :nothing { continue }
+    if company == :other_leg and has_cloth_beside(after, step, 0.5) { continue }
+
+    bare = stretches(graded, step).filter(share => not has_cloth_beside(after, step, share))
+    if not bare.is_empty()
+        and was_beside_cloth(before, drawn.step(outline.sources[start]))
+        and bare.any(share => is_stray(after, graded, start, step.at(share))) {
+      return start
+    }
+  }
+
+  none
+}
+
+// What comes within 0.1 mm of a step, other than where its neighbors join it.
+type Company = nothing | other_leg | more
+
+fn company_of_steps(tree: StepTree) -> List<Company> {
+  // The search for pairs leaves out neighbors, such as the two steps at a tip.
+  count = tree.outline.size
+  var found = List.filled_by(count, start => {
+    neighbors = [(start + count - 1) % count, (start + 1) % count]
+    is_at_tip = neighbors.any(other => are_closed(tree.step(start), tree.step(other)))
+    if is_at_tip { Company.other_leg } else { Company.nothing }
+  })
+
+  _ = tree.find_pair(same_spot, (a, b) => {
+    if are_closed(tree.step(a), tree.step(b)) {
+      if found[a] == :nothing { found[a] = :other_leg }
+      if found[b] == :nothing { found[b] = :other_leg }
+    } else if tree.step(a).is_within(same_spot, tree.step(b)) {
+      (found[a], found[b]) = (:more, :more)
+    }
+
+    false
+  })
+
+  found
+}
+
+// What's beside a step can only change where another crosses it, or ends near it. Returns the
+// middle of each stretch between such places, as a share of the step's length.
+fn stretches(tree: StepTree, step: Step) -> List<F64> {
+  var cuts = List<F64>()
+  _ = tree.any_step_near(step.bounds(), 2 * margin, other => {
+    if step.is_near(other.from, 2 * margin) { cuts.push(step.share_at(other.from)) }
+    if step.crossing(other) is some(place) { cuts.push(step.share_at(place)) }
+    false
+  })
+
+  // Cuts that are on one spot count as one.
+  least = F64(same_spot) / step.length()
+  var middles = List<F64>(), from = 0.0
+  for cut in cuts.sorted_by(share => share) {
+    if from + least < cut < 1.0 - least {
+      middles.push((from + cut) / 2.0)
+      from = cut
+    }
+  }
+
+  middles.push((from + 1.0) / 2.0)
+  middles
+}
+
+// Whether there's cloth at some distance to one side or the other of a place on a step.
+fn has_cloth_beside(cloth: Cloth, step: Step, share: F64, distance: F64 = clearance) -> Bool {
+  length = step.length()
+  [F64(cloth.winding), -F64(cloth.winding)].any(side => {
+    beside(step, length, share * length, side * distance) is some(place) and cloth.covers(place)
+  })
+}
+
+// Whether all of a step was drawn within 0.1 mm of the cloth, and it wasn't just the side of a thin
+// spike. What was drawn outside can stay there.
+fn was_beside_cloth(drawn: Cloth, step: Step) -> Bool {
+  if step.from == step.to { return true }
+
+  shares = stretches(drawn.tree, step)
+  thin =
+    shares.filter(share => not has_cloth_beside(drawn, step, share, F64(same_spot) + clearance))
+  thin.size < shares.size and thin.all(share => has_cloth_beside(drawn, step, share))
+}
+
+// Whether a place on a step is away from all cloth, and isn't just the end of a very sharp point.
+fn is_stray(cloth: Cloth, tree: StepTree, start: Size, place: Point) -> Bool {
+  is_near_cloth = cloth.tree.any_step_around(place, margin, step => {
+    step.from != step.to and places_beside(step, place, F64(margin)).any(near => cloth.covers(near))
+  })
+
+  arms = [Arm.ahead(tree, place, start), Arm.back(tree, place, start)]
+  not is_near_cloth and not arms.any(arm => leads_to_hair(cloth, arm))
+}
+
+// Whether the first cloth that an arm comes to goes on as a hair. A point of cloth widens
+// gradually, so that's what lies beyond the part that's too thin to find.
+fn leads_to_hair(cloth: Cloth, start: Arm) -> Bool {
+  var arm = copy start, radius = F64(margin)
+  loop {
+    place = arm.go_out_to(radius) else return false
+    if has_cloth_beside(cloth, arm.step(), arm.step().share_at(place)) { break }
+    radius *= 1.5
+  }
+
+  beyond = arm.go_out_to(radius + F64(margin)) else return false
+  not has_cloth_beside(cloth, arm.step(), arm.step().share_at(beyond), hair)
+}
