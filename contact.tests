@@ -1,4 +1,5 @@
 import random
+import ./curves { curved, moved, outline_in }
 import ./geometry { Point, squared_distance }
 import ./samples { points }
 
@@ -197,4 +198,19 @@ test "a crossing is found however closely the points are spaced" {
   dense = List.filled_by(900, step => Point { x: 10 * step, y: 0 })
   drawn = dense + points([(9000, 9000), (4000, 500), (0, 9000)])
   expect contact_in(drawn, dense + points([(9000, 9000), (4000, -500), (0, 9000)])) is not none
+}
+
+// A hem that goes on for 0.3 mm past its corner, point 2.
+const overshot = [(0.0, 0.0), (200.3, 9.013), (200.0, 9.0), (200.0, 300.0), (0.0, 300.0)]
+
+test "a corner that was drawn overshooting can come to cross by a rounding error" {
+  draft = moved(moved(curved(overshot, [0, 2, 3, 4]), 2, 10, 0), 3, 10, 0)
+  expect outline_in("S", draft)[1] == Point { x: 190_315, y: 9013 }
+  expect outline_in("L", draft)[1] == Point { x: 210_285, y: 9013 }
+}
+
+test "but its hem can't plainly cross its side" {
+  expect outline_in("L", moved(curved(overshot, [0, 1, 2, 3, 4]), 1, 10, 5)) fails :crosses_itself(
+    _
+  )
 }
