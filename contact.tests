@@ -1,7 +1,9 @@
 import random
 import ./curves { curved, moved, outline_in }
 import ./geometry { Point, squared_distance }
+import ./panels { between }
 import ./samples { points }
+import ./tracks { Track, any_listing, runs_into_itself, spot, still }
 
 // Solves for where the two lines meet, which isn't how the code does it.
 fn plain_touch(a: Point, b: Point, c: Point, d: Point) -> Bool {
@@ -213,4 +215,35 @@ test "but its hem can't plainly cross its side" {
   expect outline_in("L", moved(curved(overshot, [0, 1, 2, 3, 4]), 1, 10, 5)) fails :crosses_itself(
     _
   )
+}
+
+// A place along a slanted edge from (0, 0), which slides along it by `slide`. It may be a little
+// off the edge, by a different amount in each size.
+fn any_near_edge(edit rng: random.Rng, slope: F64, x: F64, slide: F64) -> Track {
+  noise = [0.0, 0.001, 0.04][rng.below(3)]
+  drawn = spot(x, slope * x + between(edit rng, -noise, noise))
+  Track { drawn, graded: spot(x + slide, slope * (x + slide) + between(edit rng, -noise, noise)) }
+}
+
+test "a point that stays within 0.1 mm of the edge that it was drawn on is never refused" (
+  seed: u64,
+) {
+  var rng = random.new(seed)
+  (slope, count) = (between(edit rng, -0.3, 0.3), [1, 3, 200][rng.below(3)])
+  edge = List.filled_by(count + 1, point => 100.0 * F64(point) / F64(count))
+  hem = still(edge.map(x => (x, slope * x)))
+
+  // It's the corner that the hem overshoots, or the tip of a slit or a dart from the far side.
+  rest = if rng.below(2) == 0 {
+    overshoot = 0.02 * 100.0.pow(rng.float())
+    slide = overshoot * between(edit rng, -0.3, 0.3)
+    [any_near_edge(edit rng, slope, 100.0 - overshoot, slide)][..] + still([(99.0, 90.0)])
+  } else {
+    (x, slide) = (between(edit rng, 30.0, 70.0), between(edit rng, -20.0, 20.0))
+    tip = [any_near_edge(edit rng, slope, x, slide)][..]
+    mouth = [50.0, 40.0][rng.below(2)]
+    still([(100.0, 90.0), (50.0, 90.0)]) + tip + still([(mouth, 90.0)])
+  }
+
+  expect not runs_into_itself(any_listing(edit rng, hem + rest + still([(0.0, 90.0)])))
 }

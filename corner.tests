@@ -117,8 +117,7 @@ fn any_height(edit rng: Rng) -> F64 { 32.0.pow(rng.float()) }
 
 test "a slit is refused just when it swings through its edge, however near they lie" (seed: u64) {
   var rng = random.new(seed)
-  is_through = rng.below(2) == 0
-  power = if is_through { 1 + rng.below(3) } else { 1 }
+  (power, is_through) = (1 + rng.below(3), rng.below(2) == 0)
   heights = (any_height(edit rng), any_height(edit rng) * if is_through { -1.0 } else { 1.0 })
   out = any_leaning_leg(edit rng, heights, power)
   back = any_leaning_leg(edit rng, heights, power).reversed()
