@@ -80,9 +80,10 @@ None.
 - A size is refused if a slit's legs would pass through each other, or the cloth would otherwise
   overlap itself, by more than about 0.1 mm. An overlap that was drawn can stay, and is refused once
   it has grown by two to four times.
-- Parts that were drawn touching can stay together or part. A size is refused if one goes on through
-  the other by more than about 0.5 mm, even where both are slits. A crossing that was drawn can stay,
-  and is refused once it has grown by two to four times.
+- Parts that were drawn within 0.1 mm count as touching. They can stay together, part, or slide
+  along each other, even past other points. A size is refused if one goes on through the other by
+  more than about 0.5 mm, even where both are slits. A crossing that was drawn can stay, and is
+  refused once it has grown by two to four times.
 - A slit that was drawn along an edge, or within 0.1 mm of it, counts as inside the cloth. A size is
   refused if it ends up over 0.4 to 0.8 mm outside, or if cloth that was drawn there is left with no
   width. A spike that was drawn outside with no width can stay, swing and grow.

@@ -69,6 +69,24 @@ fn is_between(point: Point, a: Point, b: Point) -> Bool {
   (squared_distance(point, a) - squared_distance(point, b)).abs() < squared_distance(a, b)
 }
 
+// Whether a point is on a step, or beyond the end of each step from there to one that it's on.
+fn plain_further_along(outline: [Point], point: Int, step: Int, way: Int) -> Bool {
+  place = outline[point]
+  for taken in 0..outline.size {
+    at = (step + way * taken).floor_mod(outline.size)
+    if at == point or at == (point - 1).floor_mod(outline.size) { return false }
+
+    (a, b) = ends_of(outline, at)
+    (near, far) = if way == 1 { (a, b) } else { (b, a) }
+    if lies_on(place, a, b) { return true }
+    if squared_distance(place, near) < squared_distance(place, far) + squared_distance(a, b) {
+      return false
+    }
+  }
+
+  false
+}
+
 // Each two steps of an outline that aren't neighbors.
 fn pairs_of(outline: [Point]) -> List<(Int, Int)> {
   var pairs = List<(Int, Int)>()
@@ -114,8 +132,14 @@ fn plain_contacts(drawn: [Point], graded: [Point]) -> List<Int> {
       })
     })
 
+    has_slid = [(i, j), (i + 1, j), (j, i), (j + 1, i)].any(((end, step)) => {
+      (point, ends) = (end % after.size, ends_of(after, step))
+      lies_on(after[point], ends.0, ends.1)
+        and [1, -1].any(way => plain_further_along(before, sources[point], sources[step], way))
+    })
+
     is_new = steps_touch(after, i, j) and not steps_touch(before, sources[i], sources[j])
-    if is_new and not is_on_slit { starts[i] } else { none }
+    if is_new and not is_on_slit and not has_slid { starts[i] } else { none }
   })
 }
 
@@ -185,15 +209,18 @@ test "a slit that was drawn closed can stay closed" {
   expect contact_in(drawn, drawn.map(point => Point { x: point.x * 2, y: point.y })) is none
 }
 
-// An edge that jogs back by `jog`, and then goes on to a corner at the given height.
-fn jogged(jog: Int, height: Int) -> List<Point> {
-  points([(0, 0), (5000, 0), (5000 - jog, 1), (9000, height), (9000, 9000), (0, 9000)])
+// An edge that jogs back by `jog` and up by `lift`, and then goes on to a corner at the given
+// height.
+fn jogged(jog: Int, height: Int, lift: Int = 1) -> List<Point> {
+  points([(0, 0), (5000, 0), (5000 - jog, lift), (9000, height), (9000, 9000), (0, 9000)])
 }
 
 test "a loop that's too small to cut isn't a crossing" {
   expect contact_in(jogged(1, 2000), jogged(1, -4500)) is none
   expect contact_in(jogged(99, 2000), jogged(99, -2000)) is none
-  expect contact_in(jogged(101, 2000), jogged(101, -2000)) == 0
+  expect contact_in(jogged(101, 2000), jogged(101, -2000)) is none
+  expect contact_in(jogged(500, 2000, 100), jogged(500, -2000, 100)) is none
+  expect contact_in(jogged(500, 2000, 101), jogged(500, -2000, 101)) == 0
 }
 
 test "a crossing is found however closely the points are spaced" {
@@ -246,4 +273,17 @@ test "a point that stays within 0.1 mm of the edge that it was drawn on is never
   }
 
   expect not runs_into_itself(any_listing(edit rng, hem + rest + still([(0.0, 90.0)])))
+}
+
+test "an overshoot that was drawn with a sliver of cloth in it can cross by as much" {
+  outline = [(0.0, 0.0), (102.0, 0.0), (100.0, 0.03), (100.0, 90.0), (0.0, 90.0)]
+  var draft = moved(curved(outline, [0, 1, 2, 3]), 2, 0, 0)
+  draft.rules[draft.rules.size - 1].steps[1].y = -60
+  expect outline_in("L", draft)[2] == Point { x: 100_000, y: -30 }
+}
+
+test "an overshot corner can slide along a finely drawn hem" {
+  hem = List.filled_by(103, x => (F64(x), 0.0))
+  draft = curved(hem + [(100.0, 0.0), (100.0, 90.0), (0.0, 90.0)], [0, 102, 103, 104])
+  expect outline_in("L", moved(draft, 103, each(-3, 1), 0)) succeeds
 }

@@ -17,20 +17,33 @@ const hair = 20.0
 // Returns a step that was drawn beside the cloth, and has left it. The trees are of the merged
 // outlines.
 pub fn find_stray_slit(outline: Merged, drawn: StepTree, graded: StepTree) -> Size? {
-  // Merging can shift one leg of a slit, which would put a sliver of cloth between the two.
-  whole = StepTree.new(outline.whole_graded)
-  before = Cloth { tree: drawn, winding: winding(drawn.outline) }
-  after = Cloth { tree: whole, winding: before.winding }
+  // The cloth isn't merged, since that can cut off a corner, or put a sliver between a slit's legs.
+  (whole_drawn, whole_graded) =
+    (StepTree.new(outline.whole_drawn), StepTree.new(outline.whole_graded))
+  before = Cloth { tree: whole_drawn, winding: winding(outline.whole_drawn) }
+  after = Cloth { tree: whole_graded, winding: before.winding }
 
+  // These are the stretches with no cloth beside them that were drawn that way, and the middles of
+  // those that weren't.
+  var spikes = List<Step>(), suspects = List<(Size, Point)>()
   for start, company in company_of_steps(graded) {
     step = graded.step(start)
     if company == :nothing { continue }
     if company == :other_leg and has_cloth_beside(after, step, 0.5) { continue }
 
-    bare = stretches(graded, step).filter(share => not has_cloth_beside(after, step, share))
-    if not bare.is_empty()
-        and was_beside_cloth(before, drawn.step(outline.sources[start]))
-        and bare.any(share => is_stray(after, graded, start, step.at(share))) {
+    for stretch in stretches(graded, step) {
+      if has_cloth_beside(after, step, stretch.middle()) { continue }
+      if was_beside_cloth(before, drawn.step(outline.sources[start]), stretch.middle()) {
+        suspects.push((start, step.at(stretch.middle())))
+      } else {
+        spikes.push(Step { from: step.at(stretch.from), to: step.at(stretch.to) })
+      }
+    }
+  }
+
+  // A spike can slide along the edge that it's in line with, as an overshot corner does.
+  for (start, place) in suspects {
+    if is_stray(after, graded, start, place) and not spikes.any(spike => spike.is_near(place)) {
       return start
     }
   }
@@ -64,9 +77,13 @@ fn company_of_steps(tree: StepTree) -> List<Company> {
   found
 }
 
-// What's beside a step can only change where another crosses it, or ends near it. Returns the
-// middle of each stretch between such places, as a share of the step's length.
-fn stretches(tree: StepTree, step: Step) -> List<F64> {
+// Part of a step, between two shares of its length.
+type Stretch { from: F64, to: F64 }
+
+fn Stretch.middle(self) -> F64 { (@from + @to) / 2.0 }
+
+// Cuts a step wherever another crosses it or ends near it, since what's beside it can change there.
+fn stretches(tree: StepTree, step: Step) -> List<Stretch> {
   var cuts = List<F64>()
   _ = tree.any_step_near(step.bounds(), 2 * margin, other => {
     if step.is_near(other.from, 2 * margin) { cuts.push(step.share_at(other.from)) }
@@ -76,16 +93,16 @@ fn stretches(tree: StepTree, step: Step) -> List<F64> {
 
   // Cuts that are on one spot count as one.
   least = F64(same_spot) / step.length()
-  var middles = List<F64>(), from = 0.0
+  var found = List<Stretch>(), from = 0.0
   for cut in cuts.sorted_by(share => share) {
     if from + least < cut < 1.0 - least {
-      middles.push((from + cut) / 2.0)
+      found.push(Stretch { from, to: cut })
       from = cut
     }
   }
 
-  middles.push((from + 1.0) / 2.0)
-  middles
+  found.push(Stretch { from, to: 1.0 })
+  found
 }
 
 // Whether there's cloth at some distance to one side or the other of a place on a step.
@@ -96,15 +113,14 @@ fn has_cloth_beside(cloth: Cloth, step: Step, share: F64, distance: F64 = cleara
   })
 }
 
-// Whether all of a step was drawn within 0.1 mm of the cloth, and it wasn't just the side of a thin
-// spike. What was drawn outside can stay there.
-fn was_beside_cloth(drawn: Cloth, step: Step) -> Bool {
-  if step.from == step.to { return true }
-
-  shares = stretches(drawn.tree, step)
-  thin =
-    shares.filter(share => not has_cloth_beside(drawn, step, share, F64(same_spot) + clearance))
-  thin.size < shares.size and thin.all(share => has_cloth_beside(drawn, step, share))
+// Whether a place on a step was drawn on the cloth, to 0.1 mm. It wasn't if it was on the side of a
+// thin spike, or if any of its step was outside.
+fn was_beside_cloth(drawn: Cloth, step: Step, share: F64) -> Bool {
+  step.from == step.to or stretches(drawn.tree, step).all(stretch => {
+    is_elsewhere = not stretch.from <= share <= stretch.to
+    has_cloth_beside(drawn, step, stretch.middle(), F64(same_spot) + clearance)
+      or (is_elsewhere and has_cloth_beside(drawn, step, stretch.middle()))
+  })
 }
 
 // Whether a place on a step is away from all cloth, and isn't just the end of a very sharp point.

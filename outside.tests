@@ -32,6 +32,13 @@ test "a near repeat at the slit's mouth doesn't hide it" {
   expect outline_in("L", moved(curved(outline, [2, 3, 4]), 3, -50, -100)) fails :crosses_itself(_)
 }
 
+test "nor does a short step that shrinks to one, at the corner that draws back from its tip" {
+  slit = [(0.0, 0.0), (40.0, 0.0), (10.0, 0.0)]
+  outline = slit[..] + [(39.8, 0.0), (40.0, 0.0), (40.0, 40.0), (0.0, 40.0)]
+  draft = moved(curved(outline, [0, 1, 2, 4, 5]), 4, -20, 0)
+  expect outline_in("L", draft) fails :crosses_itself(_)
+}
+
 test "a spike that was drawn with no width can swing and grow, even in line with an edge" {
   outline = [(0.0, 0.0), (120.0, 0.0), (100.0, 0.0), (100.0, 100.0), (0.0, 100.0)]
   draft = moved(curved(outline, [0, 1, 2, 3, 4]), 1, each(2, 50), 0)
