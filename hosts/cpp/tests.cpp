@@ -63,7 +63,7 @@ static void a_blend_gives_each_zone_its_size() {
   std::vector<Point> blended = {{0, 0}, {1100, 0}, {1050, 500}, {900, 2000}, {0, 2000}};
   CHECK(pattern.blend({"S"}, {{"hip", {"M", 500}}}).pieces.at(0).outline == blended);
   CHECK(pattern.blend({"L"}).pieces.at(0).outline == large);
-  thrown_by<Stopped>([&] { pattern.blend({"S", 1001}); });
+  thrown_by<Refused>([&] { pattern.blend({"S", 1001}); });
 }
 
 static void a_seam_over_its_allowance_is_flagged() {
@@ -166,17 +166,51 @@ static void a_measured_mark_is_refused_by_name() {
   refused = thrown_by<Refused>([&] { hem_marks("M", {around}); });
   CHECK(refused.what() == std::string("there's no point 5 of piece 'panel'"));
   around.measure->from = -1;
-  thrown_by<Stopped>([&] { hem_marks("M", {around}); });
+  refused = thrown_by<Refused>([&] { hem_marks("M", {around}); });
+  CHECK(refused.what() == std::string("there's no point -1 of piece 'panel'"));
 }
 
-static void a_bad_value_throws_and_the_program_goes_on() {
-  Draft far = sample(), negative = sample();
-  far.pieces[0].outline[1].x = grading_max_coordinate + 1;
-  negative.pieces[0].keys[0].point = -1;
-  std::string reason = thrown_by<Stopped>([&] { Pattern{far}; }).what();
-  CHECK(reason.find("Coordinate") != std::string::npos);
-  thrown_by<Stopped>([&] { Pattern{negative}; });
+// A piece, a rule and a seam, with a number in each place that takes one.
+static Draft front() {
+  Draft draft{{"S", "M", "L"}, "M", {"hip"}, {{"wider", "hip", {{100, 0}, {100, 0}}}}, {}, {}};
+  draft.pieces = {{"front",
+                   {{0, 0}, {200'000, 0}, {200'000, 100'000}, {0, 100'000}},
+                   {{0}, {1, {"wider"}}},
+                   {{"notch", 2, Mark::Measure{1, Mark::forward}}}}};
+  draft.seams = {{"side", {{"front", 1, 2}}, {{"front", 3, 0}}, 1'000}};
+  return draft;
+}
 
+// Returns why that draft is refused after a change.
+template <class Change>
+static std::string refusal_of(Change change) {
+  Draft draft = front();
+  change(draft);
+  return thrown_by<Refused>([&] { Pattern{draft}; }).what();
+}
+
+static void a_number_out_of_range_is_refused_by_name() {
+  std::string no_point = "there's no point -1 of piece 'front'";
+  CHECK(refusal_of([](Draft &draft) { draft.pieces[0].keys[0].point = -1; }) == no_point);
+  CHECK(refusal_of([](Draft &draft) { draft.pieces[0].marks[0].point = -1; }) == no_point);
+  CHECK(refusal_of([](Draft &draft) { draft.pieces[0].marks[0].measure->from = -1; }) == no_point);
+  CHECK(refusal_of([](Draft &draft) { draft.seams[0].first[0].from = -1; }) == no_point);
+  CHECK(refusal_of([](Draft &draft) { draft.pieces[0].outline[1].x = 2'000'000'000; }) ==
+        "point 1 of piece 'front' was drawn more than a kilometer away");
+  CHECK(refusal_of([](Draft &draft) { draft.seams[0].allowance = -1; }) ==
+        "the allowance of seam 'side' is negative or too large");
+  CHECK(refusal_of([](Draft &draft) { draft.rules[0].steps[1].x = 2'000'000'000; }) ==
+        "rule 'wider' moves a point more than a kilometer");
+
+  Pattern pattern(front());
+  for (int64_t thousandths : {1001, -1}) {
+    Refused refused = thrown_by<Refused>([&] { pattern.blend({"M", thousandths}); });
+    CHECK(refused.what() == std::string("a blend from size 'M' has to go 0 to 1000 thousandths"));
+  }
+  CHECK(pattern.size("L").pieces.at(0).outline.at(1).x == 200'100);
+}
+
+static void a_bad_name_throws_and_the_program_goes_on() {
   Pattern pattern(sample());
   thrown_by<Stopped>([&] { pattern.size("\xff"); });
   CHECK(pattern.size("L").pieces.at(0).outline == large);
@@ -208,7 +242,8 @@ int main() {
   each_kind_of_hold_reaches_the_library();
   a_mark_can_be_measured_either_way();
   a_measured_mark_is_refused_by_name();
-  a_bad_value_throws_and_the_program_goes_on();
+  a_number_out_of_range_is_refused_by_name();
+  a_bad_name_throws_and_the_program_goes_on();
   threads_share_a_pattern();
   std::cout << "The C++ tests passed.\n";
 }
