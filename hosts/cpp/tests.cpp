@@ -210,6 +210,59 @@ static void a_number_out_of_range_is_refused_by_name() {
   CHECK(pattern.size("L").pieces.at(0).outline.at(1).x == 200'100);
 }
 
+// A number in a draft or a request, its range, and what a refusal of it has to name.
+struct Number {
+  int64_t *value, low, high;
+  std::string name;
+};
+
+static std::vector<Number> numbers_in(Draft &draft, Fit &overall, ZoneFit &zone) {
+  std::vector<Number> numbers = {{&overall.toward_next, 0, 1000, overall.size},
+                                 {&zone.fit.toward_next, 0, 1000, zone.fit.size}};
+  auto add_pair = [&](auto &pair, const std::string &name) {
+    for (int64_t *value : {&pair.x, &pair.y}) {
+      numbers.push_back({value, -grading_max_coordinate, grading_max_coordinate, name});
+    }
+  };
+  for (Move &step : draft.rules[0].steps) add_pair(step, "wider");
+
+  Piece &piece = draft.pieces[0];
+  Seam &seam = draft.seams[0];
+  for (Point &point : piece.outline) add_pair(point, "front");
+  for (int64_t *point : {&piece.keys[0].point, &piece.keys[1].point, &piece.marks[0].point,
+                         &piece.marks[0].measure->from, &seam.first[0].from, &seam.first[0].to,
+                         &seam.second[0].from, &seam.second[0].to}) {
+    numbers.push_back({point, 0, 3, "front"});
+  }
+  numbers.push_back({&seam.allowance, 0, int64_t(1) << 56, "side"});
+  return numbers;
+}
+
+static void no_number_stops_a_call() {
+  Draft draft = front();
+  Fit overall{"M"};
+  ZoneFit zone{"hip", {"S"}};
+  auto grade = [&] { Pattern(draft).blend(overall, {zone}); };
+  for (const Number &number : numbers_in(draft, overall, zone)) {
+    int64_t sound = *number.value;
+    for (int64_t value : {INT64_MIN, number.low - 1, number.high + 1, INT64_MAX}) {
+      *number.value = value;
+      std::string message = thrown_by<Refused>(grade).what();
+      CHECK(message.find("'" + number.name + "'") != std::string::npos);
+    }
+
+    // At the ends of its range it may spoil the piece, but that's a refusal too.
+    for (int64_t value : {number.low, number.high}) {
+      *number.value = value;
+      try {
+        grade();
+      } catch (const Refused &) {
+      }
+    }
+    *number.value = sound;
+  }
+}
+
 static void a_bad_name_throws_and_the_program_goes_on() {
   Pattern pattern(sample());
   thrown_by<Stopped>([&] { pattern.size("\xff"); });
@@ -243,6 +296,7 @@ int main() {
   a_mark_can_be_measured_either_way();
   a_measured_mark_is_refused_by_name();
   a_number_out_of_range_is_refused_by_name();
+  no_number_stops_a_call();
   a_bad_name_throws_and_the_program_goes_on();
   threads_share_a_pattern();
   std::cout << "The C++ tests passed.\n";
