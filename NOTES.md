@@ -24,10 +24,12 @@ None.
     1 mm, however its parts were drawn touching.
 14. A dart is never refused as running into itself while it crosses nothing and each of its points
     stays 0.3 mm clear of every step but its own two, whatever else is on the piece.
+15. A number that's out of range is refused by name, like any other mistake.
 
 ## Other rules
 - A seam's allowance is how far its two lengths may differ, either way. It isn't the margin of cloth
   outside the stitching, and there's no separate figure for ease.
+- An allowance is out of range if it's negative, or over 2^56 micrometers.
 - An allowance of 0 is accepted, but only suits edges that are twins or mirror images. A slanted
   edge with a notch on it is too close to call against the same edge without one.
 - A size whose rules would swap two marks is refused, and the pattern's other sizes still work.

@@ -8,12 +8,14 @@ export const max_coordinate = 1_000_000_000
 
 pub type Coordinate = Int where -max_coordinate <= it <= max_coordinate
 
-pub data Point { x: Coordinate, y: Coordinate }
+// A caller can give any numbers for a point or a move, so that a refusal can say whose they were.
+// Compiling checks that each is a Coordinate, and the arithmetic here relies on that.
+pub data Point { x: Int, y: Int }
 
 pub Point is Ordered
 
 // How far a point moves, in micrometers.
-pub data Move { x: Coordinate, y: Coordinate }
+pub data Move { x: Int, y: Int }
 
 pub const no_move = Move { x: 0, y: 0 }
 
@@ -39,6 +41,10 @@ pub fn Move.of(x: i128, y: i128) -> Move? {
 }
 
 fn is_coordinate(number: i128) -> Bool { -max_coordinate <= number <= max_coordinate }
+
+pub fn Point.is_in_range(self) -> Bool { is_coordinate(@x) and is_coordinate(@y) }
+
+pub fn Move.is_in_range(self) -> Bool { is_coordinate(@x) and is_coordinate(@y) }
 
 // Returns none if the point would end up out of range.
 pub fn Point.moved(self, move: Move) -> Point? {
@@ -144,7 +150,8 @@ pub fn winding(outline: [Point]) -> Int {
   var twice_area: i128 = 0
   for index, point in outline {
     next = outline[(index + 1) % outline.size]
-    twice_area += point.x * next.y - next.x * point.y
+    term: Int = point.x * next.y - next.x * point.y
+    twice_area += term
   }
 
   Int(twice_area.sign())

@@ -2,7 +2,7 @@
 
 import math { tau }
 import random { Rng }
-import ./geometry { Move, Point, max_coordinate }
+import ./geometry { Coordinate, Move, Point, max_coordinate }
 import ./measure { Going, Measure }
 import ./panels { Flaw, any_panel, whole }
 import ./piece { KeyPoint, Mark }
@@ -251,13 +251,17 @@ test "a panel with a flaw in its rules is refused, except in its base size" (
   }
 }
 
-type Corner { at: Point, step: Move?, is_marked: Bool, measure: (u8, Going)? }
+type Pair { x: Coordinate, y: Coordinate }
+
+fn Pair.point(self) -> Point { Point { x: @x, y: @y } }
+
+type Corner { at: Pair, step: Pair?, is_marked: Bool, measure: (u8, Going)? }
 
 // Leaves out corners until the rest can be compiled, or enclose nothing.
 fn untangled(corners: [Corner]) -> List<Corner> {
   var kept = copy corners
   loop {
-    drawn = Piece { name: "wild", outline: kept.map(corner => corner.at), keys: [] }
+    drawn = Piece { name: "wild", outline: kept.map(corner => corner.at.point()), keys: [] }
     _ = compile(draft_of([drawn])) catch problem {
       :tangled(place) = problem else return kept
       kept.remove(place.point)
@@ -273,7 +277,7 @@ test "a wild piece is graded or refused, and its base size always comes back" (
 ) {
   corners = untangled(scribble)
   var draft =
-    draft_of([Piece { name: "wild", outline: corners.map(corner => corner.at), keys: [] }])
+    draft_of([Piece { name: "wild", outline: corners.map(corner => corner.at.point()), keys: [] }])
   for point, corner in corners {
     if corner.is_marked {
       measure =
@@ -281,7 +285,7 @@ test "a wild piece is graded or refused, and its base size always comes back" (
       draft.pieces[0].marks.push(Mark { name: "notch", point, measure })
     }
 
-    step = corner.step else continue
+    step = corner.step.map(pair => Move { x: pair.x, y: pair.y }) else continue
     draft.rules.push(Rule { name: "{point}", zone: "hip", steps: [step, step] })
     draft.pieces[0].keys.push(key(point, ["{point}"]))
   }
@@ -336,6 +340,9 @@ test "each problem is described by name" {
     :cannot_hold(place),
     :too_short_to_measure(place),
     :marks_swap(place),
+    :drawn_out_of_range(place),
+    :allowance_out_of_range("cuff"),
+    :blend_out_of_range("cuff"),
   ]
 
   expect problems.all(problem => describe(problem).contains("'cuff'"))

@@ -20,8 +20,8 @@ pub type Thousandths = Int where 0 <= it <= whole_step
 // One of the draft's sizes, or a size between two of them.
 pub data Fit {
   size: Text,
-  // How far to go on toward the next size up, in thousandths. Halfway is 500.
-  toward_next: Thousandths = 0,
+  // How far to go on toward the next size up, in thousandths from 0 to 1000. Halfway is 500.
+  toward_next: Int = 0,
 }
 
 // The size for one zone of a blend.
@@ -35,10 +35,12 @@ pub spec fn fit_in(zone: Str, overall: Fit, zones: [ZoneFit]) -> Fit {
 
 // Whether a fit is one of the sizes, or lies between two of them.
 spec fn Fit.is_among(self, sizes: [Text]) -> Bool {
-  sizes.find(@size) is some(size) and (@toward_next == 0 or size + 1 < sizes.size)
+  0 <= @toward_next <= 1000
+    and sizes.find(@size) is some(size)
+    and (@toward_next == 0 or size + 1 < sizes.size)
 }
 
-// Whether a blend names only sizes and zones that exist, and no zone twice.
+// Whether a blend names only sizes and zones that exist, no zone twice, and thousandths in range.
 pub spec fn is_sound_blend(
   sizes: [Text],
   zone_names: [Text],
@@ -158,6 +160,7 @@ pub fn RuleTable.new(sizes: [Text], base_size: Str, zones: [Text], rules: [Rule]
   var compiled = List<CompiledRule>()
   for rule in rules {
     if rule.steps.size != sizes.size - 1 { fail :wrong_step_count(rule.name) }
+    if not rule.steps.all(step => step.is_in_range()) { fail :rule_out_of_range(rule.name) }
     moves = moves_from_base(rule, base) else fail :rule_out_of_range(rule.name)
     compiled.push(CompiledRule { stated: rule, zone: zone_names.find(rule.zone), moves })
   }
@@ -237,8 +240,9 @@ fn RuleTable.position(self, fit: Fit) -> Position fails Problem {
   claim if succeeds { result.is_for(fit, @sizes.list) }
 
   size = @sizes.find(fit.size)
-  if fit.toward_next > 0 and size == @sizes.list.size - 1 { fail :no_larger_size(fit.size) }
-  Position { size, toward_next: fit.toward_next }
+  toward_next = Thousandths.of(fit.toward_next) else fail :blend_out_of_range(fit.size)
+  if toward_next > 0 and size == @sizes.list.size - 1 { fail :no_larger_size(fit.size) }
+  Position { size, toward_next }
 }
 
 fn CompiledRule.move(self, position: Position) -> Move {

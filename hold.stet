@@ -167,7 +167,7 @@ pub spec fn stay_in_runs(ends: [HeldEnd], drawn: Piece) -> Bool {
 
 // Returns an end for each run that each of a piece's holds bends.
 pub fn held_ends(piece: Piece) -> List<HeldEnd> fails Problem {
-  proved require every key in piece.keys { key.point < piece.outline.size }
+  proved require every key in piece.keys { 0 <= key.point < piece.outline.size }
 
   claim if succeeds { cover_holds(result, piece) and stay_in_runs(result, piece) }
 
@@ -187,10 +187,10 @@ pub fn held_ends(piece: Piece) -> List<HeldEnd> fails Problem {
 }
 
 // Returns none if the run has too few points to bend.
-fn held_end(piece: Piece, keys: Set<Size>, key: Size, hold: Hold, side: Side) -> HeldEnd? {
+fn held_end(piece: Piece, keys: Set<Int>, key: Size, hold: Hold, side: Side) -> HeldEnd? {
   proved require key < piece.outline.size and keys.has(key)
   proved require every other in piece.keys {
-    other.point < piece.outline.size and keys.has(other.point)
+    0 <= other.point < piece.outline.size and keys.has(other.point)
   }
 
   claim if result is some(end) {

@@ -12,7 +12,7 @@ import ./problem { Problem }
 pub type Going = forward | backward
 
 // The point that a mark is measured from, and the way to go from there to reach the mark.
-pub data Measure { from: Size, going: Going }
+pub data Measure { from: Int, going: Going }
 
 // The length of the step after a point, rounded down to whole nanometers.
 spec fn step_length(outline: [Point], index: Int) -> Int {
@@ -72,8 +72,8 @@ pub spec fn is_too_far(drawn: [Point], graded: [Point], mark: Mark) -> Bool {
 // Whether each mark's own point exists, and so does any that it's measured from.
 pub spec fn has_marked_points(drawn: Piece) -> Bool {
   every mark in drawn.marks {
-    mark.point < drawn.outline.size
-      and if mark.measure is some(measure) { measure.from < drawn.outline.size }
+    0 <= mark.point < drawn.outline.size
+      and if mark.measure is some(measure) { 0 <= measure.from < drawn.outline.size }
   }
 }
 
@@ -186,8 +186,8 @@ pub fn land_marks(drawn: Piece, graded: [Point]) -> List<Landing> fails Problem 
 
 // Returns none if the graded outline is shorter than the mark's distance.
 fn land_mark(drawn: Tape, graded: Tape, mark: Mark) -> Landing? {
-  proved require mark.point < drawn.outline.size == graded.outline.size
-  proved require if mark.measure is some(measure) { measure.from < drawn.outline.size }
+  proved require 0 <= mark.point < drawn.outline.size == graded.outline.size
+  proved require if mark.measure is some(measure) { 0 <= measure.from < drawn.outline.size }
 
   claim (result is none) == is_too_far(drawn.outline, graded.outline, mark)
   claim if result is some(landing) { is_landing_of(drawn.outline, graded.outline, mark, landing) }
@@ -213,7 +213,9 @@ fn land_mark(drawn: Tape, graded: Tape, mark: Mark) -> Landing? {
 
 // Returns the point that's measured from, counting past the outline's end if the way crosses it.
 fn Measure.start(self, own: Size, point_count: Size) -> Int {
-  claim if own < point_count and @from < point_count { result == origin(self, own, point_count) }
+  claim if own < point_count and 0 <= @from < point_count {
+    result == origin(self, own, point_count)
+  }
 
   match @going {
     :forward => if @from <= own { @from } else { @from - point_count }

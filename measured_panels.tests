@@ -155,7 +155,7 @@ test "in the base size, every mark is on its own point" (seed: u64) {
   var rng = random.new(seed), draft = any_plain(edit rng)
   draft.pieces[0].marks = any_marks(edit rng, draft.pieces[0].outline.size)
   drawn = draft.pieces[0]
-  expect graded_in(Fit { size: "M" }, draft).marks.map(mark => (mark.point, mark.at))
+  expect graded_in(Fit { size: "M" }, draft).marks.map(mark => (Int(mark.point), mark.at))
     == drawn.marks.map(mark => (mark.point, drawn.outline[mark.point]))
 }
 

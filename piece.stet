@@ -22,7 +22,7 @@ import ./twins { find_swap, has_no_swap }
 // A point of the outline that has growth rules.
 pub data KeyPoint {
   // Its position in the outline, counting from 0.
-  point: Size,
+  point: Int,
   // The names of its rules, whose moves are added up. With no rules, it stays where it is.
   rules: List<Text>,
   // What the outline keeps here in every size, and which runs bend to keep it.
@@ -32,7 +32,7 @@ pub data KeyPoint {
 // A matching mark, such as a notch. It's drawn on a point of the outline.
 pub data Mark {
   name: Text,
-  point: Size,
+  point: Int,
   // Where it keeps its drawn distance from, along the outline. With none, it moves with its point.
   measure: Measure? = none,
 }
@@ -85,6 +85,7 @@ pub type CompiledPiece {
   ties: List<Tie>,
   held: List<HeldEnd>,
 }
+  claim every point in @drawn.outline { point.is_in_range() }
   claim are_pinned(@keys, @ties)
   claim every key in @keys { key.point < @drawn.outline.size }
   claim every key in @keys { not may_bend(@drawn, key.point) }
@@ -107,6 +108,10 @@ pub spec fn CompiledPiece.is_for(self, rule_names: [Text]) -> Bool {
 
 pub fn CompiledPiece.new(piece: Piece, rule_names: Names) -> CompiledPiece fails Problem {
   claim if succeeds { result.drawn == piece and result.is_for(rule_names.list) }
+
+  if piece.outline.find_where(point => not point.is_in_range()) is some(point) {
+    fail :drawn_out_of_range(piece.place(point))
+  }
 
   if winding(piece.outline) == 0 { fail :no_area(piece.name) }
 
@@ -132,10 +137,10 @@ pub fn CompiledPiece.new(piece: Piece, rule_names: Names) -> CompiledPiece fails
   CompiledPiece { drawn: piece, keys, ties, held: held_ends(piece) }
 }
 
-pub fn Piece.place(self, point: Size) -> Place { Place { piece: @name, point } }
+pub fn Piece.place(self, point: Int) -> Place { Place { piece: @name, point } }
 
-pub fn Piece.check_point(self, point: Size) fails Problem {
-  if point >= @outline.size { fail :no_such_point(@place(point)) }
+pub fn Piece.check_point(self, point: Int) fails Problem {
+  if not 0 <= point < @outline.size { fail :no_such_point(@place(point)) }
 }
 
 spec fn are_in_order(keys: [Key], point_count: Int) -> Bool {
@@ -243,7 +248,7 @@ spec fn move_named(name: Str, rule_names: [Text], moves: [Way]) -> Way {
 // Whether each key point has moved by just the sum of its rules' moves.
 pub spec fn follows_rules(drawn: Piece, graded: [Point], rule_names: [Text], moves: [Way]) -> Bool {
   every key in drawn.keys {
-    key.point < drawn.outline.size == graded.size
+    0 <= key.point < drawn.outline.size == graded.size
       and graded[key.point].x - drawn.outline[key.point].x
         == key.rules.sum(name => move_named(name, rule_names, moves).x)
       and graded[key.point].y - drawn.outline[key.point].y

@@ -6,7 +6,7 @@ pub type Noun = size | zone | rule | piece | seam
 pub data Name { noun: Noun, text: Text }
 
 // One point of a piece's outline, counting from 0.
-pub data Place { piece: Text, point: Size }
+pub data Place { piece: Text, point: Int }
 
 Place is Shown {
   fn text(self) -> Text { "point {@point} of piece '{@piece}'" }
@@ -19,7 +19,7 @@ pub type Problem =
   | unknown(Name)
   // This rule doesn't have one step for each pair of neighboring sizes.
   | wrong_step_count(Text)
-  // This rule's steps add up to more than max_coordinate.
+  // One of this rule's steps is over max_coordinate, or they add up to more than that.
   | rule_out_of_range(Text)
   // This piece's outline encloses nothing.
   | no_area(Text)
@@ -56,6 +56,12 @@ pub type Problem =
   | too_short_to_measure(Place)
   // In this size, the mark here and the next one would pass each other, as one of them is measured.
   | marks_swap(Place)
+  // This point was drawn over max_coordinate from the origin.
+  | drawn_out_of_range(Place)
+  // This seam's allowance is negative, or over 2^56.
+  | allowance_out_of_range(Text)
+  // The blend goes on from this size by thousandths that aren't from 0 to 1000.
+  | blend_out_of_range(Text)
 
 pub Problem is Shown {
   fn text(self) -> Text {
@@ -82,6 +88,9 @@ pub Problem is Shown {
       :too_short_to_measure(place) =>
         "the outline would be too short to measure the mark at {place}"
       :marks_swap(place) => "the mark at {place} would trade places with the next mark"
+      :drawn_out_of_range(place) => "{place} was drawn more than a kilometer away"
+      :allowance_out_of_range(seam) => "the allowance of seam '{seam}' is negative or too large"
+      :blend_out_of_range(size) => "a blend from size '{size}' has to go 0 to 1000 thousandths"
     }
   }
 }

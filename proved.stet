@@ -38,8 +38,8 @@ pub fn base_marks_are_exact(draft: Draft) -> Garment {
   compile(draft).size(draft.base_size)
 }
 
-// A blend is refused if it names a size or a zone that doesn't exist, gives a zone twice, or goes
-// past the largest size.
+// A blend is refused if it names a size or a zone that doesn't exist, gives a zone twice, goes past
+// the largest size, or has thousandths outside 0 to 1000.
 pub fn unsound_blends_are_refused(draft: Draft, overall: Fit, zones: [ZoneFit]) -> Garment {
   claim if succeeds { is_sound_blend(draft.sizes, draft.zones, overall, zones) }
 

@@ -8,7 +8,7 @@ import ./problem { Problem }
 
 // Part of a piece's outline. It runs forward from one point to another, and may pass the outline's
 // end. From a point to itself is all the way around.
-pub data Edge { piece: Text, from: Size, to: Size }
+pub data Edge { piece: Text, from: Int, to: Int }
 
 // Two sides that get sewn together. A side can have several edges, as an armhole has a front and a
 // back, and its length is their total.
@@ -17,7 +17,7 @@ pub data Seam {
   first: List<Edge>,
   second: List<Edge>,
   // How far the two lengths may differ, either way.
-  allowance: Size,
+  allowance: Int,
 }
 
 // A seam whose sides differ by more than its allowance. The lengths are rounded.
@@ -72,6 +72,7 @@ pub fn CompiledSeam.new(seam: Seam, pieces: [Piece], names: Names) -> CompiledSe
   claim if succeeds { result.stated == seam and result.is_for(names.list) }
 
   if seam.first.is_empty() or seam.second.is_empty() { fail :empty_side(seam.name) }
+  if Size.of(seam.allowance) is none { fail :allowance_out_of_range(seam.name) }
 
   first = find_runs(seam.first, pieces, names)
   second = find_runs(seam.second, pieces, names)

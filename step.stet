@@ -11,18 +11,23 @@ pub fn step_at(outline: [Point], start: Size) -> Step {
 
 pub spec fn Step.way(self) -> Way { Way { x: @to.x - @from.x, y: @to.y - @from.y } }
 
-// Returns the cosine of the angle between two steps, multiplied by both their lengths.
+// Returns the cosine of the angle between two steps, multiplied by both their lengths. That fits in
+// an Int, which is much quicker to multiply, but its callers go on to square it.
 pub fn Step.dot(self, other: Step) -> i128 {
   claim result == @way().along(other.way())
 
-  (@to.x - @from.x) * (other.to.x - other.from.x) + (@to.y - @from.y) * (other.to.y - other.from.y)
+  product: Int = (@to.x - @from.x) * (other.to.x - other.from.x)
+    + (@to.y - @from.y) * (other.to.y - other.from.y)
+  product
 }
 
 // Returns its sine, multiplied in the same way.
 pub fn Step.cross(self, other: Step) -> i128 {
   claim result == @way().leftward(other.way())
 
-  (@to.x - @from.x) * (other.to.y - other.from.y) - (@to.y - @from.y) * (other.to.x - other.from.x)
+  product: Int = (@to.x - @from.x) * (other.to.y - other.from.y)
+    - (@to.y - @from.y) * (other.to.x - other.from.x)
+  product
 }
 
 // Returns the angle from this step's direction to another's, from -pi to pi.

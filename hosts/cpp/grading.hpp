@@ -132,7 +132,7 @@ class Refused : public std::runtime_error {
   std::shared_ptr<const grading_Problem> problem_;
 };
 
-// Thrown for a number outside its type's range, a name that isn't UTF-8, or a lack of memory.
+// Thrown for a name that isn't UTF-8, an enum that's none of its cases, or a lack of memory.
 class Stopped : public std::runtime_error {
  public:
   using std::runtime_error::runtime_error;
