@@ -81,24 +81,21 @@ pub fn StepTree.any_step_near(self, area: Bounds, gap: Size, is_wanted: fn(Step)
 }
 
 // Returns how many times the outline goes around a point, counting the way from x to y as positive.
-pub fn StepTree.winding_around(self, point: Point) -> Int { @crossings(point, @levels.size - 1, 0) }
+pub fn StepTree.winding_around(self, point: Point) -> Int {
+  var turns = 0, start = 0, level = @levels.size - 1
+  while start < @outline.size {
+    // This finds the longest run of steps from `start` that stays clear of the point.
+    while level > 0 and @levels[level][start >> level].has(point) { level -= 1 }
+    end = start + (1 << level)
 
-// Counts how often one item's run of steps goes up past the right of a point, less how often down.
-fn StepTree.crossings(self, point: Point, level: Size, item: Size) -> Int {
-  // allow(may-not-terminate): each call is one level lower, and a tree has under 64 levels.
-  if level > 0 and @levels[level][item].has(point) {
-    first = @crossings(point, level - 1, 2 * item)
-    if 2 * item + 1 == @levels[level - 1].size { return first }
-    return first + @crossings(point, level - 1, 2 * item + 1)
+    // Such a run counts the same as one step between its ends: 1 if that goes up past the right of
+    // the point, and -1 if it goes down.
+    chord = Step { from: @outline[start], to: @outline[if end < @outline.size { end } else { 0 }] }
+    rise = Int(chord.to.y > point.y) - Int(chord.from.y > point.y)
+    if rise != 0 and chord.side_of(point) == rise { turns += rise }
+
+    (start, level) = (end, Int(u64(end).trailing_zeros()))
   }
 
-  // A run that stays clear of the point counts the same as one step between its ends.
-  end = (item + 1) << level
-  chord = Step {
-    from: @outline[item << level],
-    to: @outline[if end < @outline.size { end } else { 0 }],
-  }
-
-  rise = Int(chord.to.y > point.y) - Int(chord.from.y > point.y)
-  if rise != 0 and chord.side_of(point) == rise { rise } else { 0 }
+  turns
 }
