@@ -91,6 +91,34 @@ static bool checks_slits(int pieces, int points, int64_t side) {
   return false;
 }
 
+// A slit that lies along the hem, so that it touches that at every point. Its tip swings into the
+// cloth in S, and out of it in L.
+static bool checks_a_slit_on_its_edge(int points, int64_t step) {
+  Draft draft{{"S", "M", "L"}, "M", {"hip", "height"}, {}, {{"slit", {{0, 0}}}}, {}};
+  draft.rules = {{"along", "hip", {{5000, 0}, {5000, 0}}},
+                 {"down", "height", {{0, -5000}, {0, -5000}}}};
+  Piece &piece = draft.pieces[0];
+  int tip = points / 2;
+  for (int at = 1; at < points; at++) piece.outline.push_back({step * (tip - abs(tip - at)), 0});
+  int64_t side = step * points;
+  piece.outline.insert(piece.outline.end(), {{side, 0}, {side, side}, {0, side}});
+  piece.keys = {{1}, {tip, {"along", "down"}}, {points - 1}};
+
+  Pattern pattern(draft);
+  auto start = std::chrono::steady_clock::now();
+  pattern.blend({"M"}, {{"hip", {"L"}}});
+  std::cout << "A slit of " << points << " points along its edge: graded in "
+            << Milliseconds(std::chrono::steady_clock::now() - start).count() << " ms\n";
+
+  pattern.size("S");
+  try {
+    pattern.size("L");
+  } catch (const Refused &refused) {
+    return refused.problem().kind == grading_Problem_crosses_itself;
+  }
+  return false;
+}
+
 // A circle whose keys are `spacing` points apart. Every other key moves outward in L, which tilts
 // each run by about 3 degrees.
 static bool keeps_holds(int points, double radius, int spacing) {
@@ -166,6 +194,7 @@ static bool measures_marks(int points, double radius) {
 int main() {
   bool passed = grades(20, 1000, 300'000) && grades(1, 1'000'000, 900'000'000) &&
                 checks_slits(40, 1000, 600'000) && checks_slits(1, 1'000'000, 900'000'000) &&
+                checks_a_slit_on_its_edge(200'000, 1000) &&
                 keeps_holds(1'000'000, 900'000'000, 62'500) &&
                 keeps_holds(1'000'000, 900'000'000, 4) && measures_marks(1'000'000, 900'000'000);
   return passed ? 0 : 1;
