@@ -1,7 +1,10 @@
 # Notes
 
 ## Open questions about the spec
-None.
+- **Is a sliver of cloth a slit outside the cloth (rule 13)?** A slit that swings out through its
+  edge while its legs part the other way comes back as a thin point of cloth, which crosses nothing.
+  Here it's refused while its mouth stays closed to 0.1 mm, and comes back if that opens further.
+  README.md has the details, among the limits of the checks.
 
 ## Rules that must always hold
 1. The base size comes back with exactly the coordinates that I drew.
@@ -45,8 +48,9 @@ None.
 - A curve is a run of points, so a drafting program that keeps splines has to flatten them first.
 - Every mark is on the outline. There are none inside a piece, such as drill holes.
 - There's no size past either end of the run. Anything between its ends can be asked for.
-- A size in which a curved dart's legs would cross is refused. That can happen near a fine tip when
-  the dart narrows, and key points along each leg let it narrow further.
+- A size in which a curved dart's legs would cross is refused, unless it's by under about 0.1 mm
+  where they were drawn that close. That can happen near a fine tip when the dart narrows, and key
+  points along each leg let it narrow further.
 - Moves are rounded to the nearest micrometer, with ties away from zero, so mirror images grade
   alike. Between sizes, each rule is rounded before a key's rules are added up.
 - A curve can gain a corner at a key point, unless that key has a hold.

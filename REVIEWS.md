@@ -1,4 +1,6 @@
 # Reviews
+Bugs 1, 2, 4, 6 and 7 below have been fixed, and the owner has settled that two marks on one point
+have no order. Bugs 3, 5 and 8 are still open.
 
 ## 2027-01-07, of commit 84838db
 Everything was tried through hosts/cpp/grading.hpp. Figures are in millimeters, and points count
