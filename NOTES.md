@@ -1,10 +1,7 @@
 # Notes
 
 ## Open questions about the spec
-- **Is a sliver of cloth a slit outside the cloth (rule 13)?** A slit that swings out through its
-  edge while its legs part the other way comes back as a thin point of cloth, which crosses nothing.
-  Here it's refused while its mouth stays closed to 0.1 mm, and comes back if that opens further.
-  README.md has the details, among the limits of the checks.
+There are none.
 
 ## Rules that must always hold
 1. The base size comes back with exactly the coordinates that I drew.
@@ -14,7 +11,8 @@
 4. A seam that's within its allowance doesn't raise a false alarm. One that's too close to call is
    flagged.
 5. A key point moves by just what its rules say, for the size that I chose for each rule's zone.
-6. A mistake in a pattern or a request is refused by name. It never gives me a wrong piece to cut.
+6. A mistake in a pattern or a request is refused by name, and so is a number that's out of range.
+   It never gives me a wrong piece to cut.
 7. I'm never given a piece from an outline that I drew plainly crossing itself.
 8. Neighboring marks that I drew at least 2 mm apart along the outline are at least 1 mm apart along
    it in every size that I get.
@@ -24,10 +22,10 @@
 11. In every size that I get, a measured mark is on the outline, at the distance that I drew.
 12. Measuring a mark never adds or moves a point of an outline.
 13. If I drew no overlap and no slit outside the cloth, no size that I get has either by more than
-    1 mm, however its parts were drawn touching.
+    1 mm, however its parts were drawn touching. A slit that swings out with real cloth between its
+    legs is a thin point of cloth, and not a slit outside it, so that size can come back.
 14. A dart is never refused as running into itself while it crosses nothing and each of its points
     stays 0.3 mm clear of every step but its own two, whatever else is on the piece.
-15. A number that's out of range is refused by name, like any other mistake.
 
 ## Other rules
 - A seam's allowance is how far its two lengths may differ, either way. It isn't the margin of cloth
@@ -66,7 +64,9 @@
 - A size that a bend spoils in another way, as by crossing an edge, is refused for that reason. It
   names the place of the fault, and not the held point.
 - A held piece grades alike, to the micrometer, when it's mirrored, listed from another start, or
-  listed backward with before and after exchanged.
+  listed backward with before and after exchanged. The exception is a carried point between two keys
+  on one spot, which follows the key that's before it in the outline, and so follows the other key
+  when the piece is listed backward.
 - A piece with no key points is the same in every size. One with a single key slides as a whole.
 - A seam that's too close to its allowance to call, within a nanometer for each step, is flagged. So
   a mismatch's rounded lengths can differ by just the allowance.
