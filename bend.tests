@@ -1,16 +1,14 @@
 // The cases that the owner gave for holds, and others at their edges.
 
-import ./curves { curved, held, hem, moved, neckline, outline_in, still_neckline }
 import ./geometry { Move, no_move }
 import ./grading { Draft, compile }
 import ./growth { Fit, Rule, ZoneFit }
+import ./helpers/samples { mirrored, renumber }
+import ./helpers/shapes { neckline, panel_with_hem, still_neckline }
+import ./helpers/sketches { at_point, held, moved, outline_in, sketch }
 import ./hold { Bend, Keep }
-import ./problem { Place }
-import ./samples { mirrored, renumber }
 import ./seam { Edge, Seam }
 import ./step { step_at }
-
-fn at(point: Size) -> Place { Place { piece: "curved", point } }
 
 // Expects the direction from one point to another to be within a quarter of a degree.
 fn expect_heading(outline: [Point], from: Size, to: Size, degrees: F64) {
@@ -45,23 +43,23 @@ test "its bend is spread along the run, and leaves the rest plain" {
 }
 
 test "a held angle follows a fold that tilts, and a held direction doesn't" {
-  tilted = moved(neckline(), 43, 30, 15)
+  tilted = moved(neckline(), [43], 30, 15)
   expect_heading(outline_in("S", held(tilted, 0, :angle, :after)), 0, 1, 4.22)
   expect_heading(outline_in("L", held(tilted, 0, :angle, :after)), 0, 1, -6.48)
   expect_heading(outline_in(each("S", "L"), held(tilted, 0, :direction, :after)), 0, 1, -1.13)
 }
 
 test "a size that needs a turn of 62 degrees is refused, and a smaller one still works" {
-  pattern = compile(held(moved(neckline(), 43, -300, -105), 0, :angle, :after))
-  expect pattern.size("L") fails :cannot_hold(at(0))
+  pattern = compile(held(moved(neckline(), [43], -300, -105), 0, :angle, :after))
+  expect pattern.size("L") fails :cannot_hold(at_point(0))
   expect pattern.size("M") succeeds
   expect pattern.blend(Fit { size: "M", toward_next: 500 }, []) succeeds
 }
 
 test "a turn of just 45 degrees is allowed" {
-  draft = held(hem(List.filled_by(19, n => 10.0 * F64(n + 1))), 0, :angle, :after)
-  expect_heading(outline_in("L", moved(draft, 22, -100, 0)), 0, 1, 45.0)
-  expect outline_in("L", moved(draft, 22, -101, 0)) fails :cannot_hold(at(0))
+  draft = held(panel_with_hem(List.filled_by(19, n => 10.0 * F64(n + 1))), 0, :angle, :after)
+  expect_heading(outline_in("L", moved(draft, [22], -100, 0)), 0, 1, 45.0)
+  expect outline_in("L", moved(draft, [22], -101, 0)) fails :cannot_hold(at_point(0))
 }
 
 fn held_at_both_ends(draft: Draft) -> Draft {
@@ -75,15 +73,14 @@ test "a run can be bent from both ends" {
 }
 
 test "a held piece can slide as a whole" {
-  var draft = held_at_both_ends(still_neckline())
-  for point in [0, 40, 41, 42, 43] { draft = moved(draft, point, 10, 5) }
+  draft = moved(held_at_both_ends(still_neckline()), [0, 40, 41, 42, 43], 10, 5)
   expect outline_in("L", draft).map(point => point.moved(no_move))
     == draft.pieces[0].outline.map(point => point.moved(Move { x: 10_000, y: 5000 }))
 }
 
 test "a slanted edge that only grows longer is exactly plain, whatever its rounding" {
   edge = List.filled_by(61, n => (1.0001 * F64(n), 1.0001 * F64(n) / 3.0))
-  plain = moved(curved(edge + [(0.0, 100.0)], [0, 60, 61]), 60, 21, 7)
+  plain = moved(sketch(edge + [(0.0, 100.0)], [0, 60, 61]), [60], 21, 7)
   size = each("S", "L")
   expect outline_in(size, held(plain, 0, each(Keep.all), :after)) == outline_in(size, plain)
 }
@@ -91,8 +88,8 @@ test "a slanted edge that only grows longer is exactly plain, whatever its round
 // Point 0 follows the bust, and point 40 the waist.
 fn side_seam() -> Draft {
   curve = List.filled_by(81, n => (220.0 + 20.0 * (4.5 * F64(n)).to_radians().cos(), 5.0 * F64(n)))
-  draft = curved(curve + [(0.0, 400.0), (0.0, 0.0)], [0, 40, 80, 81, 82])
-  moved(moved(draft, 0, 20, 0), 40, 30, 0, "waist")
+  draft = sketch(curve + [(0.0, 400.0), (0.0, 0.0)], [0, 40, 80, 81, 82])
+  moved(moved(draft, [0], 20, 0), [40], 30, 0, "waist")
 }
 
 fn expect_waist(outline: [Point], before: F64, after: F64) {
@@ -132,8 +129,8 @@ test "a hold cures a curved dart whose legs would cross" {
   })
 
   square = [(200.0, 0.0), (200.0, 200.0), (0.0, 200.0)]
-  draft = curved([(0.0, 0.0)][..] + legs + square, [0, 1, 21, 41, 42, 43, 44])
-  narrowed = moved(moved(draft, 1, 3, 0), 41, -3, 0)
+  draft = sketch([(0.0, 0.0)][..] + legs + square, [0, 1, 21, 41, 42, 43, 44])
+  narrowed = moved(moved(draft, [1], 3, 0), [41], -3, 0)
   expect outline_in("L", narrowed) fails :crosses_itself(_)
 
   outline = outline_in("L", held(narrowed, 21, :angle, :both))
@@ -143,33 +140,34 @@ test "a hold cures a curved dart whose legs would cross" {
 
 test "a size is refused if a bend takes a strap's edge through its other one" {
   edge = List.filled_by(21, n => (10.0 * F64(n), 0.0))
-  plain = moved(curved(edge + [(200.0, 4.0), (0.0, 4.0)], [0, 20, 21, 22]), 22, -1, 0)
+  plain = moved(sketch(edge + [(200.0, 4.0), (0.0, 4.0)], [0, 20, 21, 22]), [22], -1, 0)
   expect outline_in("L", plain) succeeds
   expect outline_in("L", held(plain, 0, :angle, :after)) fails :crosses_itself(_)
   expect outline_in("S", held(plain, 0, :angle, :after)) succeeds
 }
 
 test "a run with just two carried points can bend" {
-  outline = outline_in("L", held(moved(hem([50.0, 100.0]), 3, 0, 20), 0, :angle, :after))
+  outline =
+    outline_in("L", held(moved(panel_with_hem([50.0, 100.0]), [3], 0, 20), 0, :angle, :after))
   expect_heading(outline, 0, 1, 0.0)
   expect outline[2] == Point { x: 100_000, y: 10_000 }
 }
 
 test "but not if they're on one spot" {
-  draft = held(hem([100.0, each(100.0, 100.1)]), 0, :angle, :after)
-  expect compile(draft) fails :too_few_to_bend(at(0))
+  draft = held(panel_with_hem([100.0, each(100.0, 100.1)]), 0, :angle, :after)
+  expect compile(draft) fails :too_few_to_bend(at_point(0))
 }
 
 test "a long first step doesn't pass its corner on to the next point" {
-  draft = hem(List.filled_by(150, n => 50.0 + F64(n)))
-  outline = outline_in("L", held(moved(draft, 151, 0, 20), 0, :direction, :after))
+  draft = panel_with_hem(List.filled_by(150, n => 50.0 + F64(n)))
+  outline = outline_in("L", held(moved(draft, [151], 0, 20), 0, :direction, :after))
   expect_heading(outline, 0, 1, 0.0)
   for point in 1..151 { expect corner_at(outline, point).abs() <= 0.4 }
 }
 
 test "a straight run bends out and back just once" {
-  draft = held(hem(List.filled_by(19, n => 10.0 * F64(n + 1))), 0, :angle, :after)
-  heights = outline_in("L", moved(draft, 22, -20, 0))[..21].map(point => point.y)
+  draft = held(panel_with_hem(List.filled_by(19, n => 10.0 * F64(n + 1))), 0, :angle, :after)
+  heights = outline_in("L", moved(draft, [22], -20, 0))[..21].map(point => point.y)
   peak = heights.find_max_by(height => height) else panic("empty")
   expect 5 <= peak <= 8 and heights[..peak].is_sorted() and heights[peak..].reversed().is_sorted()
   expect heights[18] > 0 and heights[19] == 0
@@ -177,10 +175,10 @@ test "a straight run bends out and back just once" {
 
 test "only the bent outline has to be in range" {
   top = List.filled_by(21, n => (10.0 * F64(n), 999_999.0 - (F64(n) - 5.0).powi(2) / 5.0))
-  plain = moved(curved(top + [(0.0, 999_000.0)], [0, 20, 21]), 20, 0, 5)
+  plain = moved(sketch(top + [(0.0, 999_000.0)], [0, 20, 21]), [20], 0, 5)
   expect outline_in("L", plain) fails :out_of_range(_)
   expect outline_in("L", held(plain, 0, :direction, :after)) succeeds
-  expect outline_in("L", held(moved(plain, 21, 100, 0), 0, :angle, :after)) fails :out_of_range(_)
+  expect outline_in("L", held(moved(plain, [21], 100, 0), 0, :angle, :after)) fails :out_of_range(_)
 }
 
 // Sews the held neckline to an edge of another draft's piece, with no allowance.
@@ -191,7 +189,7 @@ fn is_flagged(size: Str, other: Draft, from: Size, to: Size) -> Bool {
   draft.pieces.push(facing)
   draft.rules += other.rules.map(rule => Rule { ..rule, name: "facing {rule.name}" })
 
-  (first, second) = (Edge { piece: "curved", from: 0, to: 40 }, Edge { piece: "facing", from, to })
+  (first, second) = (Edge { piece: "sketch", from: 0, to: 40 }, Edge { piece: "facing", from, to })
   draft.seams.push(Seam { name: "neck", first: [first], second: [second], allowance: 0 })
   not compile(draft).size(size).mismatches.is_empty()
 }
@@ -212,8 +210,8 @@ test "a held edge matches its mirror image, which is listed backward" {
 fn hem_with_twins(gap: F64) -> Draft {
   halves =
     List.filled_by(22, n => (if n <= 10 { 10.0 * F64(n) } else { 10.0 * F64(n - 1) + gap }, 0.0))
-  draft = curved(halves + [(200.0, 100.0), (0.0, 100.0)], [0, 10, 11, 21, 22, 23])
-  moved(moved(draft, 0, 0, -10), 21, 0, -20)
+  draft = sketch(halves + [(200.0, 100.0), (0.0, 100.0)], [0, 10, 11, 21, 22, 23])
+  moved(moved(draft, [0], 0, -10), [21], 0, -20)
 }
 
 test "a held angle allows for a bend that's just past the next key" {
@@ -224,7 +222,7 @@ test "a held angle allows for a bend that's just past the next key" {
 }
 
 test "its own run is exactly plain if that bend keeps the angle" {
-  plain = moved(hem_with_twins(0.0), 0, 0, 10)
+  plain = moved(hem_with_twins(0.0), [0], 0, 10)
   outline = outline_in("L", held(held(plain, 10, :angle, :before), 11, :direction, :after))
   expect outline[..12] == outline_in("L", plain)[..12]
 }
@@ -248,21 +246,21 @@ test "keys that are under 1 mm apart can both hold their angles" {
 }
 
 test "a run that can't bend doesn't leave its half of a turn to the other one" {
-  draft = curved(
+  draft = sketch(
     [(0.0, 0.0), (30.0, 0.0), (60.0, 0.0), (90.0, 0.0), (0.0, 90.0), (0.0, 50.0), (0.0, 50.0)],
     [0, 3, 4],
   )
   expect compile(held(draft, 0, :angle, :after)) succeeds
-  expect compile(held(draft, 0, :angle, :both)) fails :too_few_to_bend(at(0))
+  expect compile(held(draft, 0, :angle, :both)) fails :too_few_to_bend(at_point(0))
 }
 
 test "rounding never takes a bent point past one that's a micrometer away" {
   doubled = List.filled_by(398, n => 0.997 * F64(n / 2 + 1) + 0.001 * F64(n % 2))
-  draft = moved(moved(hem(doubled), 399, -each(21, 33, 47), 0), 401, -70, 0)
+  draft = moved(moved(panel_with_hem(doubled), [399], each(-21.0, -33.0, -47.0), 0), [401], -70, 0)
   expect outline_in("L", held(draft, 0, :angle, :after)) succeeds
 }
 
 test "a piece's only key can have a hold, and the piece still slides" {
-  plain = moved(curved([(0.0, 0.0), (90.0, 0.0), (0.0, 90.0)], [1]), 1, 7, 3)
+  plain = moved(sketch([(0.0, 0.0), (90.0, 0.0), (0.0, 90.0)], [1]), [1], 7, 3)
   expect outline_in("L", held(plain, 1, each(Keep.all), each(Bend.all))) == outline_in("L", plain)
 }

@@ -1,9 +1,9 @@
 import random
-import ./curves { curved, moved, outline_in }
 import ./geometry { Point, squared_distance }
-import ./panels { between }
-import ./samples { points }
-import ./tracks { Track, any_listing, runs_into_itself, spot, still }
+import ./helpers/panels { between }
+import ./helpers/samples { points }
+import ./helpers/sketches { moved, outline_in, sketch }
+import ./helpers/tracks { Track, any_listing, runs_into_itself, spot, still }
 
 // Solves for where the two lines meet, which isn't how the code does it.
 fn plain_touch(a: Point, b: Point, c: Point, d: Point) -> Bool {
@@ -233,15 +233,13 @@ test "a crossing is found however closely the points are spaced" {
 const overshot = [(0.0, 0.0), (200.3, 9.013), (200.0, 9.0), (200.0, 300.0), (0.0, 300.0)]
 
 test "a corner that was drawn overshooting can come to cross by a rounding error" {
-  draft = moved(moved(curved(overshot, [0, 2, 3, 4]), 2, 10, 0), 3, 10, 0)
+  draft = moved(sketch(overshot, [0, 2, 3, 4]), [2, 3], 10, 0)
   expect outline_in("S", draft)[1] == Point { x: 190_315, y: 9013 }
   expect outline_in("L", draft)[1] == Point { x: 210_285, y: 9013 }
 }
 
 test "but its hem can't plainly cross its side" {
-  expect outline_in("L", moved(curved(overshot, [0, 1, 2, 3, 4]), 1, 10, 5)) fails :crosses_itself(
-    _
-  )
+  expect outline_in("L", moved(sketch(overshot), [1], 10, 5)) fails :crosses_itself(_)
 }
 
 // A place along a slanted edge from (0, 0), which slides along it by `slide`. It may be a little
@@ -277,13 +275,12 @@ test "a point that stays within 0.1 mm of the edge that it was drawn on is never
 
 test "an overshoot that was drawn with a sliver of cloth in it can cross by as much" {
   outline = [(0.0, 0.0), (102.0, 0.0), (100.0, 0.03), (100.0, 90.0), (0.0, 90.0)]
-  var draft = moved(curved(outline, [0, 1, 2, 3]), 2, 0, 0)
-  draft.rules[draft.rules.size - 1].steps[1].y = -60
+  draft = moved(sketch(outline, [0, 1, 2, 3]), [2], 0, -0.06)
   expect outline_in("L", draft)[2] == Point { x: 100_000, y: -30 }
 }
 
 test "an overshot corner can slide along a finely drawn hem" {
   hem = List.filled_by(103, x => (F64(x), 0.0))
-  draft = curved(hem + [(100.0, 0.0), (100.0, 90.0), (0.0, 90.0)], [0, 102, 103, 104])
-  expect outline_in("L", moved(draft, 103, each(-3, 1), 0)) succeeds
+  draft = sketch(hem + [(100.0, 0.0), (100.0, 90.0), (0.0, 90.0)], [0, 102, 103, 104])
+  expect outline_in("L", moved(draft, [103], each(-3, 1), 0)) succeeds
 }

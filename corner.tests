@@ -1,17 +1,17 @@
 import random { Rng }
-import ./curves { curved, mark_in, moved, outline_in, with_mark }
 import ./geometry { Point }
 import ./grading { Draft, compile }
 import ./growth { Fit }
-import ./panels { between }
+import ./helpers/panels { between }
+import ./helpers/sketches { mark_in, moved, outline_in, sketch, with_mark }
+import ./helpers/tracks { Track, any_listing, is_clear, runs_into_itself, spot, still }
 import ./problem { Place }
-import ./tracks { Track, any_listing, is_clear, runs_into_itself, spot, still }
 
 test "a dart that stays clear is graded, though there's a slit on the far side of the piece" {
   dart = [(0.0, 0.0), (90.0, 0.0), (129.0, 95.0), (130.0, 100.0), (131.5, 99.0), (110.0, 0.0)]
   slit = [(250.0, 300.0), (250.0, 250.0), (250.0, 300.0)]
   outline = dart[..] + [(300.0, 0.0), (300.0, 300.0)] + slit + [(0.0, 300.0)]
-  draft = moved(curved(outline, [0, 1, 3, 5, 6]), 5, 5, 0)
+  draft = moved(sketch(outline, [0, 1, 3, 5, 6]), [5], 5, 0)
   halfway = compile(draft).blend(Fit { size: "M", toward_next: 500 }, [])
   expect outline_in("M", draft) == draft.pieces[0].outline
   expect outline_in("S", draft)[4] == Point { x: 131_413, y: 99_000 }
@@ -22,7 +22,8 @@ test "a dart that stays clear is graded, though there's a slit on the far side o
 test "so is one whose legs come within 0.1 mm at a fine tip" {
   left = [(0.0, 0.0), (90.0, 0.0), (92.5, 22.1), (122.4, 108.9), (123.0, 110.0)]
   right = [(122.8, 109.4), (122.2, 107.6), (110.0, 0.0), (300.0, 0.0), (300.0, 300.0), (0.0, 300.0)]
-  draft = moved(moved(moved(curved(left[..] + right, [0, 1, 4, 7, 8]), 1, 2, -3), 4, 2, 1), 7, 1, 0)
+  draft =
+    moved(moved(moved(sketch(left[..] + right, [0, 1, 4, 7, 8]), [1], 2, -3), [4], 2, 1), [7], 1, 0)
   expect outline_in("L", draft) succeeds
 }
 
@@ -66,15 +67,15 @@ test "no dart that stays 0.3 mm clear runs into itself, whatever else is on the 
 }
 
 // A straight slit from (100, 0) to a marked tip at this height, with a point 2 mm along each leg.
-fn leaning_slit(near: F64, height: F64, rise: Int) -> Draft {
+fn leaning_slit(near: F64, height: F64, rise: F64) -> Draft {
   slit = [(100.0, 0.0), (102.0, near), (300.0, height), (102.0, near), (100.0, 0.0)]
   outline = [(0.0, 0.0)][..] + slit + [(400.0, 0.0), (400.0, 200.0), (0.0, 200.0)]
-  moved(with_mark(curved(outline, [0, 1, 3, 5, 6, 7, 8]), 3), 3, 0, rise)
+  moved(with_mark(sketch(outline, [0, 1, 3, 5, 6, 7, 8]), 3), [3], 0, rise)
 }
 
 test "a slit can't swing to just outside its edge" {
   draft = leaning_slit(0.5, 50.0, -59)
-  expect mark_in("L", draft) fails :crosses_itself(Place { piece: "curved", .. })
+  expect mark_in("L", draft) fails :crosses_itself(Place { piece: "sketch", .. })
   expect mark_in("S", draft) == Point { x: 300_000, y: 109_000 }
   expect mark_in("L", leaning_slit(0.5, 50.0, -40)) == Point { x: 300_000, y: 10_000 }
 }
@@ -88,8 +89,8 @@ test "nor can a curved slit that leaves its edge smoothly" {
   leg = List.filled_by(41, n => (100.0 + 5.0 * F64(n), F64(n * n) / 32.0))
   rest = [(400.0, 0.0), (400.0, 200.0), (0.0, 200.0)]
   outline = [(0.0, 0.0)][..] + leg + leg.reversed()[1..] + rest
-  draft = moved(with_mark(curved(outline, [0, 1, 41, 81, 82, 83, 84]), 41), 41, 0, -80)
-  expect mark_in("L", draft) fails :crosses_itself(Place { piece: "curved", .. })
+  draft = moved(with_mark(sketch(outline, [0, 1, 41, 81, 82, 83, 84]), 41), [41], 0, -80)
+  expect mark_in("L", draft) fails :crosses_itself(Place { piece: "sketch", .. })
   expect mark_in("S", draft) == Point { x: 300_000, y: 130_000 }
 }
 
@@ -97,7 +98,7 @@ test "nor can a curved slit that leaves its edge smoothly" {
 test "a near repeat that was drawn backward can open without flipping a corner" {
   hem = [(0.0, 0.0), (20.0, 0.0), (19.999, 0.0), (60.0, 0.0)]
   outline = hem[..] + [(60.0, 30.0), (60.0, 0.0), (90.0, 0.0), (90.0, 90.0)]
-  draft = moved(curved(outline, [0, 1, 2, 3]), 1, -4, each(1, -1))
+  draft = moved(sketch(outline, [0, 1, 2, 3]), [1], -4, each(1, -1))
   expect outline_in("L", draft) succeeds
 }
 

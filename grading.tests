@@ -3,11 +3,12 @@
 import math { tau }
 import random { Rng }
 import ./geometry { Coordinate, Move, Point, max_coordinate }
+import ./helpers/panels { Flaw, any_panel }
+import ./helpers/samples { draft_of, key, piece_of }
+import ./helpers/sketches { whole }
 import ./measure { Going, Measure }
-import ./panels { Flaw, any_panel, whole }
 import ./piece { KeyPoint, Mark }
 import ./problem { Name, Place }
-import ./samples { draft_of, key }
 import ./seam { Edge }
 
 fn names(prefix: Str, count: Int) -> List<Text> { List.filled_by(count, i => "{prefix}{i}") }
@@ -305,8 +306,7 @@ test "a wild piece is graded or refused, and its base size always comes back" (
 test "a piece can fill the whole range of coordinates" {
   far = max_coordinate
   keys = [key(0, ["hip"]), key(2)]
-  var draft =
-    draft_of([samples.piece("vast", [(-far, -far), (0, -far), (far, far), (-far, far)], keys)])
+  var draft = draft_of([piece_of("vast", [(-far, -far), (0, -far), (far, far), (-far, far)], keys)])
   (first, second) =
     ([Edge { piece: "vast", from: 0, to: 1 }], [Edge { piece: "vast", from: 2, to: 3 }])
   draft.seams.push(Seam { name: "long", first, second, allowance: 0 })

@@ -5,10 +5,10 @@ import random { Rng }
 import ./geometry { Point }
 import ./grading { Draft, compile }
 import ./growth { Fit, ZoneFit }
+import ./helpers/panels { any_panel }
+import ./helpers/samples { Mirror, mirrored, renumber }
 import ./hold { Bend, Hold, Keep }
-import ./panels { any_panel }
 import ./piece { Piece }
-import ./samples { Mirror, mirrored, renumber }
 
 fn distance(a: Point, b: Point) -> F64 { F64(a.x - b.x).hypot(F64(a.y - b.y)) }
 

@@ -1,38 +1,42 @@
-import ./curves { curved, held, hem, moved, neckline, outline_in }
 import ./grading { Draft, compile }
-import ./problem { Place }
-
-fn at(point: Size) -> Place { Place { piece: "curved", point } }
+import ./helpers/shapes { neckline, panel_with_hem }
+import ./helpers/sketches { at_point, held, moved, outline_in, sketch }
 
 test "a hold can't bend a run that has no carried points" {
   keep = each(Keep.all)
-  expect compile(held(neckline(), 0, keep, each(:before, :both))) fails :too_few_to_bend(at(0))
-  expect compile(held(neckline(), 40, keep, each(:after, :both))) fails :too_few_to_bend(at(40))
+  expect compile(held(neckline(), 0, keep, each(:before, :both))) fails :too_few_to_bend(
+    at_point(0)
+  )
+  expect compile(held(neckline(), 40, keep, each(:after, :both))) fails :too_few_to_bend(
+    at_point(40)
+  )
 }
 
 test "a run needs two carried points to bend" {
-  expect compile(held(hem([100.0]), 0, :angle, :after)) fails :too_few_to_bend(at(0))
-  expect compile(held(hem([50.0, 100.0]), 0, :angle, :after)) succeeds
+  expect compile(held(panel_with_hem([100.0]), 0, :angle, :after)) fails :too_few_to_bend(
+    at_point(0)
+  )
+  expect compile(held(panel_with_hem([50.0, 100.0]), 0, :angle, :after)) succeeds
 }
 
 test "a point only counts if it's at least 1 mm from both keys" {
-  expect compile(held(hem([0.999, 100.0, 199.001]), 0, :angle, :after)) fails :too_few_to_bend(
-    at(0)
-  )
-  expect compile(held(hem([1.0, 199.0]), 0, :angle, :after)) succeeds
+  expect compile(
+    held(panel_with_hem([0.999, 100.0, 199.001]), 0, :angle, :after)
+  ) fails :too_few_to_bend(at_point(0))
+  expect compile(held(panel_with_hem([1.0, 199.0]), 0, :angle, :after)) succeeds
 }
 
 // Its first run is 400 mm long, and gets its directions from points 1 and 2.
 fn bunched(second: F64, slope: F64 = 0.0) -> Draft {
   run = [0.0, 200.0, second, 400.0][..].map(x => (x, slope * x))
-  curved(run + [(400.0, 300.0 + 400.0 * slope), (0.0, 300.0)], [0, 3, 4, 5])
+  sketch(run + [(400.0, 300.0 + 400.0 * slope), (0.0, 300.0)], [0, 3, 4, 5])
 }
 
 test "the points that give a run's directions have to be a tenth of its length apart" {
   (key, bend) = each((0, Bend.after), (3, Bend.before))
   keep = each(Keep.all)
   expect compile(held(bunched(each(210.0, 239.999)), key, keep, bend)) fails :too_few_to_bend(
-    at(key)
+    at_point(key)
   )
   expect compile(held(bunched(240.0), key, keep, bend)) succeeds
 }
@@ -43,11 +47,11 @@ test "just a tenth is enough on a slanted run too, whatever its rounding" {
 
 test "that tenth is measured along the run, and points within 1 mm of a key don't widen it" {
   run = [(0.0, 0.0), (200.0, 0.0), (205.0, 30.0), (210.0, 0.0), (400.0, 0.0)]
-  peaked = curved(run + [(400.0, 300.0), (0.0, 300.0)], [0, 4, 5, 6])
+  peaked = sketch(run + [(400.0, 300.0), (0.0, 300.0)], [0, 4, 5, 6])
   expect compile(held(peaked, 0, :angle, :after)) succeeds
-  expect compile(held(hem([0.9, 100.0, 110.0, 199.1]), 0, :angle, :after)) fails :too_few_to_bend(
-    at(0)
-  )
+  expect compile(
+    held(panel_with_hem([0.9, 100.0, 110.0, 199.1]), 0, :angle, :after)
+  ) fails :too_few_to_bend(at_point(0))
 }
 
 test "a piece with holds comes back exactly in its base size" {
@@ -57,7 +61,7 @@ test "a piece with holds comes back exactly in its base size" {
 
 // Point 0 has its directions toward points 1 and 5, which are 50 and 100 mm away.
 fn is_broken(keep: Keep, first: (Int, Int), last: (Int, Int)) -> Bool {
-  drawn = held(hem([50.0, 100.0]), 0, keep, :after).pieces[0]
+  drawn = held(panel_with_hem([50.0, 100.0]), 0, keep, :after).pieces[0]
   var graded = copy drawn.outline
   (graded[1], graded[5]) = (Point { x: first.0, y: first.1 }, Point { x: last.0, y: last.1 })
   find_broken_hold(held_ends(drawn), drawn, graded) == 0
@@ -89,15 +93,15 @@ test "a direction is toward the first point that's 1 mm away, even past the next
     (0.0, 9.0),
     (0.0, 0.5),
   ]
-  [end] = held_ends(held(curved(outline, [0, 4, 6]), 0, :angle, :after).pieces[0])
+  [end] = held_ends(held(sketch(outline, [0, 4, 6]), 0, :angle, :after).pieces[0])
     else panic("one run bends")
   expect (end.toward, end.behind) == (2, 5)
 }
 
 test "a size is refused if a held angle's other side shrinks to nothing" {
-  draft = moved(hem([50.0, 100.0]), 5, 0, -100)
+  draft = moved(panel_with_hem([50.0, 100.0]), [5], 0, -100)
   expect outline_in("L", draft) succeeds
   expect outline_in("L", held(draft, 0, :direction, :after)) succeeds
-  expect outline_in("L", held(draft, 0, :angle, :after)) fails :cannot_hold(at(0))
+  expect outline_in("L", held(draft, 0, :angle, :after)) fails :cannot_hold(at_point(0))
   expect outline_in("S", held(draft, 0, :angle, :after)) succeeds
 }

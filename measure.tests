@@ -1,11 +1,9 @@
 // The cases that the owner gave for measured marks, and others at their edges.
 
-import ./curves { curved, held, hem, measured, moved, neckline, outline_in, with_mark }
 import ./grading { Draft, compile }
 import ./growth { Fit }
-import ./problem { Place }
-
-fn at(point: Size) -> Place { Place { piece: "curved", point } }
+import ./helpers/shapes { neckline, panel_with_hem }
+import ./helpers/sketches { at_point, held, measured, moved, outline_in, sketch, with_mark }
 
 // Each mark's number, and its place in millimeters.
 fn marks_in(size: Str, draft: Draft, toward_next: Int = 0) -> List<(Int, F64, F64)> {
@@ -14,8 +12,8 @@ fn marks_in(size: Str, draft: Draft, toward_next: Int = 0) -> List<(Int, F64, F6
 }
 
 // A panel 200 mm by 100 mm with these points along its hem, which is `growth` wider in L.
-fn widened(carried: [F64], growth: Int) -> Draft {
-  moved(moved(hem(carried), carried.size + 1, growth, 0), carried.size + 2, growth, 0)
+fn widened(carried: [F64], growth: F64) -> Draft {
+  moved(panel_with_hem(carried), [carried.size + 1, carried.size + 2], growth, 0)
 }
 
 test "a measured mark stays at its distance while its point moves on" {
@@ -41,7 +39,7 @@ test "one that's measured from its own point stays on it" {
 }
 
 test "it can go round a corner, and across the outline's start" {
-  draft = measured(moved(moved(hem([50.0]), 3, 0, 60), 4, 0, 60), 1, 4, :forward)
+  draft = measured(moved(panel_with_hem([50.0]), [3, 4], 0, 60), 1, 4, :forward)
   expect marks_in("S", draft) == [(1, 110.0, 0.0)]
   expect marks_in("L", draft) == [(4, 0.0, 10.0)]
   expect marks_in("M", draft, 500) == [(0, 20.0, 0.0)]
@@ -71,19 +69,21 @@ test "it's measured along a curve, after any bend" {
 
 test "a size is refused if its whole outline is shorter than a mark's distance" {
   draft = measured(widened([50.0], 80), 1, 2, :forward)
-  expect marks_in("S", draft) fails :too_short_to_measure(at(1))
+  expect marks_in("S", draft) fails :too_short_to_measure(at_point(1))
   expect marks_in("L", draft) == [(4, 0.0, 30.0)]
 }
 
 test "a mark can't be measured from a point that doesn't exist" {
-  expect compile(measured(widened([50.0], 80), 1, 5, each(Going.all))) fails :no_such_point(at(5))
+  expect compile(measured(widened([50.0], 80), 1, 5, each(Going.all))) fails :no_such_point(
+    at_point(5)
+  )
 }
 
 test "an outline that's just long enough takes the mark all the way around" {
   expect marks_in("S", measured(widened([50.0], 75), 1, 2, :forward)) == [(2, 125.0, 0.0)]
   expect marks_in("S", measured(widened([150.0], 75), 1, 0, :backward)) == [(0, 0.0, 0.0)]
   expect marks_in("S", measured(widened([150.0], 76), 1, 0, :backward)) fails :too_short_to_measure(
-    at(1)
+    at_point(1)
   )
 }
 
@@ -96,8 +96,7 @@ test "a mark that lands on a point has its number, whichever way it came" {
 test "so does one that's only rounded onto it" {
   // In L, the step before point 1 is 0.4 micrometers longer, and in S it's that much shorter.
   outline = [(0.0, 0.0), (400.0, 916.0), (0.0, 2000.0)]
-  var draft = measured(moved(curved(outline, [0, 1, 2]), 1, 1, 0), 1, 0, :forward)
-  for edit step in draft.rules[draft.rules.size - 1].steps { step.x = 1 }
+  draft = measured(moved(sketch(outline), [1], 0.001, 0), 1, 0, :forward)
   expect marks_in("S", draft) == [(1, 399.999, 916.0)]
   expect marks_in("L", draft) == [(1, 400.001, 916.0)]
 }
@@ -113,10 +112,10 @@ test "a mark on a repeated point keeps its own number, or takes the nearest one"
 }
 
 test "a piece that shrinks to a point is still refused" {
-  triangle = curved([(0.0, 0.0), (9.0, 0.0), (0.0, 9.0)], [0, 1, 2])
-  draft = moved(moved(triangle, 1, -9, 0), 2, 0, -9)
-  expect marks_in("L", measured(draft, 1, 0, :forward)) fails :too_short_to_measure(at(1))
-  expect marks_in("L", measured(draft, 1, 1, :forward)) fails :inside_out("curved")
+  triangle = sketch([(0.0, 0.0), (9.0, 0.0), (0.0, 9.0)])
+  draft = moved(moved(triangle, [1], -9, 0), [2], 0, -9)
+  expect marks_in("L", measured(draft, 1, 0, :forward)) fails :too_short_to_measure(at_point(1))
+  expect marks_in("L", measured(draft, 1, 1, :forward)) fails :inside_out("sketch")
 }
 
 // In L, the mark on point 1 is carried from 50 to 60 mm. The other one is measured, and stays put.
@@ -126,38 +125,34 @@ fn chased(measured_at: F64) -> Draft {
 
 test "a size is refused if a measured mark would crowd, meet or pass its neighbor" {
   expect marks_in("L", chased(61.0)) == [(1, 60.0, 0.0), (1, 61.0, 0.0)]
-  expect marks_in("L", chased(60.999)) fails :marks_crowd(at(1))
-  expect marks_in("L", chased(60.0)) fails :marks_meet(at(1))
-  expect marks_in("L", chased(each(59.999, 55.0, 50.0))) fails :marks_swap(at(1))
+  expect marks_in("L", chased(60.999)) fails :marks_crowd(at_point(1))
+  expect marks_in("L", chased(60.0)) fails :marks_meet(at_point(1))
+  expect marks_in("L", chased(each(59.999, 55.0, 50.0))) fails :marks_swap(at_point(1))
   expect marks_in(each("S", "M"), chased(each(55.0, 50.0))) succeeds
 }
 
 test "marks that are measured from opposite ends can't pass each other" {
   draft = measured(measured(widened([90.0, 110.0], 30), 1, 0, :forward), 2, 3, :backward)
-  expect marks_in("S", draft) fails :marks_swap(at(1))
+  expect marks_in("S", draft) fails :marks_swap(at_point(1))
   expect marks_in("L", draft) == [(0, 90.0, 0.0), (2, 140.0, 0.0)]
 }
 
 test "nor can the last mark and the first" {
-  draft = measured(moved(moved(hem([50.0]), 3, 0, 60), 4, 0, 60), 1, 4, :forward)
-  expect marks_in("L", with_mark(draft, 0)) fails :marks_swap(at(0))
+  draft = measured(moved(panel_with_hem([50.0]), [3, 4], 0, 60), 1, 4, :forward)
+  expect marks_in("L", with_mark(draft, 0)) fails :marks_swap(at_point(0))
   expect marks_in("L", with_mark(draft, 4)) succeeds
 
   first = measured(widened([], 60), 0, 1, :backward)
   expect marks_in("S", with_mark(first, 3)) == [(3, 0.0, 60.0), (3, 0.0, 100.0)]
   expect marks_in("S", with_mark(measured(widened([], 120), 0, 1, :backward), 3)) fails :marks_swap(
-    at(3)
+    at_point(3)
   )
 }
 
 test "measured marks aren't refused for what only their points do" {
-  plain = moved(
-    curved([(0.0, 0.0), (50.0, 0.0), (60.0, 0.0), (200.0, 0.0), (0.0, 100.0)], [0, 1, 2, 3, 4]),
-    1,
-    10,
-    0,
-  )
-  expect marks_in("L", with_mark(with_mark(plain, 1), 2)) fails :marks_meet(at(1))
+  plain =
+    moved(sketch([(0.0, 0.0), (50.0, 0.0), (60.0, 0.0), (200.0, 0.0), (0.0, 100.0)]), [1], 10, 0)
+  expect marks_in("L", with_mark(with_mark(plain, 1), 2)) fails :marks_meet(at_point(1))
   expect marks_in("L", measured(measured(plain, 1, 0, :forward), 2, 0, :forward))
     == [(0, 50.0, 0.0), (2, 60.0, 0.0)]
 }

@@ -1,15 +1,15 @@
 // Puts measured marks on made-up pieces, and judges their sizes by a plain model in floats.
 
 import random { Rng }
-import ./curves { held, hem, moved, neckline }
 import ./geometry { Point }
 import ./grading { Draft, compile }
 import ./growth { Fit }
+import ./helpers/panels { any_panel }
+import ./helpers/samples { Mirror, mirrored, points, renumber }
+import ./helpers/shapes { neckline, panel_with_hem }
+import ./helpers/sketches { held, moved }
 import ./measure { Going, Measure }
-import ./panels { any_panel }
 import ./piece { GradedMark, GradedPiece, Mark, Piece }
-import ./problem { Problem }
-import ./samples { Mirror, mirrored, renumber }
 
 fn distance(a: Point, b: Point) -> F64 { F64(a.x - b.x).hypot(F64(a.y - b.y)) }
 
@@ -128,8 +128,8 @@ fn any_plain(edit rng: Rng) -> Draft {
     1 => held(neckline(), 0, :angle, :after)
     else => {
       carried = List.filled_by(6, _ => F64(1 + rng.below(12))).sorted_by(x => x)
-      growth = rng.below(100) / (1 + rng.below(4))
-      moved(moved(hem(carried), 7, growth, 0), 8, growth, rng.below(20))
+      growth = F64(rng.below(100) / (1 + rng.below(4)))
+      moved(moved(panel_with_hem(carried), [7], growth, 0), [8], growth, F64(rng.below(20)))
     }
   }
 
@@ -173,6 +173,6 @@ test "marks land alike when a piece is mirrored, or listed another way" (seed: u
 
   var twin = mirrored(draft, mirror)
   renumber(edit twin.pieces[0], rng.below(count), 2 * rng.below(2) - 1)
-  expect places_in(fit, twin) == places_in(fit, draft)
-    .map(places => { samples.points(places.map(at => mirror.image(at.x, at.y))) })
+  expect places_in(fit, twin)
+    == places_in(fit, draft).map(places => { points(places.map(at => mirror.image(at.x, at.y))) })
 }

@@ -3,10 +3,10 @@
 import math { tau }
 import random { Rng }
 import ./grading { Draft, compile }
-import ./panels { turned }
+import ./helpers/panels { turned }
+import ./helpers/samples { draft_of, even_rule, key, keyed, mm, piece_of, points }
 import ./piece { Mark }
 import ./problem { Place }
-import ./samples { draft_of, even_rule, key, keyed, mm, points }
 
 // A 100 mm square with this run of points from the middle of its hem, and a notch at each end of
 // the run. In L the first notch moves by `move`, and in S the other way. These are in millimeters.
@@ -16,7 +16,7 @@ fn notched(edit rng: Rng, run: [(F64, F64)], move: (F64, F64)) -> Draft {
   (angle, flip) = (tau * rng.float(), if rng.below(2) == 0 { 1.0 } else { -1.0 })
   outline = ([(-50.0, 0.0)][..] + run + corners).map(((x, y)) => turned((x, flip * y), angle))
 
-  var drawn = samples.piece("hem", outline, [key(0), key(1, ["move"]), key(run.size)])
+  var drawn = piece_of("hem", outline, [key(0), key(1, ["move"]), key(run.size)])
   drawn.marks = [Mark { name: "first", point: 1 }, Mark { name: "second", point: run.size }]
   (x, y) = turned((move.0, flip * move.1), angle)
   Draft { ..draft_of([drawn]), rules: [even_rule("move", "hip", x, y)] }
@@ -61,7 +61,7 @@ test "a notch can land on the next just if they were drawn within 0.1 mm" (seed:
   var rng = random.new(seed)
   (x, y) = (rng.below(121), rng.below(121) - 60)
   outline = [(0, 0), (5000, 0), (5000 + x, y), (9000, 0), (9000, 9000), (0, 9000)]
-  var drawn = samples.piece("hem", outline, [key(0), key(1, ["move"]), key(2)])
+  var drawn = piece_of("hem", outline, [key(0), key(1, ["move"]), key(2)])
   drawn.marks = [Mark { name: "first", point: 1 }, Mark { name: "second", point: 2 }]
 
   pattern = compile(Draft { ..draft_of([drawn]), rules: [even_rule("move", "hip", x, y)] })

@@ -1,4 +1,4 @@
-import ./samples { points, riding }
+import ./helpers/samples { points, riding }
 
 const square = points([(0, 0), (1000, 0), (1000, 1000), (0, 1000)])
 

@@ -1,7 +1,7 @@
 import ./grading { Draft, compile }
 import ./growth { Rule }
+import ./helpers/samples { draft_of, even_rule, key, piece_of, points }
 import ./problem { Place }
-import ./samples { draft_of, even_rule, key, piece, points }
 
 // A 100 mm square with this run of points between the two halves of its hem. Every point is a key,
 // and those at `moving` in the run move by `move` in L, and the other way in S.
@@ -20,7 +20,7 @@ fn cut(run: [(Int, Int)], moving: [Size], move: (Int, Int), is_backward: Bool = 
   })
 
   rules: List<Rule> = [even_rule("move", "hip", move.0, move.1)]
-  Draft { ..draft_of([piece("cut", outline, keys)]), rules }
+  Draft { ..draft_of([piece_of("cut", outline, keys)]), rules }
 }
 
 const slit = [(50_000, 0), (50_000, 50_000), (50_000, 0)]

@@ -1,8 +1,8 @@
 import ./geometry { max_coordinate }
 import ./grading { Draft, compile }
 import ./growth { Fit, ZoneFit }
+import ./helpers/samples { draft_of, even_rule, key, panel, piece_of, points }
 import ./problem { Name }
-import ./samples { draft_of, even_rule, key, panel, piece, points }
 
 fn outline_in(size: Str, drawn: Piece) -> List<Point> {
   compile(draft_of([drawn])).size(size).pieces[0].outline
@@ -36,13 +36,13 @@ test "in a blend, an edge runs smoothly from one zone's size to the other's" {
 }
 
 test "points are carried across the outline's start, and keys can be in any order" {
-  drawn = piece("square", square, [key(3, ["hip"]), key(2)])
+  drawn = piece_of("square", square, [key(3, ["hip"]), key(2)])
   expect outline_in("L", drawn) == points([(133, 0), (1067, 0), (1000, 1000), (200, 1000)])
 }
 
 test "a piece with no keys stays as it is, and one with a single key slides" {
-  expect outline_in("L", piece("square", square)) == points(square)
-  expect outline_in("L", piece("square", square, [key(2, ["up"])]))
+  expect outline_in("L", piece_of("square", square)) == points(square)
+  expect outline_in("L", piece_of("square", square, [key(2, ["up"])]))
     == points(square.map(((x, y)) => (x, y + 40)))
 }
 
@@ -53,11 +53,11 @@ test "a repeated point stays with its twin" {
 
 test "a key needs a point of its own, and rules that exist" {
   place = Place { piece: "square", point: 3 }
-  expect outline_in("M", piece("square", square[..3], [key(3)])) fails :no_such_point(place)
-  expect outline_in("M", piece("square", square, [key(3), key(0), key(3)])) fails :duplicate_key(
+  expect outline_in("M", piece_of("square", square[..3], [key(3)])) fails :no_such_point(place)
+  expect outline_in("M", piece_of("square", square, [key(3), key(0), key(3)])) fails :duplicate_key(
     place
   )
-  expect outline_in("M", piece("square", square, [key(0, ["down"])])) fails :unknown(Name {
+  expect outline_in("M", piece_of("square", square, [key(0, ["down"])])) fails :unknown(Name {
     noun: :rule,
     text: "down",
   })
@@ -71,13 +71,13 @@ test "two pieces can't share a name" {
 }
 
 test "a size is refused if it takes a point out of range" {
-  drawn = piece("wide", [(0, 0), (max_coordinate, 0), (0, 1000)], [key(0, ["hip"])])
+  drawn = piece_of("wide", [(0, 0), (max_coordinate, 0), (0, 1000)], [key(0, ["hip"])])
   expect outline_in("S", drawn)[1].x == max_coordinate - 200
   expect outline_in("L", drawn) fails :out_of_range(Place { piece: "wide", point: 1 })
 }
 
 test "a size is refused if a key's rules add up to more than the limit" {
-  pieces = [piece("square", square, [key(2, ["far", "far"])])]
+  pieces = [piece_of("square", square, [key(2, ["far", "far"])])]
   draft = Draft { ..draft_of(pieces), rules: [even_rule("far", "hip", max_coordinate, 0)] }
   expect compile(draft).size("S") fails :out_of_range(Place { piece: "square", point: 2 })
 }
@@ -103,7 +103,7 @@ test "a mark has to be on the outline" {
 // A hem with two notches. In L, the first moves 200 toward the second.
 fn hem(gap: Int) -> Piece {
   outline = [(0, 0), (400, 0), (400 + gap, 0), (1000, 0), (1000, 1000)]
-  marked(piece("hem", outline, [key(0), key(1, ["hip"]), key(2)]), [2, 4, 1])
+  marked(piece_of("hem", outline, [key(0), key(1, ["hip"]), key(2)]), [2, 4, 1])
 }
 
 test "a size is refused if a mark would reach or pass its neighbor" {
@@ -119,7 +119,7 @@ test "marks that were drawn on one spot can stay there" {
 
 test "a slit can close though it has a notch on each side of its mouth" {
   outline = [(0, 0), (5000, 0), (5000, 5000), (5050, 0), (9000, 0), (9000, 9000), (0, 9000)]
-  drawn = marked(piece("slit", outline, [key(0), key(1, ["close"]), key(2)]), [1, 3])
+  drawn = marked(piece_of("slit", outline, [key(0), key(1, ["close"]), key(2)]), [1, 3])
   expect compile(Draft { ..draft_of([drawn]), rules: [even_rule("close", "hip", 50, 0)] })
     .size("L") succeeds
 }
@@ -129,7 +129,7 @@ test "a slit can close though it has a notch on each side of its mouth" {
 fn twin_notches(offset: (Int, Int)) -> Draft {
   twins = [(50_000, 0), (50_000 + offset.0, offset.1)]
   outline = [(0, 0), twins[0], twins[1], (100_000, 0), (100_000, 100_000), (0, 100_000)]
-  drawn = marked(piece("hem", outline, [key(0), key(1, ["right"]), key(2), key(3)]), [1, 2])
+  drawn = marked(piece_of("hem", outline, [key(0), key(1, ["right"]), key(2), key(3)]), [1, 2])
   Draft { ..draft_of([drawn]), rules: [even_rule("right", "hip", 10_000, 0)] }
 }
 
@@ -164,13 +164,13 @@ test "an edge with no marks can shrink to nothing" {
 
 test "a piece has to enclose something" {
   flat = [(0, 0), (10, 10), (30, 30)]
-  expect outline_in("M", piece("flat", flat[..each(0..4)])) fails :no_area("flat")
+  expect outline_in("M", piece_of("flat", flat[..each(0..4)])) fails :no_area("flat")
 }
 
 // A waist with a dart. In L, its left leg moves 200 toward its right one.
 fn darted(width: Int) -> Piece {
   outline = [(0, 0), (1000, 0), (1000, 900), (1000 + width, 0), (2000, 0), (2000, 2000), (0, 2000)]
-  piece("darted", outline, [key(0), key(1, ["hip"]), key(2)])
+  piece_of("darted", outline, [key(0), key(1, ["hip"]), key(2)])
 }
 
 test "a size is refused if a dart's legs would meet or cross" {
@@ -181,14 +181,14 @@ test "a size is refused if a dart's legs would meet or cross" {
 test "a side can't cut across a dart or a slit, even when the hem before it shrinks to nothing" {
   hem = [(0, 0), (60_000, 0), (100_000, 0), (100_000, 100_000)]
   waist = [(each(75_000, 70_000), 100_000), (85_000, 30_000), (70_000, 100_000), (0, 100_000)]
-  drawn = piece("front", hem[..] + waist, [key(1), key(2, ["in"]), key(3)])
+  drawn = piece_of("front", hem[..] + waist, [key(1), key(2, ["in"]), key(3)])
   rules = [even_rule("in", "hip", each(-39_800, -39_950, -40_000), 0)]
   expect compile(Draft { ..draft_of([drawn]), rules }).size("L") fails :crosses_itself(_)
 }
 
 // A triangle whose tip comes down by 40 in S.
 fn gusset(height: Int) -> Piece {
-  piece("gusset", [(0, 0), (1000, 0), (500, height)], [key(0), key(1), key(2, ["up"])])
+  piece_of("gusset", [(0, 0), (1000, 0), (500, height)], [key(0), key(1), key(2, ["up"])])
 }
 
 test "a size is refused if a piece would be flat or inside out" {
@@ -198,6 +198,6 @@ test "a size is refused if a piece would be flat or inside out" {
 
 test "marks on opposite edges of a strap can slide past each other" {
   outline = [(0, 0), (500, 0), (1000, 0), (1000, 20), (510, 20), (0, 20)]
-  strap = piece("strap", outline, [key(0), key(1, ["hip"]), key(2)])
+  strap = piece_of("strap", outline, [key(0), key(1, ["hip"]), key(2)])
   expect outline_in("L", marked(strap, [1, 4])) succeeds
 }

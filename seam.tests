@@ -1,12 +1,12 @@
 import ./grading { Draft, compile }
 import ./growth { Fit, ZoneFit }
+import ./helpers/samples { draft_of, even_rule, key, panel, piece_of }
 import ./problem { Name, Place }
-import ./samples { draft_of, even_rule, key, panel, piece }
 
 // A strip whose first edge has this length in M, and grows by the given rules.
 fn strip(name: Str, length: Int, rules: [Str]) -> Piece {
   outline = [(0, 0), (length, 0), (length, 100), (0, 100)]
-  piece(name, outline, [key(0), key(1, rules), key(2, rules), key(3)])
+  piece_of(name, outline, [key(0), key(1, rules), key(2, rules), key(3)])
 }
 
 fn edge(name: Str, from: Size = 0, to: Size = 1) -> Edge { Edge { piece: name, from, to } }
@@ -49,7 +49,7 @@ test "an edge can pass the outline's end, or go all the way around" {
 }
 
 test "a piece and its mirror image, drawn backward, match with no allowance" {
-  left = piece(
+  left = piece_of(
     "left",
     [(0, 2000), (-1000, 2000), (-1000, 500), (-1000, 0), (0, 0)],
     [key(4), key(3, ["-hip"]), key(1, ["-waist", "up"]), key(0, ["up"])],

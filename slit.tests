@@ -2,8 +2,8 @@ import random { Rng }
 import ./geometry { Move }
 import ./grading { Draft, compile }
 import ./growth { Fit, Rule }
-import ./panels { whole }
-import ./samples { draft_of, even_rule, key, piece, plain_layers }
+import ./helpers/samples { draft_of, even_rule, key, piece_of, plain_layers }
+import ./helpers/sketches { whole }
 
 // Some places from 0 to 1, in order, that include both ends.
 fn any_shares(edit rng: Rng) -> List<Int> {
@@ -28,7 +28,7 @@ fn any_slit(edit rng: Rng) -> Draft {
     Rule { name, zone: "hip", steps: [any_move(edit rng), any_move(edit rng)] }
   })
 
-  Draft { ..draft_of([piece("slit", outline, keys)]), rules }
+  Draft { ..draft_of([piece_of("slit", outline, keys)]), rules }
 }
 
 test "a slit can stay closed when its legs have points at different places" (seed: u64) {
@@ -133,7 +133,7 @@ test "slits that fan out from one point are refused just when they change their 
   }
 
   outline.extend([(50_000, 0), (100_000, 0), (100_000, 100_000), (0, 100_000)])
-  pattern = compile(Draft { ..draft_of([piece("fan", outline, keys)]), rules })
+  pattern = compile(Draft { ..draft_of([piece_of("fan", outline, keys)]), rules })
   if order.reversed().is_sorted() {
     expect pattern.size("L") succeeds
   } else {
@@ -146,7 +146,7 @@ test "an arm of a fork can swing when it has a point just short of the fork" {
   left = [(49_920, 40_080), (49_840, 40_160), (40_000, 50_000), (49_920, 40_080), fork]
   rest = [(60_000, 35_000), fork, (50_000, 0), (100_000, 0), (100_000, 100_000), (0, 100_000)]
   outline = [(0, 0), (50_000, 0), fork][..] + left + rest
-  drawn = piece("fork", outline, [key(2), key(5, ["down"]), key(7)])
+  drawn = piece_of("fork", outline, [key(2), key(5, ["down"]), key(7)])
   expect compile(Draft { ..draft_of([drawn]), rules: [even_rule("down", "hip", 0, -5000)] })
     .size("L") succeeds
 }
@@ -157,7 +157,7 @@ test "a long chord can come to touch the short ones that were drawn standing off
   leg = List.filled_by(gaps.size, step => (50_000 + gaps[step], 45_000 - 5000 * step))
   rest = [(50_000, 0), (100_000, 0), (100_000, 100_000), (0, 100_000)]
   outline = [(0, 0), (50_000, 0), (50_000, 50_000)][..] + leg + rest
-  drawn = piece("slit", outline, [key(0), key(6), key(7, ["in"]), key(8)])
+  drawn = piece_of("slit", outline, [key(0), key(6), key(7, ["in"]), key(8)])
   expect compile(Draft { ..draft_of([drawn]), rules: [even_rule("in", "hip", -310, 0)] })
     .size("L") succeeds
 }
@@ -170,7 +170,7 @@ fn slit_and(rest: [(Int, Int)], moving: Size, rule: Str) -> Draft {
     List.filled_by(outline.size, point => key(point, if point == moving { [rule] } else { [] }))
   scaled = outline.map(((x, y)) => (100 * x, 100 * y))
   rules: List<Rule> = [even_rule("up", "hip", 0, 5000), even_rule("left", "hip", -5000, 0)]
-  Draft { ..draft_of([piece("slit", scaled, keys)]), rules }
+  Draft { ..draft_of([piece_of("slit", scaled, keys)]), rules }
 }
 
 test "a point on one leg can slide past a point on the other" {
@@ -188,7 +188,7 @@ test "nor through a finely drawn edge, though merging its near repeats shifts bo
   start = 51_000 + 15 * each(0..7)
   far = List.filled_by(20, step => (start - 105 * step, 54_000))
   outline = [(0, 0)][..] + legs + [(90_000, 0), (90_000, 54_000)] + far + [(0, 54_000)]
-  drawn = piece("slit", outline, [key(2), key(3, ["up"]), key(4, ["up"]), key(5)])
+  drawn = piece_of("slit", outline, [key(2), key(3, ["up"]), key(4, ["up"]), key(5)])
   pattern = compile(Draft { ..draft_of([drawn]), rules: [even_rule("up", "hip", 0, 45_000)] })
   expect pattern.size("L") fails :crosses_itself(_)
   expect pattern.size("S") succeeds
@@ -218,7 +218,7 @@ test "two slits in one line can't meet tip to tip" {
 test "a dart isn't a slit just because its legs have points near its tip" {
   left = [(0, 0), (45_000, 0), (49_970, 49_700), (50_000, 50_000)]
   right = [(50_030, 49_700), (55_000, 0), (90_000, 0), (90_000, 90_000), (0, 90_000)]
-  drawn = piece("dart", left[..] + right, [key(0), key(1, ["close"]), key(3), key(6)])
+  drawn = piece_of("dart", left[..] + right, [key(0), key(1, ["close"]), key(3), key(6)])
   draft = Draft { ..draft_of([drawn]), rules: [even_rule("close", "hip", 10_000, 0)] }
   expect compile(draft).size("L") fails :crosses_itself(_)
   expect compile(draft).blend(Fit { size: "M", toward_next: 900 }, []) succeeds
@@ -228,7 +228,7 @@ test "legs that were drawn within 0.1 mm can close up, and ones that were furthe
   gap = each(100, 101)
   slot = [(50_000, 0), (50_000, 50_000), (50_000 + gap, 50_000), (50_000 + gap, 0)]
   outline = [(0, 0)][..] + slot + [(90_000, 0), (90_000, 90_000), (0, 90_000)]
-  drawn = piece("slot", outline, [key(0), key(1, ["close"]), key(2), key(5)])
+  drawn = piece_of("slot", outline, [key(0), key(1, ["close"]), key(2), key(5)])
   pattern = compile(Draft { ..draft_of([drawn]), rules: [even_rule("close", "hip", gap, 0)] })
   if gap == 100 {
     expect pattern.size("L") succeeds
@@ -240,7 +240,7 @@ test "legs that were drawn within 0.1 mm can close up, and ones that were furthe
 test "a leg can come to touch another that was drawn a little to one side of it" {
   left = [(0, 0), (50_000, 0), (50_000, 20_000), (50_000, 40_000), (50_025, 50_000)]
   right = [(50_050, 45_000), (50_050, 10_000), (50_050, 0), (90_000, 0), (90_000, 90_000)]
-  drawn = piece("slot", left[..] + right + [(0, 90_000)], [key(1), key(2, ["close"]), key(3)])
+  drawn = piece_of("slot", left[..] + right + [(0, 90_000)], [key(1), key(2, ["close"]), key(3)])
   draft = Draft { ..draft_of([drawn]), rules: [even_rule("close", "hip", 60, 0)] }
   expect compile(draft).size("L") succeeds
 }

@@ -2,9 +2,9 @@ import math { tau }
 import random
 import ./grading { Draft, compile }
 import ./growth { Fit }
-import ./panels { turned }
+import ./helpers/panels { turned }
+import ./helpers/samples { keyed, mm, points, riding }
 import ./problem { Place }
-import ./samples { keyed, mm, points, riding }
 
 fn marks_in(size: Str, draft: Draft) -> List<Point> {
   compile(draft).size(size).pieces[0].marks.map(mark => mark.at)

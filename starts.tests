@@ -2,7 +2,7 @@
 
 import random
 import ./grading { Draft, compile }
-import ./samples { keyed, mm, renumber }
+import ./helpers/samples { keyed, mm, renumber }
 
 // The same draft, with its one piece listed from another point, and perhaps backward.
 fn relisted(draft: Draft, start: Int, direction: Int) -> Draft {

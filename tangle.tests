@@ -1,10 +1,10 @@
 import random { Rng }
 import ./geometry { max_coordinate }
 import ./grading { Draft, Pattern, compile }
+import ./helpers/samples { draft_of, even_rule, key, mm, piece_of, plain_layers, points }
 import ./problem { Place }
-import ./samples { draft_of, even_rule, key, mm, piece, plain_layers, points }
 
-fn compiled(outline: [(Int, Int)]) -> Pattern { compile(draft_of([piece("panel", outline)])) }
+fn compiled(outline: [(Int, Int)]) -> Pattern { compile(draft_of([piece_of("panel", outline)])) }
 
 test "a panel with two corners in the wrong order is refused" {
   bow_tie = mm([(0, 0), (300, 0), (60, 600), (240, 600)])
@@ -30,7 +30,7 @@ test "a slit's legs can be drawn overlapping a little, but not a lot" {
 test "a slit can lead to a hole" {
   hole = [(100, 40), (80, 40), (80, 60), (120, 60), (120, 40), (100, 40)]
   outline = mm([(0, 0), (100, 0)][..] + hole + [(100, 0), (200, 0), (200, 100), (0, 100)])
-  drawn = piece("panel", outline, [key(0, ["right"])])
+  drawn = piece_of("panel", outline, [key(0, ["right"])])
   pattern = compile(Draft { ..draft_of([drawn]), rules: [even_rule("right", "hip", 10_000, 0)] })
   expect pattern.size("L").pieces[0].outline == points(outline.map(((x, y)) => (x + 10_000, y)))
 }

@@ -1,6 +1,6 @@
 import math { pi }
 import ./geometry { max_coordinate }
-import ./samples { points }
+import ./helpers/samples { points }
 
 // Whether it's a swap when an outline arrives from the left at a doubled point, leaves toward
 // `next`, and the second twin moves by `move`.

@@ -1,11 +1,11 @@
 // Drafts for the tests to start from.
 
 import math { tau }
-import ./geometry { Move, Point }
-import ./grading { Draft }
-import ./growth { Rule }
-import ./landing { Landing }
-import ./piece { KeyPoint, Mark, Piece }
+import /geometry { Move, Point }
+import /grading { Draft }
+import /growth { Rule }
+import /landing { Landing }
+import /piece { KeyPoint, Mark, Piece }
 
 pub fn points(pairs: [(Int, Int)]) -> List<Point> { pairs.map(((x, y)) => Point { x, y }) }
 
@@ -26,7 +26,7 @@ pub fn key(point: Size, rules: [Str] = []) -> KeyPoint {
   KeyPoint { point, rules: rules.map(name => copy name) }
 }
 
-pub fn piece(name: Str, outline: [(Int, Int)], keys: [KeyPoint] = []) -> Piece {
+pub fn piece_of(name: Str, outline: [(Int, Int)], keys: [KeyPoint] = []) -> Piece {
   Piece { name, outline: points(outline), keys }
 }
 
@@ -112,7 +112,7 @@ pub fn mirrored(draft: Draft, mirror: Mirror) -> Draft {
 // quarter of the way up that side.
 pub fn panel(name: Str = "panel") -> Piece {
   outline = [(0, 0), (1000, 0), (1000, 500), (1000, 2000), (0, 2000)]
-  piece(name, outline, [key(0), key(1, ["hip"]), key(3, ["waist", "up"]), key(4, ["up"])])
+  piece_of(name, outline, [key(0), key(1, ["hip"]), key(3, ["waist", "up"]), key(4, ["up"])])
 }
 
 // Returns how many times an outline goes around a place, or none if it comes within `gap` of it.

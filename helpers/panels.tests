@@ -2,12 +2,13 @@
 
 import math { pi, tau }
 import random { Rng }
-import ./geometry { Move, Point }
-import ./grading { Draft }
-import ./growth { Rule }
-import ./piece { KeyPoint, Mark, Piece }
+import /geometry { Move, Point }
+import /grading { Draft }
+import /growth { Rule }
+import /piece { KeyPoint, Mark, Piece }
+import /seam { Edge, Seam }
 import ./samples { renumber }
-import ./seam { Edge, Seam }
+import ./sketches { whole }
 
 // A place or a move in millimeters, before the piece is turned.
 type Spot = (F64, F64)
@@ -64,8 +65,6 @@ pub fn turned(spot: Spot, angle: F64) -> (Int, Int) {
     (spot.0 * angle.cos() - spot.1 * angle.sin(), spot.0 * angle.sin() + spot.1 * angle.cos())
   (whole(1000.0 * x), whole(1000.0 * y))
 }
-
-pub fn whole(number: F64) -> Int { number.round().to_int() else panic("too large") }
 
 // Adds an edge's points, from its landmark up to the next. They're unevenly spaced, and some
 // repeat.

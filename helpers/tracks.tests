@@ -3,9 +3,10 @@
 
 import math { tau }
 import random { Rng }
-import ./grading { Draft, compile }
-import ./panels { turned, whole }
-import ./samples { draft_of, even_rule, key, piece, renumber }
+import /grading { Draft, compile }
+import ./panels { turned }
+import ./samples { draft_of, even_rule, key, piece_of, renumber }
+import ./sketches { whole }
 
 pub data Spot { x: F64, y: F64 }
 
@@ -55,7 +56,7 @@ pub fn any_listing(edit rng: Rng, tracks: [Track]) -> Draft {
     even_rule("{point}", "hip", x - outline[point].0, y - outline[point].1)
   })
 
-  var drawn = piece("tracked", outline, List.filled_by(tracks.size, at => key(at, ["{at}"])))
+  var drawn = piece_of("tracked", outline, List.filled_by(tracks.size, at => key(at, ["{at}"])))
   renumber(edit drawn, rng.below(tracks.size), 2 * rng.below(2) - 1)
   Draft { ..draft_of([drawn]), rules }
 }
