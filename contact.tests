@@ -3,7 +3,7 @@ import ./geometry { Point, squared_distance }
 import ./helpers/panels { between }
 import ./helpers/samples { points }
 import ./helpers/sketches { moved, outline_in, sketch }
-import ./helpers/tracks { Track, any_listing, runs_into_itself, spot, still }
+import ./helpers/tracks { Track, any_sketch_of, runs_into_itself, still }
 
 // Solves for where the two lines meet, which isn't how the code does it.
 fn plain_touch(a: Point, b: Point, c: Point, d: Point) -> Bool {
@@ -246,8 +246,8 @@ test "but its hem can't plainly cross its side" {
 // off the edge, by a different amount in each size.
 fn any_near_edge(edit rng: random.Rng, slope: F64, x: F64, slide: F64) -> Track {
   noise = [0.0, 0.001, 0.04][rng.below(3)]
-  drawn = spot(x, slope * x + between(edit rng, -noise, noise))
-  Track { drawn, graded: spot(x + slide, slope * (x + slide) + between(edit rng, -noise, noise)) }
+  drawn = (x, slope * x + between(edit rng, -noise, noise))
+  Track { drawn, graded: (x + slide, slope * (x + slide) + between(edit rng, -noise, noise)) }
 }
 
 test "a point that stays within 0.1 mm of the edge that it was drawn on is never refused" (
@@ -270,7 +270,7 @@ test "a point that stays within 0.1 mm of the edge that it was drawn on is never
     still([(100.0, 90.0), (50.0, 90.0)]) + tip + still([(mouth, 90.0)])
   }
 
-  expect not runs_into_itself(any_listing(edit rng, hem + rest + still([(0.0, 90.0)])))
+  expect not runs_into_itself(any_sketch_of(edit rng, hem + rest + still([(0.0, 90.0)])))
 }
 
 test "an overshoot that was drawn with a sliver of cloth in it can cross by as much" {

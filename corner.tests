@@ -3,8 +3,8 @@ import ./geometry { Point }
 import ./grading { Draft, compile }
 import ./growth { Fit }
 import ./helpers/panels { between }
-import ./helpers/sketches { mark_in, moved, outline_in, sketch, with_mark }
-import ./helpers/tracks { Track, any_listing, is_clear, runs_into_itself, spot, still }
+import ./helpers/sketches { marked, marks_in, moved, outline_in, sketch }
+import ./helpers/tracks { Track, any_sketch_of, is_clear, moving, plus, runs_into_itself, still }
 import ./problem { Place }
 
 test "a dart that stays clear is graded, though there's a slit on the far side of the piece" {
@@ -32,15 +32,15 @@ fn any_rough_leg(edit rng: Rng, tip: Track, mouth: Track) -> List<Track> {
   shares = List.filled_by(rng.below(3), _ => 0.1 * rng.float().powi(2)).sorted_by(share => share)
   shares.map(share => {
     (on_line, x, y) = (tip.toward(mouth, share), between(edit rng, -2.0, 2.0), rng.float())
-    Track { drawn: on_line.drawn.plus(x, y), graded: on_line.graded.plus(x, y) }
+    Track { drawn: plus(on_line.drawn, x, y), graded: plus(on_line.graded, x, y) }
   })
 }
 
 // A hem with a dart of any shape, whose tip and ends each have a move of their own.
 fn any_darted_hem(edit rng: Rng) -> List<Track> {
-  left = spot(40.0, 0.0).moving(between(edit rng, -9.0, 9.0), 0.0)
-  right = spot(60.0, 0.0).moving(between(edit rng, -9.0, 9.0), 0.0)
-  tip = spot(between(edit rng, 20.0, 80.0), 50.0).moving(between(edit rng, -9.0, 9.0), 0.0)
+  left = moving((40.0, 0.0), between(edit rng, -9.0, 9.0), 0.0)
+  right = moving((60.0, 0.0), between(edit rng, -9.0, 9.0), 0.0)
+  tip = moving((between(edit rng, 20.0, 80.0), 50.0), between(edit rng, -9.0, 9.0), 0.0)
   up = [left][..] + any_rough_leg(edit rng, tip, left).reversed()
   down = [tip][..] + any_rough_leg(edit rng, tip, right) + [right]
   still([(0.0, 0.0)]) + up + down + still([(120.0, 0.0), (120.0, 100.0)])
@@ -61,7 +61,7 @@ test "no dart that stays 0.3 mm clear runs into itself, whatever else is on the 
     if not is_clear((hem + corner).map(track => track.drawn), 0.3) { continue }
     if not is_clear((hem + corner).map(track => track.graded), 0.3) { continue }
 
-    draft = any_listing(edit rng, hem + others[rng.below(others.size)] + corner)
+    draft = any_sketch_of(edit rng, hem + others[rng.below(others.size)] + corner)
     expect not runs_into_itself(draft)
   }
 }
@@ -70,28 +70,28 @@ test "no dart that stays 0.3 mm clear runs into itself, whatever else is on the 
 fn leaning_slit(near: F64, height: F64, rise: F64) -> Draft {
   slit = [(100.0, 0.0), (102.0, near), (300.0, height), (102.0, near), (100.0, 0.0)]
   outline = [(0.0, 0.0)][..] + slit + [(400.0, 0.0), (400.0, 200.0), (0.0, 200.0)]
-  moved(with_mark(sketch(outline, [0, 1, 3, 5, 6, 7, 8]), 3), [3], 0, rise)
+  moved(marked(sketch(outline, [0, 1, 3, 5, 6, 7, 8]), [3]), [3], 0, rise)
 }
 
 test "a slit can't swing to just outside its edge" {
   draft = leaning_slit(0.5, 50.0, -59)
-  expect mark_in("L", draft) fails :crosses_itself(Place { piece: "sketch", .. })
-  expect mark_in("S", draft) == Point { x: 300_000, y: 109_000 }
-  expect mark_in("L", leaning_slit(0.5, 50.0, -40)) == Point { x: 300_000, y: 10_000 }
+  expect marks_in("L", draft) fails :crosses_itself(Place { piece: "sketch", .. })
+  expect marks_in("S", draft) == [Point { x: 300_000, y: 109_000 }]
+  expect marks_in("L", leaning_slit(0.5, 50.0, -40)) == [Point { x: 300_000, y: 10_000 }]
 }
 
 test "nor from just inside it" {
-  expect mark_in("L", leaning_slit(0.09, 9.0, -59)) fails :crosses_itself(_)
-  expect mark_in("L", leaning_slit(0.09, 9.0, -5)) == Point { x: 300_000, y: 4000 }
+  expect marks_in("L", leaning_slit(0.09, 9.0, -59)) fails :crosses_itself(_)
+  expect marks_in("L", leaning_slit(0.09, 9.0, -5)) == [Point { x: 300_000, y: 4000 }]
 }
 
 test "nor can a curved slit that leaves its edge smoothly" {
   leg = List.filled_by(41, n => (100.0 + 5.0 * F64(n), F64(n * n) / 32.0))
   rest = [(400.0, 0.0), (400.0, 200.0), (0.0, 200.0)]
   outline = [(0.0, 0.0)][..] + leg + leg.reversed()[1..] + rest
-  draft = moved(with_mark(sketch(outline, [0, 1, 41, 81, 82, 83, 84]), 41), [41], 0, -80)
-  expect mark_in("L", draft) fails :crosses_itself(Place { piece: "sketch", .. })
-  expect mark_in("S", draft) == Point { x: 300_000, y: 130_000 }
+  draft = moved(marked(sketch(outline, [0, 1, 41, 81, 82, 83, 84]), [41]), [41], 0, -80)
+  expect marks_in("L", draft) fails :crosses_itself(Place { piece: "sketch", .. })
+  expect marks_in("S", draft) == [Point { x: 300_000, y: 130_000 }]
 }
 
 // A generated panel was once refused for this.
@@ -109,7 +109,7 @@ fn any_leaning_leg(edit rng: Rng, heights: (F64, F64), power: Int) -> List<Track
   List.filled_by(count + 1, point => {
     share = F64(point) / F64(count)
     rise = share.powi(power)
-    spot(100.0 * share, heights.0 * rise).moving(0.0, (heights.1 - heights.0) * rise)
+    moving((100.0 * share, heights.0 * rise), 0.0, (heights.1 - heights.0) * rise)
   })
 }
 
@@ -131,5 +131,5 @@ test "a slit is refused just when it swings through its edge, however near they 
   }
 
   rest = still([(150.0, 50.0), (-50.0, 50.0), (-50.0, 0.0)])
-  expect runs_into_itself(any_listing(edit rng, out + back[1..] + edge + rest)) == is_through
+  expect runs_into_itself(any_sketch_of(edit rng, out + back[1..] + edge + rest)) == is_through
 }

@@ -1,8 +1,8 @@
 import random { Rng }
 import ./grading { Draft }
 import ./helpers/panels { between }
-import ./helpers/sketches { mark_in, moved, outline_in, sketch, with_mark }
-import ./helpers/tracks { Track, any_listing, runs_into_itself, spot, still, with_more_points }
+import ./helpers/sketches { marked, marks_in, moved, outline_in, sketch }
+import ./helpers/tracks { Track, any_sketch_of, moving, runs_into_itself, still, with_more_points }
 import ./problem { Place }
 
 // A piece with an opening, whose two tips meet at points 3 and 6.
@@ -27,17 +27,18 @@ test "they can also stay together" {
 fn tip_on_edge(x: F64, y: F64) -> Draft {
   slit = [(100.0, 0.0), (100.0, 100.0), (100.0, 0.0)]
   outline = [(0.0, 0.0)][..] + slit + [(200.0, 0.0), (200.0, 100.0), (0.0, 100.0)]
-  moved(with_mark(sketch(outline), 2), [2], x, y)
+  moved(marked(sketch(outline), [2]), [2], x, y)
 }
 
 test "a slit's tip that was drawn on an edge can't go out through it" {
-  expect mark_in("L", tip_on_edge(0, 20)) fails :crosses_itself(Place { piece: "sketch", .. })
-  expect mark_in("S", tip_on_edge(0, 20)) == Point { x: 100_000, y: 80_000 }
+  expect marks_in("L", tip_on_edge(0, 20)) fails :crosses_itself(Place { piece: "sketch", .. })
+  expect marks_in("S", tip_on_edge(0, 20)) == [Point { x: 100_000, y: 80_000 }]
 }
 
 test "it can move with the edge, or slide along it" {
-  expect mark_in("L", moved(tip_on_edge(0, 20), [5, 6], 0, 20)) == Point { x: 100_000, y: 120_000 }
-  expect mark_in("L", tip_on_edge(20, 0)) == Point { x: 120_000, y: 100_000 }
+  expect marks_in("L", moved(tip_on_edge(0, 20), [5, 6], 0, 20))
+    == [Point { x: 100_000, y: 120_000 }]
+  expect marks_in("L", tip_on_edge(20, 0)) == [Point { x: 120_000, y: 100_000 }]
 }
 
 // What a tip is drawn touching.
@@ -46,7 +47,7 @@ type Contact = slit_on_edge | slit_on_slit | spike_on_edge | tip_on_tip
 // A piece with a tip at (50, 50), which goes on through what it touches by `depth`, or parts from
 // it if that's negative.
 fn any_contact(edit rng: Rng, contact: Contact, depth: F64) -> List<Track> {
-  tip = [spot(50.0, 50.0).moving(0.0, depth)][..]
+  tip = [moving((50.0, 50.0), 0.0, depth)][..]
 
   // A slit may be a narrow dart, and a spike may have a little cloth in it.
   (base, width) = (between(edit rng, 5.0, 95.0), [0.0, 0.0, 0.05, 0.5][rng.below(4)])
@@ -65,7 +66,7 @@ fn any_contact(edit rng: Rng, contact: Contact, depth: F64) -> List<Track> {
     :tip_on_tip => {
       // They meet at a slant, so it takes a longer move to come out of the other's far side.
       (outer, inner) = (between(edit rng, 70.0, 90.0), between(edit rng, 100.0, 120.0))
-      rising = [spot(50.0, 50.0).moving(0.0, if depth > 0.0 { 2.0 + depth } else { depth })][..]
+      rising = [moving((50.0, 50.0), 0.0, if depth > 0.0 { 2.0 + depth } else { depth })][..]
       lower = still([(outer, 0.0)]) + rising + still([(inner, 10.0)])
       upper = still([(inner, 90.0), (50.0, 50.0), (outer, 100.0)])
       lower + upper + still([(150.0, 100.0), (150.0, 0.0)])
@@ -81,5 +82,5 @@ test "a tip is refused just when it goes on through what it was drawn touching" 
   depth = [-1.0, 0.0, 1.0, 1.0][rng.below(4)] * 30.0.pow(rng.float())
   plain = any_contact(edit rng, contact, depth)
   tracks = with_more_points(edit rng, plain)
-  expect runs_into_itself(any_listing(edit rng, tracks)) == (depth > 0.0)
+  expect runs_into_itself(any_sketch_of(edit rng, tracks)) == (depth > 0.0)
 }

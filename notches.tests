@@ -2,24 +2,31 @@
 
 import math { tau }
 import random { Rng }
+import ./geometry { Point }
 import ./grading { Draft, compile }
-import ./helpers/panels { turned }
-import ./helpers/samples { draft_of, even_rule, key, keyed, mm, piece_of, points }
-import ./piece { Mark }
-import ./problem { Place }
+import ./helpers/samples { points }
+import ./helpers/sketches { Spot, at_point, marked, marks_in, moved, sketch, spot_of, turned }
+
+// A turn to any angle, which may come after a reflection.
+type Pose { angle: F64, flip: F64 }
+
+fn any_pose(edit rng: Rng) -> Pose {
+  Pose { angle: tau * rng.float(), flip: if rng.below(2) == 0 { 1.0 } else { -1.0 } }
+}
+
+fn Pose.of(self, spot: Spot) -> Spot { turned((spot.0, @flip * spot.1), @angle) }
 
 // A 100 mm square with this run of points from the middle of its hem, and a notch at each end of
-// the run. In L the first notch moves by `move`, and in S the other way. These are in millimeters.
-fn notched(edit rng: Rng, run: [(F64, F64)], move: (F64, F64)) -> Draft {
+// the run. The first notch has this move.
+fn any_notched_square(edit rng: Rng, run: [Spot], move: Spot) -> Draft {
   end = run[run.size - 1].1
-  corners = [(50.0, end), (50.0, 100.0), (-50.0, 100.0)]
-  (angle, flip) = (tau * rng.float(), if rng.below(2) == 0 { 1.0 } else { -1.0 })
-  outline = ([(-50.0, 0.0)][..] + run + corners).map(((x, y)) => turned((x, flip * y), angle))
-
-  var drawn = piece_of("hem", outline, [key(0), key(1, ["move"]), key(run.size)])
-  drawn.marks = [Mark { name: "first", point: 1 }, Mark { name: "second", point: run.size }]
-  (x, y) = turned((move.0, flip * move.1), angle)
-  Draft { ..draft_of([drawn]), rules: [even_rule("move", "hip", x, y)] }
+  outline = [(-50.0, 0.0)][..] + run + [(50.0, end), (50.0, 100.0), (-50.0, 100.0)]
+  pose = any_pose(edit rng)
+  (x, y) = pose.of(move)
+  marked(moved(sketch(outline.map(spot => pose.of(spot)), [0, 1, run.size]), [1], x, y), [
+    1,
+    run.size,
+  ])
 }
 
 test "notches on either side of a jog can part, but one can't overhang the other" (seed: u64) {
@@ -28,7 +35,8 @@ test "notches on either side of a jog can part, but one can't overhang the other
   steps = 1 + rng.below(5)
   run = List.filled_by(steps + 1, at => (0.0, height * F64(at) / F64(steps)))
 
-  pattern = compile(notched(edit rng, run, (height.abs() * (3.5 + 3.0 * rng.float()), 0.0)))
+  pattern =
+    compile(any_notched_square(edit rng, run, (height.abs() * (3.5 + 3.0 * rng.float()), 0.0)))
   expect pattern.size("L") fails :folded(_)
   expect pattern.size("S") succeeds
 }
@@ -41,7 +49,7 @@ test "notches within 0.1 mm can part just in their order, whichever way they wer
   run = [(0.0, 0.0), (gap * angle.cos(), gap * angle.sin())]
 
   distance = 0.5 + 20.0 * rng.float()
-  pattern = compile(notched(edit rng, run, (distance, distance * (rng.float() - 0.5))))
+  pattern = compile(any_notched_square(edit rng, run, (distance, distance * (rng.float() - 0.5))))
   expect pattern.size("L") fails :folded(_)
   expect pattern.size("S") succeeds
 }
@@ -52,7 +60,7 @@ test "notches can't pass each other, however finely the edge between them is dra
   run = List.filled_by(steps + 1, at => (spacing * F64(at), 0.0))
 
   excess = 0.01 + 10.0 * rng.float().powi(4)
-  pattern = compile(notched(edit rng, run, (spacing * F64(steps) + excess, 0.0)))
+  pattern = compile(any_notched_square(edit rng, run, (spacing * F64(steps) + excess, 0.0)))
   expect pattern.size("L") fails :folded(_)
   expect pattern.size("S") succeeds
 }
@@ -60,11 +68,9 @@ test "notches can't pass each other, however finely the edge between them is dra
 test "a notch can land on the next just if they were drawn within 0.1 mm" (seed: u64) {
   var rng = random.new(seed)
   (x, y) = (rng.below(121), rng.below(121) - 60)
-  outline = [(0, 0), (5000, 0), (5000 + x, y), (9000, 0), (9000, 9000), (0, 9000)]
-  var drawn = piece_of("hem", outline, [key(0), key(1, ["move"]), key(2)])
-  drawn.marks = [Mark { name: "first", point: 1 }, Mark { name: "second", point: 2 }]
-
-  pattern = compile(Draft { ..draft_of([drawn]), rules: [even_rule("move", "hip", x, y)] })
+  (across, up) = spot_of(Point { x, y })
+  outline = [(0.0, 0.0), (5.0, 0.0), (5.0 + across, up), (9.0, 0.0), (9.0, 9.0), (0.0, 9.0)]
+  pattern = compile(marked(moved(sketch(outline, [0, 1, 2]), [1], across, up), [1, 2]))
   if F64(x).hypot(F64(y)) <= 100.0 {
     expect pattern.size("L") succeeds
   } else {
@@ -73,28 +79,27 @@ test "a notch can land on the next just if they were drawn within 0.1 mm" (seed:
 }
 
 test "marks on a dart's doubled tip can part, but can't trade places" {
-  half = each(10, 4)
-  dart = [(100 - half, 0), (100, 100), (100, 100), (100 + half, 0)]
-  outline = mm([(0, 0)][..] + dart + [(200, 0), (200, 200), (0, 200)])
-  pattern = compile(keyed(outline, [2], (90, 0), [2, 3]))
-  expect pattern.size("L") fails :folded(Place { piece: "keyed", point: 2 })
-  expect pattern.size("S").pieces[0].marks.map(mark => mark.at)
-    == points([(99_910, 100_000), (100_000, 100_000)])
+  half = each(10.0, 4.0)
+  dart = [(100.0 - half, 0.0), (100.0, 100.0), (100.0, 100.0), (100.0 + half, 0.0)]
+  outline = [(0.0, 0.0)][..] + dart + [(200.0, 0.0), (200.0, 200.0), (0.0, 200.0)]
+  draft = marked(moved(sketch(outline), [2], 0.09, 0), [2, 3])
+  expect marks_in("L", draft) fails :folded(at_point(2))
+  expect marks_in("S", draft) == points([(99_910, 100_000), (100_000, 100_000)])
 }
 
 // A 300 mm square with these legs up from the middle of its hem, each listed from its mouth to
-// their doubled tip. In L the first leg moves `shift` to the right, and in S to the left. These are
-// in millimeters. The piece is turned to any angle, and may be mirrored.
-fn doubled_tip(edit rng: Rng, first: [(F64, F64)], second: [(F64, F64)], shift: F64) -> Draft {
+// their doubled tip. In L the first leg moves `shift` to the right, and in S to the left.
+fn doubled_tip(edit rng: Rng, first: [Spot], second: [Spot], shift: F64) -> Draft {
   corners = [(150.0, 0.0), (150.0, 300.0), (-150.0, 300.0), (-150.0, 0.0)]
-  (angle, flip) = (tau * rng.float(), if rng.below(2) == 0 { 1.0 } else { -1.0 })
-  outline = (first + second.reversed() + corners).map(((x, y)) => turned((x, flip * y), angle))
-  moving = List.filled_by(first.size, point => Size(point))
-  keyed(outline, moving, turned((shift, 0.0), angle), [first.size - 1, first.size])
+  pose = any_pose(edit rng)
+  outline = (first + second.reversed() + corners).map(spot => pose.of(spot))
+  (x, y) = pose.of((shift, 0.0))
+  first_leg = List.filled_by(first.size, point => Size(point))
+  marked(moved(sketch(outline), first_leg, x, y), [first.size - 1, first.size])
 }
 
 // The ends of some equal steps along a path, which goes from 0 to 1.
-fn drawn_in(steps: Int, path: fn(F64) -> (F64, F64)) -> List<(F64, F64)> {
+fn drawn_in(steps: Int, path: fn(F64) -> Spot) -> List<Spot> {
   List.filled_by(steps + 1, at => path(F64(at) / F64(steps)))
 }
 

@@ -1,8 +1,8 @@
 import random { Rng }
 import ./grading { Draft, compile }
-import ./helpers/sketches { moved, outline_in, sketch }
+import ./helpers/sketches { Spot, moved, outline_in, sketch }
 import ./helpers/tracks {
-  Spot, Track, any_listing, has_overlap, has_slit_outside, spot, with_more_points,
+  Track, any_sketch_of, has_overlap, has_slit_outside, partway, plus, with_more_points,
 }
 import ./problem { Place }
 
@@ -57,16 +57,16 @@ test "a slit that leaves its edge smoothly can open, though that bares a very sh
   expect outline_in("L", moved(sketch(outline, [0, 1, 201, 401]), [1], 0, 5)) succeeds
 }
 
-fn any_grid_spot(edit rng: Rng) -> Spot { spot(5.0 * F64(rng.below(5)), 5.0 * F64(rng.below(5))) }
+fn any_grid_spot(edit rng: Rng) -> Spot { (5.0 * F64(rng.below(5)), 5.0 * F64(rng.below(5))) }
 
 // A square with a few slits, forks, holes and darts. Their points are on a small grid, so they
 // often touch each other and the edges, or lie along them.
 fn any_cut_square(edit rng: Rng) -> List<Spot> {
-  var outline: List<Spot> = [spot(0.0, 0.0), spot(20.0, 0.0), spot(20.0, 20.0), spot(0.0, 20.0)]
+  var outline: List<Spot> = [(0.0, 0.0), (20.0, 0.0), (20.0, 20.0), (0.0, 20.0)]
   for _ in 0..1 + rng.below(3) {
     at = rng.below(outline.size)
     (from, a, b) = (outline[at], any_grid_spot(edit rng), any_grid_spot(edit rng))
-    middle = from.toward(outline[(at + 1) % outline.size], 0.5)
+    middle = partway(from, outline[(at + 1) % outline.size], 0.5)
     cuts = [[a, from][..], [middle, a, middle], [a, b, a, from], [a, b, from], [a]]
     outline = outline[..at + 1] + cuts[rng.below(cuts.size)] + outline[at + 1..]
   }
@@ -81,7 +81,7 @@ fn any_grading(edit rng: Rng, drawn: [Spot]) -> List<Spot> {
     (chosen, is_all) = (rng.below(drawn.size), rng.below(2) == 0)
     (x, y) = (1.5 * F64(rng.below(7) - 3), 1.5 * F64(rng.below(7) - 3))
     for point, edit place in graded {
-      if point == chosen or (is_all and drawn[point] == drawn[chosen]) { place = place.plus(x, y) }
+      if point == chosen or (is_all and drawn[point] == drawn[chosen]) { place = plus(place, x, y) }
     }
   }
 
@@ -98,7 +98,7 @@ test "no size gains an overlap or a slit outside the cloth, however its parts we
     plain =
       List.filled_by(drawn.size, point => Track { drawn: drawn[point], graded: graded[point] })
     tracks = with_more_points(edit rng, plain)
-    draft = any_listing(edit rng, tracks)
+    draft = any_sketch_of(edit rng, tracks)
     _ = compile(draft).size("L") catch _ { continue }
     if has_overlap(drawn, 0.01) or has_slit_outside(drawn, 0.2) { continue }
 

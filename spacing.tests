@@ -2,58 +2,51 @@ import math { tau }
 import random
 import ./grading { Draft, compile }
 import ./growth { Fit }
-import ./helpers/panels { turned }
-import ./helpers/samples { keyed, mm, points, riding }
-import ./problem { Place }
-
-fn marks_in(size: Str, draft: Draft) -> List<Point> {
-  compile(draft).size(size).pieces[0].marks.map(mark => mark.at)
-}
+import ./helpers/samples { mm, points, riding }
+import ./helpers/sketches { Spot, at_point, marked, marks_in, moved, outline_in, sketch, turned }
 
 // A hem with two notches, `gap` apart. In L, the first moves `closing` toward the second.
-fn double_notch(gap: Int, closing: Int) -> Draft {
-  outline = [(0, 0), (50_000, 0), (50_000 + gap, 0)][..] + mm([(200, 0), (200, 100), (0, 100)])
-  keyed(outline, [1], (closing, 0), [1, 2])
+fn double_notch(gap: F64, closing: F64) -> Draft {
+  outline = [(0.0, 0.0), (50.0, 0.0), (50.0 + gap, 0.0), (200.0, 0.0), (200.0, 100.0), (0.0, 100.0)]
+  marked(moved(sketch(outline), [1], closing, 0), [1, 2])
 }
 
-const first_notch = Place { piece: "keyed", point: 1 }
-
 test "a double notch can't close up to less than 1 mm" {
-  draft = double_notch(10_000, each(9999, 9001))
-  expect marks_in("L", draft) fails :marks_crowd(first_notch)
+  draft = double_notch(10, each(9.999, 9.001))
+  expect marks_in("L", draft) fails :marks_crowd(at_point(1))
   expect marks_in(each("S", "M"), draft) succeeds
 }
 
 test "it can close up to exactly 1 mm" {
-  expect marks_in("L", double_notch(10_000, 9000)) == points(mm([(59, 0), (60, 0)]))
+  expect marks_in("L", double_notch(10, 9)) == points(mm([(59, 0), (60, 0)]))
 }
 
 test "a blend can't crowd it either" {
-  pattern = compile(double_notch(10_000, 10_000))
+  pattern = compile(double_notch(10, 10))
   expect pattern.blend(Fit { size: "M", toward_next: 900 }, []) succeeds
-  expect pattern.blend(Fit { size: "M", toward_next: 901 }, []) fails :marks_crowd(first_notch)
+  expect pattern.blend(Fit { size: "M", toward_next: 901 }, []) fails :marks_crowd(at_point(1))
 }
 
 test "marks that were drawn under 2 mm apart can still come closer" {
-  expect marks_in("L", double_notch(2000, 1001)) fails :marks_crowd(first_notch)
-  expect marks_in("L", double_notch(1999, 1998)) succeeds
+  expect marks_in("L", double_notch(2, 1.001)) fails :marks_crowd(at_point(1))
+  expect marks_in("L", double_notch(1.999, 1.998)) succeeds
 }
 
 test "marks that would meet or pass each other are still refused for that" {
-  expect marks_in("L", double_notch(10_000, 10_000)) fails :marks_meet(first_notch)
-  expect marks_in("L", double_notch(10_000, 10_001)) fails :folded(first_notch)
+  expect marks_in("L", double_notch(10, 10)) fails :marks_meet(at_point(1))
+  expect marks_in("L", double_notch(10, 10.001)) fails :folded(at_point(1))
 }
 
 test "marks that face each other across a dart aren't close" {
-  outline = mm([(0, 0), (90, 0), (100, 100), (110, 0), (200, 0), (200, 200), (0, 200)])
-  expect marks_in("L", keyed(outline, [1], (19_500, 0), [1, 3]))
+  draft = sketch([(0, 0), (90, 0), (100, 100), (110, 0), (200, 0), (200, 200), (0, 200)])
+  expect marks_in("L", marked(moved(draft, [1], 19.5, 0), [1, 3]))
     == points([(109_500, 0), (110_000, 0)])
 }
 
 test "the last mark and the first are neighbors, in whatever order they're listed" {
-  outline = mm([(60, 0), (200, 0), (200, 100), (0, 100), (0, 0), (50, 0)])
-  draft = keyed(outline, [5], (9001, 0), [2, 5, 0, 0])
-  expect marks_in("L", draft) fails :marks_crowd(Place { piece: "keyed", point: 5 })
+  panel = sketch([(60, 0), (200, 0), (200, 100), (0, 100), (0, 0), (50, 0)])
+  draft = marked(moved(panel, [5], 9.001, 0), [2, 5, 0, 0])
+  expect marks_in("L", draft) fails :marks_crowd(at_point(5))
 }
 
 // Adds up the steps in floats, going forward from one point to another.
@@ -70,7 +63,7 @@ fn plain_distance(outline: [Point], from: Int, to: Int) -> F64 {
 
 test "a size is refused just when it crowds a mark, and names that mark" (seed: u64) {
   // A wavy hem, turned to any angle, whose points from `cut` on all move back by one distance.
-  var rng = random.new(seed), x = 0.0, hem = List<(F64, F64)>()
+  var rng = random.new(seed), x = 0.0, hem = List<Spot>()
   (count, angle) = (2 + rng.below(8), tau * rng.float())
   cut = 1 + rng.below(count - 1)
   closing = 3.0 * rng.float()
@@ -85,19 +78,20 @@ test "a size is refused just when it crowds a mark, and names that mark" (seed: 
   sources = List.filled_by(shape.size, point => (start + direction * point).floor_mod(shape.size))
   all = List.filled_by(shape.size, point => Size(point))
   moving = all.filter(point => cut <= sources[point] < count)
-  marked = List.filled_by(rng.below(20), _ => all[rng.below(all.size)])
+  notches = List.filled_by(rng.below(20), _ => all[rng.below(all.size)])
 
   (outline, move) = (sources.map(source => shape[source]), turned((-closing, 0.0), angle))
-  graded = compile(keyed(outline, moving, move)).size("L").pieces[0].outline
-  crowded = marked.filter(from => {
-    to = marked.min_by(other => (other - from - 1).floor_mod(shape.size)) else panic("no marks")
-    plain_distance(points(outline), from, to) >= 2000.0
+  plain = moved(sketch(outline), moving, move.0, move.1)
+  graded = outline_in("L", plain)
+  crowded = notches.filter(from => {
+    to = notches.min_by(other => (other - from - 1).floor_mod(shape.size)) else panic("no marks")
+    plain_distance(plain.pieces[0].outline, from, to) >= 2000.0
       and plain_distance(graded, from, to) < 1000.0
   })
 
-  draft = keyed(outline, moving, move, marked)
+  draft = marked(plain, notches)
   if crowded.min() is some(point) {
-    expect marks_in("L", draft) fails :marks_crowd(Place { piece: "keyed", point })
+    expect marks_in("L", draft) fails :marks_crowd(at_point(point))
   } else {
     expect marks_in("L", draft) succeeds
   }

@@ -2,19 +2,7 @@
 
 import random
 import ./grading { Draft, compile }
-import ./helpers/samples { keyed, mm, renumber }
-
-// The same draft, with its one piece listed from another point, and perhaps backward.
-fn relisted(draft: Draft, start: Int, direction: Int) -> Draft {
-  var changed = copy draft
-  renumber(edit changed.pieces[0], start, direction)
-  changed
-}
-
-// A test that calls this runs for each start, in both directions.
-fn each_listing(draft: Draft) -> Draft {
-  relisted(draft, each(0..draft.pieces[0].outline.size), each(1, -1))
-}
+import ./helpers/sketches { Spot, each_listing, marked, moved, relisted, sketch }
 
 fn expect_only_l_refused(draft: Draft) {
   pattern = compile(each_listing(draft))
@@ -23,30 +11,30 @@ fn expect_only_l_refused(draft: Draft) {
 }
 
 test "a slit can't swing out of its piece, wherever the outline starts" {
-  outline = mm([(50, 0), (100, 0), (100, 100), (0, 100), (0, 0), (50, 0), (80, 5)])
-  expect_only_l_refused(keyed(outline, [6], (0, -10_000)))
+  draft = sketch([(50, 0), (100, 0), (100, 100), (0, 100), (0, 0), (50, 0), (80, 5)])
+  expect_only_l_refused(moved(draft, [6], 0, -10))
 }
 
 test "a fork's arms keep their order, wherever the outline starts" {
-  square = [(50, 0), (100, 0), (100, 100), (0, 100), (0, 0), (50, 0)]
-  outline = mm([(50, 40), (55, 50), (50, 40)][..] + square + [(50, 40), (45, 50)])
-  expect_only_l_refused(keyed(outline, [10], (15_000, 0)))
+  square: List<Spot> = [(50, 0), (100, 0), (100, 100), (0, 100), (0, 0), (50, 0)]
+  outline = [(50.0, 40.0), (55.0, 50.0), (50.0, 40.0)][..] + square + [(50.0, 40.0), (45.0, 50.0)]
+  expect_only_l_refused(moved(sketch(outline), [10], 15, 0))
 }
 
 // A 90 mm square with a slit up from its hem. One leg is a single step, and the other has points
 // that stand off from it by these gaps, 5 mm apart. The middle one, point 7, moves by `shift`.
-fn chord_and_leg(gaps: [Int; 9], shift: Int) -> Draft {
-  leg = List.filled_by(gaps.size, step => (50_000 + gaps[step], 45_000 - 5000 * step))
-  outline = mm([(0, 0), (50, 0), (50, 50)]) + leg + mm([(50, 0), (90, 0), (90, 90), (0, 90)])
-  keyed(outline, [7], (shift, 0))
+fn chord_and_leg(gaps: [F64; 9], shift: F64) -> Draft {
+  leg = List.filled_by(gaps.size, step => (50.0 + gaps[step], 45.0 - 5.0 * F64(step)))
+  rest = [(50.0, 0.0), (90.0, 0.0), (90.0, 90.0), (0.0, 90.0)]
+  moved(sketch([(0.0, 0.0), (50.0, 0.0), (50.0, 50.0)][..] + leg + rest), [7], shift, 0)
 }
 
 test "an overlap that only shows beside one step is found, wherever the outline starts" {
-  expect_only_l_refused(chord_and_leg([0, 0, 0, -20, -20, -20, 0, 0, 0], -100))
+  expect_only_l_refused(chord_and_leg([0, 0, 0, -0.02, -0.02, -0.02, 0, 0, 0], -0.1))
 }
 
 test "a leg that stands off a chord can come to touch it, wherever the outline starts" {
-  draft = chord_and_leg([0, 150, 200, 250, 300, 250, 200, 150, 0], -310)
+  draft = chord_and_leg([0, 0.15, 0.2, 0.25, 0.3, 0.25, 0.2, 0.15, 0], -0.31)
   expect compile(each_listing(draft)).size("L") succeeds
 }
 
@@ -60,18 +48,18 @@ test "a scribble has the same outcome from every start" (seed: u64) {
   var rng = random.new(seed)
   for _ in 0..10 {
     // A square with a few slits, spikes, darts and repeats, whose points are on a small grid.
-    var outline = mm([(0, 0), (20, 0), (40, 0), (40, 40), (0, 40)])
+    var outline: List<Spot> = [(0, 0), (20, 0), (40, 0), (40, 40), (0, 40)]
     for _ in 0..1 + rng.below(3) {
       at = rng.below(outline.size)
       from = outline[at]
-      to = (10_000 * rng.below(5), 10_000 * (rng.below(5) - 1))
+      to = (10.0 * F64(rng.below(5)), 10.0 * F64(rng.below(5) - 1))
       for point in [[from, to][..], [to], [from]][rng.below(3)] { outline.insert(at + 1, point) }
     }
 
     moving = List.filled_by(1 + rng.below(2), _ => Size(rng.below(outline.size)))
-    move = (5000 * (rng.below(9) - 4), 5000 * (rng.below(9) - 4))
-    marked = List.filled_by(rng.below(3), _ => Size(rng.below(outline.size)))
-    draft = keyed(outline, moving, move, marked)
+    (x, y) = (5.0 * F64(rng.below(9) - 4), 5.0 * F64(rng.below(9) - 4))
+    notches = List.filled_by(rng.below(3), _ => Size(rng.below(outline.size)))
+    draft = marked(moved(sketch(outline), moving, x, y), notches)
     expected = outcome(draft)
     for start in 1..outline.size { expect outcome(relisted(draft, start, 1)) == expected }
   }

@@ -8,15 +8,12 @@ import /growth { Rule }
 import /piece { KeyPoint, Mark, Piece }
 import /seam { Edge, Seam }
 import ./samples { renumber }
-import ./sketches { whole }
-
-// A place or a move in millimeters, before the piece is turned.
-type Spot = (F64, F64)
+import ./sketches { Spot, point_of, turned }
 
 // A mistake in the rules that spoils both S and L.
 pub type Flaw = slit_overlaps | dart_overlaps | notches_swap
 
-// A key point, and how the outline goes on from it to the next one.
+// A key point before the piece is turned, and how the outline goes on from it to the next one.
 type Landmark {
   at: Spot,
   // The landmarks with one name share their rules.
@@ -59,13 +56,6 @@ fn any_landmarks(edit rng: Rng, flaw: Flaw?) -> List<Landmark> {
   ]
 }
 
-// Turns a place about the origin, and puts it in micrometers.
-pub fn turned(spot: Spot, angle: F64) -> (Int, Int) {
-  (x, y) =
-    (spot.0 * angle.cos() - spot.1 * angle.sin(), spot.0 * angle.sin() + spot.1 * angle.cos())
-  (whole(1000.0 * x), whole(1000.0 * y))
-}
-
 // Adds an edge's points, from its landmark up to the next. They're unevenly spaced, and some
 // repeat.
 fn add_edge(edit rng: Rng, edit outline: List<Point>, from: Landmark, to: Spot, angle: F64) {
@@ -90,16 +80,16 @@ fn add_edge(edit rng: Rng, edit outline: List<Point>, from: Landmark, to: Spot, 
 
   for share in shares {
     out = if from.bow == 0.0 { 0.0 } else { from.bow * (pi * share).sin() / length }
-    at = turned((from.at.0 + share * x - out * y, from.at.1 + share * y + out * x), angle)
-    outline.push(Point { x: at.0, y: at.1 })
+    at = point_of(turned((from.at.0 + share * x - out * y, from.at.1 + share * y + out * x), angle))
+    outline.push(at)
     if length > 0.0 and rng.below(10) == 0 {
-      outline.push(Point { x: at.0 + rng.below(5) - 2, y: at.1 + rng.below(5) - 2 })
+      outline.push(Point { x: at.x + rng.below(5) - 2, y: at.y + rng.below(5) - 2 })
     }
   }
 }
 
 fn rule_of(name: Str, zone: Str, steps: [Spot], angle: F64) -> Rule {
-  moves = steps.map(step => turned(step, angle)).map(((x, y)) => Move { x, y })
+  moves = steps.map(step => point_of(turned(step, angle))).map(to => Move { x: to.x, y: to.y })
   Rule { name, zone, steps: moves }
 }
 

@@ -5,7 +5,7 @@ import /geometry { Move, Point }
 import /grading { Draft }
 import /growth { Rule }
 import /landing { Landing }
-import /piece { KeyPoint, Mark, Piece }
+import /piece { KeyPoint, Piece }
 
 pub fn points(pairs: [(Int, Int)]) -> List<Point> { pairs.map(((x, y)) => Point { x, y }) }
 
@@ -43,21 +43,6 @@ pub fn draft_of(pieces: [Piece]) -> Draft {
     ],
     pieces,
   }
-}
-
-// A draft of one piece, "keyed", whose every point is a key. Those in `moving` move by `move` in L
-// and the other way in S, and the rest stay put.
-pub fn keyed(
-  outline: [(Int, Int)],
-  moving: [Size],
-  move: (Int, Int),
-  marked: [Size] = [],
-) -> Draft {
-  keys =
-    List.filled_by(outline.size, at => if moving.has(at) { key(at, ["move"]) } else { key(at) })
-  marks = marked.map(point => Mark { name: "notch", point })
-  drawn = Piece { name: "keyed", outline: points(outline), keys, marks }
-  Draft { ..draft_of([drawn]), rules: [even_rule("move", "hip", move.0, move.1)] }
 }
 
 // Lists an outline's points from another start, in the same direction (1) or the other (-1).

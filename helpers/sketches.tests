@@ -7,16 +7,31 @@ import /hold { Bend, Hold, Keep }
 import /measure { Going, Measure }
 import /piece { Mark, Piece }
 import /problem { Place }
-import ./samples { draft_of, even_rule, key }
+import ./samples { draft_of, even_rule, key, renumber }
+
+// A place or a move, in millimeters.
+pub type Spot = (F64, F64)
 
 pub fn whole(number: F64) -> Int { number.round().to_int() else panic("too large") }
 
 fn in_micrometers(millimeters: F64) -> Int { whole(1000.0 * millimeters) }
 
+pub fn point_of(spot: Spot) -> Point {
+  Point { x: in_micrometers(spot.0), y: in_micrometers(spot.1) }
+}
+
+pub fn spot_of(point: Point) -> Spot { (F64(point.x) / 1000.0, F64(point.y) / 1000.0) }
+
+// Turns a spot about the origin, and rounds it to the micrometer.
+pub fn turned(spot: Spot, angle: F64) -> Spot {
+  (x, y) = spot
+  spot_of(point_of((x * angle.cos() - y * angle.sin(), x * angle.sin() + y * angle.cos())))
+}
+
 // A draft in S, M and L whose one piece, "sketch", is drawn in M. Unless the keys are listed, every
 // point is a key. They stay put until they're given a move.
-pub fn sketch(outline: [(F64, F64)], keys: [Size]? = none) -> Draft {
-  drawn = outline.map(((x, y)) => Point { x: in_micrometers(x), y: in_micrometers(y) })
+pub fn sketch(outline: [Spot], keys: [Size]? = none) -> Draft {
+  drawn = outline.map(point_of)
   every_point = List.filled_by(outline.size, point => Size(point))
   chosen = (keys else every_point).map(point => key(point))
   Draft { ..draft_of([Piece { name: "sketch", outline: drawn, keys: chosen }]), rules: [] }
@@ -49,14 +64,14 @@ pub fn held(take draft: Draft, point: Size, keep: Keep, bend: Bend) -> Draft {
   changed
 }
 
-// Adds a mark that rides on its point.
-pub fn with_mark(take draft: Draft, point: Size) -> Draft {
+// Adds marks that ride on these points.
+pub fn marked(take draft: Draft, points: [Size]) -> Draft {
   var changed = draft
-  changed.pieces[0].marks.push(Mark { name: "notch", point })
+  changed.pieces[0].marks += points.map(point => Mark { name: "notch", point })
   changed
 }
 
-// Adds one that's measured.
+// Adds a mark that's measured.
 pub fn measured(
   take draft: Draft,
   point: Size,
@@ -69,8 +84,23 @@ pub fn measured(
   changed
 }
 
+// The same draft, with its one piece listed from another point, and perhaps backward.
+pub fn relisted(take draft: Draft, start: Int, direction: Int) -> Draft {
+  var changed = draft
+  renumber(edit changed.pieces[0], start, direction)
+  changed
+}
+
+// A test that calls this runs for each start, in both directions.
+pub fn each_listing(draft: Draft) -> Draft {
+  relisted(draft, each(0..draft.pieces[0].outline.size), each(1, -1))
+}
+
 pub fn outline_in(size: Str, draft: Draft) -> List<Point> {
   compile(draft).size(size).pieces[0].outline
 }
 
-pub fn mark_in(size: Str, draft: Draft) -> Point { compile(draft).size(size).pieces[0].marks[0].at }
+// Returns where each mark is.
+pub fn marks_in(size: Str, draft: Draft) -> List<Point> {
+  compile(draft).size(size).pieces[0].marks.map(mark => mark.at)
+}

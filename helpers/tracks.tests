@@ -4,31 +4,28 @@
 import math { tau }
 import random { Rng }
 import /grading { Draft, compile }
-import ./panels { turned }
-import ./samples { draft_of, even_rule, key, piece_of, renumber }
-import ./sketches { whole }
+import ./sketches { Spot, moved, relisted, sketch, turned, whole }
 
-pub data Spot { x: F64, y: F64 }
+pub fn plus(spot: Spot, x: F64, y: F64) -> Spot { (spot.0 + x, spot.1 + y) }
 
-pub fn spot(x: F64, y: F64) -> Spot { Spot { x, y } }
-
-pub fn Spot.plus(self, x: F64, y: F64) -> Spot { spot(@x + x, @y + y) }
-
-pub fn Spot.toward(self, other: Spot, share: F64) -> Spot {
-  @plus(share * (other.x - @x), share * (other.y - @y))
+pub fn partway(from: Spot, to: Spot, share: F64) -> Spot {
+  plus(from, share * (to.0 - from.0), share * (to.1 - from.1))
 }
 
 // Where one point is in M and in L.
 pub data Track { drawn: Spot, graded: Spot }
 
-pub fn Spot.moving(self, x: F64, y: F64) -> Track { Track { drawn: self, graded: @plus(x, y) } }
-
-pub fn still(spots: [(F64, F64)]) -> List<Track> {
-  spots.map(((x, y)) => spot(x, y).moving(0.0, 0.0))
+pub fn moving(spot: Spot, x: F64, y: F64) -> Track {
+  Track { drawn: spot, graded: plus(spot, x, y) }
 }
 
+pub fn still(spots: [Spot]) -> List<Track> { spots.map(spot => moving(spot, 0, 0)) }
+
 pub fn Track.toward(self, other: Track, share: F64) -> Track {
-  Track { drawn: @drawn.toward(other.drawn, share), graded: @graded.toward(other.graded, share) }
+  Track {
+    drawn: partway(@drawn, other.drawn, share),
+    graded: partway(@graded, other.graded, share),
+  }
 }
 
 // The same outline, with more points on some of its steps.
@@ -46,19 +43,18 @@ pub fn with_more_points(edit rng: Rng, tracks: [Track]) -> List<Track> {
   more
 }
 
-// A draft of one piece, "tracked", whose every point is a key. Half of them are turned to any
-// angle, and each is listed from any start, in either direction.
-pub fn any_listing(edit rng: Rng, tracks: [Track]) -> Draft {
+// A sketch whose points follow these tracks. Half of them are turned to any angle, and each is
+// listed from any start, in either direction.
+pub fn any_sketch_of(edit rng: Rng, tracks: [Track]) -> Draft {
   angle = if rng.below(2) == 0 { 0.0 } else { tau * rng.float() }
-  outline = tracks.map(track => turned((track.drawn.x, track.drawn.y), angle))
-  rules = List.filled_by(tracks.size, point => {
-    (x, y) = turned((tracks[point].graded.x, tracks[point].graded.y), angle)
-    even_rule("{point}", "hip", x - outline[point].0, y - outline[point].1)
-  })
+  outline = tracks.map(track => turned(track.drawn, angle))
+  var draft = sketch(outline)
+  for point, (x, y) in outline {
+    graded = turned(tracks[point].graded, angle)
+    draft = moved(draft, [point], graded.0 - x, graded.1 - y)
+  }
 
-  var drawn = piece_of("tracked", outline, List.filled_by(tracks.size, at => key(at, ["{at}"])))
-  renumber(edit drawn, rng.below(tracks.size), 2 * rng.below(2) - 1)
-  Draft { ..draft_of([drawn]), rules }
+  relisted(draft, rng.below(tracks.size), 2 * rng.below(2) - 1)
 }
 
 // Whether L is refused for that reason, and not another.
@@ -67,16 +63,17 @@ pub fn runs_into_itself(draft: Draft) -> Bool {
   false
 }
 
-// How far a place is from the step between two others.
-pub fn Spot.distance_to(self, from: Spot, to: Spot) -> F64 {
-  (x, y) = (to.x - from.x, to.y - from.y)
-  share = if from == to { 0.0 } else { ((@x - from.x) * x + (@y - from.y) * y) / (x * x + y * y) }
-  nearest = from.toward(to, share.clamp(0.0, 1.0))
-  (nearest.x - @x).hypot(nearest.y - @y)
+// How far a spot is from the step between two others.
+fn distance_to_step(spot: Spot, from: Spot, to: Spot) -> F64 {
+  (x, y) = (to.0 - from.0, to.1 - from.1)
+  along = (spot.0 - from.0) * x + (spot.1 - from.1) * y
+  share = if from == to { 0.0 } else { along / (x * x + y * y) }
+  nearest = partway(from, to, share.clamp(0.0, 1.0))
+  (nearest.0 - spot.0).hypot(nearest.1 - spot.1)
 }
 
-fn Spot.leftward_of(self, from: Spot, to: Spot) -> F64 {
-  (to.x - from.x) * (@y - from.y) - (to.y - from.y) * (@x - from.x)
+fn leftward_of(spot: Spot, from: Spot, to: Spot) -> F64 {
+  (to.0 - from.0) * (spot.1 - from.1) - (to.1 - from.1) * (spot.0 - from.0)
 }
 
 // Whether an outline crosses nothing, and each point is this far from every step but its own two.
@@ -86,9 +83,9 @@ pub fn is_clear(outline: [Spot], gap: F64) -> Bool {
       (b, d) = (outline[(i + 1) % outline.size], outline[(j + 1) % outline.size])
       if i == j or i == (j + 1) % outline.size { continue }
 
-      crosses = c.leftward_of(a, b) * d.leftward_of(a, b) < 0.0
-        and a.leftward_of(c, d) * b.leftward_of(c, d) < 0.0
-      if crosses or a.distance_to(c, d) < gap { return false }
+      crosses = leftward_of(c, a, b) * leftward_of(d, a, b) < 0.0
+        and leftward_of(a, c, d) * leftward_of(b, c, d) < 0.0
+      if crosses or distance_to_step(a, c, d) < gap { return false }
     }
   }
 
@@ -100,9 +97,9 @@ fn layers_at(outline: [Spot], place: Spot) -> Int {
   var turns = 0, area = 0.0
   for index, from in outline {
     to = outline[(index + 1) % outline.size]
-    area += spot(0.0, 0.0).leftward_of(from, to)
-    if from.y <= place.y < to.y and place.leftward_of(from, to) > 0.0 { turns += 1 }
-    if to.y <= place.y < from.y and place.leftward_of(from, to) < 0.0 { turns -= 1 }
+    area += leftward_of((0.0, 0.0), from, to)
+    if from.1 <= place.1 < to.1 and leftward_of(place, from, to) > 0.0 { turns += 1 }
+    if to.1 <= place.1 < from.1 and leftward_of(place, from, to) < 0.0 { turns -= 1 }
   }
 
   if area > 0.0 { turns } else { -turns }
@@ -115,12 +112,12 @@ fn probes(outline: [Spot], spacing: F64, offset: F64) -> List<Probe> {
   var found = List<Probe>()
   for index, from in outline {
     to = outline[(index + 1) % outline.size]
-    length = (to.x - from.x).hypot(to.y - from.y)
-    (x, y) = (offset * (from.y - to.y) / length, offset * (to.x - from.x) / length)
+    length = (to.0 - from.0).hypot(to.1 - from.1)
+    (x, y) = (offset * (from.1 - to.1) / length, offset * (to.0 - from.0) / length)
     count = whole((length / spacing).ceil())
     for taken in 0..count {
-      at = from.toward(to, (F64(taken) + 0.5) / F64(count))
-      found.push(Probe { at, sides: [at.plus(x, y), at.plus(-x, -y)] })
+      at = partway(from, to, (F64(taken) + 0.5) / F64(count))
+      found.push(Probe { at, sides: [plus(at, x, y), plus(at, -x, -y)] })
     }
   }
 
@@ -134,7 +131,7 @@ pub fn has_overlap(outline: [Spot], width: F64) -> Bool {
       angle = tau * (F64(hour) + 0.1) / 12.0
       layers_at(
         outline,
-        center.plus(width / 2.0 * angle.cos(), width / 2.0 * angle.sin()),
+        plus(center, width / 2.0 * angle.cos(), width / 2.0 * angle.sin()),
       ) is not (0 | 1)
     })
   }))
@@ -148,5 +145,5 @@ pub fn has_slit_outside(outline: [Spot], distance: F64) -> Bool {
     if has_cloth { on_cloth.push(probe.at) } else { bare.push(probe.at) }
   }
 
-  bare.any(a => on_cloth.all(b => (a.x - b.x).hypot(a.y - b.y) > distance))
+  bare.any(a => on_cloth.all(b => (a.0 - b.0).hypot(a.1 - b.1) > distance))
 }
