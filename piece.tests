@@ -2,16 +2,16 @@ import ./geometry { max_coordinate }
 import ./grading { Draft, compile }
 import ./growth { Fit, ZoneFit }
 import ./helpers/samples { draft_of, even_rule, key, panel, piece_of, points }
+import ./helpers/sketches { Spot, at_point, marked, marks_in, moved, outline_in, sketch }
 import ./problem { Name }
 
-fn outline_in(size: Str, drawn: Piece) -> List<Point> {
-  compile(draft_of([drawn])).size(size).pieces[0].outline
-}
+// Grades a piece by the rules that every sample has.
+fn graded_alone(size: Str, drawn: Piece) -> List<Point> { outline_in(size, draft_of([drawn])) }
 
 const square = [(0, 0), (1000, 0), (1000, 1000), (0, 1000)]
 
 test "the base size is the outline that was drawn" {
-  expect outline_in("M", panel()) == panel().outline
+  expect graded_alone("M", panel()) == panel().outline
 }
 
 test "so is a blend that gives every zone the base size" {
@@ -23,9 +23,10 @@ test "so is a blend that gives every zone the base size" {
 }
 
 test "key points follow their rules, and carry the points between them" {
-  expect outline_in("L", panel())
+  expect graded_alone("L", panel())
     == points([(0, 0), (1200, 0), (1175, 510), (1100, 2040), (0, 2040)])
-  expect outline_in("S", panel()) == points([(0, 0), (800, 0), (825, 490), (900, 1960), (0, 1960)])
+  expect graded_alone("S", panel())
+    == points([(0, 0), (800, 0), (825, 490), (900, 1960), (0, 1960)])
 }
 
 test "in a blend, an edge runs smoothly from one zone's size to the other's" {
@@ -37,27 +38,29 @@ test "in a blend, an edge runs smoothly from one zone's size to the other's" {
 
 test "points are carried across the outline's start, and keys can be in any order" {
   drawn = piece_of("square", square, [key(3, ["hip"]), key(2)])
-  expect outline_in("L", drawn) == points([(133, 0), (1067, 0), (1000, 1000), (200, 1000)])
+  expect graded_alone("L", drawn) == points([(133, 0), (1067, 0), (1000, 1000), (200, 1000)])
 }
 
 test "a piece with no keys stays as it is, and one with a single key slides" {
-  expect outline_in("L", piece_of("square", square)) == points(square)
-  expect outline_in("L", piece_of("square", square, [key(2, ["up"])]))
+  expect graded_alone("L", piece_of("square", square)) == points(square)
+  expect graded_alone("L", piece_of("square", square, [key(2, ["up"])]))
     == points(square.map(((x, y)) => (x, y + 40)))
 }
 
 test "a repeated point stays with its twin" {
   drawn = Piece { ..panel(), outline: panel().outline + points([(0, 0)]) }
-  expect outline_in("L", drawn) == outline_in("L", panel()) + points([(0, 0)])
+  expect graded_alone("L", drawn) == graded_alone("L", panel()) + points([(0, 0)])
 }
 
 test "a key needs a point of its own, and rules that exist" {
   place = Place { piece: "square", point: 3 }
-  expect outline_in("M", piece_of("square", square[..3], [key(3)])) fails :no_such_point(place)
-  expect outline_in("M", piece_of("square", square, [key(3), key(0), key(3)])) fails :duplicate_key(
-    place
-  )
-  expect outline_in("M", piece_of("square", square, [key(0, ["down"])])) fails :unknown(Name {
+  expect graded_alone("M", piece_of("square", square[..3], [key(3)])) fails :no_such_point(place)
+  expect graded_alone("M", piece_of("square", square, [
+    key(3),
+    key(0),
+    key(3),
+  ])) fails :duplicate_key(place)
+  expect graded_alone("M", piece_of("square", square, [key(0, ["down"])])) fails :unknown(Name {
     noun: :rule,
     text: "down",
   })
@@ -72,8 +75,8 @@ test "two pieces can't share a name" {
 
 test "a size is refused if it takes a point out of range" {
   drawn = piece_of("wide", [(0, 0), (max_coordinate, 0), (0, 1000)], [key(0, ["hip"])])
-  expect outline_in("S", drawn)[1].x == max_coordinate - 200
-  expect outline_in("L", drawn) fails :out_of_range(Place { piece: "wide", point: 1 })
+  expect graded_alone("S", drawn)[1].x == max_coordinate - 200
+  expect graded_alone("L", drawn) fails :out_of_range(Place { piece: "wide", point: 1 })
 }
 
 test "a size is refused if a key's rules add up to more than the limit" {
@@ -82,108 +85,102 @@ test "a size is refused if a key's rules add up to more than the limit" {
   expect compile(draft).size("S") fails :out_of_range(Place { piece: "square", point: 2 })
 }
 
-fn marked(drawn: Piece, at: [Size]) -> Piece {
+fn with_notches(drawn: Piece, at: [Size]) -> Piece {
   Piece { ..drawn, marks: at.map(point => Mark { name: "notch {point}", point }) }
 }
 
 test "marks move with their points, and stay in the order that they were given in" {
-  expect compile(draft_of([marked(panel(), [3, 2])])).size("L").pieces[0].marks == [
+  expect compile(draft_of([with_notches(panel(), [3, 2])])).size("L").pieces[0].marks == [
     GradedMark { name: "notch 3", point: 3, at: Point { x: 1100, y: 2040 } },
     GradedMark { name: "notch 2", point: 2, at: Point { x: 1175, y: 510 } },
   ]
 }
 
 test "a mark has to be on the outline" {
-  expect outline_in("M", marked(panel(), [5])) fails :no_such_point(Place {
+  expect graded_alone("M", with_notches(panel(), [5])) fails :no_such_point(Place {
     piece: "panel",
     point: 5,
   })
 }
 
 // A hem with two notches. In L, the first moves 200 toward the second.
-fn hem(gap: Int) -> Piece {
+fn notched_hem(gap: Int) -> Piece {
   outline = [(0, 0), (400, 0), (400 + gap, 0), (1000, 0), (1000, 1000)]
-  marked(piece_of("hem", outline, [key(0), key(1, ["hip"]), key(2)]), [2, 4, 1])
+  with_notches(piece_of("hem", outline, [key(0), key(1, ["hip"]), key(2)]), [2, 4, 1])
 }
 
 test "a size is refused if a mark would reach or pass its neighbor" {
-  expect outline_in("L", hem(201)) succeeds
-  expect outline_in("L", hem(200)) fails :marks_meet(Place { piece: "hem", point: 1 })
-  expect outline_in("L", hem(199)) fails :folded(Place { piece: "hem", point: 1 })
-  expect outline_in(each("S", "M"), hem(199)) succeeds
+  expect graded_alone("L", notched_hem(201)) succeeds
+  expect graded_alone("L", notched_hem(200)) fails :marks_meet(Place { piece: "hem", point: 1 })
+  expect graded_alone("L", notched_hem(199)) fails :folded(Place { piece: "hem", point: 1 })
+  expect graded_alone(each("S", "M"), notched_hem(199)) succeeds
 }
 
 test "marks that were drawn on one spot can stay there" {
-  expect outline_in("L", marked(panel(), [2, 2])) succeeds
+  expect graded_alone("L", with_notches(panel(), [2, 2])) succeeds
 }
 
 test "a slit can close though it has a notch on each side of its mouth" {
-  outline = [(0, 0), (5000, 0), (5000, 5000), (5050, 0), (9000, 0), (9000, 9000), (0, 9000)]
-  drawn = marked(piece_of("slit", outline, [key(0), key(1, ["close"]), key(2)]), [1, 3])
-  expect compile(Draft { ..draft_of([drawn]), rules: [even_rule("close", "hip", 50, 0)] })
-    .size("L") succeeds
+  slit = sketch([(0, 0), (5, 0), (5, 5), (5.05, 0), (9, 0), (9, 9), (0, 9)], [0, 1, 2])
+  expect outline_in("L", marked(moved(slit, [1], 0.05, 0), [1, 3])) succeeds
 }
 
-// A hem with two notches on one spot. In L the first moves 10 mm to the right, and in S to the
-// left.
-fn twin_notches(offset: (Int, Int)) -> Draft {
-  twins = [(50_000, 0), (50_000 + offset.0, offset.1)]
-  outline = [(0, 0), twins[0], twins[1], (100_000, 0), (100_000, 100_000), (0, 100_000)]
-  drawn = marked(piece_of("hem", outline, [key(0), key(1, ["right"]), key(2), key(3)]), [1, 2])
-  Draft { ..draft_of([drawn]), rules: [even_rule("right", "hip", 10_000, 0)] }
+// A hem with two notches, the second of which is (x, y) from the first. In L the first moves 10 mm
+// to the right, and in S to the left.
+fn twin_notches(x: F64, y: F64) -> Draft {
+  outline = [(0.0, 0.0), (50.0, 0.0), (50.0 + x, y), (100.0, 0.0), (100.0, 100.0), (0.0, 100.0)]
+  marked(moved(sketch(outline, [0, 1, 2, 3]), [1], 10, 0), [1, 2])
 }
 
 test "marks that were drawn on one spot can part, but only in their order" {
-  pattern = compile(twin_notches(each((0, 0), (0, 1), (0, -100))))
-  expect pattern.size("L") fails :folded(Place { piece: "hem", point: 1 })
-  expect pattern.size("S").pieces[0].marks.map(mark => mark.at.x) == [40_000, 50_000]
+  draft = twin_notches(0, each(0.0, 0.001, -0.1))
+  expect marks_in("L", draft) fails :folded(at_point(1))
+  expect marks_in("S", draft).map(mark => mark.x) == [40_000, 50_000]
 }
 
 test "a near repeat that was drawn backward can't grow into an edge that doubles back" {
-  expect compile(twin_notches((-1, 0))).size("L") fails :folded(Place { piece: "hem", point: 1 })
+  expect marks_in("L", twin_notches(-0.001, 0)) fails :folded(at_point(1))
 }
 
 test "but its marks can part in their order" {
-  garment = compile(twin_notches((-1, 0))).size("S")
-  expect garment.pieces[0].marks.map(mark => mark.at.x) == [40_000, 49_999]
+  expect marks_in("S", twin_notches(-0.001, 0)).map(mark => mark.x) == [40_000, 49_999]
 }
 
 test "marks on either side of a small jog can part, but can't pass each other" {
-  pattern = compile(twin_notches((0, each(101, -101, 500, 2000))))
-  expect pattern.size("L") fails :folded(Place { piece: "hem", point: 1 })
-  expect pattern.size("S").pieces[0].marks.map(mark => mark.at.x) == [40_000, 50_000]
+  draft = twin_notches(0, each(0.101, -0.101, 0.5, 2.0))
+  expect marks_in("L", draft) fails :folded(at_point(1))
+  expect marks_in("S", draft).map(mark => mark.x) == [40_000, 50_000]
 }
 
 test "a step in an edge can be undercut, and an overhang that was drawn can grow" {
-  expect compile(twin_notches(each((0, 6000), (-6000, 3500)))).size("L") succeeds
+  expect marks_in("L", each(twin_notches(0, 6), twin_notches(-6, 3.5))) succeeds
 }
 
 test "an edge with no marks can shrink to nothing" {
-  expect outline_in("L", Piece { ..hem(200), marks: [] }) succeeds
+  expect graded_alone("L", Piece { ..notched_hem(200), marks: [] }) succeeds
 }
 
 test "a piece has to enclose something" {
   flat = [(0, 0), (10, 10), (30, 30)]
-  expect outline_in("M", piece_of("flat", flat[..each(0..4)])) fails :no_area("flat")
+  expect graded_alone("M", piece_of("flat", flat[..each(0..4)])) fails :no_area("flat")
 }
 
-// A waist with a dart. In L, its left leg moves 200 toward its right one.
-fn darted(width: Int) -> Piece {
-  outline = [(0, 0), (1000, 0), (1000, 900), (1000 + width, 0), (2000, 0), (2000, 2000), (0, 2000)]
-  piece_of("darted", outline, [key(0), key(1, ["hip"]), key(2)])
+// A waist with a dart. In L, its left leg moves 0.2 mm toward its right one.
+fn darted(width: F64) -> Draft {
+  outline: List<Spot> = [(0, 0), (1, 0), (1, 0.9), (1.0 + width, 0), (2, 0), (2, 2), (0, 2)]
+  moved(sketch(outline, [0, 1, 2]), [1], 0.2, 0)
 }
 
 test "a size is refused if a dart's legs would meet or cross" {
-  expect outline_in("L", darted(201)) succeeds
-  expect outline_in("L", darted(each(200, 199, 50))) fails :crosses_itself(Place { .. })
+  expect outline_in("L", darted(0.201)) succeeds
+  expect outline_in("L", darted(each(0.2, 0.199, 0.05))) fails :crosses_itself(Place { .. })
 }
 
 test "a side can't cut across a dart or a slit, even when the hem before it shrinks to nothing" {
-  hem = [(0, 0), (60_000, 0), (100_000, 0), (100_000, 100_000)]
-  waist = [(each(75_000, 70_000), 100_000), (85_000, 30_000), (70_000, 100_000), (0, 100_000)]
-  drawn = piece_of("front", hem[..] + waist, [key(1), key(2, ["in"]), key(3)])
-  rules = [even_rule("in", "hip", each(-39_800, -39_950, -40_000), 0)]
-  expect compile(Draft { ..draft_of([drawn]), rules }).size("L") fails :crosses_itself(_)
+  hem = [(0.0, 0.0), (60.0, 0.0), (100.0, 0.0), (100.0, 100.0)]
+  waist = [(each(75.0, 70.0), 100.0), (85.0, 30.0), (70.0, 100.0), (0.0, 100.0)]
+  draft = moved(sketch(hem[..] + waist, [1, 2, 3]), [2], each(-39.8, -39.95, -40.0), 0)
+  expect outline_in("L", draft) fails :crosses_itself(_)
 }
 
 // A triangle whose tip comes down by 40 in S.
@@ -192,12 +189,12 @@ fn gusset(height: Int) -> Piece {
 }
 
 test "a size is refused if a piece would be flat or inside out" {
-  expect outline_in("S", gusset(41)) succeeds
-  expect outline_in("S", gusset(each(40, 39))) fails :inside_out("gusset")
+  expect graded_alone("S", gusset(41)) succeeds
+  expect graded_alone("S", gusset(each(40, 39))) fails :inside_out("gusset")
 }
 
 test "marks on opposite edges of a strap can slide past each other" {
   outline = [(0, 0), (500, 0), (1000, 0), (1000, 20), (510, 20), (0, 20)]
   strap = piece_of("strap", outline, [key(0), key(1, ["hip"]), key(2)])
-  expect outline_in("L", marked(strap, [1, 4])) succeeds
+  expect graded_alone("L", with_notches(strap, [1, 4])) succeeds
 }

@@ -3,7 +3,8 @@ import ./geometry { Move }
 import ./grading { Draft, compile }
 import ./growth { Fit, Rule }
 import ./helpers/samples { draft_of, even_rule, key, piece_of, plain_layers }
-import ./helpers/sketches { whole }
+import ./helpers/shapes { slit_followed_by }
+import ./helpers/sketches { expect_only_l_runs_into_itself, moved, outline_in, sketch, whole }
 
 // Some places from 0 to 1, in order, that include both ends.
 fn any_shares(edit rng: Rng) -> List<Int> {
@@ -90,7 +91,7 @@ test "however a slit's points move, no size comes back with cloth that's doubled
 }
 
 // How far it is from where an arm starts to its tip. Its angle is in units of 5 degrees.
-fn reach(angle: Int, length: Int) -> (Int, Int) {
+fn arm_tip(angle: Int, length: Int) -> (Int, Int) {
   radians = F64(5 * angle).to_radians()
   (whole(F64(length) * radians.cos()), whole(F64(length) * radians.sin()))
 }
@@ -124,7 +125,7 @@ test "slits that fan out from one point are refused just when they change their 
   var keys = copy [key(0), key(2)][..], rules = List<Rule>()
   for arm, angle in drawn {
     length = 10_000 + rng.below(10_000)
-    (from, to) = (reach(angle, length), reach(graded[arm], length))
+    (from, to) = (arm_tip(angle, length), arm_tip(graded[arm], length))
     rules.push(even_rule("{arm}", "hip", to.0 - from.0, to.1 - from.1))
     outline.extend(any_leg(edit rng, start, from)[1..])
     keys.push(key(outline.size - 1, ["{arm}"]))
@@ -142,105 +143,76 @@ test "slits that fan out from one point are refused just when they change their 
 }
 
 test "an arm of a fork can swing when it has a point just short of the fork" {
-  fork = (50_000, 40_000)
-  left = [(49_920, 40_080), (49_840, 40_160), (40_000, 50_000), (49_920, 40_080), fork]
-  rest = [(60_000, 35_000), fork, (50_000, 0), (100_000, 0), (100_000, 100_000), (0, 100_000)]
-  outline = [(0, 0), (50_000, 0), fork][..] + left + rest
-  drawn = piece_of("fork", outline, [key(2), key(5, ["down"]), key(7)])
-  expect compile(Draft { ..draft_of([drawn]), rules: [even_rule("down", "hip", 0, -5000)] })
-    .size("L") succeeds
+  fork = (50.0, 40.0)
+  left = [(49.92, 40.08), (49.84, 40.16), (40.0, 50.0), (49.92, 40.08), fork]
+  rest = [(60.0, 35.0), fork, (50.0, 0.0), (100.0, 0.0), (100.0, 100.0), (0.0, 100.0)]
+  outline = [(0.0, 0.0), (50.0, 0.0), fork][..] + left + rest
+  expect outline_in("L", moved(sketch(outline, [2, 5, 7]), [5], 0, -5)) succeeds
 }
 
 // A generated panel was once refused for this.
 test "a long chord can come to touch the short ones that were drawn standing off from it" {
-  gaps = [0, 150, 200, 250, 300, 250, 200, 150, 0]
-  leg = List.filled_by(gaps.size, step => (50_000 + gaps[step], 45_000 - 5000 * step))
-  rest = [(50_000, 0), (100_000, 0), (100_000, 100_000), (0, 100_000)]
-  outline = [(0, 0), (50_000, 0), (50_000, 50_000)][..] + leg + rest
-  drawn = piece_of("slit", outline, [key(0), key(6), key(7, ["in"]), key(8)])
-  expect compile(Draft { ..draft_of([drawn]), rules: [even_rule("in", "hip", -310, 0)] })
-    .size("L") succeeds
-}
-
-// An outline with a slit from (500, 0) to (500, 500), and then the given points, all in tenths of a
-// millimeter. In L, one point moves by 50 of those.
-fn slit_and(rest: [(Int, Int)], moving: Size, rule: Str) -> Draft {
-  outline = [(0, 0), (500, 0), (500, 200), (500, 500), (500, 220), (500, 0)][..] + rest
-  keys =
-    List.filled_by(outline.size, point => key(point, if point == moving { [rule] } else { [] }))
-  scaled = outline.map(((x, y)) => (100 * x, 100 * y))
-  rules: List<Rule> = [even_rule("up", "hip", 0, 5000), even_rule("left", "hip", -5000, 0)]
-  Draft { ..draft_of([piece_of("slit", scaled, keys)]), rules }
+  gaps = [0.0, 0.15, 0.2, 0.25, 0.3, 0.25, 0.2, 0.15, 0.0]
+  leg = List.filled_by(gaps.size, step => (50.0 + gaps[step], 45.0 - 5.0 * F64(step)))
+  rest = [(50.0, 0.0), (100.0, 0.0), (100.0, 100.0), (0.0, 100.0)]
+  outline = [(0.0, 0.0), (50.0, 0.0), (50.0, 50.0)][..] + leg + rest
+  expect outline_in("L", moved(sketch(outline, [0, 6, 7, 8]), [7], -0.31, 0)) succeeds
 }
 
 test "a point on one leg can slide past a point on the other" {
-  expect compile(slit_and([(900, 0), (900, 900), (0, 900)], 2, "up")).size(each("S", "L")) succeeds
+  draft = moved(slit_followed_by([(90, 0), (90, 90), (0, 90)]), [2], 0, 5)
+  expect outline_in(each("S", "L"), draft) succeeds
 }
 
 test "a slit can't run out through the far edge" {
-  pattern = compile(slit_and([(900, 0), (900, 540), (0, 540)], 3, "up"))
-  expect pattern.size("L") fails :crosses_itself(_)
-  expect pattern.size("S") succeeds
+  expect_only_l_runs_into_itself(moved(slit_followed_by([(90, 0), (90, 54), (0, 54)]), [3], 0, 5))
 }
 
 test "nor through a finely drawn edge, though merging its near repeats shifts both of its legs" {
-  legs = [(49_910, 0), (50_000, 0), (50_000, 50_000), (49_910, 50_000), (50_000, 0)]
-  start = 51_000 + 15 * each(0..7)
-  far = List.filled_by(20, step => (start - 105 * step, 54_000))
-  outline = [(0, 0)][..] + legs + [(90_000, 0), (90_000, 54_000)] + far + [(0, 54_000)]
-  drawn = piece_of("slit", outline, [key(2), key(3, ["up"]), key(4, ["up"]), key(5)])
-  pattern = compile(Draft { ..draft_of([drawn]), rules: [even_rule("up", "hip", 0, 45_000)] })
-  expect pattern.size("L") fails :crosses_itself(_)
-  expect pattern.size("S") succeeds
+  legs = [(49.91, 0.0), (50.0, 0.0), (50.0, 50.0), (49.91, 50.0), (50.0, 0.0)]
+  start = 51.0 + 0.015 * F64(each(0..7))
+  far = List.filled_by(20, step => (start - 0.105 * F64(step), 54.0))
+  outline = [(0.0, 0.0)][..] + legs + [(90.0, 0.0), (90.0, 54.0)] + far + [(0.0, 54.0)]
+  expect_only_l_runs_into_itself(moved(sketch(outline, [2, 3, 4, 5]), [3, 4], 0, 45))
 }
 
 test "a slit can't run into another one" {
-  rest = [(900, 0), (900, 400), (530, 400), (900, 400), (900, 900), (0, 900)]
-  pattern = compile(slit_and(rest, 8, "left"))
-  expect pattern.size("L") fails :crosses_itself(_)
-  expect pattern.size("S") succeeds
+  draft = slit_followed_by([(90, 0), (90, 40), (53, 40), (90, 40), (90, 90), (0, 90)])
+  expect_only_l_runs_into_itself(moved(draft, [8], -5, 0))
 }
 
 test "two slits in one hem can't cross" {
-  rest = [(530, 0), (530, 400), (530, 0), (900, 0), (900, 900), (0, 900)]
-  pattern = compile(slit_and(rest, 7, "left"))
-  expect pattern.size("L") fails :crosses_itself(_)
-  expect pattern.size("S") succeeds
+  draft = slit_followed_by([(53, 0), (53, 40), (53, 0), (90, 0), (90, 90), (0, 90)])
+  expect_only_l_runs_into_itself(moved(draft, [7], -5, 0))
 }
 
 test "two slits in one line can't meet tip to tip" {
-  rest = [(900, 0), (900, 900), (500, 900), (500, 530), (500, 900), (0, 900)]
-  pattern = compile(slit_and(rest, 3, "up"))
-  expect pattern.size("L") fails :crosses_itself(_)
-  expect pattern.size("S") succeeds
+  draft = slit_followed_by([(90, 0), (90, 90), (50, 90), (50, 53), (50, 90), (0, 90)])
+  expect_only_l_runs_into_itself(moved(draft, [3], 0, 5))
 }
 
 test "a dart isn't a slit just because its legs have points near its tip" {
-  left = [(0, 0), (45_000, 0), (49_970, 49_700), (50_000, 50_000)]
-  right = [(50_030, 49_700), (55_000, 0), (90_000, 0), (90_000, 90_000), (0, 90_000)]
-  drawn = piece_of("dart", left[..] + right, [key(0), key(1, ["close"]), key(3), key(6)])
-  draft = Draft { ..draft_of([drawn]), rules: [even_rule("close", "hip", 10_000, 0)] }
-  expect compile(draft).size("L") fails :crosses_itself(_)
-  expect compile(draft).blend(Fit { size: "M", toward_next: 900 }, []) succeeds
+  left = [(0.0, 0.0), (45.0, 0.0), (49.97, 49.7), (50.0, 50.0)]
+  right = [(50.03, 49.7), (55.0, 0.0), (90.0, 0.0), (90.0, 90.0), (0.0, 90.0)]
+  pattern = compile(moved(sketch(left[..] + right, [0, 1, 3, 6]), [1], 10, 0))
+  expect pattern.size("L") fails :crosses_itself(_)
+  expect pattern.blend(Fit { size: "M", toward_next: 900 }, []) succeeds
+}
+
+// A slot this wide, whose mouth closes in L.
+fn closing_slot(gap: F64) -> Draft {
+  slot = [(50.0, 0.0), (50.0, 50.0), (50.0 + gap, 50.0), (50.0 + gap, 0.0)]
+  outline = [(0.0, 0.0)][..] + slot + [(90.0, 0.0), (90.0, 90.0), (0.0, 90.0)]
+  moved(sketch(outline, [0, 1, 2, 5]), [1], gap, 0)
 }
 
 test "legs that were drawn within 0.1 mm can close up, and ones that were further apart can't" {
-  gap = each(100, 101)
-  slot = [(50_000, 0), (50_000, 50_000), (50_000 + gap, 50_000), (50_000 + gap, 0)]
-  outline = [(0, 0)][..] + slot + [(90_000, 0), (90_000, 90_000), (0, 90_000)]
-  drawn = piece_of("slot", outline, [key(0), key(1, ["close"]), key(2), key(5)])
-  pattern = compile(Draft { ..draft_of([drawn]), rules: [even_rule("close", "hip", gap, 0)] })
-  if gap == 100 {
-    expect pattern.size("L") succeeds
-  } else {
-    expect pattern.size("L") fails :crosses_itself(_)
-  }
+  expect outline_in("L", closing_slot(0.1)) succeeds
+  expect outline_in("L", closing_slot(0.101)) fails :crosses_itself(_)
 }
 
 test "a leg can come to touch another that was drawn a little to one side of it" {
-  left = [(0, 0), (50_000, 0), (50_000, 20_000), (50_000, 40_000), (50_025, 50_000)]
-  right = [(50_050, 45_000), (50_050, 10_000), (50_050, 0), (90_000, 0), (90_000, 90_000)]
-  drawn = piece_of("slot", left[..] + right + [(0, 90_000)], [key(1), key(2, ["close"]), key(3)])
-  draft = Draft { ..draft_of([drawn]), rules: [even_rule("close", "hip", 60, 0)] }
-  expect compile(draft).size("L") succeeds
+  left = [(0.0, 0.0), (50.0, 0.0), (50.0, 20.0), (50.0, 40.0), (50.025, 50.0)]
+  right = [(50.05, 45.0), (50.05, 10.0), (50.05, 0.0), (90.0, 0.0), (90.0, 90.0), (0.0, 90.0)]
+  expect outline_in("L", moved(sketch(left[..] + right, [1, 2, 3]), [2], 0.06, 0)) succeeds
 }

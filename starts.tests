@@ -2,23 +2,19 @@
 
 import random
 import ./grading { Draft, compile }
-import ./helpers/sketches { Spot, each_listing, marked, moved, relisted, sketch }
-
-fn expect_only_l_refused(draft: Draft) {
-  pattern = compile(each_listing(draft))
-  expect pattern.size("L") fails :crosses_itself(_)
-  expect pattern.size("S") succeeds
+import ./helpers/sketches {
+  Spot, each_listing, expect_only_l_runs_into_itself, marked, moved, relisted, sketch,
 }
 
 test "a slit can't swing out of its piece, wherever the outline starts" {
   draft = sketch([(50, 0), (100, 0), (100, 100), (0, 100), (0, 0), (50, 0), (80, 5)])
-  expect_only_l_refused(moved(draft, [6], 0, -10))
+  expect_only_l_runs_into_itself(each_listing(moved(draft, [6], 0, -10)))
 }
 
 test "a fork's arms keep their order, wherever the outline starts" {
   square: List<Spot> = [(50, 0), (100, 0), (100, 100), (0, 100), (0, 0), (50, 0)]
   outline = [(50.0, 40.0), (55.0, 50.0), (50.0, 40.0)][..] + square + [(50.0, 40.0), (45.0, 50.0)]
-  expect_only_l_refused(moved(sketch(outline), [10], 15, 0))
+  expect_only_l_runs_into_itself(each_listing(moved(sketch(outline), [10], 15, 0)))
 }
 
 // A 90 mm square with a slit up from its hem. One leg is a single step, and the other has points
@@ -30,7 +26,9 @@ fn chord_and_leg(gaps: [F64; 9], shift: F64) -> Draft {
 }
 
 test "an overlap that only shows beside one step is found, wherever the outline starts" {
-  expect_only_l_refused(chord_and_leg([0, 0, 0, -0.02, -0.02, -0.02, 0, 0, 0], -0.1))
+  expect_only_l_runs_into_itself(
+    each_listing(chord_and_leg([0, 0, 0, -0.02, -0.02, -0.02, 0, 0, 0], -0.1))
+  )
 }
 
 test "a leg that stands off a chord can come to touch it, wherever the outline starts" {

@@ -91,6 +91,11 @@ pub fn relisted(take draft: Draft, start: Int, direction: Int) -> Draft {
   changed
 }
 
+// A test that calls this runs with the outline as it is, and reversed.
+pub fn each_direction(draft: Draft) -> Draft {
+  if each(false, true) { relisted(draft, -1, -1) } else { draft }
+}
+
 // A test that calls this runs for each start, in both directions.
 pub fn each_listing(draft: Draft) -> Draft {
   relisted(draft, each(0..draft.pieces[0].outline.size), each(1, -1))
@@ -103,4 +108,11 @@ pub fn outline_in(size: Str, draft: Draft) -> List<Point> {
 // Returns where each mark is.
 pub fn marks_in(size: Str, draft: Draft) -> List<Point> {
   compile(draft).size(size).pieces[0].marks.map(mark => mark.at)
+}
+
+// Expects a sketch's moves to make it run into itself, and the opposite moves to be sound.
+pub fn expect_only_l_runs_into_itself(draft: Draft) {
+  pattern = compile(draft)
+  expect pattern.size("L") fails :crosses_itself(Place { piece: "sketch", .. })
+  expect pattern.size("S") succeeds
 }
