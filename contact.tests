@@ -2,8 +2,8 @@ import random
 import ./geometry { Point, squared_distance }
 import ./helpers/panels { between }
 import ./helpers/samples { points }
-import ./helpers/sketches { moved, outline_in, sketch }
-import ./helpers/tracks { Track, any_sketch_of, runs_into_itself, still }
+import ./helpers/sketches { moved, outline_in, runs_into_itself, sketch }
+import ./helpers/tracks { Track, any_sketch_of, still }
 
 // Solves for where the two lines meet, which isn't how the code does it.
 fn plain_touch(a: Point, b: Point, c: Point, d: Point) -> Bool {

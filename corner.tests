@@ -3,8 +3,9 @@ import ./geometry { Point }
 import ./grading { Draft, compile }
 import ./growth { Fit }
 import ./helpers/panels { between }
-import ./helpers/sketches { marked, marks_in, moved, outline_in, sketch }
-import ./helpers/tracks { Track, any_sketch_of, is_clear, moving, plus, runs_into_itself, still }
+import ./helpers/plain { is_clear }
+import ./helpers/sketches { marked, marks_in, moved, outline_in, plus, runs_into_itself, sketch }
+import ./helpers/tracks { Track, any_sketch_of, moving, still }
 import ./problem { Place }
 
 test "a dart that stays clear is graded, though there's a slit on the far side of the piece" {

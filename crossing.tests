@@ -1,8 +1,8 @@
 import random { Rng }
 import ./grading { Draft }
 import ./helpers/panels { between }
-import ./helpers/sketches { marked, marks_in, moved, outline_in, sketch }
-import ./helpers/tracks { Track, any_sketch_of, moving, runs_into_itself, still, with_more_points }
+import ./helpers/sketches { marked, marks_in, moved, outline_in, runs_into_itself, sketch }
+import ./helpers/tracks { Track, any_sketch_of, moving, still, with_more_points }
 import ./problem { Place }
 
 // A piece with an opening, whose two tips meet at points 3 and 6.

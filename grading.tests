@@ -4,6 +4,7 @@ import math { tau }
 import random { Rng }
 import ./geometry { Coordinate, Move, Point, max_coordinate }
 import ./helpers/panels { Flaw, any_panel }
+import ./helpers/plain { distance, length_along, whole_length }
 import ./helpers/samples { draft_of, key, piece_of }
 import ./helpers/sketches { whole }
 import ./measure { Going, Measure }
@@ -56,7 +57,7 @@ fn any_draft(edit rng: Rng) -> Draft {
   for name in names("seam", 4) {
     first = List.filled_by(1 + rng.below(2), _ => any_edge(edit rng, pieces))
     second = List.filled_by(1 + rng.below(2), _ => any_edge(edit rng, pieces))
-    gap = model_length(draft, outlines, first) - model_length(draft, outlines, second)
+    gap = side_length(draft, outlines, first) - side_length(draft, outlines, second)
     draft.seams.push(Seam { name, first, second, allowance: whole(gap.abs()) })
   }
 
@@ -96,8 +97,6 @@ fn model_key_move(draft: Draft, request: Request, found: KeyPoint) -> (F64, F64)
   (x, y)
 }
 
-fn distance(a: Point, b: Point) -> F64 { F64(a.x - b.x).hypot(F64(a.y - b.y)) }
-
 // Walks from a point in one direction, and returns the first key point and how far away it was.
 fn walk_to_key(drawn: Piece, start: Int, direction: Int) -> (KeyPoint, F64) {
   var at = start, walked = 0.0
@@ -119,21 +118,17 @@ fn model_move(draft: Draft, request: Request, drawn: Piece, point: Int) -> (F64,
   (a.0 + (b.0 - a.0) * share, a.1 + (b.1 - a.1) * share)
 }
 
-fn model_length(draft: Draft, outlines: [List<Point>], edges: [Edge]) -> F64 {
-  var length = 0.0
-  for edge in edges {
-    outline =
-      outlines[draft.pieces.find_where(drawn => drawn.name == edge.piece) else panic("lost")]
-    var at = edge.from
-    loop {
-      next = if at == outline.size - 1 { 0 } else { at + 1 }
-      length += distance(outline[at], outline[next])
-      at = next
-      if at == edge.to { break }
+// The total length of one side of a seam. An edge from a point to itself goes all the way around.
+fn side_length(draft: Draft, outlines: [List<Point>], edges: [Edge]) -> F64 {
+  edges.sum(edge => {
+    index = draft.pieces.find_where(drawn => drawn.name == edge.piece) else panic("lost")
+    outline = outlines[index]
+    if edge.from == edge.to {
+      whole_length(outline)
+    } else {
+      length_along(outline, edge.from, edge.to)
     }
-  }
-
-  length
+  })
 }
 
 // `drift` is how far a carried point can be off because each step is measured in whole nanometers.
@@ -177,8 +172,8 @@ fn expect_seams_match(draft: Draft, garment: Garment) {
 
   outlines = garment.pieces.map(graded => graded.outline)
   for seam in draft.seams {
-    first = model_length(draft, outlines, seam.first)
-    second = model_length(draft, outlines, seam.second)
+    first = side_length(draft, outlines, seam.first)
+    second = side_length(draft, outlines, seam.second)
     excess = (first - second).abs() - F64(seam.allowance)
 
     doubt = doubt_in(draft, seam.first + seam.second)

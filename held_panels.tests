@@ -1,16 +1,14 @@
 // Puts holds on made-up panels, and judges their sizes by a plain model in floats.
 
-import math { tau }
 import random { Rng }
 import ./geometry { Point }
 import ./grading { Draft, compile }
 import ./growth { Fit, ZoneFit }
 import ./helpers/panels { any_panel }
+import ./helpers/plain { distance, length_along, wrapped }
 import ./helpers/samples { Mirror, mirrored, renumber }
 import ./hold { Bend, Hold, Keep }
 import ./piece { Piece }
-
-fn distance(a: Point, b: Point) -> F64 { F64(a.x - b.x).hypot(F64(a.y - b.y)) }
 
 // The points from a key to the next one, forward (1) or backward (-1), with both keys.
 fn run_from(drawn: Piece, key: Size, direction: Int) -> List<Size> {
@@ -20,10 +18,6 @@ fn run_from(drawn: Piece, key: Size, direction: Int) -> List<Size> {
     run.push(point)
     if drawn.keys.any(found => found.point == point) { return run }
   }
-}
-
-fn length_of(path: [Point]) -> F64 {
-  List.filled_by(path.size - 1, at => distance(path[at], path[at + 1])).sum()
 }
 
 // A run needs two points that are at least 1 mm from both of its keys, and a tenth of its length
@@ -37,7 +31,7 @@ fn can_bend(drawn: Piece, run: [Size]) -> Bool {
 
   near = path.find_where(point => distance(first, point) >= 1000.0) else panic("too short")
   far = path.find_last_where(point => distance(last, point) >= 1000.0) else panic("too short")
-  length_of(path[near..far + 1]) >= length_of(path) / 10.0
+  length_along(path, near, far) >= length_along(path, 0, path.size - 1) / 10.0
 }
 
 fn bends(drawn: Piece, key: Size, direction: Int) -> Bool {
@@ -54,8 +48,6 @@ fn heading(drawn: Piece, outline: [Point], key: Size, direction: Int) -> F64 {
 
   F64(outline[point].y - outline[key].y).atan2(F64(outline[point].x - outline[key].x))
 }
-
-fn wrapped(angle: F64) -> F64 { angle - tau * (angle / tau).round() }
 
 // How far the hold at a key should turn one of its runs from plain.
 fn model_turn(drawn: Piece, plain: [Point], key: Size, direction: Int) -> F64 {

@@ -5,35 +5,20 @@ import ./geometry { Point }
 import ./grading { Draft, compile }
 import ./growth { Fit }
 import ./helpers/panels { any_panel }
+import ./helpers/plain { distance, length_along, whole_length }
 import ./helpers/samples { Mirror, mirrored, points, renumber }
 import ./helpers/shapes { neckline, panel_with_hem }
 import ./helpers/sketches { held, moved }
 import ./measure { Going, Measure }
 import ./piece { GradedMark, GradedPiece, Mark, Piece }
 
-fn distance(a: Point, b: Point) -> F64 { F64(a.x - b.x).hypot(F64(a.y - b.y)) }
-
-// The length from one point to another, forward (1) or backward (-1).
-fn length(outline: [Point], from: Int, to: Int, direction: Int = 1) -> F64 {
-  var walked = 0.0, at = from
-  while at != to {
-    next = (at + direction).floor_mod(outline.size)
-    walked += distance(outline[at], outline[next])
-    at = next
-  }
-
-  walked
-}
-
-fn whole_length(outline: [Point]) -> F64 { length(outline, 0, 1) + length(outline, 1, 0) }
-
 // How far forward of its own point a mark should be, or none if the outline is too short for it.
 fn model_slide(drawn: [Point], graded: [Point], mark: Mark) -> F64? {
   measure = mark.measure else return 0.0
   direction = if measure.going == :forward { 1 } else { -1 }
-  kept = length(drawn, measure.from, mark.point, direction)
+  kept = length_along(drawn, measure.from, mark.point, direction)
   if kept > whole_length(graded) + 1e-6 { return none }
-  F64(direction) * (kept - length(graded, measure.from, mark.point, direction))
+  F64(direction) * (kept - length_along(graded, measure.from, mark.point, direction))
 }
 
 // Expects a mark to be on the step that it names, and this far forward of its own point.
@@ -45,7 +30,7 @@ fn expect_landed(outline: [Point], own: Size, slide: F64, found: GradedMark) {
     expect step.cross(way).abs() <= 0.71 * distance(from, to)
   }
 
-  error = length(outline, own, found.point) + distance(from, found.at) - slide
+  error = length_along(outline, own, found.point) + distance(from, found.at) - slide
   lap = whole_length(outline)
   expect (error - lap * (error / lap).round()).abs() <= 0.71 + 0.001 * F64(outline.size)
 }
@@ -57,8 +42,8 @@ fn model_gaps(drawn: Piece, graded: [Point], slides: [F64]) -> List<(Size, F64, 
   for i, a in drawn.marks {
     for j, b in drawn.marks {
       if a.point == b.point { continue }
-      gap = length(graded, a.point, b.point) + slides[j] - slides[i]
-      gaps.push((a.point, length(drawn.outline, a.point, b.point), gap))
+      gap = length_along(graded, a.point, b.point) + slides[j] - slides[i]
+      gaps.push((a.point, length_along(drawn.outline, a.point, b.point), gap))
     }
   }
 

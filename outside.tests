@@ -1,9 +1,8 @@
 import random { Rng }
 import ./grading { Draft, compile }
-import ./helpers/sketches { Spot, moved, outline_in, sketch }
-import ./helpers/tracks {
-  Track, any_sketch_of, has_overlap, has_slit_outside, partway, plus, with_more_points,
-}
+import ./helpers/plain { has_overlap, has_slit_outside }
+import ./helpers/sketches { Spot, moved, outline_in, partway, plus, sketch }
+import ./helpers/tracks { Track, any_sketch_of, with_more_points }
 import ./problem { Place }
 
 // A slit that lies along the hem, from 100 to its tip, point 2, at 300.

@@ -1,10 +1,13 @@
 import random { Rng }
-import ./geometry { Move }
+import ./geometry { Move, Point }
 import ./grading { Draft, compile }
 import ./growth { Fit, Rule }
-import ./helpers/samples { draft_of, even_rule, key, piece_of, plain_layers }
+import ./helpers/plain { plain_winding, stays_away }
+import ./helpers/samples { draft_of, even_rule, key, piece_of }
 import ./helpers/shapes { slit_followed_by }
-import ./helpers/sketches { expect_only_l_runs_into_itself, moved, outline_in, sketch, whole }
+import ./helpers/sketches {
+  expect_only_l_runs_into_itself, moved, outline_in, partway, plus, sketch, spot_of, whole,
+}
 
 // Some places from 0 to 1, in order, that include both ends.
 fn any_shares(edit rng: Rng) -> List<Int> {
@@ -78,14 +81,14 @@ test "however a slit's points move, no size comes back with cloth that's doubled
 
   for size in ["S", "L"] {
     garment = compile(draft).size(size) catch _ { continue }
-    outline = garment.pieces[0].outline
+    outline = garment.pieces[0].outline.map(spot_of)
     for _ in 0..200 {
       // A place within a millimeter of one of the slit's steps.
       start = 1 + rng.below(count - 5)
       (from, to, share) = (outline[start], outline[start + 1], rng.float().powi(1 + rng.below(3)))
-      x = F64(from.x) + share * F64(to.x - from.x) + F64(rng.below(2001) - 1000)
-      y = F64(from.y) + share * F64(to.y - from.y) + F64(rng.below(2001) - 1000)
-      if plain_layers(outline, x, y) is some(layers) { expect layers == 0 or layers == 1 }
+      (x, y) = spot_of(Point { x: rng.below(2001) - 1000, y: rng.below(2001) - 1000 })
+      spot = plus(partway(from, to, share), x, y)
+      if stays_away(outline, spot, 0.15) { expect plain_winding(outline, spot) is 0 | 1 }
     }
   }
 }

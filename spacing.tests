@@ -2,6 +2,7 @@ import math { tau }
 import random
 import ./grading { Draft, compile }
 import ./growth { Fit }
+import ./helpers/plain { length_along }
 import ./helpers/samples { mm, points, riding }
 import ./helpers/sketches { Spot, at_point, marked, marks_in, moved, outline_in, sketch, turned }
 
@@ -49,18 +50,6 @@ test "the last mark and the first are neighbors, in whatever order they're liste
   expect marks_in("L", draft) fails :marks_crowd(at_point(5))
 }
 
-// Adds up the steps in floats, going forward from one point to another.
-fn plain_distance(outline: [Point], from: Int, to: Int) -> F64 {
-  var distance = 0.0, at = from
-  while at != to {
-    next = (at + 1) % outline.size
-    distance += F64(outline[next].x - outline[at].x).hypot(F64(outline[next].y - outline[at].y))
-    at = next
-  }
-
-  distance
-}
-
 test "a size is refused just when it crowds a mark, and names that mark" (seed: u64) {
   // A wavy hem, turned to any angle, whose points from `cut` on all move back by one distance.
   var rng = random.new(seed), x = 0.0, hem = List<Spot>()
@@ -85,8 +74,8 @@ test "a size is refused just when it crowds a mark, and names that mark" (seed: 
   graded = outline_in("L", plain)
   crowded = notches.filter(from => {
     to = notches.min_by(other => (other - from - 1).floor_mod(shape.size)) else panic("no marks")
-    plain_distance(plain.pieces[0].outline, from, to) >= 2000.0
-      and plain_distance(graded, from, to) < 1000.0
+    length_along(plain.pieces[0].outline, from, to) >= 2000.0
+      and length_along(graded, from, to) < 1000.0
   })
 
   draft = marked(plain, notches)

@@ -1,17 +1,6 @@
-import math { tau }
 import random
-
-// Adds up the angle that each step sweeps, which isn't how the code does it.
-fn plain_winding(outline: [Point], point: Point) -> Int {
-  var swept = 0.0
-  for start in 0..outline.size {
-    step = step_at(outline, start)
-    (a, b) = (Step { from: point, to: step.from }, Step { from: point, to: step.to })
-    swept += F64(Int(a.cross(b))).atan2(F64(Int(a.dot(b))))
-  }
-
-  (swept / tau).round().to_int() else panic("too many turns")
-}
+import ./helpers/plain { plain_winding }
+import ./helpers/sketches { spot_of }
 
 test "the winding around a point agrees with adding up angles" (seed: u64) {
   // On a small grid, the point is often level with several corners.
@@ -25,6 +14,6 @@ test "the winding around a point agrees with adding up angles" (seed: u64) {
       continue
     }
 
-    expect tree.winding_around(point) == plain_winding(outline, point)
+    expect tree.winding_around(point) == plain_winding(outline.map(spot_of), spot_of(point))
   }
 }

@@ -1,7 +1,9 @@
 import random { Rng }
 import ./geometry { max_coordinate }
 import ./grading { Draft, Pattern, compile }
-import ./helpers/samples { draft_of, even_rule, key, mm, piece_of, plain_layers, points }
+import ./helpers/plain { layers_at, plain_winding, stays_away }
+import ./helpers/samples { draft_of, even_rule, key, mm, piece_of, points }
+import ./helpers/sketches { spot_of }
 import ./problem { Place }
 
 fn compiled(outline: [(Int, Int)]) -> Pattern { compile(draft_of([piece_of("panel", outline)])) }
@@ -85,8 +87,9 @@ test "on a grid, an overlap 5 mm square is refused, and those 1 mm wide aren't" 
       walk.extend(mm([(x, y), (turns[(index + 1) % turns.size].0, y)]))
     }
 
+    outline = points(walk).map(spot_of)
     layers = List.filled_by(size, x => List.filled_by(size, y => {
-      plain_layers(points(walk), F64(1000 * x + 500), F64(1000 * y + 500)) else panic("on a line")
+      plain_winding(outline, (F64(x) + 0.5, F64(y) + 0.5))
     }))
 
     cloth = layers.sum(column => column.sum()).sign()
@@ -157,17 +160,9 @@ test "no scribble compiles if a circle 5 mm across fits where it overlaps" (seed
   drawn = List.filled_by(4 + rng.below(4), _ => (rng.below(size), rng.below(size)))
   _ = compiled(drawn) catch _ { return }
 
-  // Going around the other way makes the cloth count as -1.
-  var area = 0
-  for index, from in drawn {
-    to = drawn[(index + 1) % drawn.size]
-    area += (from.0 - to.0) * (from.1 + to.1)
-  }
-
+  outline = points(drawn).map(spot_of)
   for _ in 0..500 {
-    (x, y) = (F64(rng.below(size)), F64(rng.below(size)))
-    if plain_layers(points(drawn), x, y, 2500.0) is some(layers) {
-      expect layers == 0 or layers == area.sign()
-    }
+    spot = spot_of(Point { x: rng.below(size), y: rng.below(size) })
+    if stays_away(outline, spot, 2.5) { expect layers_at(outline, spot) is 0 | 1 }
   }
 }

@@ -1,6 +1,6 @@
-// Drafts for the tests to start from.
+// The parts of a draft, in the library's own micrometers. These suit a test that needs several
+// pieces, or rules with names. For a single piece, a sketch is shorter.
 
-import math { tau }
 import /geometry { Move, Point }
 import /grading { Draft }
 import /growth { Rule }
@@ -98,24 +98,4 @@ pub fn mirrored(draft: Draft, mirror: Mirror) -> Draft {
 pub fn panel(name: Str = "panel") -> Piece {
   outline = [(0, 0), (1000, 0), (1000, 500), (1000, 2000), (0, 2000)]
   piece_of(name, outline, [key(0), key(1, ["hip"]), key(3, ["waist", "up"]), key(4, ["up"])])
-}
-
-// Returns how many times an outline goes around a place, or none if it comes within `gap` of it.
-pub fn plain_layers(outline: [Point], x: F64, y: F64, gap: F64 = 150.0) -> Int? {
-  var swept = 0.0
-  for index, from in outline {
-    to = outline[(index + 1) % outline.size]
-    (ax, ay, bx, by_) = (F64(from.x) - x, F64(from.y) - y, F64(to.x) - x, F64(to.y) - y)
-    (dx, dy) = (bx - ax, by_ - ay)
-    share = if from == to {
-      0.0
-    } else {
-      (-(ax * dx + ay * dy) / (dx * dx + dy * dy)).clamp(0.0, 1.0)
-    }
-
-    if (ax + share * dx).hypot(ay + share * dy) < gap { return none }
-    swept += (ax * by_ - ay * bx).atan2(ax * bx + ay * by_)
-  }
-
-  (swept / tau).round().to_int()
 }

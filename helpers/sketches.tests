@@ -22,6 +22,12 @@ pub fn point_of(spot: Spot) -> Point {
 
 pub fn spot_of(point: Point) -> Spot { (F64(point.x) / 1000.0, F64(point.y) / 1000.0) }
 
+pub fn plus(spot: Spot, x: F64, y: F64) -> Spot { (spot.0 + x, spot.1 + y) }
+
+pub fn partway(from: Spot, to: Spot, share: F64) -> Spot {
+  plus(from, share * (to.0 - from.0), share * (to.1 - from.1))
+}
+
 // Turns a spot about the origin, and rounds it to the micrometer.
 pub fn turned(spot: Spot, angle: F64) -> Spot {
   (x, y) = spot
@@ -108,6 +114,12 @@ pub fn outline_in(size: Str, draft: Draft) -> List<Point> {
 // Returns where each mark is.
 pub fn marks_in(size: Str, draft: Draft) -> List<Point> {
   compile(draft).size(size).pieces[0].marks.map(mark => mark.at)
+}
+
+// Whether L is refused for that reason, and not another.
+pub fn runs_into_itself(draft: Draft) -> Bool {
+  _ = compile(draft).size("L") catch problem { return problem is :crosses_itself(_) }
+  false
 }
 
 // Expects a sketch's moves to make it run into itself, and the opposite moves to be sound.
