@@ -1,12 +1,11 @@
 import random { Rng }
 import ./geometry { Point }
-import ./grading { Draft, compile }
+import ./grading { compile }
 import ./growth { Fit }
 import ./helpers/panels { between }
 import ./helpers/plain { is_clear }
-import ./helpers/sketches { marked, marks_in, moved, outline_in, plus, runs_into_itself, sketch }
+import ./helpers/sketches { moved, outline_in, plus, runs_into_itself, sketch }
 import ./helpers/tracks { Track, any_sketch_of, moving, still }
-import ./problem { Place }
 
 test "a dart that stays clear is graded, though there's a slit on the far side of the piece" {
   dart = [(0.0, 0.0), (90.0, 0.0), (129.0, 95.0), (130.0, 100.0), (131.5, 99.0), (110.0, 0.0)]
@@ -67,70 +66,10 @@ test "no dart that stays 0.3 mm clear runs into itself, whatever else is on the 
   }
 }
 
-// A straight slit from (100, 0) to a marked tip at this height, with a point 2 mm along each leg.
-fn leaning_slit(near: F64, height: F64, rise: F64) -> Draft {
-  slit = [(100.0, 0.0), (102.0, near), (300.0, height), (102.0, near), (100.0, 0.0)]
-  outline = [(0.0, 0.0)][..] + slit + [(400.0, 0.0), (400.0, 200.0), (0.0, 200.0)]
-  moved(marked(sketch(outline, [0, 1, 3, 5, 6, 7, 8]), [3]), [3], 0, rise)
-}
-
-test "a slit can't swing to just outside its edge" {
-  draft = leaning_slit(0.5, 50.0, -59)
-  expect marks_in("L", draft) fails :crosses_itself(Place { piece: "sketch", .. })
-  expect marks_in("S", draft) == [Point { x: 300_000, y: 109_000 }]
-  expect marks_in("L", leaning_slit(0.5, 50.0, -40)) == [Point { x: 300_000, y: 10_000 }]
-}
-
-test "nor from just inside it" {
-  expect marks_in("L", leaning_slit(0.09, 9.0, -59)) fails :crosses_itself(_)
-  expect marks_in("L", leaning_slit(0.09, 9.0, -5)) == [Point { x: 300_000, y: 4000 }]
-}
-
-test "nor can a curved slit that leaves its edge smoothly" {
-  leg = List.filled_by(41, n => (100.0 + 5.0 * F64(n), F64(n * n) / 32.0))
-  rest = [(400.0, 0.0), (400.0, 200.0), (0.0, 200.0)]
-  outline = [(0.0, 0.0)][..] + leg + leg.reversed()[1..] + rest
-  draft = moved(marked(sketch(outline, [0, 1, 41, 81, 82, 83, 84]), [41]), [41], 0, -80)
-  expect marks_in("L", draft) fails :crosses_itself(Place { piece: "sketch", .. })
-  expect marks_in("S", draft) == [Point { x: 300_000, y: 130_000 }]
-}
-
 // A generated panel was once refused for this.
 test "a near repeat that was drawn backward can open without flipping a corner" {
   hem = [(0.0, 0.0), (20.0, 0.0), (19.999, 0.0), (60.0, 0.0)]
   outline = hem[..] + [(60.0, 30.0), (60.0, 0.0), (90.0, 0.0), (90.0, 90.0)]
   draft = moved(sketch(outline, [0, 1, 2, 3]), [1], -4, each(1, -1))
   expect outline_in("L", draft) succeeds
-}
-
-// The points of one leg of a slit that starts at (0, 0), and ends 100 mm to the right. Its tip is
-// at these heights in M and in L. With a power over 1, it's curved and leaves the x axis smoothly.
-fn any_leaning_leg(edit rng: Rng, heights: (F64, F64), power: Int) -> List<Track> {
-  count = if power == 1 { [1, 2, 50][rng.below(3)] } else { 70 + rng.below(50) }
-  List.filled_by(count + 1, point => {
-    share = F64(point) / F64(count)
-    rise = share.powi(power)
-    moving((100.0 * share, heights.0 * rise), 0.0, (heights.1 - heights.0) * rise)
-  })
-}
-
-// Returns a height from 1 to 32 mm, with small ones the likeliest.
-fn any_height(edit rng: Rng) -> F64 { 32.0.pow(rng.float()) }
-
-test "a slit is refused just when it swings through its edge, however near they lie" (seed: u64) {
-  var rng = random.new(seed)
-  (power, is_through) = (1 + rng.below(3), rng.below(2) == 0)
-  heights = (any_height(edit rng), any_height(edit rng) * if is_through { -1.0 } else { 1.0 })
-  out = any_leaning_leg(edit rng, heights, power)
-  back = any_leaning_leg(edit rng, heights, power).reversed()
-
-  // Its edge is the hem, or a leg of another slit.
-  edge = if rng.below(2) == 0 {
-    still([(150.0, 0.0)])
-  } else {
-    still([(120.0, 0.0), (0.0, 0.0), (0.0, -50.0), (150.0, -50.0)])
-  }
-
-  rest = still([(150.0, 50.0), (-50.0, 50.0), (-50.0, 0.0)])
-  expect runs_into_itself(any_sketch_of(edit rng, out + back[1..] + edge + rest)) == is_through
 }

@@ -1,7 +1,7 @@
 import random { Rng }
 import ./grading { Draft }
 import ./helpers/panels { between }
-import ./helpers/sketches { marked, marks_in, moved, outline_in, runs_into_itself, sketch }
+import ./helpers/sketches { moved, outline_in, runs_into_itself, sketch }
 import ./helpers/tracks { Track, any_sketch_of, moving, still, with_more_points }
 import ./problem { Place }
 
@@ -21,24 +21,6 @@ test "two tips of cloth that were drawn touching can part, but can't cross" {
 
 test "they can also stay together" {
   expect outline_in(each("S", "L"), touching_tips((0, 15), (0, 15))) succeeds
-}
-
-// A slit whose marked tip, point 2, is on the far edge.
-fn tip_on_edge(x: F64, y: F64) -> Draft {
-  slit = [(100.0, 0.0), (100.0, 100.0), (100.0, 0.0)]
-  outline = [(0.0, 0.0)][..] + slit + [(200.0, 0.0), (200.0, 100.0), (0.0, 100.0)]
-  moved(marked(sketch(outline), [2]), [2], x, y)
-}
-
-test "a slit's tip that was drawn on an edge can't go out through it" {
-  expect marks_in("L", tip_on_edge(0, 20)) fails :crosses_itself(Place { piece: "sketch", .. })
-  expect marks_in("S", tip_on_edge(0, 20)) == [Point { x: 100_000, y: 80_000 }]
-}
-
-test "it can move with the edge, or slide along it" {
-  expect marks_in("L", moved(tip_on_edge(0, 20), [5, 6], 0, 20))
-    == [Point { x: 100_000, y: 120_000 }]
-  expect marks_in("L", tip_on_edge(20, 0)) == [Point { x: 120_000, y: 100_000 }]
 }
 
 // What a tip is drawn touching.

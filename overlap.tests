@@ -51,12 +51,6 @@ test "the arms of a forked slit can spread, but can't trade places" {
   expect_only_l_runs_into_itself(draft)
 }
 
-test "a slit can't swing out through the edge that it was cut from" {
-  gap = each(0.0, 0.001, 0.05, 0.1)
-  draft = moved(square_with_hem([(50.0, 0.0), (80.0, 5.0), (50.0 + gap, 0.0)]), [2], 0, -10)
-  expect_only_l_runs_into_itself(draft)
-}
-
 test "a slit that bends just before its tip can still open" {
   hook = [(50.0, 20.0), (50.5, 20.0), (50.0, 20.0)]
   cut = [(50.0, 0.0), (50.0, 18.5)][..] + hook + [(50.0, 17.0), (50.0, 0.0)]

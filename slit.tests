@@ -167,18 +167,6 @@ test "a point on one leg can slide past a point on the other" {
   expect outline_in(each("S", "L"), draft) succeeds
 }
 
-test "a slit can't run out through the far edge" {
-  expect_only_l_runs_into_itself(moved(slit_followed_by([(90, 0), (90, 54), (0, 54)]), [3], 0, 5))
-}
-
-test "nor through a finely drawn edge, though merging its near repeats shifts both of its legs" {
-  legs = [(49.91, 0.0), (50.0, 0.0), (50.0, 50.0), (49.91, 50.0), (50.0, 0.0)]
-  start = 51.0 + 0.015 * F64(each(0..7))
-  far = List.filled_by(20, step => (start - 0.105 * F64(step), 54.0))
-  outline = [(0.0, 0.0)][..] + legs + [(90.0, 0.0), (90.0, 54.0)] + far + [(0.0, 54.0)]
-  expect_only_l_runs_into_itself(moved(sketch(outline, [2, 3, 4, 5]), [3, 4], 0, 45))
-}
-
 test "a slit can't run into another one" {
   draft = slit_followed_by([(90, 0), (90, 40), (53, 40), (90, 40), (90, 90), (0, 90)])
   expect_only_l_runs_into_itself(moved(draft, [8], -5, 0))

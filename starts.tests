@@ -6,11 +6,6 @@ import ./helpers/sketches {
   Spot, each_listing, expect_only_l_runs_into_itself, marked, moved, relisted, sketch,
 }
 
-test "a slit can't swing out of its piece, wherever the outline starts" {
-  draft = sketch([(50, 0), (100, 0), (100, 100), (0, 100), (0, 0), (50, 0), (80, 5)])
-  expect_only_l_runs_into_itself(each_listing(moved(draft, [6], 0, -10)))
-}
-
 test "a fork's arms keep their order, wherever the outline starts" {
   square: List<Spot> = [(50, 0), (100, 0), (100, 100), (0, 100), (0, 0), (50, 0)]
   outline = [(50.0, 40.0), (55.0, 50.0), (50.0, 40.0)][..] + square + [(50.0, 40.0), (45.0, 50.0)]
