@@ -1,9 +1,10 @@
-import random
+import random { Rng }
 import ./geometry { Point, squared_distance }
-import ./helpers/panels { between }
+import ./grading { compile }
+import ./helpers/plain { has_overlap, has_slit_outside }
 import ./helpers/samples { points }
-import ./helpers/sketches { moved, outline_in, runs_into_itself, sketch }
-import ./helpers/tracks { Track, any_sketch_of, still }
+import ./helpers/sketches { Spot, moved, outline_in, partway, plus, sketch }
+import ./helpers/tracks { Track, any_sketch_of, with_more_points }
 
 // Solves for where the two lines meet, which isn't how the code does it.
 fn plain_touch(a: Point, b: Point, c: Point, d: Point) -> Bool {
@@ -229,58 +230,60 @@ test "a crossing is found however closely the points are spaced" {
   expect contact_in(drawn, dense + points([(9000, 9000), (4000, -500), (0, 9000)])) is not none
 }
 
-// A hem that goes on for 0.3 mm past its corner, point 2.
-const overshot = [(0.0, 0.0), (200.3, 9.013), (200.0, 9.0), (200.0, 300.0), (0.0, 300.0)]
-
-test "a corner that was drawn overshooting can come to cross by a rounding error" {
-  draft = moved(sketch(overshot, [0, 2, 3, 4]), [2, 3], 10, 0)
-  expect outline_in("S", draft)[1] == Point { x: 190_315, y: 9013 }
-  expect outline_in("L", draft)[1] == Point { x: 210_285, y: 9013 }
+// A generated panel was once refused for this.
+test "a near repeat that was drawn backward can open without flipping a corner" {
+  hem = [(0.0, 0.0), (20.0, 0.0), (19.999, 0.0), (60.0, 0.0)]
+  outline = hem[..] + [(60.0, 30.0), (60.0, 0.0), (90.0, 0.0), (90.0, 90.0)]
+  draft = moved(sketch(outline, [0, 1, 2, 3]), [1], -4, each(1, -1))
+  expect outline_in("L", draft) succeeds
 }
 
-test "but its hem can't plainly cross its side" {
-  expect outline_in("L", moved(sketch(overshot), [1], 10, 5)) fails :crosses_itself(_)
+fn any_grid_spot(edit rng: Rng) -> Spot { (5.0 * F64(rng.below(5)), 5.0 * F64(rng.below(5))) }
+
+// A square with a few slits, forks, holes and darts. Their points are on a small grid, so they
+// often touch each other and the edges, or lie along them.
+fn any_cut_square(edit rng: Rng) -> List<Spot> {
+  var outline: List<Spot> = [(0.0, 0.0), (20.0, 0.0), (20.0, 20.0), (0.0, 20.0)]
+  for _ in 0..1 + rng.below(3) {
+    at = rng.below(outline.size)
+    (from, a, b) = (outline[at], any_grid_spot(edit rng), any_grid_spot(edit rng))
+    middle = partway(from, outline[(at + 1) % outline.size], 0.5)
+    cuts = [[a, from][..], [middle, a, middle], [a, b, a, from], [a, b, from], [a]]
+    outline = outline[..at + 1] + cuts[rng.below(cuts.size)] + outline[at + 1..]
+  }
+
+  outline
 }
 
-// A place along a slanted edge from (0, 0), which slides along it by `slide`. It may be a little
-// off the edge, by a different amount in each size.
-fn any_near_edge(edit rng: random.Rng, slope: F64, x: F64, slide: F64) -> Track {
-  noise = [0.0, 0.001, 0.04][rng.below(3)]
-  drawn = (x, slope * x + between(edit rng, -noise, noise))
-  Track { drawn, graded: (x + slide, slope * (x + slide) + between(edit rng, -noise, noise)) }
+// One or two places move, with some or all of the points that were drawn there.
+fn any_grading(edit rng: Rng, drawn: [Spot]) -> List<Spot> {
+  var graded = copy drawn
+  for _ in 0..1 + rng.below(2) {
+    (chosen, is_all) = (rng.below(drawn.size), rng.below(2) == 0)
+    (x, y) = (1.5 * F64(rng.below(7) - 3), 1.5 * F64(rng.below(7) - 3))
+    for point, edit place in graded {
+      if point == chosen or (is_all and drawn[point] == drawn[chosen]) { place = plus(place, x, y) }
+    }
+  }
+
+  graded
 }
 
-test "a point that stays within 0.1 mm of the edge that it was drawn on is never refused" (
+test "no size gains an overlap or a slit outside the cloth, however its parts were drawn touching" (
   seed: u64,
 ) {
   var rng = random.new(seed)
-  (slope, count) = (between(edit rng, -0.3, 0.3), [1, 3, 200][rng.below(3)])
-  edge = List.filled_by(count + 1, point => 100.0 * F64(point) / F64(count))
-  hem = still(edge.map(x => (x, slope * x)))
+  for _ in 0..10 {
+    drawn = any_cut_square(edit rng)
+    graded = any_grading(edit rng, drawn)
+    plain =
+      List.filled_by(drawn.size, point => Track { drawn: drawn[point], graded: graded[point] })
+    tracks = with_more_points(edit rng, plain)
+    draft = any_sketch_of(edit rng, tracks)
+    _ = compile(draft).size("L") catch _ { continue }
+    if has_overlap(drawn, 0.01) or has_slit_outside(drawn, 0.2) { continue }
 
-  // It's the corner that the hem overshoots, or the tip of a slit or a dart from the far side.
-  rest = if rng.below(2) == 0 {
-    overshoot = 0.02 * 100.0.pow(rng.float())
-    slide = overshoot * between(edit rng, -0.3, 0.3)
-    [any_near_edge(edit rng, slope, 100.0 - overshoot, slide)][..] + still([(99.0, 90.0)])
-  } else {
-    (x, slide) = (between(edit rng, 30.0, 70.0), between(edit rng, -20.0, 20.0))
-    tip = [any_near_edge(edit rng, slope, x, slide)][..]
-    mouth = [50.0, 40.0][rng.below(2)]
-    still([(100.0, 90.0), (50.0, 90.0)]) + tip + still([(mouth, 90.0)])
+    expect not has_overlap(graded, 1.0)
+    expect not has_slit_outside(graded, 1.0)
   }
-
-  expect not runs_into_itself(any_sketch_of(edit rng, hem + rest + still([(0.0, 90.0)])))
-}
-
-test "an overshoot that was drawn with a sliver of cloth in it can cross by as much" {
-  outline = [(0.0, 0.0), (102.0, 0.0), (100.0, 0.03), (100.0, 90.0), (0.0, 90.0)]
-  draft = moved(sketch(outline, [0, 1, 2, 3]), [2], 0, -0.06)
-  expect outline_in("L", draft)[2] == Point { x: 100_000, y: -30 }
-}
-
-test "an overshot corner can slide along a finely drawn hem" {
-  hem = List.filled_by(103, x => (F64(x), 0.0))
-  draft = sketch(hem + [(100.0, 0.0), (100.0, 90.0), (0.0, 90.0)], [0, 102, 103, 104])
-  expect outline_in("L", moved(draft, [103], each(-3, 1), 0)) succeeds
 }

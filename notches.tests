@@ -5,7 +5,9 @@ import random { Rng }
 import ./geometry { Point }
 import ./grading { Draft, compile }
 import ./helpers/samples { points }
-import ./helpers/sketches { Spot, at_point, marked, marks_in, moved, sketch, spot_of, turned }
+import ./helpers/sketches {
+  Spot, at_point, marked, marks_in, moved, outline_in, sketch, spot_of, turned,
+}
 
 // A turn to any angle, which may come after a reflection.
 type Pose { angle: F64, flip: F64 }
@@ -136,4 +138,40 @@ test "a curved slit with a doubled tip opens into a slot, whichever way its chor
 
   expect compile(doubled_tip(edit rng, legs[0], legs[1], 1.0 + 5.0 * rng.float()))
     .size("S") succeeds
+}
+
+test "a slit can close though it has a notch on each side of its mouth" {
+  slit = sketch([(0, 0), (5, 0), (5, 5), (5.05, 0), (9, 0), (9, 9), (0, 9)], [0, 1, 2])
+  expect outline_in("L", marked(moved(slit, [1], 0.05, 0), [1, 3])) succeeds
+}
+
+// A hem with two notches, the second of which is (x, y) from the first. In L the first moves 10 mm
+// to the right, and in S to the left.
+fn twin_notches(x: F64, y: F64) -> Draft {
+  outline = [(0.0, 0.0), (50.0, 0.0), (50.0 + x, y), (100.0, 0.0), (100.0, 100.0), (0.0, 100.0)]
+  marked(moved(sketch(outline, [0, 1, 2, 3]), [1], 10, 0), [1, 2])
+}
+
+test "marks that were drawn on one spot can part, but only in their order" {
+  draft = twin_notches(0, each(0.0, 0.001, -0.1))
+  expect marks_in("L", draft) fails :folded(at_point(1))
+  expect marks_in("S", draft).map(mark => mark.x) == [40_000, 50_000]
+}
+
+test "a near repeat that was drawn backward can't grow into an edge that doubles back" {
+  expect marks_in("L", twin_notches(-0.001, 0)) fails :folded(at_point(1))
+}
+
+test "but its marks can part in their order" {
+  expect marks_in("S", twin_notches(-0.001, 0)).map(mark => mark.x) == [40_000, 49_999]
+}
+
+test "marks on either side of a small jog can part, but can't pass each other" {
+  draft = twin_notches(0, each(0.101, -0.101, 0.5, 2.0))
+  expect marks_in("L", draft) fails :folded(at_point(1))
+  expect marks_in("S", draft).map(mark => mark.x) == [40_000, 50_000]
+}
+
+test "a step in an edge can be undercut, and an overhang that was drawn can grow" {
+  expect marks_in("L", each(twin_notches(0, 6), twin_notches(-6, 3.5))) succeeds
 }

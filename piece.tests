@@ -2,7 +2,7 @@ import ./geometry { max_coordinate }
 import ./grading { Draft, compile }
 import ./growth { Fit, ZoneFit }
 import ./helpers/samples { draft_of, even_rule, key, panel, piece_of, points }
-import ./helpers/sketches { Spot, at_point, marked, marks_in, moved, outline_in, sketch }
+import ./helpers/sketches { outline_in }
 import ./problem { Name }
 
 // Grades a piece by the rules that every sample has.
@@ -120,42 +120,6 @@ test "marks that were drawn on one spot can stay there" {
   expect graded_alone("L", with_notches(panel(), [2, 2])) succeeds
 }
 
-test "a slit can close though it has a notch on each side of its mouth" {
-  slit = sketch([(0, 0), (5, 0), (5, 5), (5.05, 0), (9, 0), (9, 9), (0, 9)], [0, 1, 2])
-  expect outline_in("L", marked(moved(slit, [1], 0.05, 0), [1, 3])) succeeds
-}
-
-// A hem with two notches, the second of which is (x, y) from the first. In L the first moves 10 mm
-// to the right, and in S to the left.
-fn twin_notches(x: F64, y: F64) -> Draft {
-  outline = [(0.0, 0.0), (50.0, 0.0), (50.0 + x, y), (100.0, 0.0), (100.0, 100.0), (0.0, 100.0)]
-  marked(moved(sketch(outline, [0, 1, 2, 3]), [1], 10, 0), [1, 2])
-}
-
-test "marks that were drawn on one spot can part, but only in their order" {
-  draft = twin_notches(0, each(0.0, 0.001, -0.1))
-  expect marks_in("L", draft) fails :folded(at_point(1))
-  expect marks_in("S", draft).map(mark => mark.x) == [40_000, 50_000]
-}
-
-test "a near repeat that was drawn backward can't grow into an edge that doubles back" {
-  expect marks_in("L", twin_notches(-0.001, 0)) fails :folded(at_point(1))
-}
-
-test "but its marks can part in their order" {
-  expect marks_in("S", twin_notches(-0.001, 0)).map(mark => mark.x) == [40_000, 49_999]
-}
-
-test "marks on either side of a small jog can part, but can't pass each other" {
-  draft = twin_notches(0, each(0.101, -0.101, 0.5, 2.0))
-  expect marks_in("L", draft) fails :folded(at_point(1))
-  expect marks_in("S", draft).map(mark => mark.x) == [40_000, 50_000]
-}
-
-test "a step in an edge can be undercut, and an overhang that was drawn can grow" {
-  expect marks_in("L", each(twin_notches(0, 6), twin_notches(-6, 3.5))) succeeds
-}
-
 test "an edge with no marks can shrink to nothing" {
   expect graded_alone("L", Piece { ..notched_hem(200), marks: [] }) succeeds
 }
@@ -163,24 +127,6 @@ test "an edge with no marks can shrink to nothing" {
 test "a piece has to enclose something" {
   flat = [(0, 0), (10, 10), (30, 30)]
   expect graded_alone("M", piece_of("flat", flat[..each(0..4)])) fails :no_area("flat")
-}
-
-// A waist with a dart. In L, its left leg moves 0.2 mm toward its right one.
-fn darted(width: F64) -> Draft {
-  outline: List<Spot> = [(0, 0), (1, 0), (1, 0.9), (1.0 + width, 0), (2, 0), (2, 2), (0, 2)]
-  moved(sketch(outline, [0, 1, 2]), [1], 0.2, 0)
-}
-
-test "a size is refused if a dart's legs would meet or cross" {
-  expect outline_in("L", darted(0.201)) succeeds
-  expect outline_in("L", darted(each(0.2, 0.199, 0.05))) fails :crosses_itself(Place { .. })
-}
-
-test "a side can't cut across a dart or a slit, even when the hem before it shrinks to nothing" {
-  hem = [(0.0, 0.0), (60.0, 0.0), (100.0, 0.0), (100.0, 100.0)]
-  waist = [(each(75.0, 70.0), 100.0), (85.0, 30.0), (70.0, 100.0), (0.0, 100.0)]
-  draft = moved(sketch(hem[..] + waist, [1, 2, 3]), [2], each(-39.8, -39.95, -40.0), 0)
-  expect outline_in("L", draft) fails :crosses_itself(_)
 }
 
 // A triangle whose tip comes down by 40 in S.

@@ -1,6 +1,7 @@
 // The parts of a draft, in the library's own micrometers. These suit a test that needs several
 // pieces, or rules with names. For a single piece, a sketch is shorter.
 
+import random { Rng }
 import /geometry { Move, Point }
 import /grading { Draft }
 import /growth { Rule }
@@ -98,4 +99,10 @@ pub fn mirrored(draft: Draft, mirror: Mirror) -> Draft {
 pub fn panel(name: Str = "panel") -> Piece {
   outline = [(0, 0), (1000, 0), (1000, 500), (1000, 2000), (0, 2000)]
   piece_of(name, outline, [key(0), key(1, ["hip"]), key(3, ["waist", "up"]), key(4, ["up"])])
+}
+
+// Some places along a step, in order, as ten-thousandths from 0 to 10,000. Both ends are included.
+pub fn any_shares(edit rng: Rng) -> List<Int> {
+  inner = List.filled_by(rng.below(8), _ => 1 + rng.below(9999))
+  ([0, 10_000][..] + inner).sorted()
 }

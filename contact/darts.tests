@@ -1,11 +1,52 @@
+// Darts, whose legs were drawn apart. One is refused if its legs meet, and never while it stays
+// clear.
+
 import random { Rng }
-import ./geometry { Point }
-import ./grading { compile }
-import ./growth { Fit }
-import ./helpers/panels { between }
-import ./helpers/plain { is_clear }
-import ./helpers/sketches { moved, outline_in, plus, runs_into_itself, sketch }
-import ./helpers/tracks { Track, any_sketch_of, moving, still }
+import /geometry { Point }
+import /grading { Draft, compile }
+import /growth { Fit }
+import /helpers/panels { between }
+import /helpers/plain { is_clear }
+import /helpers/shapes { square_with_hem }
+import /helpers/sketches {
+  Spot, expect_only_l_runs_into_itself, moved, outline_in, plus, runs_into_itself, sketch,
+}
+import /helpers/tracks { Track, any_sketch_of, moving, still }
+import /problem { Place }
+
+// A waist with a dart. In L, its left leg moves 0.2 mm toward its right one.
+fn darted(width: F64) -> Draft {
+  outline: List<Spot> = [(0, 0), (1, 0), (1, 0.9), (1.0 + width, 0), (2, 0), (2, 2), (0, 2)]
+  moved(sketch(outline, [0, 1, 2]), [1], 0.2, 0)
+}
+
+test "a size is refused if a dart's legs would meet or cross" {
+  expect outline_in("L", darted(0.201)) succeeds
+  expect outline_in("L", darted(each(0.2, 0.199, 0.05))) fails :crosses_itself(Place { .. })
+}
+
+test "a side can't cut across a dart or a slit, even when the hem before it shrinks to nothing" {
+  hem = [(0.0, 0.0), (60.0, 0.0), (100.0, 0.0), (100.0, 100.0)]
+  waist = [(each(75.0, 70.0), 100.0), (85.0, 30.0), (70.0, 100.0), (0.0, 100.0)]
+  draft = moved(sketch(hem[..] + waist, [1, 2, 3]), [2], each(-39.8, -39.95, -40.0), 0)
+  expect outline_in("L", draft) fails :crosses_itself(_)
+}
+
+test "a dart isn't a slit just because its legs have points near its tip" {
+  left = [(0.0, 0.0), (45.0, 0.0), (49.97, 49.7), (50.0, 50.0)]
+  right = [(50.03, 49.7), (55.0, 0.0), (90.0, 0.0), (90.0, 90.0), (0.0, 90.0)]
+  pattern = compile(moved(sketch(left[..] + right, [0, 1, 3, 6]), [1], 10, 0))
+  expect pattern.size("L") fails :crosses_itself(_)
+  expect pattern.blend(Fit { size: "M", toward_next: 900 }, []) succeeds
+}
+
+test "a dart at the end of a slit can't turn inside out, though its ends stay closed" {
+  // The legs part so gently that the steps which touch are within 0.1 mm of each other.
+  left = [(50.0, 0.0), (50.0, 9.0), (49.99, 10.0), (49.0, 30.0), (49.99, 49.0)]
+  right = [(50.0, 50.0), (50.0, 49.5), (50.0, 9.5), (50.0, 9.0), (50.0, 0.0)]
+  draft = moved(moved(square_with_hem(left[..] + right), [3, 5], 0.02, 0), [4], 2, 0)
+  expect_only_l_runs_into_itself(draft)
+}
 
 test "a dart that stays clear is graded, though there's a slit on the far side of the piece" {
   dart = [(0.0, 0.0), (90.0, 0.0), (129.0, 95.0), (130.0, 100.0), (131.5, 99.0), (110.0, 0.0)]
@@ -64,12 +105,4 @@ test "no dart that stays 0.3 mm clear runs into itself, whatever else is on the 
     draft = any_sketch_of(edit rng, hem + others[rng.below(others.size)] + corner)
     expect not runs_into_itself(draft)
   }
-}
-
-// A generated panel was once refused for this.
-test "a near repeat that was drawn backward can open without flipping a corner" {
-  hem = [(0.0, 0.0), (20.0, 0.0), (19.999, 0.0), (60.0, 0.0)]
-  outline = hem[..] + [(60.0, 30.0), (60.0, 0.0), (90.0, 0.0), (90.0, 90.0)]
-  draft = moved(sketch(outline, [0, 1, 2, 3]), [1], -4, each(1, -1))
-  expect outline_in("L", draft) succeeds
 }

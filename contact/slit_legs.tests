@@ -1,18 +1,99 @@
+// A slit's own two legs. They can open, stay closed or slide along each other, but they can't pass
+// through each other by much more than they were drawn to.
+
 import random { Rng }
-import ./geometry { Move, Point }
-import ./grading { Draft, compile }
-import ./growth { Fit, Rule }
-import ./helpers/plain { plain_winding, stays_away }
-import ./helpers/samples { draft_of, even_rule, key, piece_of }
-import ./helpers/shapes { slit_followed_by }
-import ./helpers/sketches {
-  expect_only_l_runs_into_itself, moved, outline_in, partway, plus, sketch, spot_of, whole,
+import /geometry { Move, Point }
+import /grading { Draft, compile }
+import /growth { Rule }
+import /helpers/plain { plain_winding, stays_away }
+import /helpers/samples { any_shares, draft_of, even_rule, key, piece_of }
+import /helpers/shapes { slit_followed_by, square_with_hem }
+import /helpers/sketches {
+  each_direction, each_listing, expect_only_l_runs_into_itself, moved, outline_in, partway, plus,
+  sketch, spot_of,
 }
 
-// Some places from 0 to 1, in order, that include both ends.
-fn any_shares(edit rng: Rng) -> List<Int> {
-  between = List.filled_by(rng.below(8), _ => 1 + rng.below(9999))
-  ([0, 10_000][..] + between).sorted()
+const slit = [(50.0, 0.0), (50.0, 50.0), (50.0, 0.0)]
+
+test "a slit can open, but its legs can't pass through each other" {
+  draft = each_direction(moved(square_with_hem(slit), [1], each(10.0, 0.15), 0))
+  expect_only_l_runs_into_itself(draft)
+}
+
+test "legs that pass through each other are refused whichever way the hem tilts" {
+  expect outline_in(
+    "L",
+    moved(square_with_hem(slit), [1], 10, each(-1.0, 1.0)),
+  ) fails :crosses_itself(_)
+}
+
+test "legs can overlap by less than can be cut" {
+  expect outline_in("L", moved(square_with_hem(slit), [1], 0.1, 0)) succeeds
+}
+
+test "legs can't pass through each other halfway up" {
+  cut = [(50.0, 0.0), (50.0, 20.0), (50.0, 50.0), (50.0, 20.0), (50.0, 0.0)]
+  draft = moved(square_with_hem(cut), [2], 0.15, 0)
+  expect_only_l_runs_into_itself(draft)
+}
+
+test "legs that cross at their middles are refused" {
+  cut = [(50.0, 0.0), (50.0, 50.0), (51.0, 50.0), (50.0, 0.0)]
+  expect outline_in("L", moved(square_with_hem(cut), [1], 1, 0)) fails :crosses_itself(_)
+}
+
+test "a slit that bends just before its tip can still open" {
+  hook = [(50.0, 20.0), (50.5, 20.0), (50.0, 20.0)]
+  cut = [(50.0, 0.0), (50.0, 18.5)][..] + hook + [(50.0, 17.0), (50.0, 0.0)]
+  expect outline_in("L", each_direction(moved(square_with_hem(cut), [6, 7], 1, 0))) succeeds
+  expect outline_in("L", each_direction(moved(square_with_hem(cut), [1, 2], -1, 0))) succeeds
+}
+
+test "a slit whose tip is a doubled point can open into a slot" {
+  // On a slant, the point partway down the right leg is rounded to one side or the other.
+  tip = (60.0, 30.0)
+  cut = [(50.0, 0.0), tip, tip, (each(53.333, 53.334), 10.0), (50.0, 0.0)]
+  expect outline_in("L", moved(square_with_hem(cut), [1, 2], -3, 0)) succeeds
+}
+
+test "an overlap that was drawn can stay, but can't grow far" {
+  cut = [(50.5, 0.0), (50.0, 50.0), (50.0, 0.0)]
+  expect outline_in(each("S", "M", "L"), moved(square_with_hem(cut), [1], 0.3, 0)) succeeds
+  expect outline_in("L", moved(square_with_hem(cut), [1], 1.6, 0)) fails :crosses_itself(_)
+}
+
+test "it can also open out, or stay while an edge before it shrinks to nothing" {
+  cut = [(40.0, 0.0), (45.0, 0.0), (50.5, 0.0), (50.0, 50.0), (50.0, 0.0)]
+  expect outline_in("L", moved(square_with_hem(cut), [3], -1.6, 0)) succeeds
+
+  // A second slit stays closed, so that the piece is still checked for flipped corners.
+  second = [(70.0, 0.0), (70.0, 50.0), (70.0, 0.0)]
+  expect outline_in("L", moved(square_with_hem(cut[..] + second), [3], -1.6, 0)) succeeds
+  expect outline_in("L", each_direction(moved(square_with_hem(cut), [1], 5, 0))) succeeds
+}
+
+test "a leg that was drawn standing off near the tip can come to touch the other" {
+  cut = [(50.0, 0.0), (50.0, 50.0), (50.3, 45.0), (50.0, 40.0), (50.0, 0.0)]
+  expect outline_in("L", moved(square_with_hem(cut), [3], -0.31, 0)) succeeds
+}
+
+// A 90 mm square with a slit up from its hem. One leg is a single step, and the other has points
+// that stand off from it by these gaps, 5 mm apart. The middle one, point 7, moves by `shift`.
+fn chord_and_leg(gaps: [F64; 9], shift: F64) -> Draft {
+  leg = List.filled_by(gaps.size, step => (50.0 + gaps[step], 45.0 - 5.0 * F64(step)))
+  rest = [(50.0, 0.0), (90.0, 0.0), (90.0, 90.0), (0.0, 90.0)]
+  moved(sketch([(0.0, 0.0), (50.0, 0.0), (50.0, 50.0)][..] + leg + rest), [7], shift, 0)
+}
+
+test "an overlap that only shows beside one step is found, wherever the outline starts" {
+  expect_only_l_runs_into_itself(
+    each_listing(chord_and_leg([0, 0, 0, -0.02, -0.02, -0.02, 0, 0, 0], -0.1))
+  )
+}
+
+test "a leg that stands off a chord can come to touch it, wherever the outline starts" {
+  draft = chord_and_leg([0, 0.15, 0.2, 0.25, 0.3, 0.25, 0.2, 0.15, 0], -0.31)
+  expect compile(each_listing(draft)).size("L") succeeds
 }
 
 fn any_move(edit rng: Rng) -> Move {
@@ -93,66 +174,6 @@ test "however a slit's points move, no size comes back with cloth that's doubled
   }
 }
 
-// How far it is from where an arm starts to its tip. Its angle is in units of 5 degrees.
-fn arm_tip(angle: Int, length: Int) -> (Int, Int) {
-  radians = F64(5 * angle).to_radians()
-  (whole(F64(length) * radians.cos()), whole(F64(length) * radians.sin()))
-}
-
-// The points along one leg of an arm, from its start. Some legs have one every 0.1 mm or less.
-fn any_leg(edit rng: Rng, start: (Int, Int), tip: (Int, Int)) -> List<(Int, Int)> {
-  is_fine = rng.below(4) == 0
-  count = 200 + rng.below(200)
-  shares = if is_fine {
-    List.filled_by(count + 1, at => 10_000 * at / count)
-  } else {
-    any_shares(edit rng)
-  }
-
-  shares.map(share => (start.0 + tip.0 * share / 10_000, start.1 + tip.1 * share / 10_000))
-}
-
-test "slits that fan out from one point are refused just when they change their order" (seed: u64) {
-  // They start at the hem, or at the end of a stem. `left` and `right` are the angles of those.
-  var rng = random.new(seed)
-  (stem, left, right) = if rng.below(2) == 0 { (0, 36, 0) } else { (40_000, 54, -18) }
-  drawn = List
-    .filled_by(1 + rng.below(3), _ => right + 1 + rng.below(left - right - 1))
-    .sorted_by(angle => -angle)
-  graded = drawn.map(angle => angle + rng.below(25) - 12)
-  order = [left][..] + graded + [right]
-  if Set.of(drawn).size < drawn.size or Set.of(order).size < order.size { return }
-
-  start = (50_000, stem)
-  var outline: List<(Int, Int)> = [(0, 0), (50_000, 0), start]
-  var keys = copy [key(0), key(2)][..], rules = List<Rule>()
-  for arm, angle in drawn {
-    length = 10_000 + rng.below(10_000)
-    (from, to) = (arm_tip(angle, length), arm_tip(graded[arm], length))
-    rules.push(even_rule("{arm}", "hip", to.0 - from.0, to.1 - from.1))
-    outline.extend(any_leg(edit rng, start, from)[1..])
-    keys.push(key(outline.size - 1, ["{arm}"]))
-    outline.extend(any_leg(edit rng, start, from).reversed()[1..])
-    keys.push(key(outline.size - 1))
-  }
-
-  outline.extend([(50_000, 0), (100_000, 0), (100_000, 100_000), (0, 100_000)])
-  pattern = compile(Draft { ..draft_of([piece_of("fan", outline, keys)]), rules })
-  if order.reversed().is_sorted() {
-    expect pattern.size("L") succeeds
-  } else {
-    expect pattern.size("L") fails :crosses_itself(_)
-  }
-}
-
-test "an arm of a fork can swing when it has a point just short of the fork" {
-  fork = (50.0, 40.0)
-  left = [(49.92, 40.08), (49.84, 40.16), (40.0, 50.0), (49.92, 40.08), fork]
-  rest = [(60.0, 35.0), fork, (50.0, 0.0), (100.0, 0.0), (100.0, 100.0), (0.0, 100.0)]
-  outline = [(0.0, 0.0), (50.0, 0.0), fork][..] + left + rest
-  expect outline_in("L", moved(sketch(outline, [2, 5, 7]), [5], 0, -5)) succeeds
-}
-
 // A generated panel was once refused for this.
 test "a long chord can come to touch the short ones that were drawn standing off from it" {
   gaps = [0.0, 0.15, 0.2, 0.25, 0.3, 0.25, 0.2, 0.15, 0.0]
@@ -165,29 +186,6 @@ test "a long chord can come to touch the short ones that were drawn standing off
 test "a point on one leg can slide past a point on the other" {
   draft = moved(slit_followed_by([(90, 0), (90, 90), (0, 90)]), [2], 0, 5)
   expect outline_in(each("S", "L"), draft) succeeds
-}
-
-test "a slit can't run into another one" {
-  draft = slit_followed_by([(90, 0), (90, 40), (53, 40), (90, 40), (90, 90), (0, 90)])
-  expect_only_l_runs_into_itself(moved(draft, [8], -5, 0))
-}
-
-test "two slits in one hem can't cross" {
-  draft = slit_followed_by([(53, 0), (53, 40), (53, 0), (90, 0), (90, 90), (0, 90)])
-  expect_only_l_runs_into_itself(moved(draft, [7], -5, 0))
-}
-
-test "two slits in one line can't meet tip to tip" {
-  draft = slit_followed_by([(90, 0), (90, 90), (50, 90), (50, 53), (50, 90), (0, 90)])
-  expect_only_l_runs_into_itself(moved(draft, [3], 0, 5))
-}
-
-test "a dart isn't a slit just because its legs have points near its tip" {
-  left = [(0.0, 0.0), (45.0, 0.0), (49.97, 49.7), (50.0, 50.0)]
-  right = [(50.03, 49.7), (55.0, 0.0), (90.0, 0.0), (90.0, 90.0), (0.0, 90.0)]
-  pattern = compile(moved(sketch(left[..] + right, [0, 1, 3, 6]), [1], 10, 0))
-  expect pattern.size("L") fails :crosses_itself(_)
-  expect pattern.blend(Fit { size: "M", toward_next: 900 }, []) succeeds
 }
 
 // A slot this wide, whose mouth closes in L.
