@@ -1,8 +1,8 @@
 import ./geometry { max_coordinate }
 import ./grading { Draft, compile }
 import ./growth { Fit, ZoneFit }
-import ./helpers/samples { draft_of, even_rule, key, panel, piece_of, points }
-import ./helpers/sketches { outline_in }
+import ./helpers/samples { draft_of, even_rule, key, mm, panel, piece_of, points }
+import ./helpers/sketches { Spot, at_point, marked, moved, outline_in, point_of, relisted, sketch }
 import ./problem { Name }
 
 // Grades a piece by the rules that every sample has.
@@ -143,4 +143,44 @@ test "marks on opposite edges of a strap can slide past each other" {
   outline = [(0, 0), (500, 0), (1000, 0), (1000, 20), (510, 20), (0, 20)]
   strap = piece_of("strap", outline, [key(0), key(1, ["hip"]), key(2)])
   expect graded_alone("L", with_notches(strap, [1, 4])) succeeds
+}
+
+test "a carried point between two keys on one spot follows the key that's before it" {
+  outline: List<Spot> = [(0, 0), (100, 0), (100, 0), (100, 0), (200, 0), (200, 100), (0, 100)]
+  draft = moved(sketch(outline, [0, 1, 3, 4, 5, 6]), [3], 10, 0)
+  expect outline_in("L", draft)[2] == point_of((100, 0))
+  expect outline_in("L", relisted(draft, -1, -1))[4] == point_of((110, 0))
+}
+
+// A panel whose corners are keys, and which is 10 mm wider in L. Points 1 to 3 are in its hem, and
+// those in `keys` move by half as much as its side.
+fn widening_with(cut: [Spot; 3], height: F64, keys: [Size] = []) -> Draft {
+  outline = [(0.0, 0.0)][..] + cut + [(200.0, 0.0), (200.0, height), (0.0, height)]
+  moved(moved(sketch(outline, keys + [0, 4, 5, 6]), [4, 5], 10, 0), keys, 5, 0)
+}
+
+test "a dart takes most of its edge's growth, unless it has keys" {
+  dart = [(90.0, 0.0), (100.0, 140.0), (110.0, 0.0)]
+  expect outline_in("L", widening_with(dart, 300))[1..4]
+    == points([(91_953, 0), (105_000, 140_000), (118_047, 0)])
+  expect outline_in("L", widening_with(dart, 300, [1, 2, 3]))[1..4]
+    == points(mm([(95, 0), (105, 140), (115, 0)]))
+}
+
+test "a notch that's drawn as a cut opens in L and is refused in S, unless it has keys" {
+  notch = [(100.0, 0.0), (100.0, 6.0), (100.0, 0.0)]
+  large = outline_in("L", widening_with(notch, 100))
+  expect (large[1], large[3]) == (point_of((104.717, 0)), point_of((105.283, 0)))
+  expect outline_in("S", widening_with(notch, 100)) fails :crosses_itself(_)
+  expect outline_in("S", widening_with(notch, 100, [1, 3]))[1..4]
+    == points(mm([(95, 0), (95, 6), (95, 0)]))
+}
+
+test "of a size's faults, a fold is reported first, then a crossing, and then crowded marks" {
+  hem: List<Spot> = [(0, 0), (40, 0), (50, 0), (100, 0), (100, 90), (100, 0), (200, 0)]
+  draft = marked(sketch(hem + [(200.0, 100.0), (0.0, 100.0)]), [1, 2])
+  crossed = moved(draft, [4], 0, 20)
+  expect outline_in("L", moved(draft, [1], 9.5, 0)) fails :marks_crowd(at_point(1))
+  expect outline_in("L", moved(crossed, [1], 9.5, 0)) fails :crosses_itself(at_point(4))
+  expect outline_in("L", moved(crossed, [1], 11, 0)) fails :folded(at_point(1))
 }

@@ -1,6 +1,7 @@
 import ./grading { Draft, compile }
 import ./growth { Fit, ZoneFit }
-import ./helpers/samples { draft_of, even_rule, key, panel, piece_of }
+import ./helpers/samples { draft_of, even_rule, key, mm, panel, piece_of, points }
+import ./helpers/sketches { marked, marks_in, measured, moved, sketch }
 import ./problem { Name, Place }
 
 // A strip whose first edge has this length in M, and grows by the given rules.
@@ -81,4 +82,13 @@ test "a seam needs a name of its own, and edges that exist" {
     noun: :seam,
     text: "waist",
   })
+}
+
+test "a seam that ends at a measured mark's point doesn't follow the mark" {
+  plain = sketch([(0, 0), (50, 0), (200, 0), (200, 100), (50, 100), (0, 100)], [0, 2, 3, 5])
+  var draft = marked(measured(moved(plain, [2, 3], 20, 0), 1, 0, :forward), [4])
+  (first, second) = (edge("sketch", 0, 1), edge("sketch", 4, 5))
+  draft.seams = [Seam { name: "notches", first: [first], second: [second], allowance: 1000 }]
+  expect marks_in("L", draft) == points(mm([(50, 0), (55, 100)]))
+  expect lengths_in("L", draft) == []
 }

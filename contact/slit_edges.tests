@@ -4,6 +4,7 @@
 import random { Rng }
 import /geometry { Point }
 import /grading { Draft }
+import /helpers/samples { mm, points }
 import /helpers/shapes { slit_followed_by, square_with_hem }
 import /helpers/sketches {
   each_listing, expect_only_l_runs_into_itself, marked, marks_in, moved, outline_in,
@@ -153,4 +154,11 @@ test "it can move with the edge, or slide along it" {
   expect marks_in("L", moved(tip_on_edge(0, 20), [5, 6], 0, 20))
     == [Point { x: 100_000, y: 120_000 }]
   expect marks_in("L", tip_on_edge(20, 0)) == [Point { x: 120_000, y: 100_000 }]
+}
+
+test "a slit that swings out comes back if its mouth opens, as a thin point of cloth" {
+  slit = sketch([(0, 0), (100, 0), (300, 50), (100, 0), (400, 0), (400, 200), (0, 200)])
+  swung = moved(slit, [2], 0, -59)
+  expect outline_in("L", swung) fails :crosses_itself(_)
+  expect outline_in("L", moved(swung, [3], 10, 0))[2..4] == points(mm([(300, -9), (110, 0)]))
 }

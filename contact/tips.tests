@@ -3,11 +3,13 @@
 
 import random { Rng }
 import /geometry { Point }
-import /grading { Draft }
+import /grading { Draft, compile }
+import /growth { Fit }
 import /helpers/panels { between }
+import /helpers/samples { mm, points }
 import /helpers/shapes { square_with_hem }
 import /helpers/sketches {
-  expect_only_l_runs_into_itself, moved, outline_in, runs_into_itself, sketch,
+  Spot, expect_only_l_runs_into_itself, moved, outline_in, runs_into_itself, sketch,
 }
 import /helpers/tracks { Track, any_sketch_of, moving, still, with_more_points }
 import /problem { Place }
@@ -142,4 +144,13 @@ test "a point that stays within 0.1 mm of the edge that it was drawn on is never
   }
 
   expect not runs_into_itself(any_sketch_of(edit rng, hem + rest + still([(0.0, 90.0)])))
+}
+
+test "a tab can narrow, but is refused once it has no width" {
+  tab: List<Spot> = [(0, 0), (100, 0), (100, -30), (110, -30), (110, 0)]
+  rest: List<Spot> = [(200, 0), (200, 100), (0, 100)]
+  pattern = compile(moved(sketch(tab + rest), [3, 4], -10, 0))
+  expect pattern.size("L") fails :crosses_itself(_)
+  expect pattern.blend(Fit { size: "M", toward_next: 900 }, []).pieces[0].outline[3..5]
+    == points(mm([(101, -30), (101, 0)]))
 }

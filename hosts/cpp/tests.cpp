@@ -269,6 +269,27 @@ static void a_bad_name_throws_and_the_program_goes_on() {
   CHECK(pattern.size("L").pieces.at(0).outline == large);
 }
 
+static void a_bad_enum_throws_and_the_program_goes_on() {
+  Draft draft{{"M", "L"}, "M", {"hip"}, {{"hip", "hip", {{20'000, 0}}}}, {}, {}};
+  draft.pieces = {{"panel",
+                   {{0, 0}, {50'000, 0}, {100'000, 0}, {200'000, 0}, {0, 100'000}},
+                   {{0, {}, Hold{Hold::angle, Hold::after}}, {3, {"hip"}}, {4}},
+                   {{"notch", 1, Mark::Measure{0, Mark::forward}}}}};
+
+  auto spoil_and_mend = [&](auto &choice) {
+    auto sound = choice;
+    choice = decltype(sound)(7);
+    thrown_by<Stopped>([&] { Pattern{draft}; });
+
+    choice = sound;
+    GradedPiece graded = Pattern(draft).size("L").pieces.at(0);
+    CHECK(graded.outline.at(3).x == 220'000 && graded.marks.at(0).at.x == 50'000);
+  };
+  spoil_and_mend(draft.pieces[0].keys[0].hold->keep);
+  spoil_and_mend(draft.pieces[0].keys[0].hold->bend);
+  spoil_and_mend(draft.pieces[0].marks[0].measure->going);
+}
+
 static void threads_share_a_pattern() {
   Pattern pattern(sample());
   std::vector<std::thread> threads;
@@ -298,6 +319,7 @@ int main() {
   a_number_out_of_range_is_refused_by_name();
   no_number_stops_a_call();
   a_bad_name_throws_and_the_program_goes_on();
+  a_bad_enum_throws_and_the_program_goes_on();
   threads_share_a_pattern();
   std::cout << "The C++ tests passed.\n";
 }
