@@ -31,7 +31,7 @@ test "a neckline stays square to its fold" {
   expect_heading(outline_in("L", draft), 40, 39, 97.08)
 }
 
-test "its bend is spread along the run, and leaves the rest plain" {
+test "a held neckline's bend is spread along its run, and leaves the rest plain" {
   size = each("S", "L")
   (plain, bent) =
     (outline_in(size, neckline()), outline_in(size, held(neckline(), 0, :angle, :after)))
@@ -112,13 +112,13 @@ test "two runs that bend each make half of the turn, in a size or a blend" {
   expect_waist(with_large_waist(draft), -89.29, 89.29)
 }
 
-test "one run that bends makes the whole turn" {
+test "where a held angle bends just one run, that run makes the whole turn" {
   outline = outline_in("L", held(side_seam(), 40, :angle, :before))
   expect_waist(outline, -80.95, 97.63)
   expect outline[40..] == outline_in("L", side_seam())[40..]
 }
 
-test "both runs can keep their directions" {
+test "both runs at a held key can keep their directions" {
   expect_waist(outline_in("L", held(side_seam(), 40, :direction, :both)), -89.29, 89.29)
 }
 
@@ -153,7 +153,7 @@ test "a run with just two carried points can bend" {
   expect outline[2] == Point { x: 100_000, y: 10_000 }
 }
 
-test "but not if they're on one spot" {
+test "a run can't bend if its only two carried points are on one spot" {
   draft = held(panel_with_hem([100.0, each(100.0, 100.1)]), 0, :angle, :after)
   expect compile(draft) fails :too_few_to_bend(at_point(0))
 }
@@ -221,7 +221,7 @@ test "a held angle allows for a bend that's just past the next key" {
   expect_heading(outline, 9, 10, 0.0)
 }
 
-test "its own run is exactly plain if that bend keeps the angle" {
+test "a held angle's run is exactly plain if a bend just past the next key keeps the angle" {
   plain = moved(hem_with_twins(0.0), [0], 0, 10)
   outline = outline_in("L", held(held(plain, 10, :angle, :before), 11, :direction, :after))
   expect outline[..12] == outline_in("L", plain)[..12]

@@ -150,7 +150,7 @@ fn grid_point(edit rng: random.Rng) -> Point {
   Point { x: 1000 * rng.below(6), y: 1000 * rng.below(6) }
 }
 
-test "the search agrees with trying every pair of steps" (seed: u64) {
+test "the search for new touches agrees with trying every pair of steps" (seed: u64) {
   var rng = random.new(seed)
   for _ in 0..20 {
     // A scribble on a small grid has many ties. Moving one point makes few new contacts, or none.

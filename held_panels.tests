@@ -158,7 +158,9 @@ test "a panel with holds on its outer corners agrees with the model" (seed: u64)
   expect_model_agrees(any_zones(edit rng, draft), plain, draft)
 }
 
-test "so does one with holds on its dart or its slit, unless they make the legs cross" (seed: u64) {
+test "a panel with holds on its dart or slit agrees with the model, unless they cross its legs" (
+  seed: u64,
+) {
   var rng = random.new(seed)
   plain = any_panel(edit rng)
   draft = with_holds(edit rng, plain, [1, 2, 3, 8, 9, 10][..].filter(_ => rng.below(2) == 0))

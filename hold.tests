@@ -19,7 +19,7 @@ test "a run needs two carried points to bend" {
   expect compile(held(panel_with_hem([50.0, 100.0]), 0, :angle, :after)) succeeds
 }
 
-test "a point only counts if it's at least 1 mm from both keys" {
+test "a point only helps a run to bend if it's at least 1 mm from both keys" {
   expect compile(
     held(panel_with_hem([0.999, 100.0, 199.001]), 0, :angle, :after)
   ) fails :too_few_to_bend(at_point(0))
@@ -41,11 +41,11 @@ test "the points that give a run's directions have to be a tenth of its length a
   expect compile(held(bunched(240.0), key, keep, bend)) succeeds
 }
 
-test "just a tenth is enough on a slanted run too, whatever its rounding" {
+test "a slanted run can bend if its directions' points are just a tenth of its length apart" {
   expect compile(held(bunched(240.0, F64(each(1..10))), 0, :angle, :after)) succeeds
 }
 
-test "that tenth is measured along the run, and points within 1 mm of a key don't widen it" {
+test "the gap between a run's directions goes along it, and points near a key don't widen it" {
   run = [(0.0, 0.0), (200.0, 0.0), (205.0, 30.0), (210.0, 0.0), (400.0, 0.0)]
   peaked = sketch(run + [(400.0, 300.0), (0.0, 300.0)], [0, 4, 5, 6])
   expect compile(held(peaked, 0, :angle, :after)) succeeds

@@ -31,7 +31,7 @@ test "a difference that's over by far less than a nanometer is still too much" {
   expect differ_by_more([1_000_000_000_000_000_001], [1_000_000_000_000_000_000], 0)
 }
 
-test "small differences add up" {
+test "small differences between two lengths' steps add up" {
   expect differ_by_more(List.filled(1000, 1_000_002), List.filled(1000, 1_000_001), 0)
   expect differ_by_more(List.filled(1000, 2), List.filled(1000, 1), 414)
   expect not differ_by_more(List.filled(1000, 2), List.filled(1000, 1), 415)

@@ -26,19 +26,19 @@ test "a measured mark stays at its distance while its point moves on" {
   for size in draft.sizes { expect outline_in(size, draft) == outline_in(size, plain) }
 }
 
-test "it can be measured backward" {
+test "a mark can be measured backward" {
   draft = measured(widened([50.0], 20), 1, 2, :backward)
   expect landings_in("S", draft) == [(0, 30.0, 0.0)]
   expect landings_in("L", draft) == [(1, 70.0, 0.0)]
 }
 
-test "one that's measured from its own point stays on it" {
+test "a mark that's measured from its own point stays on it" {
   draft = measured(widened([50.0], 20), 1, 1, each(Going.all))
   expect landings_in("S", draft) == [(1, 45.0, 0.0)]
   expect landings_in("L", draft) == [(1, 55.0, 0.0)]
 }
 
-test "it can go round a corner, and across the outline's start" {
+test "a measured mark can go round a corner, and across the outline's start" {
   draft = measured(moved(panel_with_hem([50.0]), [3, 4], 0, 60), 1, 4, :forward)
   expect landings_in("S", draft) == [(1, 110.0, 0.0)]
   expect landings_in("L", draft) == [(4, 0.0, 10.0)]
@@ -57,7 +57,7 @@ fn expect_near(size: Str, draft: Draft, number: Int, x: F64, y: F64) {
   expect found.0 == number and (found.1 - x).hypot(found.2 - y) <= 0.003
 }
 
-test "it's measured along a curve, after any bend" {
+test "a mark is measured along a curve, after any bend" {
   draft = measured(neckline(), 20, 0, :forward)
   expect_near("S", draft, 23, 55.086, 41.912)
   expect_near("L", draft, 17, 56.911, 70.599)
@@ -94,7 +94,7 @@ test "a mark that lands on a point has its number, whichever way it came" {
   expect landings_in("L", measured(widened([50.0, 80.0], 50), 1, 3, :backward)) == [(2, 100.0, 0.0)]
 }
 
-test "so does one that's only rounded onto it" {
+test "a measured mark that's only rounded onto a point has that point's number" {
   // In L, the step before point 1 is 0.4 micrometers longer, and in S it's that much shorter.
   outline = [(0.0, 0.0), (400.0, 916.0), (0.0, 2000.0)]
   draft = measured(moved(sketch(outline), [1], 0.001, 0), 1, 0, :forward)
@@ -112,7 +112,7 @@ test "a mark on a repeated point keeps its own number, or takes the nearest one"
   expect landings_in("L", measured(twins, 3, 6, :backward)) == [(4, 100.0, 0.0)]
 }
 
-test "a piece that shrinks to a point is still refused" {
+test "a piece with a measured mark is refused if it shrinks to a point" {
   triangle = sketch([(0.0, 0.0), (9.0, 0.0), (0.0, 9.0)])
   draft = moved(moved(triangle, [1], -9, 0), [2], 0, -9)
   expect landings_in("L", measured(draft, 1, 0, :forward)) fails :too_short_to_measure(at_point(1))
@@ -138,7 +138,7 @@ test "marks that are measured from opposite ends can't pass each other" {
   expect landings_in("L", draft) == [(0, 90.0, 0.0), (2, 140.0, 0.0)]
 }
 
-test "nor can the last mark and the first" {
+test "a measured mark can't pass its neighbor across the outline's start" {
   draft = measured(moved(panel_with_hem([50.0]), [3, 4], 0, 60), 1, 4, :forward)
   expect landings_in("L", marked(draft, [0])) fails :marks_swap(at_point(0))
   expect landings_in("L", marked(draft, [4])) succeeds

@@ -105,7 +105,9 @@ fn drawn_in(steps: Int, path: fn(F64) -> Spot) -> List<Spot> {
   List.filled_by(steps + 1, at => path(F64(at) / F64(steps)))
 }
 
-test "nor can they on any dart, however narrow or finely drawn" (seed: u64) {
+test "marks on the doubled tip of any dart, however narrow or fine, can't trade places" (
+  seed: u64,
+) {
   var rng = random.new(seed)
   depth = 20.0 + 180.0 * rng.float()
   half = depth * (0.01 + 0.2 * rng.float().powi(3))
@@ -118,7 +120,7 @@ test "nor can they on any dart, however narrow or finely drawn" (seed: u64) {
   expect pattern.size("S") succeeds
 }
 
-test "nor on a sharp point of cloth" (seed: u64) {
+test "marks on the doubled tip of a sharp point of cloth can't trade places" (seed: u64) {
   var rng = random.new(seed)
   (half, depth) = (0.6 + 10.0 * rng.float().powi(2), -20.0 - 180.0 * rng.float())
   (first, second) = ([(-half, 0.0), (0.0, depth)], [(half, 0.0), (0.0, depth)])
@@ -162,7 +164,7 @@ test "a near repeat that was drawn backward can't grow into an edge that doubles
   expect marks_in("L", twin_notches(-0.001, 0)) fails :folded(at_point(1))
 }
 
-test "but its marks can part in their order" {
+test "marks on a near repeat that was drawn backward can part in their order" {
   expect marks_in("S", twin_notches(-0.001, 0)).map(mark => mark.x) == [40_000, 49_999]
 }
 

@@ -14,7 +14,7 @@ test "the base size is the outline that was drawn" {
   expect graded_alone("M", panel()) == panel().outline
 }
 
-test "so is a blend that gives every zone the base size" {
+test "a blend that gives every zone the base size is the outline that was drawn" {
   zones = ["height", "waist", "hip"][..].map(zone => ZoneFit { zone, fit: Fit { size: "M" } })
   pattern = compile(draft_of([panel()]))
   expect pattern.blend(Fit { size: "M" }, zones[..each(0..4)]).pieces[0].outline == panel().outline

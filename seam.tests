@@ -30,7 +30,7 @@ test "a seam is flagged in the sizes where it's over its allowance, whichever si
   expect lengths_in(each("S", "L"), sewn([edge("band")], [edge("skirt")], 100)) == []
 }
 
-test "the base size is checked too" {
+test "a seam is checked in the base size" {
   expect lengths_in("M", sewn([edge("band")], [edge("half")], 10)) == [(1000, 500)]
 }
 

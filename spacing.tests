@@ -18,11 +18,11 @@ test "a double notch can't close up to less than 1 mm" {
   expect marks_in(each("S", "M"), draft) succeeds
 }
 
-test "it can close up to exactly 1 mm" {
+test "a double notch can close up to exactly 1 mm" {
   expect marks_in("L", double_notch(10, 9)) == points(mm([(59, 0), (60, 0)]))
 }
 
-test "a blend can't crowd it either" {
+test "a blend can't crowd a double notch" {
   pattern = compile(double_notch(10, 10))
   expect pattern.blend(Fit { size: "M", toward_next: 900 }, []) succeeds
   expect pattern.blend(Fit { size: "M", toward_next: 901 }, []) fails :marks_crowd(at_point(1))
@@ -33,7 +33,7 @@ test "marks that were drawn under 2 mm apart can still come closer" {
   expect marks_in("L", double_notch(1.999, 1.998)) succeeds
 }
 
-test "marks that would meet or pass each other are still refused for that" {
+test "marks that would meet or pass each other are refused for that, and not as crowded" {
   expect marks_in("L", double_notch(10, 10)) fails :marks_meet(at_point(1))
   expect marks_in("L", double_notch(10, 10.001)) fails :folded(at_point(1))
 }

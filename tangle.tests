@@ -14,7 +14,7 @@ test "a panel with two corners in the wrong order is refused" {
   expect compiled(mm([(0, 0), (300, 0), (240, 600), (60, 600)])) succeeds
 }
 
-test "so is an outline that's traced twice" {
+test "an outline that's traced twice is refused" {
   once = mm([(0, 0), (200, 0), (200, 100), (0, 100)])
   expect compiled(once + once) fails :tangled(Place { piece: "panel", .. })
 }
@@ -37,7 +37,7 @@ test "a slit can lead to a hole" {
   expect pattern.size("L").pieces[0].outline == points(outline.map(((x, y)) => (x + 10_000, y)))
 }
 
-test "a bow tie whose halves cancel out is still refused as enclosing nothing" {
+test "a bow tie whose halves cancel out is refused as enclosing nothing" {
   expect compiled(mm([(0, 0), (200, 0), (0, 100), (200, 100)])) fails :no_area("panel")
 }
 
@@ -120,7 +120,7 @@ test "an overlap is found wherever two long steps cross" (seed: u64) {
   expect compiled(any_strap(edit rng, 1000)) succeeds
 }
 
-test "the limit is between 2.9 and 3 mm" (seed: u64) {
+test "a draft can have an overlap 2.9 mm wide, but not 3 mm" (seed: u64) {
   var rng = random.new(seed)
   expect compiled(any_strap(edit rng, 3000)) fails :tangled(_)
   expect compiled(any_strap(edit rng, 2900)) succeeds

@@ -60,7 +60,7 @@ test "a dart that stays clear is graded, though there's a slit on the far side o
   expect outline_in("L", draft)[4] == Point { x: 131_587, y: 99_000 }
 }
 
-test "so is one whose legs come within 0.1 mm at a fine tip" {
+test "a dart is graded though its legs come within 0.1 mm at a fine tip" {
   left = [(0.0, 0.0), (90.0, 0.0), (92.5, 22.1), (122.4, 108.9), (123.0, 110.0)]
   right = [(122.8, 109.4), (122.2, 107.6), (110.0, 0.0), (300.0, 0.0), (300.0, 300.0), (0.0, 300.0)]
   draft =

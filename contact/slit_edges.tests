@@ -38,12 +38,12 @@ test "a slit can't swing to just outside its edge" {
   expect marks_in("L", leaning_slit(0.5, 50.0, -40)) == [Point { x: 300_000, y: 10_000 }]
 }
 
-test "nor from just inside it" {
+test "a slit that was drawn just inside its edge can't swing out through it" {
   expect marks_in("L", leaning_slit(0.09, 9.0, -59)) fails :crosses_itself(_)
   expect marks_in("L", leaning_slit(0.09, 9.0, -5)) == [Point { x: 300_000, y: 4000 }]
 }
 
-test "nor can a curved slit that leaves its edge smoothly" {
+test "a curved slit that leaves its edge smoothly can't swing out through it" {
   leg = List.filled_by(41, n => (100.0 + 5.0 * F64(n), F64(n * n) / 32.0))
   rest = [(400.0, 0.0), (400.0, 200.0), (0.0, 200.0)]
   outline = [(0.0, 0.0)][..] + leg + leg.reversed()[1..] + rest
@@ -97,22 +97,22 @@ test "a slit that was drawn along its edge can swing into the cloth, but not out
   expect outline_in("S", draft) succeeds
 }
 
-test "nor can the edge draw back from a short stretch of it" {
+test "an edge can't draw back from a short stretch of a slit that lies along it" {
   expect outline_in("L", moved(slit_along_hem(), [5], 0, 2)) fails :crosses_itself(_)
 }
 
-test "it can slide along the edge, but not past the corner" {
+test "a slit that lies along its edge can slide along it, but not past the corner" {
   expect outline_in("L", moved(slit_along_hem(), [2], 20, 0)) succeeds
   expect outline_in("L", moved(slit_along_hem(), [2], 102, 0)) fails :crosses_itself(_)
 }
 
-test "a near repeat at the slit's mouth doesn't hide it" {
+test "a near repeat at a slit's mouth doesn't hide that the slit has left the cloth" {
   slit = [(99.95, 0.0), (100.0, 0.0), (300.0, 0.0), (100.0, 0.0)]
   outline = [(0.0, 0.0)][..] + slit + [(400.0, 0.0), (400.0, 200.0), (0.0, 200.0)]
   expect outline_in("L", moved(sketch(outline, [2, 3, 4]), [3], -50, -100)) fails :crosses_itself(_)
 }
 
-test "nor does a short step that shrinks to one, at the corner that draws back from its tip" {
+test "a corner can't draw back from a slit's tip, even as a short step there shrinks to nothing" {
   slit = [(0.0, 0.0), (40.0, 0.0), (10.0, 0.0)]
   outline = slit[..] + [(39.8, 0.0), (40.0, 0.0), (40.0, 40.0), (0.0, 40.0)]
   draft = moved(sketch(outline, [0, 1, 2, 4, 5]), [4], -20, 0)
@@ -130,7 +130,7 @@ test "a slit can't run out through the far edge" {
   expect_only_l_runs_into_itself(moved(slit_followed_by([(90, 0), (90, 54), (0, 54)]), [3], 0, 5))
 }
 
-test "nor through a finely drawn edge, though merging its near repeats shifts both of its legs" {
+test "a slit can't run out through a finely drawn edge, though merging shifts both of its legs" {
   legs = [(49.91, 0.0), (50.0, 0.0), (50.0, 50.0), (49.91, 50.0), (50.0, 0.0)]
   start = 51.0 + 0.015 * F64(each(0..7))
   far = List.filled_by(20, step => (start - 0.105 * F64(step), 54.0))
@@ -150,7 +150,7 @@ test "a slit's tip that was drawn on an edge can't go out through it" {
   expect marks_in("S", tip_on_edge(0, 20)) == [Point { x: 100_000, y: 80_000 }]
 }
 
-test "it can move with the edge, or slide along it" {
+test "a slit's tip that was drawn on an edge can move with it, or slide along it" {
   expect marks_in("L", moved(tip_on_edge(0, 20), [5, 6], 0, 20))
     == [Point { x: 100_000, y: 120_000 }]
   expect marks_in("L", tip_on_edge(20, 0)) == [Point { x: 120_000, y: 100_000 }]

@@ -27,17 +27,17 @@ test "legs that pass through each other are refused whichever way the hem tilts"
   ) fails :crosses_itself(_)
 }
 
-test "legs can overlap by less than can be cut" {
+test "a slit's legs can overlap by less than can be cut" {
   expect outline_in("L", moved(square_with_hem(slit), [1], 0.1, 0)) succeeds
 }
 
-test "legs can't pass through each other halfway up" {
+test "a slit's legs can't pass through each other halfway up" {
   cut = [(50.0, 0.0), (50.0, 20.0), (50.0, 50.0), (50.0, 20.0), (50.0, 0.0)]
   draft = moved(square_with_hem(cut), [2], 0.15, 0)
   expect_only_l_runs_into_itself(draft)
 }
 
-test "legs that cross at their middles are refused" {
+test "a slit is refused if its legs cross at their middles" {
   cut = [(50.0, 0.0), (50.0, 50.0), (51.0, 50.0), (50.0, 0.0)]
   expect outline_in("L", moved(square_with_hem(cut), [1], 1, 0)) fails :crosses_itself(_)
 }
@@ -62,7 +62,7 @@ test "an overlap that was drawn can stay, but can't grow far" {
   expect outline_in("L", moved(square_with_hem(cut), [1], 1.6, 0)) fails :crosses_itself(_)
 }
 
-test "it can also open out, or stay while an edge before it shrinks to nothing" {
+test "an overlap that was drawn can open out, or stay while an edge before it shrinks to nothing" {
   cut = [(40.0, 0.0), (45.0, 0.0), (50.5, 0.0), (50.0, 50.0), (50.0, 0.0)]
   expect outline_in("L", moved(square_with_hem(cut), [3], -1.6, 0)) succeeds
 

@@ -28,7 +28,7 @@ test "two tips of cloth that were drawn touching can part, but can't cross" {
   expect outline_in("S", draft)[3] == Point { x: 100_000 + 1000 * move, y: 200_000 }
 }
 
-test "they can also stay together" {
+test "two tips of cloth that were drawn touching can stay together" {
   expect outline_in(each("S", "L"), touching_tips((0, 15), (0, 15))) succeeds
 }
 
@@ -99,7 +99,7 @@ test "a corner that was drawn overshooting can come to cross by a rounding error
   expect outline_in("L", draft)[1] == Point { x: 210_285, y: 9013 }
 }
 
-test "but its hem can't plainly cross its side" {
+test "the hem of an overshot corner can't plainly cross its side" {
   expect outline_in("L", moved(sketch(overshot), [1], 10, 5)) fails :crosses_itself(_)
 }
 
