@@ -1,4 +1,4 @@
-// Grades a garment far larger than a real one, checks the answer, and prints how long that took.
+// Grades garments far larger than real ones, checks the answers, and prints how long each took.
 #include <chrono>
 #include <cmath>
 #include <iostream>
@@ -6,7 +6,40 @@
 #include "grading.hpp"
 
 using namespace grading;
-using Milliseconds = std::chrono::duration<double, std::milli>;
+using std::to_string;
+
+struct Graded {
+  Pattern pattern;
+  Garment garment;
+};
+
+// Compiles a draft and asks for one blend of it, and prints how long each of those took.
+static Graded timed(const std::string &title, const Draft &draft, const Fit &overall,
+                    const std::vector<ZoneFit> &zones = {}) {
+  using Clock = std::chrono::steady_clock;
+  using Milliseconds = std::chrono::duration<double, std::milli>;
+
+  auto start = Clock::now();
+  Pattern pattern(draft);
+  auto compiled = Clock::now();
+  Garment garment = pattern.blend(overall, zones);
+  auto graded = Clock::now();
+
+  std::cout << title << ": compiled in " << Milliseconds(compiled - start).count()
+            << " ms, graded in " << Milliseconds(graded - compiled).count() << " ms\n";
+  return {pattern, std::move(garment)};
+}
+
+// Whether L is refused for that reason. It throws if S is refused.
+static bool only_l_runs_into_itself(const Pattern &pattern) {
+  pattern.size("S");
+  try {
+    pattern.size("L");
+  } catch (const Refused &refused) {
+    return refused.problem().kind == grading_Problem_crosses_itself;
+  }
+  return false;
+}
 
 // A circle of the given radius in micrometers, which grows by 10 mm in L. Every hundredth point is a
 // key with a rule of its own, and every tenth has a mark.
@@ -18,7 +51,7 @@ static void add_circle(Draft &draft, const std::string &name, int points, double
     if (point % 10 == 0) piece.marks.push_back({"notch", point});
     if (point % 100 != 0) continue;
 
-    std::string rule = name + " " + std::to_string(point);
+    std::string rule = name + " " + to_string(point);
     draft.rules.push_back({rule, "hip", {{std::llround(10000 * x), std::llround(10000 * y)}}});
     piece.keys.push_back({point, {rule}});
   }
@@ -29,22 +62,14 @@ static bool grades(int pairs, int points, double radius) {
   Draft draft{{"M", "L"}, "M", {"hip"}, {}, {}, {}};
   for (int pair = 0; pair < pairs; pair++) {
     // In each pair, one circle is 2 pi mm longer. Only the first pair isn't allowed that much.
-    std::string inner = "inner " + std::to_string(pair), outer = "outer " + std::to_string(pair);
+    std::string inner = "inner " + to_string(pair), outer = "outer " + to_string(pair);
     add_circle(draft, inner, points, radius);
     add_circle(draft, outer, points, radius + 1000);
     draft.seams.push_back({inner, {{inner, 0, 0}}, {{outer, 0, 0}}, pair == 0 ? 6000 : 6500});
   }
 
-  auto start = std::chrono::steady_clock::now();
-  Pattern pattern(draft);
-  auto compiled = std::chrono::steady_clock::now();
-  Garment garment = pattern.size("L");
-  auto graded = std::chrono::steady_clock::now();
-
-  std::cout << 2 * pairs << " pieces of " << points << " points: compiled in "
-            << Milliseconds(compiled - start).count() << " ms, graded in "
-            << Milliseconds(graded - compiled).count() << " ms\n";
-
+  std::string title = to_string(2 * pairs) + " pieces of " + to_string(points) + " points";
+  Garment garment = timed(title, draft, {"L"}).garment;
   return garment.pieces.back().marks.size() == size_t(points / 10) &&
          garment.mismatches.size() == 1 && garment.mismatches[0].seam == "inner 0" &&
          std::abs(garment.mismatches[0].first_length / (2 * M_PI) - (radius + 10000)) < 1000;
@@ -71,24 +96,11 @@ static bool checks_slits(int pieces, int points, int64_t side) {
   draft.rules = {{"leg", "hip", {{10000, 0}, {10000, 0}}},
                  {"tip", "height", {{0, 5000}, {0, 5000}}}};
   for (int piece = 0; piece < pieces; piece++) {
-    draft.pieces.push_back(slit_square("slit " + std::to_string(piece), points, side));
+    draft.pieces.push_back(slit_square("slit " + to_string(piece), points, side));
   }
 
-  auto start = std::chrono::steady_clock::now();
-  Pattern pattern(draft);
-  auto compiled = std::chrono::steady_clock::now();
-  pattern.blend({"M"}, {{"height", {"L"}}});
-  std::cout << pieces << " closed slits of " << points << " points: compiled in "
-            << Milliseconds(compiled - start).count() << " ms, graded in "
-            << Milliseconds(std::chrono::steady_clock::now() - compiled).count() << " ms\n";
-
-  pattern.size("S");
-  try {
-    pattern.size("L");
-  } catch (const Refused &refused) {
-    return refused.problem().kind == grading_Problem_crosses_itself;
-  }
-  return false;
+  std::string title = to_string(pieces) + " closed slits of " + to_string(points) + " points";
+  return only_l_runs_into_itself(timed(title, draft, {"M"}, {{"height", {"L"}}}).pattern);
 }
 
 // A slit that lies along the hem, so that it touches that at every point. Its tip swings into the
@@ -104,19 +116,8 @@ static bool checks_a_slit_on_its_edge(int points, int64_t step) {
   piece.outline.insert(piece.outline.end(), {{side, 0}, {side, side}, {0, side}});
   piece.keys = {{1}, {tip, {"along", "down"}}, {points - 1}};
 
-  Pattern pattern(draft);
-  auto start = std::chrono::steady_clock::now();
-  pattern.blend({"M"}, {{"hip", {"L"}}});
-  std::cout << "A slit of " << points << " points along its edge: graded in "
-            << Milliseconds(std::chrono::steady_clock::now() - start).count() << " ms\n";
-
-  pattern.size("S");
-  try {
-    pattern.size("L");
-  } catch (const Refused &refused) {
-    return refused.problem().kind == grading_Problem_crosses_itself;
-  }
-  return false;
+  std::string title = "A slit of " + to_string(points) + " points along its edge";
+  return only_l_runs_into_itself(timed(title, draft, {"M"}, {{"hip", {"L"}}}).pattern);
 }
 
 // A circle whose keys are `spacing` points apart. Every other key moves outward in L, which tilts
@@ -132,30 +133,24 @@ static bool keeps_holds(int points, double radius, int spacing) {
 
     piece.keys.push_back({point});
     if (point / spacing % 2 == 0) continue;
-    std::string rule = std::to_string(point);
+    std::string rule = to_string(point);
     draft.rules.push_back({rule, "hip", {{std::llround(out * x), std::llround(out * y)}}});
     piece.keys.back().rules = {rule};
   }
 
   // Returns how far the step that leaves point 0 has turned in L, in degrees.
   auto grade = [&](const char *kind) {
-    auto start = std::chrono::steady_clock::now();
-    Pattern pattern(draft);
-    auto compiled = std::chrono::steady_clock::now();
-    Garment garment = pattern.size("L");
-    std::cout << points << " points, " << piece.keys.size() << kind << " keys: compiled in "
-              << Milliseconds(compiled - start).count() << " ms, graded in "
-              << Milliseconds(std::chrono::steady_clock::now() - compiled).count() << " ms\n";
-
+    std::string title = to_string(points) + " points, " + to_string(piece.keys.size()) + kind;
+    Garment garment = timed(title, draft, {"L"}).garment;
     auto heading = [](const std::vector<Point> &outline) {
       return std::atan2(outline[1].y - outline[0].y, outline[1].x - outline[0].x) * 180 / M_PI;
     };
     return std::abs(heading(garment.pieces[0].outline) - heading(piece.outline));
   };
 
-  double plain = grade(" plain");
+  double plain = grade(" plain keys");
   for (KeyPoint &key : piece.keys) key.hold = Hold{Hold::angle, Hold::both};
-  return plain > 2 && grade(" held") < 0.25;
+  return plain > 2 && grade(" held keys") < 0.25;
 }
 
 // A circle whose marks are all measured forward from point 0, so the last one goes nearly all the
@@ -166,11 +161,8 @@ static bool measures_marks(int points, double radius) {
   Piece &drawn = draft.pieces[0];
   for (Mark &mark : drawn.marks) mark.measure = Mark::Measure{0, Mark::forward};
 
-  Pattern pattern(draft);
-  auto start = std::chrono::steady_clock::now();
-  GradedPiece graded = pattern.size("L").pieces[0];
-  std::cout << points << " points, " << drawn.marks.size() << " measured marks: graded in "
-            << Milliseconds(std::chrono::steady_clock::now() - start).count() << " ms\n";
+  std::string title = to_string(points) + " points, " + to_string(drawn.marks.size());
+  GradedPiece graded = timed(title + " measured marks", draft, {"L"}).garment.pieces[0];
 
   auto apart = [](Point a, Point b) { return std::hypot(a.x - b.x, a.y - b.y); };
   auto lengths_along = [&](const std::vector<Point> &outline) {
