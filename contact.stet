@@ -19,8 +19,8 @@ pub fn find_contact(outline: Merged) -> Size? {
   graded = StepTree.new(outline.graded)
 
   // Most outlines stay clear of themselves, and so have no slit and can't overlap themselves.
-  near = graded.find_pair(same_spot, (a, b) => graded.step(a).is_within(same_spot, graded.step(b)))
-  if near is none { return none }
+  pairs = graded.pairs_within(same_spot)
+  if not pairs.any(((a, b)) => graded.step(a).is_within(same_spot, graded.step(b))) { return none }
 
   drawn = StepTree.new(outline.drawn)
   step = find_new_touch(outline, drawn, graded)
@@ -35,19 +35,21 @@ pub fn find_contact(outline: Merged) -> Size? {
 // by sliding along an edge.
 fn find_new_touch(outline: Merged, drawn: StepTree, graded: StepTree) -> Size? {
   slits = Slits.new(drawn, outline.sources)
-  graded.find_pair(0, (a, b) => {
+  for (a, b) in graded.pairs_within(0) {
     (first, second) = (drawn.step(outline.sources[a]), drawn.step(outline.sources[b]))
     if not graded.touch(a, b)
         or first.is_within(same_spot, second)
         or slits.explain(graded, a, b)
         or has_slid_onto(outline, drawn, a, b)
         or has_slid_onto(outline, drawn, b, a) {
-      return false
+      continue
     }
 
     // Where slits meet, merging can cut a corner off and make a touch that isn't there.
-    not first.is_within(junction, second) or outline.have_come_to_touch(a, b)
-  })
+    if not first.is_within(junction, second) or outline.have_come_to_touch(a, b) { return a }
+  }
+
+  none
 }
 
 // Whether an end of one step is on another, and was drawn further along the same edge.

@@ -59,10 +59,12 @@ fn Corner.is_sharp(self) -> Bool { @arriving().dot(@leaving()) <= 0 }
 fn Corner.is_touching(self) -> Bool {
   point = @tree.outline[@at]
   var count = 0
-  @tree.any_step_around(point, same_spot, step => {
+  for step in @tree.steps_around(point, same_spot) {
     if step.is_near(point) { count += 1 }
-    count > 2
-  })
+    if count > 2 { return true }
+  }
+
+  false
 }
 
 fn Corner.flips_to(self, other: Corner, cloth_winding: Int) -> Bool {

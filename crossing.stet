@@ -20,22 +20,22 @@ pub fn find_crossing(drawn: StepTree, graded: StepTree, sources: [Size]) -> Size
   // Parts that run together touch all along, and are only followed once. This has the last meeting
   // that each step was followed from.
   var followed_from = List<(Size, Size)?>.filled(sources.size, none)
-  graded.find_pair(0, (a, b) => {
+  for (a, b) in graded.pairs_within(0) {
     // Opposed steps are mostly a slit's own legs, which find_overlap judges. If a slit crosses
     // something else, one of its legs isn't opposed to that.
-    if are_opposed(graded.step(a), graded.step(b)) or not graded.touch(a, b) { return false }
-    if was_followed(followed_from, a, b) or was_followed(followed_from, b, a) { return false }
+    if are_opposed(graded.step(a), graded.step(b)) or not graded.touch(a, b) { continue }
+    if was_followed(followed_from, a, b) or was_followed(followed_from, b, a) { continue }
 
     var depth = least_depth, meeting = follow(graded, a, b, depth)
     for step in meeting.steps { followed_from[step] = (a, b) }
     while meeting.is_crossing {
-      if not was_drawn_crossing(before, sources[a], sources[b], depth) { return true }
+      if not was_drawn_crossing(before, sources[a], sources[b], depth) { return a }
       depth *= 2.0
       meeting = follow(graded, a, b, depth)
     }
+  }
 
-    false
-  })
+  none
 }
 
 // Whether all of one step has been followed from a meeting, and the other was part of that too.

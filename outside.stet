@@ -63,16 +63,14 @@ fn company_of_steps(tree: StepTree) -> List<Company> {
     if is_at_tip { Company.other_leg } else { Company.nothing }
   })
 
-  _ = tree.find_pair(same_spot, (a, b) => {
+  for (a, b) in tree.pairs_within(same_spot) {
     if are_closed(tree.step(a), tree.step(b)) {
       if found[a] == :nothing { found[a] = :other_leg }
       if found[b] == :nothing { found[b] = :other_leg }
     } else if tree.step(a).is_within(same_spot, tree.step(b)) {
       (found[a], found[b]) = (:more, :more)
     }
-
-    false
-  })
+  }
 
   found
 }
@@ -85,11 +83,10 @@ fn Stretch.middle(self) -> F64 { (@from + @to) / 2.0 }
 // Cuts a step wherever another crosses it or ends near it, since what's beside it can change there.
 fn stretches(tree: StepTree, step: Step) -> List<Stretch> {
   var cuts = List<F64>()
-  _ = tree.any_step_near(step.bounds(), 2 * margin, other => {
+  for other in tree.steps_near(step.bounds(), 2 * margin) {
     if step.is_near(other.from, 2 * margin) { cuts.push(step.share_at(other.from)) }
     if step.crossing(other) is some(place) { cuts.push(step.share_at(place)) }
-    false
-  })
+  }
 
   // Cuts that are on one spot count as one.
   least = F64(same_spot) / step.length()
@@ -125,7 +122,7 @@ fn was_beside_cloth(drawn: Cloth, step: Step, share: F64) -> Bool {
 
 // Whether a place on a step is away from all cloth, and isn't just the end of a very sharp point.
 fn is_stray(cloth: Cloth, tree: StepTree, start: Size, place: Point) -> Bool {
-  is_near_cloth = cloth.tree.any_step_around(place, margin, step => {
+  is_near_cloth = cloth.tree.steps_around(place, margin).any(step => {
     step.from != step.to and places_beside(step, place, F64(margin)).any(near => cloth.covers(near))
   })
 

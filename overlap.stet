@@ -17,13 +17,11 @@ pub data Cloth { tree: read StepTree, winding: Int }
 pub fn find_overlap(drawn: StepTree, graded: StepTree, sources: [Size]) -> Size? {
   // A step is uneven if it touches another, other than as the legs of a closed slit do.
   var is_uneven = List.filled(graded.outline.size, false)
-  _ = graded.find_pair(0, (a, b) => {
+  for (a, b) in graded.pairs_within(0) {
     if graded.touch(a, b) and not are_closed(graded.step(a), graded.step(b)) {
       (is_uneven[a], is_uneven[b]) = (true, true)
     }
-
-    false
-  })
+  }
 
   before = Cloth { tree: drawn, winding: winding(drawn.outline) }
   after = Cloth { tree: graded, winding: before.winding }

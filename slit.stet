@@ -15,15 +15,13 @@ pub type Slits {
 
 pub fn Slits.new(drawn: StepTree, sources: [Size]) -> Slits {
   var slits = UnionFind.new()
-  _ = drawn.find_pair(same_spot, (a, b) => {
+  for (a, b) in drawn.pairs_within(same_spot) {
     if run_together(drawn.step(a), drawn.step(b)) {
       _ = slits.union(a, b)
       for step in steps_off_chord(drawn, a, b) { _ = slits.union(a, step) }
       for step in steps_off_chord(drawn, b, a) { _ = slits.union(b, step) }
     }
-
-    false
-  })
+  }
 
   Slits { drawn, sources, labels: slits.labels(drawn.outline.size) }
 }

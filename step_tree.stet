@@ -27,57 +27,64 @@ pub fn StepTree.step(self, start: Size) -> Step { step_at(@outline, start) }
 
 pub fn StepTree.touch(self, a: Size, b: Size) -> Bool { @step(a).touches(@step(b)) }
 
-// Two items from one level of the tree, where `first <= second`.
+// Returns each two steps that aren't neighbors and whose bounds are within `gap`, with the earlier
+// step first. A refusal names the first fault that's found, so their order decides its point.
+pub fn StepTree.pairs_within(self, gap: Size) -> StepPairs {
+  StepPairs { tree: self, gap, pending: [Pair { level: @levels.size - 1, first: 0, second: 0 }] }
+}
+
+pub type StepPairs { tree: read StepTree, gap: Size, pending: List<Pair> }
+
+// Two items from one level of the tree whose bounds are within the gap, where `first <= second`.
 type Pair { level: Size, first: Size, second: Size }
 
-// Tries each two steps that aren't neighbors and whose bounds are within `gap`, earlier step first.
-// Returns the earlier step of the first pair that `is_wanted` accepts.
-pub fn StepTree.find_pair(self, gap: Size, is_wanted: fn(Size, Size) -> Bool) -> Size? {
-  var pending: List<Pair> = [Pair { level: @levels.size - 1, first: 0, second: 0 }]
-  while pending.pop() is some(Pair { level, first, second }) {
-    if not @levels[level][first].is_within(gap, @levels[level][second]) { continue }
-
-    if level > 0 {
-      count = @levels[level - 1].size
-      for a in 2 * first..min(2 * first + 2, count) {
-        for b in max(a, 2 * second)..min(2 * second + 2, count) {
-          pending.push(Pair { level: level - 1, first: a, second: b })
+pub StepPairs is Iterator {
+  fn next(edit self) -> (Size, Size)? {
+    while @pending.pop() is some(Pair { level, first, second }) {
+      if level > 0 {
+        below = @tree.levels[level - 1]
+        for a in 2 * first..min(2 * first + 2, below.size) {
+          for b in max(a, 2 * second)..min(2 * second + 2, below.size) {
+            if below[a].is_within(@gap, below[b]) {
+              @pending.push(Pair { level: level - 1, first: a, second: b })
+            }
+          }
         }
+      } else if 1 < second - first < @tree.outline.size - 1 {
+        return (first, second)
       }
-    } else if 1 < second - first < @outline.size - 1 and is_wanted(first, second) {
-      return first
     }
-  }
 
-  none
+    none
+  }
 }
 
-// Whether `is_wanted` accepts any step whose bounds are within `gap` of a point.
-pub fn StepTree.any_step_around(
-  self,
-  point: Point,
-  gap: Size,
-  is_wanted: fn(Step) -> Bool,
-) -> Bool {
-  @any_step_near(Step { from: point, to: point }.bounds(), gap, is_wanted)
+// Returns each step whose bounds are within `gap` of a rectangle.
+pub fn StepTree.steps_near(self, area: Bounds, gap: Size) -> NearSteps {
+  NearSteps { tree: self, area, gap, pending: [(@levels.size - 1, 0)] }
 }
 
-// The same, for those within `gap` of a rectangle.
-pub fn StepTree.any_step_near(self, area: Bounds, gap: Size, is_wanted: fn(Step) -> Bool) -> Bool {
-  var pending: List<(Size, Size)> = [(@levels.size - 1, 0)]
-  while pending.pop() is some((level, item)) {
-    if not @levels[level][item].is_within(gap, area) { continue }
+// The same, for those within `gap` of a point.
+pub fn StepTree.steps_around(self, point: Point, gap: Size) -> NearSteps {
+  @steps_near(Step { from: point, to: point }.bounds(), gap)
+}
 
-    if level > 0 {
-      for part in 2 * item..min(2 * item + 2, @levels[level - 1].size) {
-        pending.push((level - 1, part))
+pub type NearSteps { tree: read StepTree, area: Bounds, gap: Size, pending: List<(Size, Size)> }
+
+pub NearSteps is Iterator {
+  fn next(edit self) -> Step? {
+    levels = @tree.levels
+    while @pending.pop() is some((level, item)) {
+      if not levels[level][item].is_within(@gap, @area) { continue }
+      if level == 0 { return @tree.step(item) }
+
+      for part in 2 * item..min(2 * item + 2, levels[level - 1].size) {
+        @pending.push((level - 1, part))
       }
-    } else if is_wanted(@step(item)) {
-      return true
     }
-  }
 
-  false
+    none
+  }
 }
 
 // Returns how many times the outline goes around a point, counting the way from x to y as positive.

@@ -25,7 +25,7 @@ pub fn find_tangle(outline: [Point]) -> Size? {
   tree = StepTree.new(without_repeats(outline))
 
   // Most outlines never touch themselves, and so can't overlap themselves.
-  if tree.find_pair(0, (a, b) => tree.touch(a, b)) is none { return none }
+  if not tree.pairs_within(0).any(((a, b)) => tree.touch(a, b)) { return none }
 
   cloth = Cloth { tree, winding: winding(outline) }
   var searched = Set<(Int, Int)>()
@@ -35,17 +35,15 @@ pub fn find_tangle(outline: [Point]) -> Size? {
     }
   }
 
-  var nearest_end: Point? = none
-  _ = tree.find_pair(0, (a, b) => {
+  for (a, b) in tree.pairs_within(0) {
     (first, second) = (tree.step(a), tree.step(b))
-    corner = first.crossing(second) else return false
-    center = find_circle_near(cloth, corner, edit searched) else return false
+    corner = first.crossing(second) else continue
+    center = find_circle_near(cloth, corner, edit searched) else continue
     ends = [first.from, first.to, second.from, second.to]
-    nearest_end = ends.min_by(end => squared_distance(end, center))
-    true
-  })
+    return outline.find(try ends.min_by(end => squared_distance(end, center)))
+  }
 
-  outline.find(try nearest_end)
+  none
 }
 
 // The steps on either side of a repeated point would count as touching.
@@ -85,7 +83,7 @@ fn find_circle(cloth: Cloth, x: Int, y: Int, leeway: Int) -> Point? {
 // Whether the cloth is doubled or inside out all over a circle. It only changes at a step, but a
 // step may just be a slit in the overlap, or the edge of a third layer.
 fn is_all_overlap(cloth: Cloth, center: Point, extent: F64) -> Bool {
-  cloth.is_bad(center) and not cloth.tree.any_step_around(center, radius, step => {
+  cloth.is_bad(center) and not cloth.tree.steps_around(center, radius).any(step => {
     places_beside(step, center, extent).any(place => not cloth.is_bad(place))
   })
 }
