@@ -4,8 +4,8 @@
 // width of a point of the outline or of a place where two steps cross. So only those places need
 // searching, however long the steps are.
 
+import ./cloth { Cloth, places_beside }
 import ./geometry { Coordinate, Point, squared_distance, winding }
-import ./overlap { Cloth, places_beside }
 import ./step_tree { StepTree }
 
 // An outline is tangled if a circle of this radius fits in an overlap.

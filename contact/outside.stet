@@ -1,12 +1,12 @@
 // Finds where a slit has left the cloth. One that was drawn along an edge can do that without
 // crossing anything or flipping a corner, so this looks for outline that has no cloth beside it.
 
+import /cloth { Cloth, beside, clearance, places_beside }
+import /geometry { Point, same_spot, winding }
+import /merged { Merged }
+import /step { Step, are_closed }
+import /step_tree { StepTree }
 import ./arm { Arm }
-import ./geometry { Point, same_spot, winding }
-import ./merged { Merged }
-import ./overlap { Cloth, beside, clearance, places_beside }
-import ./step { Step, are_closed }
-import ./step_tree { StepTree }
 
 // How far the middle of a stretch can be from the cloth. Its ends can be twice as far.
 const margin = 400

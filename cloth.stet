@@ -1,8 +1,8 @@
-// Finds where a piece overlaps itself. The legs of a slit can pass through each other without ever
-// crossing cleanly, so this looks at the cloth beside a step, and not at the steps that it meets.
+// What lies beside an outline: no cloth, one layer of it, or cloth that's doubled or inside out.
+// The checks on a draft and on a size both ask that.
 
-import ./geometry { Coordinate, Point, same_spot, winding }
-import ./step { Step, are_closed }
+import ./geometry { Coordinate, Point, same_spot }
+import ./step { Step }
 import ./step_tree { StepTree }
 
 // A patch starts this far from its step, so that rounding can't put a corner on the wrong side.
@@ -11,39 +11,26 @@ pub const clearance = 2.0
 // An outline, and how many times it should go around each point of its cloth, which is 1 or -1.
 pub data Cloth { tree: read StepTree, winding: Int }
 
-// Returns a step beside which the piece overlaps itself by more than 0.1 mm, and by more than twice
-// as much as it was drawn to. The legs of a curved slit are often drawn overlapping a little, since
-// each is a different run of chords. `sources` has the drawn step for each graded one.
-pub fn find_overlap(drawn: StepTree, graded: StepTree, sources: [Size]) -> Size? {
-  // A step is uneven if it touches another, other than as the legs of a closed slit do.
-  var is_uneven = List.filled(graded.outline.size, false)
-  for (a, b) in graded.pairs_within(0) {
-    if graded.touch(a, b) and not are_closed(graded.step(a), graded.step(b)) {
-      (is_uneven[a], is_uneven[b]) = (true, true)
-    }
-  }
-
-  before = Cloth { tree: drawn, winding: winding(drawn.outline) }
-  after = Cloth { tree: graded, winding: before.winding }
-  for start in 0..is_uneven.size {
-    var size = F64(same_spot)
-    while after.has_bad_patch(start, size, is_uneven[start]) {
-      if not before.has_bad_patch(sources[start], size / 2.0, is_uneven[start]) { return start }
-      size *= 2.0
-    }
-  }
-
-  none
+// Whether the cloth at a point is doubled or inside out.
+pub fn Cloth.is_bad(self, point: Point) -> Bool {
+  turns = @tree.winding_around(point)
+  turns != 0 and turns != @winding
 }
 
+// Whether there's a single layer of cloth at a point, the right way out.
+pub fn Cloth.covers(self, point: Point) -> Bool { @tree.winding_around(point) == @winding }
+
+// Where to look beside a step. If nothing crosses it, the same lies beside all of it.
+pub type Search = at_middle | all_along
+
 // Whether there's a square of this size beside a step, in which the cloth is doubled or inside out.
-pub fn Cloth.has_bad_patch(self, start: Size, size: F64, is_uneven: Bool) -> Bool {
+pub fn Cloth.has_bad_patch(self, start: Size, size: F64, search: Search) -> Bool {
   step = @tree.step(start)
   if step.from == step.to { return false }
 
   length = step.length()
   if @is_bad_at(step, length, (length - size) / 2.0, size) { return true }
-  if not is_uneven { return false }
+  if search == :at_middle { return false }
 
   // What's beside a step can only change where it touches another. An overlap that misses the
   // middle is deepest at one end, and may be a short wedge or a long one.
@@ -68,15 +55,6 @@ fn Cloth.is_bad_at(self, step: Step, length: F64, distance: F64, size: F64) -> B
     })
   })
 }
-
-// Whether the cloth at a point is doubled or inside out.
-pub fn Cloth.is_bad(self, point: Point) -> Bool {
-  turns = @tree.winding_around(point)
-  turns != 0 and turns != @winding
-}
-
-// Whether there's a single layer of cloth at a point, the right way out.
-pub fn Cloth.covers(self, point: Point) -> Bool { @tree.winding_around(point) == @winding }
 
 // Returns the point that's some way along a step and off to its left, or none if it's out of range.
 pub fn beside(step: Step, length: F64, along: F64, left: F64) -> Point? {

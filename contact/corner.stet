@@ -2,11 +2,11 @@
 // one passes through another or out through an edge, no cloth is doubled to show it.
 
 import math { pi }
+import /cloth { Cloth }
+import /geometry { same_spot, squared_distance, winding }
+import /step { Step, are_closed }
+import /step_tree { StepTree }
 import ./arm { Arm, Parting, find_parting }
-import ./geometry { same_spot, squared_distance, winding }
-import ./overlap { Cloth }
-import ./step { Step, are_closed }
-import ./step_tree { StepTree }
 
 // A corner's sides are at least this long, so that they're clear of the noise at the corner itself.
 const reach = 2000

@@ -2,11 +2,11 @@
 // through the edge that it was drawn on.
 
 import math { pi }
+import /cloth { Cloth }
+import /geometry { Point, winding }
+import /step { Step, are_opposed }
+import /step_tree { StepTree }
 import ./arm { Arm, find_parting }
-import ./geometry { Point, winding }
-import ./overlap { Cloth }
-import ./step { Step, are_opposed }
-import ./step_tree { StepTree }
 
 // Two parts have crossed once each gets this far from the other, on both of its sides. That's clear
 // of the 0.1 mm that merging can shift each of them by.
@@ -49,7 +49,7 @@ fn was_followed(followed_from: [(Size, Size)?], step: Size, other: Size) -> Bool
 fn was_drawn_crossing(drawn: Cloth, a: Size, b: Size, depth: F64) -> Bool {
   follow(drawn.tree, a, b, depth / 2.0).is_crossing
     or follow(drawn.tree, a, b, depth).is_crossing
-    or [a, b].any(step => drawn.has_bad_patch(step, depth / 4.0, true))
+    or [a, b].any(step => drawn.has_bad_patch(step, depth / 4.0, :all_along))
 }
 
 // What two parts do where they meet, and the steps that were followed to find that out.

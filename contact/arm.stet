@@ -1,10 +1,10 @@
 // Follows two parts of an outline away from a place where they meet, until they part. While they
 // run together, however far that is, nothing shows which side one is of the other.
 
-import ./geometry { Point, same_spot }
-import ./landing { point_at }
-import ./step { Step }
-import ./step_tree { StepTree }
+import /geometry { Point, same_spot }
+import /landing { point_at }
+import /step { Step }
+import /step_tree { StepTree }
 
 // One way along an outline from a place on it.
 pub type Arm {

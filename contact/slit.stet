@@ -1,9 +1,9 @@
 // Finds an outline's slits, whose legs may go on touching however their points slide along them.
 
 import graph { UnionFind }
-import ./geometry { is_same_spot, same_spot }
-import ./step { Step, are_closed, are_opposed }
-import ./step_tree { StepTree }
+import /geometry { is_same_spot, same_spot }
+import /step { Step, are_closed, are_opposed }
+import /step_tree { StepTree }
 
 pub type Slits {
   drawn: read StepTree,
