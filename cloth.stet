@@ -1,7 +1,7 @@
 // What lies beside an outline: no cloth, one layer of it, or cloth that's doubled or inside out.
 // The checks on a draft and on a size both ask that.
 
-import ./geometry { Coordinate, Point, same_spot }
+import ./geometry { Coordinate, Point, same_spot, winding }
 import ./step { Step }
 import ./step_tree { StepTree }
 
@@ -9,7 +9,16 @@ import ./step_tree { StepTree }
 pub const clearance = 2.0
 
 // An outline, and how many times it should go around each point of its cloth, which is 1 or -1.
-pub data Cloth { tree: read StepTree, winding: Int }
+pub data Cloth { tree: StepTree, winding: Int }
+
+// The cloth is whichever way round most of the outline's area goes.
+pub fn Cloth.new(take outline: List<Point>) -> Cloth {
+  tree = StepTree.new(outline)
+  way_round = winding(tree.outline)
+  Cloth { tree, winding: way_round }
+}
+
+pub fn Cloth.step(self, start: Size) -> Step { @tree.step(start) }
 
 // Whether the cloth at a point is doubled or inside out.
 pub fn Cloth.is_bad(self, point: Point) -> Bool {
@@ -25,7 +34,7 @@ pub type Search = at_middle | all_along
 
 // Whether there's a square of this size beside a step, in which the cloth is doubled or inside out.
 pub fn Cloth.has_bad_patch(self, start: Size, size: F64, search: Search) -> Bool {
-  step = @tree.step(start)
+  step = @step(start)
   if step.from == step.to { return false }
 
   length = step.length()

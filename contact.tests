@@ -1,5 +1,5 @@
 import random { Rng }
-import ./geometry { Point, squared_distance }
+import ./geometry { squared_distance }
 import ./grading { compile }
 import ./helpers/plain { has_overlap, has_slit_outside }
 import ./helpers/samples { points }
@@ -144,7 +144,9 @@ fn plain_contacts(drawn: [Point], graded: [Point]) -> List<Int> {
   })
 }
 
-fn contact_in(drawn: [Point], graded: [Point]) -> Size? { find_contact(Merged.new(drawn, graded)) }
+fn contact_in(drawn: [Point], graded: [Point]) -> Size? {
+  find_contact(drawn, graded, Merged.new(drawn, graded))
+}
 
 fn grid_point(edit rng: random.Rng) -> Point {
   Point { x: 1000 * rng.below(6), y: 1000 * rng.below(6) }
@@ -160,17 +162,21 @@ test "the search for new touches agrees with trying every pair of steps" (seed: 
 
     expected = plain_contacts(drawn, graded)
     merged = Merged.new(drawn, graded)
-    (before, after) = (StepTree.new(merged.drawn), StepTree.new(merged.graded))
-    kept = merged.positions
-    match find_new_touch(merged, before, after) {
+    kept = merged.in_graded
+    piece = compare_if_touching(drawn, graded, merged) else {
+      expect expected.is_empty() and contact_in(drawn, graded) is none
+      continue
+    }
+
+    match find_new_touch(piece) {
       some(start) => expect expected.has(kept[start]) and contact_in(drawn, graded) == kept[start]
       none => {
         expect expected.is_empty()
         if contact_in(drawn, graded) is some(start) {
-          step = find_overlap(before, after, merged.sources)
-            else find_flipped_corner(before, after, merged.sources)
-            else find_crossing(before, after, merged.sources)
-            else find_stray_slit(merged, before, after)
+          step = find_overlap(piece)
+            else find_flipped_corner(piece)
+            else find_crossing(piece)
+            else find_stray_slit(piece)
           expect step.map(found => kept[found]) == start
         }
       }

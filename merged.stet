@@ -1,77 +1,52 @@
-// An outline with its near repeats merged, since grading can twist one into a loop that's far too
-// small to cut.
+// Merges an outline's near repeats, since grading can twist one into a loop that's far too small to
+// cut. Each cluster of points in a row that have ended up on one spot counts as its first point.
 
 import ./geometry { Point, is_same_spot, same_spot, squared_distance }
-import ./step { step_at }
 
+// Points that were drawn further apart than this, and have ended up on one spot, are the ends of an
+// edge that has shrunk to nothing. As in twins.stet, rounding can't explain a change of three
+// times.
+const least_edge = 3 * same_spot
+
+// The points that are left, as positions in the piece's own outline.
 pub data Merged {
-  // The piece's own outline, as it was drawn and after grading.
-  whole_drawn: [Point],
-  whole_graded: [Point],
-  // The graded outline, with one point for each run of points that are on one spot.
-  graded: List<Point>,
-  // The position of each of those in the piece's own outline.
-  positions: List<Size>,
-  // The same points as they were drawn, along with any edges that have shrunk to nothing.
-  drawn: List<Point>,
-  // For each step of `graded`, the step of `drawn` that it came from.
+  // For the graded outline, that's the first of each cluster.
+  in_graded: List<Size>,
+  // The drawn outline also keeps any edges that have shrunk to nothing, since cutting those off
+  // would change the shape that a size is compared with.
+  in_drawn: List<Size>,
+  // For each step between the points of `in_graded`, the step of `in_drawn` that it came from.
   sources: List<Size>,
 }
 
 pub fn Merged.new(drawn: [Point], graded: [Point]) -> Merged {
   require drawn.size == graded.size, not graded.is_empty()
 
-  positions = distinct_points(graded)
-  var kept = List<Point>(), sources = List<Size>()
-  for index, start in positions {
-    kept.push(drawn[start])
-    for repeat in start + 1..run_end(positions, index, drawn.size) {
-      point = drawn[repeat % drawn.size]
-      if is_edge(kept[kept.size - 1], point) { kept.push(point) }
+  in_graded = cluster_starts(graded)
+  var in_drawn = List<Size>(), sources = List<Size>()
+  for index, start in in_graded {
+    in_drawn.push(start)
+    for repeat in start + 1..cluster_end(in_graded, index, drawn.size) {
+      (last, point) = (in_drawn[in_drawn.size - 1], repeat % drawn.size)
+      if is_edge(drawn[last], drawn[point]) { in_drawn.push(point) }
     }
 
-    sources.push(kept.size - 1)
+    sources.push(in_drawn.size - 1)
   }
 
-  Merged {
-    whole_drawn: drawn,
-    whole_graded: graded,
-    graded: positions.map(point => graded[point]),
-    positions,
-    drawn: kept,
-    sources,
-  }
+  Merged { in_graded, in_drawn, sources }
 }
 
-// Returns the position after a run's last point. The last run's is past the outline's end.
-fn run_end(positions: [Size], run: Size, point_count: Size) -> Int {
-  positions.get(run + 1) else (positions[0] + point_count)
+fn is_edge(from: Point, to: Point) -> Bool { squared_distance(from, to) > least_edge * least_edge }
+
+// Returns the position after a cluster's last point. The last cluster's is past the outline's end.
+pub fn cluster_end(starts: [Size], cluster: Size, point_count: Size) -> Int {
+  starts.get(cluster + 1) else (starts[0] + point_count)
 }
 
-// Whether any of the piece's own steps that two merged ones stand for have come to touch.
-pub fn Merged.have_come_to_touch(self, a: Size, b: Size) -> Bool {
-  count = @whole_drawn.size
-  for first in @positions[a]..run_end(@positions, a, count) {
-    for second in @positions[b]..run_end(@positions, b, count) {
-      (i, j) = (first % count, second % count)
-      if step_at(@whole_graded, i).touches(step_at(@whole_graded, j))
-          and not step_at(@whole_drawn, i).touches(step_at(@whole_drawn, j)) {
-        return true
-      }
-    }
-  }
-
-  false
-}
-
-// Whether two points were drawn too far apart to be a near repeat that has just shrunk a little.
-fn is_edge(from: Point, to: Point) -> Bool {
-  squared_distance(from, to) > 9 * same_spot * same_spot
-}
-
-// Returns the position of the first point in each run that's on one spot. The last run can go on
-// past the outline's end.
-fn distinct_points(outline: [Point]) -> List<Size> {
+// Returns the position of the first point in each cluster. The last one can go on past the
+// outline's end.
+fn cluster_starts(outline: [Point]) -> List<Size> {
   var kept = List<Size>()
   for index, point in outline {
     if kept.last() is some(last) and is_same_spot(outline[last], point) { continue }

@@ -367,8 +367,8 @@ fn Piece.check_order(self, graded: [Point], marks: [Landing]) fails Problem {
   if find_passed(graded.size, marks) is some(point) { fail :marks_swap(@place(point)) }
 
   merged = Merged.new(@outline, graded)
-  if find_overhang(merged) is some(point) { fail :folded(@place(point)) }
-  if find_contact(merged) is some(point) { fail :crosses_itself(@place(point)) }
+  if find_overhang(@outline, graded, merged) is some(point) { fail :folded(@place(point)) }
+  if find_contact(@outline, graded, merged) is some(point) { fail :crosses_itself(@place(point)) }
   if winding(graded) != winding(@outline) { fail :inside_out(@name) }
 }
 

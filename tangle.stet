@@ -35,8 +35,8 @@ pub fn find_tangle(outline: [Point]) -> Size? {
     }
   }
 
-  for (a, b) in tree.pairs_within(0) {
-    (first, second) = (tree.step(a), tree.step(b))
+  for (a, b) in cloth.tree.pairs_within(0) {
+    (first, second) = (cloth.step(a), cloth.step(b))
     corner = first.crossing(second) else continue
     center = find_circle_near(cloth, corner, edit searched) else continue
     ends = [first.from, first.to, second.from, second.to]

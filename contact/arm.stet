@@ -6,6 +6,10 @@ import /landing { point_at }
 import /step { Step }
 import /step_tree { StepTree }
 
+// Two arms are looked at again before they're this many times as far out. That's often enough to
+// see them part and rejoin along one step, and a long step still takes only a few dozen looks.
+const most_growth = 1.25
+
 // One way along an outline from a place on it.
 pub type Arm {
   tree: read StepTree,
@@ -108,7 +112,8 @@ pub fn find_parting(edit first: Arm, edit second: Arm, gap: F64, least: F64) -> 
     }
 
     // It also looks partway along a step, since two arms can part and then join at the next point.
+    // But it goes on by at least a quarter of the gap, however closely the points are spaced.
     next_point = min(first.radius_of(first.step().to), second.radius_of(second.step().to))
-    radius = max(min(next_point, 1.25 * radius), radius + gap / 4.0)
+    radius = max(min(next_point, most_growth * radius), radius + gap / 4.0)
   }
 }

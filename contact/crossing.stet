@@ -3,35 +3,35 @@
 
 import math { pi }
 import /cloth { Cloth }
-import /geometry { Point, winding }
+import /geometry { Point }
 import /step { Step, are_opposed }
 import /step_tree { StepTree }
 import ./arm { Arm, find_parting }
+import ./comparison { Comparison }
 
 // Two parts have crossed once each gets this far from the other, on both of its sides. That's clear
 // of the 0.1 mm that merging can shift each of them by.
 const least_depth = 500.0
 
 // Returns a step where the outline crosses itself, by more than twice as much as it was drawn to.
-// `sources` has the drawn step for each graded one.
-pub fn find_crossing(drawn: StepTree, graded: StepTree, sources: [Size]) -> Size? {
-  before = Cloth { tree: drawn, winding: winding(drawn.outline) }
+pub fn find_crossing(piece: Comparison) -> Size? {
+  after = piece.after.tree
 
   // Parts that run together touch all along, and are only followed once. This has the last meeting
   // that each step was followed from.
-  var followed_from = List<(Size, Size)?>.filled(sources.size, none)
-  for (a, b) in graded.pairs_within(0) {
+  var followed_from = List<(Size, Size)?>.filled(after.outline.size, none)
+  for (a, b) in after.pairs_within(0) {
     // Opposed steps are mostly a slit's own legs, which find_overlap judges. If a slit crosses
     // something else, one of its legs isn't opposed to that.
-    if are_opposed(graded.step(a), graded.step(b)) or not graded.touch(a, b) { continue }
+    if are_opposed(after.step(a), after.step(b)) or not after.touch(a, b) { continue }
     if was_followed(followed_from, a, b) or was_followed(followed_from, b, a) { continue }
 
-    var depth = least_depth, meeting = follow(graded, a, b, depth)
+    var depth = least_depth, meeting = follow(after, a, b, depth)
     for step in meeting.steps { followed_from[step] = (a, b) }
     while meeting.is_crossing {
-      if not was_drawn_crossing(before, sources[a], sources[b], depth) { return a }
+      if not was_drawn_crossing(piece.before, piece.source(a), piece.source(b), depth) { return a }
       depth *= 2.0
-      meeting = follow(graded, a, b, depth)
+      meeting = follow(after, a, b, depth)
     }
   }
 
@@ -46,10 +46,15 @@ fn was_followed(followed_from: [(Size, Size)?], step: Size, other: Size) -> Bool
 
 // Whether two steps were drawn crossing by half of this depth. An overlap beside either counts too,
 // since a slit whose legs overlap a little crosses itself when it's partly open.
-fn was_drawn_crossing(drawn: Cloth, a: Size, b: Size, depth: F64) -> Bool {
-  follow(drawn.tree, a, b, depth / 2.0).is_crossing
-    or follow(drawn.tree, a, b, depth).is_crossing
-    or [a, b].any(step => drawn.has_bad_patch(step, depth / 4.0, :all_along))
+fn was_drawn_crossing(before: Cloth, a: Size, b: Size, depth: F64) -> Bool {
+  half = depth / 2.0
+
+  // An overlap tapers, so the square that fits in it is only about half as deep as it is. It can be
+  // anywhere along the step, since the place where the legs cross slides as they open.
+  patch = half / 2.0
+  follow(before.tree, a, b, half).is_crossing
+    or follow(before.tree, a, b, depth).is_crossing
+    or [a, b].any(step => before.has_bad_patch(step, patch, :all_along))
 }
 
 // What two parts do where they meet, and the steps that were followed to find that out.

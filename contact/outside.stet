@@ -2,11 +2,11 @@
 // crossing anything or flipping a corner, so this looks for outline that has no cloth beside it.
 
 import /cloth { Cloth, beside, clearance, places_beside }
-import /geometry { Point, same_spot, winding }
-import /merged { Merged }
+import /geometry { Point, same_spot }
 import /step { Step, are_closed }
 import /step_tree { StepTree }
 import ./arm { Arm }
+import ./comparison { Comparison }
 
 // How far the middle of a stretch can be from the cloth. Its ends can be twice as far.
 const margin = 400
@@ -14,26 +14,29 @@ const margin = 400
 // Cloth that's thinner than this is a hair, such as the end of a very sharp point.
 const hair = 20.0
 
-// Returns a step that was drawn beside the cloth, and has left it. The trees are of the merged
-// outlines.
-pub fn find_stray_slit(outline: Merged, drawn: StepTree, graded: StepTree) -> Size? {
-  // The cloth isn't merged, since that can cut off a corner, or put a sliver between a slit's legs.
-  (whole_drawn, whole_graded) =
-    (StepTree.new(outline.whole_drawn), StepTree.new(outline.whole_graded))
-  before = Cloth { tree: whole_drawn, winding: winding(outline.whole_drawn) }
-  after = Cloth { tree: whole_graded, winding: before.winding }
+// The search for a hair goes this many times further out at each try. A sharp point's cloth is
+// found once it's `clearance` thick, so going half as far again still lands where it's well under a
+// hair.
+const hair_search_growth = 1.5
+
+// Returns a step that was drawn beside the cloth, and has left it.
+pub fn find_stray_slit(piece: Comparison) -> Size? {
+  // The steps are merged ones, but the cloth beside them isn't, since merging can cut off a corner
+  // or put a sliver between a slit's legs.
+  after = piece.after.tree
+  (drawn, graded) = piece.unmerged()
 
   // These are the stretches with no cloth beside them that were drawn that way, and the middles of
   // those that weren't.
   var spikes = List<Step>(), suspects = List<(Size, Point)>()
-  for start, company in company_of_steps(graded) {
-    step = graded.step(start)
+  for start, company in company_of_steps(after) {
+    step = after.step(start)
     if company == :nothing { continue }
-    if company == :other_leg and has_cloth_beside(after, step, 0.5) { continue }
+    if company == :other_leg and has_cloth_beside(graded, step, 0.5) { continue }
 
-    for stretch in stretches(graded, step) {
-      if has_cloth_beside(after, step, stretch.middle()) { continue }
-      if was_beside_cloth(before, drawn.step(outline.sources[start]), stretch.middle()) {
+    for stretch in stretches(after, step) {
+      if has_cloth_beside(graded, step, stretch.middle()) { continue }
+      if was_beside_cloth(drawn, piece.step_before(start), stretch.middle()) {
         suspects.push((start, step.at(stretch.middle())))
       } else {
         spikes.push(Step { from: step.at(stretch.from), to: step.at(stretch.to) })
@@ -43,7 +46,7 @@ pub fn find_stray_slit(outline: Merged, drawn: StepTree, graded: StepTree) -> Si
 
   // A spike can slide along the edge that it's in line with, as an overshot corner does.
   for (start, place) in suspects {
-    if is_stray(after, graded, start, place) and not spikes.any(spike => spike.is_near(place)) {
+    if is_stray(graded, after, start, place) and not spikes.any(spike => spike.is_near(place)) {
       return start
     }
   }
@@ -137,7 +140,7 @@ fn leads_to_hair(cloth: Cloth, start: Arm) -> Bool {
   loop {
     place = arm.go_out_to(radius) else return false
     if has_cloth_beside(cloth, arm.step(), arm.step().share_at(place)) { break }
-    radius *= 1.5
+    radius *= hair_search_growth
   }
 
   beyond = arm.go_out_to(radius + F64(margin)) else return false
