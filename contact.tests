@@ -3,7 +3,7 @@ import ./geometry { squared_distance }
 import ./grading { compile }
 import ./helpers/plain { has_overlap, has_slit_outside }
 import ./helpers/samples { points }
-import ./helpers/sketches { Spot, moved, outline_in, partway, plus, sketch }
+import ./helpers/sketches { Spot, moved, outline_in, partway, plus, point_of, sketch }
 import ./helpers/tracks { Track, any_sketch_of, with_more_points }
 
 // Solves for where the two lines meet, which isn't how the code does it.
@@ -162,26 +162,51 @@ test "the search for new touches agrees with trying every pair of steps" (seed: 
 
     expected = plain_contacts(drawn, graded)
     merged = Merged.new(drawn, graded)
-    kept = merged.in_graded
-    piece = compare_if_touching(drawn, graded, merged) else {
-      expect expected.is_empty() and contact_in(drawn, graded) is none
-      continue
+    step = if compare_if_touching(drawn, graded, merged) is some(piece) {
+      find_new_touch(piece)
+    } else {
+      none
     }
 
-    match find_new_touch(piece) {
-      some(start) => expect expected.has(kept[start]) and contact_in(drawn, graded) == kept[start]
-      none => {
-        expect expected.is_empty()
-        if contact_in(drawn, graded) is some(start) {
-          step = find_overlap(piece)
-            else find_flipped_corner(piece)
-            else find_crossing(piece)
-            else find_stray_slit(piece)
-          expect step.map(found => kept[found]) == start
-        }
-      }
+    match step.map(found => merged.in_graded[found]) {
+      some(point) => expect expected.has(point) and contact_in(drawn, graded) == point
+      none => expect expected.is_empty()
     }
   }
+}
+
+// Returns the point that's named when one point of an outline has this move.
+fn point_named(outline: [Spot], point: Size, x: F64, y: F64) -> Size? {
+  drawn = outline.map(point_of)
+  var graded = copy drawn
+  graded[point] = point_of(plus(outline[point], x, y))
+  contact_in(drawn, graded)
+}
+
+test "where several checks find a fault, the earliest one names the point" {
+  // A new touch comes before an overlap, a crossing and a stray slit, which would name point 2.
+  expect point_named([(0, 0), (20, 0), (20, 20), (0, 5), (0, 20)], 0, 4, 8) == 0
+
+  // It comes before a flipped corner at point 3.
+  expect point_named([(0, 0), (20, 0), (10, 5), (0, 0), (20, 20), (0, 20)], 3, 4, -8) == 1
+
+  // An overlap comes before a flipped corner, and before a crossing, each at point 2.
+  expect point_named([(0, 0), (20, 0), (15, 0), (20, 20), (0, 20)], 2, 4, -6) == 0
+  expect point_named([(0, 0), (20, 0), (0, 0), (20, 20), (0, 20)], 0, 8, 4) == 0
+
+  // A flipped corner comes before a crossing at point 2, and before a stray slit at point 3.
+  expect point_named([(0, 0), (5, 5), (0, 0), (20, 0), (20, 20), (0, 20)], 0, 8, -2) == 0
+  expect point_named([(0, 0), (20, 0), (20, 20), (0, 20), (5, 5), (0, 20)], 0, 6, 6) == 5
+
+  // A crossing comes before a stray slit at point 0.
+  expect point_named([(0, 0), (20, 5), (0, 0), (20, 0), (20, 20), (0, 20)], 1, 6, 6) == 1
+}
+
+test "the point that's named counts along the piece's own outline, with its repeats" {
+  // Only the last check finds this fault.
+  repeated = List.filled(each(1, 3), (0.0, 0.0))
+  outline = repeated + [(15.0, 20.0), (20.0, 0.0), (20.0, 20.0), (0.0, 20.0)]
+  expect point_named(outline, repeated.size + 2, -6, 4) == repeated.size
 }
 
 // Whether no step touches another, apart from its neighbors. A repeated point counts once.
