@@ -4,12 +4,12 @@
 import ./growth { Fit, Rule, RuleTable, ZoneFit }
 import ./hold { keeps_holds }
 import ./names { Names }
-import ./piece {
-  CompiledPiece, GradedPiece, Piece, follows_rules, has_drawn_marks, has_same_marks,
-  keeps_distances, keeps_marks_apart, keeps_order,
-}
+import ./piece { CompiledPiece, GradedPiece, Piece }
 import ./problem { Problem }
 import ./seam { CompiledSeam, Mismatch, Seam, find_mismatches, flags_seams, have_own_names }
+import ./terms {
+  follows_rules, has_drawn_marks, has_same_marks, keeps_distances, keeps_marks_apart, keeps_order,
+}
 
 // A garment as it was drawn, with the rules for its other sizes.
 pub data Draft {

@@ -1,23 +1,21 @@
 // A pattern piece, and how its outline follows its key points.
 
 import ./bend { bend_runs }
-import ./contact { find_contact }
 import ./geometry { Move, Point, Shift, Way, all_still, nearest, no_move, steps_along, winding }
 import ./hold {
-  HeldEnd, Hold, cover_holds, drawn_keeps_holds, find_broken_hold, held_ends, keeps_holds, may_bend,
-  stay_in_runs,
+  HeldEnd, Hold, cover_holds, drawn_keeps_holds, held_ends, keeps_holds, may_bend, stay_in_runs,
 }
-import ./landing { Landing }
 import ./length { nanometers_down }
-import ./measure { Measure, has_marked_points, is_landing_of, is_too_far, land_marks }
-import ./merged { Merged }
+import ./measure { Measure, has_marked_points, land_marks }
 import ./names { Names }
-import ./order { find_fold, find_merged, find_passed, has_no_fold, stay_apart, stay_in_order }
-import ./overhang { find_overhang }
 import ./problem { Place, Problem }
-import ./spacing { drawn_keeps_spacing, find_crowded, keep_spacing }
+import ./size_checks { check_size }
+import ./spacing { drawn_keeps_spacing }
 import ./tangle { find_tangle }
-import ./twins { find_swap, has_no_swap }
+import ./terms {
+  follows_rules, has_drawn_marks, has_same_marks, keeps_distances, keeps_marks_apart, keeps_order,
+  move_at, move_named,
+}
 
 // A point of the outline that has growth rules.
 pub data KeyPoint {
@@ -181,87 +179,6 @@ fn tie_to_keys(outline: [Point], keys: [Key]) -> List<Tie> {
   from_start
 }
 
-// Whether a graded piece has just the drawn marks, in their order, each on its own point
-// unless it's measured.
-pub spec fn has_same_marks(drawn: Piece, graded: GradedPiece) -> Bool {
-  graded.name == drawn.name
-    and graded.outline.size == drawn.outline.size
-    and graded.marks.size == drawn.marks.size
-    and every index, mark in graded.marks {
-      mark.name == drawn.marks[index].name
-        and if drawn.marks[index].measure is none {
-          mark.point == drawn.marks[index].point and graded.outline.get(mark.point) == mark.at
-        }
-    }
-}
-
-// Whether each landing is where its mark should be, and where it has come back.
-spec fn are_landings_of(drawn: Piece, graded: GradedPiece, landings: [Landing]) -> Bool {
-  landings.size == drawn.marks.size == graded.marks.size and every index, landing in landings {
-    is_landing_of(drawn.outline, graded.outline, drawn.marks[index], landing)
-      and not graded.outline.is_empty()
-      and landing.step.floor_mod(graded.outline.size) == graded.marks[index].point
-      and landing.at == graded.marks[index].at
-  }
-}
-
-// Whether each measured mark is on the outline, at the distance that it was drawn at, and that's no
-// more than once around.
-pub spec fn keeps_distances(drawn: Piece, graded: GradedPiece) -> Bool {
-  (every mark in drawn.marks { not is_too_far(drawn.outline, graded.outline, mark) })
-    and any landings: List<Landing> { are_landings_of(drawn, graded, landings) }
-}
-
-// Whether each mark, even a measured one, has the number and the place that it was drawn with.
-pub spec fn has_drawn_marks(drawn: Piece, graded: GradedPiece) -> Bool {
-  graded.marks.size == drawn.marks.size and every index, mark in graded.marks {
-    mark.point == drawn.marks[index].point and drawn.outline.get(mark.point) == mark.at
-  }
-}
-
-// Whether no point has doubled back past the next, even one that it was drawn on, and no mark has
-// landed on the next or past it.
-pub spec fn keeps_order(drawn: Piece, graded: GradedPiece) -> Bool {
-  has_no_fold(drawn.outline, graded.outline)
-    and has_no_swap(drawn.outline, graded.outline)
-    and any landings: List<Landing> {
-      are_landings_of(drawn, graded, landings)
-        and stay_apart(drawn.outline, landings.sorted())
-        and stay_in_order(graded.outline.size, landings.sorted())
-    }
-}
-
-// Whether no two neighboring marks have come so close that they'd be cut as one.
-pub spec fn keeps_marks_apart(drawn: Piece, graded: GradedPiece) -> Bool {
-  any landings: List<Landing> {
-    are_landings_of(drawn, graded, landings)
-      and keep_spacing(drawn.outline, graded.outline, landings.sorted())
-  }
-}
-
-// The move of the rule with this name.
-spec fn move_named(name: Str, rule_names: [Text], moves: [Way]) -> Way {
-  index = rule_names.find(name) else return Way { x: 0, y: 0 }
-  moves.get(index) else Way { x: 0, y: 0 }
-}
-
-// Whether each key point has moved by just the sum of its rules' moves.
-pub spec fn follows_rules(drawn: Piece, graded: [Point], rule_names: [Text], moves: [Way]) -> Bool {
-  every key in drawn.keys {
-    0 <= key.point < drawn.outline.size == graded.size
-      and graded[key.point].x - drawn.outline[key.point].x
-        == key.rules.sum(name => move_named(name, rule_names, moves).x)
-      and graded[key.point].y - drawn.outline[key.point].y
-        == key.rules.sum(name => move_named(name, rule_names, moves).y)
-  }
-}
-
-spec fn move_at(drawn: [Point], graded: [Point], point: Int) -> Way {
-  from = drawn.get(point) else return Way { x: 0, y: 0 }
-  to = graded.get(point) else return Way { x: 0, y: 0 }
-  Way { x: to.x - from.x, y: to.y - from.y }
-}
-
 // The move of a point that's carried by two keys, which move by `a` and `b`.
 spec fn Tie.share_of(self, a: Way, b: Way) -> Way {
   opaque
@@ -328,10 +245,7 @@ pub fn CompiledPiece.grade(self, rule_moves: [Move]) -> GradedPiece fails Proble
   outline = @reshape(rule_moves)
   landings = land_marks(@drawn, outline)
   if outline != @drawn.outline {
-    in_order = landings.sorted()
-    @check_holds(outline)
-    @drawn.check_order(outline, in_order)
-    @drawn.check_spacing(outline, in_order)
+    check_size(@drawn, @held, outline, landings.sorted())
   } else {
     proof drawn_keeps_spacing(outline, landings.sorted())
   }
@@ -342,42 +256,6 @@ pub fn CompiledPiece.grade(self, rule_moves: [Move]) -> GradedPiece fails Proble
   })
 
   GradedPiece { name: @drawn.name, outline, marks }
-}
-
-fn CompiledPiece.check_holds(self, graded: [Point]) fails Problem {
-  claim if succeeds { keeps_holds(@drawn, graded) }
-
-  key = find_broken_hold(@held, @drawn, graded) else return
-  fail :cannot_hold(@drawn.place(key))
-}
-
-// Refuses a graded outline on which the marks wouldn't come in the order that they were drawn in.
-fn Piece.check_order(self, graded: [Point], marks: [Landing]) fails Problem {
-  claim if succeeds {
-    has_no_fold(@outline, graded)
-      and has_no_swap(@outline, graded)
-      and stay_apart(@outline, marks)
-      and stay_in_order(graded.size, marks)
-  }
-
-  if find_fold(@outline, graded) is some(point) { fail :folded(@place(point)) }
-  if find_swap(@outline, graded) is some(point) { fail :folded(@place(point)) }
-
-  if find_merged(@outline, marks) is some(point) { fail :marks_meet(@place(point)) }
-  if find_passed(graded.size, marks) is some(point) { fail :marks_swap(@place(point)) }
-
-  merged = Merged.new(@outline, graded)
-  if find_overhang(@outline, graded, merged) is some(point) { fail :folded(@place(point)) }
-  if find_contact(@outline, graded, merged) is some(point) { fail :crosses_itself(@place(point)) }
-  if winding(graded) != winding(@outline) { fail :inside_out(@name) }
-}
-
-fn Piece.check_spacing(self, graded: [Point], marks: [Landing]) fails Problem {
-  proved require marks.is_sorted()
-
-  claim if succeeds { keep_spacing(@outline, graded, marks) }
-
-  if find_crowded(@outline, graded, marks) is some(point) { fail :marks_crowd(@place(point)) }
 }
 
 fn CompiledPiece.reshape(self, rule_moves: [Move]) -> List<Point> fails Problem {

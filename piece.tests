@@ -1,12 +1,11 @@
 import ./geometry { max_coordinate }
 import ./grading { Draft, compile }
 import ./growth { Fit, ZoneFit }
-import ./helpers/samples { draft_of, even_rule, key, mm, panel, piece_of, points }
-import ./helpers/sketches { Spot, at_point, marked, moved, outline_in, point_of, relisted, sketch }
+import ./helpers/samples {
+  draft_of, even_rule, graded_alone, key, mm, panel, piece_of, points, with_notches,
+}
+import ./helpers/sketches { Spot, moved, outline_in, point_of, relisted, sketch }
 import ./problem { Name }
-
-// Grades a piece by the rules that every sample has.
-fn graded_alone(size: Str, drawn: Piece) -> List<Point> { outline_in(size, draft_of([drawn])) }
 
 const square = [(0, 0), (1000, 0), (1000, 1000), (0, 1000)]
 
@@ -85,10 +84,6 @@ test "a size is refused if a key's rules add up to more than the limit" {
   expect compile(draft).size("S") fails :out_of_range(Place { piece: "square", point: 2 })
 }
 
-fn with_notches(drawn: Piece, at: [Size]) -> Piece {
-  Piece { ..drawn, marks: at.map(point => Mark { name: "notch {point}", point }) }
-}
-
 test "marks move with their points, and stay in the order that they were given in" {
   expect compile(draft_of([with_notches(panel(), [3, 2])])).size("L").pieces[0].marks == [
     GradedMark { name: "notch 3", point: 3, at: Point { x: 1100, y: 2040 } },
@@ -103,46 +98,9 @@ test "a mark has to be on the outline" {
   })
 }
 
-// A hem with two notches. In L, the first moves 200 toward the second.
-fn notched_hem(gap: Int) -> Piece {
-  outline = [(0, 0), (400, 0), (400 + gap, 0), (1000, 0), (1000, 1000)]
-  with_notches(piece_of("hem", outline, [key(0), key(1, ["hip"]), key(2)]), [2, 4, 1])
-}
-
-test "a size is refused if a mark would reach or pass its neighbor" {
-  expect graded_alone("L", notched_hem(201)) succeeds
-  expect graded_alone("L", notched_hem(200)) fails :marks_meet(Place { piece: "hem", point: 1 })
-  expect graded_alone("L", notched_hem(199)) fails :folded(Place { piece: "hem", point: 1 })
-  expect graded_alone(each("S", "M"), notched_hem(199)) succeeds
-}
-
-test "marks that were drawn on one spot can stay there" {
-  expect graded_alone("L", with_notches(panel(), [2, 2])) succeeds
-}
-
-test "an edge with no marks can shrink to nothing" {
-  expect graded_alone("L", Piece { ..notched_hem(200), marks: [] }) succeeds
-}
-
 test "a piece has to enclose something" {
   flat = [(0, 0), (10, 10), (30, 30)]
   expect graded_alone("M", piece_of("flat", flat[..each(0..4)])) fails :no_area("flat")
-}
-
-// A triangle whose tip comes down by 40 in S.
-fn gusset(height: Int) -> Piece {
-  piece_of("gusset", [(0, 0), (1000, 0), (500, height)], [key(0), key(1), key(2, ["up"])])
-}
-
-test "a size is refused if a piece would be flat or inside out" {
-  expect graded_alone("S", gusset(41)) succeeds
-  expect graded_alone("S", gusset(each(40, 39))) fails :inside_out("gusset")
-}
-
-test "marks on opposite edges of a strap can slide past each other" {
-  outline = [(0, 0), (500, 0), (1000, 0), (1000, 20), (510, 20), (0, 20)]
-  strap = piece_of("strap", outline, [key(0), key(1, ["hip"]), key(2)])
-  expect graded_alone("L", with_notches(strap, [1, 4])) succeeds
 }
 
 test "a carried point between two keys on one spot follows the key that's before it" {
@@ -174,13 +132,4 @@ test "a notch that's drawn as a cut opens in L and is refused in S, unless it ha
   expect outline_in("S", widening_with(notch, 100)) fails :crosses_itself(_)
   expect outline_in("S", widening_with(notch, 100, [1, 3]))[1..4]
     == points(mm([(95, 0), (95, 6), (95, 0)]))
-}
-
-test "of a size's faults, a fold is reported first, then a crossing, and then crowded marks" {
-  hem: List<Spot> = [(0, 0), (40, 0), (50, 0), (100, 0), (100, 90), (100, 0), (200, 0)]
-  draft = marked(sketch(hem + [(200.0, 100.0), (0.0, 100.0)]), [1, 2])
-  crossed = moved(draft, [4], 0, 20)
-  expect outline_in("L", moved(draft, [1], 9.5, 0)) fails :marks_crowd(at_point(1))
-  expect outline_in("L", moved(crossed, [1], 9.5, 0)) fails :crosses_itself(at_point(4))
-  expect outline_in("L", moved(crossed, [1], 11, 0)) fails :folded(at_point(1))
 }

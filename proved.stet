@@ -3,7 +3,7 @@
 import ./grading { Draft, Garment, compile }
 import ./growth { Fit, ZoneFit, is_all_base, is_sound_blend }
 import ./hold { keeps_holds }
-import ./piece {
+import ./terms {
   follows_rules, has_drawn_marks, has_same_marks, keeps_distances, keeps_marks_apart, keeps_order,
 }
 

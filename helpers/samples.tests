@@ -3,10 +3,10 @@
 
 import random { Rng }
 import /geometry { Move, Point }
-import /grading { Draft }
+import /grading { Draft, compile }
 import /growth { Rule }
 import /landing { Landing }
-import /piece { KeyPoint, Piece }
+import /piece { KeyPoint, Mark, Piece }
 
 pub fn points(pairs: [(Int, Int)]) -> List<Point> { pairs.map(((x, y)) => Point { x, y }) }
 
@@ -105,4 +105,13 @@ pub fn panel(name: Str = "panel") -> Piece {
 pub fn any_shares(edit rng: Rng) -> List<Int> {
   inner = List.filled_by(rng.below(8), _ => 1 + rng.below(9999))
   ([0, 10_000][..] + inner).sorted()
+}
+
+pub fn with_notches(drawn: Piece, at: [Size]) -> Piece {
+  Piece { ..drawn, marks: at.map(point => Mark { name: "notch {point}", point }) }
+}
+
+// Returns a piece's outline in one size, by the rules of `draft_of`.
+pub fn graded_alone(size: Str, drawn: Piece) -> List<Point> {
+  compile(draft_of([drawn])).size(size).pieces[0].outline
 }
