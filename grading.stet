@@ -1,10 +1,11 @@
 // Grades sewing patterns: makes any size of a garment from the one that was drawn.
 // All coordinates and lengths are in micrometers.
 
+import ./compiled_piece { CompiledPiece }
 import ./growth { Fit, Rule, RuleTable, ZoneFit }
 import ./hold { keeps_holds }
 import ./names { Names }
-import ./piece { CompiledPiece, GradedPiece, Piece }
+import ./piece { GradedPiece, Piece }
 import ./problem { Problem }
 import ./seam { CompiledSeam, Mismatch, Seam, find_mismatches, flags_seams, have_own_names }
 import ./terms {
@@ -120,7 +121,7 @@ export fn Pattern.blend(self, overall: Fit, zones: [ZoneFit]) -> Garment fails P
   claim if succeeds { @obeys_holds(result) }
 
   moves = @rules.moves(overall, zones)
-  pieces = @pieces.map(piece => piece.grade(moves))
+  pieces = @pieces.map(piece => piece.grade_and_check(moves))
   mismatches = find_mismatches(@seams, pieces)
   Garment { pieces, mismatches }
 }

@@ -115,3 +115,6 @@ pub fn with_notches(drawn: Piece, at: [Size]) -> Piece {
 pub fn graded_alone(size: Str, drawn: Piece) -> List<Point> {
   compile(draft_of([drawn])).size(size).pieces[0].outline
 }
+
+// An outline that's 1 mm square.
+pub const small_square = [(0, 0), (1000, 0), (1000, 1000), (0, 1000)]

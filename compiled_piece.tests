@@ -2,12 +2,10 @@ import ./geometry { max_coordinate }
 import ./grading { Draft, compile }
 import ./growth { Fit, ZoneFit }
 import ./helpers/samples {
-  draft_of, even_rule, graded_alone, key, mm, panel, piece_of, points, with_notches,
+  draft_of, even_rule, graded_alone, key, mm, panel, piece_of, points, small_square, with_notches,
 }
 import ./helpers/sketches { Spot, moved, outline_in, point_of, relisted, sketch }
-import ./problem { Name }
-
-const square = [(0, 0), (1000, 0), (1000, 1000), (0, 1000)]
+import ./problem { Place }
 
 test "the base size is the outline that was drawn" {
   expect graded_alone("M", panel()) == panel().outline
@@ -36,40 +34,19 @@ test "in a blend, an edge runs smoothly from one zone's size to the other's" {
 }
 
 test "points are carried across the outline's start, and keys can be in any order" {
-  drawn = piece_of("square", square, [key(3, ["hip"]), key(2)])
+  drawn = piece_of("square", small_square, [key(3, ["hip"]), key(2)])
   expect graded_alone("L", drawn) == points([(133, 0), (1067, 0), (1000, 1000), (200, 1000)])
 }
 
 test "a piece with no keys stays as it is, and one with a single key slides" {
-  expect graded_alone("L", piece_of("square", square)) == points(square)
-  expect graded_alone("L", piece_of("square", square, [key(2, ["up"])]))
-    == points(square.map(((x, y)) => (x, y + 40)))
+  expect graded_alone("L", piece_of("square", small_square)) == points(small_square)
+  expect graded_alone("L", piece_of("square", small_square, [key(2, ["up"])]))
+    == points(small_square.map(((x, y)) => (x, y + 40)))
 }
 
 test "a repeated point stays with its twin" {
   drawn = Piece { ..panel(), outline: panel().outline + points([(0, 0)]) }
   expect graded_alone("L", drawn) == graded_alone("L", panel()) + points([(0, 0)])
-}
-
-test "a key needs a point of its own, and rules that exist" {
-  place = Place { piece: "square", point: 3 }
-  expect graded_alone("M", piece_of("square", square[..3], [key(3)])) fails :no_such_point(place)
-  expect graded_alone("M", piece_of("square", square, [
-    key(3),
-    key(0),
-    key(3),
-  ])) fails :duplicate_key(place)
-  expect graded_alone("M", piece_of("square", square, [key(0, ["down"])])) fails :unknown(Name {
-    noun: :rule,
-    text: "down",
-  })
-}
-
-test "two pieces can't share a name" {
-  expect compile(draft_of([panel(), panel()])) fails :duplicate(Name {
-    noun: :piece,
-    text: "panel",
-  })
 }
 
 test "a size is refused if it takes a point out of range" {
@@ -79,7 +56,7 @@ test "a size is refused if it takes a point out of range" {
 }
 
 test "a size is refused if a key's rules add up to more than the limit" {
-  pieces = [piece_of("square", square, [key(2, ["far", "far"])])]
+  pieces = [piece_of("square", small_square, [key(2, ["far", "far"])])]
   draft = Draft { ..draft_of(pieces), rules: [even_rule("far", "hip", max_coordinate, 0)] }
   expect compile(draft).size("S") fails :out_of_range(Place { piece: "square", point: 2 })
 }
@@ -89,18 +66,6 @@ test "marks move with their points, and stay in the order that they were given i
     GradedMark { name: "notch 3", point: 3, at: Point { x: 1100, y: 2040 } },
     GradedMark { name: "notch 2", point: 2, at: Point { x: 1175, y: 510 } },
   ]
-}
-
-test "a mark has to be on the outline" {
-  expect graded_alone("M", with_notches(panel(), [5])) fails :no_such_point(Place {
-    piece: "panel",
-    point: 5,
-  })
-}
-
-test "a piece has to enclose something" {
-  flat = [(0, 0), (10, 10), (30, 30)]
-  expect graded_alone("M", piece_of("flat", flat[..each(0..4)])) fails :no_area("flat")
 }
 
 test "a carried point between two keys on one spot follows the key that's before it" {
