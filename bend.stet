@@ -90,11 +90,12 @@ fn turn_needed(end: HeldEnd, drawn: [Point], moves: fn(Size) -> Shift) -> F64 {
 
 // Returns how far the way from one point to another has turned since it was drawn.
 fn swing(drawn: [Point], from: Size, to: Size, moves: fn(Size) -> Shift) -> F64 {
-  (was, now) = (drawn[from].shift_to(drawn[to]), way(drawn, from, to, moves))
+  (was, now) = (drawn[from].shift_to(drawn[to]), shift_after_moves(drawn, from, to, moves))
   was.cross(now).atan2(was.dot(now))
 }
 
-fn way(drawn: [Point], from: Size, to: Size, moves: fn(Size) -> Shift) -> Shift {
+// Returns the step from one point to another, once both have moved.
+fn shift_after_moves(drawn: [Point], from: Size, to: Size, moves: fn(Size) -> Shift) -> Shift {
   drawn[from].shift_to(drawn[to]) + (moves(to) - moves(from))
 }
 
@@ -112,7 +113,7 @@ fn offsets_for(
     turn = turns[index]
     if turn.abs() < least_turn { continue }
 
-    lever = way(drawn, end.key, end.toward, plain)
+    lever = shift_after_moves(drawn, end.key, end.toward, plain)
     pull = lever * (turn.cos() - 1.0) + lever.perpendicular() * turn.sin()
     for at, share in end.shares {
       point = end.carried[at]

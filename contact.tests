@@ -71,14 +71,14 @@ fn is_between(point: Point, a: Point, b: Point) -> Bool {
 }
 
 // Whether a point is on a step, or beyond the end of each step from there to one that it's on.
-fn plain_further_along(outline: [Point], point: Int, step: Int, way: Int) -> Bool {
+fn plain_further_along(outline: [Point], point: Int, step: Int, direction: Int) -> Bool {
   place = outline[point]
   for taken in 0..outline.size {
-    at = (step + way * taken).floor_mod(outline.size)
+    at = (step + direction * taken).floor_mod(outline.size)
     if at == point or at == (point - 1).floor_mod(outline.size) { return false }
 
     (a, b) = ends_of(outline, at)
-    (near, far) = if way == 1 { (a, b) } else { (b, a) }
+    (near, far) = if direction == 1 { (a, b) } else { (b, a) }
     if lies_on(place, a, b) { return true }
     if squared_distance(place, near) < squared_distance(place, far) + squared_distance(a, b) {
       return false
@@ -136,7 +136,9 @@ fn plain_contacts(drawn: [Point], graded: [Point]) -> List<Int> {
     has_slid = [(i, j), (i + 1, j), (j, i), (j + 1, i)].any(((end, step)) => {
       (point, ends) = (end % after.size, ends_of(after, step))
       lies_on(after[point], ends.0, ends.1)
-        and [1, -1].any(way => plain_further_along(before, sources[point], sources[step], way))
+        and [1, -1].any(
+          direction => plain_further_along(before, sources[point], sources[step], direction)
+        )
     })
 
     is_new = steps_touch(after, i, j) and not steps_touch(before, sources[i], sources[j])

@@ -76,6 +76,14 @@ pub const same_spot = 100
 
 pub fn is_same_spot(a: Point, b: Point) -> Bool { squared_distance(a, b) <= same_spot * same_spot }
 
+// Returns a point of an outline, counting on around it past either end.
+pub fn point_at(outline: [Point], index: Int) -> Point { outline[index.floor_mod(outline.size)] }
+
+// The same, as a term for claims. It doesn't call point_at, so that a slip there can't hide.
+pub spec fn nth_point(outline: [Point], index: Int) -> Point {
+  if outline.is_empty() { Point { x: 0, y: 0 } } else { outline[index.floor_mod(outline.size)] }
+}
+
 // The squares of the steps that an edge takes, from its points. It has none if it's off the
 // outline.
 pub spec fn edge_steps(outline: [Point], from: Int, to: Int) -> [Int] {

@@ -68,7 +68,7 @@ pub spec fn is_all_base(
 }
 
 // The total of a rule's steps from the smallest size up to this one.
-spec fn Rule.reach(self, size: Int) -> Way {
+spec fn Rule.total_to(self, size: Int) -> Way {
   taken = @steps[..max(0, min(size, @steps.size))]
   Way { x: taken.sum(step => step.x), y: taken.sum(step => step.y) }
 }
@@ -77,8 +77,8 @@ spec fn Rule.reach(self, size: Int) -> Way {
 spec fn Rule.move_to(self, base: Int, size: Int, thousandths: Int) -> Way {
   next = @steps.get(size) else no_move
   Way {
-    x: nearest(1000 * (@reach(size).x - @reach(base).x) + thousandths * next.x, 1000),
-    y: nearest(1000 * (@reach(size).y - @reach(base).y) + thousandths * next.y, 1000),
+    x: nearest(1000 * (@total_to(size).x - @total_to(base).x) + thousandths * next.x, 1000),
+    y: nearest(1000 * (@total_to(size).y - @total_to(base).y) + thousandths * next.y, 1000),
   }
 }
 
@@ -94,7 +94,7 @@ pub spec fn Rule.move_in(
   @move_to(sizes.find(base_size) else 0, sizes.find(fit.size) else 0, fit.toward_next)
 }
 
-// A Fit whose size is a position in the size run.
+// A Fit whose size is a position in the list of sizes.
 type Position { size: Size, toward_next: Thousandths }
 
 spec fn Position.is_for(self, fit: Fit, sizes: [Text]) -> Bool {
@@ -108,8 +108,8 @@ type CompiledRule { stated: Rule, zone: Size, moves: List<Move> }
 
 spec fn are_moves_of(rule: Rule, base: Int, moves: [Move]) -> Bool {
   moves.size == rule.steps.size + 1 and every size, move in moves {
-    move.x == rule.reach(size).x - rule.reach(base).x
-      and move.y == rule.reach(size).y - rule.reach(base).y
+    move.x == rule.total_to(size).x - rule.total_to(base).x
+      and move.y == rule.total_to(size).y - rule.total_to(base).y
   }
 }
 
@@ -178,8 +178,8 @@ fn moves_from_base(rule: Rule, base: Size) -> List<Move>? {
   var moves = List.filled(steps.size + 1, no_move)
   for size in base..steps.size {
     invariant every done in base..size + 1 {
-      moves[done].x == rule.reach(done).x - rule.reach(base).x
-        and moves[done].y == rule.reach(done).y - rule.reach(base).y
+      moves[done].x == rule.total_to(done).x - rule.total_to(base).x
+        and moves[done].y == rule.total_to(done).y - rule.total_to(base).y
     }
 
     moves[size + 1] = try Move.of(moves[size].x + steps[size].x, moves[size].y + steps[size].y)
@@ -187,8 +187,8 @@ fn moves_from_base(rule: Rule, base: Size) -> List<Move>? {
 
   for size in reverse 0..base {
     invariant every done in size..moves.size {
-      moves[done].x == rule.reach(done).x - rule.reach(base).x
-        and moves[done].y == rule.reach(done).y - rule.reach(base).y
+      moves[done].x == rule.total_to(done).x - rule.total_to(base).x
+        and moves[done].y == rule.total_to(done).y - rule.total_to(base).y
     }
 
     larger = moves[size + 1]

@@ -21,7 +21,7 @@ pub type Bend = before | after | both
 pub data Hold { keep: Keep, bend: Bend }
 
 // A key's direction is toward the first point that was drawn at least this far from it.
-const reach = 1000
+const direction_distance = 1000
 
 pub type Side = before | after
 
@@ -41,14 +41,14 @@ spec fn steps_to(count: Int, from: Int, to: Int, side: Side) -> Int {
   if steps < 0 { steps + count } else { steps }
 }
 
-spec fn way(outline: [Point], from: Int, to: Int) -> Way {
+spec fn way_between(outline: [Point], from: Int, to: Int) -> Way {
   a = outline.get(from) else return Way { x: 0, y: 0 }
   b = outline.get(to) else return Way { x: 0, y: 0 }
   Way { x: b.x - a.x, y: b.y - a.y }
 }
 
 spec fn is_1_mm_away(drawn: [Point], from: Int, to: Int) -> Bool {
-  way(drawn, from, to).along(way(drawn, from, to)) >= 1000 * 1000
+  way_between(drawn, from, to).along(way_between(drawn, from, to)) >= 1000 * 1000
 }
 
 // Whether a point is the first on one side of a key that was drawn at least 1 mm from it.
@@ -78,10 +78,10 @@ spec fn is_kept(
   behind: Int,
 ) -> Bool {
   match keep {
-    :direction => are_aligned(way(drawn, key, toward), way(graded, key, toward))
+    :direction => are_aligned(way_between(drawn, key, toward), way_between(graded, key, toward))
     :angle => are_aligned(
-      seen_from(way(drawn, key, behind), way(drawn, key, toward)),
-      seen_from(way(graded, key, behind), way(graded, key, toward)),
+      seen_from(way_between(drawn, key, behind), way_between(drawn, key, toward)),
+      seen_from(way_between(graded, key, behind), way_between(graded, key, toward)),
     )
   }
 }
@@ -217,8 +217,9 @@ fn held_end(piece: Piece, keys: Set<Int>, key: Size, hold: Hold, side: Side) -> 
   }
 
   // Each end's direction needs a point of its own.
-  free =
-    carried.count(point => are_apart(outline, key, point) and are_apart(outline, far_key, point))
+  free = carried.count(
+    point => are_1_mm_apart(outline, key, point) and are_1_mm_apart(outline, far_key, point)
+  )
   if free < 2 { return none }
 
   toward = direction_point(outline, key, side)
@@ -245,10 +246,10 @@ fn steps_toward(outline: [Point], from: Size, to: Size, side: Side) -> List<Squa
   if side == :after { steps_along(outline, from, to) } else { steps_along(outline, to, from) }
 }
 
-fn are_apart(outline: [Point], a: Size, b: Size) -> Bool {
+fn are_1_mm_apart(outline: [Point], a: Size, b: Size) -> Bool {
   claim result == is_1_mm_away(outline, a, b)
 
-  squared_distance(outline[a], outline[b]) >= reach * reach
+  squared_distance(outline[a], outline[b]) >= direction_distance * direction_distance
 }
 
 // The outline has to have such a point. It may be past the next key.
@@ -258,7 +259,7 @@ fn direction_point(outline: [Point], key: Size, side: Side) -> Size {
   claim gives_direction(outline, key, side, result)
 
   var point = next(outline, key, side)
-  while not are_apart(outline, key, point) {
+  while not are_1_mm_apart(outline, key, point) {
     if point == key { panic("a key that can be held has a point 1 mm away") }
     point = next(outline, point, side)
   }

@@ -2,7 +2,7 @@
 
 part proofs/landing
 
-import ./geometry { Point, Square, edge_steps, squared_distance }
+import ./geometry { Point, Square, edge_steps, nth_point, point_at, squared_distance }
 import ./length { is_under, read_low, under_shows }
 
 // Sorting these puts marks in the order that they were drawn in along the outline. Those that were
@@ -29,13 +29,6 @@ pub spec fn is_on_own_point(graded: [Point], landing: Landing) -> Bool {
   landing.step == landing.own and landing.past == 0 and graded.get(landing.own) == landing.at
 }
 
-// Returns a point of an outline, counting on around it past either end.
-pub fn point_at(outline: [Point], index: Int) -> Point { outline[index.floor_mod(outline.size)] }
-
-pub spec fn spot_at(outline: [Point], index: Int) -> Point {
-  if outline.is_empty() { Point { x: 0, y: 0 } } else { outline[index.floor_mod(outline.size)] }
-}
-
 pub spec fn square_between(a: Point, b: Point) -> Int {
   (b.x - a.x) * (b.x - a.x) + (b.y - a.y) * (b.y - a.y)
 }
@@ -47,7 +40,7 @@ pub spec fn path_steps(path: [Point]) -> [Int] {
 // The way forward from a mark to the next, through the outline's points between them.
 pub spec fn gap_path(outline: [Point], from: Landing, to: Landing) -> [Point] {
   last = if from < to { to.step } else { to.step + outline.size }
-  [from.at] + range_list(from.step + 1, last + 1).map(index => spot_at(outline, index)) + [to.at]
+  [from.at] + range_list(from.step + 1, last + 1).map(index => nth_point(outline, index)) + [to.at]
 }
 
 // Returns the squares of its steps. The first mark can't be past the second.

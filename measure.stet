@@ -2,8 +2,8 @@
 
 part proofs/measure
 
-import ./geometry { Point, nearest, squared_distance }
-import ./landing { Landing, is_on_own_point, point_at, spot_at, square_between }
+import ./geometry { Point, nearest, nth_point, point_at, squared_distance }
+import ./landing { Landing, is_on_own_point, square_between }
 import ./length { nanometers_down, read_low }
 import ./piece { Mark, Piece }
 import ./problem { Problem }
@@ -16,7 +16,7 @@ pub data Measure { from: Int, going: Going }
 
 // The length of the step after a point, rounded down to whole nanometers.
 spec fn step_length(outline: [Point], index: Int) -> Int {
-  read_low(square_between(spot_at(outline, index), spot_at(outline, index + 1)), 1000)
+  read_low(square_between(nth_point(outline, index), nth_point(outline, index + 1)), 1000)
 }
 
 // The length from one point to another, which is negative if it goes backward. The points are
@@ -41,7 +41,8 @@ spec fn origin(measure: Measure, own: Int, point_count: Int) -> Int {
 // Whether a place is `along` nanometers past a point. It's either on that point, and right to a
 // micrometer, or inside the step after it, and right to half a micrometer along each axis.
 spec fn is_past(outline: [Point], step: Int, along: Int, at: Point) -> Bool {
-  (a, b, length) = (spot_at(outline, step), spot_at(outline, step + 1), step_length(outline, step))
+  (a, b, length) =
+    (nth_point(outline, step), nth_point(outline, step + 1), step_length(outline, step))
   if at == a { return along.abs() <= 1000 }
 
   at != b
@@ -59,7 +60,7 @@ pub spec fn is_landing_of(drawn: [Point], graded: [Point], mark: Mark, landing: 
   from = origin(measure, mark.point, drawn.size)
   left = length_along(drawn, from, mark.point) - length_along(graded, from, landing.step)
   is_past(graded, landing.step, left, landing.at)
-    and landing.past == square_between(spot_at(graded, landing.step), landing.at)
+    and landing.past == square_between(nth_point(graded, landing.step), landing.at)
 }
 
 // Whether a mark is measured over a distance that's longer than the whole graded outline.
@@ -233,7 +234,7 @@ fn Tape.land(self, own: Size, reading: i128) -> Landing {
     <= length_along(outline, 0, outline.size)
 
   claim result.own == own
-    and result.past == square_between(spot_at(outline, result.step), result.at)
+    and result.past == square_between(nth_point(outline, result.step), result.at)
   claim is_past(outline, result.step, reading - length_along(outline, 0, result.step), result.at)
   claim if reading == length_along(outline, 0, own) { is_on_own_point(outline, result) }
 

@@ -5,7 +5,7 @@ import ./geometry { Point, is_same_spot }
 import ./landing { Landing }
 
 // Whether two points are more than 0.1 mm apart.
-spec fn are_apart(a: Point, b: Point) -> Bool {
+spec fn are_on_two_spots(a: Point, b: Point) -> Bool {
   (b.x - a.x) * (b.x - a.x) + (b.y - a.y) * (b.y - a.y) > 100 * 100
 }
 
@@ -15,7 +15,7 @@ pub spec fn turns_back(drawn: [Point], graded: [Point], a: Int, b: Int) -> Bool 
   0 <= a < drawn.size
     and 0 <= b < drawn.size
     and drawn.size == graded.size
-    and are_apart(drawn[a], drawn[b])
+    and are_on_two_spots(drawn[a], drawn[b])
     and (drawn[b].x - drawn[a].x) * (graded[b].x - graded[a].x)
         + (drawn[b].y - drawn[a].y) * (graded[b].y - graded[a].y)
       < 0
@@ -29,11 +29,11 @@ pub spec fn has_no_fold(drawn: [Point], graded: [Point]) -> Bool {
 pub spec fn meet(drawn: [Point], a: Landing, b: Landing) -> Bool {
   a.own < drawn.size
     and b.own < drawn.size
-    and are_apart(drawn[a.own], drawn[b.own])
+    and are_on_two_spots(drawn[a.own], drawn[b.own])
     and a.at == b.at
 }
 
-pub spec fn stay_apart(drawn: [Point], in_order: [Landing]) -> Bool {
+pub spec fn have_no_meeting(drawn: [Point], in_order: [Landing]) -> Bool {
   every index, from in in_order { not meet(drawn, from, in_order[(index + 1) % in_order.size]) }
 }
 
@@ -78,8 +78,8 @@ pub fn find_passed(point_count: Size, in_order: [Landing]) -> Size? {
 }
 
 // Returns the point of a mark that has landed on the next, which it was drawn apart from.
-pub fn find_merged(drawn: [Point], in_order: [Landing]) -> Size? {
-  claim (result is none) == stay_apart(drawn, in_order)
+pub fn find_marks_that_meet(drawn: [Point], in_order: [Landing]) -> Size? {
+  claim (result is none) == have_no_meeting(drawn, in_order)
 
   for index, from in in_order {
     to = in_order[(index + 1) % in_order.size]

@@ -13,6 +13,6 @@ test "a step can turn as far as a right angle" {
 
 test "the last mark can't land on the first" {
   graded = points([(0, 0), (1000, 0), (1000, 1000), (0, 0)])
-  expect find_merged(square, riding(graded, [0, 1, 3])) == 3
-  expect find_merged(square, riding(graded, [1, 3])) is none
+  expect find_marks_that_meet(square, riding(graded, [0, 1, 3])) == 3
+  expect find_marks_that_meet(square, riding(graded, [1, 3])) is none
 }

@@ -24,9 +24,13 @@ pub data Seam {
 pub data Mismatch { seam: Text, first_length: Int, second_length: Int, allowance: Size }
 
 // An edge whose piece is a position in the draft.
-type Run { piece: Size, from: Size, to: Size }
+type CompiledEdge { piece: Size, from: Size, to: Size }
 
-pub type CompiledSeam { pub readonly stated: Seam, first: List<Run>, second: List<Run> }
+pub type CompiledSeam {
+  pub readonly stated: Seam,
+  first: List<CompiledEdge>,
+  second: List<CompiledEdge>,
+}
 
 // The steps along one side of a seam, whose pieces are found by name.
 spec fn side_steps(edges: [Edge], pieces: [GradedPiece]) -> [Int] {
@@ -54,18 +58,19 @@ pub spec fn Seam.is_reported_by(self, found: Mismatch, pieces: [GradedPiece]) ->
     and is_length_of(found.second_length, side_steps(@second, pieces))
 }
 
-// Whether each run is its edge, on the one piece that has the edge's name.
-spec fn are_runs_of(runs: [Run], edges: [Edge], names: [Text]) -> Bool {
-  runs.size == edges.size and every index, run in runs {
-    run.from == edges[index].from
-      and run.to == edges[index].to
-      and run.piece < names.size
-      and every position, name in names { (name == edges[index].piece) == (position == run.piece) }
+// Whether each compiled edge is the one that was stated, on the one piece that has its name.
+spec fn are_compiled_from(compiled: [CompiledEdge], edges: [Edge], names: [Text]) -> Bool {
+  compiled.size == edges.size and every index, edge in compiled {
+    edge.from == edges[index].from
+      and edge.to == edges[index].to
+      and edge.piece < names.size
+      and every position, name in names { (name == edges[index].piece) == (position == edge.piece) }
   }
 }
 
 pub spec fn CompiledSeam.is_for(self, names: [Text]) -> Bool {
-  are_runs_of(@first, @stated.first, names) and are_runs_of(@second, @stated.second, names)
+  are_compiled_from(@first, @stated.first, names)
+    and are_compiled_from(@second, @stated.second, names)
 }
 
 pub fn CompiledSeam.new(seam: Seam, pieces: [Piece], names: Names) -> CompiledSeam fails Problem {
@@ -74,23 +79,23 @@ pub fn CompiledSeam.new(seam: Seam, pieces: [Piece], names: Names) -> CompiledSe
   if seam.first.is_empty() or seam.second.is_empty() { fail :empty_side(seam.name) }
   if Size.of(seam.allowance) is none { fail :allowance_out_of_range(seam.name) }
 
-  first = find_runs(seam.first, pieces, names)
-  second = find_runs(seam.second, pieces, names)
+  first = compile_edges(seam.first, pieces, names)
+  second = compile_edges(seam.second, pieces, names)
   CompiledSeam { stated: seam, first, second }
 }
 
-fn find_runs(edges: [Edge], pieces: [Piece], names: Names) -> List<Run> fails Problem {
-  claim if succeeds { are_runs_of(result, edges, names.list) }
+fn compile_edges(edges: [Edge], pieces: [Piece], names: Names) -> List<CompiledEdge> fails Problem {
+  claim if succeeds { are_compiled_from(result, edges, names.list) }
 
-  var runs = List<Run>()
+  var compiled = List<CompiledEdge>()
   for edge in edges {
     piece = names.find(edge.piece)
     pieces[piece].check_point(edge.from)
     pieces[piece].check_point(edge.to)
-    runs.push(Run { piece, from: edge.from, to: edge.to })
+    compiled.push(CompiledEdge { piece, from: edge.from, to: edge.to })
   }
 
-  runs
+  compiled
 }
 
 pub spec fn have_own_names(seams: [CompiledSeam]) -> Bool {
@@ -146,21 +151,21 @@ fn CompiledSeam.mismatch(self, pieces: [GradedPiece]) -> Mismatch? {
   }
 }
 
-fn steps_of(runs: [Run], pieces: [GradedPiece]) -> List<Square> {
+fn steps_of(compiled: [CompiledEdge], pieces: [GradedPiece]) -> List<Square> {
   claim every edges: List<Edge> {
-    if are_runs_of(runs, edges, pieces.map(piece => piece.name)) {
+    if are_compiled_from(compiled, edges, pieces.map(piece => piece.name)) {
       result == side_steps(edges, pieces)
     }
   }
 
   // Taking the edges one at a time makes the proof much quicker.
   prove every edges: List<Edge> {
-    if are_runs_of(runs, edges, pieces.map(piece => piece.name)) {
-      every index, run in runs {
-        edges[index].steps(pieces) == edge_steps(pieces[run.piece].outline, run.from, run.to)
+    if are_compiled_from(compiled, edges, pieces.map(piece => piece.name)) {
+      every index, edge in compiled {
+        edges[index].steps(pieces) == edge_steps(pieces[edge.piece].outline, edge.from, edge.to)
       }
     }
   }
 
-  runs.flat_map(run => steps_along(pieces[run.piece].outline, run.from, run.to))
+  compiled.flat_map(edge => steps_along(pieces[edge.piece].outline, edge.from, edge.to))
 }

@@ -5,7 +5,9 @@ import ./geometry { Point, winding }
 import ./hold { HeldEnd, cover_holds, find_broken_hold, keeps_holds }
 import ./landing { Landing }
 import ./merged { Merged }
-import ./order { find_fold, find_merged, find_passed, has_no_fold, stay_apart, stay_in_order }
+import ./order {
+  find_fold, find_marks_that_meet, find_passed, has_no_fold, have_no_meeting, stay_in_order,
+}
 import ./overhang { find_overhang }
 import ./piece { Piece }
 import ./problem { Problem }
@@ -21,7 +23,7 @@ pub fn check_size(drawn: Piece, held: [HeldEnd], graded: [Point], marks: [Landin
   claim if succeeds {
     has_no_fold(drawn.outline, graded)
       and has_no_swap(drawn.outline, graded)
-      and stay_apart(drawn.outline, marks)
+      and have_no_meeting(drawn.outline, marks)
       and stay_in_order(graded.size, marks)
   }
 
@@ -42,14 +44,17 @@ fn check_order(drawn: Piece, graded: [Point], marks: [Landing]) fails Problem {
   claim if succeeds {
     has_no_fold(drawn.outline, graded)
       and has_no_swap(drawn.outline, graded)
-      and stay_apart(drawn.outline, marks)
+      and have_no_meeting(drawn.outline, marks)
       and stay_in_order(graded.size, marks)
   }
 
   if find_fold(drawn.outline, graded) is some(point) { fail :folded(drawn.place(point)) }
   if find_swap(drawn.outline, graded) is some(point) { fail :folded(drawn.place(point)) }
 
-  if find_merged(drawn.outline, marks) is some(point) { fail :marks_meet(drawn.place(point)) }
+  if find_marks_that_meet(drawn.outline, marks) is some(point) {
+    fail :marks_meet(drawn.place(point))
+  }
+
   if find_passed(graded.size, marks) is some(point) { fail :marks_swap(drawn.place(point)) }
 }
 

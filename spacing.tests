@@ -1,5 +1,6 @@
 import math { tau }
 import random
+import ./geometry { point_at, squared_distance }
 import ./grading { Draft, compile }
 import ./growth { Fit }
 import ./helpers/plain { length_along }
@@ -108,7 +109,7 @@ test "a distance that's too close to call counts against the size" {
 // A mark that was drawn on one point of a square, and has landed on the step from another.
 fn slid(square: [Point], own: Size, step: Int, x: Int, y: Int) -> Landing {
   at = Point { x, y }
-  Landing { own, step, past: geometry.squared_distance(landing.point_at(square, step), at), at }
+  Landing { own, step, past: squared_distance(point_at(square, step), at), at }
 }
 
 test "marks between points are measured from where they are, round a corner or across the start" {

@@ -1,5 +1,5 @@
 // An index of an outline's steps. Steps that are close in the outline are close on the page, so a
-// search rules out most runs of them high in the tree.
+// search rules out most chains of them high in the tree.
 
 import ./geometry { Point }
 import ./step { Bounds, Step, step_at }
@@ -91,12 +91,12 @@ pub NearSteps is Iterator {
 pub fn StepTree.winding_around(self, point: Point) -> Int {
   var turns = 0, start = 0, level = @levels.size - 1
   while start < @outline.size {
-    // This finds the longest run of steps from `start` that stays clear of the point.
+    // This finds the longest chain of steps from `start` that stays clear of the point.
     while level > 0 and @levels[level][start >> level].has(point) { level -= 1 }
     end = start + (1 << level)
 
-    // Such a run counts the same as one step between its ends: 1 if that goes up past the right of
-    // the point, and -1 if it goes down.
+    // Such a chain counts the same as one step between its ends: 1 if that goes up past the right
+    // of the point, and -1 if it goes down.
     chord = Step { from: @outline[start], to: @outline[if end < @outline.size { end } else { 0 }] }
     rise = Int(chord.to.y > point.y) - Int(chord.from.y > point.y)
     if rise != 0 and chord.side_of(point) == rise { turns += rise }

@@ -15,7 +15,7 @@ const radius = 1500
 const tile = 2048
 
 // A search goes this far from its tile's middle, so it's a circle's width past each side.
-const reach = 2 * tile
+const tile_leeway = 2 * tile
 
 // A circle is placed to this accuracy, so one that's found may be up to 0.1 mm too small.
 const accuracy = 32
@@ -58,7 +58,7 @@ fn without_repeats(outline: [Point]) -> List<Point> {
 fn find_circle_near(cloth: Cloth, corner: Point, edit searched: Set<(Int, Int)>) -> Point? {
   (column, row) = (corner.x.floor_div(tile), corner.y.floor_div(tile))
   if not searched.add((column, row)) { return none }
-  find_circle(cloth, column * tile + tile / 2, row * tile + tile / 2, reach)
+  find_circle(cloth, column * tile + tile / 2, row * tile + tile / 2, tile_leeway)
 }
 
 // Returns the center of a circle that fits, and is within `leeway` of (x, y) along each axis.

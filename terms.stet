@@ -4,7 +4,7 @@
 import ./geometry { Point, Way }
 import ./landing { Landing }
 import ./measure { is_landing_of, is_too_far }
-import ./order { has_no_fold, stay_apart, stay_in_order }
+import ./order { has_no_fold, have_no_meeting, stay_in_order }
 import ./piece { GradedPiece, Piece }
 import ./spacing { keep_spacing }
 import ./twins { has_no_swap }
@@ -54,7 +54,7 @@ pub spec fn keeps_order(drawn: Piece, graded: GradedPiece) -> Bool {
     and has_no_swap(drawn.outline, graded.outline)
     and any landings: List<Landing> {
       are_landings_of(drawn, graded, landings)
-        and stay_apart(drawn.outline, landings.sorted())
+        and have_no_meeting(drawn.outline, landings.sorted())
         and stay_in_order(graded.outline.size, landings.sorted())
     }
 }

@@ -1,7 +1,9 @@
 // Finds where grading has swapped two neighboring points that were drawn on one spot. The step
 // between such twins has no direction of its own, so it's judged by the outline on either side.
 
-import ./geometry { Point, Way, is_same_spot, same_spot, twice_area_of, winding }
+import ./geometry {
+  Point, Way, is_same_spot, nth_point, point_at, same_spot, twice_area_of, winding,
+}
 import ./step { Step }
 
 // How far a slit's legs may have been drawn crossing, as a curved one's chords do.
@@ -10,14 +12,10 @@ const slit_overlap = 1000
 // A tip's legs are judged at least this far from it, since even a dart's are close at first.
 const least_leg = 10_000
 
-spec fn point_at(outline: [Point], position: Int) -> Point? {
-  if outline.size == 0 { none } else { outline[position.floor_mod(outline.size)] }
-}
-
-spec fn way(outline: [Point], from: Int, to: Int) -> Way {
+// The way from one point to another. Each can be past either end of the outline.
+spec fn way_around(outline: [Point], from: Int, to: Int) -> Way {
   opaque
-  a = point_at(outline, from) else return Way { x: 0, y: 0 }
-  b = point_at(outline, to) else return Way { x: 0, y: 0 }
+  (a, b) = (nth_point(outline, from), nth_point(outline, to))
   Way { x: b.x - a.x, y: b.y - a.y }
 }
 
@@ -49,27 +47,29 @@ spec fn heads_back(step: Way, arriving: Way, leaving: Way) -> Bool {
 
 // Whether it takes `count` steps, forward or backward, to get off the spot that a point is on.
 spec fn leaves_spot_in(outline: [Point], start: Int, direction: Int, count: Int) -> Bool {
-  not is_short(way(outline, start, start + direction * count))
-    and every fewer in 1..count { is_short(way(outline, start, start + direction * fewer)) }
+  not is_short(way_around(outline, start, start + direction * count)) and every fewer in 1..count {
+    is_short(way_around(outline, start, start + direction * fewer))
+  }
 }
 
 spec fn is_swapped(drawn: [Point], graded: [Point], from: Int) -> Bool {
   to = from + 1
-  has_opened(way(drawn, from, to), way(graded, from, to)) and any back in 1..drawn.size {
-    leaves_spot_in(drawn, from, -1, back) and any ahead in 1..drawn.size {
-      leaves_spot_in(drawn, to, 1, ahead)
-        and not is_slit_tip(
-          way(drawn, from - back, from),
-          way(drawn, to, to + ahead),
-          twice_area_of(drawn) > 0,
-        )
-        and heads_back(
-          way(graded, from, to),
-          way(drawn, from - back, from),
-          way(drawn, to, to + ahead),
-        )
+  has_opened(way_around(drawn, from, to), way_around(graded, from, to))
+    and any back in 1..drawn.size {
+      leaves_spot_in(drawn, from, -1, back) and any ahead in 1..drawn.size {
+        leaves_spot_in(drawn, to, 1, ahead)
+          and not is_slit_tip(
+            way_around(drawn, from - back, from),
+            way_around(drawn, to, to + ahead),
+            twice_area_of(drawn) > 0,
+          )
+          and heads_back(
+            way_around(graded, from, to),
+            way_around(drawn, from - back, from),
+            way_around(drawn, to, to + ahead),
+          )
+      }
     }
-  }
 }
 
 pub spec fn has_no_swap(drawn: [Point], graded: [Point]) -> Bool {
@@ -87,11 +87,11 @@ pub proof fn hem_never_doubles_back(drawn: [Point], graded: [Point], at: Int) {
 
   claim graded[at].x <= graded[at + 1].x
 
-  prove way(drawn, at - 1, at) == Way { x: drawn[at].x - drawn[at - 1].x, y: 0 }
-  prove way(drawn, at, at - 1) == Way { x: drawn[at - 1].x - drawn[at].x, y: 0 }
-  prove way(drawn, at, at + 1) == Way { x: drawn[at + 1].x - drawn[at].x, y: 0 }
-  prove way(drawn, at + 1, at + 2) == Way { x: drawn[at + 2].x - drawn[at + 1].x, y: 0 }
-  prove way(graded, at, at + 1).x == graded[at + 1].x - graded[at].x
+  prove way_around(drawn, at - 1, at) == Way { x: drawn[at].x - drawn[at - 1].x, y: 0 }
+  prove way_around(drawn, at, at - 1) == Way { x: drawn[at - 1].x - drawn[at].x, y: 0 }
+  prove way_around(drawn, at, at + 1) == Way { x: drawn[at + 1].x - drawn[at].x, y: 0 }
+  prove way_around(drawn, at + 1, at + 2) == Way { x: drawn[at + 2].x - drawn[at + 1].x, y: 0 }
+  prove way_around(graded, at, at + 1).x == graded[at + 1].x - graded[at].x
   prove leaves_spot_in(drawn, at, -1, 1) and leaves_spot_in(drawn, at + 1, 1, 1)
   prove not is_swapped(drawn, graded, at)
 }
@@ -107,13 +107,13 @@ pub proof fn dart_tip_never_swaps(drawn: [Point], graded: [Point], at: Int, half
   claim graded[at].x <= graded[at + 1].x
 
   (arriving, leaving) = (Way { x: half, y: depth }, Way { x: half, y: -depth })
-  step = way(graded, at, at + 1)
-  prove way(drawn, at - 1, at) == arriving and way(drawn, at + 1, at + 2) == leaving
-  prove way(drawn, at, at - 1) == Way { x: -half, y: -depth }
-  prove way(drawn, at, at + 1) == Way { x: 0, y: 0 }
+  step = way_around(graded, at, at + 1)
+  prove way_around(drawn, at - 1, at) == arriving and way_around(drawn, at + 1, at + 2) == leaving
+  prove way_around(drawn, at, at - 1) == Way { x: -half, y: -depth }
+  prove way_around(drawn, at, at + 1) == Way { x: 0, y: 0 }
   prove leaves_spot_in(drawn, at, -1, 1) and leaves_spot_in(drawn, at + 1, 1, 1)
   prove not is_slit_tip(arriving, leaving, true)
-  prove if step.x < 0 { has_opened(way(drawn, at, at + 1), step) }
+  prove if step.x < 0 { has_opened(way_around(drawn, at, at + 1), step) }
   prove if step.x < 0 { heads_back(step, arriving, leaving) }
 }
 
@@ -166,9 +166,9 @@ fn steps_off_spot(outline: [Point], start: Int, direction: Int) -> Size? {
 
 // The positions can be past either end of the outline, and go on around it.
 fn step_between(outline: [Point], from: Int, to: Int) -> Step {
-  claim result.way() == way(outline, from, to)
+  claim result.way() == way_around(outline, from, to)
 
-  Step { from: outline[from.floor_mod(outline.size)], to: outline[to.floor_mod(outline.size)] }
+  Step { from: point_at(outline, from), to: point_at(outline, to) }
 }
 
 fn is_on_one_spot(step: Step) -> Bool {

@@ -1,8 +1,7 @@
 // Follows two parts of an outline away from a place where they meet, until they part. While they
 // run together, however far that is, nothing shows which side one is of the other.
 
-import /geometry { Point, same_spot }
-import /landing { point_at }
+import /geometry { Point, point_at, same_spot }
 import /step { Step }
 import /step_tree { StepTree }
 
@@ -68,19 +67,19 @@ pub fn Arm.go_out_to(edit self, radius: F64) -> Point? {
 
 // Returns the shortest way to the arm from a point that's as far out as it has gone, or none if
 // that's within `gap`. Only the steps that are about as far out need trying.
-fn Arm.way_from(self, point: Point, gap: F64) -> Step? {
+fn Arm.shortest_from(self, point: Point, gap: F64) -> Step? {
   var shortest = Step { from: point, to: @step().nearest_to(point) }
   if shortest.length() <= gap { return none }
 
   radius = @radius_of(point)
-  for way in [-1, 1] {
-    var count = @passed + way
+  for stride in [-1, 1] {
+    var count = @passed + stride
     while 0 <= count <= @tree.outline.size
-        and (@radius_of(@point(min(count, count - way))) - radius).abs() <= gap {
+        and (@radius_of(@point(min(count, count - stride))) - radius).abs() <= gap {
       other = Step { from: point, to: @step_to(count).nearest_to(point) }
       if other.length() <= gap { return none }
       if other.length() < shortest.length() { shortest = other }
-      count += way
+      count += stride
     }
   }
 
@@ -105,7 +104,8 @@ pub fn find_parting(edit first: Arm, edit second: Arm, gap: F64, least: F64) -> 
   loop {
     // On a curve, places that weren't equally far out could seem to be in either order.
     (a, b) = (try first.go_out_to(radius), try second.go_out_to(radius))
-    if second.way_from(a, gap) is some(from_a) and first.way_from(b, gap) is some(from_b) {
+    if second.shortest_from(a, gap) is some(from_a)
+        and first.shortest_from(b, gap) is some(from_b) {
       across = if from_a.length() <= from_b.length() { from_a } else { from_b }
       (arriving, leaving) = (Step { from: a, to: first.center }, Step { from: first.center, to: b })
       return Parting { arriving, leaving, across }

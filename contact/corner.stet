@@ -9,7 +9,7 @@ import ./arm { Arm, Parting, find_parting }
 import ./comparison { Comparison }
 
 // A corner's sides are at least this long, so that they're clear of the noise at the corner itself.
-const reach = 2000
+const least_side = 2000
 
 // A point of an outline, and the far ends of the sides that meet there.
 type Corner { cloth: read Cloth, back: Size, at: Size, ahead: Size }
@@ -18,8 +18,8 @@ type Corner { cloth: read Cloth, back: Size, at: Size, ahead: Size }
 pub fn find_flipped_corner(piece: Comparison) -> Size? {
   outline = piece.after.tree.outline
   for at in 0..outline.size {
-    back = point_in_reach(outline, at, -1) else continue
-    ahead = point_in_reach(outline, at, 1) else continue
+    back = end_of_side(outline, at, -1) else continue
+    ahead = end_of_side(outline, at, 1) else continue
     now = Corner { cloth: piece.after, back, at, ahead }
     was = Corner {
       cloth: piece.before,
@@ -39,10 +39,10 @@ pub fn find_flipped_corner(piece: Comparison) -> Size? {
 }
 
 // Returns the first point in one direction that's far enough away to end a corner's side.
-fn point_in_reach(outline: [Point], start: Size, direction: Int) -> Size? {
+fn end_of_side(outline: [Point], start: Size, direction: Int) -> Size? {
   for count in 1..outline.size {
     point = (start + direction * count).floor_mod(outline.size)
-    if squared_distance(outline[start], outline[point]) >= reach * reach { return point }
+    if squared_distance(outline[start], outline[point]) >= least_side * least_side { return point }
   }
 
   none
@@ -91,7 +91,7 @@ fn Corner.parting(self) -> Parting? {
   var gap = F64(same_spot)
   loop {
     var back = Arm.back(@cloth.tree, center, @at - 1), ahead = Arm.ahead(@cloth.tree, center, @at)
-    parting = try find_parting(edit back, edit ahead, gap, F64(reach))
+    parting = try find_parting(edit back, edit ahead, gap, F64(least_side))
 
     // A single place might be on another slit, whose legs overlap by a rounding error.
     if [0.45, 0.55].any(share => not @cloth.is_bad(parting.across.at(share))) { return parting }

@@ -12,8 +12,8 @@ pub proof fn drawn_keeps_holds(ends: [HeldEnd], drawn: Piece) {
     is_kept(drawn.outline, drawn.outline, end.hold.keep, end.key, end.toward, end.behind)
   } by {
     aligns_with_itself(
-      way(drawn.outline, end.key, end.behind),
-      way(drawn.outline, end.key, end.toward),
+      way_between(drawn.outline, end.key, end.behind),
+      way_between(drawn.outline, end.key, end.toward),
     )
   }
 }
@@ -54,10 +54,10 @@ pub proof fn fold_has_no_v(drawn: Piece, graded: [Point], key: KeyPoint) {
   prove is_kept(outline, graded, :angle, at, at + 1, at - 1)
     or is_kept(outline, graded, :angle, at, at - 1, at + 1)
   stays_level(
-    way(outline, at, at - 1),
-    way(outline, at, at + 1),
-    way(graded, at, at - 1),
-    way(graded, at, at + 1),
+    way_between(outline, at, at - 1),
+    way_between(outline, at, at + 1),
+    way_between(graded, at, at - 1),
+    way_between(graded, at, at + 1),
   )
 }
 

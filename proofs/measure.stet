@@ -7,8 +7,8 @@ part of measure
 pub proof fn notch_is_on_the_edge(drawn: [Point], graded: [Point], mark: Mark, landing: Landing) {
   require is_landing_of(drawn, graded, mark, landing)
 
-  spec a = spot_at(graded, landing.step)
-  spec b = spot_at(graded, landing.step + 1)
+  spec a = nth_point(graded, landing.step)
+  spec b = nth_point(graded, landing.step + 1)
   spec at = landing.at
 
   claim min(a.x, b.x) <= at.x <= max(a.x, b.x) and min(a.y, b.y) <= at.y <= max(a.y, b.y)
@@ -65,15 +65,15 @@ proof fn laps_are_equal(outline: [Point], from: Int) {
   if from != 0 {
     step = if from > 0 { from - 1 } else { from }
     laps_are_equal(outline, from - from.sign())
-    spots_repeat(outline, step)
-    spots_repeat(outline, step + 1)
+    points_repeat(outline, step)
+    points_repeat(outline, step + 1)
     lengths_add_up(outline, step, step + 1)
     lengths_add_up(outline, step + outline.size, step + outline.size + 1)
   }
 }
 
-proof fn spots_repeat(outline: [Point], index: Int) {
-  claim spot_at(outline, index + outline.size) == spot_at(outline, index)
+proof fn points_repeat(outline: [Point], index: Int) {
+  claim nth_point(outline, index + outline.size) == nth_point(outline, index)
 }
 
 proof fn is_within_a_lap(outline: [Point], from: Int, to: Int) {
@@ -92,14 +92,14 @@ proof fn twins_are_together(outline: [Point], from: Int, to: Int) {
   require from <= to, length_along(outline, 0, from) == length_along(outline, 0, to)
   decreases to - from
 
-  claim spot_at(outline, from) == spot_at(outline, to)
+  claim nth_point(outline, from) == nth_point(outline, to)
 
   if from < to {
     lengths_add_up(outline, from, to - 1)
     lengths_add_up(outline, to - 1, to)
     twins_are_together(outline, from, to - 1)
     prove step_length(outline, to - 1) == 0
-    prove square_between(spot_at(outline, to - 1), spot_at(outline, to)) == 0
+    prove square_between(nth_point(outline, to - 1), nth_point(outline, to)) == 0
   }
 }
 
