@@ -122,6 +122,8 @@ export fn Pattern.blend(self, overall: Fit, zones: [ZoneFit]) -> Garment fails P
 
   moves = @rules.moves(overall, zones)
   pieces = @pieces.map(piece => piece.grade_and_check(moves))
+  prove pieces.map(piece => piece.name) == @pieces.map(piece => piece.drawn.name)
+
   mismatches = find_mismatches(@seams, pieces)
   Garment { pieces, mismatches }
 }

@@ -94,6 +94,12 @@ pub proof fn hem_never_doubles_back(drawn: [Point], graded: [Point], at: Int) {
   prove way_around(graded, at, at + 1).x == graded[at + 1].x - graded[at].x
   prove leaves_spot_in(drawn, at, -1, 1) and leaves_spot_in(drawn, at + 1, 1, 1)
   prove not is_swapped(drawn, graded, at)
+
+  step = way_around(graded, at, at + 1)
+  (arriving, leaving) = (way_around(drawn, at - 1, at), way_around(drawn, at + 1, at + 2))
+  prove not is_slit_tip(arriving, leaving, twice_area_of(drawn) > 0)
+  prove if step.x < 0 { has_opened(way_around(drawn, at, at + 1), step) }
+  prove if step.x < 0 { heads_back(step, arriving, leaving) }
 }
 
 // The same at a dart's doubled tip. Take a dart that points up from a hem, and is at least 1 mm
