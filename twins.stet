@@ -88,11 +88,11 @@ pub proof fn hem_never_doubles_back(drawn: [Point], graded: [Point], at: Int) {
   claim graded[at].x <= graded[at + 1].x
 
   prove way_around(drawn, at - 1, at) == Way { x: drawn[at].x - drawn[at - 1].x, y: 0 }
-  prove way_around(drawn, at, at - 1) == Way { x: drawn[at - 1].x - drawn[at].x, y: 0 }
   prove way_around(drawn, at, at + 1) == Way { x: drawn[at + 1].x - drawn[at].x, y: 0 }
   prove way_around(drawn, at + 1, at + 2) == Way { x: drawn[at + 2].x - drawn[at + 1].x, y: 0 }
-  prove way_around(graded, at, at + 1).x == graded[at + 1].x - graded[at].x
   prove leaves_spot_in(drawn, at, -1, 1) and leaves_spot_in(drawn, at + 1, 1, 1)
+
+  // The twins haven't swapped, and on a straight hem any step to the left would be a swap.
   prove not is_swapped(drawn, graded, at)
 
   step = way_around(graded, at, at + 1)
@@ -116,7 +116,6 @@ pub proof fn dart_tip_never_swaps(drawn: [Point], graded: [Point], at: Int, half
   step = way_around(graded, at, at + 1)
   prove way_around(drawn, at - 1, at) == arriving and way_around(drawn, at + 1, at + 2) == leaving
   prove way_around(drawn, at, at - 1) == Way { x: -half, y: -depth }
-  prove way_around(drawn, at, at + 1) == Way { x: 0, y: 0 }
   prove leaves_spot_in(drawn, at, -1, 1) and leaves_spot_in(drawn, at + 1, 1, 1)
   prove not is_slit_tip(arriving, leaving, true)
   prove if step.x < 0 { has_opened(way_around(drawn, at, at + 1), step) }

@@ -46,8 +46,6 @@ pub proof fn fold_has_no_v(drawn: Piece, graded: [Point], key: KeyPoint) {
 
   prove every point: Int {
     if gives_direction(outline, at, :before, point) { point == at - 1 }
-  } by {
-    prove is_1_mm_away(outline, at, at - 1)
   }
 
   // The hold measures the curve against the fold, or the fold against the curve.

@@ -124,6 +124,4 @@ proof fn is_near_end(across: Int, up: Int, along: Int, length: Int) {
   require length * length <= (across * across + up * up) * 1000 * 1000
 
   claim if 2 * across * along <= length and 2 * up * along <= length { along <= 1000 }
-
-  prove length <= 1000 * (across + up)
 }
